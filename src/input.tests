@@ -1,0 +1,40 @@
+test "an entry is a sail number and perhaps a name" {
+  expect parse_entrants("# Sunday\r\n142 Kestrel\r\n\r\n k7,\tSea Änne # late\r\n08") == [
+    Entrant { sail: "142", name: "Kestrel" },
+    Entrant { sail: "K7", name: "Sea Änne" },
+    Entrant { sail: "08", name: "" },
+  ]
+}
+
+test "a mistake in the entry list gives its line" {
+  expect parse_entrants("k7 Tern\n\nK7 Gull") fails Mistake {
+    line: 3,
+    problem: :entered_twice("K7"),
+  }
+
+  expect parse_entrants("GBR 142") fails Mistake { line: 1, problem: :not_a_sail_number("GBR") }
+}
+
+test "a sheet has a line for each race" {
+  sheet = parse_sheet("\u{feff}2: 142 =7 ? k9\n# lunch\nRace 1 : 57,8 , 3 # close\n3:\n")
+  expect sheet.races.keys() == [2, 1, 3]
+  expect sheet.races.get(2) == [:number("142"), :whole("7"), :unreadable, :number("K9")]
+  expect sheet.races.get(1) == [:number("57"), :number("8"), :number("3")]
+  expect sheet.races.get(3) == []
+}
+
+test "a mistake on a sheet gives its line" {
+  expect parse_sheet("1: 5\n01: 6") fails Mistake { line: 2, problem: :race_twice(1) }
+  expect parse_sheet("1: 5 DNF") fails Mistake { line: 1, problem: :not_a_sail_number("DNF") }
+  expect parse_sheet("1: 5 =") fails Mistake { line: 1, problem: :not_a_sail_number("") }
+  expect parse_sheet("1: 5/6") fails Mistake { line: 1, problem: :not_a_sail_number("5/6") }
+
+  line = each("142 57", ": 142", "-1: 142", "one: 142", "9223372036854775808: 142")
+  expect parse_sheet(line) fails Mistake { line: 1, problem: :no_race_number }
+}
+
+test "any text is read or refused, without a panic" (text: Text) {
+  _ = parse_entrants(text) catch Mistake(_) {}
+  _ = parse_sheet(text) catch Mistake(_) {}
+  _ = parse_sheet("1: {text}") catch Mistake(_) {}
+}
