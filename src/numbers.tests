@@ -1,0 +1,65 @@
+import ./input
+
+// Reads a line, and shows each number's choices by their sails. A "?" marks one that fits nobody.
+fn read(sails: Str, line: Str) -> Text {
+  entrants = input.parse_entrants(sails.replace(" ", "\n"))
+  written = input.parse_sheet("1: {line}").races.get(1) else panic("the sheet has race 1")
+  shown = read_line(written, entrants).map(reading => {
+    choices = reading.boats().map(boat => entrants[boat].sail).join("/")
+    if reading is :unmatched(_) { "?{choices}" } else { choices }
+  })
+
+  shown.join(" ")
+}
+
+test "a number that fits one entrant is that boat" {
+  expect read("142 357 K8", "57 8 142") == "357 K8 142"
+  expect read("7 23", "07 023") == "7 23"
+}
+
+test "a number that fits two entrants stays open" {
+  expect read("142 242 5", "42 5") == "142/242 5"
+  expect read("142 242 5", "42 5 42") == "142/242 5 142/242"
+  expect read("7 107", "07") == "7/107"
+}
+
+test "a whole number that ends another stays open, unless it's marked as whole" {
+  expect read("7 17", "7") == "7/17"
+  expect read("7 17", "=7") == "7"
+}
+
+test "a boat that's elsewhere on the line is ruled out" {
+  expect read("142 242", "42 242") == "142 242"
+  expect read("142 242 342", "42 242") == "142/342 242"
+  expect read("7 17 117", "7 17 117") == "7 17 117"
+  expect read("7 17 117", "7 17") == "7/17/117 17/117"
+  expect read("7 17", "7 17 7") == "7 17 7"
+}
+
+test "a number that fits nobody is never assigned, even with one boat left" {
+  expect read("142 5", "14 5") == "?142 5"
+  expect read("142 5 6", "? 5") == "?142/6 5"
+  expect read("142 242 5", "142 242 42") == "142 242 ?5"
+  expect read("17", "=7") == "?17"
+}
+
+const alike = ["7", "17", "117", "27", "142", "242", "5"]
+type Index = Int where 0 <= it < 7
+type Digits = Int where 1 <= it <= 3
+
+test "the boat that a volunteer saw is always among the choices" (
+  sightings: List<(Index, Digits)>,
+) {
+  var seen = List<Boat>(), line = List<Written>()
+  for (boat, digits) in sightings {
+    if seen.has(boat) { continue }
+    seen.push(boat)
+    line.push(:number(alike[boat].last_bytes(digits)))
+  }
+
+  readings = read_line(line, input.parse_entrants(alike.join("\n")))
+  for at, reading in readings {
+    expect reading is not :unmatched(_)
+    expect reading.boats().has(seen[at])
+  }
+}
