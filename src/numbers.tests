@@ -1,10 +1,9 @@
-import ./input
+import ./helpers { fleet, readings_of }
 
 // Reads a line, and shows each number's choices by their sails. A "?" marks one that fits nobody.
 fn read(sails: Str, line: Str) -> Text {
-  entrants = input.parse_entrants(sails.replace(" ", "\n"))
-  written = input.parse_sheet("1: {line}").races.get(1) else panic("the sheet has race 1")
-  shown = read_line(written, entrants).map(reading => {
+  entrants = fleet(sails)
+  shown = readings_of(entrants, line).map(reading => {
     choices = reading.boats().map(boat => entrants[boat].sail).join("/")
     if reading is :unmatched(_) { "?{choices}" } else { choices }
   })
@@ -57,7 +56,7 @@ test "the boat that a volunteer saw is always among the choices" (
     line.push(:number(alike[boat].last_bytes(digits)))
   }
 
-  readings = read_line(line, input.parse_entrants(alike.join("\n")))
+  readings = read_line(line, fleet(alike.join(" ")))
   for at, reading in readings {
     expect reading is not :unmatched(_)
     expect reading.boats().has(seen[at])

@@ -1,0 +1,34 @@
+import ./bunches { Lines }
+import ./input { Entrant }
+import ./numbers { Reading }
+
+// Makes an entry list from sail numbers with spaces between them.
+pub fn fleet(sails: Str) -> List<Entrant> { input.parse_entrants(sails.replace(" ", "\n")) }
+
+pub fn readings_of(entrants: [Entrant], line: Str) -> List<Reading> {
+  written = input.parse_sheet("1: {line}").races.get(1) else panic("the sheet has race 1")
+  numbers.read_line(written, entrants)
+}
+
+pub fn lines_of(entrants: [Entrant], a: Str, b: Str) -> Lines {
+  Lines { a: readings_of(entrants, a), b: readings_of(entrants, b) }
+}
+
+// A small fleet in which many shortened numbers fit several boats.
+pub const alike = "7 17 142 242 5 6"
+
+pub table Word | typed: Str {
+  seven        | "7"
+  whole_seven  | "=7"
+  seventeen    | "17"
+  one_42       | "142"
+  two_42       | "242"
+  short_42     | "42"
+  five         | "5"
+  six          | "6"
+  stray        | "99"
+}
+
+pub type Words = List<Word> where it.size <= 8
+
+pub fn line_of(words: [Word]) -> Text { words.map(word => word.typed).join(" ") }
