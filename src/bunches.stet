@@ -1,6 +1,5 @@
 // Splits a race into bunches, at the points where the two sheets agree on who has crossed so far.
-// Each boat is in at most one bunch, so what's in doubt in one has no bearing on the order in
-// another.
+// No boat is in two bunches, so the order of each can be settled by itself.
 
 import ./numbers { Boat, Reading }
 
@@ -30,6 +29,10 @@ pub fn Bunch.fewest_finishers(self) -> Int { @confirmed.size + @fewest_extra }
 pub fn Bunch.most_finishers(self) -> Int { @confirmed.size + @most_extra }
 
 pub fn Bunch.boats(self) -> List<Boat> { @confirmed.map(each => each.boat) + @doubtful }
+
+pub fn Bunch.has(self, boat: Boat) -> Bool {
+  @confirmed.any(each => each.boat == boat) or @doubtful.has(boat)
+}
 
 pub fn split(lines: Lines, boat_count: Size) -> List<Bunch> {
   confirmed = confirmed_boats(lines, boat_count)
