@@ -30,15 +30,54 @@ pub fn Bunch.most_finishers(self) -> Int { @confirmed.size + @most_extra }
 
 pub fn Bunch.boats(self) -> List<Boat> { @confirmed.map(each => each.boat) + @doubtful }
 
-pub fn Bunch.has(self, boat: Boat) -> Bool {
-  @confirmed.any(each => each.boat == boat) or @doubtful.has(boat)
+pub fn Bunch.confirms(self, boat: Boat) -> Bool { @confirmed.any(each => each.boat == boat) }
+
+pub spec fn is_at(line: [Reading], at: Int, boat: Int) -> Bool {
+  0 <= at < line.size and line[at] is :boat(found) and found == boat
+}
+
+pub spec fn is_on(line: [Reading], boat: Int) -> Bool {
+  any at in 0..line.size { is_at(line, at, boat) }
+}
+
+spec fn is_span(line: [Reading], boat: Int, span: Span) -> Bool {
+  is_at(line, span.first, boat) and is_at(line, span.last, boat)
+}
+
+pub spec fn is_true_to(lines: Lines, confirmed: Confirmed) -> Bool {
+  is_span(lines.a, confirmed.boat, confirmed.a) and is_span(lines.b, confirmed.boat, confirmed.b)
+}
+
+// The bunches follow one another along line a, and each has its confirmed boats where the lines do.
+pub spec fn are_in_order(lines: Lines, bunches: [Bunch]) -> Bool {
+  every at, bunch in bunches {
+    (every earlier in 0..at { bunches[earlier].end.a <= bunch.start.a })
+      and every each in bunch.confirmed {
+        is_true_to(lines, each) and bunch.start.a <= each.a.first < bunch.end.a
+      }
+  }
 }
 
 pub fn split(lines: Lines, boat_count: Size) -> List<Bunch> {
+  claim are_in_order(lines, result)
+  claim every boat in 0..boat_count {
+    if is_on(lines.a, boat) and is_on(lines.b, boat) {
+      any bunch in result { bunch.confirms(boat) }
+    }
+  }
+
   confirmed = confirmed_boats(lines, boat_count)
   survey = Survey.new(lines, confirmed, boat_count)
   var bunches = List<Bunch>(), start = Cut { a: 0, b: 0 }
   while start.a < lines.a.size or start.b < lines.b.size {
+    invariant are_in_order(lines, bunches)
+    invariant every bunch in bunches { bunch.end.a <= start.a }
+    invariant every each in confirmed {
+      if each.a.first < start.a {
+        any bunch in bunches { bunch.confirms(each.boat) }
+      }
+    }
+
     end = survey.end_of_bunch(start)
     bunches.push(bunch_between(start, end, confirmed, survey))
     start = end
@@ -48,6 +87,13 @@ pub fn split(lines: Lines, boat_count: Size) -> List<Bunch> {
 }
 
 fn confirmed_boats(lines: Lines, boat_count: Size) -> List<Confirmed> {
+  claim every each in result { is_true_to(lines, each) }
+  claim every boat in 0..boat_count {
+    if is_on(lines.a, boat) and is_on(lines.b, boat) {
+      any each in result { each.boat == boat }
+    }
+  }
+
   var confirmed = List<Confirmed>()
   for boat in 0..boat_count {
     a = span_of(lines.a, boat) else continue
@@ -59,12 +105,18 @@ fn confirmed_boats(lines: Lines, boat_count: Size) -> List<Confirmed> {
 }
 
 fn span_of(line: [Reading], boat: Boat) -> Span? {
+  claim if result is some(span) { is_span(line, boat, span) } else { not is_on(line, boat) }
+
   first = try line.find_where(reading => reading is :boat(found) and found == boat)
   last = try line.find_last_where(reading => reading is :boat(found) and found == boat)
   Span { first, last }
 }
 
 fn bunch_between(start: Cut, end: Cut, confirmed: [Confirmed], survey: Survey) -> Bunch {
+  require start.a <= end.a
+  claim result.start == start and result.end == end
+  claim result.confirmed == confirmed.filter(each => start.a <= each.a.first < end.a)
+
   a = survey.doubtful_readings(survey.lines.a[start.a..end.a])
   b = survey.doubtful_readings(survey.lines.b[start.b..end.b])
   both = a + b

@@ -1,7 +1,7 @@
 // Merges the two lines of a race into a range of places for each boat.
 
-import ./bunches { Bunch, Confirmed, Lines }
-import ./numbers { Boat }
+import ./bunches { Bunch, Confirmed, Lines, are_in_order, is_at, is_on }
+import ./numbers { Boat, Reading }
 
 // If the boat finished, it was in a place from best to worst.
 pub data Placing { best: Int, worst: Int, surely_finished: Bool }
@@ -12,14 +12,47 @@ pub data Race {
   placings: List<Placing?>,  // For each boat. It's none for one that can't be on either line.
 }
 
+// Both boats are on the line, and the follower is never written before the leader.
+pub spec fn puts_ahead(line: [Reading], leader: Int, follower: Int) -> Bool {
+  is_on(line, leader) and is_on(line, follower) and every early in 0..line.size {
+    every late in 0..line.size {
+      if is_at(line, early, leader) and is_at(line, late, follower) { early < late }
+    }
+  }
+}
+
+// Both boats finished, and the leader has the better place both at best and at worst.
+pub spec fn stays_ahead(leader: Placing?, follower: Placing?) -> Bool {
+  leader is some(front)
+    and follower is some(back)
+    and front.surely_finished
+    and back.surely_finished
+    and front.best < back.best
+    and front.worst < back.worst
+}
+
 pub fn merge(lines: Lines, boat_count: Size) -> Race {
+  claim result.placings.size == boat_count
+
+  // A boat placed ahead of another on both sheets always stays ahead.
+  claim every leader in 0..boat_count {
+    every follower in 0..boat_count {
+      if puts_ahead(lines.a, leader, follower) and puts_ahead(lines.b, leader, follower) {
+        stays_ahead(result.placings[leader], result.placings[follower])
+      }
+    }
+  } by {
+    agreed_order_is_kept(lines, result.bunches, leader, follower)
+  }
+
   race = bunches.split(lines, boat_count)
   placings = List.filled_by(boat_count, boat => place_in_race(race, boat))
   Race { lines, bunches: race, placings }
 }
 
 fn place_in_race(race: [Bunch], boat: Boat) -> Placing? {
-  at = try race.find_where(bunch => bunch.has(boat))
+  at = try (race.find_where(bunch => bunch.confirms(boat))
+    else race.find_where(bunch => bunch.doubtful.has(boat)))
   inside = place_in_bunch(race[at], boat)
   Placing {
     ..inside,
@@ -63,4 +96,62 @@ pub fn describe(placing: Placing?) -> Text {
 
 pub fn describe_range(low: Int, high: Int) -> Text {
   if low == high { "{low}" } else { "{low}-{high}" }
+}
+
+proof fn agreed_order_is_kept(lines: Lines, race: [Bunch], leader: Boat, follower: Boat) {
+  require are_in_order(lines, race)
+  require puts_ahead(lines.a, leader, follower), puts_ahead(lines.b, leader, follower)
+  require any bunch in race { bunch.confirms(leader) }
+  require any bunch in race { bunch.confirms(follower) }
+  claim stays_ahead(place_in_race(race, leader), place_in_race(race, follower))
+
+  early = race.find_where(bunch => bunch.confirms(leader)) else return
+  late = race.find_where(bunch => bunch.confirms(follower)) else return
+  front = race[early].confirmed.first_where(each => each.boat == leader) else return
+  back = race[late].confirmed.first_where(each => each.boat == follower) else return
+  prove is_ahead(front, back)
+  prove early <= late
+
+  if early == late {
+    order_inside(race[early].confirmed, front, back)
+  } else {
+    stays_inside(race[early].confirmed, front)
+    stays_inside(race[late].confirmed, back)
+    later_bunch_is_behind(race, early, late)
+  }
+}
+
+// Whoever is ahead of the leader is ahead of the follower too, and so is the leader itself.
+proof fn order_inside(boats: [Confirmed], front: Confirmed, back: Confirmed) {
+  require boats.has(front), boats.has(back), is_ahead(front, back)
+  claim boats.count(other => is_ahead(other, front)) < boats.count(other => is_ahead(other, back))
+  claim boats.count(other => is_ahead(back, other)) < boats.count(other => is_ahead(front, other))
+
+  count_grows(boats, other => is_ahead(other, front), other => is_ahead(other, back))
+  count_grows(boats, other => is_ahead(back, other), other => is_ahead(front, other))
+}
+
+proof fn stays_inside(boats: [Confirmed], this: Confirmed) {
+  require boats.has(this)
+  claim boats.count(other => is_ahead(other, this)) < boats.size
+  claim boats.count(other => is_ahead(this, other)) < boats.size
+}
+
+proof fn later_bunch_is_behind(race: [Bunch], early: Int, late: Int) {
+  require 0 <= early < late < race.size
+  claim race[..early].sum(bunch => bunch.fewest_finishers()) + race[early].fewest_finishers()
+    <= race[..late].sum(bunch => bunch.fewest_finishers())
+  claim race[..early].sum(bunch => bunch.most_finishers()) + race[early].most_finishers()
+    <= race[..late].sum(bunch => bunch.most_finishers())
+}
+
+proof fn count_grows<T: Exact>(items: [T], narrow: fn(T) -> Bool, wide: fn(T) -> Bool) {
+  require every item in items {
+    if narrow(item) { wide(item) }
+  }
+
+  claim items.count(narrow) <= items.count(wide)
+  claim if any item in items { wide(item) and not narrow(item) } {
+    items.count(narrow) < items.count(wide)
+  }
 }
