@@ -1,6 +1,7 @@
 import ./bunches { Lines }
 import ./input { Entrant }
 import ./numbers { Reading }
+import ./places { Race }
 
 // Makes an entry list from sail numbers with spaces between them.
 pub fn fleet(sails: Str) -> List<Entrant> { input.parse_entrants(sails.replace(" ", "\n")) }
@@ -12,6 +13,14 @@ pub fn readings_of(entrants: [Entrant], line: Str) -> List<Reading> {
 
 pub fn lines_of(entrants: [Entrant], a: Str, b: Str) -> Lines {
   Lines { a: readings_of(entrants, a), b: readings_of(entrants, b) }
+}
+
+// Each race is its line on both sheets, or "line on a | line on b".
+pub fn races_of(entrants: [Entrant], races: [Str]) -> List<Race> {
+  races.map(race => {
+    (a, b) = race.cut('|')
+    places.merge(lines_of(entrants, a, b else a), entrants.size)
+  })
 }
 
 // A small fleet in which many shortened numbers fit several boats.

@@ -1,0 +1,167 @@
+// Scores the series, where low points win, and says which prizes are settled.
+
+import ./numbers { Boat, every_boat }
+import ./places { Placing, Race }
+
+// Of points or of ranks. Lower is better.
+pub data Range { best: Int, worst: Int }
+
+pub fn Range.is_exact(self) -> Bool { @best == @worst }
+
+pub type Prize =
+  | settled(Boat)
+  | tied(List<Boat>)  // Their totals are known and equal.
+  | open(List<Boat>)
+
+pub data Series {
+  points: List<List<Range>>,  // For each boat, in each race.
+  totals: List<Range>,
+  ranks: List<Range>,
+  prizes: List<Prize>,  // First prize comes first.
+}
+
+pub fn score(races: [Race], boat_count: Size, prize_count: Size) -> Series {
+  require every race in races { race.placings.size == boat_count }
+  claim result.totals.size == boat_count and result.prizes.size == min(prize_count, boat_count)
+
+  // A boat's points in each race allow for every place that it may have had, and for not finishing.
+  claim every boat in 0..boat_count {
+    result.points[boat].size == races.size and every at, race in races {
+      covers(result.points[boat][at], race.placings[boat], boat_count)
+    }
+  }
+
+  // However a boat's races turn out, its total is in its range.
+  claim every boat in 0..boat_count {
+    every scores: [Int] {
+      if are_within(scores, result.points[boat]) {
+        result.totals[boat].best <= net_total(scores) <= result.totals[boat].worst
+      }
+    }
+  }
+
+  // However the totals turn out, a settled prize goes to that boat, with no tie.
+  claim every at, prize in result.prizes {
+    every totals: [Int] {
+      if prize is :settled(boat) and are_within(totals, result.totals) {
+        wins_outright(totals, boat, at + 1)
+      }
+    }
+  } by {
+    if prize is :settled(boat) and are_within(totals, result.totals) {
+      rank_is_in_range(result.totals, totals, result.totals[boat], totals[boat])
+    }
+  }
+
+  // A prize is settled exactly when some boat can have no other rank.
+  claim result.ranks == result.totals.map(total => rank_range(result.totals, total))
+  claim every at, prize in result.prizes {
+    (prize is :settled(_)) == any rank in result.ranks { rank.best == at + 1 == rank.worst }
+  }
+
+  points = List.filled_by(boat_count, boat => {
+    races.map(race => points_for(race.placings[boat], boat_count))
+  })
+
+  totals = points.map(each => total_range(each))
+  ranks = totals.map(total => rank_range(totals, total))
+  prizes = List.filled_by(min(prize_count, boat_count), at => award(at + 1, totals, ranks))
+  Series { points, totals, ranks, prizes }
+}
+
+// A boat scores its place, or one more than the number of entrants if it didn't finish.
+fn points_for(placing: Placing?, boat_count: Size) -> Range {
+  no_finish = boat_count + 1
+  found = placing else return Range { best: no_finish, worst: no_finish }
+  Range { best: found.best, worst: if found.surely_finished { found.worst } else { no_finish } }
+}
+
+fn total_range(points: [Range]) -> Range {
+  claim result.best == net_total(points.map(range => range.best))
+  claim result.worst == net_total(points.map(range => range.worst))
+  claim every scores: [Int] {
+    if are_within(scores, points) { result.best <= net_total(scores) <= result.worst }
+  } by {
+    lower_scores_total_less(points.map(range => range.best), scores)
+    lower_scores_total_less(scores, points.map(range => range.worst))
+  }
+
+  Range {
+    best: total_after_drop(points.map(range => range.best)),
+    worst: total_after_drop(points.map(range => range.worst)),
+  }
+}
+
+pub fn has_drop(race_count: Size) -> Bool { race_count >= 2 }
+
+pub fn total_after_drop(scores: [Int]) -> Int {
+  claim result == net_total(scores)
+
+  if has_drop(scores.size) and scores.max() is some(worst) {
+    scores.sum() - worst
+  } else {
+    scores.sum()
+  }
+}
+
+// A boat that could tie with another could have either of their ranks.
+fn rank_range(totals: [Range], own: Range) -> Range {
+  Range {
+    best: 1 + totals.count(other => other.worst < own.best),
+    worst: totals.count(other => other.best <= own.worst),
+  }
+}
+
+fn award(place: Int, totals: [Range], ranks: [Range]) -> Prize {
+  claim if result is :settled(boat) {
+    boat < ranks.size and ranks[boat].best == place and ranks[boat].worst == place
+  } else {
+    every rank in ranks { rank.best != place or rank.worst != place }
+  }
+
+  if ranks.find(Range { best: place, worst: place }) is some(boat) { return :settled(boat) }
+
+  rivals = every_boat(ranks.size).filter(boat => ranks[boat].best <= place <= ranks[boat].worst)
+  if rivals.all(boat => totals[boat].is_exact()) { :tied(rivals) } else { :open(rivals) }
+}
+
+pub spec fn are_within(values: [Int], ranges: [Range]) -> Bool {
+  values.size == ranges.size
+    and every at in 0..values.size { ranges[at].best <= values[at] <= ranges[at].worst }
+}
+
+spec fn covers(points: Range, placing: Placing?, boat_count: Int) -> Bool {
+  match placing {
+    some(found) if found.surely_finished =>
+      points.best == found.best and points.worst == found.worst
+    some(found) => points.best == found.best and points.worst == boat_count + 1
+    none => points.best == boat_count + 1 == points.worst
+  }
+}
+
+// The sum of the scores, less the worst if there are several.
+pub spec fn net_total(scores: [Int]) -> Int {
+  if scores.size < 2 { scores.sum() } else { scores.sum() - (scores.max() else 0) }
+}
+
+pub spec fn wins_outright(totals: [Int], boat: Int, place: Int) -> Bool {
+  0 <= boat < totals.size
+    and totals.count(total => total < totals[boat]) == place - 1
+    and totals.count(total => total == totals[boat]) == 1
+}
+
+proof fn lower_scores_total_less(low: [Int], high: [Int]) {
+  require low.size == high.size, every at in 0..low.size { low[at] <= high[at] }
+  claim net_total(low) <= net_total(high)
+}
+
+proof fn rank_is_in_range(ranges: [Range], totals: [Int], own: Range, total: Int) {
+  require are_within(totals, ranges), own.best <= total <= own.worst
+  claim ranges.count(other => other.worst < own.best) <= totals.count(other => other < total)
+  claim totals.count(other => other < total) + totals.count(other => other == total)
+    <= ranges.count(other => other.best <= own.worst)
+
+  if totals.size > 0 {
+    rank_is_in_range(ranges[..totals.size - 1], totals[..totals.size - 1], own, total)
+  }
+}

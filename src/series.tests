@@ -1,0 +1,43 @@
+import ./helpers { fleet, races_of }
+
+// These boats' sail numbers are their positions in the entry list.
+fn scored(races: [Str], prize_count: Size = 3) -> Series {
+  score(races_of(fleet("0 1 2 3"), races), 4, prize_count)
+}
+
+fn totals_of(races: [Str]) -> Text {
+  scored(races).totals.map(total => places.describe_range(total.best, total.worst)).join(" ")
+}
+
+test "each boat's worst race is dropped, once" {
+  expect totals_of(["0 1 2 3", "3 0 1 2", "0 1 2 3"]) == "2 4 6 5"
+  expect totals_of(["0 1 2 3", "3 2 1 0"]) == "1 2 2 1"
+}
+
+test "the only race isn't dropped" { expect totals_of(["1 0 3 2"]) == "2 1 4 3" }
+
+test "a boat that didn't finish scores one more than the number of entrants" {
+  expect totals_of(["0 1", "0 1", "2 0 1"]) == "2 4 6 10"
+  expect totals_of(["0 1 | 0"]) == "1 2-5 5 5"
+}
+
+test "the race that's dropped can differ between a boat's best and its worst" {
+  expect totals_of(["0 1 2 3 | 1 2 3 0", "1 0 2 3", "1 2 0 3"]) == "3-5 2 4-5 7-8"
+}
+
+test "a dispute leaves a prize settled if the totals can't meet" {
+  races: [Str] = ["0 1 2 3", "0 1 2 3", "0 1 2 3", "0 1 2 3 | 1 0 2 3"]
+  expect scored(races).prizes == [:settled(0), :settled(1), :settled(2)]
+}
+
+test "a prize is open if the totals could even tie" {
+  expect scored(["0 1 2 3", "0 1 2 3 | 1 0 2 3"]).prizes
+    == [:open([0, 1]), :open([0, 1]), :settled(2)]
+}
+
+test "equal totals are a tie, and not a settled prize" {
+  expect scored(["0 1 2 3", "1 0 2 3"]).prizes == [:tied([0, 1]), :tied([0, 1]), :settled(2)]
+  expect scored(["0 1 2 3", "0 1 3 2"]).prizes == [:settled(0), :settled(1), :tied([2, 3])]
+}
+
+test "there are no more prizes than boats" { expect scored(["0 1 2 3"], 9).prizes.size == 4 }
