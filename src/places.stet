@@ -2,6 +2,7 @@
 
 import ./bunches { Bunch, Confirmed, Lines, are_in_order, is_at, is_on }
 import ./numbers { Boat, Reading }
+import ./wording
 
 // If the boat finished, it was in a place from best to worst.
 pub data Placing { best: Int, worst: Int, surely_finished: Bool }
@@ -90,12 +91,8 @@ pub fn in_order(bunch: Bunch) -> List<Boat> {
 // As in "3", "2-4" or "3/DNF".
 pub fn describe(placing: Placing?) -> Text {
   found = placing else return "DNF"
-  places = describe_range(found.best, found.worst)
+  places = wording.range(found.best, found.worst)
   if found.surely_finished { places } else { "{places}/DNF" }
-}
-
-pub fn describe_range(low: Int, high: Int) -> Text {
-  if low == high { "{low}" } else { "{low}-{high}" }
 }
 
 proof fn agreed_order_is_kept(lines: Lines, race: [Bunch], leader: Boat, follower: Boat) {

@@ -94,7 +94,18 @@ fn total_range(points: [Range]) -> Range {
 
 pub fn has_drop(race_count: Size) -> Bool { race_count >= 2 }
 
-pub fn total_after_drop(scores: [Int]) -> Int {
+// Finds the race that's a boat's worst however the disputes are settled, if there's one.
+pub fn surely_dropped(points: [Range]) -> Size? {
+  if not has_drop(points.size) { return none }
+  worst = try points.find_max_by(range => (range.worst, range.best))
+  for at, other in points {
+    if at != worst and other.worst > points[worst].best { return none }
+  }
+
+  worst
+}
+
+fn total_after_drop(scores: [Int]) -> Int {
   claim result == net_total(scores)
 
   if has_drop(scores.size) and scores.max() is some(worst) {

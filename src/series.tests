@@ -1,4 +1,5 @@
 import ./helpers { fleet, races_of }
+import ./wording
 
 // These boats' sail numbers are their positions in the entry list.
 fn scored(races: [Str], prize_count: Size = 3) -> Series {
@@ -6,7 +7,7 @@ fn scored(races: [Str], prize_count: Size = 3) -> Series {
 }
 
 fn totals_of(races: [Str]) -> Text {
-  scored(races).totals.map(total => places.describe_range(total.best, total.worst)).join(" ")
+  scored(races).totals.map(total => wording.range(total.best, total.worst)).join(" ")
 }
 
 test "each boat's worst race is dropped, once" {
@@ -41,3 +42,11 @@ test "equal totals are a tie, and not a settled prize" {
 }
 
 test "there are no more prizes than boats" { expect scored(["0 1 2 3"], 9).prizes.size == 4 }
+
+test "a race is surely dropped if no other could be worse" {
+  second = Range { best: 2, worst: 2 }
+  expect surely_dropped([second, Range { best: 2, worst: 4 }]) == 1
+  expect surely_dropped([Range { best: 1, worst: 2 }, second]) == 1
+  expect surely_dropped([second, Range { best: 1, worst: 4 }]) is none
+  expect surely_dropped([second]) is none
+}

@@ -1,0 +1,75 @@
+// These tests run the real main on a simulated machine.
+import server/scenarios { CommandResult, run_command, write_file }
+
+fn with_day(a: Str, b: Str, scene: fn()) {
+  files: [(Str, [u8])] = [("entries", "142 Kestrel\n357 Tern\n8\n"), ("ann", a), ("bob", b)]
+  scenarios.run(main, autostart: false, files: files, scene)
+}
+
+fn refusal(exit_code: u8, message: Str) -> CommandResult {
+  CommandResult { exit_code, stderr: "finish-sheets: {message}\n" }
+}
+
+test "a day without disputes" with scenarios {
+  with_day("1: 42 57 8\n2: 42 8\n3:\n10: 57 42 8", "10: 357 142 8\n2: 142 8\n1: 142 357 8", () => {
+    expect run_command("entries ann bob --prizes 2") == CommandResult {
+      stdout: """
+        PRIZES
+        1st  settled  142 Kestrel (2 points)
+        2nd  settled  357 Tern (3 points)
+
+        SERIES
+        Rank  Sail  Boat     Total  R1   R2     R10
+        1     142   Kestrel  2      1    1      (2)
+        2     357   Tern     3      2    (DNF)  1
+        3     8              5      (3)  2      3
+        DNF (did not finish) scores 4. Each boat's worst race is dropped, and is in ( ) if it's known.
+
+        """,
+    }
+  })
+}
+
+test "open and tied prizes name the boats" with scenarios {
+  with_day("1: 42 57 8", "1: 57 42 8", () => {
+    report = run_command("entries ann bob").stdout
+    expect report.contains("1st  open     142 Kestrel (1-2 points) or 357 Tern (1-2 points)\n")
+    expect report.contains("3rd  settled  8 (3 points)\n")
+    expect report.contains("With only one race, nothing is dropped.")
+  })
+}
+
+test "a tie is left to the officer" with scenarios {
+  with_day("1: 42 57 8\n2: 57 42 8", "1: 42 57 8\n2: 57 42 8", () => {
+    report = run_command("entries ann bob").stdout
+    expect report.contains("1st  tied     142 Kestrel (1 point) and 357 Tern (1 point)\n")
+    expect report.contains("use the club's tie-break")
+  })
+}
+
+test "a mistake in a file exits with 1, and says where it is" with scenarios {
+  with_day("1: 42", "1: 42\n1: 8", () => {
+    expect run_command("entries ann bob")
+      == refusal(1, "bob: line 2: race 1 is already on this sheet")
+
+    write_file("twice", "8\n8")
+    expect run_command("twice ann bob")
+      == refusal(1, "twice: line 2: 8 is already on the entry list")
+
+    write_file("empty", "")
+    write_file("blank", "1:\n2:")
+    expect run_command("empty ann bob") == refusal(1, "empty: no boats are entered")
+    expect run_command("entries empty blank")
+      == refusal(1, "neither sheet has a race with a boat in it")
+  })
+}
+
+test "a wrong command line or an unreadable file exits with 2" with scenarios {
+  with_day("1: 42", "1: 42", () => {
+    expect run_command("entries ann cat") == refusal(2, "cat: no such file or folder")
+    expect run_command("entries ann ./ann") == refusal(2, "the two sheets are the same file")
+    expect run_command("entries ann").exit_code == 2
+    expect run_command("entries ann bob --prizes 0").exit_code == 2
+    expect run_command("entries ann bob --prizes 9223372036854775807").exit_code == 0
+  })
+}

@@ -1,0 +1,76 @@
+// Writes the race officer's report.
+
+import unicode
+import ./day { Day }
+import ./numbers { Boat, every_boat }
+import ./places
+import ./series { Prize, Range }
+import ./wording { listed, ordinal }
+
+pub fn write(day: Day) -> Text { [prizes_section(day), series_section(day)].join("\n") }
+
+fn prizes_section(day: Day) -> Text {
+  var rows = List<List<Text>>()
+  for at, prize in day.series.prizes {
+    (status, boats) = match prize {
+      :settled(boat) => ("settled", with_total(day, boat))
+      :tied(boats) => ("tied", rivals(day, boats, "and"))
+      :open(boats) => ("open", rivals(day, boats, "or"))
+    }
+
+    rows.push([ordinal(at + 1), status, boats])
+  }
+
+  var text = "PRIZES\n" + unicode.format_table(rows, [])
+  if day.series.prizes.any(prize => prize is :tied(_)) {
+    text.add("No dispute can separate tied boats, so use the club's tie-break.\n")
+  }
+
+  text
+}
+
+fn rivals(day: Day, boats: [Boat], conjunction: Str) -> Text {
+  listed(by_standing(day, boats).map(boat => with_total(day, boat)), conjunction)
+}
+
+// As in "142 Kestrel (4-6 points)".
+fn with_total(day: Day, boat: Boat) -> Text {
+  entrant = day.entrants[boat]
+  total = day.series.totals[boat]
+  label = if entrant.name.is_empty() { entrant.sail } else { "{entrant.sail} {entrant.name}" }
+  "{label} ({wording.range_of(total.best, total.worst, "point")})"
+}
+
+fn by_standing(day: Day, boats: [Boat]) -> List<Boat> {
+  boats.sorted_by(boat => (day.series.totals[boat].best, day.series.totals[boat].worst))
+}
+
+fn series_section(day: Day) -> Text {
+  heading: List<Text> = ["Rank", "Sail", "Boat", "Total"]
+  var rows: List<List<Text>> = [heading + day.race_numbers.map(number => "R{number}")]
+  for boat in by_standing(day, every_boat(day.entrants.size)) { rows.push(series_row(day, boat)) }
+
+  drop = if series.has_drop(day.races.size) {
+    "Each boat's worst race is dropped, and is in ( ) if it's known."
+  } else {
+    "With only one race, nothing is dropped."
+  }
+
+  no_finish = "DNF (did not finish) scores {day.entrants.size + 1}."
+  "SERIES\n{unicode.format_table(rows, [])}{no_finish} {drop}\n"
+}
+
+fn series_row(day: Day, boat: Boat) -> List<Text> {
+  entrant = day.entrants[boat]
+  rank = range_text(day.series.ranks[boat])
+  var row: List<Text> = [rank, entrant.sail, entrant.name, range_text(day.series.totals[boat])]
+  dropped = series.surely_dropped(day.series.points[boat])
+  for at, race in day.races {
+    cell = places.describe(race.placings[boat])
+    row.push(if dropped == at { "({cell})" } else { cell })
+  }
+
+  row
+}
+
+fn range_text(range: Range) -> Text { wording.range(range.best, range.worst) }
