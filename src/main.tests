@@ -18,6 +18,8 @@ test "a day without disputes" with scenarios {
         1st  settled  142 Kestrel (2 points)
         2nd  settled  357 Tern (3 points)
 
+        No dispute can change the prizes.
+
         SERIES
         Rank  Sail  Boat     Total  R1   R2     R10
         1     142   Kestrel  2      1    1      (2)
@@ -36,6 +38,34 @@ test "open and tied prizes name the boats" with scenarios {
     expect report.contains("1st  open     142 Kestrel (1-2 points) or 357 Tern (1-2 points)\n")
     expect report.contains("3rd  settled  8 (3 points)\n")
     expect report.contains("With only one race, nothing is dropped.")
+  })
+}
+
+test "disputes are numbered in the order in which to settle them" with scenarios {
+  with_day("1: 42 57 8\n2: 42 57 8\n3: 8", "1: 42 57\n2: 57 42 8\n3: 8", () => {
+    expect run_command("entries ann bob --prizes 1").stdout.contains("""
+      SETTLE THESE FIRST
+      1. Race 2, places 1-2: could change 1st prize
+         ann:  42 57
+         bob:  57 42
+         The order of 142 and 357 isn't agreed.
+         At stake: up to 1 point for 142 and 1 point for 357.
+
+      Correct the sheets as you settle each one, and run this again.
+
+      THESE CAN'T CHANGE THE PRIZES
+      2. Race 1, place 3
+         ann:  8
+         bob:  (nothing)
+         Only ann names 8.
+      """)
+  })
+}
+
+test "sheets with the same name are told apart by their folders" with scenarios {
+  with_day("1: 42 57", "", () => {
+    write_file("later/ann", "1: 57 42")
+    expect run_command("entries ann later/ann").stdout.contains("   later/ann:  57 42\n")
   })
 }
 

@@ -80,6 +80,15 @@ fn is_ahead(leader: Confirmed, follower: Confirmed) -> Bool {
   leader.a.last < follower.a.first and leader.b.last < follower.b.first
 }
 
+// The confirmed boats that are neither surely ahead of nor surely behind some other.
+pub fn unordered_boats(bunch: Bunch) -> List<Boat> {
+  unordered = bunch.confirmed.filter(this => bunch.confirmed.any(other => {
+    other.boat != this.boat and not is_ahead(this, other) and not is_ahead(other, this)
+  }))
+
+  unordered.sorted_by(each => each.a.first).map(each => each.boat)
+}
+
 // A bunch's boats, in an order that agrees with both sheets wherever they agree with each other.
 pub fn in_order(bunch: Bunch) -> List<Boat> {
   bunch.boats().sorted_by(boat => {

@@ -2,12 +2,26 @@
 
 import unicode
 import ./day { Day }
+import ./disputes { Dispute }
 import ./numbers { Boat, every_boat }
 import ./places
+import ./reasons
 import ./series { Prize, Range }
 import ./wording { listed, ordinal }
 
-pub fn write(day: Day) -> Text { [prizes_section(day), series_section(day)].join("\n") }
+pub fn write(day: Day) -> Text {
+  found = disputes.find(day.races, day.series)
+  urgent = found.filter(dispute => not dispute.can_wait())
+  others = found.filter(dispute => dispute.can_wait())
+
+  var sections: List<Text> = [prizes_section(day), urgent_section(day, urgent)]
+  if not others.is_empty() {
+    sections.push("THESE CAN'T CHANGE THE PRIZES\n" + numbered(day, others, urgent.size + 1))
+  }
+
+  sections.push(series_section(day))
+  sections.join("\n")
+}
 
 fn prizes_section(day: Day) -> Text {
   var rows = List<List<Text>>()
@@ -43,6 +57,48 @@ fn with_total(day: Day, boat: Boat) -> Text {
 
 fn by_standing(day: Day, boats: [Boat]) -> List<Boat> {
   boats.sorted_by(boat => (day.series.totals[boat].best, day.series.totals[boat].worst))
+}
+
+fn urgent_section(day: Day, urgent: [Dispute]) -> Text {
+  if urgent.is_empty() { return "No dispute can change the prizes.\n" }
+  advice = "Correct the sheets as you settle each one, and run this again."
+  "SETTLE THESE FIRST\n{numbered(day, urgent, 1)}\n{advice}\n"
+}
+
+fn numbered(day: Day, found: [Dispute], first_number: Int) -> Text {
+  var paragraphs = List<Text>()
+  for at, dispute in found {
+    label = "{first_number + at}. "
+    indent = " ".repeat(label.size)
+    details = dispute_details(day, dispute).map(line => "{indent}{line}\n").join("")
+    paragraphs.push("{label}{dispute_heading(day, dispute)}\n{details}")
+  }
+
+  paragraphs.join("\n")
+}
+
+fn dispute_heading(day: Day, dispute: Dispute) -> Text {
+  noun = if dispute.places.is_exact() { "place" } else { "places" }
+  heading = "Race {day.race_numbers[dispute.race]}, {noun} {range_text(dispute.places)}"
+  if dispute.can_wait() { return heading }
+  "{heading}: could change {listed(dispute.prizes.map(place => ordinal(place)), "or")} prize"
+}
+
+fn dispute_details(day: Day, dispute: Dispute) -> List<Text> {
+  rows: List<List<Text>> = reasons.excerpts(day, dispute.race, dispute.bunch)
+    .map(excerpt => ["{excerpt.sheet}:", excerpt.as_typed()])
+  var lines: List<Text> = unicode.format_table(rows, []).lines().map(line => "{line}")
+  lines.append(reasons.for_dispute(day, dispute.race, dispute.bunch))
+
+  if not dispute.can_wait() {
+    stakes = dispute.stakes.map(stake => {
+      "{stake.points.with_noun("point")} for {day.entrants[stake.boat].sail}"
+    })
+
+    lines.push("At stake: up to {listed(stakes, "and")}.")
+  }
+
+  lines
 }
 
 fn series_section(day: Day) -> Text {

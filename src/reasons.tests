@@ -1,0 +1,33 @@
+import ./day { Volunteer }
+import ./helpers { fleet }
+import ./input
+
+fn one_race(sails: Str, a: Str, b: Str) -> Day {
+  ann = Volunteer { name: "ann", sheet: input.parse_sheet("1: {a}") }
+  bob = Volunteer { name: "bob", sheet: input.parse_sheet("1: {b}") }
+  Day(fleet(sails), ann, bob, 3)
+}
+
+// Explains the first bunch.
+fn why(sails: Str, a: Str, b: Str) -> List<Text> {
+  day = one_race(sails, a, b)
+  for_dispute(day, 0, day.races[0].bunches[0])
+}
+
+test "a different order names its boats" {
+  expect why("1 2 3", "3 1 2", "1 2 3") == ["The order of 3, 1 and 2 isn't agreed."]
+}
+
+test "an omission names the sheet that has the boat" {
+  expect why("1 2 3", "3", "1 2 3") == [
+    "Only bob names 1 and 2.",
+    "0-2 boats finished here, so the places behind are in doubt too.",
+  ]
+}
+
+test "an open number lists its choices once" {
+  expect why("142 242", "42 42", "142 242")
+    == ["42 on ann could be 142 or 242.", "Only bob names 142 and 242."]
+  expect why("7 17", "7", "17")[0] == "7 on ann could be 7 or 17 (write =7 for boat 7)."
+  expect why("1 2 3", "9 3", "3")[0] == "9 on ann could be 1 or 2, or a boat that isn't racing."
+}
