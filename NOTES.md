@@ -4,7 +4,7 @@
 - **How are ties broken?** The spec gives no tie-break, and says that only totals settle a prize. So boats on equal totals are shown as tied, the prize isn't called settled, and the officer applies the club's rule.
 - **Is the only race of the day dropped?** That would put every boat on 0 points, so nothing is dropped until there are two races.
 - **Did a boat that's on only one sheet finish?** One volunteer may have missed it, or the other may have written it by mistake. Both are kept open, so that a prize never rests on one volunteer's word.
-- **Is elimination a guess?** With 142 and 242 entered, "42" is read as 142 if 242 is elsewhere on the same line, since a boat finishes once. The report says so each time. The other sheet is never used to pick between two boats.
+- **Is elimination a guess?** With 142 and 242 entered, "42" is read as 142 if 242 is elsewhere on the same line, since a boat finishes once. The report points out each shortened number that's read this way. The other sheet is never used to pick between two boats.
 
 ## Rules that must always hold
 1. A boat placed ahead of another on both sheets always stays ahead.

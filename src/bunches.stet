@@ -30,6 +30,10 @@ pub fn Bunch.most_finishers(self) -> Int { @confirmed.size + @most_extra }
 
 pub fn Bunch.boats(self) -> List<Boat> { @confirmed.map(each => each.boat) + @doubtful }
 
+pub fn Bunch.is_disputed(self) -> Bool {
+  @confirmed.size + @doubtful.size > 1 or @fewest_extra < @most_extra
+}
+
 pub fn Bunch.confirms(self, boat: Boat) -> Bool { @confirmed.any(each => each.boat == boat) }
 
 pub spec fn is_at(line: [Reading], at: Int, boat: Int) -> Bool {

@@ -46,7 +46,7 @@ fn find_in_race(race: Race, at: Size, contenders: [Boat], scored: Series) -> Lis
     inside = behind.filter(stake => boats.has(stake.boat))
     behind.retain(stake => not boats.has(stake.boat))
 
-    if boats.size > 1 or bunch.fewest_extra < bunch.most_extra {
+    if bunch.is_disputed() {
       stakes = stakes_in(bunch, inside, behind)
       found.push(Dispute {
         race: at,

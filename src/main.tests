@@ -27,6 +27,11 @@ test "a day without disputes" with scenarios {
         3     8              5      (3)  2      3
         DNF (did not finish) scores 4. Each boat's worst race is dropped, and is in ( ) if it's known.
 
+        FINISHING ORDERS
+        Race 1: 142 357 8
+        Race 2: 142 8
+        Race 10: 357 142 8
+
         """,
     }
   })
@@ -58,6 +63,20 @@ test "disputes are numbered in the order in which to settle them" with scenarios
          ann:  8
          bob:  (nothing)
          Only ann names 8.
+      """)
+  })
+}
+
+test "the merged orders mark what's disputed" with scenarios {
+  with_day("1: 8 57 42\n2: 42 57 8\n3: 8 99 42 57", "1: 57 42 8\n2: 42 8\n3: 8 42 57", () => {
+    expect run_command("entries ann bob").stdout.ends_with("""
+      FINISHING ORDERS
+      Race 1: [357 8 142]
+      Race 2: 142 [357?] 8
+      Race 3: 8 142 357
+         99 on ann is left out, as the line has every entrant without it.
+      Boats in [ ] are disputed, and one with a ? may not have finished.
+
       """)
   })
 }

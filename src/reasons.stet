@@ -1,4 +1,4 @@
-// Explains, in sentences, why a bunch is in doubt.
+// Explains, in sentences, why a bunch is in doubt and how its numbers were read.
 
 import ./bunches { Bunch }
 import ./day { Day }
@@ -77,6 +77,35 @@ fn whole_number_hint(day: Day, written: Written, boats: [Boat]) -> Text {
   } else {
     ""
   }
+}
+
+// Points out what was deduced or passed over, which may show a slip even where nothing is disputed.
+pub fn for_readings(day: Day, excerpt: Excerpt) -> List<Text> {
+  var notes = List<Text>()
+  for at, reading in excerpt.readings {
+    written = excerpt.written[at]
+    subject = "{written.as_typed()} on {excerpt.sheet}"
+    match reading {
+      :boat(boat) => {
+        sail = day.entrants[boat].sail
+        ruled_out = numbers.fitting_boats(written, day.entrants).filter(other => other != boat)
+        if written.as_typed() != sail and not ruled_out.is_empty() {
+          notes.push_unique(
+            "{subject} is {sail}, as the line also has {sails(day, ruled_out, "and")}."
+          )
+        }
+
+        if excerpt.readings[..at].has(reading) {
+          notes.push_unique("{sail} is on {excerpt.sheet} more than once.")
+        }
+      }
+      :unmatched(lacking) if lacking.is_empty() =>
+        notes.push_unique("{subject} is left out, as the line has every entrant without it.")
+      :unmatched(_) | :one_of(_) => {}  // These are explained with their dispute.
+    }
+  }
+
+  notes
 }
 
 fn sails(day: Day, boats: [Boat], conjunction: Str) -> Text {

@@ -1,6 +1,7 @@
 // Writes the race officer's report.
 
 import unicode
+import ./bunches { Bunch }
 import ./day { Day }
 import ./disputes { Dispute }
 import ./numbers { Boat, every_boat }
@@ -20,6 +21,7 @@ pub fn write(day: Day) -> Text {
   }
 
   sections.push(series_section(day))
+  sections.push(orders_section(day))
   sections.join("\n")
 }
 
@@ -127,6 +129,32 @@ fn series_row(day: Day, boat: Boat) -> List<Text> {
   }
 
   row
+}
+
+fn orders_section(day: Day) -> Text {
+  var text = "FINISHING ORDERS\n"
+  for at, race in day.races {
+    order = race.bunches.filter_map(bunch => bunch_text(day, bunch)).join(" ")
+    text.add("Race {day.race_numbers[at]}: {order}\n")
+    for excerpt in race.bunches.flat_map(bunch => reasons.excerpts(day, at, bunch)) {
+      for note in reasons.for_readings(day, excerpt) { text.add("   {note}\n") }
+    }
+  }
+
+  if day.races.any(race => race.bunches.any(bunch => bunch.is_disputed())) {
+    text.add("Boats in [ ] are disputed, and one with a ? may not have finished.\n")
+  }
+
+  text
+}
+
+fn bunch_text(day: Day, bunch: Bunch) -> Text? {
+  boats = places.in_order(bunch).map(boat => {
+    sail = day.entrants[boat].sail
+    if places.place_in_bunch(bunch, boat).surely_finished { sail } else { "{sail}?" }
+  })
+
+  if bunch.is_disputed() { "[{boats.join(" ")}]" } else { boats.first() }
 }
 
 fn range_text(range: Range) -> Text { wording.range(range.best, range.worst) }
