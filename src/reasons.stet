@@ -54,7 +54,9 @@ pub fn for_dispute(day: Day, race: Size, bunch: Bunch) -> List<Text> {
 
   if bunch.fewest_extra < bunch.most_extra {
     counts = wording.range(bunch.fewest_finishers(), bunch.most_finishers())
-    reasons.push("{counts} boats finished here, so the places behind are in doubt too.")
+    is_last = day.races[race].bunches.last()?.end == bunch.end
+    effect = if is_last { "" } else { ", so the places behind are in doubt too" }
+    reasons.push("{counts} boats finished here{effect}.")
   }
 
   reasons

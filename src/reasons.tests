@@ -23,6 +23,8 @@ test "an omission names the sheet that has the boat" {
     "Only bob names 1 and 2.",
     "0-2 boats finished here, so the places behind are in doubt too.",
   ]
+
+  expect why("1 2", "1", "") == ["Only ann names 1.", "0-1 boats finished here."]
 }
 
 test "an open number lists its choices once" {
