@@ -1,0 +1,36 @@
+#!/bin/sh
+# Times a day far larger than any pond's: 300 boats and 50 races, with every kind of slip.
+set -eu
+boats=${BOATS:-300}
+races=${RACES:-50}
+
+awk -v boats="$boats" 'BEGIN { for (n = 0; n < boats; n++) print 1000 + n, "Boat", n }' > entries
+
+# One number in every `slips` is swapped with the next, and as many are omitted, shortened or unread.
+sheet() {
+  awk -v boats="$boats" -v races="$races" -v seed="$1" -v slips="$2" 'BEGIN {
+    srand(seed)
+    for (race = 1; race <= races; race++) {
+      printf "%d:", race
+      for (n = 0; n < boats; n++) {
+        sail = 1000 + (n + race) % boats
+        slip = int(rand() * slips)
+        if (slip == 0 && n + 1 < boats) printf " %d %d", 1000 + (++n + race) % boats, sail
+        else if (slip == 1) continue
+        else if (slip == 2) printf " %02d", sail % 100
+        else if (slip == 3) printf " ?"
+        else printf " %d", sail
+      }
+      print ""
+    }
+  }'
+}
+
+for slips in 1000 50 4; do
+  sheet 1 "$slips" > ann
+  sheet 2 "$slips" > bob
+  start=$(date +%s)
+  "$PROGRAM" entries ann bob > out
+  [ "$(grep -c '^Race [0-9]*:' out)" = "$races" ]
+  echo "each slip 1 time in $slips: $(( $(date +%s) - start )) s, $(wc -c < out) bytes"
+done
