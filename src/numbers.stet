@@ -57,6 +57,12 @@ pub fn read_line(line: [Written], entrants: [Entrant]) -> List<Reading> {
     }
   }
 
+  // A number that fits just one entrant is read as that boat.
+  claim every at in 0..line.size {
+    fitting = fitting_boats(line[at], entrants)
+    if fitting.size == 1 { result[at] is :boat(boat) and boat == fitting[0] }
+  }
+
   // A number is read as a boat that it fits, and only if any other that it fits is on the line too.
   claim every at in 0..line.size {
     if result[at] is :boat(boat) {
@@ -80,6 +86,7 @@ pub fn every_boat(boat_count: Size) -> List<Boat> { List.filled_by(boat_count, b
 
 pub fn fitting_boats(written: Written, entrants: [Entrant]) -> List<Boat> {
   claim every boat in result { boat < entrants.size and fits(written, entrants[boat].sail) }
+  claim every late in 1..result.size { result[late - 1] < result[late] }
   claim every boat in 0..entrants.size {
     if fits(written, entrants[boat].sail) { result.has(boat) }
   }
@@ -99,6 +106,10 @@ fn to_reading(choices: [Boat], lacking: [Boat]) -> Reading {
 // others. Each round treats all the numbers alike, so that none wins a boat by being written first.
 fn eliminate(fitting: [List<Boat>]) -> List<List<Boat>> {
   claim is_narrowed(fitting, result)
+  claim every at, boats in fitting {
+    if boats.size == 1 { result[at] == boats }
+  }
+
   claim every seen: [Int] {
     if are_distinct(seen) and allows(fitting, fitting, seen) { allows(fitting, result, seen) }
   }
@@ -106,6 +117,10 @@ fn eliminate(fitting: [List<Boat>]) -> List<List<Boat>> {
   var choices = copy fitting
   loop {
     invariant is_narrowed(fitting, choices)
+    invariant every at, boats in fitting {
+      if boats.size == 1 { choices[at] == boats }
+    }
+
     invariant every seen: [Int] {
       if are_distinct(seen) and allows(fitting, fitting, seen) { allows(fitting, choices, seen) }
     }
