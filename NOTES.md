@@ -13,3 +13,15 @@
 4. Each boat's worst race is dropped, and its total is between the best and the worst that are shown.
 5. If either volunteer got a race right, every boat's true place is in the range that it's given.
 6. A dispute that I'm told can wait can't change who gets a prize.
+
+## Other rules
+- Races are matched by their numbers, and scored in that order. A line may begin with "Race".
+- A race with no boats on either sheet wasn't sailed. One that's on only one sheet counts, and all its boats are in doubt.
+- A boat that's on neither sheet didn't finish, unless an open number could be it.
+- Numbers are shortened from the front only, so 14 doesn't fit 142. Letters match in either case, and 07 fits 7 as well as 107.
+- A number that fits nobody, or only boats that are elsewhere on its line, is like `?`. It could be a boat that isn't racing or any entrant that the line lacks, and it's never assigned.
+- Open numbers that look alike on the two sheets may be different boats.
+- Where both sheets have extra boats in the same bunch, at least as many finished as are on the sheet with fewer.
+- A boat that's written twice on a line could be at either place.
+- Disputes are listed by the highest prize that they could change, then by the points at stake, and then in the order of the day.
+- The same file can't be both sheets. An empty entry list, a sail number that's entered twice, a race that's on a sheet twice and a day with no races are refused.

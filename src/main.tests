@@ -122,3 +122,28 @@ test "a wrong command line or an unreadable file exits with 2" with scenarios {
     expect run_command("entries ann bob --prizes 9223372036854775807").exit_code == 0
   })
 }
+
+const example_entries: [u8] = embed "../example/entries.txt"
+const example_ann: [u8] = embed "../example/ann.txt"
+const example_bob: [u8] = embed "../example/bob.txt"
+
+test "the example in README.md" with scenarios {
+  with_day("", "", () => {
+    write_file("entries.txt", example_entries)
+    write_file("ann.txt", example_ann)
+    write_file("bob.txt", example_bob)
+    expect run_command("entries.txt ann.txt bob.txt").stdout.starts_with("""
+      PRIZES
+      1st  open     357 Tern (6 points) or 142 Kestrel (6-7 points)
+      2nd  open     357 Tern (6 points) or 142 Kestrel (6-7 points)
+      3rd  settled  8 Puffin (10 points)
+
+      SETTLE THESE FIRST
+      1. Race 3, places 2-3: could change 1st or 2nd prize
+         ann.txt:  57 142
+         bob.txt:  142 357
+         The order of 357 and 142 isn't agreed.
+         At stake: up to 1 point for 142.
+      """)
+  })
+}
