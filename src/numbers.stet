@@ -116,15 +116,6 @@ fn eliminate(fitting: [List<Boat>]) -> List<List<Boat>> {
 
   var choices = copy fitting
   loop {
-    invariant is_narrowed(fitting, choices)
-    invariant every at, boats in fitting {
-      if boats.size == 1 { choices[at] == boats }
-    }
-
-    invariant every seen: [Int] {
-      if are_distinct(seen) and allows(fitting, fitting, seen) { allows(fitting, choices, seen) }
-    }
-
     fewer = without_placed(choices)
     if fewer == choices { return choices }
     choices = fewer

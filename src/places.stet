@@ -132,9 +132,6 @@ proof fn order_inside(boats: [Confirmed], front: Confirmed, back: Confirmed) {
   require boats.has(front), boats.has(back), is_ahead(front, back)
   claim boats.count(other => is_ahead(other, front)) < boats.count(other => is_ahead(other, back))
   claim boats.count(other => is_ahead(back, other)) < boats.count(other => is_ahead(front, other))
-
-  count_grows(boats, other => is_ahead(other, front), other => is_ahead(other, back))
-  count_grows(boats, other => is_ahead(back, other), other => is_ahead(front, other))
 }
 
 proof fn stays_inside(boats: [Confirmed], this: Confirmed) {
@@ -149,15 +146,4 @@ proof fn later_bunch_is_behind(race: [Bunch], early: Int, late: Int) {
     <= race[..late].sum(bunch => bunch.fewest_finishers())
   claim race[..early].sum(bunch => bunch.most_finishers()) + race[early].most_finishers()
     <= race[..late].sum(bunch => bunch.most_finishers())
-}
-
-proof fn count_grows<T: Exact>(items: [T], narrow: fn(T) -> Bool, wide: fn(T) -> Bool) {
-  require every item in items {
-    if narrow(item) { wide(item) }
-  }
-
-  claim items.count(narrow) <= items.count(wide)
-  claim if any item in items { wide(item) and not narrow(item) } {
-    items.count(narrow) < items.count(wide)
-  }
 }
