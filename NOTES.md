@@ -22,6 +22,6 @@
 - A number that fits nobody, or only boats that are elsewhere on its line, is like `?`. It could be a boat that isn't racing or any entrant that the line lacks, and it's never assigned.
 - Open numbers that look alike on the two sheets may be different boats.
 - Where both sheets name extra entrants in the same bunch, at least as many finished as are on the sheet with fewer.
-- A boat that's written twice on a line could be at either place.
+- A boat that's written twice on a line could be at either place, so it doesn't show where a doubtful boat between the two crossed.
 - Disputes are listed by the highest prize that they could change, then by the points at stake, and then in the order of the day.
 - The same file can't be both sheets. An empty entry list, a sail number that's entered twice, a race that's on a sheet twice and a day with no races are refused.

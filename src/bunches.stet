@@ -155,7 +155,8 @@ fn entrants_seen(readings: [Reading]) -> Size {
 type Survey {
   lines: read Lines,
   confirmed: Set<Boat>,
-  reach: List<Cut>,  // For each boat, the position after the last number that could be it.
+  markers: Set<Boat>,  // The confirmed boats that show where a doubtful one crossed.
+  reach: List<Cut>,    // For each boat, the position after the last number that could be it.
 }
 
 fn Survey.new(lines: Lines, confirmed: [Confirmed], boat_count: Size) -> Survey {
@@ -168,13 +169,23 @@ fn Survey.new(lines: Lines, confirmed: [Confirmed], boat_count: Size) -> Survey 
     for boat in reading.boats() { reach[boat].b = at + 1 }
   }
 
-  Survey { lines, confirmed: Set.of(confirmed.map(each => each.boat)), reach }
+  boats = Set.of(confirmed.map(each => each.boat))
+  markers = confirmed.filter(each => {
+    not (spans_doubt(lines.a, each.a, boats) or spans_doubt(lines.b, each.b, boats))
+  })
+
+  Survey { lines, confirmed: boats, markers: Set.of(markers.map(each => each.boat)), reach }
 }
 
-// Finds the next cut that no boat could be on both sides of, and that has confirmed boats on one
-// side. Without those, nothing would order a boat that only a has against one that only b has.
+// A boat that's written both before and after a doubtful one could be on either side of it.
+fn spans_doubt(line: [Reading], span: Span, confirmed: Set<Boat>) -> Bool {
+  line[span.first..span.last].any(reading => reading.boats().any(boat => not confirmed.has(boat)))
+}
+
+// Finds the next cut that no boat could be on both sides of, and that has markers on one side.
+// Without those, nothing would order a boat that only a has against one that only b has.
 fn Survey.end_of_bunch(self, start: Cut) -> Cut {
-  var scanned = start, end = @skip_doubtful(start)
+  var scanned = start, end = @skip_to_markers(start)
   if end == start { end = Cut { a: start.a + 1, b: start.b + 1 } }
 
   while scanned != end {
@@ -184,24 +195,25 @@ fn Survey.end_of_bunch(self, start: Cut) -> Cut {
       end = Cut { a: max(end.a, @reach[boat].a), b: max(end.b, @reach[boat].b) }
     }
 
-    if end == scanned and not @follows_confirmed(end) { end = @skip_doubtful(end) }
+    if end == scanned and not @follows_markers(end) { end = @skip_to_markers(end) }
   }
 
   end
 }
 
-fn Survey.skip_doubtful(self, start: Cut) -> Cut {
+fn Survey.skip_to_markers(self, start: Cut) -> Cut {
   var end = start
-  while end.a < @lines.a.size and not @is_confirmed(@lines.a[end.a]) { end.a += 1 }
-  while end.b < @lines.b.size and not @is_confirmed(@lines.b[end.b]) { end.b += 1 }
+  while end.a < @lines.a.size and not @is_marker(@lines.a[end.a]) { end.a += 1 }
+  while end.b < @lines.b.size and not @is_marker(@lines.b[end.b]) { end.b += 1 }
   end
 }
 
-fn Survey.follows_confirmed(self, cut: Cut) -> Bool {
-  cut.a > 0
-    and cut.b > 0
-    and @is_confirmed(@lines.a[cut.a - 1])
-    and @is_confirmed(@lines.b[cut.b - 1])
+fn Survey.follows_markers(self, cut: Cut) -> Bool {
+  cut.a > 0 and cut.b > 0 and @is_marker(@lines.a[cut.a - 1]) and @is_marker(@lines.b[cut.b - 1])
+}
+
+fn Survey.is_marker(self, reading: Reading) -> Bool {
+  reading is :boat(boat) and @markers.has(boat)
 }
 
 fn Survey.is_confirmed(self, reading: Reading) -> Bool {

@@ -43,6 +43,13 @@ test "a boat that's written twice is in one bunch with those between" {
   expect bunched("1 2 3", "1 2 1 3", "1 2 3") == "1 2 | 3"
 }
 
+test "a boat that's written on both sides of a doubtful one doesn't show where that crossed" {
+  expect bunched("1 2 3 4", "1 2 1 4", "3 1 4") == "1 (2 3)1-2 | 4"
+  expect bunched("1 2 3 4", "4 1 2 1", "4 1 3") == "4 | 1 (2 3)1-2"
+  expect bunched("1 2 3", "1 1 2", "3 1") == "(3)0-1 | 1 | (2)0-1"
+  expect bunched("1 2", "1 9 1 2 9 2", "1 2") == "1 | 2"
+}
+
 test "each boat that could be on a line is in exactly one bunch" (a: Words, b: Words) {
   entrants = fleet(alike)
   lines = lines_of(entrants, line_of(a), line_of(b))

@@ -1,5 +1,7 @@
 // These tests run the real main on a simulated machine.
 import server/scenarios { CommandResult, run_command, write_file }
+import ./audit
+import ./model { DrawnDay, Heat }
 
 fn with_day(a: Str, b: Str, scene: fn()) {
   files: [(Str, [u8])] = [("entries", "142 Kestrel\n357 Tern\n8\n"), ("ann", a), ("bob", b)]
@@ -145,5 +147,44 @@ test "the example in README.md" with scenarios {
          The order of 357 and 142 isn't agreed.
          At stake: up to 1 point for 142.
       """)
+  })
+}
+
+// Types up the sheets, runs the command, and checks what it prints against the model.
+fn check_day(heats: [Heat], prize_count: Int) {
+  write_file("entries", model.entry_list())
+  write_file("ann", model.anns_sheet(heats))
+  write_file("bob", model.bobs_sheet(heats))
+  run = run_command("entries ann bob --prizes {prize_count}")
+  expect run.exit_code == 0 and run.stderr == ""
+  audit.check_report(run.stdout, heats, prize_count)
+}
+
+test "the report is true however a drawn day really went" (drawn: DrawnDay) with scenarios {
+  set_time_limit(120s)
+  with_day("", "", () => check_day(drawn.heats(), drawn.prize_count))
+}
+
+test "the report is true of days with numbers that look alike or are repeated" with scenarios {
+  set_time_limit(120s)
+  messy = each(
+    "42 5 6 | 142 5 6",
+    "5 42 6 | 42 5 6",
+    "42 42 5 | 242 5 142",
+    "42 5 242 | 142 5",
+    "7 5 7 | 17 5 =7",
+    "7 17 142 | 7 142",
+    "5 6 5 142 | 5 6 142",
+    "17 142 17 5 | 142 5",
+    "142 5 6 142 | 5 142 6 142",
+    "5 242 5 | 142 5",
+    "42 42 42 5 | 5 142 242",
+    "142 242 ? 5 | 142 14 5",
+    "5 6 142 | ",
+  )
+  second = each("142 5 6 17", "5 142 17 6 | 5 17 142 6", "6 5 7 | 6 5 17 242")
+  heats = model.heats_of([messy, second, "142 6 5 242 =7 17"])
+  with_day("", "", () => {
+    for races in 1..=3 { check_day(heats[..races], races + 1) }
   })
 }

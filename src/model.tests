@@ -20,12 +20,13 @@ fn boats_for(word: Str) -> List<Text> {
 pub type Order = List<Text>
 
 // Each order that the line could stand for, if its volunteer was right. A word that fits nobody is
-// any boat or a stray, and a boat that's plainly named twice is at either place.
+// a stray or a boat that the line lacks, and a boat that's plainly named twice is at either place.
 pub fn readings(line: [Text]) -> List<Order> {
   var orders: List<Order> = [[]]
   for word in line {
     boats = boats_for(word)
-    choices = if boats.is_empty() { sails } else { boats }
+    fitting = if boats.is_empty() { sails } else { boats }
+    choices = fitting.filter(sail => boats.size == 1 or not names(line, sail))
     may_skip = boats.is_empty() or (boats.size == 1 and line.count(w => boats_for(w) == boats) > 1)
     longer = orders.flat_map(order => {
       choices.filter(sail => not order.has(sail)).map(sail => order + [sail])
@@ -210,5 +211,6 @@ test "the model's outcomes for a race" {
   expect outcomes_of("42 5 | 142 5") == ["142 242 5", "142 5", "242 142 5", "242 5"]
   expect outcomes_of("5 6 5 | 5 6") == ["5 K6", "K6 5"]
   expect outcomes_of("5 6 17 | 6 5") == ["5 K6", "5 K6 17", "K6 5", "K6 5 17"]
+  expect readings(words_of("42 142 142")) == [["242", "142"]]
   expect readings(words_of("42 42 7 7 ?")).size == 12
 }

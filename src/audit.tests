@@ -1,0 +1,117 @@
+// Checks a printed report against every way that the model says the day could have gone.
+
+import ./model { Heat, Order, World, no_finish, sails }
+import ./printed { Bounds, Cell, Group, Printed, Row }
+
+pub fn check_report(text: Str, heats: [Heat], prize_count: Int) {
+  report = printed.read_report(text)
+  worlds = model.every_world(heats)
+  expect report.prizes.size == prize_count
+  expect report.rows.map(row => row.sail).sorted() == sails.sorted()
+  expect report.orders.map(order => order.race) == heats.map(heat => heat.number)
+
+  for row in report.rows { check_totals(row, heats) }
+  for at, heat in heats { check_race(report, at, heat) }
+  for at in 0..prize_count { check_status(report, at + 1) }
+  for world in worlds { check_world(report, world) }
+}
+
+// The least and the most that the cell says the boat scored.
+fn points_in(cell: Cell) -> Bounds {
+  places = cell.places else Bounds { low: no_finish, high: no_finish }
+  if cell.may_not_finish { Bounds { ..places, high: no_finish } } else { places }
+}
+
+// The total and the ( ) follow from the row's places, so they can't be vaguer than those are.
+fn check_totals(row: Row, heats: [Heat]) {
+  expect row.cells.map(cell => cell.race) == heats.map(heat => heat.number)
+  points = row.cells.map(cell => points_in(cell))
+  expect row.total.low == model.total_of(points.map(each => each.low))
+  expect row.total.high == model.total_of(points.map(each => each.high))
+
+  is_known = points.size > 1 and List.filled_by(points.size, at => at).any(at => {
+    (points[..at] + points[at + 1..]).all(other => other.high <= points[at].low)
+  })
+
+  expect row.cells.count(cell => cell.is_dropped) == Int(is_known)
+}
+
+fn check_race(report: Printed, at: Size, heat: Heat) {
+  groups = report.orders[at].groups
+  outcomes = heat.outcomes()
+  for order in outcomes { check_order(groups, order) }
+
+  for row in report.rows {
+    cell = row.cells[at]
+    if cell.places is some(places) { expect 1 <= places.low <= places.high <= sails.size }
+    for order in outcomes {
+      place = model.points(order, row.sail)
+      expect if place == no_finish { cell.may_not_finish } else { cell.places?.has(place) == true }
+    }
+  }
+
+  // A report that doubted everything would pass the checks above.
+  if outcomes.size == 1 and model.readings(heat.ann) == model.readings(heat.bob) {
+    expect groups.all(group => not group.is_disputed)
+    expect report.rows.all(row => points_in(row.cells[at]).low == points_in(row.cells[at]).high)
+  }
+
+  // A boat that's ahead on both sheets is ahead in the merged order and in the table.
+  merged = groups.flat_map(group => group.sails)
+  for leader in report.rows {
+    for follower in report.rows {
+      if [heat.ann, heat.bob].all(line => model.has_ahead(line, leader.sail, follower.sail)) {
+        front = points_in(leader.cells[at])
+        back = points_in(follower.cells[at])
+        expect model.precedes(merged, leader.sail, follower.sail)
+        expect front.low < back.low and front.high < back.high < no_finish
+      }
+    }
+  }
+}
+
+// The true order differs from the printed one only inside brackets, and by boats that have a "?".
+fn check_order(groups: [Group], order: Order) {
+  expect groups.flat_map(group => order.filter(sail => group.sails.has(sail))) == order
+  for group in groups {
+    expect group.sails.all(sail => order.has(sail) or group.unsure.has(sail))
+    expect group.is_disputed or group.unsure.is_empty()
+  }
+}
+
+// A prize is settled if, and only if, the totals in the table leave no doubt.
+fn check_status(report: Printed, place: Int) {
+  prize = report.prizes[place - 1]
+  is_beyond_doubt = report.rows.any(row => {
+    report.rows.count(other => other.total.high < row.total.low) == place - 1
+      and report.rows.count(other => other.total.low > row.total.high) == sails.size - place
+  })
+
+  expect (prize.status == "settled") == is_beyond_doubt
+  expect (prize.status == "open")
+    == (not is_beyond_doubt and prize.boats.any(((_, total)) => total.low < total.high))
+  expect prize.boats
+    == report.rows.filter(row => row.rank.has(place)).map(row => (row.sail, row.total))
+}
+
+fn check_world(report: Printed, world: World) {
+  for row in report.rows {
+    total = world.total(row.sail)
+    expect row.total.has(total)
+    expect row.rank.has(1 + sails.count(other => world.total(other) < total))
+    if row.cells.find_where(cell => cell.is_dropped) is some(dropped) {
+      scores = world.orders.map(order => model.points(order, row.sail))
+      expect total == scores.sum() - scores[dropped]
+    }
+  }
+
+  for at, prize in report.prizes {
+    named = prize.boats.map(((sail, _)) => sail).sorted()
+    holders = world.holders(at + 1)
+    match prize.status {
+      "settled" => expect named == holders and holders.size == 1
+      "tied" => expect named == holders and holders.size > 1
+      else => expect prize.status == "open" and holders.all(sail => named.has(sail))
+    }
+  }
+}
