@@ -1,7 +1,7 @@
 // Checks a printed report against every way that the model says the day could have gone.
 
 import ./model { Heat, Order, World, no_finish, sails }
-import ./printed { Bounds, Cell, Group, Printed, Row }
+import ./printed { Bounds, Cell, Group, Listed, Printed, Row }
 
 pub fn check_report(text: Str, heats: [Heat], prize_count: Int) {
   report = printed.read_report(text)
@@ -14,6 +14,7 @@ pub fn check_report(text: Str, heats: [Heat], prize_count: Int) {
   for at, heat in heats { check_race(report, at, heat) }
   for at in 0..prize_count { check_status(report, at + 1) }
   for world in worlds { check_world(report, world) }
+  check_disputes(report, worlds)
 }
 
 // The least and the most that the cell says the boat scored.
@@ -112,6 +113,65 @@ fn check_world(report: Printed, world: World) {
       "settled" => expect named == holders and holders.size == 1
       "tied" => expect named == holders and holders.size > 1
       else => expect prize.status == "open" and holders.all(sail => named.has(sail))
+    }
+  }
+}
+
+// A listed dispute, with the boats that are in its brackets in the finishing order.
+data Question { listed: Listed, race: Size, sails: List<Text> }
+
+fn questions_in(report: Printed) -> List<Question> {
+  var questions = List<Question>()
+  for race, order in report.orders {
+    groups = order.groups.filter(group => group.is_disputed)
+    disputes = report.disputes.filter(listed => listed.race == order.race)
+    expect disputes.size == groups.size
+    for at, listed in disputes.sorted_by(listed => listed.places.high) {
+      questions.push(Question { listed, race, sails: groups[at].sails })
+    }
+  }
+
+  questions
+}
+
+// What the officer would learn by settling it: which of its boats finished, and in what order.
+fn Question.answer(self, world: World) -> Order {
+  world.orders[@race].filter(sail => @sails.has(sail))
+}
+
+// Sorts the worlds into sets that these questions can't tell apart.
+fn alike_worlds(worlds: [World], questions: [Question]) -> List<List<World>> {
+  worlds.group_by(world => questions.map(question => question.answer(world))).values()
+}
+
+fn check_disputes(report: Printed, worlds: [World]) {
+  questions = questions_in(report)
+  expect questions.size == report.disputes.size
+  expect report.disputes.all(listed => listed.can_wait == listed.prizes.is_empty())
+  expect report.disputes.all(listed => listed.can_wait)
+    == report.prizes.all(prize => prize.status != "open")
+
+  // The disputes that are said to bear on a prize decide it, however the others are settled.
+  for place in 1..=report.prizes.size {
+    urgent = questions.filter(question => question.listed.prizes.has(place))
+    for alike in alike_worlds(worlds, urgent) {
+      expect alike.all(world => world.holders(place) == alike[0].holders(place))
+    }
+  }
+
+  for at, question in questions {
+    for world in worlds {
+      order = world.orders[question.race]
+      expect question.answer(world)
+        .all(sail => question.listed.places.has(model.points(order, sail)))
+    }
+
+    // By itself, it can't move a total by more than is said to be at stake.
+    for alike in alike_worlds(worlds, questions[..at] + questions[at + 1..]) {
+      for (sail, points) in question.listed.stakes {
+        totals = alike.map(world => world.total(sail)).sorted()
+        expect totals[totals.size - 1] - totals[0] <= points
+      }
     }
   }
 }

@@ -1,12 +1,25 @@
 // Reads a report back from its text, so that a test sees just what the race officer does.
 
-pub data Printed { prizes: List<PrizeLine>, rows: List<Row>, orders: List<OrderLine> }
+pub data Printed {
+  prizes: List<PrizeLine>,
+  disputes: List<Listed>,
+  rows: List<Row>,
+  orders: List<OrderLine>,
+}
 
 pub data Bounds { low: Int, high: Int }
 
 pub fn Bounds.has(self, n: Int) -> Bool { @low <= n <= @high }
 
 pub data PrizeLine { status: Text, boats: List<(Text, Bounds)> }  // Each sail, with its total.
+
+pub data Listed {
+  race: Int,
+  places: Bounds,
+  can_wait: Bool,
+  prizes: List<Int>,          // Those that it could change.
+  stakes: List<(Text, Int)>,  // Each sail, with its points at stake.
+}
 
 pub data Row { rank: Bounds, sail: Text, total: Bounds, cells: List<Cell> }
 
@@ -24,6 +37,7 @@ pub fn read_report(report: Str) -> Printed {
     prizes: section(report, "PRIZES")
       .filter(line => not line.starts_with("No dispute"))
       .map(line => read_prize(line)),
+    disputes: read_disputes(report),
     rows: series[1..series.size - 1].map(line => read_row(line, races)),
     orders: section(report, "FINISHING ORDERS")
       .filter(line => line.starts_with("Race"))
@@ -57,6 +71,33 @@ fn read_prize(line: Str) -> PrizeLine {
   }
 
   PrizeLine { status: words[1], boats }
+}
+
+// Each begins as in "1. Race 3, places 2-3: could change 1st or 2nd prize".
+fn read_disputes(report: Str) -> List<Listed> {
+  var disputes = List<Listed>(), can_wait = false
+  for line in report.lines() {
+    if line == "THESE CAN'T CHANGE THE PRIZES" { can_wait = true }
+    words = line.words().map(word => word.trim_suffix(",").trim_suffix(":").trim_suffix("."))
+    if line.starts_with("{disputes.size + 1}. Race ") {
+      disputes.push(Listed {
+        race: number(words[2]),
+        places: read_bounds(words[4]),
+        can_wait,
+        prizes: words[5..].filter_map(word => word.first_bytes(word.size - 2).to_int()),
+        stakes: [],
+      })
+    }
+
+    // As in "At stake: up to 1 point for 142 and 2 points for 5."
+    for at, word in words {
+      if word == "for" and line.contains("At stake:") {
+        disputes[disputes.size - 1].stakes.push((words[at + 1], number(words[at - 2])))
+      }
+    }
+  }
+
+  disputes
 }
 
 fn read_row(line: Str, races: [Int]) -> Row {
