@@ -19,8 +19,30 @@ pub fn Reading.boats(self) -> List<Boat> {
   }
 }
 
+// What the claims mean by "fits". Lined up from the right, each character that's written is the
+// sail's own, or is a 0 where the sail has run out. Keep this apart from `fits`, which it checks.
+pub spec fn could_mean(written: Written, sail: [u8]) -> Bool {
+  match written {
+    :number(number) => every at in 0..number.size {
+      on_sail = sail.size - number.size + at
+      number[at] == if on_sail >= 0 { sail[on_sail] } else { '0' }
+    }
+    :whole(number) => number.bytes == sail
+    :unreadable => false
+  }
+}
+
+// It fits this entrant and no other.
+pub spec fn means_only(written: Written, entrants: [Entrant], boat: Int) -> Bool {
+  0 <= boat < entrants.size and every other in 0..entrants.size {
+    could_mean(written, entrants[other].sail) == (other == boat)
+  }
+}
+
 // A number fits a sail that ends with it. "07" fits 7 as well as 107.
-pub fn fits(written: Written, sail: Str) -> Bool {
+fn fits(written: Written, sail: Str) -> Bool {
+  claim result == could_mean(written, sail)
+
   match written {
     :number(number) => sail.ends_with(number)
       or (number.strip_suffix(sail) is some(padding) and padding.bytes.all(b => b == '0'))
@@ -33,8 +55,8 @@ pub fn fits(written: Written, sail: Str) -> Bool {
 // fits nobody could be anything.
 pub spec fn could_have_seen(line: [Written], entrants: [Entrant], seen: [Int]) -> Bool {
   seen.size == line.size and are_distinct(seen) and every at in 0..line.size {
-    if any entrant in entrants { fits(line[at], entrant.sail) } {
-      0 <= seen[at] < entrants.size and fits(line[at], entrants[seen[at]].sail)
+    if any entrant in entrants { could_mean(line[at], entrant.sail) } {
+      0 <= seen[at] < entrants.size and could_mean(line[at], entrants[seen[at]].sail)
     }
   }
 }
@@ -59,17 +81,18 @@ pub fn read_line(line: [Written], entrants: [Entrant]) -> List<Reading> {
 
   // A number that fits just one entrant is read as that boat.
   claim every at in 0..line.size {
-    fitting = fitting_boats(line[at], entrants)
-    if fitting.size == 1 { result[at] is :boat(boat) and boat == fitting[0] }
+    every only in 0..entrants.size {
+      if means_only(line[at], entrants, only) { result[at] is :boat(boat) and boat == only }
+    }
   }
 
   // A number is read as a boat that it fits, and only if any other that it fits is on the line too.
   claim every at in 0..line.size {
     if result[at] is :boat(boat) {
       boat < entrants.size
-        and fits(line[at], entrants[boat].sail)
+        and could_mean(line[at], entrants[boat].sail)
         and every other in 0..entrants.size {
-          if fits(line[at], entrants[other].sail) {
+          if could_mean(line[at], entrants[other].sail) {
             any reading in result { reading is :boat(found) and found == other }
           }
         }
@@ -85,10 +108,13 @@ pub fn read_line(line: [Written], entrants: [Entrant]) -> List<Reading> {
 pub fn every_boat(boat_count: Size) -> List<Boat> { List.filled_by(boat_count, boat => boat) }
 
 pub fn fitting_boats(written: Written, entrants: [Entrant]) -> List<Boat> {
-  claim every boat in result { boat < entrants.size and fits(written, entrants[boat].sail) }
+  claim every boat in result {
+    boat < entrants.size and could_mean(written, entrants[boat].sail)
+  }
+
   claim every late in 1..result.size { result[late - 1] < result[late] }
   claim every boat in 0..entrants.size {
-    if fits(written, entrants[boat].sail) { result.has(boat) }
+    if could_mean(written, entrants[boat].sail) { result.has(boat) }
   }
 
   every_boat(entrants.size).filter(boat => fits(written, entrants[boat].sail))

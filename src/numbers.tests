@@ -11,6 +11,23 @@ fn read(sails: Str, line: Str) -> Text {
   shown.join(" ")
 }
 
+test fits {
+  :number("42"), "142"   => true
+  :number("142"), "142"  => true
+  :number("14"), "142"   => false
+  :number("4"), "142"    => false
+  :number("1142"), "142" => false
+  :number("007"), "7"    => true
+  :number("07"), "107"   => true
+  :number("07"), "17"    => false
+  :number("107"), "7"    => false
+  :number("K8"), "8"     => false
+  :whole("7"), "7"       => true
+  :whole("7"), "17"      => false
+  :whole("07"), "7"      => false
+  :unreadable, "7"       => false
+}
+
 test "a number that fits one entrant is that boat" {
   expect read("142 357 K8", "57 8 142") == "357 K8 142"
   expect read("7 23", "07 023") == "7 23"
