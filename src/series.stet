@@ -1,5 +1,7 @@
 // Scores the series, where low points win, and says which prizes are settled.
 
+part proofs/series
+
 import ./numbers { Boat, every_boat }
 import ./places { Placing, Race }
 
@@ -12,6 +14,13 @@ pub type Prize =
   | settled(Boat)
   | tied(List<Boat>)  // Their totals are known and equal.
   | open(List<Boat>)
+
+pub spec fn Prize.names(self, boat: Int) -> Bool {
+  match self {
+    :settled(winner) => winner == boat
+    :tied(boats) | :open(boats) => any each in boats { each == boat }
+  }
+}
 
 pub data Series {
   points: List<List<Range>>,  // For each boat, in each race.
@@ -40,16 +49,23 @@ pub fn score(races: [Race], boat_count: Size, prize_count: Size) -> Series {
     }
   }
 
-  // However the totals turn out, a settled prize goes to that boat, with no tie.
+  // However the totals turn out, what's said of each prize is true.
   claim every at, prize in result.prizes {
     every totals: [Int] {
-      if prize is :settled(boat) and are_within(totals, result.totals) {
-        wins_outright(totals, boat, at + 1)
-      }
+      if are_within(totals, result.totals) { is_true_of(prize, at + 1, totals) }
     }
   } by {
-    if prize is :settled(boat) and are_within(totals, result.totals) {
-      rank_is_in_range(result.totals, totals, result.totals[boat], totals[boat])
+    if are_within(totals, result.totals) {
+      award_is_true(result.totals, result.ranks, totals, prize, at + 1)
+    }
+  }
+
+  // A prize is open only while the total of a boat that it names is in doubt.
+  claim every prize in result.prizes {
+    if prize is :open(boats) {
+      any boat in boats {
+        boat < boat_count and result.totals[boat].best != result.totals[boat].worst
+      }
     }
   }
 
@@ -96,6 +112,22 @@ pub fn has_drop(race_count: Size) -> Bool { race_count >= 2 }
 
 // Finds the race that's a boat's worst however the disputes are settled, if there's one.
 pub fn surely_dropped(points: [Range]) -> Size? {
+  // However the races turn out, the boat's total is the sum of the others.
+  claim every scores: [Int] {
+    if result is some(dropped) and are_within(scores, points) {
+      dropped < scores.size and net_total(scores) == scores.sum() - scores[dropped]
+    }
+  }
+
+  // It's none only if there's one race, or if each race could be better than some other.
+  claim if result is none
+      and points.size >= 2
+      and every range in points { range.best <= range.worst } {
+    every at, own in points {
+      any other in 0..points.size { other != at and points[other].worst > own.best }
+    }
+  }
+
   if not has_drop(points.size) { return none }
   worst = try points.find_max_by(range => (range.worst, range.best))
   for at, other in points {
@@ -124,11 +156,7 @@ fn rank_range(totals: [Range], own: Range) -> Range {
 }
 
 fn award(place: Int, totals: [Range], ranks: [Range]) -> Prize {
-  claim if result is :settled(boat) {
-    boat < ranks.size and ranks[boat].best == place and ranks[boat].worst == place
-  } else {
-    every rank in ranks { rank.best != place or rank.worst != place }
-  }
+  claim is_award(result, place, totals, ranks)
 
   if ranks.find(Range { best: place, worst: place }) is some(boat) { return :settled(boat) }
 
@@ -155,24 +183,32 @@ pub spec fn net_total(scores: [Int]) -> Int {
   if scores.size < 2 { scores.sum() } else { scores.sum() - (scores.max() else 0) }
 }
 
+// A prize names every boat that wins it or ties for it. If it's settled, that boat wins with no
+// tie. If it's tied, the boats that it names are level on points, and do tie for it.
+pub spec fn is_true_of(prize: Prize, place: Int, totals: [Int]) -> Bool {
+  (every boat in 0..totals.size {
+    if takes_place(totals, boat, place) { prize.names(boat) }
+  })
+    and match prize {
+      :settled(boat) => wins_outright(totals, boat, place)
+      :tied(boats) => every boat in boats { ties_for(totals, boat, place) }
+      :open(_) => true
+    }
+}
+
+// The boat has this place, alone or with others on the same total.
+pub spec fn takes_place(totals: [Int], boat: Int, place: Int) -> Bool {
+  0 <= boat < totals.size
+    and totals.count(total => total < totals[boat]) < place
+    and place <= totals.count(total => total <= totals[boat])
+}
+
+pub spec fn ties_for(totals: [Int], boat: Int, place: Int) -> Bool {
+  takes_place(totals, boat, place) and totals.count(total => total == totals[boat]) > 1
+}
+
 pub spec fn wins_outright(totals: [Int], boat: Int, place: Int) -> Bool {
   0 <= boat < totals.size
     and totals.count(total => total < totals[boat]) == place - 1
     and totals.count(total => total == totals[boat]) == 1
-}
-
-proof fn lower_scores_total_less(low: [Int], high: [Int]) {
-  require low.size == high.size, every at in 0..low.size { low[at] <= high[at] }
-  claim net_total(low) <= net_total(high)
-}
-
-proof fn rank_is_in_range(ranges: [Range], totals: [Int], own: Range, total: Int) {
-  require are_within(totals, ranges), own.best <= total <= own.worst
-  claim ranges.count(other => other.worst < own.best) <= totals.count(other => other < total)
-  claim totals.count(other => other < total) + totals.count(other => other == total)
-    <= ranges.count(other => other.best <= own.worst)
-
-  if totals.size > 0 {
-    rank_is_in_range(ranges[..totals.size - 1], totals[..totals.size - 1], own, total)
-  }
 }
