@@ -1,5 +1,7 @@
 // Works out which boats the numbers on one line of a sheet stand for.
 
+part proofs/numbers
+
 import ./input { Entrant, Written }
 
 // A position in the entry list.
@@ -13,9 +15,18 @@ pub type Reading =
 
 // The boats that it could be.
 pub fn Reading.boats(self) -> List<Boat> {
+  claim every boat: Boat { result.has(boat) == @could_be(boat) }
+
   match self {
     :boat(boat) => [boat]
     :one_of(boats) | :unmatched(boats) => boats
+  }
+}
+
+pub spec fn Reading.could_be(self, boat: Int) -> Bool {
+  match self {
+    :boat(found) => found == boat
+    :one_of(boats) | :unmatched(boats) => any each in boats { each == boat }
   }
 }
 
@@ -67,8 +78,33 @@ pub spec fn are_distinct(boats: [Int]) -> Bool {
   }
 }
 
+// `seen` is one way to read the line. Only a number that fits nobody may be a boat that isn't
+// racing.
+pub spec fn is_right(line: [Reading], seen: [Int], boat_count: Int) -> Bool {
+  seen.size == line.size and are_distinct(seen) and every at in 0..line.size {
+    if 0 <= seen[at] < boat_count { line[at].could_be(seen[at]) } else { line[at] is :unmatched(_) }
+  }
+}
+
+// Each choice is an entrant, and no open number could be a boat that another is read as.
+pub spec fn is_consistent(line: [Reading], boat_count: Int) -> Bool {
+  every reading in line {
+    every boat: Boat {
+      if reading.could_be(boat) {
+        boat < boat_count and (reading is :boat(_) or not line.has(:boat(boat)))
+      }
+    }
+  }
+}
+
 pub fn read_line(line: [Written], entrants: [Entrant]) -> List<Reading> {
   claim result.size == line.size
+  claim is_consistent(result, entrants.size)
+
+  // A number that stays open keeps the boat that was seen among its choices.
+  claim every seen: [Int] {
+    if could_have_seen(line, entrants, seen) { is_right(result, seen, entrants.size) }
+  }
 
   // Nothing is guessed: whatever the volunteer saw, it's what is read.
   claim every seen: [Int] {
@@ -99,25 +135,64 @@ pub fn read_line(line: [Written], entrants: [Entrant]) -> List<Reading> {
     }
   }
 
-  choices = eliminate(line.map(written => fitting_boats(written, entrants)))
-  placed = placed_boats(choices)
-  lacking = every_boat(entrants.size).filter(boat => not placed.has(boat))
-  choices.map(boats => to_reading(boats, lacking))
+  fitting = line.map(written => fitting_boats(written, entrants))
+  prove every at in 0..line.size { are_fitting(fitting[at], line[at], entrants) }
+  choices = eliminate(fitting)
+  readings = to_readings(choices, entrants.size)
+  prove every seen: [Int] {
+    if could_have_seen(line, entrants, seen) { is_right(readings, seen, entrants.size) }
+  } by {
+    prove allows(fitting, fitting, seen)
+    prove allows(fitting, choices, seen)
+    seen_boats_are_kept(fitting, choices, readings, seen, entrants.size)
+  }
+
+  prove every at in 0..line.size {
+    every only in 0..entrants.size {
+      if means_only(line[at], entrants, only) { readings[at] is :boat(boat) and boat == only }
+    }
+  } by {
+    prove fitting[at].has(only) and every boat in fitting[at] { boat == only }
+    prove fitting[at].size == 1
+  }
+
+  prove every boat: Boat {
+    if is_placed(choices, boat) {
+      any reading in readings { reading is :boat(found) and found == boat }
+    }
+  }
+
+  readings
 }
 
 pub fn every_boat(boat_count: Size) -> List<Boat> { List.filled_by(boat_count, boat => boat) }
 
-pub fn fitting_boats(written: Written, entrants: [Entrant]) -> List<Boat> {
-  claim every boat in result {
+pub spec fn are_fitting(boats: [Boat], written: Written, entrants: [Entrant]) -> Bool {
+  (every boat in boats {
     boat < entrants.size and could_mean(written, entrants[boat].sail)
-  }
+  })
+    and (every late in 1..boats.size { boats[late - 1] < boats[late] })
+    and every boat in 0..entrants.size {
+      if could_mean(written, entrants[boat].sail) { boats.has(boat) }
+    }
+}
 
-  claim every late in 1..result.size { result[late - 1] < result[late] }
-  claim every boat in 0..entrants.size {
-    if could_mean(written, entrants[boat].sail) { result.has(boat) }
-  }
+pub fn fitting_boats(written: Written, entrants: [Entrant]) -> List<Boat> {
+  claim are_fitting(result, written, entrants)
 
   every_boat(entrants.size).filter(boat => fits(written, entrants[boat].sail))
+}
+
+fn to_readings(choices: [List<Boat>], boat_count: Size) -> List<Reading> {
+  claim are_readings(result, choices, boat_count)
+
+  placed = placed_boats(choices)
+  lacking = every_boat(boat_count).filter(boat => not placed.has(boat))
+  prove every boat: Boat {
+    lacking.has(boat) == (boat < boat_count and not is_placed(choices, boat))
+  }
+
+  choices.map(boats => to_reading(boats, lacking))
 }
 
 fn to_reading(choices: [Boat], lacking: [Boat]) -> Reading {
@@ -132,6 +207,10 @@ fn to_reading(choices: [Boat], lacking: [Boat]) -> Reading {
 // others. Each round treats all the numbers alike, so that none wins a boat by being written first.
 fn eliminate(fitting: [List<Boat>]) -> List<List<Boat>> {
   claim is_narrowed(fitting, result)
+  claim every boats in result {
+    boats.size == 1 or every boat in boats { not is_placed(result, boat) }
+  }
+
   claim every at, boats in fitting {
     if boats.size == 1 { result[at] == boats }
   }
@@ -173,7 +252,7 @@ fn without_placed(choices: [List<Boat>]) -> List<List<Boat>> {
     if boats.size == 1 {
       result[at] == boats
     } else {
-      (every boat in result[at] { boats.has(boat) })
+      (every boat in result[at] { boats.has(boat) and not is_placed(choices, boat) })
         and (every boat in boats { result[at].has(boat) or is_placed(choices, boat) })
     }
   }
