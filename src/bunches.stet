@@ -1,6 +1,8 @@
 // Splits a race into bunches, at the points where the two sheets agree on who has crossed so far.
 // No boat is in two bunches, so the order of each can be settled by itself.
 
+part proofs/bunches
+
 import ./numbers { Boat, Reading }
 
 // One race, as sheet a and sheet b have it.
@@ -62,8 +64,68 @@ pub spec fn are_in_order(lines: Lines, bunches: [Bunch]) -> Bool {
   }
 }
 
+pub spec fn Bunch.holds(self, boat: Int) -> Bool {
+  (any each in @confirmed { each.boat == boat }) or any each in @doubtful { each == boat }
+}
+
+// Some number on the line could be the boat, at a position in from..to.
+pub spec fn mentions(line: [Reading], from: Int, to: Int, boat: Int) -> Bool {
+  any at in 0..line.size { from <= at < to and line[at].could_be(boat) }
+}
+
+pub spec fn is_between(lines: Lines, start: Cut, end: Cut, boat: Int) -> Bool {
+  mentions(lines.a, start.a, end.a, boat) or mentions(lines.b, start.b, end.b, boat)
+}
+
+// No boat could be on both sides of the cut.
+pub spec fn is_clean(lines: Lines, cut: Cut) -> Bool { stays_before(lines, cut, cut) }
+
+// No boat that could be before the first cut could be after the second.
+pub spec fn stays_before(lines: Lines, early: Cut, late: Cut) -> Bool {
+  every boat: Boat {
+    if mentions(lines.a, 0, early.a, boat) or mentions(lines.b, 0, early.b, boat) {
+      not mentions(lines.a, late.a, lines.a.size, boat)
+        and not mentions(lines.b, late.b, lines.b.size, boat)
+    }
+  }
+}
+
+// The bunch lies between two clean cuts, and holds just the boats that could be there.
+pub spec fn is_stretch(lines: Lines, bunch: Bunch) -> Bool {
+  bunch.start.a <= bunch.end.a <= lines.a.size
+    and bunch.start.b <= bunch.end.b <= lines.b.size
+    and is_clean(lines, bunch.start)
+    and is_clean(lines, bunch.end)
+    and every boat: Boat {
+      bunch.holds(boat) == is_between(lines, bunch.start, bunch.end, boat)
+    }
+}
+
+// The bunches run from the front of the lines to `end`, with no gap between them.
+pub spec fn lead_up_to(bunches: [Bunch], end: Cut) -> Bool {
+  if bunches.size == 0 { return end.a == 0 and end.b == 0 }
+  bunches[0].start.a == 0
+    and bunches[0].start.b == 0
+    and bunches[bunches.size - 1].end == end
+    and every at in 1..bunches.size { bunches[at - 1].end == bunches[at].start }
+}
+
+pub spec fn are_separate(bunches: [Bunch]) -> Bool {
+  every late, bunch in bunches {
+    every early in 0..late {
+      every boat: Boat { not (bunch.holds(boat) and bunches[early].holds(boat)) }
+    }
+  }
+}
+
 pub fn split(lines: Lines, boat_count: Size) -> List<Bunch> {
   claim are_in_order(lines, result)
+  claim lead_up_to(result, Cut { a: lines.a.size, b: lines.b.size })
+  claim every bunch in result { is_stretch(lines, bunch) }
+
+  // No boat is in two bunches.
+  claim are_separate(result) by { stretches_are_separate(lines, result) }
+
   claim every boat in 0..boat_count {
     if is_on(lines.a, boat) and is_on(lines.b, boat) {
       any bunch in result { bunch.confirms(boat) }
@@ -75,7 +137,11 @@ pub fn split(lines: Lines, boat_count: Size) -> List<Bunch> {
   var bunches = List<Bunch>(), start = Cut { a: 0, b: 0 }
   while start.a < lines.a.size or start.b < lines.b.size {
     invariant are_in_order(lines, bunches)
-    invariant every bunch in bunches { bunch.end.a <= start.a }
+    invariant every bunch in bunches { bunch.end.a <= start.a and bunch.end.b <= start.b }
+    invariant start.a <= lines.a.size and start.b <= lines.b.size and is_clean(lines, start)
+    invariant lead_up_to(bunches, start)
+    invariant every bunch in bunches { is_stretch(lines, bunch) }
+    invariant follow_in_turn(bunches)
     invariant every each in confirmed {
       if each.a.first < start.a {
         any bunch in bunches { bunch.confirms(each.boat) }
@@ -91,12 +157,7 @@ pub fn split(lines: Lines, boat_count: Size) -> List<Bunch> {
 }
 
 fn confirmed_boats(lines: Lines, boat_count: Size) -> List<Confirmed> {
-  claim every each in result { is_true_to(lines, each) }
-  claim every boat in 0..boat_count {
-    if is_on(lines.a, boat) and is_on(lines.b, boat) {
-      any each in result { each.boat == boat }
-    }
-  }
+  claim are_confirmed(lines, result, boat_count)
 
   var confirmed = List<Confirmed>()
   for boat in 0..boat_count {
@@ -118,13 +179,15 @@ fn span_of(line: [Reading], boat: Boat) -> Span? {
 
 fn bunch_between(start: Cut, end: Cut, confirmed: [Confirmed], survey: Survey) -> Bunch {
   require start.a <= end.a
+  proved require survey.is_of(confirmed), is_clean(survey.lines, start), is_clean(survey.lines, end)
   claim result.start == start and result.end == end
+  claim is_stretch(survey.lines, result)
   claim result.confirmed == confirmed.filter(each => start.a <= each.a.first < end.a)
 
   a = survey.doubtful_readings(survey.lines.a[start.a..end.a])
   b = survey.doubtful_readings(survey.lines.b[start.b..end.b])
   both = a + b
-  doubtful = Set.of(both.flat_map(reading => reading.boats())).keys()
+  doubtful = Set.of(boats_in(both)).keys()
   named = Set.of(both.filter_map(reading => if reading is :boat(boat) { boat } else { none }))
   open_numbers = both.count(reading => reading is not :boat(_))
 
@@ -156,17 +219,15 @@ type Survey {
   lines: read Lines,
   confirmed: Set<Boat>,
   markers: Set<Boat>,  // The confirmed boats that show where a doubtful one crossed.
-  reach: List<Cut>,    // For each boat, the position after the last number that could be it.
+  reach_a: List<Size>,
+  reach_b: List<Size>,
 }
+  claim is_reach(@lines.a, @reach_a) and is_reach(@lines.b, @reach_b)
 
 fn Survey.new(lines: Lines, confirmed: [Confirmed], boat_count: Size) -> Survey {
-  var reach = List.filled(boat_count, Cut { a: 0, b: 0 })
-  for at, reading in lines.a {
-    for boat in reading.boats() { reach[boat].a = at + 1 }
-  }
-
-  for at, reading in lines.b {
-    for boat in reading.boats() { reach[boat].b = at + 1 }
+  claim result.lines == lines
+  claim every boat: Boat {
+    result.confirmed.has(boat) == any each in confirmed { each.boat == boat }
   }
 
   boats = Set.of(confirmed.map(each => each.boat))
@@ -174,7 +235,33 @@ fn Survey.new(lines: Lines, confirmed: [Confirmed], boat_count: Size) -> Survey 
     not (spans_doubt(lines.a, each.a, boats) or spans_doubt(lines.b, each.b, boats))
   })
 
-  Survey { lines, confirmed: boats, markers: Set.of(markers.map(each => each.boat)), reach }
+  Survey {
+    lines,
+    confirmed: boats,
+    markers: Set.of(markers.map(each => each.boat)),
+    reach_a: reach_on(lines.a, boat_count),
+    reach_b: reach_on(lines.b, boat_count),
+  }
+}
+
+// For each boat, the position after the last number that could be it.
+fn reach_on(line: [Reading], boat_count: Size) -> List<Size> {
+  claim is_reach(line, result)
+
+  var reach: List<Size> = List.filled(boat_count, 0)
+  for at, reading in line {
+    invariant is_reach(line[..at], reach)
+
+    boats = reading.boats()
+    for done, boat in boats {
+      invariant is_reach(line[..at], reach)
+      invariant every each in boats[..done] { each < reach.size and reach[each] == at + 1 }
+
+      reach[boat] = at + 1
+    }
+  }
+
+  reach
 }
 
 // A boat that's written both before and after a doubtful one could be on either side of it.
@@ -185,20 +272,48 @@ fn spans_doubt(line: [Reading], span: Span, confirmed: Set<Boat>) -> Bool {
 // Finds the next cut that no boat could be on both sides of, and that has markers on one side.
 // Without those, nothing would order a boat that only a has against one that only b has.
 fn Survey.end_of_bunch(self, start: Cut) -> Cut {
+  claim start.a <= result.a and start.b <= result.b
+  claim if is_clean(@lines, start) { is_clean(@lines, result) }
+
   var scanned = start, end = @skip_to_markers(start)
   if end == start { end = Cut { a: start.a + 1, b: start.b + 1 } }
 
   while scanned != end {
-    added = @lines.a[scanned.a..end.a] + @lines.b[scanned.b..end.b]
-    scanned = end
-    for boat in added.flat_map(reading => reading.boats()) {
-      end = Cut { a: max(end.a, @reach[boat].a), b: max(end.b, @reach[boat].b) }
+    invariant start.a <= scanned.a <= end.a and start.b <= scanned.b <= end.b
+    invariant if is_clean(@lines, start) { stays_before(@lines, scanned, end) }
+
+    added = boats_in(@lines.a[scanned.a..end.a]) + boats_in(@lines.b[scanned.b..end.b])
+    prove every boat: Boat {
+      if is_between(@lines, scanned, end, boat) { added.has(boat) }
     }
 
+    spec before = scanned
+    scanned = end
+    for done, boat in added {
+      invariant scanned.a <= end.a and scanned.b <= end.b
+      invariant every each in added[..done] {
+        each < @reach_a.size
+          and each < @reach_b.size
+          and @reach_a[each] <= end.a
+          and @reach_b[each] <= end.b
+      }
+
+      end = Cut { a: max(end.a, @reach_a[boat]), b: max(end.b, @reach_b[boat]) }
+    }
+
+    prove if stays_before(@lines, before, scanned) { stays_before(@lines, scanned, end) }
     if end == scanned and not @follows_markers(end) { end = @skip_to_markers(end) }
   }
 
   end
+}
+
+fn boats_in(readings: [Reading]) -> List<Boat> {
+  claim every boat: Boat {
+    result.has(boat) == mentions(readings, 0, readings.size, boat)
+  }
+
+  readings.flat_map(reading => reading.boats())
 }
 
 fn Survey.skip_to_markers(self, start: Cut) -> Cut {
