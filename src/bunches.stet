@@ -3,7 +3,7 @@
 
 part proofs/bunches
 
-import ./numbers { Boat, Reading }
+import ./numbers { Boat, Reading, is_consistent }
 
 // One race, as sheet a and sheet b have it.
 pub data Lines { a: List<Reading>, b: List<Reading> }
@@ -118,10 +118,29 @@ pub spec fn are_separate(bunches: [Bunch]) -> Bool {
   }
 }
 
+pub spec fn are_consistent(lines: Lines, boat_count: Int) -> Bool {
+  is_consistent(lines.a, boat_count) and is_consistent(lines.b, boat_count)
+}
+
+// Its boats are different entrants, and it allows for some number of them to have finished.
+pub spec fn is_sound(bunch: Bunch, boat_count: Int) -> Bool {
+  bunch.confirmed.all_distinct(each => each.boat)
+    and bunch.doubtful.all_distinct(boat => boat)
+    and (every each in bunch.confirmed {
+      each.boat < boat_count and not bunch.doubtful.has(each.boat)
+    })
+    and (every boat in bunch.doubtful { boat < boat_count })
+    and bunch.fewest_extra <= bunch.most_extra <= bunch.doubtful.size
+    and (bunch.doubtful.size == 0 or bunch.most_extra > 0)
+}
+
 pub fn split(lines: Lines, boat_count: Size) -> List<Bunch> {
   claim are_in_order(lines, result)
   claim lead_up_to(result, Cut { a: lines.a.size, b: lines.b.size })
   claim every bunch in result { is_stretch(lines, bunch) }
+  claim if are_consistent(lines, boat_count) {
+    every bunch in result { is_sound(bunch, boat_count) }
+  }
 
   // No boat is in two bunches.
   claim are_separate(result) by { stretches_are_separate(lines, result) }
@@ -141,6 +160,10 @@ pub fn split(lines: Lines, boat_count: Size) -> List<Bunch> {
     invariant start.a <= lines.a.size and start.b <= lines.b.size and is_clean(lines, start)
     invariant lead_up_to(bunches, start)
     invariant every bunch in bunches { is_stretch(lines, bunch) }
+    invariant if are_consistent(lines, boat_count) {
+      every bunch in bunches { is_sound(bunch, boat_count) }
+    }
+
     invariant follow_in_turn(bunches)
     invariant every each in confirmed {
       if each.a.first < start.a {
@@ -161,6 +184,9 @@ fn confirmed_boats(lines: Lines, boat_count: Size) -> List<Confirmed> {
 
   var confirmed = List<Confirmed>()
   for boat in 0..boat_count {
+    invariant confirmed.all_distinct(each => each.boat)
+      and every each in confirmed { each.boat < boat }
+
     a = span_of(lines.a, boat) else continue
     b = span_of(lines.b, boat) else continue
     confirmed.push(Confirmed { boat, a, b })
@@ -182,37 +208,91 @@ fn bunch_between(start: Cut, end: Cut, confirmed: [Confirmed], survey: Survey) -
   proved require survey.is_of(confirmed), is_clean(survey.lines, start), is_clean(survey.lines, end)
   claim result.start == start and result.end == end
   claim is_stretch(survey.lines, result)
+  claim if are_consistent(survey.lines, survey.reach_a.size) {
+    is_sound(result, survey.reach_a.size)
+  }
+
   claim result.confirmed == confirmed.filter(each => start.a <= each.a.first < end.a)
 
-  a = survey.doubtful_readings(survey.lines.a[start.a..end.a])
-  b = survey.doubtful_readings(survey.lines.b[start.b..end.b])
-  both = a + b
-  doubtful = Set.of(boats_in(both)).keys()
-  named = Set.of(both.filter_map(reading => if reading is :boat(boat) { boat } else { none }))
-  open_numbers = both.count(reading => reading is not :boat(_))
-
-  Bunch {
+  a = survey.doubtful_readings(survey.lines.a, start.a, end.a)
+  b = survey.doubtful_readings(survey.lines.b, start.b, end.b)
+  extras = count_extras(a, b)
+  bunch = Bunch {
     start,
     end,
     confirmed: confirmed.filter(each => start.a <= each.a.first < end.a),
-    doubtful,
+    doubtful: extras.boats,
+    fewest_extra: extras.fewest,
+    most_extra: extras.most,
+  }
+
+  prove every boat: Boat {
+    bunch.doubtful.has(boat)
+      == (survey.doubts(survey.lines.a, start.a, end.a, boat)
+        or survey.doubts(survey.lines.b, start.b, end.b, boat))
+  }
+
+  proof made_bunch_is_stretch(survey, confirmed, bunch)
+  proof doubtful_are_unconfirmed(survey, confirmed, bunch)
+  bunch
+}
+
+data Extras { boats: List<Boat>, fewest: Size, most: Size }
+
+// The boats that a bunch's doubtful numbers could be, and how many of them finished.
+fn count_extras(a: [Reading], b: [Reading]) -> Extras {
+  claim result.boats.all_distinct(boat => boat)
+  claim every boat: Boat {
+    result.boats.has(boat) == (mentions(a, 0, a.size, boat) or mentions(b, 0, b.size, boat))
+  }
+
+  claim result.fewest <= result.most <= result.boats.size
+  claim result.boats.size == 0 or result.most > 0
+
+  boats = Set.of(boats_in(a) + boats_in(b)).keys()
+  named = Set.of(named_boats(a) + named_boats(b)).keys()
+  open_numbers = open_count(a) + open_count(b)
+  seen_a = entrants_seen(a)
+  seen_b = entrants_seen(b)
+  proof seen_are_few(seen_a, a, boats, named)
+
+  Extras {
+    boats,
     // If both volunteers saw an extra boat here then there was one, whichever it was.
-    fewest_extra: min(entrants_seen(a), entrants_seen(b)),
+    fewest: min(seen_a.size, seen_b.size),
     // Two open numbers may be two boats even if they look alike, since each sheet has omissions.
-    most_extra: min(doubtful.size, named.size + open_numbers),
+    most: min(boats.size, named.size + open_numbers),
   }
 }
 
-// How many different entrants these numbers stand for. Those with the fewest choices pick first, so
-// that they aren't left without one. A number that fits nobody may be a stray, and doesn't count.
-fn entrants_seen(readings: [Reading]) -> Size {
-  choices = readings.filter(reading => reading is not :unmatched(_)).map(reading => reading.boats())
+fn open_count(readings: [Reading]) -> Size { readings.count(reading => reading is not :boat(_)) }
+
+fn named_boats(readings: [Reading]) -> List<Boat> {
+  claim every boat: Boat { result.has(boat) == is_on(readings, boat) }
+
+  readings.filter_map(reading => if reading is :boat(boat) { boat } else { none })
+}
+
+// Picks a different entrant for as many of these numbers as it can. Those with the fewest choices
+// pick first, so that they aren't left without one. A number that fits nobody may be a stray, and
+// doesn't count.
+fn entrants_seen(readings: [Reading]) -> List<Boat> {
+  claim are_picked(result, readings)
+
+  matched = readings.filter(reading => reading is not :unmatched(_))
+  in_turn = matched.sorted_by(reading => reading.boats().size)
   var seen = Set<Boat>()
-  for boats in choices.sorted_by(boats => boats.size) {
-    if boats.first_where(boat => not seen.has(boat)) is some(boat) { _ = seen.add(boat) }
+  for at, reading in in_turn {
+    invariant seen.size <= at
+    invariant every boat in seen.keys() { mentions(readings, 0, readings.size, boat) }
+    invariant seen.keys().count(boat => not is_on(readings, boat))
+      <= in_turn[..at].count(each => each is not :boat(_))
+
+    prove readings.has(reading)
+    if reading.boats().first_where(boat => not seen.has(boat)) is some(boat) { _ = seen.add(boat) }
   }
 
-  seen.size
+  seen.keys()
 }
 
 type Survey {
@@ -225,7 +305,7 @@ type Survey {
   claim is_reach(@lines.a, @reach_a) and is_reach(@lines.b, @reach_b)
 
 fn Survey.new(lines: Lines, confirmed: [Confirmed], boat_count: Size) -> Survey {
-  claim result.lines == lines
+  claim result.lines == lines and result.reach_a.size == boat_count
   claim every boat: Boat {
     result.confirmed.has(boat) == any each in confirmed { each.boat == boat }
   }
@@ -246,7 +326,7 @@ fn Survey.new(lines: Lines, confirmed: [Confirmed], boat_count: Size) -> Survey 
 
 // For each boat, the position after the last number that could be it.
 fn reach_on(line: [Reading], boat_count: Size) -> List<Size> {
-  claim is_reach(line, result)
+  claim is_reach(line, result) and result.size == boat_count
 
   var reach: List<Size> = List.filled(boat_count, 0)
   for at, reading in line {
@@ -335,6 +415,11 @@ fn Survey.is_confirmed(self, reading: Reading) -> Bool {
   reading is :boat(boat) and @confirmed.has(boat)
 }
 
-fn Survey.doubtful_readings(self, readings: [Reading]) -> List<Reading> {
-  readings.filter(reading => not @is_confirmed(reading))
+fn Survey.doubtful_readings(self, line: [Reading], from: Size, to: Size) -> List<Reading> {
+  claim from <= to <= line.size
+  claim every boat: Boat {
+    mentions(result, 0, result.size, boat) == @doubts(line, from, to, boat)
+  }
+
+  line[from..to].filter(reading => not @is_confirmed(reading))
 }

@@ -1,6 +1,10 @@
 // Merges the two lines of a race into a range of places for each boat.
 
-import ./bunches { Bunch, Confirmed, Lines, are_in_order, is_at, is_on }
+part proofs/places
+
+import ./bunches {
+  Bunch, Confirmed, Lines, are_consistent, are_in_order, are_separate, is_at, is_on, is_sound,
+}
 import ./numbers { Boat, Reading }
 import ./wording
 
@@ -32,8 +36,18 @@ pub spec fn stays_ahead(leader: Placing?, follower: Placing?) -> Bool {
     and front.worst < back.worst
 }
 
+// The range isn't empty, and has only places that a fleet of this size has.
+pub spec fn is_possible(placing: Placing?, boat_count: Int) -> Bool {
+  if placing is some(found) { 1 <= found.best <= found.worst <= boat_count } else { true }
+}
+
 pub fn merge(lines: Lines, boat_count: Size) -> Race {
   claim result.placings.size == boat_count
+  claim every boat in 0..boat_count {
+    if are_consistent(lines, boat_count) { is_possible(result.placings[boat], boat_count) }
+  } by {
+    if are_consistent(lines, boat_count) { places_are_possible(result.bunches, boat_count, boat) }
+  }
 
   // A boat placed ahead of another on both sheets always stays ahead.
   claim every leader in 0..boat_count {
@@ -102,48 +116,4 @@ pub fn describe(placing: Placing?) -> Text {
   found = placing else return "DNF"
   places = wording.range(found.best, found.worst)
   if found.surely_finished { places } else { "{places}/DNF" }
-}
-
-proof fn agreed_order_is_kept(lines: Lines, race: [Bunch], leader: Boat, follower: Boat) {
-  require are_in_order(lines, race)
-  require puts_ahead(lines.a, leader, follower), puts_ahead(lines.b, leader, follower)
-  require any bunch in race { bunch.confirms(leader) }
-  require any bunch in race { bunch.confirms(follower) }
-  claim stays_ahead(place_in_race(race, leader), place_in_race(race, follower))
-
-  early = race.find_where(bunch => bunch.confirms(leader)) else return
-  late = race.find_where(bunch => bunch.confirms(follower)) else return
-  front = race[early].confirmed.first_where(each => each.boat == leader) else return
-  back = race[late].confirmed.first_where(each => each.boat == follower) else return
-  prove is_ahead(front, back)
-  prove early <= late
-
-  if early == late {
-    order_inside(race[early].confirmed, front, back)
-  } else {
-    stays_inside(race[early].confirmed, front)
-    stays_inside(race[late].confirmed, back)
-    later_bunch_is_behind(race, early, late)
-  }
-}
-
-// Whoever is ahead of the leader is ahead of the follower too, and so is the leader itself.
-proof fn order_inside(boats: [Confirmed], front: Confirmed, back: Confirmed) {
-  require boats.has(front), boats.has(back), is_ahead(front, back)
-  claim boats.count(other => is_ahead(other, front)) < boats.count(other => is_ahead(other, back))
-  claim boats.count(other => is_ahead(back, other)) < boats.count(other => is_ahead(front, other))
-}
-
-proof fn stays_inside(boats: [Confirmed], this: Confirmed) {
-  require boats.has(this)
-  claim boats.count(other => is_ahead(other, this)) < boats.size
-  claim boats.count(other => is_ahead(this, other)) < boats.size
-}
-
-proof fn later_bunch_is_behind(race: [Bunch], early: Int, late: Int) {
-  require 0 <= early < late < race.size
-  claim race[..early].sum(bunch => bunch.fewest_finishers()) + race[early].fewest_finishers()
-    <= race[..late].sum(bunch => bunch.fewest_finishers())
-  claim race[..early].sum(bunch => bunch.most_finishers()) + race[early].most_finishers()
-    <= race[..late].sum(bunch => bunch.most_finishers())
 }

@@ -3,7 +3,7 @@
 part proofs/series
 
 import ./numbers { Boat, every_boat }
-import ./places { Placing, Race }
+import ./places { Placing, Race, is_possible }
 
 // Of points or of ranks. Lower is better.
 pub data Range { best: Int, worst: Int }
@@ -37,6 +37,14 @@ pub fn score(races: [Race], boat_count: Size, prize_count: Size) -> Series {
   claim every boat in 0..boat_count {
     result.points[boat].size == races.size and every at, race in races {
       covers(result.points[boat][at], race.placings[boat], boat_count)
+    }
+  }
+
+  // No range is empty, so the claims below are about something.
+  claim every boat in 0..boat_count {
+    if every race in races { is_possible(race.placings[boat], boat_count) } {
+      (every range in result.points[boat] { range.best <= range.worst })
+        and result.totals[boat].best <= result.totals[boat].worst
     }
   }
 
@@ -95,6 +103,10 @@ fn points_for(placing: Placing?, boat_count: Size) -> Range {
 fn total_range(points: [Range]) -> Range {
   claim result.best == net_total(points.map(range => range.best))
   claim result.worst == net_total(points.map(range => range.worst))
+  claim if every range in points { range.best <= range.worst } { result.best <= result.worst } by {
+    lower_scores_total_less(points.map(range => range.best), points.map(range => range.worst))
+  }
+
   claim every scores: [Int] {
     if are_within(scores, points) { result.best <= net_total(scores) <= result.worst }
   } by {

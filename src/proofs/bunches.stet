@@ -11,15 +11,17 @@ spec fn is_reach(line: [Reading], reach: [Size]) -> Bool {
 }
 
 spec fn are_confirmed(lines: Lines, confirmed: [Confirmed], boat_count: Int) -> Bool {
-  (every each in confirmed { is_true_to(lines, each) }) and every boat in 0..boat_count {
-    if is_on(lines.a, boat) and is_on(lines.b, boat) {
-      any each in confirmed { each.boat == boat }
+  confirmed.all_distinct(each => each.boat)
+    and (every each in confirmed { each.boat < boat_count and is_true_to(lines, each) })
+    and every boat in 0..boat_count {
+      if is_on(lines.a, boat) and is_on(lines.b, boat) {
+        any each in confirmed { each.boat == boat }
+      }
     }
-  }
 }
 
 spec fn Survey.is_of(self, confirmed: [Confirmed]) -> Bool {
-  (every each in confirmed { is_true_to(@lines, each) }) and every boat: Boat {
+  are_confirmed(@lines, confirmed, @reach_a.size) and every boat: Boat {
     @confirmed.has(boat) == any each in confirmed { each.boat == boat }
   }
 }
@@ -35,4 +37,94 @@ spec fn follow_in_turn(bunches: [Bunch]) -> Bool {
 proof fn stretches_are_separate(lines: Lines, bunches: [Bunch]) {
   require follow_in_turn(bunches), every bunch in bunches { is_stretch(lines, bunch) }
   claim are_separate(bunches)
+}
+
+// Each boat was picked for a different number that could be it.
+spec fn are_picked(boats: [Boat], readings: [Reading]) -> Bool {
+  boats.all_distinct(boat => boat)
+    and (every boat in boats { mentions(readings, 0, readings.size, boat) })
+    and boats.size <= readings.count(reading => reading is not :unmatched(_))
+    and boats.count(boat => not is_on(readings, boat))
+      <= readings.count(reading => reading is not :boat(_))
+}
+
+proof fn seen_are_few(seen: [Boat], readings: [Reading], doubtful: [Boat], named: [Boat]) {
+  require are_picked(seen, readings)
+  require every boat: Boat {
+    if mentions(readings, 0, readings.size, boat) { doubtful.has(boat) }
+  }
+
+  require every boat: Boat {
+    if is_on(readings, boat) { named.has(boat) }
+  }
+
+  claim seen.size <= doubtful.size
+  claim seen.size <= named.size + readings.count(reading => reading is not :boat(_))
+
+  pigeonhole(seen, boat => boat, doubtful)
+  pigeonhole(seen.filter(boat => is_on(readings, boat)), boat => boat, named)
+}
+
+// A number in from..to that isn't a confirmed boat's could be this boat.
+spec fn Survey.doubts(self, line: [Reading], from: Int, to: Int, boat: Int) -> Bool {
+  any at in 0..line.size {
+    from <= at < to and not @is_confirmed(line[at]) and line[at].could_be(boat)
+  }
+}
+
+// The bunch has the boats that bunch_between gives it.
+spec fn Survey.made(self, confirmed: [Confirmed], bunch: Bunch) -> Bool {
+  @is_of(confirmed)
+    and bunch.start.a <= bunch.end.a <= @lines.a.size
+    and bunch.start.b <= bunch.end.b <= @lines.b.size
+    and is_clean(@lines, bunch.start)
+    and is_clean(@lines, bunch.end)
+    and bunch.confirmed == confirmed.filter(each => bunch.start.a <= each.a.first < bunch.end.a)
+    and every boat: Boat {
+      bunch.doubtful.has(boat)
+        == (@doubts(@lines.a, bunch.start.a, bunch.end.a, boat)
+          or @doubts(@lines.b, bunch.start.b, bunch.end.b, boat))
+    }
+}
+
+proof fn made_bunch_is_stretch(survey: Survey, confirmed: [Confirmed], bunch: Bunch) {
+  require survey.made(confirmed, bunch)
+  claim is_stretch(survey.lines, bunch)
+
+  lines = survey.lines
+  prove every each in confirmed {
+    is_between(lines, bunch.start, bunch.end, each.boat)
+      == (bunch.start.a <= each.a.first < bunch.end.a)
+  } by {
+    prove lines.a[each.a.first].could_be(each.boat)
+  }
+
+  prove every boat: Boat {
+    if bunch.holds(boat) { is_between(lines, bunch.start, bunch.end, boat) }
+  }
+
+  prove every boat: Boat {
+    if is_between(lines, bunch.start, bunch.end, boat) { bunch.holds(boat) }
+  } by {
+    if survey.confirmed.has(boat) {
+      prove any each in bunch.confirmed { each.boat == boat }
+    } else {
+      prove bunch.doubtful.has(boat)
+    }
+  }
+}
+
+proof fn doubtful_are_unconfirmed(survey: Survey, confirmed: [Confirmed], bunch: Bunch) {
+  require survey.made(confirmed, bunch)
+  claim if are_consistent(survey.lines, survey.reach_a.size) {
+    every boat in bunch.doubtful {
+      boat < survey.reach_a.size and not survey.confirmed.has(boat)
+    }
+  }
+
+  prove every each in confirmed {
+    survey.lines.a.has(:boat(each.boat)) and survey.lines.b.has(:boat(each.boat))
+  }
+
+  prove every boat in bunch.doubtful { bunch.doubtful.has(boat) }
 }

@@ -1,0 +1,106 @@
+// The lemmas behind the claims in places.stet.
+
+part of places
+
+proof fn agreed_order_is_kept(lines: Lines, race: [Bunch], leader: Boat, follower: Boat) {
+  require are_in_order(lines, race)
+  require puts_ahead(lines.a, leader, follower), puts_ahead(lines.b, leader, follower)
+  require any bunch in race { bunch.confirms(leader) }
+  require any bunch in race { bunch.confirms(follower) }
+  claim stays_ahead(place_in_race(race, leader), place_in_race(race, follower))
+
+  early = race.find_where(bunch => bunch.confirms(leader)) else return
+  late = race.find_where(bunch => bunch.confirms(follower)) else return
+  front = race[early].confirmed.first_where(each => each.boat == leader) else return
+  back = race[late].confirmed.first_where(each => each.boat == follower) else return
+  prove is_ahead(front, back)
+  prove early <= late
+
+  if early == late {
+    order_inside(race[early].confirmed, front, back)
+  } else {
+    stays_inside(race[early].confirmed, front)
+    stays_inside(race[late].confirmed, back)
+    later_bunch_is_behind(race, early, late)
+  }
+}
+
+// Whoever is ahead of the leader is ahead of the follower too, and so is the leader itself.
+proof fn order_inside(boats: [Confirmed], front: Confirmed, back: Confirmed) {
+  require boats.has(front), boats.has(back), is_ahead(front, back)
+  claim boats.count(other => is_ahead(other, front)) < boats.count(other => is_ahead(other, back))
+  claim boats.count(other => is_ahead(back, other)) < boats.count(other => is_ahead(front, other))
+}
+
+proof fn stays_inside(boats: [Confirmed], this: Confirmed) {
+  require boats.has(this)
+  claim boats.count(other => is_ahead(other, this)) < boats.size
+  claim boats.count(other => is_ahead(this, other)) < boats.size
+}
+
+proof fn later_bunch_is_behind(race: [Bunch], early: Int, late: Int) {
+  require 0 <= early < late < race.size
+  claim race[..early].sum(bunch => bunch.fewest_finishers()) + race[early].fewest_finishers()
+    <= race[..late].sum(bunch => bunch.fewest_finishers())
+  claim race[..early].sum(bunch => bunch.most_finishers()) + race[early].most_finishers()
+    <= race[..late].sum(bunch => bunch.most_finishers())
+}
+
+spec fn are_sound(race: [Bunch], boat_count: Int) -> Bool {
+  are_separate(race) and every bunch in race { is_sound(bunch, boat_count) }
+}
+
+proof fn places_are_possible(race: [Bunch], boat_count: Size, boat: Boat) {
+  require are_sound(race, boat_count)
+  claim is_possible(place_in_race(race, boat), boat_count)
+
+  at = (race.find_where(bunch => bunch.confirms(boat))
+      else race.find_where(bunch => bunch.doubtful.has(boat)))
+    else return
+  bunch = race[at]
+  if bunch.confirmed.first_where(each => each.boat == boat) is some(this) {
+    ahead_or_behind(bunch.confirmed, this)
+  }
+
+  sum_le(race[..at], each => each.fewest_finishers(), each => each.most_finishers())
+  finishers_are_entrants(race, boat_count)
+  prove race[..at].sum(each => each.most_finishers()) + bunch.most_finishers()
+    <= race.sum(each => each.most_finishers())
+}
+
+// No boat is both ahead of this one and behind it, and it's neither of those itself.
+proof fn ahead_or_behind(boats: [Confirmed], this: Confirmed) {
+  claim boats.count(other => is_ahead(other, this))
+      + boats.count(other => is_ahead(this, other))
+      + Int(boats.has(this))
+    <= boats.size
+}
+
+// The bunches can't have more finishers than there are boats, since no boat is in two.
+proof fn finishers_are_entrants(race: [Bunch], boat_count: Size) {
+  require are_sound(race, boat_count)
+  claim race.sum(each => each.most_finishers()) <= boat_count
+
+  held_boats_differ(race, boat_count)
+  pigeonhole_in_range(held_boats(race), boat => boat, 0, boat_count)
+}
+
+spec fn held_boats(race: [Bunch]) -> [Boat] {
+  last = race.last() else return []
+  held_boats(race[..race.size - 1]) + last.confirmed.map(each => each.boat) + last.doubtful
+}
+
+proof fn held_boats_differ(race: [Bunch], boat_count: Size) {
+  require are_sound(race, boat_count)
+  claim held_boats(race).all_distinct(boat => boat)
+  claim every boat in held_boats(race) {
+    boat < boat_count and any bunch in race { bunch.holds(boat) }
+  }
+
+  claim race.sum(each => each.most_finishers()) <= held_boats(race).size
+
+  last = race.last() else return
+  earlier = race[..race.size - 1]
+  held_boats_differ(earlier, boat_count)
+  prove every boat in held_boats(earlier) { not last.holds(boat) }
+}
