@@ -46,7 +46,7 @@ pub spec fn is_on(line: [Reading], boat: Int) -> Bool {
   any at in 0..line.size { is_at(line, at, boat) }
 }
 
-spec fn is_span(line: [Reading], boat: Int, span: Span) -> Bool {
+pub spec fn is_span(line: [Reading], boat: Int, span: Span) -> Bool {
   is_at(line, span.first, boat) and is_at(line, span.last, boat)
 }
 
@@ -134,12 +134,42 @@ pub spec fn is_sound(bunch: Bunch, boat_count: Int) -> Bool {
     and (bunch.doubtful.size == 0 or bunch.most_extra > 0)
 }
 
+// The bunch allows for as few and as many extra boats as this part of a line could stand for.
+pub spec fn has_room_for(bunch: Bunch, part: [Reading]) -> Bool {
+  bunch.fewest_extra <= part.count(reading => is_extra(bunch, reading))
+    and is_enough(bunch.most_extra, bunch.doubtful, part)
+}
+
+// The number is surely an entrant's, and isn't a confirmed boat's.
+pub spec fn is_extra(bunch: Bunch, reading: Reading) -> Bool {
+  match reading {
+    :boat(boat) => not any each in bunch.confirmed { each.boat == boat }
+    :one_of(_) => true
+    :unmatched(_) => false
+  }
+}
+
+// It's all of the boats, or else those that the numbers name and one more for each open number.
+pub spec fn is_enough(most: Int, boats: [Boat], part: [Reading]) -> Bool {
+  most == boats.size
+    or most
+      >= boats.count(boat => is_on(part, boat)) + part.count(reading => reading is not :boat(_))
+}
+
+pub spec fn is_well_counted(lines: Lines, bunch: Bunch, boat_count: Int) -> Bool {
+  is_sound(bunch, boat_count)
+    and bunch.start.a <= bunch.end.a <= lines.a.size
+    and bunch.start.b <= bunch.end.b <= lines.b.size
+    and has_room_for(bunch, lines.a[bunch.start.a..bunch.end.a])
+    and has_room_for(bunch, lines.b[bunch.start.b..bunch.end.b])
+}
+
 pub fn split(lines: Lines, boat_count: Size) -> List<Bunch> {
   claim are_in_order(lines, result)
   claim lead_up_to(result, Cut { a: lines.a.size, b: lines.b.size })
   claim every bunch in result { is_stretch(lines, bunch) }
   claim if are_consistent(lines, boat_count) {
-    every bunch in result { is_sound(bunch, boat_count) }
+    every bunch in result { is_well_counted(lines, bunch, boat_count) }
   }
 
   // No boat is in two bunches.
@@ -161,7 +191,7 @@ pub fn split(lines: Lines, boat_count: Size) -> List<Bunch> {
     invariant lead_up_to(bunches, start)
     invariant every bunch in bunches { is_stretch(lines, bunch) }
     invariant if are_consistent(lines, boat_count) {
-      every bunch in bunches { is_sound(bunch, boat_count) }
+      every bunch in bunches { is_well_counted(lines, bunch, boat_count) }
     }
 
     invariant follow_in_turn(bunches)
@@ -209,7 +239,7 @@ fn bunch_between(start: Cut, end: Cut, confirmed: [Confirmed], survey: Survey) -
   claim result.start == start and result.end == end
   claim is_stretch(survey.lines, result)
   claim if are_consistent(survey.lines, survey.reach_a.size) {
-    is_sound(result, survey.reach_a.size)
+    is_well_counted(survey.lines, result, survey.reach_a.size)
   }
 
   claim result.confirmed == confirmed.filter(each => start.a <= each.a.first < end.a)
@@ -234,6 +264,14 @@ fn bunch_between(start: Cut, end: Cut, confirmed: [Confirmed], survey: Survey) -
 
   proof made_bunch_is_stretch(survey, confirmed, bunch)
   proof doubtful_are_unconfirmed(survey, confirmed, bunch)
+  prove if are_consistent(survey.lines, survey.reach_a.size) {
+    has_room_for(bunch, survey.lines.a[start.a..end.a])
+      and has_room_for(bunch, survey.lines.b[start.b..end.b])
+  } by {
+    room_is_kept(survey, bunch, survey.lines.a[start.a..end.a], a)
+    room_is_kept(survey, bunch, survey.lines.b[start.b..end.b], b)
+  }
+
   bunch
 }
 
@@ -248,6 +286,9 @@ fn count_extras(a: [Reading], b: [Reading]) -> Extras {
 
   claim result.fewest <= result.most <= result.boats.size
   claim result.boats.size == 0 or result.most > 0
+  claim result.fewest <= a.count(reading => reading is not :unmatched(_))
+  claim result.fewest <= b.count(reading => reading is not :unmatched(_))
+  claim is_enough(result.most, result.boats, a) and is_enough(result.most, result.boats, b)
 
   boats = Set.of(boats_in(a) + boats_in(b)).keys()
   named = Set.of(named_boats(a) + named_boats(b)).keys()
@@ -255,6 +296,8 @@ fn count_extras(a: [Reading], b: [Reading]) -> Extras {
   seen_a = entrants_seen(a)
   seen_b = entrants_seen(b)
   proof seen_are_few(seen_a, a, boats, named)
+  proof pigeonhole(boats.filter(boat => is_on(a, boat)), boat => boat, named)
+  proof pigeonhole(boats.filter(boat => is_on(b, boat)), boat => boat, named)
 
   Extras {
     boats,
@@ -417,6 +460,7 @@ fn Survey.is_confirmed(self, reading: Reading) -> Bool {
 
 fn Survey.doubtful_readings(self, line: [Reading], from: Size, to: Size) -> List<Reading> {
   claim from <= to <= line.size
+  claim result == line[from..to].filter(reading => not @is_confirmed(reading))
   claim every boat: Boat {
     mentions(result, 0, result.size, boat) == @doubts(line, from, to, boat)
   }

@@ -1,11 +1,12 @@
 // Merges the two lines of a race into a range of places for each boat.
 
-part proofs/places
+part proofs/places, proofs/true_place
 
 import ./bunches {
   Bunch, Confirmed, Lines, are_consistent, are_in_order, are_separate, is_at, is_on, is_sound,
+  is_stretch, is_well_counted, has_room_for, is_extra, lead_up_to, is_span,
 }
-import ./numbers { Boat, Reading }
+import ./numbers { Boat, Reading, are_distinct, is_right }
 import ./wording
 
 // If the boat finished, it was in a place from best to worst.
@@ -41,12 +42,44 @@ pub spec fn is_possible(placing: Placing?, boat_count: Int) -> Bool {
   if placing is some(found) { 1 <= found.best <= found.worst <= boat_count } else { true }
 }
 
+// Of the boats that were seen to cross, those that aren't racing take no place.
+pub spec fn finishers(seen: [Int], boat_count: Int) -> Int {
+  seen.count(boat => 0 <= boat < boat_count)
+}
+
+// If the boat was seen, its place is in the range. If it wasn't, it isn't said to have finished.
+pub spec fn holds_true_place(placing: Placing?, boat: Int, seen: [Int], boat_count: Int) -> Bool {
+  if seen.find(boat) is some(at) {
+    placing is some(found) and found.best <= 1 + finishers(seen[..at], boat_count) <= found.worst
+  } else {
+    not (placing is some(found) and found.surely_finished)
+  }
+}
+
+pub spec fn either_is_right(lines: Lines, seen: [Int], boat_count: Int) -> Bool {
+  are_consistent(lines, boat_count)
+    and (is_right(lines.a, seen, boat_count) or is_right(lines.b, seen, boat_count))
+}
+
 pub fn merge(lines: Lines, boat_count: Size) -> Race {
   claim result.placings.size == boat_count
   claim every boat in 0..boat_count {
     if are_consistent(lines, boat_count) { is_possible(result.placings[boat], boat_count) }
   } by {
     if are_consistent(lines, boat_count) { places_are_possible(result.bunches, boat_count, boat) }
+  }
+
+  // If either volunteer got the race right, every boat's true place is in its range.
+  claim every seen: [Int] {
+    every boat in 0..boat_count {
+      if either_is_right(lines, seen, boat_count) {
+        holds_true_place(result.placings[boat], boat, seen, boat_count)
+      }
+    }
+  } by {
+    if either_is_right(lines, seen, boat_count) {
+      true_place_is_in_range(lines, result.bunches, seen, boat_count, boat)
+    }
   }
 
   // A boat placed ahead of another on both sheets always stays ahead.

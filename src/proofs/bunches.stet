@@ -128,3 +128,21 @@ proof fn doubtful_are_unconfirmed(survey: Survey, confirmed: [Confirmed], bunch:
 
   prove every boat in bunch.doubtful { bunch.doubtful.has(boat) }
 }
+
+// What's true of a line's doubtful numbers is true with the confirmed ones put back.
+proof fn room_is_kept(survey: Survey, bunch: Bunch, part: [Reading], doubtful: [Reading]) {
+  require doubtful == part.filter(reading => not survey.is_confirmed(reading))
+  require every each in bunch.confirmed { survey.confirmed.has(each.boat) }
+  require every boat in bunch.doubtful { not survey.confirmed.has(boat) }
+  require bunch.fewest_extra <= doubtful.count(reading => reading is not :unmatched(_))
+  require is_enough(bunch.most_extra, bunch.doubtful, doubtful)
+  claim has_room_for(bunch, part)
+
+  prove doubtful.count(reading => reading is not :unmatched(_))
+    <= part.count(reading => is_extra(bunch, reading))
+  prove doubtful.count(reading => reading is not :boat(_))
+    == part.count(reading => reading is not :boat(_))
+  prove every boat in bunch.doubtful { is_on(part, boat) == is_on(doubtful, boat) }
+
+  count_same(bunch.doubtful, boat => is_on(part, boat), boat => is_on(doubtful, boat))
+}

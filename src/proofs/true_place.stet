@@ -1,0 +1,294 @@
+// Why a boat's true place is in its range, if either line is right. The bunches cut that line into
+// parts, each part is an outcome that its bunch allows for, and the places follow by adding up.
+
+part of places
+
+// These boats, in this order, are one way that the bunch could have crossed.
+spec fn is_outcome(bunch: Bunch, part: [Int], boat_count: Int) -> Bool {
+  opaque
+  part.all_distinct(boat => boat)
+    and (every boat in part {
+      if 0 <= boat < boat_count { bunch.holds(boat) }
+    })
+    and (every each in bunch.confirmed { part.has(each.boat) })
+    and bunch.fewest_extra <= part.count(boat => is_doubtful(bunch, boat)) <= bunch.most_extra
+    and every front in bunch.confirmed {
+      every back in bunch.confirmed {
+        every early in 0..part.size {
+          every late in 0..part.size {
+            if is_ahead(front, back) and part[early] == front.boat and part[late] == back.boat {
+              early < late
+            }
+          }
+        }
+      }
+    }
+}
+
+spec fn is_doubtful(bunch: Bunch, boat: Int) -> Bool {
+  any each in bunch.doubtful { each == boat }
+}
+
+// Cutting `seen` at these ends gives an outcome for each bunch.
+spec fn are_outcomes(race: [Bunch], ends: [Size], seen: [Int], boat_count: Int) -> Bool {
+  ends.size == race.size and start_of(ends, race.size) == seen.size and every at, bunch in race {
+    start_of(ends, at) <= ends[at] <= seen.size
+      and is_outcome(bunch, seen[start_of(ends, at)..ends[at]], boat_count)
+  }
+}
+
+spec fn start_of(ends: [Size], at: Int) -> Int {
+  if 0 < at <= ends.size { ends[at - 1] } else { 0 }
+}
+
+proof fn true_place_is_in_range(
+  lines: Lines,
+  race: [Bunch],
+  seen: [Int],
+  boat_count: Size,
+  boat: Boat,
+) {
+  require either_is_right(lines, seen, boat_count), boat < boat_count
+  require are_in_order(lines, race), are_separate(race)
+  require lead_up_to(race, bunches.Cut { a: lines.a.size, b: lines.b.size })
+  require every bunch in race {
+    is_stretch(lines, bunch) and is_well_counted(lines, bunch, boat_count)
+  }
+
+  claim holds_true_place(place_in_race(race, boat), boat, seen, boat_count)
+
+  if is_right(lines.a, seen, boat_count) {
+    prove every bunch in race {
+      is_outcome(bunch, seen[bunch.start.a..bunch.end.a], boat_count)
+    } by {
+      part_is_outcome(bunch, lines.a, bunch.start.a, bunch.end.a, each => each.a, seen, boat_count)
+    }
+
+    outcomes_add_up(race, race.map(bunch => bunch.end.a), seen, boat_count, boat)
+  } else {
+    prove every bunch in race {
+      is_outcome(bunch, seen[bunch.start.b..bunch.end.b], boat_count)
+    } by {
+      part_is_outcome(bunch, lines.b, bunch.start.b, bunch.end.b, each => each.b, seen, boat_count)
+    }
+
+    outcomes_add_up(race, race.map(bunch => bunch.end.b), seen, boat_count, boat)
+  }
+}
+
+// `span` gives where a confirmed boat is on this line.
+proof fn part_is_outcome(
+  bunch: Bunch,
+  line: [Reading],
+  from: Int,
+  to: Int,
+  span: fn(Confirmed) -> bunches.Span,
+  seen: [Int],
+  boat_count: Size,
+) {
+  require is_right(line, seen, boat_count), 0 <= from <= to <= line.size
+  require is_sound(bunch, boat_count), has_room_for(bunch, line[from..to])
+  require every at in 0..line.size {
+    every boat: Boat {
+      if line[at].could_be(boat) { bunch.holds(boat) == (from <= at < to) }
+    }
+  }
+
+  require every each in bunch.confirmed { is_span(line, each.boat, span(each)) }
+  require every front in bunch.confirmed {
+    every back in bunch.confirmed {
+      if is_ahead(front, back) { span(front).last < span(back).first }
+    }
+  }
+
+  claim is_outcome(bunch, seen[from..to], boat_count)
+
+  part = seen[from..to]
+  readings = line[from..to]
+  prove every each in bunch.confirmed {
+    seen[span(each).first] == each.boat
+      and span(each).first == span(each).last
+      and from <= span(each).first < to
+  } by {
+    prove line[span(each).first].could_be(each.boat)
+  }
+
+  prove every each in bunch.confirmed { part[span(each).first - from] == each.boat }
+  prove every boat in part {
+    if 0 <= boat < boat_count { bunch.holds(boat) }
+  }
+
+  prove every at in 0..part.size {
+    if is_extra(bunch, readings[at]) { is_doubtful(bunch, part[at]) }
+  }
+
+  counts_follow(
+    readings,
+    reading => is_extra(bunch, reading),
+    part,
+    boat => is_doubtful(bunch, boat),
+  )
+  prove is_right(readings, part, boat_count)
+  extras_have_room(bunch, readings, part, boat_count)
+}
+
+// An extra boat is either named on the line, or is what an open number stood for.
+proof fn extras_have_room(bunch: Bunch, readings: [Reading], part: [Int], boat_count: Size) {
+  require is_right(readings, part, boat_count),
+    is_sound(bunch, boat_count),
+    has_room_for(bunch, readings)
+  claim part.count(boat => is_doubtful(bunch, boat)) <= bunch.most_extra
+
+  prove part.all_distinct(boat => boat)
+
+  count_into(
+    part,
+    boat => is_doubtful(bunch, boat),
+    boat => boat,
+    bunch.doubtful.map(boat => Int(boat)),
+    _ => true,
+  )
+  count_into(
+    part,
+    boat => is_doubtful(bunch, boat) and is_on(readings, boat),
+    boat => boat,
+    bunch.doubtful.map(boat => Int(boat)),
+    boat => is_on(readings, boat),
+  )
+  prove every at in 0..part.size {
+    if readings[at] is :boat(_) { is_at(readings, at, part[at]) }
+  }
+
+  counts_follow(
+    part,
+    boat => is_doubtful(bunch, boat) and not is_on(readings, boat),
+    readings,
+    reading => reading is not :boat(_),
+  )
+}
+
+proof fn outcomes_add_up(race: [Bunch], ends: [Size], seen: [Int], boat_count: Size, boat: Boat) {
+  require are_sound(race, boat_count), are_outcomes(race, ends, seen, boat_count)
+  require are_distinct(seen), boat < boat_count
+  claim holds_true_place(place_in_race(race, boat), boat, seen, boat_count)
+
+  if seen.find(boat) is some(position) {
+    at = ends.find_where(end => end > position) else return
+    part = seen[start_of(ends, at)..ends[at]]
+    prove part[position - start_of(ends, at)] == boat
+    finisher_is_in_range(race[at], part, position - start_of(ends, at), boat_count, boat)
+    prove every other, bunch in race { other == at or not bunch.holds(boat) }
+    prove (race.find_where(bunch => bunch.confirms(boat))
+        else race.find_where(bunch => bunch.doubtful.has(boat)))
+      == at
+    finishers_ahead(race, ends, seen, boat_count, at)
+    prove seen[..position] == seen[..start_of(ends, at)] + part[..position - start_of(ends, at)]
+  } else {
+    at = (race.find_where(bunch => bunch.confirms(boat))
+        else race.find_where(bunch => bunch.doubtful.has(boat)))
+      else return
+    absentee_is_unsure(race[at], seen[start_of(ends, at)..ends[at]], boat_count, boat)
+  }
+}
+
+proof fn finishers_ahead(race: [Bunch], ends: [Size], seen: [Int], boat_count: Size, at: Int) {
+  require are_outcomes(race, ends, seen, boat_count), 0 <= at <= race.size
+  require every bunch in race { is_sound(bunch, boat_count) }
+  claim race[..at].sum(bunch => bunch.fewest_finishers())
+    <= finishers(seen[..start_of(ends, at)], boat_count)
+  claim finishers(seen[..start_of(ends, at)], boat_count)
+    <= race[..at].sum(bunch => bunch.most_finishers())
+
+  if at > 0 {
+    finishers_ahead(race, ends, seen, boat_count, at - 1)
+    finishers_inside(race[at - 1], seen[start_of(ends, at - 1)..start_of(ends, at)], boat_count)
+    prove seen[..start_of(ends, at)]
+      == seen[..start_of(ends, at - 1)] + seen[start_of(ends, at - 1)..start_of(ends, at)]
+  }
+}
+
+proof fn finishers_inside(bunch: Bunch, part: [Int], boat_count: Size) {
+  require is_sound(bunch, boat_count), is_outcome(bunch, part, boat_count)
+  claim bunch.confirmed.size + bunch.fewest_extra
+    <= finishers(part, boat_count)
+    <= bunch.confirmed.size + bunch.most_extra
+
+  confirmed = bunch.confirmed.map(each => Int(each.boat))
+  count_into(part, boat => confirmed.has(boat), boat => boat, confirmed, _ => true)
+  count_into(confirmed, _ => true, boat => boat, part, boat => confirmed.has(boat))
+  prove every boat in part {
+    Int(0 <= boat < boat_count) == Int(confirmed.has(boat)) + Int(is_doubtful(bunch, boat))
+  }
+
+  prove finishers(part, boat_count)
+    == part.count(boat => confirmed.has(boat)) + part.count(boat => is_doubtful(bunch, boat))
+}
+
+proof fn finisher_is_in_range(bunch: Bunch, part: [Int], at: Int, boat_count: Size, boat: Boat) {
+  require is_sound(bunch, boat_count), is_outcome(bunch, part, boat_count)
+  require 0 <= at < part.size, part[at] == boat, boat < boat_count
+  claim bunch.holds(boat)
+  claim place_in_bunch(bunch, boat).best
+    <= 1 + finishers(part[..at], boat_count)
+    <= place_in_bunch(bunch, boat).worst
+
+  finishers_inside(bunch, part, boat_count)
+  prove finishers(part, boat_count)
+    == finishers(part[..at], boat_count) + 1 + finishers(part[at + 1..], boat_count)
+  this = bunch.confirmed.first_where(each => each.boat == boat) else return
+  count_into(
+    bunch.confirmed,
+    other => is_ahead(other, this),
+    other => other.boat,
+    part[..at],
+    other => 0 <= other < boat_count,
+  )
+  count_into(
+    bunch.confirmed,
+    other => is_ahead(this, other),
+    other => other.boat,
+    part[at + 1..],
+    other => 0 <= other < boat_count,
+  )
+}
+
+proof fn absentee_is_unsure(bunch: Bunch, part: [Int], boat_count: Size, boat: Boat) {
+  require is_sound(bunch, boat_count), is_outcome(bunch, part, boat_count)
+  require bunch.holds(boat), not part.has(boat)
+  claim not place_in_bunch(bunch, boat).surely_finished
+
+  pigeonhole(
+    part.filter(other => is_doubtful(bunch, other)),
+    other => other,
+    bunch.doubtful.map(other => Int(other)),
+  )
+}
+
+proof fn counts_follow<A: Exact, B: Exact>(xs: [A], f: fn(A) -> Bool, ys: [B], g: fn(B) -> Bool) {
+  require xs.size == ys.size,
+    every at in 0..xs.size {
+      if f(xs[at]) { g(ys[at]) }
+    }
+
+  claim xs.count(f) <= ys.count(g)
+
+  if xs.size > 0 { counts_follow(xs[..xs.size - 1], f, ys[..ys.size - 1], g) }
+}
+
+// Each item that's counted has a key of its own, which is counted too.
+proof fn count_into<T: Exact>(
+  xs: [T],
+  f: fn(T) -> Bool,
+  key: fn(T) -> Int,
+  keys: [Int],
+  g: fn(Int) -> Bool,
+) {
+  require xs.all_distinct(key),
+    every x in xs {
+      if f(x) { keys.has(key(x)) and g(key(x)) }
+    }
+
+  claim xs.count(f) <= keys.count(g)
+
+  pigeonhole(xs.filter(f), key, keys.filter(g))
+}
