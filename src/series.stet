@@ -57,6 +57,18 @@ pub fn score(races: [Race], boat_count: Size, prize_count: Size) -> Series {
     }
   }
 
+  // However the totals turn out, each place that a boat wins or ties for is among its ranks.
+  claim every boat in 0..boat_count {
+    every totals: [Int] {
+      if are_within(totals, result.totals) { holds_rank(result.ranks[boat], boat, totals) }
+    }
+  } by {
+    if are_within(totals, result.totals) {
+      rank_is_in_range(result.totals, totals, result.totals[boat], totals[boat])
+      counts_split(totals, totals[boat])
+    }
+  }
+
   // However the totals turn out, what's said of each prize is true.
   claim every at, prize in result.prizes {
     every totals: [Int] {
@@ -78,7 +90,7 @@ pub fn score(races: [Race], boat_count: Size, prize_count: Size) -> Series {
   }
 
   // A prize is settled exactly when some boat can have no other rank.
-  claim result.ranks == result.totals.map(total => rank_range(result.totals, total))
+  claim are_ranks(result.ranks, result.totals)
   claim every at, prize in result.prizes {
     (prize is :settled(_)) == any rank in result.ranks { rank.best == at + 1 == rank.worst }
   }
@@ -190,9 +202,23 @@ spec fn covers(points: Range, placing: Placing?, boat_count: Int) -> Bool {
   }
 }
 
+// A boat is behind those that surely beat it, and may be behind any that could match it.
+pub spec fn are_ranks(ranks: [Range], ranges: [Range]) -> Bool {
+  ranks.size == ranges.size and every boat in 0..ranges.size {
+    ranks[boat].best == 1 + ranges.count(other => other.worst < ranges[boat].best)
+      and ranks[boat].worst == ranges.count(other => other.best <= ranges[boat].worst)
+  }
+}
+
 // The sum of the scores, less the worst if there are several.
 pub spec fn net_total(scores: [Int]) -> Int {
   if scores.size < 2 { scores.sum() } else { scores.sum() - (scores.max() else 0) }
+}
+
+pub spec fn holds_rank(rank: Range, boat: Int, totals: [Int]) -> Bool {
+  0 <= boat < totals.size
+    and rank.best <= 1 + totals.count(total => total < totals[boat])
+    and totals.count(total => total <= totals[boat]) <= rank.worst
 }
 
 // A prize names every boat that wins it or ties for it. If it's settled, that boat wins with no

@@ -40,13 +40,6 @@ spec fn are_rivals(boats: [Boat], place: Int, ranks: [Range]) -> Bool {
     }
 }
 
-spec fn are_ranks(ranks: [Range], ranges: [Range]) -> Bool {
-  ranks.size == ranges.size and every boat in 0..ranges.size {
-    ranks[boat].best == 1 + ranges.count(other => other.worst < ranges[boat].best)
-      and ranks[boat].worst == ranges.count(other => other.best <= ranges[boat].worst)
-  }
-}
-
 proof fn award_is_true(ranges: [Range], ranks: [Range], totals: [Int], prize: Prize, place: Int) {
   require are_within(totals, ranges),
     are_ranks(ranks, ranges),
