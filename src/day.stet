@@ -1,10 +1,14 @@
 // A day's racing, worked out from the entry list and the two sheets.
 
-import ./bunches { Lines }
+part proofs/day
+
+import ./bunches { Lines, are_consistent, is_at, is_on }
 import ./input { Entrant, Sheet, Written }
-import ./numbers
-import ./places { Race }
-import ./series { Series }
+import ./numbers { Boat, Reading, could_have_seen, could_mean, is_right, means_only }
+import ./places { Race, holds_true_place, is_possible, puts_ahead, stays_ahead }
+import ./series {
+  Series, are_within, holds_rank, is_true_of, is_true_series, net_total, true_scores, true_totals,
+}
 
 pub data Volunteer { name: Text, sheet: Sheet }
 
@@ -22,21 +26,85 @@ pub data Day {
   series: Series,
 }
 
-pub fn Day.new(entrants: [Entrant], a: Volunteer, b: Volunteer, prize_count: Size) -> Day {
-  // Sheets are often numbered in advance, so a race with no boats on either hasn't been sailed.
-  race_numbers = Set.of(a.sheet.races.keys() + b.sheet.races.keys())
-    .keys()
-    .filter(number => not (a.line(number).is_empty() and b.line(number).is_empty()))
-    .sorted()
-  races = race_numbers.map(number => {
-    lines = Lines {
-      a: numbers.read_line(a.line(number), entrants),
-      b: numbers.read_line(b.line(number), entrants),
+pub spec fn line_on(sheet: Sheet, race_number: Int) -> [Written] {
+  sheet.races.get(race_number) else []
+}
+
+// The line has a number that fits only the leader and one that fits only the follower, and all that
+// fit the leader come before all that fit the follower.
+pub spec fn writes_ahead(line: [Written], entrants: [Entrant], leader: Int, follower: Int) -> Bool {
+  (any written in line { means_only(written, entrants, leader) })
+    and (any written in line { means_only(written, entrants, follower) })
+    and every early in 0..line.size {
+      every late in 0..line.size {
+        if could_mean(line[early], entrants[leader].sail)
+            and could_mean(line[late], entrants[follower].sail) {
+          early < late
+        }
+      }
     }
+}
 
-    places.merge(lines, entrants.size)
-  })
+// What's true of a race that was worked out from these two lines, as they were written.
+pub spec fn is_fair(race: Race, a: [Written], b: [Written], entrants: [Entrant]) -> Bool {
+  opaque
+  boat_count = entrants.size
+  race.placings.size == boat_count
+    and (every placing in race.placings { is_possible(placing, boat_count) })
+    // A boat placed ahead of another on both sheets always stays ahead.
+    and (every leader in 0..boat_count {
+      every follower in 0..boat_count {
+        if writes_ahead(a, entrants, leader, follower)
+            and writes_ahead(b, entrants, leader, follower) {
+          stays_ahead(race.placings[leader], race.placings[follower])
+        }
+      }
+    })
+    and every seen: [Int] {
+      // Nothing is guessed: whatever a volunteer saw, it's a way to read their line.
+      (if could_have_seen(a, entrants, seen) { is_right(race.lines.a, seen, boat_count) })
+        and (if could_have_seen(b, entrants, seen) { is_right(race.lines.b, seen, boat_count) })
+        // If either volunteer got the race right, every boat's true place is in its range.
+        and if could_have_seen(a, entrants, seen) or could_have_seen(b, entrants, seen) {
+          every boat, placing in race.placings { holds_true_place(placing, boat, seen, boat_count) }
+        }
+    }
+}
 
+// `truth` has the boats that crossed in each race, and one volunteer or the other got each right.
+pub spec fn could_have_happened(day: Day, truth: [List<Int>]) -> Bool {
+  truth.size == day.race_numbers.size and every at, number in day.race_numbers {
+    could_have_seen(line_on(day.a.sheet, number), day.entrants, truth[at])
+      or could_have_seen(line_on(day.b.sheet, number), day.entrants, truth[at])
+  }
+}
+
+pub fn Day.new(entrants: [Entrant], a: Volunteer, b: Volunteer, prize_count: Size) -> Day {
+  claim result.entrants == entrants and identical(result.a, a) and identical(result.b, b)
+  claim are_sailed(result.race_numbers, a.sheet, b.sheet)
+  claim result.races.size == result.race_numbers.size and every at, number in result.race_numbers {
+    is_fair(result.races[at], line_on(a.sheet, number), line_on(b.sheet, number), entrants)
+  }
+
+  // If one volunteer or the other got each race right, the series and its prizes are true.
+  claim result.series.prizes.size == min(prize_count, entrants.size)
+  claim every truth: [List<Int>] {
+    if could_have_happened(result, truth) { is_true_series(result.series, truth, entrants.size) }
+  } by {
+    if could_have_happened(result, truth) {
+      prove every at, race in result.races {
+        race.placings.size == entrants.size and every boat, placing in race.placings {
+          is_possible(placing, entrants.size)
+            and holds_true_place(placing, boat, truth[at], entrants.size)
+        }
+      }
+
+      series_is_true(result.races, result.series, truth, entrants.size)
+    }
+  }
+
+  race_numbers = sailed_races(a, b)
+  races = race_numbers.map(number => reconcile(a.line(number), b.line(number), entrants))
   Day {
     entrants,
     a,
@@ -45,4 +113,41 @@ pub fn Day.new(entrants: [Entrant], a: Volunteer, b: Volunteer, prize_count: Siz
     races,
     series: series.score(races, entrants.size, prize_count),
   }
+}
+
+// Each race that has a boat on either sheet is there once, in the order of their numbers.
+pub spec fn are_sailed(race_numbers: [Int], a: Sheet, b: Sheet) -> Bool {
+  (every at in 1..race_numbers.size { race_numbers[at - 1] < race_numbers[at] })
+    and every number: Int {
+      race_numbers.has(number) == (line_on(a, number).size > 0 or line_on(b, number).size > 0)
+    }
+}
+
+// Sheets are often numbered in advance, so a race with no boats on either hasn't been sailed.
+fn sailed_races(a: Volunteer, b: Volunteer) -> List<Int> {
+  claim are_sailed(result, a.sheet, b.sheet)
+
+  Set.of(a.sheet.races.keys() + b.sheet.races.keys())
+    .keys()
+    .filter(number => not (a.line(number).is_empty() and b.line(number).is_empty()))
+    .sorted()
+}
+
+fn reconcile(a: [Written], b: [Written], entrants: [Entrant]) -> Race {
+  claim is_fair(result, a, b, entrants)
+
+  lines = Lines { a: numbers.read_line(a, entrants), b: numbers.read_line(b, entrants) }
+  prove every leader in 0..entrants.size {
+    every follower in 0..entrants.size {
+      if writes_ahead(a, entrants, leader, follower)
+          and writes_ahead(b, entrants, leader, follower) {
+        puts_ahead(lines.a, leader, follower) and puts_ahead(lines.b, leader, follower)
+      }
+    }
+  } by {
+    written_order_is_read(a, lines.a, entrants, leader, follower)
+    written_order_is_read(b, lines.b, entrants, leader, follower)
+  }
+
+  places.merge(lines, entrants.size)
 }

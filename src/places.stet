@@ -47,6 +47,11 @@ pub spec fn finishers(seen: [Int], boat_count: Int) -> Int {
   seen.count(boat => 0 <= boat < boat_count)
 }
 
+// A boat scores its place, or one more than the number of entrants if it didn't finish.
+pub spec fn true_score(seen: [Int], boat: Int, boat_count: Int) -> Int {
+  if seen.find(boat) is some(at) { 1 + finishers(seen[..at], boat_count) } else { boat_count + 1 }
+}
+
 // If the boat was seen, its place is in the range. If it wasn't, it isn't said to have finished.
 pub spec fn holds_true_place(placing: Placing?, boat: Int, seen: [Int], boat_count: Int) -> Bool {
   if seen.find(boat) is some(at) {
@@ -62,7 +67,7 @@ pub spec fn either_is_right(lines: Lines, seen: [Int], boat_count: Int) -> Bool 
 }
 
 pub fn merge(lines: Lines, boat_count: Size) -> Race {
-  claim result.placings.size == boat_count
+  claim result.lines == lines and result.placings.size == boat_count
   claim every boat in 0..boat_count {
     if are_consistent(lines, boat_count) { is_possible(result.placings[boat], boat_count) }
   } by {

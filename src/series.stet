@@ -3,7 +3,7 @@
 part proofs/series
 
 import ./numbers { Boat, every_boat }
-import ./places { Placing, Race, is_possible }
+import ./places { Placing, Race, is_possible, true_score }
 
 // Of points or of ranks. Lower is better.
 pub data Range { best: Int, worst: Int }
@@ -31,7 +31,8 @@ pub data Series {
 
 pub fn score(races: [Race], boat_count: Size, prize_count: Size) -> Series {
   require every race in races { race.placings.size == boat_count }
-  claim result.totals.size == boat_count and result.prizes.size == min(prize_count, boat_count)
+  claim result.points.size == boat_count and result.totals.size == boat_count
+  claim result.prizes.size == min(prize_count, boat_count)
 
   // A boat's points in each race allow for every place that it may have had, and for not finishing.
   claim every boat in 0..boat_count {
@@ -193,7 +194,7 @@ pub spec fn are_within(values: [Int], ranges: [Range]) -> Bool {
     and every at in 0..values.size { ranges[at].best <= values[at] <= ranges[at].worst }
 }
 
-spec fn covers(points: Range, placing: Placing?, boat_count: Int) -> Bool {
+pub spec fn covers(points: Range, placing: Placing?, boat_count: Int) -> Bool {
   match placing {
     some(found) if found.surely_finished =>
       points.best == found.best and points.worst == found.worst
@@ -212,7 +213,14 @@ pub spec fn are_ranks(ranks: [Range], ranges: [Range]) -> Bool {
 
 // The sum of the scores, less the worst if there are several.
 pub spec fn net_total(scores: [Int]) -> Int {
-  if scores.size < 2 { scores.sum() } else { scores.sum() - (scores.max() else 0) }
+  if scores.size < 2 { scores.sum() } else { scores.sum() - worst_of(scores) }
+}
+
+pub spec fn worst_of(scores: [Int]) -> Int {
+  claim scores.size == 0 or (scores.has(result) and every score in scores { score <= result })
+
+  last = scores.last() else return 0
+  if scores.size == 1 { last } else { max(worst_of(scores[..scores.size - 1]), last) }
 }
 
 pub spec fn holds_rank(rank: Range, boat: Int, totals: [Int]) -> Bool {
@@ -249,4 +257,25 @@ pub spec fn wins_outright(totals: [Int], boat: Int, place: Int) -> Bool {
   0 <= boat < totals.size
     and totals.count(total => total < totals[boat]) == place - 1
     and totals.count(total => total == totals[boat]) == 1
+}
+
+pub spec fn true_scores(truth: [List<Int>], boat: Int, boat_count: Int) -> [Int] {
+  truth.map(seen => true_score(seen, boat, boat_count))
+}
+
+pub spec fn true_totals(truth: [List<Int>], boat_count: Int) -> [Int] {
+  range_list(0, boat_count).map(boat => net_total(true_scores(truth, boat, boat_count)))
+}
+
+// Each boat's true scores, total and rank are in their ranges, and each prize is as it's said to
+// be.
+pub spec fn is_true_series(scored: Series, truth: [List<Int>], boat_count: Int) -> Bool {
+  totals = true_totals(truth, boat_count)
+  scored.points.size == boat_count == scored.ranks.size
+    and (every boat, points in scored.points {
+      are_within(true_scores(truth, boat, boat_count), points)
+    })
+    and are_within(totals, scored.totals)
+    and (every boat, rank in scored.ranks { holds_rank(rank, boat, totals) })
+    and every at, prize in scored.prizes { is_true_of(prize, at + 1, totals) }
 }
