@@ -61,6 +61,35 @@ pub spec fn holds_true_place(placing: Placing?, boat: Int, seen: [Int], boat_cou
   }
 }
 
+pub spec fn crossed(bunch: Bunch, seen: [Int]) -> Int { seen.count(boat => bunch.holds(boat)) }
+
+// The boat's place among the boats of its bunch, or none if it didn't finish.
+pub spec fn place_inside(bunch: Bunch, seen: [Int], boat: Int) -> Int? {
+  1 + crossed(bunch, seen[..try seen.find(boat)])
+}
+
+// The bunches crossed one after another, each in a way that it allows for.
+pub spec fn keeps_to(race: [Bunch], seen: [Int], boat_count: Size) -> Bool {
+  opaque
+  every at, bunch in race {
+    bunch.confirmed.size + bunch.fewest_extra
+        <= crossed(bunch, seen)
+        <= bunch.confirmed.size + bunch.most_extra
+      and every boat in 0..boat_count {
+        if bunch.holds(boat) {
+          placing = place_in_bunch(bunch, boat)
+          if place_inside(bunch, seen, boat) is some(place) {
+            placing.best <= place <= placing.worst
+              and true_score(seen, boat, boat_count)
+                == race[..at].sum(each => crossed(each, seen)) + place
+          } else {
+            not placing.surely_finished
+          }
+        }
+      }
+  }
+}
+
 pub spec fn either_is_right(lines: Lines, seen: [Int], boat_count: Int) -> Bool {
   are_consistent(lines, boat_count)
     and (is_right(lines.a, seen, boat_count) or is_right(lines.b, seen, boat_count))
@@ -83,7 +112,29 @@ pub fn merge(lines: Lines, boat_count: Size) -> Race {
     }
   } by {
     if either_is_right(lines, seen, boat_count) {
-      true_place_is_in_range(lines, result.bunches, seen, boat_count, boat)
+      right_line_has_outcomes(lines, result.bunches, seen, boat_count)
+      outcomes_add_up(
+        result.bunches,
+        ends_on(lines, result.bunches, seen, boat_count),
+        seen,
+        boat_count,
+        boat,
+      )
+    }
+  }
+
+  // Then the race also went as its bunches allow, so that each can be settled by itself.
+  claim every seen: [Int] {
+    if either_is_right(lines, seen, boat_count) { keeps_to(result.bunches, seen, boat_count) }
+  } by {
+    if either_is_right(lines, seen, boat_count) {
+      right_line_has_outcomes(lines, result.bunches, seen, boat_count)
+      outcomes_are_kept(
+        result.bunches,
+        ends_on(lines, result.bunches, seen, boat_count),
+        seen,
+        boat_count,
+      )
     }
   }
 

@@ -41,21 +41,24 @@ spec fn start_of(ends: [Size], at: Int) -> Int {
   if 0 < at <= ends.size { ends[at - 1] } else { 0 }
 }
 
-proof fn true_place_is_in_range(
-  lines: Lines,
-  race: [Bunch],
-  seen: [Int],
-  boat_count: Size,
-  boat: Boat,
-) {
-  require either_is_right(lines, seen, boat_count), boat < boat_count
+// Where each bunch ends on the line that's right.
+spec fn ends_on(lines: Lines, race: [Bunch], seen: [Int], boat_count: Int) -> [Size] {
+  if is_right(lines.a, seen, boat_count) {
+    race.map(bunch => bunch.end.a)
+  } else {
+    race.map(bunch => bunch.end.b)
+  }
+}
+
+proof fn right_line_has_outcomes(lines: Lines, race: [Bunch], seen: [Int], boat_count: Size) {
+  require either_is_right(lines, seen, boat_count)
   require are_in_order(lines, race), are_separate(race)
   require lead_up_to(race, bunches.Cut { a: lines.a.size, b: lines.b.size })
   require every bunch in race {
     is_stretch(lines, bunch) and is_well_counted(lines, bunch, boat_count)
   }
 
-  claim holds_true_place(place_in_race(race, boat), boat, seen, boat_count)
+  claim are_outcomes(race, ends_on(lines, race, seen, boat_count), seen, boat_count)
 
   if is_right(lines.a, seen, boat_count) {
     prove every bunch in race {
@@ -63,16 +66,12 @@ proof fn true_place_is_in_range(
     } by {
       part_is_outcome(bunch, lines.a, bunch.start.a, bunch.end.a, each => each.a, seen, boat_count)
     }
-
-    outcomes_add_up(race, race.map(bunch => bunch.end.a), seen, boat_count, boat)
   } else {
     prove every bunch in race {
       is_outcome(bunch, seen[bunch.start.b..bunch.end.b], boat_count)
     } by {
       part_is_outcome(bunch, lines.b, bunch.start.b, bunch.end.b, each => each.b, seen, boat_count)
     }
-
-    outcomes_add_up(race, race.map(bunch => bunch.end.b), seen, boat_count, boat)
   }
 }
 
@@ -188,6 +187,98 @@ proof fn outcomes_add_up(race: [Bunch], ends: [Size], seen: [Int], boat_count: S
         else race.find_where(bunch => bunch.doubtful.has(boat)))
       else return
     absentee_is_unsure(race[at], seen[start_of(ends, at)..ends[at]], boat_count, boat)
+  }
+}
+
+proof fn outcomes_are_kept(race: [Bunch], ends: [Size], seen: [Int], boat_count: Size) {
+  require are_sound(race, boat_count),
+    are_outcomes(race, ends, seen, boat_count),
+    are_distinct(seen)
+  claim keeps_to(race, seen, boat_count)
+
+  prove every at, bunch in race {
+    bunch.confirmed.size + bunch.fewest_extra
+      <= crossed(bunch, seen)
+      <= bunch.confirmed.size + bunch.most_extra
+  } by {
+    part_has_its_boats(race, ends, seen, boat_count, at)
+    finishers_inside(bunch, seen[start_of(ends, at)..ends[at]], boat_count)
+  }
+
+  prove every at, bunch in race {
+    every boat in 0..boat_count {
+      if bunch.holds(boat) {
+        placing = place_in_bunch(bunch, boat)
+        if place_inside(bunch, seen, boat) is some(place) {
+          placing.best <= place <= placing.worst
+            and true_score(seen, boat, boat_count)
+              == race[..at].sum(each => crossed(each, seen)) + place
+        } else {
+          not placing.surely_finished
+        }
+      }
+    }
+  } by {
+    part_has_its_boats(race, ends, seen, boat_count, at)
+    start = start_of(ends, at)
+    part = seen[start..ends[at]]
+    if seen.find(boat) is some(position) {
+      prove start <= position < ends[at]
+      prove seen[..position] == seen[..start] + part[..position - start]
+      count_same(
+        part[..position - start],
+        other => bunch.holds(other),
+        other => 0 <= other < boat_count,
+      )
+      prove crossed(bunch, seen[..start]) == 0
+      finisher_is_in_range(bunch, part, position - start, boat_count, boat)
+      crossed_ahead(race, ends, seen, boat_count, at)
+    } else {
+      absentee_is_unsure(bunch, part, boat_count, boat)
+    }
+  }
+}
+
+// A bunch's boats are just the entrants in its own part.
+proof fn part_has_its_boats(race: [Bunch], ends: [Size], seen: [Int], boat_count: Size, at: Int) {
+  require are_sound(race, boat_count),
+    are_outcomes(race, ends, seen, boat_count),
+    0 <= at < race.size
+  claim every position, boat in seen {
+    race[at].holds(boat) == (0 <= boat < boat_count and start_of(ends, at) <= position < ends[at])
+  }
+
+  claim crossed(race[at], seen) == finishers(seen[start_of(ends, at)..ends[at]], boat_count)
+
+  start = start_of(ends, at)
+  prove every position, boat in seen {
+    race[at].holds(boat) == (0 <= boat < boat_count and start <= position < ends[at])
+  } by {
+    if start <= position < ends[at] {
+      prove seen[start..ends[at]][position - start] == boat
+    } else if ends.find_where(end => end > position) is some(other) {
+      prove seen[start_of(ends, other)..ends[other]][position - start_of(ends, other)] == boat
+      prove if 0 <= boat < boat_count { race[other].holds(boat) }
+    }
+  }
+
+  prove seen == seen[..start] + seen[start..ends[at]] + seen[ends[at]..]
+  prove crossed(race[at], seen[..start]) == 0 and crossed(race[at], seen[ends[at]..]) == 0
+  count_same(seen[start..ends[at]], boat => race[at].holds(boat), boat => 0 <= boat < boat_count)
+}
+
+proof fn crossed_ahead(race: [Bunch], ends: [Size], seen: [Int], boat_count: Size, at: Int) {
+  require are_sound(race, boat_count),
+    are_outcomes(race, ends, seen, boat_count),
+    0 <= at <= race.size
+  claim race[..at].sum(bunch => crossed(bunch, seen))
+    == finishers(seen[..start_of(ends, at)], boat_count)
+
+  if at > 0 {
+    crossed_ahead(race, ends, seen, boat_count, at - 1)
+    part_has_its_boats(race, ends, seen, boat_count, at - 1)
+    prove seen[..ends[at - 1]]
+      == seen[..start_of(ends, at - 1)] + seen[start_of(ends, at - 1)..ends[at - 1]]
   }
 }
 
