@@ -1,9 +1,15 @@
 // Finds the bunches that are in doubt, and puts them in the order in which to settle them.
 
-import ./bunches { Bunch }
+part proofs/disputes
+
+import ./bunches { Bunch, is_sound }
 import ./numbers { Boat, every_boat }
-import ./places { Race }
-import ./series { Range, Series }
+import ./places {
+  Race, crossed, is_well_formed, keeps_to, place_in_bunch, place_inside, true_score,
+}
+import ./series {
+  Range, Series, are_ranks, are_within, net_total, takes_place, true_scores, true_totals,
+}
 
 // A dispute can move this boat's total by up to this many points.
 pub data Stake { boat: Boat, points: Int }
@@ -18,15 +24,103 @@ pub data Dispute {
 
 pub fn Dispute.can_wait(self) -> Bool { @stakes.is_empty() }
 
+// The same boats of the bunch finished, in the same order.
+pub spec fn went_alike(bunch: Bunch, one: [Int], other: [Int]) -> Bool {
+  crossed(bunch, one) == crossed(bunch, other) and every boat: Boat {
+    if bunch.holds(boat) {
+      place_inside(bunch, one, boat) == place_inside(bunch, other, boat)
+    }
+  }
+}
+
+// The two days agree on each dispute that's said to be able to change this prize.
+pub spec fn agree_on(
+  disputes: [Dispute],
+  place: Int,
+  one: [List<Int>],
+  other: [List<Int>],
+) -> Bool {
+  every dispute in disputes {
+    if dispute.stakes.size > 0 and dispute.prizes.has(place) {
+      dispute.race < one.size
+        and dispute.race < other.size
+        and went_alike(dispute.bunch, one[dispute.race], other[dispute.race])
+    }
+  }
+}
+
+// The same boat wins the place on both days, or the same boats tie for it.
+pub spec fn have_same_winners(
+  place: Int,
+  one: [List<Int>],
+  other: [List<Int>],
+  boat_count: Int,
+) -> Bool {
+  every boat in 0..boat_count {
+    takes_place(true_totals(one, boat_count), boat, place)
+      == takes_place(true_totals(other, boat_count), boat, place)
+  }
+}
+
+// `truth` settles each bunch in some way that it allows for, and so has scores that are in range.
+pub spec fn is_settlement(truth: [List<Int>], races: [Race], scored: Series) -> Bool {
+  boat_count = scored.ranks.size
+  truth.size == races.size
+    and series.is_true_series(scored, truth, boat_count)
+    and every at, race in races { keeps_to(race.bunches, truth[at], boat_count) }
+}
+
+pub spec fn is_scored(races: [Race], scored: Series) -> Bool {
+  are_ranks(scored.ranks, scored.totals)
+    and every race in races { is_well_formed(race, scored.ranks.size) }
+    and every boat, points in scored.points {
+      points.size == races.size and every at, race in races {
+        boat < race.placings.size
+          and series.covers(points[at], race.placings[boat], scored.ranks.size)
+      }
+    }
+}
+
 // The dispute over the highest prize comes first, and then the one with the most points at stake.
 pub fn find(races: [Race], scored: Series) -> List<Dispute> {
-  contenders = every_boat(scored.ranks.size).filter(boat => is_contender(scored, boat))
-  var found = List<Dispute>()
-  for at, race in races { found.append(find_in_race(race, at, contenders, scored)) }
+  // The disputes that are said to bear on a prize decide it, however the others are settled.
+  claim every place in 1..=scored.prizes.size {
+    every one: [List<Int>] {
+      every other: [List<Int>] {
+        if is_scored(races, scored)
+            and is_settlement(one, races, scored)
+            and is_settlement(other, races, scored)
+            and agree_on(result, place, one, other) {
+          have_same_winners(place, one, other, scored.ranks.size)
+        }
+      }
+    }
+  } by {
+    if is_scored(races, scored)
+        and is_settlement(one, races, scored)
+        and is_settlement(other, races, scored)
+        and agree_on(result, place, one, other) {
+      listed_disputes_decide(races, scored, result, place, one, other)
+    }
+  }
 
-  found.sorted_by(dispute => {
+  contenders = every_boat(scored.ranks.size).filter(boat => is_contender(scored, boat))
+  prove are_contenders(contenders, scored)
+  var found = List<Dispute>()
+  for at, race in races {
+    invariant every earlier in 0..at { lists_race(found, races[earlier], earlier, scored) }
+
+    found.append(find_in_race(race, at, contenders, scored))
+  }
+
+  spec unranked = found
+  ranked = found.sorted_by(dispute => {
     (dispute.can_wait(), dispute.prizes.first_items(1), -dispute.stakes.sum(stake => stake.points))
   })
+
+  prove every dispute in unranked { ranked.has(dispute) }
+  prove every at, race in races { lists_race(ranked, race, at, scored) }
+  ranked
 }
 
 // Any other boat has the same rank whatever happens, or is always beaten by enough boats to take
@@ -36,18 +130,35 @@ fn is_contender(scored: Series, boat: Boat) -> Bool {
 }
 
 fn find_in_race(race: Race, at: Size, contenders: [Boat], scored: Series) -> List<Dispute> {
+  claim if are_contenders(contenders, scored) { lists_race(result, race, at, scored) }
+
   // The contenders that this race can move, and that aren't in a bunch that has been passed.
   var behind = contenders
     .filter(boat => race.placings[boat] is not none)
     .map(boat => Stake { boat, points: swing(scored.points[boat], at) })
   var found = List<Dispute>(), fewest_ahead = 0, most_ahead = 0
-  for bunch in race.bunches {
+  for passed, bunch in race.bunches {
+    invariant if are_contenders(contenders, scored) {
+      are_staked(behind, race, at, passed, scored)
+        and every earlier in 0..passed { lists_bunch(found, race, at, earlier, scored) }
+    }
+
     boats = Set.of(bunch.boats())
+    spec staked = behind
+    prove every boat: Boat { boats.has(boat) == bunch.holds(boat) }
     inside = behind.filter(stake => boats.has(stake.boat))
     behind.retain(stake => not boats.has(stake.boat))
 
     if bunch.is_disputed() {
       stakes = stakes_in(bunch, inside, behind)
+      prove every stake in staked {
+        if stake.points > 0 and can_shift(bunch, stake.boat) {
+          any each in stakes { each.boat == stake.boat }
+        }
+      } by {
+        prove inside.has(stake) or behind.has(stake)
+      }
+
       found.push(Dispute {
         race: at,
         bunch,
@@ -67,16 +178,34 @@ fn find_in_race(race: Race, at: Size, contenders: [Boat], scored: Series) -> Lis
 // The most that one race can move a boat's total. Points above the worst that it could have in
 // another race don't count, since this race would then be dropped.
 fn swing(points: [Range], race: Size) -> Int {
+  claim if can_move_total(points, race) { result > 0 }
+
   own = points[race]
   others = points[..race] + points[race + 1..]
+  prove every at in 0..points.size {
+    at == race or others[if at < race { at } else { at - 1 }] == points[at]
+  }
+
   ceiling = others.map(range => range.worst).max() else own.worst
   min(own.worst, ceiling) - min(own.best, ceiling)
 }
 
 // A bunch moves its own boats, and also those behind it if its number of finishers is in doubt.
 fn stakes_in(bunch: Bunch, inside: [Stake], behind: [Stake]) -> List<Stake> {
+  claim every stake in inside {
+    if stake.points > 0 and is_unsure(bunch, stake.boat) {
+      any each in result { each.boat == stake.boat }
+    }
+  }
+
+  claim every stake in behind {
+    if stake.points > 0 and bunch.fewest_extra < bunch.most_extra {
+      any each in result { each.boat == stake.boat }
+    }
+  }
+
   own = inside.map(stake => {
-    placing = places.place_in_bunch(bunch, stake.boat)
+    placing = place_in_bunch(bunch, stake.boat)
     if placing.surely_finished { at_most(stake, placing.worst - placing.best) } else { stake }
   })
 
@@ -89,6 +218,12 @@ fn at_most(stake: Stake, points: Int) -> Stake {
 }
 
 fn prizes_in_reach(stakes: [Stake], scored: Series) -> List<Int> {
+  claim every stake in stakes {
+    every place in 1..=scored.prizes.size {
+      if contends_for(scored, stake.boat, place) { result.has(place) }
+    }
+  }
+
   List.filled_by(scored.prizes.size, at => at + 1).filter(place => {
     stakes.any(stake => scored.ranks[stake.boat].best <= place <= scored.ranks[stake.boat].worst)
   })

@@ -95,8 +95,19 @@ pub spec fn either_is_right(lines: Lines, seen: [Int], boat_count: Int) -> Bool 
     and (is_right(lines.a, seen, boat_count) or is_right(lines.b, seen, boat_count))
 }
 
+// No boat is in two bunches, and only a boat that's in one has a range of places.
+pub spec fn is_well_formed(race: Race, boat_count: Int) -> Bool {
+  race.placings.size == boat_count
+    and are_separate(race.bunches)
+    and (every bunch in race.bunches { is_sound(bunch, boat_count) })
+    and every boat, placing in race.placings {
+      placing is none or any bunch in race.bunches { bunch.holds(boat) }
+    }
+}
+
 pub fn merge(lines: Lines, boat_count: Size) -> Race {
   claim result.lines == lines and result.placings.size == boat_count
+  claim if are_consistent(lines, boat_count) { is_well_formed(result, boat_count) }
   claim every boat in 0..boat_count {
     if are_consistent(lines, boat_count) { is_possible(result.placings[boat], boat_count) }
   } by {

@@ -7,7 +7,7 @@ proof fn lower_scores_total_less(low: [Int], high: [Int]) {
   claim net_total(low) <= net_total(high)
 }
 
-proof fn rank_is_in_range(ranges: [Range], totals: [Int], own: Range, total: Int) {
+pub proof fn rank_is_in_range(ranges: [Range], totals: [Int], own: Range, total: Int) {
   require are_within(totals, ranges), own.best <= total <= own.worst
   claim ranges.count(other => other.worst < own.best) <= totals.count(other => other < total)
   claim totals.count(other => other < total) + totals.count(other => other == total)
@@ -119,7 +119,7 @@ proof fn rank_is_exact(ranges: [Range], totals: [Int], total: Int) {
   }
 }
 
-proof fn counts_split(totals: [Int], total: Int) {
+pub proof fn counts_split(totals: [Int], total: Int) {
   claim totals.count(other => other <= total)
     == totals.count(other => other < total) + totals.count(other => other == total)
 }

@@ -1,0 +1,265 @@
+// Why the listed disputes decide a prize. Only its contenders' totals matter, only some races can
+// move those, and each bunch that can shift a contender in such a race is listed.
+
+part of disputes
+
+spec fn contends_for(scored: Series, boat: Int, place: Int) -> Bool {
+  0 <= boat < scored.ranks.size
+    and scored.ranks[boat].best <= place <= scored.ranks[boat].worst
+    and scored.ranks[boat].best != scored.ranks[boat].worst
+}
+
+spec fn are_contenders(boats: [Boat], scored: Series) -> Bool {
+  every boat in 0..scored.ranks.size {
+    if scored.ranks[boat].best <= scored.prizes.size
+        and scored.ranks[boat].best != scored.ranks[boat].worst {
+      boats.has(boat)
+    }
+  }
+}
+
+// The score is in doubt, and the race isn't sure to be dropped.
+spec fn can_move_total(points: [Range], race: Int) -> Bool {
+  0 <= race < points.size
+    and points[race].best < points[race].worst
+    and (points.size == 1
+      or any other in 0..points.size { other != race and points[other].worst > points[race].best })
+}
+
+spec fn is_unsure(bunch: Bunch, boat: Boat) -> Bool {
+  placing = place_in_bunch(bunch, boat)
+  not placing.surely_finished or placing.best < placing.worst
+}
+
+// For a boat that's in the bunch or behind it.
+spec fn can_shift(bunch: Bunch, boat: Boat) -> Bool {
+  if bunch.holds(boat) { is_unsure(bunch, boat) } else { bunch.fewest_extra < bunch.most_extra }
+}
+
+// The race can move the boat's total, and the boat isn't in any of the bunches that are passed.
+spec fn is_exposed(race: Race, at: Int, passed: Int, scored: Series, boat: Int) -> Bool {
+  0 <= boat < race.placings.size
+    and boat < scored.points.size
+    and race.placings[boat] is not none
+    and can_move_total(scored.points[boat], at)
+    and every earlier, bunch in race.bunches { earlier >= passed or not bunch.holds(boat) }
+}
+
+spec fn are_staked(stakes: [Stake], race: Race, at: Int, passed: Int, scored: Series) -> Bool {
+  every boat in 0..scored.ranks.size {
+    every place in 1..=scored.prizes.size {
+      if contends_for(scored, boat, place) and is_exposed(race, at, passed, scored, boat) {
+        any stake in stakes { stake.boat == boat and stake.points > 0 }
+      }
+    }
+  }
+}
+
+// If the bunch can shift a contender for a prize, it's listed as able to change that prize.
+spec fn lists_bunch(
+  disputes: [Dispute],
+  race: Race,
+  at: Int,
+  position: Int,
+  scored: Series,
+) -> Bool {
+  0 <= position < race.bunches.size and every boat in 0..scored.ranks.size {
+    every place in 1..=scored.prizes.size {
+      bunch = race.bunches[position]
+      if contends_for(scored, boat, place)
+          and is_exposed(race, at, position, scored, boat)
+          and bunch.is_disputed()
+          and can_shift(bunch, boat) {
+        any dispute in disputes {
+          dispute.race == at
+            and dispute.bunch == bunch
+            and dispute.stakes.size > 0
+            and dispute.prizes.has(place)
+        }
+      }
+    }
+  }
+}
+
+spec fn lists_race(disputes: [Dispute], race: Race, at: Int, scored: Series) -> Bool {
+  every position in 0..race.bunches.size { lists_bunch(disputes, race, at, position, scored) }
+}
+
+proof fn listed_disputes_decide(
+  races: [Race],
+  scored: Series,
+  disputes: [Dispute],
+  place: Int,
+  one: [List<Int>],
+  other: [List<Int>],
+) {
+  require is_scored(races, scored),
+    is_settlement(one, races, scored),
+    is_settlement(other, races, scored)
+  require every at, race in races { lists_race(disputes, race, at, scored) }
+  require 1 <= place <= scored.prizes.size, agree_on(disputes, place, one, other)
+  claim have_same_winners(place, one, other, scored.ranks.size)
+
+  boat_count = scored.ranks.size
+  first = true_totals(one, boat_count)
+  second = true_totals(other, boat_count)
+  prove every boat in 0..boat_count {
+    if contends_for(scored, boat, place) { first[boat] == second[boat] }
+  } by {
+    prove every at, race in races {
+      if can_move_total(scored.points[boat], at) {
+        true_score(one[at], boat, boat_count) == true_score(other[at], boat, boat_count)
+      }
+    } by {
+      prove every position, bunch in race.bunches {
+        if is_exposed(race, at, position, scored, boat)
+            and bunch.is_disputed()
+            and can_shift(bunch, boat) {
+          went_alike(bunch, one[at], other[at])
+        }
+      } by {
+        prove lists_bunch(disputes, race, at, position, scored)
+      }
+
+      score_is_decided(race, at, scored, boat, one[at], other[at])
+    }
+
+    total_is_decided(
+      scored.points[boat],
+      true_scores(one, boat, boat_count),
+      true_scores(other, boat, boat_count),
+    )
+  }
+
+  prove every boat in 0..boat_count {
+    takes_place(first, boat, place) == takes_place(second, boat, place)
+  } by {
+    if takes_place(first, boat, place) { contenders_decide(scored, place, boat, first, second) }
+    if takes_place(second, boat, place) { contenders_decide(scored, place, boat, second, first) }
+  }
+}
+
+// A boat's score is the finishers of the bunches ahead, plus its place in its own.
+proof fn score_is_decided(
+  race: Race,
+  at: Int,
+  scored: Series,
+  boat: Boat,
+  one: [Int],
+  other: [Int],
+) {
+  require is_well_formed(race, scored.ranks.size), is_exposed(race, at, 0, scored, boat)
+  require keeps_to(race.bunches, one, scored.ranks.size),
+    keeps_to(race.bunches, other, scored.ranks.size)
+  require every position, bunch in race.bunches {
+    if is_exposed(race, at, position, scored, boat)
+        and bunch.is_disputed()
+        and can_shift(bunch, boat) {
+      went_alike(bunch, one, other)
+    }
+  }
+
+  claim true_score(one, boat, scored.ranks.size) == true_score(other, boat, scored.ranks.size)
+
+  own = race.bunches.find_where(bunch => bunch.holds(boat)) else return
+  prove every position in 0..=own { is_exposed(race, at, position, scored, boat) }
+  prove every bunch in race.bunches[..own] { crossed(bunch, one) == crossed(bunch, other) }
+  sum_same(race.bunches[..own], bunch => crossed(bunch, one), bunch => crossed(bunch, other))
+  lone_boat_is_sure(race.bunches[own], scored.ranks.size, boat)
+  prove place_inside(race.bunches[own], one, boat) == place_inside(race.bunches[own], other, boat)
+}
+
+proof fn lone_boat_is_sure(bunch: Bunch, boat_count: Size, boat: Boat) {
+  require is_sound(bunch, boat_count), bunch.holds(boat)
+  claim bunch.is_disputed() or not is_unsure(bunch, boat)
+}
+
+// A score that's in doubt but can't move the total is the one that's dropped.
+proof fn total_is_decided(points: [Range], one: [Int], other: [Int]) {
+  require are_within(one, points), are_within(other, points)
+  require every at in 0..points.size {
+    if can_move_total(points, at) { one[at] == other[at] }
+  }
+
+  claim net_total(one) == net_total(other)
+
+  if range_list(0, points.size).find_where(at => one[at] != other[at]) is some(dropped) {
+    prove not can_move_total(points, dropped)
+    prove every at in 0..points.size { at == dropped or one[at] == other[at] } by {
+      prove at == dropped or can_move_total(points, at) or points[at].best == points[at].worst
+    }
+
+    prove other == one.with_item_at(dropped, other[dropped])
+    prove series.worst_of(one) == one[dropped] and series.worst_of(other) == other[dropped]
+  } else {
+    prove every at in 0..points.size {
+      range_list(0, points.size)[at] == at and one[at] == other[at]
+    }
+
+    prove one == other
+  }
+}
+
+// Any boat whose total could be on either side of the winner's is a contender too.
+proof fn contenders_decide(scored: Series, place: Int, winner: Int, one: [Int], other: [Int]) {
+  require are_ranks(scored.ranks, scored.totals),
+    are_within(one, scored.totals),
+    are_within(other, scored.totals)
+  require every boat, rank in scored.ranks {
+    series.holds_rank(rank, boat, one) and series.holds_rank(rank, boat, other)
+  }
+
+  require every boat in 0..one.size {
+    if contends_for(scored, boat, place) { one[boat] == other[boat] }
+  }
+
+  require takes_place(one, winner, place)
+  claim takes_place(other, winner, place)
+
+  if contends_for(scored, winner, place) {
+    total = one[winner]
+    prove every boat, range in scored.totals {
+      if range.best <= total <= range.worst { one[boat] == other[boat] }
+    } by {
+      series.rank_is_in_range(scored.totals, one, range, total)
+      series.counts_split(one, total)
+      overlap_widens_rank(scored.totals, boat, winner)
+      prove contends_for(scored, boat, place)
+    }
+
+    counts_agree(one, other, total)
+  } else {
+    prove other.count(total => total < other[winner]) < other.count(total => total <= other[winner])
+  }
+}
+
+proof fn overlap_widens_rank(ranges: [Range], boat: Int, other: Int) {
+  require 0 <= boat < ranges.size,
+    0 <= other < ranges.size,
+    every range in ranges { range.best <= range.worst }
+  require ranges[boat].best <= ranges[other].worst, ranges[other].best <= ranges[boat].worst
+  claim boat == other
+    or ranges.count(range => range.worst < ranges[boat].best) + 2
+      <= ranges.count(range => range.best <= ranges[boat].worst)
+
+  own = ranges[boat]
+  prove ranges.count(range => range.best <= own.worst)
+    == ranges.count(range => range.worst < own.best)
+      + ranges.count(range => range.best <= own.worst and own.best <= range.worst)
+  prove boat == other
+    or ranges.count(range => range.best <= own.worst and own.best <= range.worst) >= 2
+}
+
+proof fn counts_agree(one: [Int], other: [Int], total: Int) {
+  require one.size == other.size
+  require every at in 0..one.size {
+    (one[at] < total) == (other[at] < total) and (one[at] <= total) == (other[at] <= total)
+  }
+
+  claim one.count(each => each < total) == other.count(each => each < total)
+  claim one.count(each => each <= total) == other.count(each => each <= total)
+
+  if one.size > 0 {
+    counts_agree(one[..one.size - 1], other[..other.size - 1], total)
+  }
+}
