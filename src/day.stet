@@ -3,9 +3,12 @@
 part proofs/day
 
 import ./bunches { Lines, are_consistent, is_at, is_on }
+import ./disputes { Dispute, agree_on, have_same_winners, is_scored, is_settlement }
 import ./input { Entrant, Sheet, Written }
 import ./numbers { Boat, Reading, could_have_seen, could_mean, is_right, means_only }
-import ./places { Race, holds_true_place, is_possible, puts_ahead, stays_ahead }
+import ./places {
+  Race, holds_true_place, is_possible, is_well_formed, keeps_to, puts_ahead, stays_ahead,
+}
 import ./series {
   Series, are_within, holds_rank, is_true_of, is_true_series, net_total, true_scores, true_totals,
 }
@@ -24,6 +27,7 @@ pub data Day {
   race_numbers: List<Int>,  // For each of the races.
   races: List<Race>,
   series: Series,
+  disputes: List<Dispute>,  // In the order in which to settle them.
 }
 
 pub spec fn line_on(sheet: Sheet, race_number: Int) -> [Written] {
@@ -45,11 +49,17 @@ pub spec fn writes_ahead(line: [Written], entrants: [Entrant], leader: Int, foll
     }
 }
 
+// Each boat's true place is in its range, and each bunch crossed in a way that it allows for.
+pub spec fn allows(race: Race, seen: [Int], boat_count: Int) -> Bool {
+  (every boat, placing in race.placings { holds_true_place(placing, boat, seen, boat_count) })
+    and keeps_to(race.bunches, seen, race.placings.size)
+}
+
 // What's true of a race that was worked out from these two lines, as they were written.
 pub spec fn is_fair(race: Race, a: [Written], b: [Written], entrants: [Entrant]) -> Bool {
   opaque
   boat_count = entrants.size
-  race.placings.size == boat_count
+  is_well_formed(race, boat_count)
     and (every placing in race.placings { is_possible(placing, boat_count) })
     // A boat placed ahead of another on both sheets always stays ahead.
     and (every leader in 0..boat_count {
@@ -66,7 +76,7 @@ pub spec fn is_fair(race: Race, a: [Written], b: [Written], entrants: [Entrant])
         and (if could_have_seen(b, entrants, seen) { is_right(race.lines.b, seen, boat_count) })
         // If either volunteer got the race right, every boat's true place is in its range.
         and if could_have_seen(a, entrants, seen) or could_have_seen(b, entrants, seen) {
-          every boat, placing in race.placings { holds_true_place(placing, boat, seen, boat_count) }
+          allows(race, seen, boat_count)
         }
     }
 }
@@ -90,29 +100,35 @@ pub fn Day.new(entrants: [Entrant], a: Volunteer, b: Volunteer, prize_count: Siz
   claim result.series.prizes.size == min(prize_count, entrants.size)
   claim every truth: [List<Int>] {
     if could_have_happened(result, truth) { is_true_series(result.series, truth, entrants.size) }
-  } by {
-    if could_have_happened(result, truth) {
-      prove every at, race in result.races {
-        race.placings.size == entrants.size and every boat, placing in race.placings {
-          is_possible(placing, entrants.size)
-            and holds_true_place(placing, boat, truth[at], entrants.size)
+  }
+
+  // The disputes that are said to bear on a prize decide it, so one that can wait can't change it.
+  claim every place in 1..=result.series.prizes.size {
+    every one: [List<Int>] {
+      every other: [List<Int>] {
+        if could_have_happened(result, one)
+            and could_have_happened(result, other)
+            and agree_on(result.disputes, place, one, other) {
+          have_same_winners(place, one, other, entrants.size)
         }
       }
-
-      series_is_true(result.races, result.series, truth, entrants.size)
     }
   }
 
   race_numbers = sailed_races(a, b)
   races = race_numbers.map(number => reconcile(a.line(number), b.line(number), entrants))
-  Day {
-    entrants,
-    a,
-    b,
-    race_numbers,
-    races,
-    series: series.score(races, entrants.size, prize_count),
+  scored = series.score(races, entrants.size, prize_count)
+  found = disputes.find(races, scored)
+  day = Day { entrants, a, b, race_numbers, races, series: scored, disputes: found }
+  prove is_scored(day.races, day.series)
+  prove every truth: [List<Int>] {
+    if could_have_happened(day, truth) { is_settlement(truth, day.races, day.series) }
+  } by {
+    prove every at, race in day.races { allows(race, truth[at], entrants.size) }
+    series_is_true(day.races, day.series, truth, entrants.size)
   }
+
+  day
 }
 
 // Each race that has a boat on either sheet is there once, in the order of their numbers.

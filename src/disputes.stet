@@ -41,7 +41,7 @@ pub spec fn agree_on(
   other: [List<Int>],
 ) -> Bool {
   every dispute in disputes {
-    if dispute.stakes.size > 0 and dispute.prizes.has(place) {
+    if not dispute.can_wait() and dispute.prizes.has(place) {
       dispute.race < one.size
         and dispute.race < other.size
         and went_alike(dispute.bunch, one[dispute.race], other[dispute.race])

@@ -11,9 +11,8 @@ import ./series { Prize, Range }
 import ./wording { listed, ordinal }
 
 pub fn write(day: Day) -> Text {
-  found = disputes.find(day.races, day.series)
-  urgent = found.filter(dispute => not dispute.can_wait())
-  others = found.filter(dispute => dispute.can_wait())
+  urgent = day.disputes.filter(dispute => not dispute.can_wait())
+  others = day.disputes.filter(dispute => dispute.can_wait())
 
   var sections: List<Text> = [prizes_section(day), urgent_section(day, urgent)]
   if not others.is_empty() {

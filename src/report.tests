@@ -17,7 +17,7 @@ test "any two sheets give a report, in which each dispute has a reason" (heats: 
   has_open_prize = day.series.prizes.any(prize => prize is :open(_))
   expect write(day).contains("SETTLE THESE FIRST") == has_open_prize
 
-  for dispute in disputes.find(day.races, day.series) {
+  for dispute in day.disputes {
     expect not reasons.for_dispute(day, dispute.race, dispute.bunch).is_empty()
   }
 }
