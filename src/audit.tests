@@ -10,6 +10,8 @@ pub fn check_report(text: Str, heats: [Heat], prize_count: Int) {
   expect report.rows.map(row => row.sail).sorted() == sails.sorted()
   expect report.orders.map(order => order.race) == heats.map(heat => heat.number)
 
+  expect report.rows.map(row => (row.total.low, row.total.high)).is_sorted()
+
   for row in report.rows { check_totals(row, heats) }
   for at, heat in heats { check_race(report, at, heat) }
   for at in 0..prize_count { check_status(report, at + 1) }
@@ -44,6 +46,8 @@ fn check_race(report: Printed, at: Size, heat: Heat) {
 
   for row in report.rows {
     cell = row.cells[at]
+    is_sure = groups.any(group => group.sails.has(row.sail) and not group.unsure.has(row.sail))
+    expect cell.may_not_finish == not is_sure
     if cell.places is some(places) { expect 1 <= places.low <= places.high <= sails.size }
     for order in outcomes {
       place = model.points(order, row.sail)

@@ -39,6 +39,10 @@ test "an open number is in one bunch with each boat that it could be" {
   expect bunched("1 2 3 4", "1 ? 2", "1 ? 2") == "1 | (3 4)0-2 | 2"
 }
 
+test "a bunch that ends with an open number takes in a doubtful boat that could be ahead of it" {
+  expect bunched("142 242 5 6", "42 5 42", "5 6") == "5 (142 242 6)1-3"
+}
+
 test "a boat that's written twice is in one bunch with those between" {
   expect bunched("1 2 3", "1 2 1 3", "1 2 3") == "1 2 | 3"
 }

@@ -178,6 +178,10 @@ test "the report is true of days with numbers that look alike or are repeated" w
     "17 142 17 5 | 142 5",
     "142 5 6 142 | 5 142 6 142",
     "5 242 5 | 142 5",
+    "42 5 42 | 5 6",
+    "42 5 | 42 5",
+    "42 7 5 | 142 17 5",
+    "? 42 5 | 242 7 5",
     "42 42 42 5 | 5 142 242",
     "142 242 ? 5 | 142 14 5",
     "5 6 142 | ",

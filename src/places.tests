@@ -26,6 +26,7 @@ test "a boat on one sheet may not have finished, which moves those behind it" {
 test "the other sheet doesn't decide an open number" {
   expect placed("142 242 5", "42 5", "142 5") == "1-2/DNF 1-2/DNF 2-3"
   expect placed("142 242 5", "42 42 5", "142 242 5") == "1-2 1-2 3"
+  expect placed("142 242 342 5", "42 42 5", "? 5") == "1-3/DNF 1-3/DNF 1-3/DNF 1-4"
 }
 
 test "a boat that's written twice could be at either place" {
