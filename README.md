@@ -34,16 +34,31 @@ The entry list has a line for each boat, such as `142 Kestrel`. A sail number is
 A boat scores its place, or one more than the number of entrants if it didn't finish (DNF). Its worst race is dropped once there are two, and the lowest total wins. A boat that's on only one sheet either finished about where it's written or didn't finish, which the table shows as `3/DNF`. Equal totals are shown as a tie.
 
 ## What's proved, and what's tested
-These are proved for every input:
-- If both sheets have one boat ahead of another, both finish, and the first has the better place both at best and at worst.
-- A number is read as a boat only if it fits that boat, and every other boat that it fits is elsewhere on the line. So if the volunteer wrote each boat once, with a number that fits it, the boat that's read is the boat that was seen. A number that fits just one entrant is always read.
-- However a boat's races turn out within their ranges, its total with the worst race dropped is between its best and worst totals.
-- However the totals turn out within their ranges, a settled prize goes to that boat, with no tie.
+The proofs run from the entry list and the sheets, once they've been parsed, to the places, totals, prizes and disputes that the report is written from. `Day.new` in src/day.stet has the claims about a whole day, and the lemmas are in src/proofs/.
+
+These are proved whatever the sheets say:
+- A number fits a sail just when the sail ends with it, allowing for zeros in front. `=7` fits only 7.
+- A number is read as a boat only if it fits that boat, and every other boat that it fits is elsewhere on the line. A number that fits just one entrant is always read.
+- If both sheets have one boat ahead of another, by numbers that are read as those boats, both finish, and the first has the better place both at best and at worst.
+- Each race that has a boat on either sheet is scored once, and no other is.
+- Every range of places is between 1 and the number of entrants. No range of places, points or totals has its best worse than its worst.
+- However a boat's races turn out within their ranges, its total with the worst race dropped is between its best and worst totals. The race that's picked for the ( ) is one that it drops, and one is picked whenever some race is sure to be its worst.
+- However the totals turn out within their ranges, each boat's rank is in its range, and a prize names every boat that wins it or ties for it. A settled prize goes to that boat with no tie, and the boats of a tied prize do tie for it.
+- A prize is settled just when the totals leave some boat no other rank. It's open only while the total of a boat that it names is in doubt.
+
+A volunteer *got a race right* if their line has each boat that crossed once, in order, by a number that fits it or that fits nobody, such as `?`. A boat that isn't racing may be there too, if its number fits nobody. These are proved if one volunteer or the other got each race right:
+- On the line that's right, a number that's read is the boat that was seen, and an open number has that boat among its choices.
+- Every boat's true place is in its range, and no boat is said to have surely finished if it didn't.
+- So the true totals and ranks are in range, and what's said of each prize is true.
+- The disputes that "could change" a prize decide it: any two such days that agree on those disputes give it to the same boats. So a dispute that can wait changes no prize.
 
 These are only tested:
-- Which sail numbers a shortened number fits.
-- That the true place is in a boat's range if either sheet is right, or if the sheets keep the true order and no boat is missing from both.
-- That a dispute that's said to wait can't change a prize, which is compared with settling small days in every possible way, and the order in which disputes are listed.
-- Reading the files, passing each step's answer to the next, and printing the report.
+- Reading the files, passing them to `Day.new`, and printing the report. That includes the order of the boats inside [ ], and the order in which disputes are listed.
+- Races that neither volunteer got right, as when each missed a different boat, each is right about a different dispute, or a boat is written twice. Nothing is promised about a mistake that both made.
+- That the ranges are no wider than they need be when the sheets agree, or differ only in order.
+- The places and the points at stake that are given for a dispute.
+- That the program ends, and doesn't panic. The proofs are about runs that finish, and indexes and sums are checked at run time.
+
+The main test of these types up drawn days of six boats, runs the command and reads its report back. It checks that against every way that the day could have gone, by a model that shares no code with the program (src/model.tests). Its sheets have numbers that fit two entrants, swaps, omissions, strays and boats that are written twice.
 
 "Could change" errs on the safe side. It goes by each boat's own best and worst totals, so it may list a dispute that turns out not to matter.
