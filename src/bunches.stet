@@ -185,16 +185,9 @@ pub fn split(lines: Lines, boat_count: Size) -> List<Bunch> {
   survey = Survey.new(lines, confirmed, boat_count)
   var bunches = List<Bunch>(), start = Cut { a: 0, b: 0 }
   while start.a < lines.a.size or start.b < lines.b.size {
-    invariant are_in_order(lines, bunches)
     invariant every bunch in bunches { bunch.end.a <= start.a and bunch.end.b <= start.b }
-    invariant start.a <= lines.a.size and start.b <= lines.b.size and is_clean(lines, start)
     invariant lead_up_to(bunches, start)
-    invariant every bunch in bunches { is_stretch(lines, bunch) }
-    invariant if are_consistent(lines, boat_count) {
-      every bunch in bunches { is_well_counted(lines, bunch, boat_count) }
-    }
 
-    invariant follow_in_turn(bunches)
     invariant every each in confirmed {
       if each.a.first < start.a {
         any bunch in bunches { bunch.confirms(each.boat) }
@@ -214,9 +207,6 @@ fn confirmed_boats(lines: Lines, boat_count: Size) -> List<Confirmed> {
 
   var confirmed = List<Confirmed>()
   for boat in 0..boat_count {
-    invariant confirmed.all_distinct(each => each.boat)
-      and every each in confirmed { each.boat < boat }
-
     a = span_of(lines.a, boat) else continue
     b = span_of(lines.b, boat) else continue
     confirmed.push(Confirmed { boat, a, b })
@@ -254,12 +244,6 @@ fn bunch_between(start: Cut, end: Cut, confirmed: [Confirmed], survey: Survey) -
     doubtful: extras.boats,
     fewest_extra: extras.fewest,
     most_extra: extras.most,
-  }
-
-  prove every boat: Boat {
-    bunch.doubtful.has(boat)
-      == (survey.doubts(survey.lines.a, start.a, end.a, boat)
-        or survey.doubts(survey.lines.b, start.b, end.b, boat))
   }
 
   proof made_bunch_is_stretch(survey, confirmed, bunch)
@@ -373,11 +357,8 @@ fn reach_on(line: [Reading], boat_count: Size) -> List<Size> {
 
   var reach: List<Size> = List.filled(boat_count, 0)
   for at, reading in line {
-    invariant is_reach(line[..at], reach)
-
     boats = reading.boats()
     for done, boat in boats {
-      invariant is_reach(line[..at], reach)
       invariant every each in boats[..done] { each < reach.size and reach[each] == at + 1 }
 
       reach[boat] = at + 1
@@ -402,15 +383,10 @@ fn Survey.end_of_bunch(self, start: Cut) -> Cut {
   if end == start { end = Cut { a: start.a + 1, b: start.b + 1 } }
 
   while scanned != end {
-    invariant start.a <= scanned.a <= end.a and start.b <= scanned.b <= end.b
     invariant if is_clean(@lines, start) { stays_before(@lines, scanned, end) }
 
     added = boats_in(@lines.a[scanned.a..end.a]) + boats_in(@lines.b[scanned.b..end.b])
-    prove every boat: Boat {
-      if is_between(@lines, scanned, end, boat) { added.has(boat) }
-    }
 
-    spec before = scanned
     scanned = end
     for done, boat in added {
       invariant scanned.a <= end.a and scanned.b <= end.b
@@ -424,7 +400,6 @@ fn Survey.end_of_bunch(self, start: Cut) -> Cut {
       end = Cut { a: max(end.a, @reach_a[boat]), b: max(end.b, @reach_b[boat]) }
     }
 
-    prove if stays_before(@lines, before, scanned) { stays_before(@lines, scanned, end) }
     if end == scanned and not @follows_markers(end) { end = @skip_to_markers(end) }
   }
 

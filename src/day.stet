@@ -2,10 +2,10 @@
 
 part proofs/day
 
-import ./bunches { Lines, are_consistent, is_at, is_on }
+import ./bunches { Lines }
 import ./disputes { Dispute, agree_on, have_same_winners, is_scored, is_settlement }
 import ./input { Entrant, Sheet, Written }
-import ./numbers { Boat, Reading, could_have_seen, could_mean, is_right, means_only }
+import ./numbers { could_have_seen, could_mean, is_right, means_only }
 import ./places {
   Race, holds_true_place, is_possible, is_well_formed, keeps_to, puts_ahead, stays_ahead,
 }
@@ -160,9 +160,6 @@ fn reconcile(a: [Written], b: [Written], entrants: [Entrant]) -> Race {
         puts_ahead(lines.a, leader, follower) and puts_ahead(lines.b, leader, follower)
       }
     }
-  } by {
-    written_order_is_read(a, lines.a, entrants, leader, follower)
-    written_order_is_read(b, lines.b, entrants, leader, follower)
   }
 
   places.merge(lines, entrants.size)

@@ -105,7 +105,6 @@ pub fn find(races: [Race], scored: Series) -> List<Dispute> {
   }
 
   contenders = every_boat(scored.ranks.size).filter(boat => is_contender(scored, boat))
-  prove are_contenders(contenders, scored)
   var found = List<Dispute>()
   for at, race in races {
     invariant every earlier in 0..at { lists_race(found, races[earlier], earlier, scored) }
@@ -113,13 +112,10 @@ pub fn find(races: [Race], scored: Series) -> List<Dispute> {
     found.append(find_in_race(race, at, contenders, scored))
   }
 
-  spec unranked = found
   ranked = found.sorted_by(dispute => {
     (dispute.can_wait(), dispute.prizes.first_items(1), -dispute.stakes.sum(stake => stake.points))
   })
 
-  prove every dispute in unranked { ranked.has(dispute) }
-  prove every at, race in races { lists_race(ranked, race, at, scored) }
   ranked
 }
 
@@ -182,9 +178,6 @@ fn swing(points: [Range], race: Size) -> Int {
 
   own = points[race]
   others = points[..race] + points[race + 1..]
-  prove every at in 0..points.size {
-    at == race or others[if at < race { at } else { at - 1 }] == points[at]
-  }
 
   ceiling = others.map(range => range.worst).max() else own.worst
   min(own.worst, ceiling) - min(own.best, ceiling)

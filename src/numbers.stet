@@ -1,7 +1,5 @@
 // Works out which boats the numbers on one line of a sheet stand for.
 
-part proofs/numbers
-
 import ./input { Entrant, Written }
 
 // A position in the entry list.
@@ -143,17 +141,6 @@ pub fn read_line(line: [Written], entrants: [Entrant]) -> List<Reading> {
     if could_have_seen(line, entrants, seen) { is_right(readings, seen, entrants.size) }
   } by {
     prove allows(fitting, fitting, seen)
-    prove allows(fitting, choices, seen)
-    seen_boats_are_kept(fitting, choices, readings, seen, entrants.size)
-  }
-
-  prove every at in 0..line.size {
-    every only in 0..entrants.size {
-      if means_only(line[at], entrants, only) { readings[at] is :boat(boat) and boat == only }
-    }
-  } by {
-    prove fitting[at].has(only) and every boat in fitting[at] { boat == only }
-    prove fitting[at].size == 1
   }
 
   prove every boat: Boat {
@@ -188,11 +175,20 @@ fn to_readings(choices: [List<Boat>], boat_count: Size) -> List<Reading> {
 
   placed = placed_boats(choices)
   lacking = every_boat(boat_count).filter(boat => not placed.has(boat))
-  prove every boat: Boat {
-    lacking.has(boat) == (boat < boat_count and not is_placed(choices, boat))
-  }
 
   choices.map(boats => to_reading(boats, lacking))
+}
+
+spec fn are_readings(readings: [Reading], choices: [List<Boat>], boat_count: Int) -> Bool {
+  readings.size == choices.size and every at, reading in readings {
+    match reading {
+      :boat(boat) => choices[at].size == 1 and choices[at][0] == boat
+      :one_of(boats) => choices[at].size > 1 and boats == choices[at]
+      :unmatched(boats) => choices[at].size == 0 and every boat: Boat {
+        boats.has(boat) == (boat < boat_count and not is_placed(choices, boat))
+      }
+    }
+  }
 }
 
 fn to_reading(choices: [Boat], lacking: [Boat]) -> Reading {

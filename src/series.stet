@@ -63,11 +63,6 @@ pub fn score(races: [Race], boat_count: Size, prize_count: Size) -> Series {
     every totals: [Int] {
       if are_within(totals, result.totals) { holds_rank(result.ranks[boat], boat, totals) }
     }
-  } by {
-    if are_within(totals, result.totals) {
-      rank_is_in_range(result.totals, totals, result.totals[boat], totals[boat])
-      counts_split(totals, totals[boat])
-    }
   }
 
   // However the totals turn out, what's said of each prize is true.

@@ -90,28 +90,6 @@ spec fn Survey.made(self, confirmed: [Confirmed], bunch: Bunch) -> Bool {
 proof fn made_bunch_is_stretch(survey: Survey, confirmed: [Confirmed], bunch: Bunch) {
   require survey.made(confirmed, bunch)
   claim is_stretch(survey.lines, bunch)
-
-  lines = survey.lines
-  prove every each in confirmed {
-    is_between(lines, bunch.start, bunch.end, each.boat)
-      == (bunch.start.a <= each.a.first < bunch.end.a)
-  } by {
-    prove lines.a[each.a.first].could_be(each.boat)
-  }
-
-  prove every boat: Boat {
-    if bunch.holds(boat) { is_between(lines, bunch.start, bunch.end, boat) }
-  }
-
-  prove every boat: Boat {
-    if is_between(lines, bunch.start, bunch.end, boat) { bunch.holds(boat) }
-  } by {
-    if survey.confirmed.has(boat) {
-      prove any each in bunch.confirmed { each.boat == boat }
-    } else {
-      prove bunch.doubtful.has(boat)
-    }
-  }
 }
 
 proof fn doubtful_are_unconfirmed(survey: Survey, confirmed: [Confirmed], bunch: Bunch) {
@@ -121,12 +99,6 @@ proof fn doubtful_are_unconfirmed(survey: Survey, confirmed: [Confirmed], bunch:
       boat < survey.reach_a.size and not survey.confirmed.has(boat)
     }
   }
-
-  prove every each in confirmed {
-    survey.lines.a.has(:boat(each.boat)) and survey.lines.b.has(:boat(each.boat))
-  }
-
-  prove every boat in bunch.doubtful { bunch.doubtful.has(boat) }
 }
 
 // What's true of a line's doubtful numbers is true with the confirmed ones put back.

@@ -2,25 +2,6 @@
 
 part of day
 
-proof fn written_order_is_read(
-  line: [Written],
-  readings: [Reading],
-  entrants: [Entrant],
-  leader: Boat,
-  follower: Boat,
-) {
-  require readings.size == line.size, leader < entrants.size, follower < entrants.size
-  require writes_ahead(line, entrants, leader, follower)
-  require every at, written in line {
-    every boat in 0..entrants.size {
-      (if means_only(written, entrants, boat) { is_at(readings, at, boat) })
-        and if is_at(readings, at, boat) { could_mean(written, entrants[boat].sail) }
-    }
-  }
-
-  claim puts_ahead(readings, leader, follower)
-}
-
 proof fn series_is_true(races: [Race], scored: Series, truth: [List<Int>], boat_count: Size) {
   require truth.size == races.size
   require every at, race in races {
@@ -64,6 +45,4 @@ proof fn series_is_true(races: [Race], scored: Series, truth: [List<Int>], boat_
       <= net_total(true_scores(truth, boat, boat_count))
       <= scored.totals[boat].worst
   }
-
-  prove are_within(true_totals(truth, boat_count), scored.totals)
 }

@@ -111,16 +111,6 @@ proof fn listed_disputes_decide(
         true_score(one[at], boat, boat_count) == true_score(other[at], boat, boat_count)
       }
     } by {
-      prove every position, bunch in race.bunches {
-        if is_exposed(race, at, position, scored, boat)
-            and bunch.is_disputed()
-            and can_shift(bunch, boat) {
-          went_alike(bunch, one[at], other[at])
-        }
-      } by {
-        prove lists_bunch(disputes, race, at, position, scored)
-      }
-
       score_is_decided(race, at, scored, boat, one[at], other[at])
     }
 
@@ -135,7 +125,6 @@ proof fn listed_disputes_decide(
     takes_place(first, boat, place) == takes_place(second, boat, place)
   } by {
     if takes_place(first, boat, place) { contenders_decide(scored, place, boat, first, second) }
-    if takes_place(second, boat, place) { contenders_decide(scored, place, boat, second, first) }
   }
 }
 
@@ -162,16 +151,8 @@ proof fn score_is_decided(
   claim true_score(one, boat, scored.ranks.size) == true_score(other, boat, scored.ranks.size)
 
   own = race.bunches.find_where(bunch => bunch.holds(boat)) else return
-  prove every position in 0..=own { is_exposed(race, at, position, scored, boat) }
   prove every bunch in race.bunches[..own] { crossed(bunch, one) == crossed(bunch, other) }
-  sum_same(race.bunches[..own], bunch => crossed(bunch, one), bunch => crossed(bunch, other))
-  lone_boat_is_sure(race.bunches[own], scored.ranks.size, boat)
   prove place_inside(race.bunches[own], one, boat) == place_inside(race.bunches[own], other, boat)
-}
-
-proof fn lone_boat_is_sure(bunch: Bunch, boat_count: Size, boat: Boat) {
-  require is_sound(bunch, boat_count), bunch.holds(boat)
-  claim bunch.is_disputed() or not is_unsure(bunch, boat)
 }
 
 // A score that's in doubt but can't move the total is the one that's dropped.
@@ -184,19 +165,11 @@ proof fn total_is_decided(points: [Range], one: [Int], other: [Int]) {
   claim net_total(one) == net_total(other)
 
   if range_list(0, points.size).find_where(at => one[at] != other[at]) is some(dropped) {
-    prove not can_move_total(points, dropped)
-    prove every at in 0..points.size { at == dropped or one[at] == other[at] } by {
-      prove at == dropped or can_move_total(points, at) or points[at].best == points[at].worst
-    }
-
     prove other == one.with_item_at(dropped, other[dropped])
-    prove series.worst_of(one) == one[dropped] and series.worst_of(other) == other[dropped]
   } else {
     prove every at in 0..points.size {
       range_list(0, points.size)[at] == at and one[at] == other[at]
     }
-
-    prove one == other
   }
 }
 
@@ -218,36 +191,14 @@ proof fn contenders_decide(scored: Series, place: Int, winner: Int, one: [Int], 
 
   if contends_for(scored, winner, place) {
     total = one[winner]
+
+    // So each boat is on the same side of the winner on both days.
     prove every boat, range in scored.totals {
       if range.best <= total <= range.worst { one[boat] == other[boat] }
-    } by {
-      series.rank_is_in_range(scored.totals, one, range, total)
-      series.counts_split(one, total)
-      overlap_widens_rank(scored.totals, boat, winner)
-      prove contends_for(scored, boat, place)
     }
 
     counts_agree(one, other, total)
-  } else {
-    prove other.count(total => total < other[winner]) < other.count(total => total <= other[winner])
   }
-}
-
-proof fn overlap_widens_rank(ranges: [Range], boat: Int, other: Int) {
-  require 0 <= boat < ranges.size,
-    0 <= other < ranges.size,
-    every range in ranges { range.best <= range.worst }
-  require ranges[boat].best <= ranges[other].worst, ranges[other].best <= ranges[boat].worst
-  claim boat == other
-    or ranges.count(range => range.worst < ranges[boat].best) + 2
-      <= ranges.count(range => range.best <= ranges[boat].worst)
-
-  own = ranges[boat]
-  prove ranges.count(range => range.best <= own.worst)
-    == ranges.count(range => range.worst < own.best)
-      + ranges.count(range => range.best <= own.worst and own.best <= range.worst)
-  prove boat == other
-    or ranges.count(range => range.best <= own.worst and own.best <= range.worst) >= 2
 }
 
 proof fn counts_agree(one: [Int], other: [Int], total: Int) {

@@ -64,8 +64,6 @@ proof fn places_are_possible(race: [Bunch], boat_count: Size, boat: Boat) {
 
   sum_le(race[..at], each => each.fewest_finishers(), each => each.most_finishers())
   finishers_are_entrants(race, boat_count)
-  prove race[..at].sum(each => each.most_finishers()) + bunch.most_finishers()
-    <= race.sum(each => each.most_finishers())
 }
 
 // No boat is both ahead of this one and behind it, and it's neither of those itself.

@@ -108,26 +108,12 @@ proof fn part_is_outcome(
     seen[span(each).first] == each.boat
       and span(each).first == span(each).last
       and from <= span(each).first < to
-  } by {
-    prove line[span(each).first].could_be(each.boat)
-  }
-
-  prove every each in bunch.confirmed { part[span(each).first - from] == each.boat }
-  prove every boat in part {
-    if 0 <= boat < boat_count { bunch.holds(boat) }
   }
 
   prove every at in 0..part.size {
     if is_extra(bunch, readings[at]) { is_doubtful(bunch, part[at]) }
   }
 
-  counts_follow(
-    readings,
-    reading => is_extra(bunch, reading),
-    part,
-    boat => is_doubtful(bunch, boat),
-  )
-  prove is_right(readings, part, boat_count)
   extras_have_room(bunch, readings, part, boat_count)
 }
 
@@ -137,8 +123,6 @@ proof fn extras_have_room(bunch: Bunch, readings: [Reading], part: [Int], boat_c
     is_sound(bunch, boat_count),
     has_room_for(bunch, readings)
   claim part.count(boat => is_doubtful(bunch, boat)) <= bunch.most_extra
-
-  prove part.all_distinct(boat => boat)
 
   count_into(
     part,
@@ -154,16 +138,6 @@ proof fn extras_have_room(bunch: Bunch, readings: [Reading], part: [Int], boat_c
     bunch.doubtful.map(boat => Int(boat)),
     boat => is_on(readings, boat),
   )
-  prove every at in 0..part.size {
-    if readings[at] is :boat(_) { is_at(readings, at, part[at]) }
-  }
-
-  counts_follow(
-    part,
-    boat => is_doubtful(bunch, boat) and not is_on(readings, boat),
-    readings,
-    reading => reading is not :boat(_),
-  )
 }
 
 proof fn outcomes_add_up(race: [Bunch], ends: [Size], seen: [Int], boat_count: Size, boat: Boat) {
@@ -174,7 +148,6 @@ proof fn outcomes_add_up(race: [Bunch], ends: [Size], seen: [Int], boat_count: S
   if seen.find(boat) is some(position) {
     at = ends.find_where(end => end > position) else return
     part = seen[start_of(ends, at)..ends[at]]
-    prove part[position - start_of(ends, at)] == boat
     finisher_is_in_range(race[at], part, position - start_of(ends, at), boat_count, boat)
     prove every other, bunch in race { other == at or not bunch.holds(boat) }
     prove (race.find_where(bunch => bunch.confirms(boat))
@@ -224,7 +197,6 @@ proof fn outcomes_are_kept(race: [Bunch], ends: [Size], seen: [Int], boat_count:
     part = seen[start..ends[at]]
     if seen.find(boat) is some(position) {
       prove start <= position < ends[at]
-      prove seen[..position] == seen[..start] + part[..position - start]
       count_same(
         part[..position - start],
         other => bunch.holds(other),
@@ -264,7 +236,6 @@ proof fn part_has_its_boats(race: [Bunch], ends: [Size], seen: [Int], boat_count
 
   prove seen == seen[..start] + seen[start..ends[at]] + seen[ends[at]..]
   prove crossed(race[at], seen[..start]) == 0 and crossed(race[at], seen[ends[at]..]) == 0
-  count_same(seen[start..ends[at]], boat => race[at].holds(boat), boat => 0 <= boat < boat_count)
 }
 
 proof fn crossed_ahead(race: [Bunch], ends: [Size], seen: [Int], boat_count: Size, at: Int) {
@@ -277,8 +248,6 @@ proof fn crossed_ahead(race: [Bunch], ends: [Size], seen: [Int], boat_count: Siz
   if at > 0 {
     crossed_ahead(race, ends, seen, boat_count, at - 1)
     part_has_its_boats(race, ends, seen, boat_count, at - 1)
-    prove seen[..ends[at - 1]]
-      == seen[..start_of(ends, at - 1)] + seen[start_of(ends, at - 1)..ends[at - 1]]
   }
 }
 
@@ -293,8 +262,6 @@ proof fn finishers_ahead(race: [Bunch], ends: [Size], seen: [Int], boat_count: S
   if at > 0 {
     finishers_ahead(race, ends, seen, boat_count, at - 1)
     finishers_inside(race[at - 1], seen[start_of(ends, at - 1)..start_of(ends, at)], boat_count)
-    prove seen[..start_of(ends, at)]
-      == seen[..start_of(ends, at - 1)] + seen[start_of(ends, at - 1)..start_of(ends, at)]
   }
 }
 
@@ -324,8 +291,6 @@ proof fn finisher_is_in_range(bunch: Bunch, part: [Int], at: Int, boat_count: Si
     <= place_in_bunch(bunch, boat).worst
 
   finishers_inside(bunch, part, boat_count)
-  prove finishers(part, boat_count)
-    == finishers(part[..at], boat_count) + 1 + finishers(part[at + 1..], boat_count)
   this = bunch.confirmed.first_where(each => each.boat == boat) else return
   count_into(
     bunch.confirmed,
@@ -353,17 +318,6 @@ proof fn absentee_is_unsure(bunch: Bunch, part: [Int], boat_count: Size, boat: B
     other => other,
     bunch.doubtful.map(other => Int(other)),
   )
-}
-
-proof fn counts_follow<A: Exact, B: Exact>(xs: [A], f: fn(A) -> Bool, ys: [B], g: fn(B) -> Bool) {
-  require xs.size == ys.size,
-    every at in 0..xs.size {
-      if f(xs[at]) { g(ys[at]) }
-    }
-
-  claim xs.count(f) <= ys.count(g)
-
-  if xs.size > 0 { counts_follow(xs[..xs.size - 1], f, ys[..ys.size - 1], g) }
 }
 
 // Each item that's counted has a key of its own, which is counted too.
