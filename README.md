@@ -42,7 +42,7 @@ These are proved whatever the sheets say:
 - If both sheets have one boat ahead of another, by numbers that are read as those boats, both finish, and the first has the better place both at best and at worst.
 - Each race that has a boat on either sheet is scored once, and no other is.
 - Every range of places is between 1 and the number of entrants. No range of places, points or totals has its best worse than its worst.
-- However a boat's races turn out within their ranges, its total with the worst race dropped is between its best and worst totals. The race that's picked for the ( ) is one that it drops, and one is picked whenever some race is sure to be its worst.
+- However a boat's races turn out within their ranges, its total with the worst race dropped is between its best and worst totals. The race that's picked for the ( ) is one that it drops, and one is picked whenever one of several races is sure to be its worst.
 - However the totals turn out within their ranges, each boat's rank is in its range, and a prize names every boat that wins it or ties for it. A settled prize goes to that boat with no tie, and the boats of a tied prize do tie for it.
 - A prize is settled just when the totals leave some boat no other rank. It's open only while the total of a boat that it names is in doubt.
 

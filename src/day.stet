@@ -96,6 +96,16 @@ pub fn Day.new(entrants: [Entrant], a: Volunteer, b: Volunteer, prize_count: Siz
     is_fair(result.races[at], line_on(a.sheet, number), line_on(b.sheet, number), entrants)
   }
 
+  // Whatever the sheets say, the claims of read_line, merge and score are about this day.
+  claim every at, number in result.race_numbers {
+    race = result.races[at]
+    race.lines.a == numbers.read_line(line_on(a.sheet, number), entrants)
+      and race.lines.b == numbers.read_line(line_on(b.sheet, number), entrants)
+      and race == places.merge(race.lines, entrants.size)
+  }
+
+  claim result.series == series.score(result.races, entrants.size, prize_count)
+
   // If one volunteer or the other got each race right, the series and its prizes are true.
   claim result.series.prizes.size == min(prize_count, entrants.size)
   claim every truth: [List<Int>] {
