@@ -98,6 +98,21 @@ test "a tie is left to the officer" with scenarios {
   })
 }
 
+// With race 4, Kestrel has to count its DNF and Tern wins. Without it, Kestrel wins.
+test "a prize isn't settled if striking out a race on one sheet would change it" with scenarios {
+  agreed = "1: 142 357 61\n2: 61 357\n3: 142 357 61\n"
+  with_day("{agreed}4: 8", agreed, () => {
+    write_file("entries", "142 Kestrel\n357 Tern\n8\n61\n")
+    report = run_command("entries ann bob --prizes 1").stdout
+    expect report.contains("1st  open  142 Kestrel (2-7 points), 357 Tern (4-6 points) or 61 (4-7")
+    expect report.contains("SETTLE THESE FIRST\n1. Race 4, place 1: could change 1st prize\n")
+
+    write_file("ann", agreed)
+    expect run_command("entries ann bob --prizes 1").stdout
+      .contains("1st  settled  142 Kestrel (2 points)")
+  })
+}
+
 test "a mistake in a file exits with 1, and says where it is" with scenarios {
   with_day("1: 42", "1: 42\n1: 8", () => {
     expect run_command("entries ann bob")
