@@ -19,6 +19,21 @@ pub fn check_report(text: Str, heats: [Heat], prize_count: Int) {
   check_disputes(report, worlds)
 }
 
+// What a report promised is kept by the one that's printed once its disputes are settled.
+pub fn check_promises(before: Str, after: Str) {
+  promised = printed.read_report(before)
+  settled = printed.read_report(after)
+  for row in settled.rows {
+    expect promised.rows.any(was => was.sail == row.sail and was.total.has(row.total.low))
+  }
+
+  for at, prize in promised.prizes {
+    named = prize.boats.map(((sail, _)) => sail)
+    expect settled.prizes[at].boats.all(((sail, _)) => named.has(sail))
+    expect prize.status == "open" or settled.prizes[at].status == prize.status
+  }
+}
+
 // The least and the most that the cell says the boat scored.
 fn points_in(cell: Cell) -> Bounds {
   places = cell.places else Bounds { low: no_finish, high: no_finish }
@@ -105,8 +120,9 @@ fn check_world(report: Printed, world: World) {
     expect row.total.has(total)
     expect row.rank.has(1 + sails.count(other => world.total(other) < total))
     if row.cells.find_where(cell => cell.is_dropped) is some(dropped) {
-      scores = world.orders.map(order => model.points(order, row.sail))
-      expect total == scores.sum() - scores[dropped]
+      expect total
+        == model.scores(world.orders, row.sail).sum()
+          - model.points(world.orders[dropped], row.sail)
     }
   }
 

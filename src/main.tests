@@ -173,6 +173,14 @@ fn check_day(heats: [Heat], prize_count: Int) {
   run = run_command("entries ann bob --prizes {prize_count}")
   expect run.exit_code == 0 and run.stderr == ""
   audit.check_report(run.stdout, heats, prize_count)
+
+  // The officer settles it with as few finishers as there could be, or as many, and runs it again.
+  worlds = model.every_world(heats).sorted_by(world => world.orders.sum(order => order.size))
+  for world in worlds.first_items(1) + worlds.last_items(1) {
+    write_file("ann", world.sheet())
+    write_file("bob", world.sheet())
+    audit.check_promises(run.stdout, run_command("entries ann bob --prizes {prize_count}").stdout)
+  }
 }
 
 test "the report is true however a drawn day really went" (drawn: DrawnDay) with scenarios {
@@ -200,8 +208,9 @@ test "the report is true of days with numbers that look alike or are repeated" w
     "42 42 42 5 | 5 142 242",
     "142 242 ? 5 | 142 14 5",
     "5 6 142 | ",
+    "? | 14",
   )
-  second = each("142 5 6 17", "5 142 17 6 | 5 17 142 6", "6 5 7 | 6 5 17 242")
+  second = each("142 5 6 17", "5 142 17 6 | 5 17 142 6", "6 5 7 | 6 5 17 242", " | 17")
   heats = model.heats_of([messy, second, "142 6 5 242 =7 17"])
   with_day("", "", () => {
     for races in 1..=3 { check_day(heats[..races], races + 1) }

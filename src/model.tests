@@ -93,6 +93,11 @@ pub fn points(order: Order, sail: Text) -> Int {
   if order.find(sail) is some(ahead) { ahead + 1 } else { no_finish }
 }
 
+// A race that no boat finished wasn't sailed.
+pub fn scores(orders: [Order], sail: Text) -> List<Int> {
+  orders.filter(order => not order.is_empty()).map(order => points(order, sail))
+}
+
 pub fn total_of(scores: [Int]) -> Int { scores.sorted().first_items(max(scores.size - 1, 1)).sum() }
 
 // One way that the whole day could have gone.
@@ -105,9 +110,10 @@ pub fn every_world(heats: [Heat]) -> List<World> {
     days = days.flat_map(earlier => outcomes.map(order => earlier + [order]))
   }
 
-  days.map(orders => World {
+  // A day on which nothing was sailed has no prizes.
+  days.filter(orders => orders.any(order => not order.is_empty())).map(orders => World {
     orders,
-    totals: Map.of(sails, sail => (sail, total_of(orders.map(order => points(order, sail))))),
+    totals: Map.of(sails, sail => (sail, total_of(scores(orders, sail)))),
   })
 }
 
@@ -122,7 +128,7 @@ pub fn World.holders(self, place: Int) -> List<Text> {
 // What follows draws a day, and types it up.
 
 type Position = Int where 0 <= it <= 4
-type Slip = swap | reverse_front | omit | shorten | shorten_all | unread | stray | repeat
+type Slip = swap | reverse_front | omit | shorten | shorten_all | unread | stray | repeat | give_up
 type Culprit = ann | bob | both
 type Error { race: Position, culprit: Culprit, slip: Slip, at: Position }
 
@@ -166,6 +172,7 @@ fn make_slip(edit line: List<Text>, error: Error) {
     :unread => line[at] = "?"
     :stray => line.insert(at, "14")
     :repeat => line.insert(min(at + 2, line.size), copy line[at])
+    :give_up => line.truncate(at)
   }
 }
 
@@ -190,6 +197,13 @@ pub fn anns_sheet(heats: [Heat]) -> Text {
 pub fn bobs_sheet(heats: [Heat]) -> Text {
   seen = heats.filter(heat => not heat.bob.is_empty()).reversed()
   seen.map(heat => "Race {heat.number}: {heat.bob.join(", ")} # windy\r\n").join("")
+}
+
+// The sheet that both volunteers would have, once every dispute was settled this way.
+pub fn World.sheet(self) -> Text {
+  List
+    .filled_by(@orders.size, at => { "{at + 1}: {@orders[at].map(sail => "={sail}").join(" ")}\n" })
+    .join("")
 }
 
 // Makes heats from lines such as "142 5 | 5 142", or "142 5" if the sheets agree.

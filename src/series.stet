@@ -3,7 +3,7 @@
 part proofs/series
 
 import ./numbers { Boat, every_boat }
-import ./places { Placing, Race, is_possible, true_score }
+import ./places { Placing, Race, finishers, is_possible, true_score }
 
 // Of points or of ranks. Lower is better.
 pub data Range { best: Int, worst: Int }
@@ -254,8 +254,13 @@ pub spec fn wins_outright(totals: [Int], boat: Int, place: Int) -> Bool {
     and totals.count(total => total == totals[boat]) == 1
 }
 
+// A race that no entrant finished wasn't sailed, and scores 0.
+pub spec fn true_points(seen: [Int], boat: Int, boat_count: Int) -> Int {
+  if finishers(seen, boat_count) == 0 { 0 } else { true_score(seen, boat, boat_count) }
+}
+
 pub spec fn true_scores(truth: [List<Int>], boat: Int, boat_count: Int) -> [Int] {
-  truth.map(seen => true_score(seen, boat, boat_count))
+  truth.map(seen => true_points(seen, boat, boat_count))
 }
 
 pub spec fn true_totals(truth: [List<Int>], boat_count: Int) -> [Int] {
