@@ -17,7 +17,7 @@
 
 ## Other rules
 - Races are matched by their numbers, and scored in that order. A line may begin with "Race".
-- A race with no boats on either sheet wasn't sailed. One that's on only one sheet counts, and all its boats are in doubt.
+- A race with no boats on either sheet wasn't sailed. If one sheet has no number for it that fits an entrant, all its boats are in doubt, and so is whether it was sailed. The totals then allow for the series with it and without it.
 - A boat that's on neither sheet didn't finish, unless an open number could be it.
 - Numbers are shortened from the front only, so 14 doesn't fit 142. Letters match in either case, and 07 fits 7 as well as 107.
 - A number that fits nobody, or only boats that are elsewhere on its line, is like `?`. It could be a boat that isn't racing or any entrant that the line lacks, and it's never assigned.

@@ -31,7 +31,7 @@ The entry list has a line for each boat, such as `142 Kestrel`. A sail number is
 | `?` | A number that couldn't be read. |
 
 ## Scoring
-A boat scores its place, or one more than the number of entrants if it didn't finish (DNF). Its worst race is dropped once there are two, and the lowest total wins. A boat that's on only one sheet either finished about where it's written or didn't finish, which the table shows as `3/DNF`. Equal totals are shown as a tie.
+A boat scores its place, or one more than the number of entrants if it didn't finish (DNF). Its worst race is dropped once there are two, and the lowest total wins. A boat that's on only one sheet either finished about where it's written or didn't finish, which the table shows as `3/DNF`. A race that's on only one sheet may not have been sailed, so the totals allow for leaving it out. Equal totals are shown as a tie.
 
 ## What's proved, and what's tested
 The proofs run from the entry list and the sheets, once they've been parsed, to the places, totals, prizes and disputes that the report is written from. `Day.new` in src/day.stet has the claims about a whole day, and the lemmas are in src/proofs/.
@@ -42,11 +42,11 @@ These are proved whatever the sheets say:
 - If both sheets have one boat ahead of another, by numbers that are read as those boats, both finish, and the first has the better place both at best and at worst.
 - Each race that has a boat on either sheet is scored once, and no other is.
 - Every range of places is between 1 and the number of entrants. No range of places, points or totals has its best worse than its worst.
-- However a boat's races turn out within their ranges, its total with the worst race dropped is between its best and worst totals. The race that's picked for the ( ) is one that it drops, and one is picked whenever one of several races is sure to be its worst.
+- However a boat's races turn out within their ranges, and whichever doubtful races were sailed, its total with the worst race dropped is between its best and worst totals. The race that's picked for the ( ) is one that it drops, and one is picked whenever one of several races that were surely sailed is sure to be its worst.
 - However the totals turn out within their ranges, each boat's rank is in its range, and a prize names every boat that wins it or ties for it. A settled prize goes to that boat with no tie, and the boats of a tied prize do tie for it.
 - A prize is settled just when the totals leave some boat no other rank. It's open only while the total of a boat that it names is in doubt.
 
-A volunteer *got a race right* if their line has each boat that crossed once, in order, by a number that fits it or that fits nobody, such as `?`. A boat that isn't racing may be there too, if its number fits nobody. These are proved if one volunteer or the other got each race right:
+A volunteer *got a race right* if their line has each boat that crossed once, in order, by a number that fits it or that fits nobody, such as `?`. A boat that isn't racing may be there too, if its number fits nobody. A race that no entrant finished isn't scored. These are proved if one volunteer or the other got each race right, and some race was sailed:
 - On the line that's right, a number that's read is the boat that was seen, and an open number has that boat among its choices.
 - Every boat's true place is in its range, and no boat is said to have surely finished if it didn't.
 - So the true totals and ranks are in range, and what's said of each prize is true.

@@ -12,7 +12,10 @@ pub fn check_report(text: Str, heats: [Heat], prize_count: Int) {
 
   expect report.rows.map(row => (row.total.low, row.total.high)).is_sorted()
 
-  for row in report.rows { check_totals(row, heats) }
+  unsure = heats.filter(heat => heat.outcomes().any(order => order.is_empty()))
+  expect report.unsure_races == unsure.map(heat => heat.number)
+
+  for row in report.rows { check_totals(row, heats, report.unsure_races) }
   for at, heat in heats { check_race(report, at, heat) }
   for at in 0..prize_count { check_status(report, at + 1) }
   for world in worlds { check_world(report, world) }
@@ -41,15 +44,27 @@ fn points_in(cell: Cell) -> Bounds {
 }
 
 // The total and the ( ) follow from the row's places, so they can't be vaguer than those are.
-fn check_totals(row: Row, heats: [Heat]) {
+fn check_totals(row: Row, heats: [Heat], unsure_races: [Int]) {
   expect row.cells.map(cell => cell.race) == heats.map(heat => heat.number)
-  points = row.cells.map(cell => points_in(cell))
-  expect row.total.low == model.total_of(points.map(each => each.low))
-  expect row.total.high == model.total_of(points.map(each => each.high))
 
-  is_known = points.size > 1 and List.filled_by(points.size, at => at).any(at => {
-    (points[..at] + points[at + 1..]).all(other => other.high <= points[at].low)
-  })
+  // Each set of races that could be the ones that were sailed.
+  var days: List<List<Cell>> = [[]]
+  for cell in row.cells {
+    with_race = days.map(day => day + [cell])
+    days = if unsure_races.has(cell.race) { days + with_race } else { with_race }
+  }
+
+  days.retain(day => not day.is_empty())
+  expect row.total.low
+    == days.map(day => model.total_of(day.map(cell => points_in(cell).low))).min()
+  expect row.total.high
+    == days.map(day => model.total_of(day.map(cell => points_in(cell).high))).max()
+
+  is_known = row.cells.any(worst => days.all(day => {
+    day.size > 1 and day.has(worst) and day.all(other => {
+      other == worst or points_in(other).high <= points_in(worst).low
+    })
+  }))
 
   expect row.cells.count(cell => cell.is_dropped) == Int(is_known)
 }

@@ -6,11 +6,10 @@ import ./bunches { Lines }
 import ./disputes { Dispute, agree_on, have_same_winners, is_scored, is_settlement }
 import ./input { Entrant, Sheet, Written }
 import ./numbers { could_have_seen, could_mean, is_right, means_only }
-import ./places {
-  Race, holds_true_place, is_possible, is_well_formed, keeps_to, puts_ahead, stays_ahead,
-}
+import ./places { Race, allows, finishers, is_possible, is_well_formed, puts_ahead, stays_ahead }
 import ./series {
-  Series, are_within, holds_rank, is_true_of, is_true_series, net_total, true_scores, true_totals,
+  Series, are_possible, are_scores, are_within, holds_rank, is_true_of, is_true_series, net_total,
+  true_scores, true_totals,
 }
 
 pub data Volunteer { name: Text, sheet: Sheet }
@@ -49,12 +48,6 @@ pub spec fn writes_ahead(line: [Written], entrants: [Entrant], leader: Int, foll
     }
 }
 
-// Each boat's true place is in its range, and each bunch crossed in a way that it allows for.
-pub spec fn allows(race: Race, seen: [Int], boat_count: Int) -> Bool {
-  (every boat, placing in race.placings { holds_true_place(placing, boat, seen, boat_count) })
-    and keeps_to(race.bunches, seen, race.placings.size)
-}
-
 // What's true of a race that was worked out from these two lines, as they were written.
 pub spec fn is_fair(race: Race, a: [Written], b: [Written], entrants: [Entrant]) -> Bool {
   opaque
@@ -82,11 +75,14 @@ pub spec fn is_fair(race: Race, a: [Written], b: [Written], entrants: [Entrant])
 }
 
 // `truth` has the boats that crossed in each race, and one volunteer or the other got each right.
+// A day on which no entrant finished has no prizes.
 pub spec fn could_have_happened(day: Day, truth: [List<Int>]) -> Bool {
-  truth.size == day.race_numbers.size and every at, number in day.race_numbers {
-    could_have_seen(line_on(day.a.sheet, number), day.entrants, truth[at])
-      or could_have_seen(line_on(day.b.sheet, number), day.entrants, truth[at])
-  }
+  (any seen in truth { finishers(seen, day.entrants.size) > 0 })
+    and truth.size == day.race_numbers.size
+    and every at, number in day.race_numbers {
+      could_have_seen(line_on(day.a.sheet, number), day.entrants, truth[at])
+        or could_have_seen(line_on(day.b.sheet, number), day.entrants, truth[at])
+    }
 }
 
 pub fn Day.new(entrants: [Entrant], a: Volunteer, b: Volunteer, prize_count: Size) -> Day {

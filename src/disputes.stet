@@ -5,10 +5,12 @@ part proofs/disputes
 import ./bunches { Bunch, is_sound }
 import ./numbers { Boat, every_boat }
 import ./places {
-  Race, crossed, is_well_formed, keeps_to, place_in_bunch, place_inside, true_score,
+  Race, allows, crossed, finishers, is_well_formed, keeps_to, place_in_bunch, place_inside,
+  true_score,
 }
 import ./series {
-  Range, Series, are_ranks, are_within, net_total, takes_place, true_scores, true_totals,
+  Points, Range, Series, are_possible, are_ranks, are_scores, are_within, true_points, net_total,
+  takes_place, true_scores, true_totals,
 }
 
 // A dispute can move this boat's total by up to this many points.
@@ -67,17 +69,16 @@ pub spec fn is_settlement(truth: [List<Int>], races: [Race], scored: Series) -> 
   boat_count = scored.ranks.size
   truth.size == races.size
     and series.is_true_series(scored, truth, boat_count)
-    and every at, race in races { keeps_to(race.bunches, truth[at], boat_count) }
+    and every at, race in races { allows(race, truth[at], boat_count) }
 }
 
 pub spec fn is_scored(races: [Race], scored: Series) -> Bool {
   are_ranks(scored.ranks, scored.totals)
     and every race in races { is_well_formed(race, scored.ranks.size) }
     and every boat, points in scored.points {
-      points.size == races.size and every at, race in races {
-        boat < race.placings.size
-          and series.covers(points[at], race.placings[boat], scored.ranks.size)
-      }
+      are_possible(points)
+        and points.size == races.size
+        and every at, race in races { series.covers(points[at], race, boat, scored.ranks.size) }
     }
 }
 
@@ -109,7 +110,13 @@ pub fn find(races: [Race], scored: Series) -> List<Dispute> {
   for at, race in races {
     invariant every earlier in 0..at { lists_race(found, races[earlier], earlier, scored) }
 
-    found.append(find_in_race(race, at, contenders, scored))
+    found.append(
+      if race.is_surely_sailed() {
+        find_in_race(race, at, contenders, scored)
+      } else {
+        find_in_unsure_race(race, at, contenders, scored)
+      }
+    )
   }
 
   ranked = found.sorted_by(dispute => {
@@ -126,7 +133,7 @@ fn is_contender(scored: Series, boat: Boat) -> Bool {
 }
 
 fn find_in_race(race: Race, at: Size, contenders: [Boat], scored: Series) -> List<Dispute> {
-  claim if are_contenders(contenders, scored) { lists_race(result, race, at, scored) }
+  claim if are_contenders(contenders, scored) { lists_bunches(result, race, at, scored) }
 
   // The contenders that this race can move, and that aren't in a bunch that has been passed.
   var behind = contenders
@@ -171,16 +178,39 @@ fn find_in_race(race: Race, at: Size, contenders: [Boat], scored: Series) -> Lis
   found
 }
 
-// The most that one race can move a boat's total. Points above the worst that it could have in
-// another race don't count, since this race would then be dropped.
-fn swing(points: [Range], race: Size) -> Int {
+// Without this race, each boat would drop another. So it moves even the boats that weren't in it.
+fn find_in_unsure_race(race: Race, at: Size, contenders: [Boat], scored: Series) -> List<Dispute> {
+  claim if are_contenders(contenders, scored) { lists_whole_race(result, race, at, scored) }
+
+  stakes = contenders.filter(boat => not scored.totals[boat].is_exact()).map(boat => {
+    total = scored.totals[boat]
+    Stake { boat, points: min(total.worst - total.best, most_counted(scored.points[boat], at)) }
+  })
+
+  prizes = prizes_in_reach(stakes, scored)
+  race.bunches.filter(bunch => bunch.is_disputed()).map(bunch => Dispute {
+    race: at,
+    bunch,
+    places: Range { best: 1, worst: bunch.most_finishers() },
+    stakes,
+    prizes,
+  })
+}
+
+// The most that one race can move a boat's total.
+fn swing(points: [Points], race: Size) -> Int {
   claim if can_move_total(points, race) { result > 0 }
 
   own = points[race]
-  others = points[..race] + points[race + 1..]
-
-  ceiling = others.map(range => range.worst).max() else own.worst
+  ceiling = most_counted(points, race)
   min(own.worst, ceiling) - min(own.best, ceiling)
+}
+
+// Points above the worst that a boat could have in another race don't count, since this race would
+// then be dropped.
+fn most_counted(points: [Points], race: Size) -> Int {
+  others = points[..race] + points[race + 1..]
+  others.map(each => each.worst).max() else points[race].worst
 }
 
 // A bunch moves its own boats, and also those behind it if its number of finishers is in doubt.

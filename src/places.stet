@@ -18,6 +18,9 @@ pub data Race {
   placings: List<Placing?>,  // For each boat. It's none for one that can't be on either line.
 }
 
+// If it could turn out that no boat finished, it could turn out that there was no race.
+pub fn Race.is_surely_sailed(self) -> Bool { @bunches.any(bunch => bunch.fewest_finishers() > 0) }
+
 // Both boats are on the line, and the follower is never written before the leader.
 pub spec fn puts_ahead(line: [Reading], leader: Int, follower: Int) -> Bool {
   is_on(line, leader) and is_on(line, follower) and every early in 0..line.size {
@@ -88,6 +91,12 @@ pub spec fn keeps_to(race: [Bunch], seen: [Int], boat_count: Size) -> Bool {
         }
       }
   }
+}
+
+// Each boat's true place is in its range, and each bunch crossed in a way that it allows for.
+pub spec fn allows(race: Race, seen: [Int], boat_count: Int) -> Bool {
+  (every boat, placing in race.placings { holds_true_place(placing, boat, seen, boat_count) })
+    and keeps_to(race.bunches, seen, race.placings.size)
 }
 
 pub spec fn either_is_right(lines: Lines, seen: [Int], boat_count: Int) -> Bool {

@@ -4,6 +4,7 @@ pub data Printed {
   prizes: List<PrizeLine>,
   disputes: List<Listed>,
   rows: List<Row>,
+  unsure_races: List<Int>,  // Those that may not have been sailed.
   orders: List<OrderLine>,
 }
 
@@ -33,12 +34,14 @@ pub data Group { sails: List<Text>, unsure: List<Text>, is_disputed: Bool }
 pub fn read_report(report: Str) -> Printed {
   series = section(report, "SERIES")
   races = series[0].words().list()[4..].map(heading => number(heading.trim_prefix("R")))
+  footer = series.find_where(line => line.starts_with("DNF")) else panic("the table has a footer")
   Printed {
     prizes: section(report, "PRIZES")
       .filter(line => not line.starts_with("No dispute"))
       .map(line => read_prize(line)),
     disputes: read_disputes(report),
-    rows: series[1..series.size - 1].map(line => read_row(line, races)),
+    rows: series[1..footer].map(line => read_row(line, races)),
+    unsure_races: series[footer + 1..].map(line => number(line.words().list()[1])),
     orders: section(report, "FINISHING ORDERS")
       .filter(line => line.starts_with("Race"))
       .map(line => read_order(line)),

@@ -59,6 +59,10 @@ pub fn for_dispute(day: Day, race: Size, bunch: Bunch) -> List<Text> {
     reasons.push("{counts} boats finished here{effect}.")
   }
 
+  if not day.races[race].is_surely_sailed() {
+    reasons.push("If none did, the race wasn't sailed, and the series is scored without it.")
+  }
+
   reasons
 }
 

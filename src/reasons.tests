@@ -24,7 +24,11 @@ test "an omission names the sheet that has the boat" {
     "0-2 boats finished here, so the places behind are in doubt too.",
   ]
 
-  expect why("1 2", "1", "") == ["Only ann names 1.", "0-1 boats finished here."]
+  expect why("1 2", "1", "") == [
+    "Only ann names 1.",
+    "0-1 boats finished here.",
+    "If none did, the race wasn't sailed, and the series is scored without it.",
+  ]
 }
 
 test "an open number lists its choices once" {

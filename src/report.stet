@@ -114,7 +114,16 @@ fn series_section(day: Day) -> Text {
   }
 
   no_finish = "DNF (did not finish) scores {day.entrants.size + 1}."
-  "SERIES\n{unicode.format_table(rows, [])}{no_finish} {drop}\n"
+  var text = "SERIES\n{unicode.format_table(rows, [])}{no_finish} {drop}\n"
+  for at, race in day.races {
+    if not race.is_surely_sailed() {
+      text.add(
+        "Race {day.race_numbers[at]} may not have been sailed, and the totals allow for that.\n"
+      )
+    }
+  }
+
+  text
 }
 
 fn series_row(day: Day, boat: Boat) -> List<Text> {

@@ -10,6 +10,9 @@ pub data Range { best: Int, worst: Int }
 
 pub fn Range.is_exact(self) -> Bool { @best == @worst }
 
+// If the race was sailed, the boat scored from best to worst. If it wasn't, it scored 0.
+pub data Points { best: Int, worst: Int, surely_sailed: Bool }
+
 pub type Prize =
   | settled(Boat)
   | tied(List<Boat>)  // Their totals are known and equal.
@@ -23,7 +26,7 @@ pub spec fn Prize.names(self, boat: Int) -> Bool {
 }
 
 pub data Series {
-  points: List<List<Range>>,  // For each boat, in each race.
+  points: List<List<Points>>,  // For each boat, in each race.
   totals: List<Range>,
   ranks: List<Range>,
   prizes: List<Prize>,  // First prize comes first.
@@ -36,23 +39,21 @@ pub fn score(races: [Race], boat_count: Size, prize_count: Size) -> Series {
 
   // A boat's points in each race allow for every place that it may have had, and for not finishing.
   claim every boat in 0..boat_count {
-    result.points[boat].size == races.size and every at, race in races {
-      covers(result.points[boat][at], race.placings[boat], boat_count)
-    }
+    result.points[boat].size == races.size
+      and every at, race in races { covers(result.points[boat][at], race, boat, boat_count) }
   }
 
   // No range is empty, so the claims below are about something.
   claim every boat in 0..boat_count {
     if every race in races { is_possible(race.placings[boat], boat_count) } {
-      (every range in result.points[boat] { range.best <= range.worst })
-        and result.totals[boat].best <= result.totals[boat].worst
+      are_possible(result.points[boat]) and result.totals[boat].best <= result.totals[boat].worst
     }
   }
 
   // However a boat's races turn out, its total is in its range.
   claim every boat in 0..boat_count {
     every scores: [Int] {
-      if are_within(scores, result.points[boat]) {
+      if are_possible(result.points[boat]) and are_scores(scores, result.points[boat]) {
         result.totals[boat].best <= net_total(scores) <= result.totals[boat].worst
       }
     }
@@ -91,9 +92,8 @@ pub fn score(races: [Race], boat_count: Size, prize_count: Size) -> Series {
     (prize is :settled(_)) == any rank in result.ranks { rank.best == at + 1 == rank.worst }
   }
 
-  points = List.filled_by(boat_count, boat => {
-    races.map(race => points_for(race.placings[boat], boat_count))
-  })
+  points =
+    List.filled_by(boat_count, boat => { races.map(race => points_for(race, boat, boat_count)) })
 
   totals = points.map(each => total_range(each))
   ranks = totals.map(total => rank_range(totals, total))
@@ -102,54 +102,87 @@ pub fn score(races: [Race], boat_count: Size, prize_count: Size) -> Series {
 }
 
 // A boat scores its place, or one more than the number of entrants if it didn't finish.
-fn points_for(placing: Placing?, boat_count: Size) -> Range {
+fn points_for(race: Race, boat: Boat, boat_count: Size) -> Points {
   no_finish = boat_count + 1
-  found = placing else return Range { best: no_finish, worst: no_finish }
-  Range { best: found.best, worst: if found.surely_finished { found.worst } else { no_finish } }
+  surely_sailed = race.is_surely_sailed()
+  found = race.placings[boat]
+    else return Points { best: no_finish, worst: no_finish, surely_sailed }
+  worst = if surely_sailed and found.surely_finished { found.worst } else { no_finish }
+  Points { best: found.best, worst, surely_sailed }
 }
 
-fn total_range(points: [Range]) -> Range {
-  claim result.best == net_total(points.map(range => range.best))
-  claim result.worst == net_total(points.map(range => range.worst))
-  claim if every range in points { range.best <= range.worst } { result.best <= result.worst } by {
-    lower_scores_total_less(points.map(range => range.best), points.map(range => range.worst))
+fn total_range(points: [Points]) -> Range {
+  claim if are_possible(points) { result.best <= result.worst } by {
+    if are_possible(points) and points.size > 0 {
+      prove are_scores(points.map(each => each.worst), points) by { prove points[0].worst > 0 }
+    }
   }
 
   claim every scores: [Int] {
-    if are_within(scores, points) { result.best <= net_total(scores) <= result.worst }
+    if are_possible(points) and are_scores(scores, points) {
+      result.best <= net_total(scores) <= result.worst
+    }
   } by {
-    lower_scores_total_less(points.map(range => range.best), scores)
-    lower_scores_total_less(scores, points.map(range => range.worst))
+    if are_possible(points) and are_scores(scores, points) {
+      total_is_at_most_worst(points, scores)
+    }
   }
 
-  Range {
-    best: total_after_drop(points.map(range => range.best)),
-    worst: total_after_drop(points.map(range => range.worst)),
+  Range { best: best_total(points), worst: total_after_drop(points.map(each => each.worst)) }
+}
+
+// One more race can only add to a total that already has a race dropped, so a boat does best if the
+// doubtful races weren't sailed. Until then, it does best by counting just its best race.
+fn best_total(points: [Points]) -> Int {
+  claim points.size > 0 or result == 0
+  claim every scores: [Int] {
+    if are_possible(points) and are_scores(scores, points) { result <= net_total(scores) }
+  } by {
+    if are_possible(points) and are_scores(scores, points) {
+      if points.count(each => each.surely_sailed) >= 2 {
+        lower_scores_total_less(
+          points.map(each => if each.surely_sailed { each.best } else { 0 }),
+          scores,
+        )
+      } else {
+        some_score_counts(scores)
+      }
+    }
+  }
+
+  if has_drop(points.count(each => each.surely_sailed)) {
+    total_after_drop(points.map(each => if each.surely_sailed { each.best } else { 0 }))
+  } else {
+    points.map(each => each.best).min() else 0
   }
 }
 
 pub fn has_drop(race_count: Size) -> Bool { race_count >= 2 }
 
 // Finds the race that's a boat's worst however the disputes are settled, if there's one.
-pub fn surely_dropped(points: [Range]) -> Size? {
+pub fn surely_dropped(points: [Points]) -> Size? {
   // However the races turn out, the boat's total is the sum of the others.
   claim every scores: [Int] {
-    if result is some(dropped) and are_within(scores, points) {
-      dropped < scores.size and net_total(scores) == scores.sum() - scores[dropped]
+    if result is some(dropped) and are_possible(points) and are_scores(scores, points) {
+      dropped < scores.size
+        and scores[dropped] > 0
+        and net_total(scores) == scores.sum() - scores[dropped]
     }
   }
 
-  // It's none only if there's one race, or if each race could be better than some other.
+  // It's none only if there may be just one race, or if each could be unsailed or better than some
+  // other.
   claim if result is none
-      and points.size >= 2
-      and every range in points { range.best <= range.worst } {
+      and points.count(each => each.surely_sailed) >= 2
+      and are_possible(points) {
     every at, own in points {
-      any other in 0..points.size { other != at and points[other].worst > own.best }
+      not own.surely_sailed
+        or any other in 0..points.size { other != at and points[other].worst > own.best }
     }
   }
 
-  if not has_drop(points.size) { return none }
-  worst = try points.find_max_by(range => (range.worst, range.best))
+  if not has_drop(points.count(each => each.surely_sailed)) { return none }
+  worst = try points.find_max_by(each => (each.surely_sailed, each.worst, each.best))
   for at, other in points {
     if at != worst and other.worst > points[worst].best { return none }
   }
@@ -160,7 +193,7 @@ pub fn surely_dropped(points: [Range]) -> Size? {
 fn total_after_drop(scores: [Int]) -> Int {
   claim result == net_total(scores)
 
-  if has_drop(scores.size) and scores.max() is some(worst) {
+  if has_drop(scores.count(score => score > 0)) and scores.max() is some(worst) {
     scores.sum() - worst
   } else {
     scores.sum()
@@ -189,13 +222,30 @@ pub spec fn are_within(values: [Int], ranges: [Range]) -> Bool {
     and every at in 0..values.size { ranges[at].best <= values[at] <= ranges[at].worst }
 }
 
-pub spec fn covers(points: Range, placing: Placing?, boat_count: Int) -> Bool {
-  match placing {
-    some(found) if found.surely_finished =>
-      points.best == found.best and points.worst == found.worst
-    some(found) => points.best == found.best and points.worst == boat_count + 1
-    none => points.best == boat_count + 1 == points.worst
+// The boat could have had these scores, on a day that had a race.
+pub spec fn are_scores(scores: [Int], points: [Points]) -> Bool {
+  scores.size == points.size and (any score in scores { score > 0 }) and every at, each in points {
+    each.best <= scores[at] <= each.worst or (scores[at] == 0 and not each.surely_sailed)
   }
+}
+
+// No range is empty, and a race that may not have been sailed could be the boat's worst.
+pub spec fn are_possible(points: [Points]) -> Bool {
+  every own in points {
+    1 <= own.best <= own.worst
+      and (own.surely_sailed or every other in points { other.worst <= own.worst })
+  }
+}
+
+pub spec fn covers(points: Points, race: Race, boat: Int, boat_count: Int) -> Bool {
+  0 <= boat < race.placings.size
+    and points.surely_sailed == race.is_surely_sailed()
+    and match race.placings[boat] {
+      some(found) if points.surely_sailed and found.surely_finished =>
+        points.best == found.best and points.worst == found.worst
+      some(found) => points.best == found.best and points.worst == boat_count + 1
+      none => points.best == boat_count + 1 == points.worst
+    }
 }
 
 // A boat is behind those that surely beat it, and may be behind any that could match it.
@@ -206,9 +256,9 @@ pub spec fn are_ranks(ranks: [Range], ranges: [Range]) -> Bool {
   }
 }
 
-// The sum of the scores, less the worst if there are several.
+// The sum of the scores, less the worst if several races were sailed.
 pub spec fn net_total(scores: [Int]) -> Int {
-  if scores.size < 2 { scores.sum() } else { scores.sum() - worst_of(scores) }
+  if scores.count(score => score > 0) < 2 { scores.sum() } else { scores.sum() - worst_of(scores) }
 }
 
 pub spec fn worst_of(scores: [Int]) -> Int {
@@ -273,7 +323,7 @@ pub spec fn is_true_series(scored: Series, truth: [List<Int>], boat_count: Int) 
   totals = true_totals(truth, boat_count)
   scored.points.size == boat_count == scored.ranks.size
     and (every boat, points in scored.points {
-      are_within(true_scores(truth, boat, boat_count), points)
+      are_scores(true_scores(truth, boat, boat_count), points)
     })
     and are_within(totals, scored.totals)
     and (every boat, rank in scored.ranks { holds_rank(rank, boat, totals) })

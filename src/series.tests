@@ -43,10 +43,26 @@ test "equal totals are a tie, and not a settled prize" {
 
 test "there are no more prizes than boats" { expect scored(["0 1 2 3"], 9).prizes.size == 4 }
 
+test "a race that may have had no finishers may not count" {
+  expect totals_of(["0 1 2 3", "1 2 3 0", "2 | "]) == "1-5 1-3 2-5 3-7"
+  expect totals_of(["0 1 2 3", "2 | "]) == "1 2 1-3 4"
+  expect totals_of(["2 | "]) == "5 5 1-5 5"
+  expect totals_of(["0 1 2 3", "1 2 3 0", "2 | 3"]) == "5 3 3-5 4-7"
+}
+
+fn sailed(best: Int, worst: Int) -> Points { Points { best, worst, surely_sailed: true } }
+
 test "a race is surely dropped if no other could be worse" {
-  second = Range { best: 2, worst: 2 }
-  expect surely_dropped([second, Range { best: 2, worst: 4 }]) == 1
-  expect surely_dropped([Range { best: 1, worst: 2 }, second]) == 1
-  expect surely_dropped([second, Range { best: 1, worst: 4 }]) is none
+  second = sailed(2, 2)
+  expect surely_dropped([second, sailed(2, 4)]) == 1
+  expect surely_dropped([sailed(1, 2), second]) == 1
+  expect surely_dropped([second, sailed(1, 4)]) is none
   expect surely_dropped([second]) is none
+}
+
+test "a race that may not have been sailed isn't surely dropped" {
+  unsure = Points { best: 5, worst: 5, surely_sailed: false }
+  expect surely_dropped([sailed(1, 1), sailed(2, 2), unsure]) is none
+  expect surely_dropped([unsure, sailed(1, 1), sailed(5, 5)]) == 2
+  expect surely_dropped([sailed(5, 5), unsure]) is none
 }

@@ -5,23 +5,27 @@ part of day
 proof fn series_is_true(races: [Race], scored: Series, truth: [List<Int>], boat_count: Size) {
   require truth.size == races.size
   require every at, race in races {
-    race.placings.size == boat_count and every boat, placing in race.placings {
-      is_possible(placing, boat_count) and holds_true_place(placing, boat, truth[at], boat_count)
-    }
+    is_well_formed(race, boat_count)
+      and allows(race, truth[at], boat_count)
+      and every placing in race.placings { is_possible(placing, boat_count) }
   }
+
+  require any seen in truth { finishers(seen, boat_count) > 0 }
 
   require scored.points.size == boat_count,
     scored.totals.size == boat_count,
     scored.ranks.size == boat_count
   require every boat in 0..boat_count {
-    scored.points[boat].size == races.size and every at, race in races {
-      series.covers(scored.points[boat][at], race.placings[boat], boat_count)
-    }
+    are_possible(scored.points[boat])
+      and scored.points[boat].size == races.size
+      and every at, race in races {
+        series.covers(scored.points[boat][at], race, boat, boat_count)
+      }
   }
 
   require every boat in 0..boat_count {
     every scores: [Int] {
-      if are_within(scores, scored.points[boat]) {
+      if are_scores(scores, scored.points[boat]) {
         scored.totals[boat].best <= net_total(scores) <= scored.totals[boat].worst
       }
     }
@@ -36,8 +40,14 @@ proof fn series_is_true(races: [Race], scored: Series, truth: [List<Int>], boat_
 
   claim is_true_series(scored, truth, boat_count)
 
+  prove every at, race in races {
+    if race.is_surely_sailed() { finishers(truth[at], boat_count) > 0 }
+  } by {
+    places.sure_race_has_finishers(race, truth[at], boat_count)
+  }
+
   prove every boat in 0..boat_count {
-    are_within(true_scores(truth, boat, boat_count), scored.points[boat])
+    are_scores(true_scores(truth, boat, boat_count), scored.points[boat])
   }
 
   prove every boat in 0..boat_count {

@@ -19,7 +19,7 @@ spec fn are_contenders(boats: [Boat], scored: Series) -> Bool {
 }
 
 // The score is in doubt, and the race isn't sure to be dropped.
-spec fn can_move_total(points: [Range], race: Int) -> Bool {
+spec fn can_move_total(points: [Points], race: Int) -> Bool {
   0 <= race < points.size
     and points[race].best < points[race].worst
     and (points.size == 1
@@ -70,11 +70,23 @@ spec fn lists_bunch(
           and is_exposed(race, at, position, scored, boat)
           and bunch.is_disputed()
           and can_shift(bunch, boat) {
-        any dispute in disputes {
-          dispute.race == at
-            and dispute.bunch == bunch
-            and dispute.stakes.size > 0
-            and dispute.prizes.has(place)
+        is_listed(disputes, at, bunch, place)
+      }
+    }
+  }
+}
+
+spec fn lists_bunches(disputes: [Dispute], race: Race, at: Int, scored: Series) -> Bool {
+  every position in 0..race.bunches.size { lists_bunch(disputes, race, at, position, scored) }
+}
+
+// Each disputed bunch is listed as able to change each prize that has a contender in doubt.
+spec fn lists_whole_race(disputes: [Dispute], race: Race, at: Int, scored: Series) -> Bool {
+  every boat, total in scored.totals {
+    every place in 1..=scored.prizes.size {
+      every bunch in race.bunches {
+        if contends_for(scored, boat, place) and total.best != total.worst and bunch.is_disputed() {
+          is_listed(disputes, at, bunch, place)
         }
       }
     }
@@ -82,7 +94,20 @@ spec fn lists_bunch(
 }
 
 spec fn lists_race(disputes: [Dispute], race: Race, at: Int, scored: Series) -> Bool {
-  every position in 0..race.bunches.size { lists_bunch(disputes, race, at, position, scored) }
+  if race.is_surely_sailed() {
+    lists_bunches(disputes, race, at, scored)
+  } else {
+    lists_whole_race(disputes, race, at, scored)
+  }
+}
+
+spec fn is_listed(disputes: [Dispute], at: Int, bunch: Bunch, place: Int) -> Bool {
+  any dispute in disputes {
+    dispute.race == at
+      and dispute.bunch == bunch
+      and dispute.stakes.size > 0
+      and dispute.prizes.has(place)
+  }
 }
 
 proof fn listed_disputes_decide(
@@ -106,19 +131,27 @@ proof fn listed_disputes_decide(
   prove every boat in 0..boat_count {
     if contends_for(scored, boat, place) { first[boat] == second[boat] }
   } by {
-    prove every at, race in races {
-      if can_move_total(scored.points[boat], at) {
-        true_score(one[at], boat, boat_count) == true_score(other[at], boat, boat_count)
+    if scored.totals[boat].best != scored.totals[boat].worst {
+      prove every at, race in races {
+        if can_move_total(scored.points[boat], at) or not race.is_surely_sailed() {
+          true_points(one[at], boat, boat_count) == true_points(other[at], boat, boat_count)
+        }
+      } by {
+        if race.is_surely_sailed() {
+          places.sure_race_has_finishers(race, one[at], boat_count)
+          places.sure_race_has_finishers(race, other[at], boat_count)
+          score_is_decided(race, at, scored, boat, one[at], other[at])
+        } else {
+          whole_race_is_decided(race, boat, one[at], other[at], boat_count)
+        }
       }
-    } by {
-      score_is_decided(race, at, scored, boat, one[at], other[at])
-    }
 
-    total_is_decided(
-      scored.points[boat],
-      true_scores(one, boat, boat_count),
-      true_scores(other, boat, boat_count),
-    )
+      total_is_decided(
+        scored.points[boat],
+        true_scores(one, boat, boat_count),
+        true_scores(other, boat, boat_count),
+      )
+    }
   }
 
   prove every boat in 0..boat_count {
@@ -155,11 +188,36 @@ proof fn score_is_decided(
   prove place_inside(race.bunches[own], one, boat) == place_inside(race.bunches[own], other, boat)
 }
 
+// If each bunch went alike, the race was sailed on both days or on neither.
+proof fn whole_race_is_decided(race: Race, boat: Boat, one: [Int], other: [Int], boat_count: Size) {
+  require is_well_formed(race, boat_count), not race.is_surely_sailed(), boat < boat_count
+  require allows(race, one, boat_count), allows(race, other, boat_count)
+  require every bunch in race.bunches {
+    if bunch.is_disputed() { went_alike(bunch, one, other) }
+  }
+
+  claim true_points(one, boat, boat_count) == true_points(other, boat, boat_count)
+
+  prove every bunch in race.bunches { crossed(bunch, one) == crossed(bunch, other) }
+
+  places.finishers_are_in_bunches(race, one, boat_count)
+  places.finishers_are_in_bunches(race, other, boat_count)
+  if race.bunches.find_where(bunch => bunch.holds(boat)) is some(own) {
+    prove race.bunches[..own].sum(bunch => crossed(bunch, one))
+      == race.bunches[..own].sum(bunch => crossed(bunch, other))
+    prove place_inside(race.bunches[own], one, boat) == place_inside(race.bunches[own], other, boat)
+    prove true_score(one, boat, boat_count) == true_score(other, boat, boat_count)
+  } else {
+    prove race.placings[boat] is none
+    prove true_score(one, boat, boat_count) == true_score(other, boat, boat_count)
+  }
+}
+
 // A score that's in doubt but can't move the total is the one that's dropped.
-proof fn total_is_decided(points: [Range], one: [Int], other: [Int]) {
-  require are_within(one, points), are_within(other, points)
+proof fn total_is_decided(points: [Points], one: [Int], other: [Int]) {
+  require are_possible(points), are_scores(one, points), are_scores(other, points)
   require every at in 0..points.size {
-    if can_move_total(points, at) { one[at] == other[at] }
+    if can_move_total(points, at) or not points[at].surely_sailed { one[at] == other[at] }
   }
 
   claim net_total(one) == net_total(other)
