@@ -113,6 +113,19 @@ test "a prize isn't settled if striking out a race on one sheet would change it"
   })
 }
 
+// Whichever 42 is 142, it's ahead of 5 on both sheets.
+test "a boat stays ahead when it has to be one of two numbers that look alike" with scenarios {
+  with_day("1: 42 42 5 6", "1: 142 5 242 6", () => {
+    write_file("entries", "142\n242\n5\n6\n")
+    report = run_command("entries ann bob").stdout
+    expect report.contains("Race 1: [142 242 5] 6\n")
+    expect report.contains("142 (1-2 points)") and report.contains(" 5 (2-3 points)")
+
+    write_file("bob", "1: 142 5 6")
+    expect run_command("entries ann bob").stdout.contains("Race 1: [142 242?] 5 6\n")
+  })
+}
+
 test "a mistake in a file exits with 1, and says where it is" with scenarios {
   with_day("1: 42", "1: 42\n1: 8", () => {
     expect run_command("entries ann bob")
