@@ -5,7 +5,7 @@ part proofs/day
 import ./bunches { Lines }
 import ./disputes { Dispute, agree_on, have_same_winners, is_scored, is_settlement }
 import ./input { Entrant, Sheet, Written }
-import ./numbers { could_have_seen, could_mean, is_right, means_only }
+import ./numbers { could_have_seen, could_mean, is_right, surely_writes }
 import ./places { Race, allows, finishers, is_possible, is_well_formed, puts_ahead, stays_ahead }
 import ./series {
   Series, are_possible, are_scores, are_within, holds_rank, is_true_of, is_true_series, net_total,
@@ -33,11 +33,11 @@ pub spec fn line_on(sheet: Sheet, race_number: Int) -> [Written] {
   sheet.races.get(race_number) else []
 }
 
-// The line has a number that fits only the leader and one that fits only the follower, and all that
-// fit the leader come before all that fit the follower.
+// The line has both boats, and all the numbers that fit the leader come before all that fit the
+// follower.
 pub spec fn writes_ahead(line: [Written], entrants: [Entrant], leader: Int, follower: Int) -> Bool {
-  (any written in line { means_only(written, entrants, leader) })
-    and (any written in line { means_only(written, entrants, follower) })
+  surely_writes(line, entrants, leader)
+    and surely_writes(line, entrants, follower)
     and every early in 0..line.size {
       every late in 0..line.size {
         if could_mean(line[early], entrants[leader].sail)

@@ -207,6 +207,8 @@ test "the report is true of days with numbers that look alike or are repeated" w
     "42 5 6 | 142 5 6",
     "5 42 6 | 42 5 6",
     "42 42 5 | 242 5 142",
+    "42 42 5 6 | 6 142 242 5",
+    "7 7 ? 5 | 17 5",
     "42 5 242 | 142 5",
     "7 5 7 | 17 5 =7",
     "7 17 142 | 7 142",

@@ -41,8 +41,15 @@ pub fn readings(line: [Text]) -> List<Order> {
 // True if a word on the line fits this boat and no other.
 pub fn names(line: [Text], sail: Text) -> Bool { line.any(word => boats_for(word) == [sail]) }
 
-// True if the line names both boats, and nothing that fits the follower is before the leader.
+// True if the leader is ahead however the line is read. A line with too many numbers for some boats
+// can't be read, so there it has to name both, with nothing that fits the follower before the
+// leader.
 pub fn has_ahead(line: [Text], leader: Text, follower: Text) -> Bool {
+  orders = readings(line)
+  if not orders.is_empty() {
+    return orders.all(order => precedes(order, leader, follower))
+  }
+
   last = line.find_last_where(word => boats_for(word).has(leader)) else return false
   first = line.find_where(word => boats_for(word).has(follower)) else return false
   last < first and names(line, leader) and names(line, follower)

@@ -48,6 +48,15 @@ pub spec fn means_only(written: Written, entrants: [Entrant], boat: Int) -> Bool
   }
 }
 
+// A number that fits the boat is written once for each entrant that it fits, so one of them is it.
+pub spec fn surely_writes(line: [Written], entrants: [Entrant], boat: Int) -> Bool {
+  0 <= boat < entrants.size and any written in line {
+    could_mean(written, entrants[boat].sail)
+      and line.count(other => other == written)
+        >= entrants.count(entrant => could_mean(written, entrant.sail))
+  }
+}
+
 // A number fits a sail that ends with it. "07" fits 7 as well as 107.
 fn fits(written: Written, sail: Str) -> Bool {
   claim result == could_mean(written, sail)
