@@ -5,7 +5,6 @@
 - **Is the only race of the day dropped?** That would put every boat on 0 points, so nothing is dropped until there are two races.
 - **Did a boat that's on only one sheet finish?** One volunteer may have missed it, or the other may have written it by mistake. Both are kept open, so that a prize never rests on one volunteer's word.
 - **Is elimination a guess?** With 142 and 242 entered, "42" is read as 142 if 242 is elsewhere on the same line, since a boat finishes once. The report points out each shortened number that's read this way. The other sheet is never used to pick between two boats.
-- **Does an open number place a boat?** Rule 1 is taken to be about numbers that are read. With `42 42 5 6` against `6 142 242 5`, both 142 and 242 must be ahead of 5 on each sheet. But neither 42 is assigned, so all four get places 1-4, and 5 may be listed first inside the [ ].
 
 ## Rules that must always hold
 1. A boat placed ahead of another on both sheets always stays ahead.
@@ -21,6 +20,7 @@
 - A boat that's on neither sheet didn't finish, unless an open number could be it.
 - Numbers are shortened from the front only, so 14 doesn't fit 142. Letters match in either case, and 07 fits 7 as well as 107.
 - A number that fits nobody, or only boats that are elsewhere on its line, is like `?`. It could be a boat that isn't racing or any entrant that the line lacks, and it's never assigned.
+- Open numbers that use up their choices, as two 42s do with 142 and 242 entered, put those boats on the line without saying which is which. Each is ahead of what follows all of those numbers.
 - Open numbers that look alike on the two sheets may be different boats.
 - Where both sheets name extra entrants in the same bunch, at least as many finished as are on the sheet with fewer.
 - A boat that's written twice on a line could be at either place, so it doesn't show where a doubtful boat between the two crossed.

@@ -38,8 +38,8 @@ The proofs run from the entry list and the sheets, once they've been parsed, to 
 
 These are proved whatever the sheets say:
 - A number fits a sail just when the sail ends with it, allowing for zeros in front. `=7` fits only 7.
-- A number is read as a boat only if it fits that boat, and every other boat that it fits is elsewhere on the line. A number that fits just one entrant is always read.
-- If both sheets have one boat ahead of another, by numbers that are read as those boats, both finish, and the first has the better place both at best and at worst.
+- A number is read as a boat only if it fits that boat, and every other boat that it fits is elsewhere on the line. A number that fits just one entrant is always read, and one that's written twice on a line is read the same way both times.
+- If both sheets have one boat ahead of another, both finish, and the first has the better place both at best and at worst. A line has a boat if a number is read as it, or if a number that fits it is written once for each entrant that it fits, as with two 42s for 142 and 242. It's ahead if every number that could be it is before every one that could be the other.
 - Each race that has a boat on either sheet is scored once, and no other is.
 - Every range of places is between 1 and the number of entrants. No range of places, points or totals has its best worse than its worst.
 - However a boat's races turn out within their ranges, and whichever doubtful races were sailed, its total with the worst race dropped is between its best and worst totals. The race that's picked for the ( ) is one that it drops, and one is picked whenever one of several races that were surely sailed is sure to be its worst.
@@ -54,6 +54,7 @@ A volunteer *got a race right* if their line has each boat that crossed once, in
 
 These are only tested:
 - Reading the files, passing them to `Day.new`, and printing the report. That includes the order of the boats inside [ ], and the order in which disputes are listed.
+- That a boat stays ahead when it takes different open numbers to show that a line has it, as with `42 2 2` for 142, 242 and 52.
 - Races that neither volunteer got right, as when each missed a different boat, each is right about a different dispute, or a boat is written twice. Nothing is promised about a mistake that both made.
 - That the ranges are no wider than they need be when the sheets agree, or differ only in order.
 - The places and the points at stake that are given for a dispute.

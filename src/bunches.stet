@@ -4,6 +4,7 @@
 part proofs/bunches
 
 import ./numbers { Boat, Reading, is_consistent }
+import ./spans { Span, is_at, is_on, is_span, surely_has }
 
 // One race, as sheet a and sheet b have it.
 pub data Lines { a: List<Reading>, b: List<Reading> }
@@ -11,17 +12,14 @@ pub data Lines { a: List<Reading>, b: List<Reading> }
 // A position on each of the two lines.
 pub data Cut { a: Size, b: Size }
 
-// Where a boat is on a line. The two differ only if it was written down more than once.
-pub data Span { first: Size, last: Size } where first <= last
-
-// A boat that's on both lines, and so certainly finished.
+// A boat that's surely on both lines, and so certainly finished.
 pub data Confirmed { boat: Boat, a: Span, b: Span }
 
 pub data Bunch {
   start: Cut,
   end: Cut,
   confirmed: List<Confirmed>,
-  doubtful: List<Boat>,  // These are on only one line, or are choices for an open number.
+  doubtful: List<Boat>,  // These could be on a line, but aren't surely on both.
   fewest_extra: Size,    // At least this many of the doubtful boats finished,
   most_extra: Size,      // and at most this many.
 }
@@ -37,18 +35,6 @@ pub fn Bunch.is_disputed(self) -> Bool {
 }
 
 pub fn Bunch.confirms(self, boat: Boat) -> Bool { @confirmed.any(each => each.boat == boat) }
-
-pub spec fn is_at(line: [Reading], at: Int, boat: Int) -> Bool {
-  0 <= at < line.size and line[at] is :boat(found) and found == boat
-}
-
-pub spec fn is_on(line: [Reading], boat: Int) -> Bool {
-  any at in 0..line.size { is_at(line, at, boat) }
-}
-
-pub spec fn is_span(line: [Reading], boat: Int, span: Span) -> Bool {
-  is_at(line, span.first, boat) and is_at(line, span.last, boat)
-}
 
 pub spec fn is_true_to(lines: Lines, confirmed: Confirmed) -> Bool {
   is_span(lines.a, confirmed.boat, confirmed.a) and is_span(lines.b, confirmed.boat, confirmed.b)
@@ -131,29 +117,26 @@ pub spec fn is_sound(bunch: Bunch, boat_count: Int) -> Bool {
     })
     and (every boat in bunch.doubtful { boat < boat_count })
     and bunch.fewest_extra <= bunch.most_extra <= bunch.doubtful.size
-    and (bunch.doubtful.size == 0 or bunch.most_extra > 0)
+    and (bunch.doubtful.size == 0 or bunch.confirmed.size + bunch.most_extra > 0)
 }
 
-// The bunch allows for as few and as many extra boats as this part of a line could stand for.
+// The bunch allows for as few and as many finishers as this part of a line could stand for.
 pub spec fn has_room_for(bunch: Bunch, part: [Reading]) -> Bool {
-  bunch.fewest_extra <= part.count(reading => is_extra(bunch, reading))
-    and is_enough(bunch.most_extra, bunch.doubtful, part)
+  confirmed = bunch.confirmed.size
+  (bunch.fewest_extra == 0 or confirmed + bunch.fewest_extra <= matched_count(part))
+    and (bunch.most_extra == bunch.doubtful.size
+      or has_repeat(part)
+      or confirmed + bunch.most_extra >= part.size)
 }
 
-// The number is surely an entrant's, and isn't a confirmed boat's.
-pub spec fn is_extra(bunch: Bunch, reading: Reading) -> Bool {
-  match reading {
-    :boat(boat) => not any each in bunch.confirmed { each.boat == boat }
-    :one_of(_) => true
-    :unmatched(_) => false
+pub spec fn matched_count(part: [Reading]) -> Int {
+  part.count(reading => reading is not :unmatched(_))
+}
+
+pub spec fn has_repeat(part: [Reading]) -> Bool {
+  any late in 0..part.size {
+    any early in 0..late { part[late] is :boat(boat) and is_at(part, early, boat) }
   }
-}
-
-// It's all of the boats, or else those that the numbers name and one more for each open number.
-pub spec fn is_enough(most: Int, boats: [Boat], part: [Reading]) -> Bool {
-  most == boats.size
-    or most
-      >= boats.count(boat => is_on(part, boat)) + part.count(reading => reading is not :boat(_))
 }
 
 pub spec fn is_well_counted(lines: Lines, bunch: Bunch, boat_count: Int) -> Bool {
@@ -176,7 +159,7 @@ pub fn split(lines: Lines, boat_count: Size) -> List<Bunch> {
   claim are_separate(result) by { stretches_are_separate(lines, result) }
 
   claim every boat in 0..boat_count {
-    if is_on(lines.a, boat) and is_on(lines.b, boat) {
+    if surely_has(lines.a, boat) and surely_has(lines.b, boat) {
       any bunch in result { bunch.confirms(boat) }
     }
   }
@@ -205,22 +188,16 @@ pub fn split(lines: Lines, boat_count: Size) -> List<Bunch> {
 fn confirmed_boats(lines: Lines, boat_count: Size) -> List<Confirmed> {
   claim are_confirmed(lines, result, boat_count)
 
+  on_a = spans.find(lines.a, boat_count)
+  on_b = spans.find(lines.b, boat_count)
   var confirmed = List<Confirmed>()
   for boat in 0..boat_count {
-    a = span_of(lines.a, boat) else continue
-    b = span_of(lines.b, boat) else continue
+    a = on_a[boat] else continue
+    b = on_b[boat] else continue
     confirmed.push(Confirmed { boat, a, b })
   }
 
   confirmed
-}
-
-fn span_of(line: [Reading], boat: Boat) -> Span? {
-  claim if result is some(span) { is_span(line, boat, span) } else { not is_on(line, boat) }
-
-  first = try line.find_where(reading => reading is :boat(found) and found == boat)
-  last = try line.find_last_where(reading => reading is :boat(found) and found == boat)
-  Span { first, last }
 }
 
 fn bunch_between(start: Cut, end: Cut, confirmed: [Confirmed], survey: Survey) -> Bunch {
@@ -234,61 +211,64 @@ fn bunch_between(start: Cut, end: Cut, confirmed: [Confirmed], survey: Survey) -
 
   claim result.confirmed == confirmed.filter(each => start.a <= each.a.first < end.a)
 
-  a = survey.doubtful_readings(survey.lines.a, start.a, end.a)
-  b = survey.doubtful_readings(survey.lines.b, start.b, end.b)
-  extras = count_extras(a, b)
+  a = survey.lines.a[start.a..end.a]
+  b = survey.lines.b[start.b..end.b]
+  inside = confirmed.filter(each => start.a <= each.a.first < end.a)
+  doubtful = Set.of(boats_in(a) + boats_in(b)).keys().filter(boat => not survey.confirmed.has(boat))
+  by_a = count_extras(a, inside.size)
+  by_b = count_extras(b, inside.size)
   bunch = Bunch {
     start,
     end,
-    confirmed: confirmed.filter(each => start.a <= each.a.first < end.a),
-    doubtful: extras.boats,
-    fewest_extra: extras.fewest,
-    most_extra: extras.most,
+    confirmed: inside,
+    doubtful,
+    // If both volunteers saw an extra boat here then there was one, whichever it was.
+    fewest_extra: min(by_a.fewest, by_b.fewest),
+    // Two open numbers may be two boats even if they look alike, since each sheet has omissions.
+    most_extra: min(doubtful.size, by_a.most + by_b.most),
   }
 
   proof made_bunch_is_stretch(survey, confirmed, bunch)
-  proof doubtful_are_unconfirmed(survey, confirmed, bunch)
-  prove if are_consistent(survey.lines, survey.reach_a.size) {
-    has_room_for(bunch, survey.lines.a[start.a..end.a])
-      and has_room_for(bunch, survey.lines.b[start.b..end.b])
-  } by {
-    room_is_kept(survey, bunch, survey.lines.a[start.a..end.a], a)
-    room_is_kept(survey, bunch, survey.lines.b[start.b..end.b], b)
+  proof made_bunch_has_entrants(survey, confirmed, bunch)
+  prove bunch.doubtful.all_distinct(boat => boat)
+  prove bunch.fewest_extra <= bunch.doubtful.size by {
+    part_is_held(survey.lines, bunch)
+    prove are_all_in(a, bunch.confirmed.map(each => each.boat) + bunch.doubtful)
   }
 
+  prove bunch.doubtful.size == 0 or a.size > 0 or b.size > 0
+  prove has_room_for(bunch, a) and has_room_for(bunch, b)
   bunch
 }
 
-data Extras { boats: List<Boat>, fewest: Size, most: Size }
+data Extras { fewest: Size, most: Size }
 
-// The boats that a bunch's doubtful numbers could be, and how many of them finished.
-fn count_extras(a: [Reading], b: [Reading]) -> Extras {
-  claim result.boats.all_distinct(boat => boat)
-  claim every boat: Boat {
-    result.boats.has(boat) == (mentions(a, 0, a.size, boat) or mentions(b, 0, b.size, boat))
+// How many boats one line has in a bunch, besides the confirmed ones.
+fn count_extras(part: [Reading], confirmed_count: Size) -> Extras {
+  claim result.fewest <= result.most
+  claim every boats: [Boat] {
+    if are_all_in(part, boats) {
+      result.fewest == 0 or confirmed_count + result.fewest <= boats.size
+    }
   }
 
-  claim result.fewest <= result.most <= result.boats.size
-  claim result.boats.size == 0 or result.most > 0
-  claim result.fewest <= a.count(reading => reading is not :unmatched(_))
-  claim result.fewest <= b.count(reading => reading is not :unmatched(_))
-  claim is_enough(result.most, result.boats, a) and is_enough(result.most, result.boats, b)
+  claim result.fewest == 0 or confirmed_count + result.fewest <= matched_count(part)
+  claim has_repeat(part) or confirmed_count + result.most >= part.size
+  claim part.size == 0 or confirmed_count + result.most > 0
 
-  boats = Set.of(boats_in(a) + boats_in(b)).keys()
-  named = Set.of(named_boats(a) + named_boats(b)).keys()
-  open_numbers = open_count(a) + open_count(b)
-  seen_a = entrants_seen(a)
-  seen_b = entrants_seen(b)
-  proof seen_are_few(seen_a, a, boats, named)
-  proof pigeonhole(boats.filter(boat => is_on(a, boat)), boat => boat, named)
-  proof pigeonhole(boats.filter(boat => is_on(b, boat)), boat => boat, named)
+  named = Set.of(named_boats(part)).keys()
+  seen = entrants_seen(part)
+  proof pigeonhole(seen.filter(boat => is_on(part, boat)), boat => boat, named)
+  proof named_are_counted(part, named)
+  prove every boats: [Boat] {
+    if are_all_in(part, boats) { seen.size <= boats.size }
+  } by {
+    if are_all_in(part, boats) { pigeonhole(seen, boat => boat, boats) }
+  }
 
   Extras {
-    boats,
-    // If both volunteers saw an extra boat here then there was one, whichever it was.
-    fewest: min(seen_a.size, seen_b.size),
-    // Two open numbers may be two boats even if they look alike, since each sheet has omissions.
-    most: min(boats.size, named.size + open_numbers),
+    fewest: max(seen.size - confirmed_count, 0),
+    most: max(named.size + open_count(part) - confirmed_count, 0),
   }
 }
 
@@ -427,18 +407,4 @@ fn Survey.follows_markers(self, cut: Cut) -> Bool {
 
 fn Survey.is_marker(self, reading: Reading) -> Bool {
   reading is :boat(boat) and @markers.has(boat)
-}
-
-fn Survey.is_confirmed(self, reading: Reading) -> Bool {
-  reading is :boat(boat) and @confirmed.has(boat)
-}
-
-fn Survey.doubtful_readings(self, line: [Reading], from: Size, to: Size) -> List<Reading> {
-  claim from <= to <= line.size
-  claim result == line[from..to].filter(reading => not @is_confirmed(reading))
-  claim every boat: Boat {
-    mentions(result, 0, result.size, boat) == @doubts(line, from, to, boat)
-  }
-
-  line[from..to].filter(reading => not @is_confirmed(reading))
 }

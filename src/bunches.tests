@@ -34,9 +34,15 @@ test "an omitted boat is doubtful, between the boats that it was written between
 test "an open number is in one bunch with each boat that it could be" {
   expect bunched("142 242 5 6", "42 5 6", "142 5 6") == "(142 242)1-2 | 5 | 6"
   expect bunched("142 242 5 6", "42 5 6", "5 242 6") == "5 (142 242)1-2 | 6"
-  expect bunched("142 242 5", "42 42 5", "142 242 5") == "(142 242)2-2 | 5"
-  expect bunched("142 242 5", "42 42 42 5", "42 42 42 5") == "(142 242)2-2 | 5"
   expect bunched("1 2 3 4", "1 ? 2", "1 ? 2") == "1 | (3 4)0-2 | 2"
+}
+
+test "open numbers that use up their choices confirm those boats" {
+  expect bunched("142 242 5", "42 42 5", "142 242 5") == "142 242 | 5"
+  expect bunched("142 242 5", "42 42 42 5", "42 42 42 5") == "142 242 | 5"
+  expect bunched("142 242 5", "42 42 5", "142 5") == "142 (242)0-1 | 5"
+  expect bunched("142 242 342 5", "42 42 5", "142 242 5") == "(142 242 342)2-3 | 5"
+  expect bunched("142 242 5 6 7 8", "42 ? 42", "42 42") == "142 242 (5 6 7 8)0-1"
 }
 
 test "a bunch that ends with an open number takes in a doubtful boat that could be ahead of it" {

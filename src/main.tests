@@ -123,6 +123,11 @@ test "a boat stays ahead when it has to be one of two numbers that look alike" w
 
     write_file("bob", "1: 142 5 6")
     expect run_command("entries ann bob").stdout.contains("Race 1: [142 242?] 5 6\n")
+
+    write_file("entries", "142\n242\n52\n5\n6\n")
+    write_file("ann", "1: 42 2 2 5 6")
+    write_file("bob", "1: 6 52 242 142 5")
+    expect run_command("entries ann bob --prizes 5").stdout.contains(" 5 (4-5 points)")
   })
 }
 

@@ -1,6 +1,7 @@
 // Works out which boats the numbers on one line of a sheet stand for.
 
 import ./input { Entrant, Written }
+import ./spans { may_be_at, surely_has }
 
 // A position in the entry list.
 pub type Boat = Size
@@ -129,6 +130,21 @@ pub fn read_line(line: [Written], entrants: [Entrant]) -> List<Reading> {
     }
   }
 
+  // An open number's choices fit it, and a boat that the line must have isn't lost among them.
+  claim every at in 0..line.size {
+    every boat: Boat {
+      if may_be_at(result, at, boat) {
+        boat < entrants.size and could_mean(line[at], entrants[boat].sail)
+      }
+    }
+  }
+
+  claim every boat in 0..entrants.size {
+    if surely_writes(line, entrants, boat) { surely_has(result, boat) }
+  } by {
+    if surely_writes(line, entrants, boat) { written_boat_is_kept(line, entrants, result, boat) }
+  }
+
   // A number is read as a boat that it fits, and only if any other that it fits is on the line too.
   claim every at in 0..line.size {
     if result[at] is :boat(boat) {
@@ -142,9 +158,13 @@ pub fn read_line(line: [Written], entrants: [Entrant]) -> List<Reading> {
     }
   }
 
+  // Numbers that look alike are read alike, even on a line that can't be right.
+  claim are_read_alike(line, result)
+
   fitting = line.map(written => fitting_boats(written, entrants))
   prove every at in 0..line.size { are_fitting(fitting[at], line[at], entrants) }
   choices = eliminate(fitting)
+  prove are_alike(fitting, choices)
   readings = to_readings(choices, entrants.size)
   prove every seen: [Int] {
     if could_have_seen(line, entrants, seen) { is_right(readings, seen, entrants.size) }
@@ -158,6 +178,8 @@ pub fn read_line(line: [Written], entrants: [Entrant]) -> List<Reading> {
     }
   }
 
+  prove are_read_alike(line, readings)
+  prove keeps_choices(line, entrants, readings)
   readings
 }
 
@@ -175,6 +197,7 @@ pub spec fn are_fitting(boats: [Boat], written: Written, entrants: [Entrant]) ->
 
 pub fn fitting_boats(written: Written, entrants: [Entrant]) -> List<Boat> {
   claim are_fitting(result, written, entrants)
+  claim result.size == entrants.count(entrant => could_mean(written, entrant.sail))
 
   every_boat(entrants.size).filter(boat => fits(written, entrants[boat].sail))
 }
@@ -211,7 +234,7 @@ fn to_reading(choices: [Boat], lacking: [Boat]) -> Reading {
 // A boat finishes once, so one that some number has to be is no choice for the numbers that have
 // others. Each round treats all the numbers alike, so that none wins a boat by being written first.
 fn eliminate(fitting: [List<Boat>]) -> List<List<Boat>> {
-  claim is_narrowed(fitting, result)
+  claim is_narrowed(fitting, result) and are_alike(fitting, result)
   claim every boats in result {
     boats.size == 1 or every boat in boats { not is_placed(result, boat) }
   }
@@ -235,9 +258,60 @@ fn eliminate(fitting: [List<Boat>]) -> List<List<Boat>> {
 // No choice was added, and each that was ruled out is placed by some number.
 spec fn is_narrowed(fitting: [List<Boat>], choices: [List<Boat>]) -> Bool {
   choices.size == fitting.size and every at in 0..fitting.size {
-    (every boat in choices[at] { fitting[at].has(boat) })
+    choices[at].size <= fitting[at].size
+      and (every boat in choices[at] { fitting[at].has(boat) })
       and (every boat in fitting[at] { choices[at].has(boat) or is_placed(choices, boat) })
   }
+}
+
+spec fn are_alike(before: [List<Boat>], after: [List<Boat>]) -> Bool {
+  before.size == after.size and every i in 0..before.size {
+    every j in 0..before.size {
+      if before[i] == before[j] { after[i] == after[j] }
+    }
+  }
+}
+
+spec fn are_read_alike(line: [Written], readings: [Reading]) -> Bool {
+  line.size == readings.size and every i in 0..line.size {
+    every j in 0..line.size {
+      if line[i] == line[j] { readings[i] == readings[j] }
+    }
+  }
+}
+
+// No number has more choices than entrants that it fits, and none loses a boat that isn't named.
+spec fn keeps_choices(line: [Written], entrants: [Entrant], readings: [Reading]) -> Bool {
+  line.size == readings.size and every at, reading in readings {
+    (if reading is :one_of(boats) {
+      boats.size <= entrants.count(entrant => could_mean(line[at], entrant.sail))
+    })
+      and every boat in 0..entrants.size {
+        if could_mean(line[at], entrants[boat].sail) {
+          may_be_at(readings, at, boat) or spans.is_on(readings, boat)
+        }
+      }
+  }
+}
+
+proof fn written_boat_is_kept(
+  line: [Written],
+  entrants: [Entrant],
+  readings: [Reading],
+  boat: Boat,
+) {
+  require surely_writes(line, entrants, boat),
+    are_read_alike(line, readings),
+    keeps_choices(line, entrants, readings)
+  claim surely_has(readings, boat)
+
+  at = line.find_where(written => {
+    could_mean(written, entrants[boat].sail)
+      and line.count(other => other == written)
+        >= entrants.count(entrant => could_mean(written, entrant.sail))
+  }) else return
+
+  prove line.count(other => other == line[at]) <= readings.count(other => other == readings[at])
 }
 
 // Each number that fits anybody still has the boat that was seen among its choices.
@@ -252,7 +326,8 @@ spec fn is_placed(choices: [List<Boat>], boat: Int) -> Bool {
 }
 
 fn without_placed(choices: [List<Boat>]) -> List<List<Boat>> {
-  claim result.size == choices.size
+  claim result.size == choices.size and are_alike(choices, result)
+  claim every at, boats in choices { result[at].size <= boats.size }
   claim every at, boats in choices {
     if boats.size == 1 {
       result[at] == boats

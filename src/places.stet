@@ -3,10 +3,11 @@
 part proofs/places, proofs/true_place
 
 import ./bunches {
-  Bunch, Confirmed, Lines, are_consistent, are_in_order, are_separate, is_at, is_on, is_sound,
-  is_stretch, is_well_counted, has_room_for, is_extra, lead_up_to, is_span,
+  Bunch, Confirmed, Lines, are_consistent, are_in_order, are_separate, is_sound, is_stretch,
+  is_well_counted, has_room_for, has_repeat, matched_count, lead_up_to,
 }
 import ./numbers { Boat, Reading, are_distinct, is_right }
+import ./spans { Span, is_choice, is_span, may_be_at, surely_has }
 import ./wording
 
 // If the boat finished, it was in a place from best to worst.
@@ -21,11 +22,11 @@ pub data Race {
 // If it could turn out that no boat finished, it could turn out that there was no race.
 pub fn Race.is_surely_sailed(self) -> Bool { @bunches.any(bunch => bunch.fewest_finishers() > 0) }
 
-// Both boats are on the line, and the follower is never written before the leader.
+// Both boats are surely on the line, and nothing that could be the follower is before the leader.
 pub spec fn puts_ahead(line: [Reading], leader: Int, follower: Int) -> Bool {
-  is_on(line, leader) and is_on(line, follower) and every early in 0..line.size {
+  surely_has(line, leader) and surely_has(line, follower) and every early in 0..line.size {
     every late in 0..line.size {
-      if is_at(line, early, leader) and is_at(line, late, follower) { early < late }
+      if may_be_at(line, early, leader) and may_be_at(line, late, follower) { early < late }
     }
   }
 }

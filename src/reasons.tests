@@ -33,7 +33,9 @@ test "an omission names the sheet that has the boat" {
 
 test "an open number lists its choices once" {
   expect why("142 242", "42 42", "142 242")
-    == ["42 on ann could be 142 or 242.", "Only bob names 142 and 242."]
+    == ["The order of 142 and 242 isn't agreed.", "42 on ann could be 142 or 242."]
+  expect why("142 242", "42", "142")[..2]
+    == ["42 on ann could be 142 or 242.", "Only bob names 142."]
   expect why("7 17", "7", "17")[0] == "7 on ann could be 7 or 17 (write =7 for boat 7)."
   expect why("1 2 3", "9 3", "3")[0] == "9 on ann could be 1 or 2, or a boat that isn't racing."
 }

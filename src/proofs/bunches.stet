@@ -14,7 +14,7 @@ spec fn are_confirmed(lines: Lines, confirmed: [Confirmed], boat_count: Int) -> 
   confirmed.all_distinct(each => each.boat)
     and (every each in confirmed { each.boat < boat_count and is_true_to(lines, each) })
     and every boat in 0..boat_count {
-      if is_on(lines.a, boat) and is_on(lines.b, boat) {
+      if surely_has(lines.a, boat) and surely_has(lines.b, boat) {
         any each in confirmed { each.boat == boat }
       }
     }
@@ -48,27 +48,26 @@ spec fn are_picked(boats: [Boat], readings: [Reading]) -> Bool {
       <= readings.count(reading => reading is not :boat(_))
 }
 
-proof fn seen_are_few(seen: [Boat], readings: [Reading], doubtful: [Boat], named: [Boat]) {
-  require are_picked(seen, readings)
+// With no boat written twice, there's a named boat for each number that isn't open.
+proof fn named_are_counted(part: [Reading], named: [Boat]) {
   require every boat: Boat {
-    if mentions(readings, 0, readings.size, boat) { doubtful.has(boat) }
+    if is_on(part, boat) { named.has(boat) }
   }
 
-  require every boat: Boat {
-    if is_on(readings, boat) { named.has(boat) }
+  claim has_repeat(part) or part.count(reading => reading is :boat(_)) <= named.size
+
+  if not has_repeat(part) {
+    pigeonhole(
+      part.filter(reading => reading is :boat(_)),
+      reading => if reading is :boat(boat) { boat } else { 0 },
+      named,
+    )
   }
-
-  claim seen.size <= doubtful.size
-  claim seen.size <= named.size + readings.count(reading => reading is not :boat(_))
-
-  pigeonhole(seen, boat => boat, doubtful)
-  pigeonhole(seen.filter(boat => is_on(readings, boat)), boat => boat, named)
 }
 
-// A number in from..to that isn't a confirmed boat's could be this boat.
-spec fn Survey.doubts(self, line: [Reading], from: Int, to: Int, boat: Int) -> Bool {
-  any at in 0..line.size {
-    from <= at < to and not @is_confirmed(line[at]) and line[at].could_be(boat)
+spec fn are_all_in(part: [Reading], boats: [Boat]) -> Bool {
+  every boat: Boat {
+    if mentions(part, 0, part.size, boat) { boats.has(boat) }
   }
 }
 
@@ -82,8 +81,7 @@ spec fn Survey.made(self, confirmed: [Confirmed], bunch: Bunch) -> Bool {
     and bunch.confirmed == confirmed.filter(each => bunch.start.a <= each.a.first < bunch.end.a)
     and every boat: Boat {
       bunch.doubtful.has(boat)
-        == (@doubts(@lines.a, bunch.start.a, bunch.end.a, boat)
-          or @doubts(@lines.b, bunch.start.b, bunch.end.b, boat))
+        == (is_between(@lines, bunch.start, bunch.end, boat) and not @confirmed.has(boat))
     }
 }
 
@@ -92,29 +90,22 @@ proof fn made_bunch_is_stretch(survey: Survey, confirmed: [Confirmed], bunch: Bu
   claim is_stretch(survey.lines, bunch)
 }
 
-proof fn doubtful_are_unconfirmed(survey: Survey, confirmed: [Confirmed], bunch: Bunch) {
+proof fn made_bunch_has_entrants(survey: Survey, confirmed: [Confirmed], bunch: Bunch) {
   require survey.made(confirmed, bunch)
+  claim bunch.confirmed.all_distinct(each => each.boat)
+  claim every each in bunch.confirmed {
+    each.boat < survey.reach_a.size and not bunch.doubtful.has(each.boat)
+  }
+
   claim if are_consistent(survey.lines, survey.reach_a.size) {
-    every boat in bunch.doubtful {
-      boat < survey.reach_a.size and not survey.confirmed.has(boat)
-    }
+    every boat in bunch.doubtful { boat < survey.reach_a.size }
   }
 }
 
-// What's true of a line's doubtful numbers is true with the confirmed ones put back.
-proof fn room_is_kept(survey: Survey, bunch: Bunch, part: [Reading], doubtful: [Reading]) {
-  require doubtful == part.filter(reading => not survey.is_confirmed(reading))
-  require every each in bunch.confirmed { survey.confirmed.has(each.boat) }
-  require every boat in bunch.doubtful { not survey.confirmed.has(boat) }
-  require bunch.fewest_extra <= doubtful.count(reading => reading is not :unmatched(_))
-  require is_enough(bunch.most_extra, bunch.doubtful, doubtful)
-  claim has_room_for(bunch, part)
-
-  prove doubtful.count(reading => reading is not :unmatched(_))
-    <= part.count(reading => is_extra(bunch, reading))
-  prove doubtful.count(reading => reading is not :boat(_))
-    == part.count(reading => reading is not :boat(_))
-  prove every boat in bunch.doubtful { is_on(part, boat) == is_on(doubtful, boat) }
-
-  count_same(bunch.doubtful, boat => is_on(part, boat), boat => is_on(doubtful, boat))
+proof fn part_is_held(lines: Lines, bunch: Bunch) {
+  require is_stretch(lines, bunch)
+  claim are_all_in(
+    lines.a[bunch.start.a..bunch.end.a],
+    bunch.confirmed.map(each => each.boat) + bunch.doubtful,
+  )
 }

@@ -81,7 +81,7 @@ proof fn part_is_outcome(
   line: [Reading],
   from: Int,
   to: Int,
-  span: fn(Confirmed) -> bunches.Span,
+  span: fn(Confirmed) -> Span,
   seen: [Int],
   boat_count: Size,
 ) {
@@ -104,25 +104,36 @@ proof fn part_is_outcome(
 
   part = seen[from..to]
   readings = line[from..to]
+  prove is_choice(line, seen)
   prove every each in bunch.confirmed {
-    seen[span(each).first] == each.boat
-      and span(each).first == span(each).last
-      and from <= span(each).first < to
+    from <= span(each).first and span(each).last < to and any at in 0..seen.size {
+      span(each).first <= at <= span(each).last and seen[at] == each.boat
+    }
   }
 
-  prove every at in 0..part.size {
-    if is_extra(bunch, readings[at]) { is_doubtful(bunch, part[at]) }
+  prove every each in bunch.confirmed { part.has(each.boat) } by {
+    if seen.find(each.boat) is some(at) { prove part[at - from] == each.boat }
   }
 
+  prove every boat in part {
+    if 0 <= boat < boat_count { bunch.holds(boat) }
+  }
+
+  finishers_split(bunch, part, boat_count)
   extras_have_room(bunch, readings, part, boat_count)
 }
 
-// An extra boat is either named on the line, or is what an open number stood for.
+// On a line that's right, each number that fits is a finisher, and no boat is written twice.
 proof fn extras_have_room(bunch: Bunch, readings: [Reading], part: [Int], boat_count: Size) {
   require is_right(readings, part, boat_count),
     is_sound(bunch, boat_count),
     has_room_for(bunch, readings)
-  claim part.count(boat => is_doubtful(bunch, boat)) <= bunch.most_extra
+  require finishers(part, boat_count)
+    == bunch.confirmed.size + part.count(boat => is_doubtful(bunch, boat))
+  claim bunch.fewest_extra <= part.count(boat => is_doubtful(bunch, boat)) <= bunch.most_extra
+
+  prove not has_repeat(readings)
+  prove matched_count(readings) <= finishers(part, boat_count)
 
   count_into(
     part,
@@ -130,13 +141,6 @@ proof fn extras_have_room(bunch: Bunch, readings: [Reading], part: [Int], boat_c
     boat => boat,
     bunch.doubtful.map(boat => Int(boat)),
     _ => true,
-  )
-  count_into(
-    part,
-    boat => is_doubtful(bunch, boat) and is_on(readings, boat),
-    boat => boat,
-    bunch.doubtful.map(boat => Int(boat)),
-    boat => is_on(readings, boat),
   )
 }
 
@@ -270,6 +274,20 @@ proof fn finishers_inside(bunch: Bunch, part: [Int], boat_count: Size) {
   claim bunch.confirmed.size + bunch.fewest_extra
     <= finishers(part, boat_count)
     <= bunch.confirmed.size + bunch.most_extra
+
+  finishers_split(bunch, part, boat_count)
+}
+
+// A bunch's finishers are all of its confirmed boats, and some of its doubtful ones.
+proof fn finishers_split(bunch: Bunch, part: [Int], boat_count: Size) {
+  require is_sound(bunch, boat_count), part.all_distinct(boat => boat)
+  require every boat in part {
+    if 0 <= boat < boat_count { bunch.holds(boat) }
+  }
+
+  require every each in bunch.confirmed { part.has(each.boat) }
+  claim finishers(part, boat_count)
+    == bunch.confirmed.size + part.count(boat => is_doubtful(bunch, boat))
 
   confirmed = bunch.confirmed.map(each => Int(each.boat))
   count_into(part, boat => confirmed.has(boat), boat => boat, confirmed, _ => true)

@@ -1,0 +1,129 @@
+// Finds the boats that a line surely has, and where on it each of them is.
+
+part proofs/spans
+
+import ./numbers { Boat, Reading, are_distinct }
+
+// The first and last places on a line where a boat could be. The two differ if it was written down
+// more than once, or is one of several open numbers.
+pub data Span { first: Size, last: Size } where first <= last
+
+pub spec fn is_at(line: [Reading], at: Int, boat: Int) -> Bool {
+  0 <= at < line.size and line[at] is :boat(found) and found == boat
+}
+
+pub spec fn is_on(line: [Reading], boat: Int) -> Bool {
+  any at in 0..line.size { is_at(line, at, boat) }
+}
+
+// The number at this position is surely an entrant's, and could be this one's.
+pub spec fn may_be_at(line: [Reading], at: Int, boat: Int) -> Bool {
+  0 <= at < line.size and line[at] is not :unmatched(_) and line[at].could_be(boat)
+}
+
+// A number is read as the boat, or an open one comes up once for each of its choices.
+pub spec fn surely_has(line: [Reading], boat: Int) -> Bool {
+  is_on(line, boat) or any reading in line {
+    reading is :one_of(boats)
+      and reading.could_be(boat)
+      and line.count(other => other == reading) >= boats.size
+  }
+}
+
+// Each number that's surely an entrant's is taken for one of its choices, and no two for the same.
+pub spec fn is_choice(line: [Reading], seen: [Int]) -> Bool {
+  seen.size == line.size
+    and are_distinct(seen)
+    and every at, reading in line { reading is :unmatched(_) or reading.could_be(seen[at]) }
+}
+
+// However the line is read, the boat is in the span.
+pub spec fn is_pinned(line: [Reading], boat: Int, span: Span) -> Bool {
+  opaque
+  every seen: [Int] {
+    if is_choice(line, seen) {
+      any at in 0..seen.size { span.first <= at <= span.last and seen[at] == boat }
+    }
+  }
+}
+
+pub spec fn is_span(line: [Reading], boat: Int, span: Span) -> Bool {
+  may_be_at(line, span.first, boat)
+    and may_be_at(line, span.last, boat)
+    and is_pinned(line, boat, span)
+}
+
+// Gives each boat's span, or none if the line may not have it.
+pub fn find(line: [Reading], boat_count: Size) -> List<Span?> {
+  claim result.size == boat_count
+  claim every boat, found in result {
+    if found is some(span) { is_span(line, boat, span) } else { not surely_has(line, boat) }
+  }
+
+  groups = full_groups(line)
+  List.filled_by(boat_count, boat => find_boat(line, groups, boat))
+}
+
+fn find_boat(line: [Reading], groups: [List<Boat>], boat: Boat) -> Span? {
+  proved require are_full_groups(groups, line)
+  claim if result is some(span) { is_span(line, boat, span) } else { not surely_has(line, boat) }
+
+  if groups.first_where(group => group.has(boat)) is some(group) {
+    proof full_group_is_written(line, group, boat)
+    span_in(line, group, boat)
+  } else {
+    prove every reading in line {
+      if reading is :one_of(boats) and reading.could_be(boat) {
+        line.count(other => other == reading) < boats.size
+      }
+    } by {
+      if reading is :one_of(boats) {
+        prove line.count(other => other == reading) <= among_count(line, boats)
+      }
+    }
+
+    span_in(line, [boat], boat)
+  }
+}
+
+// Two 42s must be 142 and 242 if no other boat ends that way, though neither says which it is. The
+// smallest such groups come first, since they say the most about where their boats are.
+fn full_groups(line: [Reading]) -> List<List<Boat>> {
+  claim are_full_groups(result, line)
+
+  choices = line.filter(reading => reading is :one_of(_)).map(reading => reading.boats())
+  Set.of(choices).keys().filter(group => is_full(line, group)).sorted_by(group => group.size)
+}
+
+// There are enough numbers that must be in the group to use up all of its boats.
+fn is_full(line: [Reading], group: [Boat]) -> Bool {
+  claim result == (among_count(line, group) >= group.size)
+
+  line.count(reading => is_among(reading, group)) >= group.size
+}
+
+fn is_among(reading: Reading, group: [Boat]) -> Bool {
+  claim result == must_be_in(reading, group)
+
+  match reading {
+    :boat(boat) => group.has(boat)
+    :one_of(boats) => boats.all(boat => group.has(boat))
+    :unmatched(_) => false
+  }
+}
+
+// The first and last of the group's numbers that could be the boat.
+fn span_in(line: [Reading], group: [Boat], boat: Boat) -> Span? {
+  proved require group.has(boat), group.size == 1 or among_count(line, group) >= group.size
+  claim if result is some(span) {
+    is_span(line, boat, span)
+  } else {
+    every reading in line { not (must_be_in(reading, group) and reading.could_be(boat)) }
+  } by {
+    if result is some(span) { full_group_pins(line, group, boat, span) }
+  }
+
+  first = try line.find_where(reading => is_among(reading, group) and reading.boats().has(boat))
+  last = try line.find_last_where(reading => is_among(reading, group) and reading.boats().has(boat))
+  Span { first, last }
+}
