@@ -364,4 +364,10 @@ pub proof fn sure_race_has_finishers(race: Race, seen: [Int], boat_count: Size) 
 pub proof fn finishers_are_in_bunches(race: Race, seen: [Int], boat_count: Size) {
   require is_well_formed(race, boat_count), allows(race, seen, boat_count)
   claim (finishers(seen, boat_count) > 0) == any bunch in race.bunches { crossed(bunch, seen) > 0 }
+
+  if seen.first_where(each => 0 <= each < boat_count) is some(boat) {
+    prove race.placings[boat] is not none
+    bunch = race.bunches.first_where(each => each.holds(boat)) else return
+    prove crossed(bunch, seen) > 0
+  }
 }
