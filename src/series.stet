@@ -112,11 +112,7 @@ fn points_for(race: Race, boat: Boat, boat_count: Size) -> Points {
 }
 
 fn total_range(points: [Points]) -> Range {
-  claim if are_possible(points) { result.best <= result.worst } by {
-    if are_possible(points) and points.size > 0 {
-      prove are_scores(points.map(each => each.worst), points) by { prove points[0].worst > 0 }
-    }
-  }
+  claim if are_possible(points) { result.best <= result.worst }
 
   claim every scores: [Int] {
     if are_possible(points) and are_scores(scores, points) {

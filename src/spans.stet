@@ -68,22 +68,7 @@ fn find_boat(line: [Reading], groups: [List<Boat>], boat: Boat) -> Span? {
   proved require are_full_groups(groups, line)
   claim if result is some(span) { is_span(line, boat, span) } else { not surely_has(line, boat) }
 
-  if groups.first_where(group => group.has(boat)) is some(group) {
-    proof full_group_is_written(line, group, boat)
-    span_in(line, group, boat)
-  } else {
-    prove every reading in line {
-      if reading is :one_of(boats) and reading.could_be(boat) {
-        line.count(other => other == reading) < boats.size
-      }
-    } by {
-      if reading is :one_of(boats) {
-        prove line.count(other => other == reading) <= among_count(line, boats)
-      }
-    }
-
-    span_in(line, [boat], boat)
-  }
+  span_in(line, groups.first_where(group => group.has(boat)) else [boat], boat)
 }
 
 // Two 42s must be 142 and 242 if no other boat ends that way, though neither says which it is. The

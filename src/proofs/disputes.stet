@@ -200,15 +200,13 @@ proof fn whole_race_is_decided(race: Race, boat: Boat, one: [Int], other: [Int],
 
   prove every bunch in race.bunches { crossed(bunch, one) == crossed(bunch, other) }
 
+  // On each day, the race was sailed just if some bunch had a finisher.
   places.finishers_are_in_bunches(race, one, boat_count)
   places.finishers_are_in_bunches(race, other, boat_count)
   if race.bunches.find_where(bunch => bunch.holds(boat)) is some(own) {
     prove race.bunches[..own].sum(bunch => crossed(bunch, one))
       == race.bunches[..own].sum(bunch => crossed(bunch, other))
     prove place_inside(race.bunches[own], one, boat) == place_inside(race.bunches[own], other, boat)
-    prove true_score(one, boat, boat_count) == true_score(other, boat, boat_count)
-  } else {
-    prove race.placings[boat] is none
     prove true_score(one, boat, boat_count) == true_score(other, boat, boat_count)
   }
 }

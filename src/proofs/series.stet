@@ -12,15 +12,6 @@ proof fn some_score_counts(scores: [Int]) {
   require every score in scores { score >= 0 }
   require any score in scores { score > 0 }
   claim any score in scores { 0 < score <= net_total(scores) }
-
-  worst = scores.find(worst_of(scores)) else return
-  rest = scores.with_item_at(worst, 0)
-  prove rest.sum() == scores.sum() - worst_of(scores)
-  if scores.count(score => score > 0) >= 2 {
-    prove rest.count(score => score > 0) > 0
-    other = rest.find_where(score => score > 0) else return
-    prove scores[other] <= rest.sum()
-  }
 }
 
 // If only one race was sailed, any other could have been the one that's dropped.
@@ -29,13 +20,11 @@ proof fn total_is_at_most_worst(points: [Points], scores: [Int]) {
   claim net_total(scores) <= net_total(points.map(each => each.worst))
 
   worsts = points.map(each => each.worst)
-  prove worsts.count(score => score > 0) == worsts.size
   if scores.count(score => score > 0) >= 2 {
     lower_scores_total_less(scores, worsts)
   } else if scores.size >= 2 {
     unsailed = scores.find(0) else return
     prove worst_of(worsts) == worsts[unsailed]
-    prove scores.sum() <= worsts.with_item_at(unsailed, 0).sum()
   }
 }
 

@@ -24,11 +24,6 @@ spec fn are_full_groups(groups: [List<Boat>], line: [Reading]) -> Bool {
     }
 }
 
-proof fn full_group_is_written(line: [Reading], group: [Boat], boat: Boat) {
-  require group.has(boat), any reading in line { reading is :one_of(boats) and boats == group }
-  claim any reading in line { must_be_in(reading, group) and reading.could_be(boat) }
-}
-
 proof fn full_group_pins(line: [Reading], group: [Boat], boat: Boat, span: Span) {
   require group.has(boat), group.size == 1 or among_count(line, group) >= group.size
   require span.first < line.size, must_be_in(line[span.first], group)
@@ -38,7 +33,6 @@ proof fn full_group_pins(line: [Reading], group: [Boat], boat: Boat, span: Span)
 
   claim is_pinned(line, boat, span)
 
-  prove among_count(line, group) >= group.size
   prove every seen: [Int] {
     if is_choice(line, seen) {
       any at in 0..seen.size { must_be_in(line[at], group) and seen[at] == boat }

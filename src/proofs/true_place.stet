@@ -104,19 +104,10 @@ proof fn part_is_outcome(
 
   part = seen[from..to]
   readings = line[from..to]
-  prove is_choice(line, seen)
   prove every each in bunch.confirmed {
     from <= span(each).first and span(each).last < to and any at in 0..seen.size {
       span(each).first <= at <= span(each).last and seen[at] == each.boat
     }
-  }
-
-  prove every each in bunch.confirmed { part.has(each.boat) } by {
-    if seen.find(each.boat) is some(at) { prove part[at - from] == each.boat }
-  }
-
-  prove every boat in part {
-    if 0 <= boat < boat_count { bunch.holds(boat) }
   }
 
   finishers_split(bunch, part, boat_count)
@@ -131,9 +122,6 @@ proof fn extras_have_room(bunch: Bunch, readings: [Reading], part: [Int], boat_c
   require finishers(part, boat_count)
     == bunch.confirmed.size + part.count(boat => is_doubtful(bunch, boat))
   claim bunch.fewest_extra <= part.count(boat => is_doubtful(bunch, boat)) <= bunch.most_extra
-
-  prove not has_repeat(readings)
-  prove matched_count(readings) <= finishers(part, boat_count)
 
   count_into(
     part,
@@ -365,6 +353,7 @@ pub proof fn finishers_are_in_bunches(race: Race, seen: [Int], boat_count: Size)
   require is_well_formed(race, boat_count), allows(race, seen, boat_count)
   claim (finishers(seen, boat_count) > 0) == any bunch in race.bunches { crossed(bunch, seen) > 0 }
 
+  // A finisher has a range of places, and only a boat that's in a bunch has one.
   if seen.first_where(each => 0 <= each < boat_count) is some(boat) {
     prove race.placings[boat] is not none
     bunch = race.bunches.first_where(each => each.holds(boat)) else return
