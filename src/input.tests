@@ -6,6 +6,10 @@ test "an entry is a sail number and perhaps a name" {
   ]
 }
 
+test "an entry list with carriage returns alone has all its boats" {
+  expect parse_entrants("142 Kestrel\r357 Tern\r").map(entrant => entrant.sail) == ["142", "357"]
+}
+
 test "a mistake in the entry list gives its line" {
   expect parse_entrants("k7 Tern\n\nK7 Gull") fails Mistake {
     line: 3,
