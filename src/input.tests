@@ -37,6 +37,28 @@ test "a mistake on a sheet gives its line" {
   expect parse_sheet(line) fails Mistake { line: 1, problem: :no_race_number }
 }
 
+table Ending | text: Str {
+  lf         | "\n"
+  cr_lf      | "\r\n"
+  cr         | "\r"
+}
+
+type TypedLine { has_comment: Bool, ending: Ending }
+
+test "each line is read and counted, however it ends" (lines: List<TypedLine>) {
+  var entries = "", sheet = ""
+  for at, line in lines {
+    end = if line.has_comment { " # late{line.ending.text}" } else { line.ending.text }
+    entries.add("{at} Tern{end}")
+    sheet.add("{at}: 5{end}")
+  }
+
+  expect parse_entrants(entries)
+    == List.filled_by(lines.size, at => Entrant { sail: "{at}", name: "Tern" })
+  expect parse_sheet(sheet).races.keys() == List.filled_by(lines.size, at => at)
+  expect parse_sheet("{sheet}oops") fails Mistake { line: lines.size + 1, problem: :no_race_number }
+}
+
 test "any text is read or refused, without a panic" (text: Text) {
   _ = parse_entrants(text) catch Mistake(_) {}
   _ = parse_sheet(text) catch Mistake(_) {}
