@@ -15,6 +15,7 @@
 6. A dispute that I'm told can wait can't change who gets a prize.
 
 ## Other rules
+- A line of a file may end with LF, CR LF or CR.
 - Races are matched by their numbers, and scored in that order. A line may begin with "Race".
 - A race with no boats on either sheet wasn't sailed. If one sheet has no number for it that fits an entrant, all its boats are in doubt, and so is whether it was sailed. The totals then allow for the series with it and without it.
 - A boat that's on neither sheet didn't finish, unless an open number could be it.

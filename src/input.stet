@@ -38,7 +38,7 @@ const separators = ascii_set(" \t,")
 // Reads lines such as "142 Kestrel". The name is optional.
 pub fn parse_entrants(text: Str) -> List<Entrant> {
   var entrants = List<Entrant>(), sails = Set<Text>()
-  for index, typed in text.lines() {
+  for index, typed in lines_of(text) {
     line = index + 1
     content = without_comment(typed)
     if content.is_empty() { continue }
@@ -55,7 +55,7 @@ pub fn parse_entrants(text: Str) -> List<Entrant> {
 // Reads lines such as "1: 142 57 8" or "Race 1: 142, 57, 8".
 pub fn parse_sheet(text: Str) -> Sheet {
   var races = Map<Int, List<Written>>()
-  for index, typed in text.lines() {
+  for index, typed in lines_of(text) {
     line = index + 1
     content = without_comment(typed)
     if content.is_empty() { continue }
@@ -69,6 +69,11 @@ pub fn parse_sheet(text: Str) -> Sheet {
   }
 
   Sheet { races }
+}
+
+// Some spreadsheets end each line with a carriage return alone.
+fn lines_of(text: Str) -> List<Text> {
+  text.replace("\r\n", "\n").replace("\r", "\n").lines().map(line => "{line}")
 }
 
 fn without_comment(line: Str) -> Str { line.cut('#').0.trim() }
