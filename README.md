@@ -19,7 +19,7 @@ The report begins like this. It goes on to the other disputes, the series table 
        The order of 357 and 142 isn't agreed.
        At stake: up to 1 point for 142.
 
-To settle a dispute, correct the sheets so that they agree, and run it again. There are three prizes unless you pass `--prizes N`. It exits with 0 after a report, 1 for a mistake in a file, 2 for a wrong command line or a file that can't be read, and 3 if the report couldn't be written.
+To settle a dispute, correct the sheets so that they agree, and run it again. There are three prizes unless you pass `--prizes N`. It exits with 0 after a report, 1 for a mistake in a file, 2 for a wrong command line or a file that can't be read, and 3 if the report couldn't be written. A pipe that closes early, as with `| head`, ends it quietly with 141.
 
 ## The files
 The entry list has a line for each boat, such as `142 Kestrel`. A sail number is digits and perhaps letters, and the name is optional. Each sheet has a line for each race, such as `1: 142 57 8`, with spaces or commas between the boats. `#` starts a comment.
@@ -56,10 +56,10 @@ These are only tested:
 - Reading the files, passing them to `Day.new`, and printing the report. That includes the order of the boats inside [ ], and the order in which disputes are listed.
 - That a boat stays ahead when it takes different open numbers to show that a line has it, as with `42 2 2` for 142, 242 and 52.
 - Races that neither volunteer got right, as when each missed a different boat, each is right about a different dispute, or a boat is written twice. Nothing is promised about a mistake that both made.
-- That the ranges are no wider than they need be when the sheets agree, or differ only in order.
+- That the ranges are no wider than they need be when the sheets name the same boats, in any order. With open numbers, or boats that are on only one sheet, they may be wider.
 - The places and the points at stake that are given for a dispute.
 - That the program ends, and doesn't panic. The proofs are about runs that finish, and indexes and sums are checked at run time.
 
-The main test of these types up drawn days of six boats, runs the command and reads its report back. It checks that against every way that the day could have gone, by a model that shares no code with the program (src/model.tests). Its sheets have numbers that fit two entrants, swaps, omissions, strays and boats that are written twice.
+The main test of these types up drawn days of six boats, runs the command and reads its report back. It checks that against every way that the day could have gone, by a model that shares no code with the program (src/model.tests). Then it settles the disputes and runs the command again, to see that the first report's totals and prizes are kept. Its sheets have numbers that fit two entrants, swaps, omissions, strays, boats that are written twice and races that a volunteer gave up on.
 
-"Could change" errs on the safe side. It goes by each boat's own best and worst totals, so it may list a dispute that turns out not to matter.
+"Could change" errs on the safe side. It goes by each boat's own best and worst totals, so it may list a dispute that turns out not to matter, and an open prize may name a boat that can't win it.
