@@ -38,7 +38,7 @@ The proofs run from the entry list and the sheets, once they've been parsed, to 
 
 These are proved whatever the sheets say:
 - A number fits a sail just when the sail ends with it, allowing for zeros in front. `=7` fits only 7.
-- A number is read as a boat only if it fits that boat, and every other boat that it fits is elsewhere on the line. A number that fits just one entrant is always read, and one that's written twice on a line is read the same way both times.
+- A number is read as a boat only if it fits that boat, and every other boat that it fits is elsewhere on the line. A number that fits just one entrant is always read. A number that's written twice on a line is read the same way both times.
 - If both sheets have one boat ahead of another, both finish, and the first has the better place both at best and at worst. A line has a boat if a number is read as it, or if a number that fits it is written once for each entrant that it fits, as with two 42s for 142 and 242. It's ahead if every number that could be it is before every one that could be the other.
 - Each race that has a boat on either sheet is scored once, and no other is.
 - Every range of places is between 1 and the number of entrants. No range of places, points or totals has its best worse than its worst.

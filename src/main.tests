@@ -189,6 +189,11 @@ fn check_day(heats: [Heat], prize_count: Int) {
   write_file("ann", model.anns_sheet(heats))
   write_file("bob", model.bobs_sheet(heats))
   run = run_command("entries ann bob --prizes {prize_count}")
+  if heats.is_empty() {
+    expect run == refusal(1, "neither sheet has a race with a boat in it")
+    return
+  }
+
   expect run.exit_code == 0 and run.stderr == ""
   audit.check_report(run.stdout, heats, prize_count)
 
@@ -204,6 +209,10 @@ fn check_day(heats: [Heat], prize_count: Int) {
 test "the report is true however a drawn day really went" (drawn: DrawnDay) with scenarios {
   set_time_limit(120s)
   with_day("", "", () => check_day(drawn.heats(), drawn.prize_count))
+}
+
+test "a day that both volunteers gave up on is refused" with scenarios {
+  with_day("", "", () => check_day([], 1))
 }
 
 test "the report is true of days with numbers that look alike or are repeated" with scenarios {
