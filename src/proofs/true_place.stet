@@ -110,6 +110,15 @@ proof fn part_is_outcome(
     }
   }
 
+  // So the part has all of the bunch's confirmed boats, and no entrant from another bunch.
+  prove every each in bunch.confirmed { part.has(each.boat) } by {
+    if seen.find(each.boat) is some(at) { prove part[at - from] == each.boat }
+  }
+
+  prove every boat in part {
+    if 0 <= boat < boat_count { bunch.holds(boat) }
+  }
+
   finishers_split(bunch, part, boat_count)
   extras_have_room(bunch, readings, part, boat_count)
 }
