@@ -1,4 +1,6 @@
-// Reads the entry list and the volunteers' sheets, as they were typed.
+// Reads the entry list, the volunteers' sheets and the race officer's rulings, as they were typed.
+
+import ./numbers { Boat }
 
 pub data Entrant { sail: Text, name: Text }
 
@@ -19,9 +21,20 @@ pub fn Written.as_typed(self) -> Text {
 // Each race's finishing order, by the race's number.
 pub data Sheet { races: Map<Int, List<Written>> }
 
+// Of one dispute's boats, just these finished, in this order.
+pub data Settlement { line: Int, race: Int, finished: List<Boat>, unfinished: List<Boat> }
+
+pub data Rulings { settlements: List<Settlement> = [] }
+
 pub data Mistake { line: Int, problem: Problem }
 
-pub type Problem = not_a_sail_number(Text) | entered_twice(Text) | no_race_number | race_twice(Int)
+pub type Problem =
+  | not_a_sail_number(Text)
+  | entered_twice(Text)
+  | no_race_number
+  | race_twice(Int)
+  | not_entered(Text)
+  | stray_dnf
 
 pub fn Problem.message(self) -> Text {
   match self {
@@ -30,6 +43,8 @@ pub fn Problem.message(self) -> Text {
     :entered_twice(sail) => "{sail} is already on the entry list"
     :no_race_number => "expected a race's number and a colon, as in \"1: 142 57 8\""
     :race_twice(race) => "race {race} is already on this sheet"
+    :not_entered(sail) => "{sail} isn't on the entry list, and a ruling needs whole sail numbers"
+    :stray_dnf => "DNF goes after a boat's number, as in \"4: 93 DNF\""
   }
 }
 
@@ -60,15 +75,61 @@ pub fn parse_sheet(text: Str) -> Sheet {
     content = without_comment(typed)
     if content.is_empty() { continue }
 
-    (label, some(order)) = content.cut(':') else fail Mistake { line, problem: :no_race_number }
-    race = parse_race_number(label) else fail Mistake { line, problem: :no_race_number }
+    (race, words) = parse_race_line(content, line)
     if races.has(race) { fail Mistake { line, problem: :race_twice(race) } }
-
-    words = order.split_in(separators).filter(word => not word.is_empty())
     races[race] = words.map(word => parse_written(word, line))
   }
 
   Sheet { races }
+}
+
+// Reads lines such as "3: 357 142" or "5: 242, 142 DNF". Whether the sheets allow them is left to
+// the module `rulings`.
+pub fn parse_rulings(text: Str, entrants: [Entrant]) -> Rulings {
+  var rulings = Rulings {}
+  for index, typed in lines_of(text) {
+    line = index + 1
+    content = without_comment(typed)
+    if content.is_empty() { continue }
+
+    (race, words) = parse_race_line(content, line)
+    rulings.settlements.push(parse_settlement(words, race, line, entrants))
+  }
+
+  rulings
+}
+
+fn parse_settlement(words: [Str], race: Int, line: Int, entrants: [Entrant]) -> Settlement {
+  var settlement = Settlement { line, race, finished: [], unfinished: [] }, rest = words
+  while rest.first() is some(word) {
+    if is_dnf(word) { fail Mistake { line, problem: :stray_dnf } }
+    boat = parse_boat(word, line, entrants)
+    if rest.get(1) is some(next) and is_dnf(next) {
+      settlement.unfinished.push(boat)
+      rest = rest[2..]
+    } else {
+      settlement.finished.push(boat)
+      rest = rest[1..]
+    }
+  }
+
+  settlement
+}
+
+fn is_dnf(word: Str) -> Bool { word.equals_no_case_ascii("DNF") }
+
+// A ruling's numbers are whole, with or without the "=" that says so on a sheet.
+fn parse_boat(word: Str, line: Int, entrants: [Entrant]) -> Boat {
+  sail = parse_sail(word.trim_prefix("="), line)
+  entrants.find_where(entrant => entrant.sail == sail)
+    else fail Mistake { line, problem: :not_entered(sail) }
+}
+
+// Gives the race's number, and the words after its colon.
+fn parse_race_line(content: Str, line: Int) -> (Int, List<Str>) {
+  (label, some(order)) = content.cut(':') else fail Mistake { line, problem: :no_race_number }
+  race = parse_race_number(label) else fail Mistake { line, problem: :no_race_number }
+  (race, order.split_in(separators).filter(word => not word.is_empty()))
 }
 
 // Some spreadsheets end each line with a carriage return alone.

@@ -37,6 +37,27 @@ test "a mistake on a sheet gives its line" {
   expect parse_sheet(line) fails Mistake { line: 1, problem: :no_race_number }
 }
 
+fn rulings_in(text: Str) -> Rulings { parse_rulings(text, parse_entrants("17\n7\nK6\n142")) }
+
+test "a ruling has whole numbers, and a race may have several" {
+  expect rulings_in("\u{feff}3: 7 =17 # agreed\r\rRace 1: 142 dnf, k6, 7 DNF\n3: 142").settlements
+    == [
+      Settlement { line: 1, race: 3, finished: [1, 0], unfinished: [] },
+      Settlement { line: 3, race: 1, finished: [2], unfinished: [3, 1] },
+      Settlement { line: 4, race: 3, finished: [3], unfinished: [] },
+    ]
+}
+
+test "a mistyped ruling gives its line" {
+  expect rulings_in("1: 7\n1: 42") fails Mistake { line: 2, problem: :not_entered("42") }
+  expect rulings_in("1: 07") fails Mistake { line: 1, problem: :not_entered("07") }
+  expect rulings_in("1: ?") fails Mistake { line: 1, problem: :not_a_sail_number("?") }
+  expect rulings_in("7 17") fails Mistake { line: 1, problem: :no_race_number }
+
+  line = each("1: DNF", "1: DNF 7", "1: 17 7 DNF DNF")
+  expect rulings_in(line) fails Mistake { line: 1, problem: :stray_dnf }
+}
+
 table Ending | text: Str {
   lf         | "\n"
   cr_lf      | "\r\n"
@@ -63,4 +84,6 @@ test "any text is read or refused, without a panic" (text: Text) {
   _ = parse_entrants(text) catch Mistake(_) {}
   _ = parse_sheet(text) catch Mistake(_) {}
   _ = parse_sheet("1: {text}") catch Mistake(_) {}
+  _ = rulings_in(text) catch Mistake(_) {}
+  _ = rulings_in("1: 7 {text}") catch Mistake(_) {}
 }
