@@ -36,6 +36,8 @@ pub fn Bunch.is_disputed(self) -> Bool {
 
 pub fn Bunch.confirms(self, boat: Boat) -> Bool { @confirmed.any(each => each.boat == boat) }
 
+pub fn Bunch.has(self, boat: Boat) -> Bool { @confirms(boat) or @doubtful.has(boat) }
+
 pub spec fn is_true_to(lines: Lines, confirmed: Confirmed) -> Bool {
   is_span(lines.a, confirmed.boat, confirmed.a) and is_span(lines.b, confirmed.boat, confirmed.b)
 }

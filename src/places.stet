@@ -200,7 +200,7 @@ pub fn place_in_bunch(bunch: Bunch, boat: Boat) -> Placing {
   }
 }
 
-fn is_ahead(leader: Confirmed, follower: Confirmed) -> Bool {
+pub fn is_ahead(leader: Confirmed, follower: Confirmed) -> Bool {
   leader.a.last < follower.a.first and leader.b.last < follower.b.first
 }
 
