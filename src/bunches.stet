@@ -19,9 +19,10 @@ pub data Bunch {
   start: Cut,
   end: Cut,
   confirmed: List<Confirmed>,
-  doubtful: List<Boat>,  // These could be on a line, but aren't surely on both.
-  fewest_extra: Size,    // At least this many of the doubtful boats finished,
-  most_extra: Size,      // and at most this many.
+  doubtful: List<Boat>,             // These could be on a line, but aren't surely on both.
+  fewest_extra: Size,               // At least this many of the doubtful boats finished,
+  most_extra: Size,                 // and at most this many.
+  ruled_order: List<Boat>? = none,  // The boats that crossed, once the officer has ruled on them.
 }
 
 pub fn Bunch.fewest_finishers(self) -> Int { @confirmed.size + @fewest_extra }
@@ -31,7 +32,17 @@ pub fn Bunch.most_finishers(self) -> Int { @confirmed.size + @most_extra }
 pub fn Bunch.boats(self) -> List<Boat> { @confirmed.map(each => each.boat) + @doubtful }
 
 pub fn Bunch.is_disputed(self) -> Bool {
-  @confirmed.size + @doubtful.size > 1 or @fewest_extra < @most_extra
+  @ruled_order is none and (@confirmed.size + @doubtful.size > 1 or @fewest_extra < @most_extra)
+}
+
+// The officer's order stands in for both lines, so each of its boats has one place.
+pub fn Bunch.ruled(self, order: [Boat]) -> Bunch {
+  confirmed = List.filled_by(order.size, at => {
+    span = Span { first: at, last: at }
+    Confirmed { boat: order[at], a: span, b: span }
+  })
+
+  Bunch { ..self, confirmed, doubtful: [], fewest_extra: 0, most_extra: 0, ruled_order: order }
 }
 
 pub fn Bunch.confirms(self, boat: Boat) -> Bool { @confirmed.any(each => each.boat == boat) }

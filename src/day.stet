@@ -1,12 +1,13 @@
-// A day's racing, worked out from the entry list and the two sheets.
+// A day's racing, worked out from the entry list, the two sheets and the officer's rulings.
 
 part proofs/day
 
 import ./bunches { Lines }
 import ./disputes { Dispute, agree_on, have_same_winners, is_scored, is_settlement }
-import ./input { Entrant, Sheet, Written }
+import ./input { Entrant, Rulings, Sheet, Written }
 import ./numbers { could_have_seen, could_mean, is_right, surely_writes }
 import ./places { Race, allows, finishers, is_possible, is_well_formed, puts_ahead, stays_ahead }
+import ./rulings
 import ./series {
   Series, are_possible, are_scores, are_within, holds_rank, is_true_of, is_true_series, net_total,
   true_scores, true_totals,
@@ -23,6 +24,7 @@ pub data Day {
   entrants: List<Entrant>,
   a: Volunteer,
   b: Volunteer,
+  rulings: Rulings,
   race_numbers: List<Int>,  // For each of the races.
   races: List<Race>,
   series: Series,
@@ -85,47 +87,88 @@ pub spec fn could_have_happened(day: Day, truth: [List<Int>]) -> Bool {
     }
 }
 
-pub fn Day.new(entrants: [Entrant], a: Volunteer, b: Volunteer, prize_count: Size) -> Day {
-  claim result.entrants == entrants and identical(result.a, a) and identical(result.b, b)
-  claim are_sailed(result.race_numbers, a.sheet, b.sheet)
-  claim result.races.size == result.race_numbers.size and every at, number in result.race_numbers {
-    is_fair(result.races[at], line_on(a.sheet, number), line_on(b.sheet, number), entrants)
+// Fails with a Refusal if the sheets rule out one of the rulings.
+pub fn Day.new(
+  entrants: [Entrant],
+  a: Volunteer,
+  b: Volunteer,
+  prize_count: Size,
+  typed: Rulings = Rulings {},
+) -> Day {
+  claim if typed == Rulings {} { succeeds }
+  claim if succeeds {
+    result.entrants == entrants and identical(result.a, a) and identical(result.b, b)
+  }
+
+  claim if succeeds and typed == Rulings {} {
+    are_sailed(result.race_numbers, a.sheet, b.sheet)
+      and result.races.size == result.race_numbers.size
+      and every at, number in result.race_numbers {
+        is_fair(result.races[at], line_on(a.sheet, number), line_on(b.sheet, number), entrants)
+      }
   }
 
   // Whatever the sheets say, the claims of read_line, merge and score are about this day.
-  claim every at, number in result.race_numbers {
-    race = result.races[at]
-    race.lines.a == numbers.read_line(line_on(a.sheet, number), entrants)
-      and race.lines.b == numbers.read_line(line_on(b.sheet, number), entrants)
-      and race == places.merge(race.lines, entrants.size)
+  claim if succeeds and typed == Rulings {} {
+    every at, number in result.race_numbers {
+      race = result.races[at]
+      race.lines.a == numbers.read_line(line_on(a.sheet, number), entrants)
+        and race.lines.b == numbers.read_line(line_on(b.sheet, number), entrants)
+        and race == places.merge(race.lines, entrants.size)
+    }
   }
 
-  claim result.series == series.score(result.races, entrants.size, prize_count)
+  claim if succeeds {
+    result.series == series.score(result.races, entrants.size, prize_count)
+  }
 
   // If one volunteer or the other got each race right, the series and its prizes are true.
-  claim result.series.prizes.size == min(prize_count, entrants.size)
-  claim every truth: [List<Int>] {
-    if could_have_happened(result, truth) { is_true_series(result.series, truth, entrants.size) }
+  claim if succeeds { result.series.prizes.size == min(prize_count, entrants.size) }
+  claim if succeeds and typed == Rulings {} {
+    every truth: [List<Int>] {
+      if could_have_happened(result, truth) { is_true_series(result.series, truth, entrants.size) }
+    }
   }
 
   // The disputes that are said to bear on a prize decide it, so one that can wait can't change it.
-  claim every place in 1..=result.series.prizes.size {
-    every one: [List<Int>] {
-      every other: [List<Int>] {
-        if could_have_happened(result, one)
-            and could_have_happened(result, other)
-            and agree_on(result.disputes, place, one, other) {
-          have_same_winners(place, one, other, entrants.size)
+  claim if succeeds and typed == Rulings {} {
+    every place in 1..=result.series.prizes.size {
+      every one: [List<Int>] {
+        every other: [List<Int>] {
+          if could_have_happened(result, one)
+              and could_have_happened(result, other)
+              and agree_on(result.disputes, place, one, other) {
+            have_same_winners(place, one, other, entrants.size)
+          }
         }
       }
     }
   }
 
-  race_numbers = sailed_races(a, b)
-  races = race_numbers.map(number => reconcile(a.line(number), b.line(number), entrants))
+  on_sheets = sailed_races(a, b)
+  reconciled = on_sheets.map(number => reconcile(a.line(number), b.line(number), entrants))
+  accepted = rulings.accept(typed, on_sheets, reconciled)
+  var race_numbers = List<Int>(), races = List<Race>()
+  for at, unruled in take reconciled {
+    race = rulings.apply(unruled, on_sheets[at], accepted)
+    if race.is_struck_out() { continue }
+    race_numbers.push(on_sheets[at])
+    races.push(race)
+  }
+
   scored = series.score(races, entrants.size, prize_count)
   found = disputes.find(races, scored)
-  day = Day { entrants, a, b, race_numbers, races, series: scored, disputes: found }
+  day = Day {
+    entrants,
+    a,
+    b,
+    rulings: accepted,
+    race_numbers,
+    races,
+    series: scored,
+    disputes: found,
+  }
+
   prove is_scored(day.races, day.series)
   prove every truth: [List<Int>] {
     if could_have_happened(day, truth) { is_settlement(truth, day.races, day.series) }

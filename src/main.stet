@@ -1,11 +1,12 @@
-// finish-sheets ENTRIES SHEET_A SHEET_B [--prizes N]
+// finish-sheets ENTRIES SHEET_A SHEET_B [--prizes N] [--rulings FILE]
 
 import cli
 import io
 import printf
 import ./day { Day, Volunteer }
-import ./input { Mistake }
+import ./input { Entrant, Mistake, Rulings }
 import ./report
+import ./rulings { Refusal }
 
 // Reconciles two volunteers' finishing orders, scores the series, and says which disputes could
 // change the prizes.
@@ -14,10 +15,11 @@ data Options {
   sheet_a: cli.File,       // one volunteer's sheet, with lines such as "1: 142 57 8"
   sheet_b: cli.File,       // the other volunteer's sheet
   prizes: PrizeCount = 3,  // how many prizes there are
+  rulings: cli.File?,      // the race officer's decisions, with lines such as "3: 357 142"
 }
 
 Options is cli.Cli {
-  entries as "ENTRIES", sheet_a as "SHEET_A", sheet_b as "SHEET_B"
+  entries as "ENTRIES", sheet_a as "SHEET_A", sheet_b as "SHEET_B", rulings as "--rulings FILE"
 }
 
 type PrizeCount = Int where it >= 1, "must be at least 1"
@@ -36,7 +38,7 @@ fn main() -> u8 {
 
 fn run(options: Options) {
   day = load(options) catch io.Error(e) { fail Failure { exit_code: 2, message: "{e.unquoted()}" } }
-  io.with_stdout(add => add(report.write(day))) catch e {
+  io.with_stdout(add => add(report.write(day, options.rulings is not none))) catch e {
     fail Failure { exit_code: 3, message: "the report is incomplete: {e}" }
   }
 }
@@ -57,9 +59,42 @@ fn load(options: Options) -> Day {
 
   a = load_sheet(options.sheet_a, options.sheet_b)
   b = load_sheet(options.sheet_b, options.sheet_a)
-  loaded = Day(entrants, a, b, min(options.prizes, entrants.size))
+  prize_count = min(options.prizes, entrants.size)
+  loaded = match options.rulings {
+    some(file) => load_ruled_day(file, entrants, a, b, prize_count)
+    none => Day(entrants, a, b, prize_count) catch Refusal(_) {
+      panic("there's no ruling to refuse")
+    }
+  }
+
   if loaded.races.is_empty() {
     fail Failure { exit_code: 1, message: "neither sheet has a race with a boat in it" }
+  }
+
+  loaded
+}
+
+fn load_ruled_day(
+  file: cli.File,
+  entrants: [Entrant],
+  a: Volunteer,
+  b: Volunteer,
+  prize_count: Size,
+) -> Day {
+  typed = input.parse_rulings(io.read_text(file.path()), entrants) catch Mistake(mistake) {
+    fail mistake_in(file, mistake)
+  }
+
+  loaded = Day(entrants, a, b, prize_count, typed) catch Refusal(refusal) {
+    fail failure_at(file, refusal.line, refusal.message(entrants))
+  }
+
+  if loaded.races.is_empty() and typed.settlements.last() is some(last) {
+    fail failure_at(
+      file,
+      last.line,
+      "this leaves no race with a finisher, so there's nothing to score",
+    )
   }
 
   loaded
@@ -80,8 +115,9 @@ fn load_sheet(file: cli.File, other: cli.File) -> Volunteer {
 fn file_name(path: Str) -> Str { path.cut_last('/').1 else path }
 
 fn mistake_in(file: cli.File, mistake: Mistake) -> Failure {
-  Failure {
-    exit_code: 1,
-    message: "{file.text()}: line {mistake.line}: {mistake.problem.message()}",
-  }
+  failure_at(file, mistake.line, mistake.problem.message())
+}
+
+fn failure_at(file: cli.File, line: Int, problem: Str) -> Failure {
+  Failure { exit_code: 1, message: "{file.text()}: line {line}: {problem}" }
 }

@@ -22,6 +22,11 @@ pub data Race {
 // If it could turn out that no boat finished, it could turn out that there was no race.
 pub fn Race.is_surely_sailed(self) -> Bool { @bunches.any(bunch => bunch.fewest_finishers() > 0) }
 
+// The officer has ruled that no boat finished, so there was no race.
+pub fn Race.is_struck_out(self) -> Bool {
+  @bunches.all(bunch => bunch.ruled_order is some(order) and order.is_empty())
+}
+
 // Both boats are surely on the line, and nothing that could be the follower is before the leader.
 pub spec fn puts_ahead(line: [Reading], leader: Int, follower: Int) -> Bool {
   surely_has(line, leader) and surely_has(line, follower) and every early in 0..line.size {
@@ -170,7 +175,10 @@ pub fn merge(lines: Lines, boat_count: Size) -> Race {
     agreed_order_is_kept(lines, result.bunches, leader, follower)
   }
 
-  race = bunches.split(lines, boat_count)
+  Race(lines, bunches.split(lines, boat_count), boat_count)
+}
+
+pub fn Race.new(lines: Lines, take race: List<Bunch>, boat_count: Size) -> Race {
   placings = List.filled_by(boat_count, boat => place_in_race(race, boat))
   Race { lines, bunches: race, placings }
 }

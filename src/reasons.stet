@@ -114,6 +114,6 @@ pub fn for_readings(day: Day, excerpt: Excerpt) -> List<Text> {
   notes
 }
 
-fn sails(day: Day, boats: [Boat], conjunction: Str) -> Text {
+pub fn sails(day: Day, boats: [Boat], conjunction: Str) -> Text {
   listed(boats.map(boat => day.entrants[boat].sail), conjunction)
 }

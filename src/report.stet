@@ -4,23 +4,25 @@ import unicode
 import ./bunches { Bunch }
 import ./day { Day }
 import ./disputes { Dispute }
+import ./input { Settlement }
 import ./numbers { Boat, every_boat }
 import ./places
 import ./reasons
 import ./series { Prize, Range }
 import ./wording { listed, ordinal }
 
-pub fn write(day: Day) -> Text {
+pub fn write(day: Day, has_rulings_file: Bool = false) -> Text {
   urgent = day.disputes.filter(dispute => not dispute.can_wait())
   others = day.disputes.filter(dispute => dispute.can_wait())
 
-  var sections: List<Text> = [prizes_section(day), urgent_section(day, urgent)]
+  var sections: List<Text> = [prizes_section(day), urgent_section(day, urgent, has_rulings_file)]
   if not others.is_empty() {
     sections.push("THESE CAN'T CHANGE THE PRIZES\n" + numbered(day, others, urgent.size + 1))
   }
 
   sections.push(series_section(day))
   sections.push(orders_section(day))
+  if not day.rulings.settlements.is_empty() { sections.push(rulings_section(day)) }
   sections.join("\n")
 }
 
@@ -60,9 +62,10 @@ fn by_standing(day: Day, boats: [Boat]) -> List<Boat> {
   boats.sorted_by(boat => (day.series.totals[boat].best, day.series.totals[boat].worst))
 }
 
-fn urgent_section(day: Day, urgent: [Dispute]) -> Text {
+fn urgent_section(day: Day, urgent: [Dispute], has_rulings_file: Bool) -> Text {
   if urgent.is_empty() { return "No dispute can change the prizes.\n" }
-  advice = "Correct the sheets as you settle each one, and run this again."
+  action = if has_rulings_file { "Add a ruling" } else { "Correct the sheets" }
+  advice = "{action} as you settle each one, and run this again."
   "SETTLE THESE FIRST\n{numbered(day, urgent, 1)}\n{advice}\n"
 }
 
@@ -162,7 +165,27 @@ fn bunch_text(day: Day, bunch: Bunch) -> Text? {
     if places.place_in_bunch(bunch, boat).surely_finished { sail } else { "{sail}?" }
   })
 
-  if bunch.is_disputed() { "[{boats.join(" ")}]" } else { boats.first() }
+  if boats.is_empty() { return none }
+  if bunch.is_disputed() { "[{boats.join(" ")}]" } else { boats.join(" ") }
+}
+
+fn rulings_section(day: Day) -> Text {
+  lines = day.rulings.settlements.map(each => "Race {each.race}: {settlement_text(day, each)}\n")
+  "RULINGS\n{lines.join("")}"
+}
+
+fn settlement_text(day: Day, settlement: Settlement) -> Text {
+  var sentences = List<Text>()
+  if not settlement.finished.is_empty() {
+    order = if settlement.finished.size > 1 { ", in that order" } else { "" }
+    sentences.push("{reasons.sails(day, settlement.finished, "and")} finished{order}.")
+  }
+
+  if not settlement.unfinished.is_empty() {
+    sentences.push("{reasons.sails(day, settlement.unfinished, "and")} didn't finish.")
+  }
+
+  sentences.join(" ")
 }
 
 fn range_text(range: Range) -> Text { wording.range(range.best, range.worst) }

@@ -1,4 +1,4 @@
-// Checks the race officer's rulings against the sheets.
+// Checks the race officer's rulings against the sheets, and applies them.
 
 import ./bunches { Bunch }
 import ./input { Entrant, Rulings, Settlement }
@@ -122,4 +122,17 @@ fn settlement_of(bunch: Bunch, race_number: Int, settlements: [Settlement]) -> r
       and (each.finished.first() else each.unfinished.first()) is some(boat)
       and bunch.has(boat)
   })
+}
+
+// Gives the race as it stands after the rulings, which have been accepted.
+pub fn apply(take race: Race, race_number: Int, rulings: Rulings) -> Race {
+  settlements = rulings.settlements.filter(each => each.race == race_number)
+  if settlements.is_empty() { return race }
+
+  ruled = race.bunches.map(bunch => match settlement_of(bunch, race_number, settlements) {
+    some(settlement) => bunch.ruled(settlement.finished)
+    none => bunch
+  })
+
+  Race(race.lines, ruled, race.placings.size)
 }
