@@ -35,11 +35,13 @@ pub fn Bunch.is_disputed(self) -> Bool {
   @ruled_order is none and (@confirmed.size + @doubtful.size > 1 or @fewest_extra < @most_extra)
 }
 
-// The officer's order stands in for both lines, so each of its boats has one place.
-pub fn Bunch.ruled(self, order: [Boat]) -> Bunch {
-  confirmed = List.filled_by(order.size, at => {
+// The officer's order stands in for both lines, so each of its boats has one place. A disqualified
+// boat crossed, but takes no place.
+pub fn Bunch.ruled(self, order: [Boat], disqualified: [Boat]) -> Bunch {
+  placed = order.filter(boat => not disqualified.has(boat))
+  confirmed = List.filled_by(placed.size, at => {
     span = Span { first: at, last: at }
-    Confirmed { boat: order[at], a: span, b: span }
+    Confirmed { boat: placed[at], a: span, b: span }
   })
 
   Bunch { ..self, confirmed, doubtful: [], fewest_extra: 0, most_extra: 0, ruled_order: order }

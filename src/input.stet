@@ -24,7 +24,14 @@ pub data Sheet { races: Map<Int, List<Written>> }
 // Of one dispute's boats, just these finished, in this order.
 pub data Settlement { line: Int, race: Int, finished: List<Boat>, unfinished: List<Boat> }
 
-pub data Rulings { settlements: List<Settlement> = [] }
+pub data Disqualification { line: Int, race: Int, boat: Boat }
+
+pub data Rulings {
+  settlements: List<Settlement> = [],
+  disqualifications: List<Disqualification> = [],
+}
+
+pub fn Rulings.is_empty(self) -> Bool { @settlements.is_empty() and @disqualifications.is_empty() }
 
 pub data Mistake { line: Int, problem: Problem }
 
@@ -35,6 +42,7 @@ pub type Problem =
   | race_twice(Int)
   | not_entered(Text)
   | stray_dnf
+  | stray_dsq
 
 pub fn Problem.message(self) -> Text {
   match self {
@@ -45,6 +53,7 @@ pub fn Problem.message(self) -> Text {
     :race_twice(race) => "race {race} is already on this sheet"
     :not_entered(sail) => "{sail} isn't on the entry list, and a ruling needs whole sail numbers"
     :stray_dnf => "DNF goes after a boat's number, as in \"4: 93 DNF\""
+    :stray_dsq => "a disqualification is one boat on a line of its own, as in \"2: 142 DSQ\""
   }
 }
 
@@ -83,8 +92,8 @@ pub fn parse_sheet(text: Str) -> Sheet {
   Sheet { races }
 }
 
-// Reads lines such as "3: 357 142" or "5: 242, 142 DNF". Whether the sheets allow them is left to
-// the module `rulings`.
+// Reads lines such as "3: 357 142", "5: 242, 142 DNF" or "2: 142 DSQ". Whether the sheets allow
+// them is left to the module `rulings`.
 pub fn parse_rulings(text: Str, entrants: [Entrant]) -> Rulings {
   var rulings = Rulings {}
   for index, typed in lines_of(text) {
@@ -93,7 +102,11 @@ pub fn parse_rulings(text: Str, entrants: [Entrant]) -> Rulings {
     if content.is_empty() { continue }
 
     (race, words) = parse_race_line(content, line)
-    rulings.settlements.push(parse_settlement(words, race, line, entrants))
+    if words.any(is_dsq) {
+      rulings.disqualifications.push(parse_disqualification(words, race, line, entrants))
+    } else {
+      rulings.settlements.push(parse_settlement(words, race, line, entrants))
+    }
   }
 
   rulings
@@ -116,7 +129,19 @@ fn parse_settlement(words: [Str], race: Int, line: Int, entrants: [Entrant]) -> 
   settlement
 }
 
+fn parse_disqualification(
+  words: [Str],
+  race: Int,
+  line: Int,
+  entrants: [Entrant],
+) -> Disqualification {
+  if words.size != 2 or is_dsq(words[0]) { fail Mistake { line, problem: :stray_dsq } }
+  Disqualification { line, race, boat: parse_boat(words[0], line, entrants) }
+}
+
 fn is_dnf(word: Str) -> Bool { word.equals_no_case_ascii("DNF") }
+
+fn is_dsq(word: Str) -> Bool { word.equals_no_case_ascii("DSQ") }
 
 // A ruling's numbers are whole, with or without the "=" that says so on a sheet.
 fn parse_boat(word: Str, line: Int, entrants: [Entrant]) -> Boat {

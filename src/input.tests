@@ -58,6 +58,16 @@ test "a mistyped ruling gives its line" {
   expect rulings_in(line) fails Mistake { line: 1, problem: :stray_dnf }
 }
 
+test "a disqualification is one boat on a line of its own" {
+  expect rulings_in("2: 7 DSQ\n2: 17 7\nRace 1: k6, dsq").disqualifications == [
+    Disqualification { line: 1, race: 2, boat: 1 },
+    Disqualification { line: 3, race: 1, boat: 2 },
+  ]
+
+  line = each("1: DSQ", "1: DSQ 7", "1: 17 7 DSQ", "1: 7 DSQ, 17 DSQ", "1: 7 DNF DSQ")
+  expect rulings_in(line) fails Mistake { line: 1, problem: :stray_dsq }
+}
+
 table Ending | text: Str {
   lf         | "\n"
   cr_lf      | "\r\n"

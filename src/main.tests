@@ -338,6 +338,76 @@ test "a race that's ruled to have no finishers is left out" with scenarios {
   })
 }
 
+test "a disqualified boat scores as a DNF, and those behind it move up" with scenarios {
+  with_day("", "", () => {
+    write_day(
+      "11\n22\n33\n44\n",
+      "1: 11 22 33 44\n2: 11 22 33 44\n3: 22 33 44\n",
+      "1: 11 22 44 33\n2: 22 11 33 44\n3: 22 33 44\n",
+    )
+    expect run_with_rulings("1: 11 DSQ\n2: 22 DSQ\n2: 22 11\n", 2) == CommandResult {
+      stdout: """
+        PRIZES
+        1st  settled  22 (2 points)
+        2nd  settled  33 (4 points)
+
+        No dispute can change the prizes.
+
+        THESE CAN'T CHANGE THE PRIZES
+        1. Race 1, places 2-3
+           ann.txt:  33 44
+           bob.txt:  44 33
+           The order of 33 and 44 isn't agreed.
+
+        SERIES
+        Rank  Sail  Boat  Total  R1     R2     R3
+        1     22          2      1      (DSQ)  1
+        2     33          4      (2-3)  2      2
+        3-4   44          5-6    2-3    (3)    3
+        3-4   11          6      (DSQ)  1      DNF
+        DNF (did not finish) scores 5. Each boat's worst race is dropped, and is in ( ) if it's known.
+        DSQ (disqualified) scores 5.
+
+        FINISHING ORDERS
+        Race 1: 11(DSQ) 22 [33 44]
+        Race 2: 22(DSQ) 11 33 44
+        Race 3: 22 33 44
+        Boats in [ ] are disputed, and one with a ? may not have finished.
+
+        RULINGS
+        Race 1: 11 is disqualified.
+        Race 2: 22 is disqualified.
+        Race 2: 22 and 11 finished, in that order.
+
+        """,
+    }
+
+    expect run_with_rulings("1: 11 DSQ\n2: 22 DSQ\n") == refusal(
+      1,
+      "rulings.txt: line 2: 22 is in a dispute in race 2, so add a line that settles it too",
+    )
+  })
+}
+
+test "a race counts even if its only finisher is disqualified" with scenarios {
+  with_day("", "", () => {
+    write_day("11\n22\n", "1: 11 22\n2: 22\n3: 11\n4: 22", "1: 11 22\n2: 22\n")
+    expect run_with_rulings("2: 22 DSQ\n3: 11\n3: 11 DSQ\n").stdout.contains("""
+      Rank  Sail  Boat  Total  R1  R2     R3   R4
+      1-2   11          4-7    1   (DNF)  DSQ  DNF
+      1-2   22          5-8    2   (DSQ)  DNF  1/DNF
+      DNF (did not finish) scores 3. Each boat's worst race is dropped, and is in ( ) if it's known.
+      DSQ (disqualified) scores 3.
+      Race 4 may not have been sailed, and the totals allow for that.
+
+      FINISHING ORDERS
+      Race 1: 11 22
+      Race 2: 22(DSQ)
+      Race 3: 11(DSQ)
+      """)
+  })
+}
+
 test "a file with no rulings changes only the advice" with scenarios {
   with_day("", "", () => {
     write_day(example_entries, example_ann, example_bob)

@@ -16,11 +16,14 @@ pub data Placing { best: Int, worst: Int, surely_finished: Bool }
 pub data Race {
   lines: Lines,
   bunches: List<Bunch>,
-  placings: List<Placing?>,  // For each boat. It's none for one that can't be on either line.
+  placings: List<Placing?>,  // For each boat. It's none for one that surely has no place.
+  disqualified: List<Boat>,
 }
 
 // If it could turn out that no boat finished, it could turn out that there was no race.
-pub fn Race.is_surely_sailed(self) -> Bool { @bunches.any(bunch => bunch.fewest_finishers() > 0) }
+pub fn Race.is_surely_sailed(self) -> Bool {
+  not @disqualified.is_empty() or @bunches.any(bunch => bunch.fewest_finishers() > 0)
+}
 
 // The officer has ruled that no boat finished, so there was no race.
 pub fn Race.is_struck_out(self) -> Bool {
@@ -175,12 +178,17 @@ pub fn merge(lines: Lines, boat_count: Size) -> Race {
     agreed_order_is_kept(lines, result.bunches, leader, follower)
   }
 
-  Race(lines, bunches.split(lines, boat_count), boat_count)
+  Race(lines, bunches.split(lines, boat_count), [], boat_count)
 }
 
-pub fn Race.new(lines: Lines, take race: List<Bunch>, boat_count: Size) -> Race {
+pub fn Race.new(
+  lines: Lines,
+  take race: List<Bunch>,
+  disqualified: [Boat],
+  boat_count: Size,
+) -> Race {
   placings = List.filled_by(boat_count, boat => place_in_race(race, boat))
-  Race { lines, bunches: race, placings }
+  Race { lines, bunches: race, placings, disqualified }
 }
 
 fn place_in_race(race: [Bunch], boat: Boat) -> Placing? {
@@ -223,6 +231,7 @@ pub fn unordered_boats(bunch: Bunch) -> List<Boat> {
 
 // A bunch's boats, in an order that agrees with both sheets wherever they agree with each other.
 pub fn in_order(bunch: Bunch) -> List<Boat> {
+  if bunch.ruled_order is some(order) { return order }
   bunch.boats().sorted_by(boat => {
     placing = place_in_bunch(bunch, boat)
     (placing.best, placing.worst)

@@ -6,7 +6,7 @@ import ./day { Day }
 import ./disputes { Dispute }
 import ./input { Settlement }
 import ./numbers { Boat, every_boat }
-import ./places
+import ./places { Race }
 import ./reasons
 import ./series { Prize, Range }
 import ./wording { listed, ordinal }
@@ -22,7 +22,7 @@ pub fn write(day: Day, has_rulings_file: Bool = false) -> Text {
 
   sections.push(series_section(day))
   sections.push(orders_section(day))
-  if not day.rulings.settlements.is_empty() { sections.push(rulings_section(day)) }
+  if not day.rulings.is_empty() { sections.push(rulings_section(day)) }
   sections.join("\n")
 }
 
@@ -118,6 +118,10 @@ fn series_section(day: Day) -> Text {
 
   no_finish = "DNF (did not finish) scores {day.entrants.size + 1}."
   var text = "SERIES\n{unicode.format_table(rows, [])}{no_finish} {drop}\n"
+  if not day.rulings.disqualifications.is_empty() {
+    text.add("DSQ (disqualified) scores {day.entrants.size + 1}.\n")
+  }
+
   for at, race in day.races {
     if not race.is_surely_sailed() {
       text.add(
@@ -135,7 +139,7 @@ fn series_row(day: Day, boat: Boat) -> List<Text> {
   var row: List<Text> = [rank, entrant.sail, entrant.name, range_text(day.series.totals[boat])]
   dropped = series.surely_dropped(day.series.points[boat])
   for at, race in day.races {
-    cell = places.describe(race.placings[boat])
+    cell = if race.disqualified.has(boat) { "DSQ" } else { places.describe(race.placings[boat]) }
     row.push(if dropped == at { "({cell})" } else { cell })
   }
 
@@ -145,7 +149,7 @@ fn series_row(day: Day, boat: Boat) -> List<Text> {
 fn orders_section(day: Day) -> Text {
   var text = "FINISHING ORDERS\n"
   for at, race in day.races {
-    order = race.bunches.filter_map(bunch => bunch_text(day, bunch)).join(" ")
+    order = race.bunches.filter_map(bunch => bunch_text(day, race, bunch)).join(" ")
     text.add("Race {day.race_numbers[at]}: {order}\n")
     for excerpt in race.bunches.flat_map(bunch => reasons.excerpts(day, at, bunch)) {
       for note in reasons.for_readings(day, excerpt) { text.add("   {note}\n") }
@@ -159,9 +163,10 @@ fn orders_section(day: Day) -> Text {
   text
 }
 
-fn bunch_text(day: Day, bunch: Bunch) -> Text? {
+fn bunch_text(day: Day, race: Race, bunch: Bunch) -> Text? {
   boats = places.in_order(bunch).map(boat => {
     sail = day.entrants[boat].sail
+    if race.disqualified.has(boat) { return "{sail}(DSQ)" }
     if places.place_in_bunch(bunch, boat).surely_finished { sail } else { "{sail}?" }
   })
 
@@ -170,8 +175,14 @@ fn bunch_text(day: Day, bunch: Bunch) -> Text? {
 }
 
 fn rulings_section(day: Day) -> Text {
-  lines = day.rulings.settlements.map(each => "Race {each.race}: {settlement_text(day, each)}\n")
-  "RULINGS\n{lines.join("")}"
+  settled = day.rulings.settlements.map(each => (each.line, each.race, settlement_text(day, each)))
+  disqualified = day.rulings.disqualifications.map(each => {
+    (each.line, each.race, "{day.entrants[each.boat].sail} is disqualified.")
+  })
+
+  var text = "RULINGS\n"
+  for (_, race, words) in (settled + disqualified).sorted() { text.add("Race {race}: {words}\n") }
+  text
 }
 
 fn settlement_text(day: Day, settlement: Settlement) -> Text {

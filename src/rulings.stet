@@ -1,7 +1,7 @@
 // Checks the race officer's rulings against the sheets, and applies them.
 
 import ./bunches { Bunch }
-import ./input { Entrant, Rulings, Settlement }
+import ./input { Disqualification, Entrant, Rulings, Settlement }
 import ./numbers { Boat }
 import ./places { Race, is_ahead }
 import ./wording { listed }
@@ -19,6 +19,9 @@ pub type Objection =
   | surely_finished(Boat)
   | reversed(leader: Boat, follower: Boat)
   | wrong_count(fewest: Int, most: Int)
+  | already_disqualified(Boat, line: Int)
+  | did_not_finish(Boat)
+  | unsettled(Boat)
 
 pub fn Refusal.message(self, entrants: [Entrant]) -> Text {
   overrule = "To overrule both volunteers, correct the sheets."
@@ -39,6 +42,12 @@ pub fn Refusal.message(self, entrants: [Entrant]) -> Text {
     :reversed(leader, follower) =>
       "both sheets have {entrants[leader].sail} ahead of {entrants[follower].sail}. {overrule}"
     :wrong_count(fewest, most) => "the sheets have {wording.range_of(fewest, most, "boat")} finishing in this dispute. {overrule}"
+    :already_disqualified(boat, line) =>
+      "line {line} already disqualifies {entrants[boat].sail} in race {@race}"
+    :did_not_finish(boat) =>
+      "{entrants[boat].sail} didn't finish race {@race}, so it can't be disqualified"
+    :unsettled(boat) =>
+      "{entrants[boat].sail} is in a dispute in race {@race}, so add a line that settles it too"
   }
 }
 
@@ -54,7 +63,20 @@ pub fn accept(typed: Rulings, race_numbers: [Int], races: [Race]) -> Rulings {
     )
   }
 
-  Rulings { settlements }
+  // These come second, since the line that settles a boat's dispute may be further down.
+  for at, ruling in typed.disqualifications {
+    earlier = typed.disqualifications[..at]
+    check_disqualification(
+      ruling,
+      find_race(ruling.race, race_numbers, races),
+      settlements,
+      earlier,
+    ) catch e {
+      fail Refusal { line: ruling.line, race: ruling.race, objection: e }
+    }
+  }
+
+  Rulings { ..typed, settlements }
 }
 
 fn find_race(number: Int, race_numbers: [Int], races: [Race]) -> read Race {
@@ -116,6 +138,24 @@ fn check_outcome(bunch: Bunch, order: [Boat]) {
   }
 }
 
+fn check_disqualification(
+  ruling: Disqualification,
+  race: Race,
+  settlements: [Settlement],
+  earlier: [Disqualification],
+) {
+  boat = ruling.boat
+  if earlier.first_where(each => each.race == ruling.race and each.boat == boat) is some(other) {
+    fail Objection.already_disqualified(boat, other.line)
+  }
+
+  bunch = race.bunches.first_where(each => each.has(boat)) else fail Objection.did_not_finish(boat)
+  if bunch.is_disputed() {
+    settlement = settlement_of(bunch, ruling.race, settlements) else fail Objection.unsettled(boat)
+    if not settlement.finished.has(boat) { fail Objection.did_not_finish(boat) }
+  }
+}
+
 fn settlement_of(bunch: Bunch, race_number: Int, settlements: [Settlement]) -> read Settlement? {
   settlements.first_where(each => {
     each.race == race_number
@@ -127,12 +167,25 @@ fn settlement_of(bunch: Bunch, race_number: Int, settlements: [Settlement]) -> r
 // Gives the race as it stands after the rulings, which have been accepted.
 pub fn apply(take race: Race, race_number: Int, rulings: Rulings) -> Race {
   settlements = rulings.settlements.filter(each => each.race == race_number)
-  if settlements.is_empty() { return race }
+  disqualified =
+    rulings.disqualifications.filter(each => each.race == race_number).map(each => each.boat)
+  if settlements.is_empty() and disqualified.is_empty() { return race }
 
-  ruled = race.bunches.map(bunch => match settlement_of(bunch, race_number, settlements) {
-    some(settlement) => bunch.ruled(settlement.finished)
-    none => bunch
-  })
+  ruled = race.bunches.map(bunch => rule_on(bunch, race_number, settlements, disqualified))
+  Race(race.lines, ruled, disqualified, race.placings.size)
+}
 
-  Race(race.lines, ruled, race.placings.size)
+fn rule_on(
+  bunch: Bunch,
+  race_number: Int,
+  settlements: [Settlement],
+  disqualified: [Boat],
+) -> Bunch {
+  if settlement_of(bunch, race_number, settlements) is some(settlement) {
+    bunch.ruled(settlement.finished, disqualified)
+  } else if disqualified.any(boat => bunch.has(boat)) {
+    bunch.ruled(bunch.boats(), disqualified)  // With no dispute, it has just the one boat.
+  } else {
+    bunch
+  }
 }

@@ -69,3 +69,21 @@ test "a ruling has as many finishers as the dispute allows" {
   expect refusal("5 6 | 5 8", "1: 6 DNF 8 DNF")
     == "1: the sheets have 1-2 boats finishing in this dispute. {overrule}"
 }
+
+test "a boat is disqualified once in a race" {
+  expect refusal("5 6", "1: 5 DSQ\n1: 6 DSQ") == "accepted"
+  expect refusal("5 6", "1: 5 DSQ\n1: 5 dsq") == "2: line 1 already disqualifies 5 in race 1"
+  expect refusal("5 6", "2: 5 DSQ") == "1: neither sheet has a boat in race 2"
+}
+
+test "only a boat that finished can be disqualified" {
+  absent = "1: 8 didn't finish race 1, so it can't be disqualified"
+  expect refusal("5 6", "1: 8 DSQ") == absent
+  expect refusal("5 ? | 5", each("1: 8 DSQ\n1: 8 DNF", "1: 8 DSQ\n1: 6")) == absent
+}
+
+test "a disqualified boat's dispute has to be settled, on any line" {
+  expect refusal("5 6 8 142 | 6 5 142 8", "1: 5 DSQ\n1: 8 142")
+    == "1: 5 is in a dispute in race 1, so add a line that settles it too"
+  expect refusal("5 6 | 6 5", each("1: 5 DSQ\n1: 6 5", "1: 6 5\n1: 5 DSQ")) == "accepted"
+}
