@@ -37,6 +37,48 @@ pub fn check_promises(before: Str, after: Str) {
   }
 }
 
+// Settling a dispute takes away its brackets and no others, and only removes doubt.
+pub fn check_settled(before: Printed, after: Printed, race: Int, answer: model.Answer) {
+  expect brackets(after) == brackets(before).filter(each => each != (race, answer.boats.sorted()))
+
+  for row in after.rows {
+    was = before.rows.first_where(each => each.sail == row.sail) else panic("it's an entrant")
+    expect was.total.has(row.total.low) and was.total.has(row.total.high)
+    for cell in row.cells {
+      allowed = was.cells.first_where(each => each.race == cell.race) else panic("no race is added")
+      expect allowed.may_not_finish or not cell.may_not_finish
+      if cell.places is some(places) {
+        expect allowed.places is some(range) and range.has(places.low) and range.has(places.high)
+      }
+    }
+  }
+
+  for at, prize in before.prizes {
+    if prize.status == "settled" {
+      expect after.prizes[at].status == "settled"
+        and after.prizes[at].boats[0].0 == prize.boats[0].0
+    }
+  }
+}
+
+// Each dispute's race and boats.
+pub fn brackets(report: Printed) -> List<(Int, List<Text>)> {
+  report.orders.flat_map(order => {
+    order.groups.filter(group => group.is_disputed).map(group => (order.race, group.sails.sorted()))
+  })
+}
+
+// A disqualification marks its boat where it crossed, and leaves the orders otherwise as they were.
+pub fn check_disqualified(before: Printed, after: Printed, heat: Heat) {
+  var expected = copy before.orders
+  for edit order in expected {
+    if order.race != heat.number { continue }
+    for edit group in order.groups { group.sails = group.sails.map(sail => heat.marked(sail)) }
+  }
+
+  expect after.orders == expected
+}
+
 // The least and the most that the cell says the boat scored.
 fn points_in(cell: Cell) -> Bounds {
   places = cell.places else Bounds { low: no_finish, high: no_finish }
@@ -77,6 +119,9 @@ fn check_race(report: Printed, at: Size, heat: Heat) {
   for row in report.rows {
     cell = row.cells[at]
     is_sure = groups.any(group => group.sails.has(row.sail) and not group.unsure.has(row.sail))
+    expect cell.is_disqualified == heat.disqualified.has(row.sail)
+    if cell.is_disqualified { continue }
+
     expect cell.may_not_finish == not is_sure
     if cell.places is some(places) { expect 1 <= places.low <= places.high <= sails.size }
     for order in outcomes {
@@ -98,7 +143,8 @@ fn check_race(report: Printed, at: Size, heat: Heat) {
       if [heat.ann, heat.bob].all(line => model.has_ahead(line, leader.sail, follower.sail)) {
         front = points_in(leader.cells[at])
         back = points_in(follower.cells[at])
-        expect model.precedes(merged, leader.sail, follower.sail)
+        expect model.precedes(merged, heat.marked(leader.sail), heat.marked(follower.sail))
+        if heat.disqualified.has(leader.sail) or heat.disqualified.has(follower.sail) { continue }
         expect front.low < back.low and front.high < back.high < no_finish
       }
     }

@@ -1,7 +1,8 @@
 // These tests run the real main on a simulated machine.
 import server/scenarios { CommandResult, run_command, write_file }
 import ./audit
-import ./model { DrawnDay, Heat }
+import ./model { Answer, DrawnDay, Heat }
+import ./printed
 
 fn with_day(a: Str, b: Str, scene: fn()) {
   files: [(Str, [u8])] = [("entries", "142 Kestrel\n357 Tern\n8\n"), ("ann", a), ("bob", b)]
@@ -473,33 +474,109 @@ test "a day that both volunteers gave up on is refused" with scenarios {
   with_day("", "", () => check_day([], 1))
 }
 
+const messy_races: List<Text> = [
+  "42 5 6 | 142 5 6",
+  "5 42 6 | 42 5 6",
+  "42 42 5 | 242 5 142",
+  "42 42 5 6 | 6 142 242 5",
+  "7 7 ? 5 | 17 5",
+  "42 5 242 | 142 5",
+  "7 5 7 | 17 5 =7",
+  "7 17 142 | 7 142",
+  "5 6 5 142 | 5 6 142",
+  "17 142 17 5 | 142 5",
+  "142 5 6 142 | 5 142 6 142",
+  "5 242 5 | 142 5",
+  "42 5 42 | 5 6",
+  "42 5 | 42 5",
+  "42 7 5 | 142 17 5",
+  "? 42 5 | 242 7 5",
+  "42 42 42 5 | 5 142 242",
+  "142 242 ? 5 | 142 14 5",
+  "5 6 142 | ",
+  "? | 14",
+]
+
 test "the report is true of days with numbers that look alike or are repeated" with scenarios {
   set_time_limit(120s)
-  messy = each(
-    "42 5 6 | 142 5 6",
-    "5 42 6 | 42 5 6",
-    "42 42 5 | 242 5 142",
-    "42 42 5 6 | 6 142 242 5",
-    "7 7 ? 5 | 17 5",
-    "42 5 242 | 142 5",
-    "7 5 7 | 17 5 =7",
-    "7 17 142 | 7 142",
-    "5 6 5 142 | 5 6 142",
-    "17 142 17 5 | 142 5",
-    "142 5 6 142 | 5 142 6 142",
-    "5 242 5 | 142 5",
-    "42 5 42 | 5 6",
-    "42 5 | 42 5",
-    "42 7 5 | 142 17 5",
-    "? 42 5 | 242 7 5",
-    "42 42 42 5 | 5 142 242",
-    "142 242 ? 5 | 142 14 5",
-    "5 6 142 | ",
-    "? | 14",
-  )
+  messy = each(messy_races)
   second = each("142 5 6 17", "5 142 17 6 | 5 17 142 6", "6 5 7 | 6 5 17 242", " | 17")
   heats = model.heats_of([messy, second, "142 6 5 242 =7 17"])
   with_day("", "", () => {
     for races in 1..=3 { check_day(heats[..races], races + 1) }
+  })
+}
+
+// The officer settles one of the disputes that are left, or disqualifies a boat that's in none.
+type Call = settle(u8) | disqualify(u8)
+type Calls = List<Call> where it.size <= 8
+
+// Adds true rulings one by one, each above the last, and checks what each does to the report. Then
+// checks the last report against every way that the day could still have gone.
+fn check_rulings(take heats: List<Heat>, prize_count: Int, pick: Int, calls: [Call]) {
+  worlds = model.every_world(heats)
+  if worlds.is_empty() { return }  // With no races, there's nothing to rule on.
+
+  truth = worlds[pick % worlds.size]
+  write_day(model.entry_list(), model.anns_sheet(heats), model.bobs_sheet(heats))
+  var typed = "", text = run_with_rulings("", prize_count).stdout
+  for call in calls {
+    before = printed.read_report(text)
+    (race, boats) = subject_of(call, before) else continue
+    at = heats.find_where(heat => heat.number == race) else panic("it's one of the day's races")
+    answer = Answer { boats, finished: truth.orders[at].filter(sail => boats.has(sail)) }
+    typed = match call {
+      :settle(_) => "{race}: {heats[at].ruling_for(answer)}\n{typed}"
+      :disqualify(_) => "{race}: {boats[0]} DSQ\n{typed}"
+    }
+
+    run = run_with_rulings(typed, prize_count)
+    expect run.exit_code == 0 and run.stderr == ""
+    text = run.stdout
+    if call is :settle(_) {
+      heats[at].answers.push(answer)
+      audit.check_settled(before, printed.read_report(text), race, answer)
+    } else {
+      heats[at].disqualified.push(boats[0])
+      audit.check_disqualified(before, printed.read_report(text), heats[at])
+    }
+  }
+
+  sailed = heats.filter(heat => heat.outcomes().any(order => not order.is_empty()))
+  audit.check_report(text, sailed, prize_count)
+}
+
+// The race and the boats that the call is about, if the report has any that it could be.
+fn subject_of(call: Call, report: printed.Printed) -> (Int, List<Text>)? {
+  (pick, choices) = match call {
+    :settle(pick) => (pick, audit.brackets(report))
+    :disqualify(pick) => (
+      pick,
+      report.orders.flat_map(order => {
+        order.groups
+          .filter(group => not group.is_disputed and model.sails.has(group.sails[0]))
+          .map(group => (order.race, group.sails))
+      }),
+    )
+  }
+
+  if choices.is_empty() { none } else { choices[Int(pick) % choices.size] }
+}
+
+test "true rulings are accepted, only remove doubt, and leave the report true" (
+  drawn: DrawnDay,
+  pick: u16,
+  calls: Calls,
+) with scenarios {
+  set_time_limit(120s)
+  with_day("", "", () => check_rulings(drawn.heats(), drawn.prize_count, pick, calls))
+}
+
+test "the same holds with numbers that look alike or are repeated" with scenarios {
+  set_time_limit(120s)
+  heats = model.heats_of([each(messy_races), each("5 142 17 6 | 5 17 142 6", " | 17")])
+  calls: [Call] = [:disqualify(0), :settle(0), :disqualify(1), :settle(0)]
+  with_day("", "", () => {
+    for pick in [0, 1, 2, 7, 100] { check_rulings(heats, 2, pick, calls[..2 + pick % 3]) }
   })
 }

@@ -16,7 +16,8 @@ fn boats_for(word: Str) -> List<Text> {
   }
 }
 
-// The sails of the boats that finished a race, from first to last.
+// The sails of the boats that finished a race, from first to last. One that was disqualified is
+// there as in "142(DSQ)".
 pub type Order = List<Text>
 
 // Each order that the line could stand for, if its volunteer was right. A word that fits nobody is
@@ -55,12 +56,34 @@ pub fn has_ahead(line: [Text], leader: Text, follower: Text) -> Bool {
   last < first and names(line, leader) and names(line, follower)
 }
 
-// One race, as the two volunteers wrote it.
-pub data Heat { number: Int, ann: List<Text>, bob: List<Text> }
+// The officer's answer to a dispute: of these boats, just those in `finished` did, in that order.
+pub data Answer { boats: List<Text>, finished: Order }
 
-// Every way that the race could have gone: as either sheet has it, or as a blend of the two. A
-// blend has the boats of one sheet or of both, and takes each pair's order from one or the other.
+// One race, as the two volunteers wrote it, and what the officer has ruled.
+pub data Heat {
+  number: Int,
+  ann: List<Text>,
+  bob: List<Text>,
+  answers: List<Answer> = [],
+  disqualified: List<Text> = [],
+}
+
+// Every way that the race could have gone, if the rulings are true.
 pub fn Heat.outcomes(self) -> List<Order> {
+  @crossings()
+    .filter(
+      order => @answers.all(each => order.filter(sail => each.boats.has(sail)) == each.finished)
+    )
+    .map(order => order.map(sail => @marked(sail)))
+}
+
+pub fn Heat.marked(self, sail: Text) -> Text {
+  if @disqualified.has(sail) { "{sail}(DSQ)" } else { sail }
+}
+
+// Every way that the boats could have crossed: as either sheet has it, or as a blend of the two. A
+// blend has the boats of one sheet or of both, and takes each pair's order from one or the other.
+fn Heat.crossings(self) -> List<Order> {
   by_ann = readings(@ann)
   by_bob = readings(@bob)
   var found = Set.of(by_ann + by_bob)
@@ -97,7 +120,8 @@ pub fn precedes(order: [Text], leader: Text, follower: Text) -> Bool {
 pub const no_finish = 7
 
 pub fn points(order: Order, sail: Text) -> Int {
-  if order.find(sail) is some(ahead) { ahead + 1 } else { no_finish }
+  at = order.find(sail) else return no_finish
+  1 + order[..at].count(ahead => not ahead.ends_with("(DSQ)"))
 }
 
 // A race that no boat finished wasn't sailed.
@@ -211,6 +235,14 @@ pub fn World.sheet(self) -> Text {
   List
     .filled_by(@orders.size, at => { "{at + 1}: {@orders[at].map(sail => "={sail}").join(" ")}\n" })
     .join("")
+}
+
+// The officer mentions no more boats than the finishers and those that a sheet may be naming.
+pub fn Heat.ruling_for(self, answer: Answer) -> Text {
+  absent = answer.boats.filter(sail => not answer.finished.has(sail))
+  named = absent.filter(sail => (@ann + @bob).any(word => boats_for(word).has(sail)))
+  mentioned = if answer.finished.is_empty() { absent } else { named }
+  (answer.finished + mentioned.map(sail => "{sail} DNF")).join(", ")
 }
 
 // Makes heats from lines such as "142 5 | 5 142", or "142 5" if the sheets agree.

@@ -24,7 +24,13 @@ pub data Listed {
 
 pub data Row { rank: Bounds, sail: Text, total: Bounds, cells: List<Cell> }
 
-pub data Cell { race: Int, places: Bounds?, may_not_finish: Bool, is_dropped: Bool }
+pub data Cell {
+  race: Int,
+  places: Bounds?,
+  may_not_finish: Bool,
+  is_disqualified: Bool,
+  is_dropped: Bool,
+}
 
 pub data OrderLine { race: Int, groups: List<Group> }
 
@@ -41,7 +47,9 @@ pub fn read_report(report: Str) -> Printed {
       .map(line => read_prize(line)),
     disputes: read_disputes(report),
     rows: series[1..footer].map(line => read_row(line, races)),
-    unsure_races: series[footer + 1..].map(line => number(line.words().list()[1])),
+    unsure_races: series[footer + 1..]
+      .filter(line => not line.starts_with("DSQ"))
+      .map(line => number(line.words().list()[1])),
     orders: section(report, "FINISHING ORDERS")
       .filter(line => line.starts_with("Race"))
       .map(line => read_order(line)),
@@ -114,13 +122,14 @@ fn read_row(line: Str, races: [Int]) -> Row {
   }
 }
 
-// As in "3", "(2-4)", "3/DNF" or "DNF".
+// As in "3", "(2-4)", "3/DNF", "DNF" or "DSQ".
 fn read_cell(word: Str, race: Int) -> Cell {
   inside = word.trim_prefix("(").trim_suffix(")")
   Cell {
     race,
-    places: if inside == "DNF" { none } else { read_bounds(inside.trim_suffix("/DNF")) },
+    places: if inside is "DNF" | "DSQ" { none } else { read_bounds(inside.trim_suffix("/DNF")) },
     may_not_finish: inside.ends_with("DNF"),
+    is_disqualified: inside == "DSQ",
     is_dropped: inside != word,
   }
 }
