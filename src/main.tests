@@ -542,8 +542,8 @@ fn check_rulings(take heats: List<Heat>, prize_count: Int, pick: Int, calls: [Ca
     }
   }
 
-  sailed = heats.filter(heat => heat.outcomes().any(order => not order.is_empty()))
-  audit.check_report(text, sailed, prize_count)
+  heats.retain(heat => heat.answers.is_empty() or heat.outcomes() != [[]])
+  audit.check_report(text, heats, prize_count)
 }
 
 // The race and the boats that the call is about, if the report has any that it could be.
@@ -579,4 +579,10 @@ test "the same holds with numbers that look alike or are repeated" with scenario
   with_day("", "", () => {
     for pick in [0, 1, 2, 7, 100] { check_rulings(heats, 2, pick, calls[..2 + pick % 3]) }
   })
+}
+
+// The model can't read three 42s, so by it nobody finished. But only a ruling strikes a race out.
+test "a race stays in doubt until it's ruled on" with scenarios {
+  heats = model.heats_of(["42 7 42 42 7 6 05 | ", "142 5"])
+  with_day("", "", () => check_rulings(heats, 1, 0, [Call.settle(0)][..each(0, 1)]))
 }
