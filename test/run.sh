@@ -27,6 +27,13 @@ expect_exit 0 "$PROGRAM" entries corrected bob --prizes 1
 expect_line '1st  settled  142 Kestrel (3 points)'
 expect_line 'No dispute can change the prizes.'
 
+# A ruling does the same, and leaves the sheets alone.
+printf '2: 142\n' > rulings
+expect_exit 0 "$PROGRAM" entries ann bob --prizes 1 --rulings rulings
+expect_line '1st  settled  142 Kestrel (3 points)'
+expect_line "Race 2: 142 finished. 242 didn't finish."
+expect_exit 2 "$PROGRAM" entries ann bob --rulings .
+
 # One sheet under two names isn't two witnesses.
 ln -s ann link
 expect_exit 2 "$PROGRAM" entries ann link

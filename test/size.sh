@@ -34,3 +34,26 @@ for slips in 1000 50 4; do
   [ "$(grep -c '^Race [0-9]*:' out)" = "$races" ]
   echo "each slip 1 time in $slips: $(( $(date +%s) - start )) s, $(wc -c < out) bytes"
 done
+
+# Every pair is swapped on one sheet and then ruled on, and one boat of each is disqualified.
+awk -v boats="$boats" -v races="$races" 'BEGIN {
+  for (race = 1; race <= races; race++) {
+    printf "%d:", race > "ann"
+    printf "%d:", race > "bob"
+    for (n = 0; n + 1 < boats; n += 2) {
+      one = 1000 + (n + race) % boats
+      other = 1000 + (n + 1 + race) % boats
+      printf " %d %d", one, other > "ann"
+      printf " %d %d", other, one > "bob"
+      printf "%d: %d DSQ\n%d: %d %d\n", race, one, race, one, other > "rulings"
+    }
+    print "" > "ann"
+    print "" > "bob"
+  }
+}'
+
+start=$(date +%s)
+"$PROGRAM" entries ann bob --rulings rulings > out
+[ "$(grep -c 'is disqualified' out)" = "$(( boats / 2 * races ))" ]
+grep -qx 'No dispute can change the prizes.' out
+echo "$(wc -l < rulings) rulings: $(( $(date +%s) - start )) s"
