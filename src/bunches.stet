@@ -165,7 +165,7 @@ pub spec fn is_well_counted(lines: Lines, bunch: Bunch, boat_count: Int) -> Bool
 pub fn split(lines: Lines, boat_count: Size) -> List<Bunch> {
   claim are_in_order(lines, result)
   claim lead_up_to(result, Cut { a: lines.a.size, b: lines.b.size })
-  claim every bunch in result { is_stretch(lines, bunch) }
+  claim every bunch in result { is_stretch(lines, bunch) and bunch.ruled_order is none }
   claim if are_consistent(lines, boat_count) {
     every bunch in result { is_well_counted(lines, bunch, boat_count) }
   }
@@ -218,7 +218,7 @@ fn confirmed_boats(lines: Lines, boat_count: Size) -> List<Confirmed> {
 fn bunch_between(start: Cut, end: Cut, confirmed: [Confirmed], survey: Survey) -> Bunch {
   require start.a <= end.a
   proved require survey.is_of(confirmed), is_clean(survey.lines, start), is_clean(survey.lines, end)
-  claim result.start == start and result.end == end
+  claim result.start == start and result.end == end and result.ruled_order is none
   claim is_stretch(survey.lines, result)
   claim if are_consistent(survey.lines, survey.reach_a.size) {
     is_well_counted(survey.lines, result, survey.reach_a.size)

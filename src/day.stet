@@ -6,7 +6,10 @@ import ./bunches { Lines }
 import ./disputes { Dispute, agree_on, have_same_winners, is_scored, is_settlement }
 import ./input { Entrant, Rulings, Sheet, Written }
 import ./numbers { could_have_seen, could_mean, is_right, surely_writes }
-import ./places { Race, allows, finishers, is_possible, is_well_formed, puts_ahead, stays_ahead }
+import ./places {
+  TrueFinish, Race, allows, is_true_of_race, finishers, is_possible, is_well_formed, puts_ahead,
+  stays_ahead,
+}
 import ./rulings
 import ./series {
   Series, are_possible, are_scores, are_within, holds_rank, is_true_of, is_true_series, net_total,
@@ -78,12 +81,12 @@ pub spec fn is_fair(race: Race, a: [Written], b: [Written], entrants: [Entrant])
 
 // `truth` has the boats that crossed in each race, and one volunteer or the other got each right.
 // A day on which no entrant finished has no prizes.
-pub spec fn could_have_happened(day: Day, truth: [List<Int>]) -> Bool {
-  (any seen in truth { finishers(seen, day.entrants.size) > 0 })
+pub spec fn could_have_happened(day: Day, truth: [TrueFinish]) -> Bool {
+  (any finish in truth { finishers(finish.seen, day.entrants.size) > 0 })
     and truth.size == day.race_numbers.size
     and every at, number in day.race_numbers {
-      could_have_seen(line_on(day.a.sheet, number), day.entrants, truth[at])
-        or could_have_seen(line_on(day.b.sheet, number), day.entrants, truth[at])
+      could_have_seen(line_on(day.a.sheet, number), day.entrants, truth[at].seen)
+        or could_have_seen(line_on(day.b.sheet, number), day.entrants, truth[at].seen)
     }
 }
 
@@ -125,7 +128,7 @@ pub fn Day.new(
   // If one volunteer or the other got each race right, the series and its prizes are true.
   claim if succeeds { result.series.prizes.size == min(prize_count, entrants.size) }
   claim if succeeds and typed == Rulings {} {
-    every truth: [List<Int>] {
+    every truth: [TrueFinish] {
       if could_have_happened(result, truth) { is_true_series(result.series, truth, entrants.size) }
     }
   }
@@ -133,8 +136,8 @@ pub fn Day.new(
   // The disputes that are said to bear on a prize decide it, so one that can wait can't change it.
   claim if succeeds and typed == Rulings {} {
     every place in 1..=result.series.prizes.size {
-      every one: [List<Int>] {
-        every other: [List<Int>] {
+      every one: [TrueFinish] {
+        every other: [TrueFinish] {
           if could_have_happened(result, one)
               and could_have_happened(result, other)
               and agree_on(result.disputes, place, one, other) {
@@ -170,10 +173,10 @@ pub fn Day.new(
   }
 
   prove is_scored(day.races, day.series)
-  prove every truth: [List<Int>] {
+  prove every truth: [TrueFinish] {
     if could_have_happened(day, truth) { is_settlement(truth, day.races, day.series) }
   } by {
-    prove every at, race in day.races { allows(race, truth[at], entrants.size) }
+    prove every at, race in day.races { is_true_of_race(race, truth[at], entrants.size) }
     series_is_true(day.races, day.series, truth, entrants.size)
   }
 

@@ -5,8 +5,8 @@ part proofs/disputes
 import ./bunches { Bunch, is_sound }
 import ./numbers { Boat, every_boat }
 import ./places {
-  Race, allows, crossed, finishers, is_well_formed, keeps_to, place_in_bunch, place_inside,
-  true_score,
+  TrueFinish, Race, crossed, finishers, is_true_of_race, is_well_formed, keeps_to, place_in_bunch,
+  place_inside, true_score,
 }
 import ./series {
   Points, Range, Series, are_possible, are_ranks, are_scores, are_within, true_points, net_total,
@@ -39,14 +39,14 @@ pub spec fn went_alike(bunch: Bunch, one: [Int], other: [Int]) -> Bool {
 pub spec fn agree_on(
   disputes: [Dispute],
   place: Int,
-  one: [List<Int>],
-  other: [List<Int>],
+  one: [TrueFinish],
+  other: [TrueFinish],
 ) -> Bool {
   every dispute in disputes {
     if not dispute.can_wait() and dispute.prizes.has(place) {
       dispute.race < one.size
         and dispute.race < other.size
-        and went_alike(dispute.bunch, one[dispute.race], other[dispute.race])
+        and went_alike(dispute.bunch, one[dispute.race].placed(), other[dispute.race].placed())
     }
   }
 }
@@ -54,8 +54,8 @@ pub spec fn agree_on(
 // The same boat wins the place on both days, or the same boats tie for it.
 pub spec fn have_same_winners(
   place: Int,
-  one: [List<Int>],
-  other: [List<Int>],
+  one: [TrueFinish],
+  other: [TrueFinish],
   boat_count: Int,
 ) -> Bool {
   every boat in 0..boat_count {
@@ -65,11 +65,11 @@ pub spec fn have_same_winners(
 }
 
 // `truth` settles each bunch in some way that it allows for, and so has scores that are in range.
-pub spec fn is_settlement(truth: [List<Int>], races: [Race], scored: Series) -> Bool {
+pub spec fn is_settlement(truth: [TrueFinish], races: [Race], scored: Series) -> Bool {
   boat_count = scored.ranks.size
   truth.size == races.size
     and series.is_true_series(scored, truth, boat_count)
-    and every at, race in races { allows(race, truth[at], boat_count) }
+    and every at, race in races { is_true_of_race(race, truth[at], boat_count) }
 }
 
 pub spec fn is_scored(races: [Race], scored: Series) -> Bool {
@@ -86,8 +86,8 @@ pub spec fn is_scored(races: [Race], scored: Series) -> Bool {
 pub fn find(races: [Race], scored: Series) -> List<Dispute> {
   // The disputes that are said to bear on a prize decide it, however the others are settled.
   claim every place in 1..=scored.prizes.size {
-    every one: [List<Int>] {
-      every other: [List<Int>] {
+    every one: [TrueFinish] {
+      every other: [TrueFinish] {
         if is_scored(races, scored)
             and is_settlement(one, races, scored)
             and is_settlement(other, races, scored)

@@ -59,6 +59,17 @@ pub spec fn finishers(seen: [Int], boat_count: Int) -> Int {
   seen.count(boat => 0 <= boat < boat_count)
 }
 
+// How a race really went: the boats that crossed, in order, and those that were then disqualified.
+pub spec data TrueFinish { seen: List<Int>, disqualified: List<Boat> }
+
+pub spec fn TrueFinish.placed(self) -> [Int] {
+  @seen.filter(boat => not is_among(@disqualified, boat))
+}
+
+pub spec fn is_among(boats: [Boat], boat: Int) -> Bool {
+  any each in boats { each == boat }
+}
+
 // A boat scores its place, or one more than the number of entrants if it didn't finish.
 pub spec fn true_score(seen: [Int], boat: Int, boat_count: Int) -> Int {
   if seen.find(boat) is some(at) { 1 + finishers(seen[..at], boat_count) } else { boat_count + 1 }
@@ -108,6 +119,22 @@ pub spec fn allows(race: Race, seen: [Int], boat_count: Int) -> Bool {
     and keeps_to(race.bunches, seen, race.placings.size)
 }
 
+// The race allows for the boats that took a place, and a disqualified boat is enough for it to
+// count.
+pub spec fn is_true_of_race(race: Race, finish: TrueFinish, boat_count: Int) -> Bool {
+  allows(race, finish.placed(), boat_count)
+    and (finishers(finish.seen, boat_count) > 0)
+      == (race.disqualified.size > 0 or finishers(finish.placed(), boat_count) > 0)
+}
+
+// Each of the bunch's boats finished, and has just one place in it.
+pub spec fn is_decided(bunch: Bunch) -> Bool {
+  bunch.fewest_extra == bunch.most_extra and every boat: Boat {
+    placing = place_in_bunch(bunch, boat)
+    if bunch.holds(boat) { placing.surely_finished and placing.best == placing.worst }
+  }
+}
+
 pub spec fn either_is_right(lines: Lines, seen: [Int], boat_count: Int) -> Bool {
   are_consistent(lines, boat_count)
     and (is_right(lines.a, seen, boat_count) or is_right(lines.b, seen, boat_count))
@@ -118,6 +145,7 @@ pub spec fn is_well_formed(race: Race, boat_count: Int) -> Bool {
   race.placings.size == boat_count
     and are_separate(race.bunches)
     and (every bunch in race.bunches { is_sound(bunch, boat_count) })
+    and (every bunch in race.bunches { bunch.ruled_order is none or is_decided(bunch) })
     and every boat, placing in race.placings {
       placing is none or any bunch in race.bunches { bunch.holds(boat) }
     }
@@ -125,6 +153,7 @@ pub spec fn is_well_formed(race: Race, boat_count: Int) -> Bool {
 
 pub fn merge(lines: Lines, boat_count: Size) -> Race {
   claim result.lines == lines and result.placings.size == boat_count
+  claim result.disqualified.size == 0
   claim if are_consistent(lines, boat_count) { is_well_formed(result, boat_count) }
   claim every boat in 0..boat_count {
     if are_consistent(lines, boat_count) { is_possible(result.placings[boat], boat_count) }

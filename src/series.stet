@@ -3,7 +3,7 @@
 part proofs/series
 
 import ./numbers { Boat, every_boat }
-import ./places { Placing, Race, finishers, is_possible, true_score }
+import ./places { TrueFinish, Placing, Race, finishers, is_possible, true_score }
 
 // Of points or of ranks. Lower is better.
 pub data Range { best: Int, worst: Int }
@@ -300,22 +300,24 @@ pub spec fn wins_outright(totals: [Int], boat: Int, place: Int) -> Bool {
     and totals.count(total => total == totals[boat]) == 1
 }
 
-// A race that no entrant finished wasn't sailed, and scores 0.
-pub spec fn true_points(seen: [Int], boat: Int, boat_count: Int) -> Int {
-  if finishers(seen, boat_count) == 0 { 0 } else { true_score(seen, boat, boat_count) }
+// A race that no entrant finished wasn't sailed, and scores 0. A disqualified boat did finish, but
+// takes no place.
+pub spec fn true_points(finish: TrueFinish, boat: Int, boat_count: Int) -> Int {
+  if finishers(finish.seen, boat_count) == 0 { return 0 }
+  true_score(finish.placed(), boat, boat_count)
 }
 
-pub spec fn true_scores(truth: [List<Int>], boat: Int, boat_count: Int) -> [Int] {
-  truth.map(seen => true_points(seen, boat, boat_count))
+pub spec fn true_scores(truth: [TrueFinish], boat: Int, boat_count: Int) -> [Int] {
+  truth.map(finish => true_points(finish, boat, boat_count))
 }
 
-pub spec fn true_totals(truth: [List<Int>], boat_count: Int) -> [Int] {
+pub spec fn true_totals(truth: [TrueFinish], boat_count: Int) -> [Int] {
   range_list(0, boat_count).map(boat => net_total(true_scores(truth, boat, boat_count)))
 }
 
 // Each boat's true scores, total and rank are in their ranges, and each prize is as it's said to
 // be.
-pub spec fn is_true_series(scored: Series, truth: [List<Int>], boat_count: Int) -> Bool {
+pub spec fn is_true_series(scored: Series, truth: [TrueFinish], boat_count: Int) -> Bool {
   totals = true_totals(truth, boat_count)
   scored.points.size == boat_count == scored.ranks.size
     and (every boat, points in scored.points {

@@ -2,15 +2,15 @@
 
 part of day
 
-proof fn series_is_true(races: [Race], scored: Series, truth: [List<Int>], boat_count: Size) {
+proof fn series_is_true(races: [Race], scored: Series, truth: [TrueFinish], boat_count: Size) {
   require truth.size == races.size
   require every at, race in races {
     is_well_formed(race, boat_count)
-      and allows(race, truth[at], boat_count)
+      and is_true_of_race(race, truth[at], boat_count)
       and every placing in race.placings { is_possible(placing, boat_count) }
   }
 
-  require any seen in truth { finishers(seen, boat_count) > 0 }
+  require any finish in truth { finishers(finish.seen, boat_count) > 0 }
 
   require scored.points.size == boat_count,
     scored.totals.size == boat_count,
@@ -41,7 +41,7 @@ proof fn series_is_true(races: [Race], scored: Series, truth: [List<Int>], boat_
   claim is_true_series(scored, truth, boat_count)
 
   prove every at, race in races {
-    if race.is_surely_sailed() { finishers(truth[at], boat_count) > 0 }
+    if race.is_surely_sailed() { finishers(truth[at].seen, boat_count) > 0 }
   } by {
     places.sure_race_has_finishers(race, truth[at], boat_count)
   }

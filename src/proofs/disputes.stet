@@ -115,8 +115,8 @@ proof fn listed_disputes_decide(
   scored: Series,
   disputes: [Dispute],
   place: Int,
-  one: [List<Int>],
-  other: [List<Int>],
+  one: [TrueFinish],
+  other: [TrueFinish],
 ) {
   require is_scored(races, scored),
     is_settlement(one, races, scored),
@@ -140,7 +140,7 @@ proof fn listed_disputes_decide(
         if race.is_surely_sailed() {
           places.sure_race_has_finishers(race, one[at], boat_count)
           places.sure_race_has_finishers(race, other[at], boat_count)
-          score_is_decided(race, at, scored, boat, one[at], other[at])
+          score_is_decided(race, at, scored, boat, one[at].placed(), other[at].placed())
         } else {
           whole_race_is_decided(race, boat, one[at], other[at], boat_count)
         }
@@ -189,15 +189,23 @@ proof fn score_is_decided(
 }
 
 // If each bunch went alike, the race was sailed on both days or on neither.
-proof fn whole_race_is_decided(race: Race, boat: Boat, one: [Int], other: [Int], boat_count: Size) {
+proof fn whole_race_is_decided(
+  race: Race,
+  boat: Boat,
+  first: TrueFinish,
+  second: TrueFinish,
+  boat_count: Size,
+) {
   require is_well_formed(race, boat_count), not race.is_surely_sailed(), boat < boat_count
-  require allows(race, one, boat_count), allows(race, other, boat_count)
+  require is_true_of_race(race, first, boat_count), is_true_of_race(race, second, boat_count)
   require every bunch in race.bunches {
-    if bunch.is_disputed() { went_alike(bunch, one, other) }
+    if bunch.is_disputed() { went_alike(bunch, first.placed(), second.placed()) }
   }
 
-  claim true_points(one, boat, boat_count) == true_points(other, boat, boat_count)
+  claim true_points(first, boat, boat_count) == true_points(second, boat, boat_count)
 
+  one = first.placed()
+  other = second.placed()
   prove every bunch in race.bunches { crossed(bunch, one) == crossed(bunch, other) }
 
   // On each day, the race was sailed just if some bunch had a finisher.

@@ -353,9 +353,9 @@ proof fn count_into<T: Exact>(
   pigeonhole(xs.filter(f), key, keys.filter(g))
 }
 
-pub proof fn sure_race_has_finishers(race: Race, seen: [Int], boat_count: Size) {
-  require is_well_formed(race, boat_count), allows(race, seen, boat_count)
-  claim if race.is_surely_sailed() { finishers(seen, boat_count) > 0 }
+pub proof fn sure_race_has_finishers(race: Race, finish: TrueFinish, boat_count: Size) {
+  require is_well_formed(race, boat_count), is_true_of_race(race, finish, boat_count)
+  claim if race.is_surely_sailed() { finishers(finish.seen, boat_count) > 0 }
 }
 
 pub proof fn finishers_are_in_bunches(race: Race, seen: [Int], boat_count: Size) {
