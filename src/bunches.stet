@@ -35,9 +35,23 @@ pub fn Bunch.is_disputed(self) -> Bool {
   @ruled_order is none and (@confirmed.size + @doubtful.size > 1 or @fewest_extra < @most_extra)
 }
 
+// These boats are its finishers, and both its lines have them in this order.
+pub spec fn Bunch.has_just(self, boats: [Boat]) -> Bool {
+  @confirmed.size == boats.size
+    and @doubtful.size == 0
+    and @fewest_extra == 0
+    and @most_extra == 0
+    and every at, each in @confirmed {
+      each.boat == boats[at] and each.a.first == at and each.a.last == at and each.b == each.a
+    }
+}
+
 // The officer's order stands in for both lines, so each of its boats has one place. A disqualified
 // boat crossed, but takes no place.
 pub fn Bunch.ruled(self, order: [Boat], disqualified: [Boat]) -> Bunch {
+  claim result.ruled_order is some(crossed) and crossed == order
+  claim result.has_just(order.filter(boat => not disqualified.has(boat)))
+
   placed = order.filter(boat => not disqualified.has(boat))
   confirmed = List.filled_by(placed.size, at => {
     span = Span { first: at, last: at }

@@ -1,6 +1,6 @@
 // Merges the two lines of a race into a range of places for each boat.
 
-part proofs/places, proofs/true_place
+part proofs/places, proofs/ruled, proofs/true_place
 
 import ./bunches {
   Bunch, Confirmed, Lines, are_consistent, are_in_order, are_separate, is_sound, is_stretch,
@@ -151,10 +151,134 @@ pub spec fn is_well_formed(race: Race, boat_count: Int) -> Bool {
     }
 }
 
+// The ranges of places are those that the bunches give.
+pub spec fn is_placed(race: Race, boat_count: Int) -> Bool {
+  race.placings.size == boat_count and every boat, placing in race.placings {
+    placing == place_in_race(race.bunches, boat)
+      and (placing is not none) == any bunch in race.bunches { bunch.holds(boat) }
+  }
+}
+
+// The race is as the sheets alone have it.
+pub spec fn is_unruled(race: Race, boat_count: Int) -> Bool {
+  is_well_formed(race, boat_count)
+    and is_placed(race, boat_count)
+    and race.disqualified.size == 0
+    and every bunch in race.bunches { bunch.ruled_order is none }
+}
+
+pub spec fn precedes_in<T: Exact>(order: [T], leader: T, follower: T) -> Bool {
+  any late in 0..order.size {
+    any early in 0..late {
+      identical(order[early], leader) and identical(order[late], follower)
+    }
+  }
+}
+
+// The sheets don't rule out that just these of the bunch's boats finished, in this order.
+pub spec fn is_allowed(bunch: Bunch, order: [Boat]) -> Bool {
+  order.all_distinct(boat => boat)
+    and (every boat in order { bunch.holds(boat) })
+    and fits_sheets(bunch, order)
+}
+
+pub spec fn fits_sheets(bunch: Bunch, order: [Boat]) -> Bool {
+  bunch.confirmed.size + bunch.fewest_extra <= order.size <= bunch.confirmed.size + bunch.most_extra
+    and (every each in bunch.confirmed { order.has(each.boat) })
+    and every front in bunch.confirmed {
+      every back in bunch.confirmed {
+        if is_ahead(front, back) { precedes_in(order, front.boat, back.boat) }
+      }
+    }
+}
+
+// The bunch is as it was, or has an order that it allowed. No disqualified boat takes a place.
+pub spec fn is_ruled_from(after: Bunch, before: Bunch, disqualified: [Boat]) -> Bool {
+  match after.ruled_order {
+    some(order) =>
+      is_allowed(before, order) and after.has_just(order.filter(boat => not disqualified.has(boat)))
+    none => after == before and every boat in disqualified { not before.holds(boat) }
+  }
+}
+
+pub spec fn follows_from(after: Race, before: Race, boat_count: Int) -> Bool {
+  is_placed(after, boat_count)
+    and shows_disqualified(after)
+    and after.bunches.size == before.bunches.size
+    and every at, bunch in after.bunches {
+      is_ruled_from(bunch, before.bunches[at], after.disqualified)
+    }
+}
+
+// `seen` can be cut into one outcome for each bunch.
+pub spec fn goes_by_bunches(race: Race, seen: [Int], boat_count: Int) -> Bool {
+  opaque
+  are_distinct(seen)
+    and are_outcomes(
+      race.bunches,
+      ends_on(race.lines, race.bunches, seen, boat_count),
+      seen,
+      boat_count,
+    )
+}
+
+// Of the bunch's boats, just these were seen to cross, in this order.
+pub spec fn crossed_as(bunch: Bunch, order: [Boat], seen: [Int]) -> Bool {
+  seen.filter(boat => bunch.holds(boat)) == order.map(boat => Int(boat))
+}
+
+// Each bunch that's ruled on crossed in the order that it's given.
+pub spec fn bears_out(seen: [Int], after: Race, before: Race) -> Bool {
+  after.bunches.size == before.bunches.size and every at, bunch in after.bunches {
+    if bunch.ruled_order is some(order) and before.bunches[at].is_disputed() {
+      crossed_as(before.bunches[at], order, seen)
+    }
+  }
+}
+
+// Each disqualified boat is in the finishing order.
+pub spec fn shows_disqualified(race: Race) -> Bool {
+  every boat in race.disqualified {
+    any bunch in race.bunches { crosses_in(bunch, boat) }
+  }
+}
+
+// The finishing order shows the boat in this bunch.
+pub spec fn crosses_in(bunch: Bunch, boat: Boat) -> Bool {
+  if bunch.ruled_order is some(order) { order.has(boat) } else { bunch.holds(boat) }
+}
+
+// The leader crosses first, and has the better place unless one of the two is disqualified.
+pub spec fn keeps_ahead(race: Race, leader: Boat, follower: Boat) -> Bool {
+  leader < race.placings.size
+    and follower < race.placings.size
+    and (any late, bunch in race.bunches {
+      any early in 0..=late {
+        crosses_in(race.bunches[early], leader)
+          and crosses_in(bunch, follower)
+          and if early == late and bunch.ruled_order is some(order) {
+            precedes_in(order, leader, follower)
+          }
+      }
+    })
+    and (race.disqualified.has(leader)
+      or race.disqualified.has(follower)
+      or stays_ahead(race.placings[leader], race.placings[follower]))
+}
+
+// Both boats are confirmed, and the leader is in an earlier bunch, or is ahead in the same one.
+pub spec fn is_before(race: [Bunch], leader: Boat, follower: Boat) -> Bool {
+  early = race.find_where(bunch => bunch.confirms(leader)) else return false
+  late = race.find_where(bunch => bunch.confirms(follower)) else return false
+  front = race[early].confirmed.first_where(each => each.boat == leader) else return false
+  back = race[late].confirmed.first_where(each => each.boat == follower) else return false
+  early < late or (early == late and is_ahead(front, back))
+}
+
 pub fn merge(lines: Lines, boat_count: Size) -> Race {
   claim result.lines == lines and result.placings.size == boat_count
-  claim result.disqualified.size == 0
-  claim if are_consistent(lines, boat_count) { is_well_formed(result, boat_count) }
+  claim (result.bunches.size == 0) == (lines.a.size == 0 and lines.b.size == 0)
+  claim if are_consistent(lines, boat_count) { is_unruled(result, boat_count) }
   claim every boat in 0..boat_count {
     if are_consistent(lines, boat_count) { is_possible(result.placings[boat], boat_count) }
   } by {
@@ -181,6 +305,15 @@ pub fn merge(lines: Lines, boat_count: Size) -> Race {
     }
   }
 
+  // Then that line also falls into an outcome for each bunch, which is what a ruling picks.
+  claim every seen: [Int] {
+    if either_is_right(lines, seen, boat_count) { goes_by_bunches(result, seen, boat_count) }
+  } by {
+    if either_is_right(lines, seen, boat_count) {
+      right_line_has_outcomes(lines, result.bunches, seen, boat_count)
+    }
+  }
+
   // Then the race also went as its bunches allow, so that each can be settled by itself.
   claim every seen: [Int] {
     if either_is_right(lines, seen, boat_count) { keeps_to(result.bunches, seen, boat_count) }
@@ -200,7 +333,8 @@ pub fn merge(lines: Lines, boat_count: Size) -> Race {
   claim every leader in 0..boat_count {
     every follower in 0..boat_count {
       if puts_ahead(lines.a, leader, follower) and puts_ahead(lines.b, leader, follower) {
-        stays_ahead(result.placings[leader], result.placings[follower])
+        is_before(result.bunches, leader, follower)
+          and stays_ahead(result.placings[leader], result.placings[follower])
       }
     }
   } by {
@@ -216,6 +350,9 @@ pub fn Race.new(
   disqualified: [Boat],
   boat_count: Size,
 ) -> Race {
+  claim result.lines == lines and result.bunches == old race and result.disqualified == disqualified
+  claim is_placed(result, boat_count)
+
   placings = List.filled_by(boat_count, boat => place_in_race(race, boat))
   Race { lines, bunches: race, placings, disqualified }
 }

@@ -7,6 +7,7 @@ proof fn agreed_order_is_kept(lines: Lines, race: [Bunch], leader: Boat, followe
   require puts_ahead(lines.a, leader, follower), puts_ahead(lines.b, leader, follower)
   require any bunch in race { bunch.confirms(leader) }
   require any bunch in race { bunch.confirms(follower) }
+  claim is_before(race, leader, follower)
   claim stays_ahead(place_in_race(race, leader), place_in_race(race, follower))
 
   early = race.find_where(bunch => bunch.confirms(leader)) else return
@@ -15,7 +16,17 @@ proof fn agreed_order_is_kept(lines: Lines, race: [Bunch], leader: Boat, followe
   back = race[late].confirmed.first_where(each => each.boat == follower) else return
   prove is_ahead(front, back)
   prove early <= late
+  order_is_scored(race, leader, follower)
+}
 
+proof fn order_is_scored(race: [Bunch], leader: Boat, follower: Boat) {
+  require is_before(race, leader, follower)
+  claim stays_ahead(place_in_race(race, leader), place_in_race(race, follower))
+
+  early = race.find_where(bunch => bunch.confirms(leader)) else return
+  late = race.find_where(bunch => bunch.confirms(follower)) else return
+  front = race[early].confirmed.first_where(each => each.boat == leader) else return
+  back = race[late].confirmed.first_where(each => each.boat == follower) else return
   if early == late {
     order_inside(race[early].confirmed, front, back)
   } else {
