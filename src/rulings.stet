@@ -1,9 +1,14 @@
 // Checks the race officer's rulings against the sheets, and applies them.
 
-import ./bunches { Bunch }
+part proofs/rulings
+
+import ./bunches { Bunch, are_separate, is_sound }
 import ./input { Disqualification, Entrant, Rulings, Settlement }
 import ./numbers { Boat }
-import ./places { Race, is_ahead }
+import ./places {
+  Race, TrueFinish, bears_out, crossed_as, fits_sheets, follows_from, is_ahead, is_allowed,
+  is_among, is_ruled_from, is_unruled,
+}
 import ./wording { listed }
 
 pub data Refusal { line: Int, race: Int, objection: Objection }
@@ -51,11 +56,122 @@ pub fn Refusal.message(self, entrants: [Entrant]) -> Text {
   }
 }
 
+pub spec fn mentions(settlement: Settlement, boat: Int) -> Bool {
+  is_among(settlement.finished, boat) or is_among(settlement.unfinished, boat)
+}
+
+// It's about just the boats of this dispute, and gives an outcome that the sheets allow.
+pub spec fn settles(settlement: Settlement, bunch: Bunch) -> Bool {
+  bunch.is_disputed()
+    and settlement.finished.size + settlement.unfinished.size > 0
+    and (every boat: Boat { mentions(settlement, boat) == bunch.holds(boat) })
+    and is_allowed(bunch, settlement.finished)
+}
+
+// Each of the race's settlements is for one of its disputes, and no two are for the same.
+pub spec fn are_settlements(settlements: [Settlement], race_number: Int, race: Race) -> Bool {
+  every late, settlement in settlements {
+    if settlement.race == race_number {
+      any bunch in race.bunches {
+        settles(settlement, bunch) and every other in settlements[..late] {
+          other.race != race_number or not settles(other, bunch)
+        }
+      }
+    }
+  }
+}
+
+// The boat is in no dispute, or in one that's settled with it as a finisher.
+pub spec fn has_finished(
+  boat: Boat,
+  settlements: [Settlement],
+  race_number: Int,
+  race: Race,
+) -> Bool {
+  any bunch in race.bunches {
+    bunch.holds(boat)
+      and (not bunch.is_disputed() or any settlement in settlements {
+        settlement.race == race_number
+          and settles(settlement, bunch)
+          and settlement.finished.has(boat)
+      })
+  }
+}
+
+pub spec fn are_accepted(rulings: Rulings, race_number: Int, race: Race) -> Bool {
+  are_settlements(rulings.settlements, race_number, race)
+    and every each in rulings.disqualifications {
+      each.race != race_number or has_finished(each.boat, rulings.settlements, race_number, race)
+    }
+}
+
+// They say the same, though `accepted` may spell out more of the boats that didn't finish.
+pub spec fn are_as_typed(accepted: [Settlement], typed: [Settlement]) -> Bool {
+  accepted.size == typed.size and every at, each in accepted {
+    each.line == typed[at].line
+      and each.race == typed[at].race
+      and each.finished == typed[at].finished
+      and every boat in typed[at].unfinished { each.unfinished.has(boat) }
+  }
+}
+
+pub spec fn disqualified_in(rulings: Rulings, race_number: Int) -> [Boat] {
+  rulings.disqualifications.filter(each => each.race == race_number).map(each => each.boat)
+}
+
+// The race went as its rulings say, and no other boat was disqualified.
+pub spec fn are_true(rulings: Rulings, race_number: Int, finish: TrueFinish) -> Bool {
+  finish.disqualified == disqualified_in(rulings, race_number)
+    and every each in rulings.settlements {
+      if each.race == race_number {
+        finish.seen.filter(boat => mentions(each, boat)) == each.finished.map(boat => Int(boat))
+      }
+    }
+}
+
+// A dispute has the order of the ruling that settles it, and stays open if there's none.
+pub spec fn is_settled_by(
+  after: Bunch,
+  before: Bunch,
+  settlements: [Settlement],
+  race_number: Int,
+) -> Bool {
+  (every each in settlements {
+    if each.race == race_number and settles(each, before) {
+      after.ruled_order is some(order) and order == each.finished
+    }
+  })
+    and (after.ruled_order is none
+      or not before.is_disputed()
+      or any each in settlements { each.race == race_number and settles(each, before) })
+}
+
+pub spec fn is_ruled_by(after: Race, before: Race, rulings: Rulings, race_number: Int) -> Bool {
+  follows_from(after, before, before.placings.size)
+    and after.lines == before.lines
+    and after.disqualified == disqualified_in(rulings, race_number)
+    and every at, bunch in after.bunches {
+      is_settled_by(bunch, before.bunches[at], rulings.settlements, race_number)
+    }
+}
+
 // Fails with a Refusal, or gives the rulings with all of each dispute's other boats as unfinished.
 // `races` are as the sheets alone have them.
 pub fn accept(typed: Rulings, race_numbers: [Int], races: [Race]) -> Rulings {
+  proved require races.size == race_numbers.size, race_numbers.all_distinct(number => number)
+  proved require every race in races { is_unruled(race, race.placings.size) }
+  claim if typed.is_empty() { succeeds }
+  claim if succeeds {
+    are_as_typed(result.settlements, typed.settlements)
+      and result.disqualifications == typed.disqualifications
+      and every at, race in races { are_accepted(result, race_numbers[at], race) }
+  }
+
   var settlements = List<Settlement>()
-  for ruling in typed.settlements {
+  for done, ruling in typed.settlements {
+    invariant are_as_typed(settlements, typed.settlements[..done])
+    invariant every at, race in races { are_settlements(settlements, race_numbers[at], race) }
+
     settlements.push(
       accept_settlement(ruling, find_race(ruling.race, race_numbers, races), settlements) catch e {
         fail Refusal { line: ruling.line, race: ruling.race, objection: e }
@@ -64,8 +180,14 @@ pub fn accept(typed: Rulings, race_numbers: [Int], races: [Race]) -> Rulings {
   }
 
   // These come second, since the line that settles a boat's dispute may be further down.
-  for at, ruling in typed.disqualifications {
-    earlier = typed.disqualifications[..at]
+  for done, ruling in typed.disqualifications {
+    invariant every each in typed.disqualifications[..done] {
+      every at, race in races {
+        each.race != race_numbers[at] or has_finished(each.boat, settlements, each.race, race)
+      }
+    }
+
+    earlier = typed.disqualifications[..done]
     check_disqualification(
       ruling,
       find_race(ruling.race, race_numbers, races),
@@ -84,8 +206,18 @@ fn find_race(number: Int, race_numbers: [Int], races: [Race]) -> read Race {
 }
 
 fn accept_settlement(typed: Settlement, race: Race, earlier: [Settlement]) -> Settlement {
+  proved require is_unruled(race, race.placings.size), are_settlements(earlier, typed.race, race)
+  claim if succeeds {
+    are_as_typed([result], [typed]) and any bunch in race.bunches {
+      settles(result, bunch)
+        and every other in earlier { other.race != typed.race or not settles(other, bunch) }
+    }
+  }
+
   mentioned = typed.finished + typed.unfinished
   for at, boat in mentioned {
+    invariant mentioned[..at].all_distinct(each => each)
+
     if mentioned[..at].has(boat) { fail Objection.repeated(boat) }
   }
 
@@ -99,11 +231,26 @@ fn accept_settlement(typed: Settlement, race: Race, earlier: [Settlement]) -> Se
 
   check_outcome(bunch, typed.finished)
   unfinished = bunch.doubtful.filter(boat => not typed.finished.has(boat)).sorted()
-  Settlement { ..typed, unfinished }
+  settlement = Settlement { ..typed, unfinished }
+  prove is_allowed(bunch, typed.finished)
+  prove every boat in typed.unfinished {
+    not typed.finished.has(boat) and bunch.holds(boat) and settlement.unfinished.has(boat)
+  }
+
+  prove every boat: Boat { mentions(settlement, boat) == bunch.holds(boat) }
+  prove settles(settlement, bunch)
+  settlement
 }
 
 // Gives the position of the one disputed bunch that has all these boats.
 fn find_dispute(race: Race, boats: [Boat]) -> Size {
+  claim if succeeds {
+    boats.size > 0
+      and result < race.bunches.size
+      and race.bunches[result].is_disputed()
+      and every boat in boats { race.bunches[result].holds(boat) }
+  }
+
   first = boats.first() else fail Objection.no_boats
   at = dispute_with(race, first)
   if boats.first_where(boat => not race.bunches[at].has(boat)) is some(other) {
@@ -125,7 +272,16 @@ fn is_named(race: Race, boat: Boat) -> Bool {
 
 // Fails if the sheets rule out that just these of the bunch's boats finished, in this order.
 fn check_outcome(bunch: Bunch, order: [Boat]) {
-  for back in bunch.confirmed {
+  proved require order.all_distinct(boat => boat)
+  claim succeeds == fits_sheets(bunch, order)
+
+  for done, back in bunch.confirmed {
+    invariant every each in bunch.confirmed[..done] {
+      order.find(each.boat) is some(at) and every front in bunch.confirmed {
+        if is_ahead(front, each) { not order[at..].has(front.boat) }
+      }
+    }
+
     at = order.find(back.boat) else fail Objection.surely_finished(back.boat)
     behind = Set.of(order[at..])
     overtaken =
@@ -144,6 +300,10 @@ fn check_disqualification(
   settlements: [Settlement],
   earlier: [Disqualification],
 ) {
+  proved require is_unruled(race, race.placings.size),
+    are_settlements(settlements, ruling.race, race)
+  claim if succeeds { has_finished(ruling.boat, settlements, ruling.race, race) }
+
   boat = ruling.boat
   if earlier.first_where(each => each.race == ruling.race and each.boat == boat) is some(other) {
     fail Objection.already_disqualified(boat, other.line)
@@ -152,6 +312,7 @@ fn check_disqualification(
   bunch = race.bunches.first_where(each => each.has(boat)) else fail Objection.did_not_finish(boat)
   if bunch.is_disputed() {
     settlement = settlement_of(bunch, ruling.race, settlements) else fail Objection.unsettled(boat)
+    proof first_boat_tells(settlement, race, bunch)
     if not settlement.finished.has(boat) { fail Objection.did_not_finish(boat) }
   }
 }
@@ -166,12 +327,27 @@ fn settlement_of(bunch: Bunch, race_number: Int, settlements: [Settlement]) -> r
 
 // Gives the race as it stands after the rulings, which have been accepted.
 pub fn apply(take race: Race, race_number: Int, rulings: Rulings) -> Race {
+  proved require is_unruled(race, race.placings.size), are_accepted(rulings, race_number, race)
+  claim is_ruled_by(result, old race, rulings, race_number)
+  claim if rulings.is_empty() { result == old race }
+
   settlements = rulings.settlements.filter(each => each.race == race_number)
   disqualified =
     rulings.disqualifications.filter(each => each.race == race_number).map(each => each.boat)
   if settlements.is_empty() and disqualified.is_empty() { return race }
 
   ruled = race.bunches.map(bunch => rule_on(bunch, race_number, settlements, disqualified))
+  prove every at, bunch in race.bunches {
+    is_ruled_from(ruled[at], bunch, disqualified)
+      and is_settled_by(ruled[at], bunch, rulings.settlements, race_number)
+  } by {
+    prove every each in settlements { begins_in(each, bunch) == settles(each, bunch) } by {
+      first_boat_tells(each, race, bunch)
+    }
+
+    prove are_for(settlements, bunch, race_number, disqualified)
+  }
+
   Race(race.lines, ruled, disqualified, race.placings.size)
 }
 
@@ -181,6 +357,16 @@ fn rule_on(
   settlements: [Settlement],
   disqualified: [Boat],
 ) -> Bunch {
+  claim every boat_count: Size {
+    if is_sound(bunch, boat_count) and are_for(settlements, bunch, race_number, disqualified) {
+      is_ruled_from(result, bunch, disqualified)
+        and is_settled_by(result, bunch, settlements, race_number)
+        and every boat in disqualified {
+          if bunch.holds(boat) { places.crosses_in(result, boat) }
+        }
+    }
+  }
+
   if settlement_of(bunch, race_number, settlements) is some(settlement) {
     bunch.ruled(settlement.finished, disqualified)
   } else if disqualified.any(boat => bunch.has(boat)) {
