@@ -7,10 +7,10 @@ import ./disputes { Dispute, agree_on, have_same_winners, is_scored, is_settleme
 import ./input { Entrant, Rulings, Sheet, Written }
 import ./numbers { could_have_seen, could_mean, is_right, surely_writes }
 import ./places {
-  TrueFinish, Race, allows, is_true_of_race, finishers, is_possible, is_well_formed, puts_ahead,
-  stays_ahead,
+  Race, TrueFinish, finishers, goes_by_bunches, is_before, is_possible, is_true_of_race, is_unruled,
+  is_well_formed, keeps_ahead, puts_ahead,
 }
-import ./rulings
+import ./rulings { are_accepted, are_as_typed, are_true, disqualified_in, is_ruled_by }
 import ./series {
   Series, are_possible, are_scores, are_within, holds_rank, is_true_of, is_true_series, net_total,
   true_scores, true_totals,
@@ -53,40 +53,87 @@ pub spec fn writes_ahead(line: [Written], entrants: [Entrant], leader: Int, foll
     }
 }
 
-// What's true of a race that was worked out from these two lines, as they were written.
-pub spec fn is_fair(race: Race, a: [Written], b: [Written], entrants: [Entrant]) -> Bool {
+// What's true of a race that was worked out from these two lines, as they were written, and then
+// ruled on.
+pub spec fn is_fair(
+  race: Race,
+  a: [Written],
+  b: [Written],
+  entrants: [Entrant],
+  ruled: Rulings,
+  number: Int,
+) -> Bool {
   opaque
   boat_count = entrants.size
   is_well_formed(race, boat_count)
     and (every placing in race.placings { is_possible(placing, boat_count) })
+    and race.disqualified == disqualified_in(ruled, number)
     // A boat placed ahead of another on both sheets always stays ahead.
     and (every leader in 0..boat_count {
       every follower in 0..boat_count {
         if writes_ahead(a, entrants, leader, follower)
             and writes_ahead(b, entrants, leader, follower) {
-          stays_ahead(race.placings[leader], race.placings[follower])
+          keeps_ahead(race, leader, follower)
         }
       }
     })
-    and every seen: [Int] {
+    and (every seen: [Int] {
       // Nothing is guessed: whatever a volunteer saw, it's a way to read their line.
       (if could_have_seen(a, entrants, seen) { is_right(race.lines.a, seen, boat_count) })
         and (if could_have_seen(b, entrants, seen) { is_right(race.lines.b, seen, boat_count) })
-        // If either volunteer got the race right, every boat's true place is in its range.
-        and if could_have_seen(a, entrants, seen) or could_have_seen(b, entrants, seen) {
-          allows(race, seen, boat_count)
-        }
+    })
+    // If either volunteer got the race right and the rulings are true, every boat's true place is
+    // in its range.
+    and every finish: TrueFinish {
+      if could_be_true(finish, a, b, entrants, ruled, number) {
+        is_true_of_race(race, finish, boat_count)
+      }
     }
 }
 
-// `truth` has the boats that crossed in each race, and one volunteer or the other got each right.
-// A day on which no entrant finished has no prizes.
+// One volunteer or the other got the race right, and its rulings are true.
+pub spec fn could_be_true(
+  finish: TrueFinish,
+  a: [Written],
+  b: [Written],
+  entrants: [Entrant],
+  ruled: Rulings,
+  number: Int,
+) -> Bool {
+  (could_have_seen(a, entrants, finish.seen) or could_have_seen(b, entrants, finish.seen))
+    and are_true(ruled, number, finish)
+}
+
+// There's a ruling on the race, and if its rulings are true then no entrant finished.
+pub spec fn is_ruled_out(
+  a: [Written],
+  b: [Written],
+  entrants: [Entrant],
+  ruled: Rulings,
+  number: Int,
+) -> Bool {
+  opaque
+  (any each in ruled.settlements { each.race == number }) and every finish: TrueFinish {
+    if could_be_true(finish, a, b, entrants, ruled, number) {
+      finishers(finish.seen, entrants.size) == 0
+    }
+  }
+}
+
+// `truth` has how each race went, one volunteer or the other got each right, and the rulings are
+// true. A day on which no entrant finished has no prizes.
 pub spec fn could_have_happened(day: Day, truth: [TrueFinish]) -> Bool {
   (any finish in truth { finishers(finish.seen, day.entrants.size) > 0 })
     and truth.size == day.race_numbers.size
     and every at, number in day.race_numbers {
-      could_have_seen(line_on(day.a.sheet, number), day.entrants, truth[at].seen)
-        or could_have_seen(line_on(day.b.sheet, number), day.entrants, truth[at].seen)
+      could_be_true(
+        truth[at],
+        line_on(day.a.sheet, number),
+        line_on(day.b.sheet, number),
+        day.entrants,
+        day.rulings,
+        number,
+      )
     }
 }
 
@@ -98,26 +145,43 @@ pub fn Day.new(
   prize_count: Size,
   typed: Rulings = Rulings {},
 ) -> Day {
-  claim if typed == Rulings {} { succeeds }
+  claim if typed.is_empty() {
+    succeeds and are_sailed(result.race_numbers, a.sheet, b.sheet)
+  }
+
   claim if succeeds {
-    result.entrants == entrants and identical(result.a, a) and identical(result.b, b)
+    result.entrants == entrants
+      and identical(result.a, a)
+      and identical(result.b, b)
+      and are_as_typed(result.rulings.settlements, typed.settlements)
+      and result.rulings.disqualifications == typed.disqualifications
   }
 
-  claim if succeeds and typed == Rulings {} {
-    are_sailed(result.race_numbers, a.sheet, b.sheet)
-      and result.races.size == result.race_numbers.size
-      and every at, number in result.race_numbers {
-        is_fair(result.races[at], line_on(a.sheet, number), line_on(b.sheet, number), entrants)
-      }
+  claim if succeeds {
+    are_scored(result.race_numbers, a.sheet, b.sheet, entrants, result.rulings)
   }
 
-  // Whatever the sheets say, the claims of read_line, merge and score are about this day.
-  claim if succeeds and typed == Rulings {} {
+  claim if succeeds {
+    result.races.size == result.race_numbers.size and every at, number in result.race_numbers {
+      is_fair(
+        result.races[at],
+        line_on(a.sheet, number),
+        line_on(b.sheet, number),
+        entrants,
+        result.rulings,
+        number,
+      ) and not result.races[at].is_struck_out()
+    }
+  }
+
+  // Whatever the sheets say, the claims of read_line, merge, apply and score are about this day.
+  claim if succeeds {
     every at, number in result.race_numbers {
       race = result.races[at]
       race.lines.a == numbers.read_line(line_on(a.sheet, number), entrants)
         and race.lines.b == numbers.read_line(line_on(b.sheet, number), entrants)
-        and race == places.merge(race.lines, entrants.size)
+        and is_ruled_by(race, places.merge(race.lines, entrants.size), result.rulings, number)
+        and if typed.is_empty() { race == places.merge(race.lines, entrants.size) }
     }
   }
 
@@ -125,16 +189,17 @@ pub fn Day.new(
     result.series == series.score(result.races, entrants.size, prize_count)
   }
 
-  // If one volunteer or the other got each race right, the series and its prizes are true.
+  // If one volunteer or the other got each race right and the rulings are true, the series and its
+  // prizes are true.
   claim if succeeds { result.series.prizes.size == min(prize_count, entrants.size) }
-  claim if succeeds and typed == Rulings {} {
+  claim if succeeds {
     every truth: [TrueFinish] {
       if could_have_happened(result, truth) { is_true_series(result.series, truth, entrants.size) }
     }
   }
 
   // The disputes that are said to bear on a prize decide it, so one that can wait can't change it.
-  claim if succeeds and typed == Rulings {} {
+  claim if succeeds {
     every place in 1..=result.series.prizes.size {
       every one: [TrueFinish] {
         every other: [TrueFinish] {
@@ -150,15 +215,62 @@ pub fn Day.new(
 
   on_sheets = sailed_races(a, b)
   reconciled = on_sheets.map(number => reconcile(a.line(number), b.line(number), entrants))
+  prove every at, number in on_sheets {
+    is_reconciled(reconciled[at], line_on(a.sheet, number), line_on(b.sheet, number), entrants)
+  }
+
   accepted = rulings.accept(typed, on_sheets, reconciled)
+  spec before = reconciled
   var race_numbers = List<Int>(), races = List<Race>()
-  for at, unruled in take reconciled {
-    race = rulings.apply(unruled, on_sheets[at], accepted)
+  for done, unruled in take reconciled {
+    invariant races.size == race_numbers.size and every at, number in race_numbers {
+      is_fair(
+        races[at],
+        line_on(a.sheet, number),
+        line_on(b.sheet, number),
+        entrants,
+        accepted,
+        number,
+      ) and not races[at].is_struck_out()
+    }
+
+    invariant every at, number in race_numbers {
+      any from in 0..done {
+        on_sheets[from] == number
+          and is_ruled_by(races[at], before[from], accepted, number)
+          and if accepted.is_empty() { races[at] == before[from] }
+      }
+    }
+
+    invariant every at in 1..race_numbers.size { race_numbers[at - 1] < race_numbers[at] }
+    invariant every number in on_sheets[..done] {
+      race_numbers.has(number)
+        or is_ruled_out(
+          line_on(a.sheet, number),
+          line_on(b.sheet, number),
+          entrants,
+          accepted,
+          number,
+        )
+    }
+
+    number = on_sheets[done]
+    race = rulings.apply(unruled, number, accepted)
+    proof ruled_race_is_fair(
+      race,
+      before[done],
+      line_on(a.sheet, number),
+      line_on(b.sheet, number),
+      entrants,
+      accepted,
+      number,
+    )
     if race.is_struck_out() { continue }
-    race_numbers.push(on_sheets[at])
+    race_numbers.push(number)
     races.push(race)
   }
 
+  prove are_scored(race_numbers, a.sheet, b.sheet, entrants, accepted)
   scored = series.score(races, entrants.size, prize_count)
   found = disputes.find(races, scored)
   day = Day {
@@ -191,6 +303,25 @@ pub spec fn are_sailed(race_numbers: [Int], a: Sheet, b: Sheet) -> Bool {
     }
 }
 
+// The same, but for the races that are ruled to have had no finishers.
+pub spec fn are_scored(
+  race_numbers: [Int],
+  a: Sheet,
+  b: Sheet,
+  entrants: [Entrant],
+  ruled: Rulings,
+) -> Bool {
+  (every at in 1..race_numbers.size { race_numbers[at - 1] < race_numbers[at] })
+    and every number: Int {
+      if line_on(a, number).size > 0 or line_on(b, number).size > 0 {
+        race_numbers.has(number)
+          or is_ruled_out(line_on(a, number), line_on(b, number), entrants, ruled, number)
+      } else {
+        not race_numbers.has(number)
+      }
+    }
+}
+
 // Sheets are often numbered in advance, so a race with no boats on either hasn't been sailed.
 fn sailed_races(a: Volunteer, b: Volunteer) -> List<Int> {
   claim are_sailed(result, a.sheet, b.sheet)
@@ -202,7 +333,7 @@ fn sailed_races(a: Volunteer, b: Volunteer) -> List<Int> {
 }
 
 fn reconcile(a: [Written], b: [Written], entrants: [Entrant]) -> Race {
-  claim is_fair(result, a, b, entrants)
+  claim is_reconciled(result, a, b, entrants)
 
   lines = Lines { a: numbers.read_line(a, entrants), b: numbers.read_line(b, entrants) }
   prove every leader in 0..entrants.size {

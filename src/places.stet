@@ -60,7 +60,7 @@ pub spec fn finishers(seen: [Int], boat_count: Int) -> Int {
 }
 
 // How a race really went: the boats that crossed, in order, and those that were then disqualified.
-pub spec data TrueFinish { seen: List<Int>, disqualified: List<Boat> }
+pub data TrueFinish { seen: List<Int>, disqualified: List<Boat> }
 
 pub spec fn TrueFinish.placed(self) -> [Int] {
   @seen.filter(boat => not is_among(@disqualified, boat))

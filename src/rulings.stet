@@ -6,8 +6,8 @@ import ./bunches { Bunch, are_separate, is_sound }
 import ./input { Disqualification, Entrant, Rulings, Settlement }
 import ./numbers { Boat }
 import ./places {
-  Race, TrueFinish, bears_out, crossed_as, fits_sheets, follows_from, is_ahead, is_allowed,
-  is_among, is_ruled_from, is_unruled,
+  Race, TrueFinish, bears_out, crossed_as, crosses_in, fits_sheets, follows_from, is_ahead,
+  is_allowed, is_among, is_ruled_from, is_unruled,
 }
 import ./wording { listed }
 
@@ -149,6 +149,9 @@ pub spec fn is_settled_by(
 pub spec fn is_ruled_by(after: Race, before: Race, rulings: Rulings, race_number: Int) -> Bool {
   follows_from(after, before, before.placings.size)
     and after.lines == before.lines
+    and (after.bunches == before.bunches
+      or after.disqualified.size > 0
+      or any each in rulings.settlements { each.race == race_number })
     and after.disqualified == disqualified_in(rulings, race_number)
     and every at, bunch in after.bunches {
       is_settled_by(bunch, before.bunches[at], rulings.settlements, race_number)
@@ -340,12 +343,20 @@ pub fn apply(take race: Race, race_number: Int, rulings: Rulings) -> Race {
   prove every at, bunch in race.bunches {
     is_ruled_from(ruled[at], bunch, disqualified)
       and is_settled_by(ruled[at], bunch, rulings.settlements, race_number)
+      and every boat in disqualified {
+        if bunch.holds(boat) { crosses_in(ruled[at], boat) }
+      }
   } by {
-    prove every each in settlements { begins_in(each, bunch) == settles(each, bunch) } by {
-      first_boat_tells(each, race, bunch)
-    }
+    accepted_rulings_are_for(rulings, settlements, race_number, race, bunch)
+  }
 
-    prove are_for(settlements, bunch, race_number, disqualified)
+  prove every boat in disqualified {
+    any bunch in ruled { crosses_in(bunch, boat) }
+  } by {
+    prove any bunch in race.bunches { bunch.holds(boat) }
+    if race.bunches.find_where(bunch => bunch.holds(boat)) is some(at) {
+      prove crosses_in(ruled[at], boat)
+    }
   }
 
   Race(race.lines, ruled, disqualified, race.placings.size)
@@ -362,7 +373,7 @@ fn rule_on(
       is_ruled_from(result, bunch, disqualified)
         and is_settled_by(result, bunch, settlements, race_number)
         and every boat in disqualified {
-          if bunch.holds(boat) { places.crosses_in(result, boat) }
+          if bunch.holds(boat) { crosses_in(result, boat) }
         }
     }
   }
