@@ -266,6 +266,24 @@ pub spec fn keeps_ahead(race: Race, leader: Boat, follower: Boat) -> Bool {
       or stays_ahead(race.placings[leader], race.placings[follower]))
 }
 
+// `after` allows for no place, and no failure to finish, that `before` didn't.
+pub spec fn is_within(after: Placing?, before: Placing?) -> Bool {
+  match after {
+    some(now) => before is some(was)
+      and was.best <= now.best
+      and now.worst <= was.worst
+      and (now.surely_finished or not was.surely_finished)
+    none => not (before is some(was) and was.surely_finished)
+  }
+}
+
+pub spec fn is_narrower(after: Race, before: Race) -> Bool {
+  after.placings.size == before.placings.size
+    and after.disqualified == before.disqualified
+    and (after.is_surely_sailed() or not before.is_surely_sailed())
+    and every boat, placing in after.placings { is_within(placing, before.placings[boat]) }
+}
+
 // Both boats are confirmed, and the leader is in an earlier bunch, or is ahead in the same one.
 pub spec fn is_before(race: [Bunch], leader: Boat, follower: Boat) -> Bool {
   early = race.find_where(bunch => bunch.confirms(leader)) else return false

@@ -7,7 +7,7 @@ import ./input { Disqualification, Entrant, Rulings, Settlement }
 import ./numbers { Boat }
 import ./places {
   Race, TrueFinish, bears_out, crossed_as, crosses_in, fits_sheets, follows_from, is_ahead,
-  is_allowed, is_among, is_ruled_from, is_unruled,
+  is_allowed, is_among, is_narrower, is_ruled_from, is_unruled,
 }
 import ./wording { listed }
 
@@ -129,32 +129,61 @@ pub spec fn are_true(rulings: Rulings, race_number: Int, finish: TrueFinish) -> 
     }
 }
 
-// A dispute has the order of the ruling that settles it, and stays open if there's none.
+// A dispute has the order of the ruling that settles it, and stays open if there's none. Any other
+// bunch is left alone unless its boat is disqualified.
 pub spec fn is_settled_by(
   after: Bunch,
   before: Bunch,
   settlements: [Settlement],
   race_number: Int,
+  disqualified: [Boat],
 ) -> Bool {
   (every each in settlements {
     if each.race == race_number and settles(each, before) {
       after.ruled_order is some(order) and order == each.finished
     }
   })
-    and (after.ruled_order is none
-      or not before.is_disputed()
-      or any each in settlements { each.race == race_number and settles(each, before) })
+    and if after.ruled_order is some(order) {
+      if before.is_disputed() {
+        any each in settlements { each.race == race_number and settles(each, before) }
+      } else {
+        order.size == 1 and disqualified.has(order[0])
+      }
+    }
+}
+
+// The bunch is settled, and with no finishers.
+pub spec fn empties(rulings: Rulings, race_number: Int, bunch: Bunch) -> Bool {
+  (any each in rulings.settlements { each.race == race_number and settles(each, bunch) })
+    and every each in rulings.settlements {
+      if each.race == race_number and settles(each, bunch) { each.finished.size == 0 }
+    }
+}
+
+pub spec fn strikes_out(rulings: Rulings, race_number: Int, race: Race) -> Bool {
+  every bunch in race.bunches { empties(rulings, race_number, bunch) }
+}
+
+// `more` has the same disqualifications as `fewer`, and all of its settlements.
+pub spec fn settles_more(more: Rulings, fewer: Rulings) -> Bool {
+  (every number: Int {
+    disqualified_in(more, number) == disqualified_in(fewer, number)
+  })
+    and every each in fewer.settlements {
+      any other in more.settlements {
+        other.race == each.race
+          and other.finished == each.finished
+          and other.unfinished == each.unfinished
+      }
+    }
 }
 
 pub spec fn is_ruled_by(after: Race, before: Race, rulings: Rulings, race_number: Int) -> Bool {
   follows_from(after, before, before.placings.size)
     and after.lines == before.lines
-    and (after.bunches == before.bunches
-      or after.disqualified.size > 0
-      or any each in rulings.settlements { each.race == race_number })
     and after.disqualified == disqualified_in(rulings, race_number)
     and every at, bunch in after.bunches {
-      is_settled_by(bunch, before.bunches[at], rulings.settlements, race_number)
+      is_settled_by(bunch, before.bunches[at], rulings.settlements, race_number, after.disqualified)
     }
 }
 
@@ -342,7 +371,7 @@ pub fn apply(take race: Race, race_number: Int, rulings: Rulings) -> Race {
   ruled = race.bunches.map(bunch => rule_on(bunch, race_number, settlements, disqualified))
   prove every at, bunch in race.bunches {
     is_ruled_from(ruled[at], bunch, disqualified)
-      and is_settled_by(ruled[at], bunch, rulings.settlements, race_number)
+      and is_settled_by(ruled[at], bunch, rulings.settlements, race_number, disqualified)
       and every boat in disqualified {
         if bunch.holds(boat) { crosses_in(ruled[at], boat) }
       }
@@ -371,7 +400,7 @@ fn rule_on(
   claim every boat_count: Size {
     if is_sound(bunch, boat_count) and are_for(settlements, bunch, race_number, disqualified) {
       is_ruled_from(result, bunch, disqualified)
-        and is_settled_by(result, bunch, settlements, race_number)
+        and is_settled_by(result, bunch, settlements, race_number, disqualified)
         and every boat in disqualified {
           if bunch.holds(boat) { crosses_in(result, boat) }
         }

@@ -59,6 +59,14 @@ pub fn score(races: [Race], boat_count: Size, prize_count: Size) -> Series {
     }
   }
 
+  // Each end of that range is a total that the boat's points allow.
+  claim every boat in 0..boat_count {
+    if races.size > 0 and are_possible(result.points[boat]) {
+      can_total(result.points[boat], result.totals[boat].best)
+        and can_total(result.points[boat], result.totals[boat].worst)
+    }
+  }
+
   // However the totals turn out, each place that a boat wins or ties for is among its ranks.
   claim every boat in 0..boat_count {
     every totals: [Int] {
@@ -113,6 +121,13 @@ fn points_for(race: Race, boat: Boat, boat_count: Size) -> Points {
 
 fn total_range(points: [Points]) -> Range {
   claim if are_possible(points) { result.best <= result.worst }
+  claim if points.size > 0 and are_possible(points) {
+    can_total(points, result.best) and can_total(points, result.worst)
+  } by {
+    if points.size > 0 and are_possible(points) {
+      scores_can_total(points, points.map(each => each.worst))
+    }
+  }
 
   claim every scores: [Int] {
     if are_possible(points) and are_scores(scores, points) {
@@ -131,6 +146,16 @@ fn total_range(points: [Points]) -> Range {
 // doubtful races weren't sailed. Until then, it does best by counting just its best race.
 fn best_total(points: [Points]) -> Int {
   claim points.size > 0 or result == 0
+  claim if points.size > 0 and are_possible(points) { can_total(points, result) } by {
+    if points.size > 0 and are_possible(points) {
+      if points.count(each => each.surely_sailed) >= 2 {
+        scores_can_total(points, points.map(each => if each.surely_sailed { each.best } else { 0 }))
+      } else if points.find_where(each => each.best == result) is some(at) {
+        best_race_can_be_total(points, at)
+      }
+    }
+  }
+
   claim every scores: [Int] {
     if are_possible(points) and are_scores(scores, points) { result <= net_total(scores) }
   } by {
@@ -223,6 +248,11 @@ pub spec fn are_scores(scores: [Int], points: [Points]) -> Bool {
   scores.size == points.size and (any score in scores { score > 0 }) and every at, each in points {
     each.best <= scores[at] <= each.worst or (scores[at] == 0 and not each.surely_sailed)
   }
+}
+
+pub spec fn can_total(points: [Points], total: Int) -> Bool {
+  opaque
+  any scores: [Int] { are_scores(scores, points) and net_total(scores) == total }
 }
 
 // No range is empty, and a race that may not have been sailed could be the boat's worst.

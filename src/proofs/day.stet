@@ -40,6 +40,7 @@ proof fn ruled_race_is_fair(
   claim if after.is_struck_out() { is_ruled_out(a, b, entrants, ruled, number) }
 
   boat_count = entrants.size
+  rulings.struck_out_by_rulings(after, before, ruled, number)
   places.ruled_race_is_well_formed(after, before, boat_count)
   prove every leader in 0..boat_count {
     every follower in 0..boat_count {

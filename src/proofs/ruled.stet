@@ -312,3 +312,118 @@ proof fn order_is_outcome(bunch: Bunch, placed: [Boat], part: [Int], boat_count:
     filter_keeps_order(part, boat => 0 <= boat < boat_count, entrants[early], entrants[late])
   }
 }
+
+// Each dispute that `before` has an order for has the same one in `after`.
+pub proof fn more_orders_narrow(after: Race, before: Race, unruled: Race, boat_count: Size) {
+  require is_unruled(unruled, boat_count), after.disqualified == before.disqualified
+  require follows_from(after, unruled, boat_count), follows_from(before, unruled, boat_count)
+  require every at, bunch in before.bunches {
+    bunch.ruled_order is none or bunch.ruled_order == after.bunches[at].ruled_order
+  }
+
+  claim is_narrower(after, before)
+
+  ruled_bunches_are_sound(after, unruled, boat_count)
+  ruled_bunches_are_sound(before, unruled, boat_count)
+  prove every at, bunch in after.bunches { is_narrower_bunch(bunch, before.bunches[at]) } by {
+    if before.bunches[at].ruled_order is not none {
+      prove bunch.confirmed == before.bunches[at].confirmed
+      same_boats_are_no_wider(bunch, before.bunches[at])
+    } else if bunch.ruled_order is some(order) {
+      filter_all(order, boat => not after.disqualified.has(boat))
+      order_narrows(bunch, before.bunches[at], order, boat_count)
+    } else {
+      same_boats_are_no_wider(bunch, before.bunches[at])
+    }
+  }
+
+  prove every boat, placing in after.placings { is_within(placing, before.placings[boat]) } by {
+    placing_narrows(after, before, boat_count, boat)
+  }
+}
+
+spec fn is_narrower_bunch(after: Bunch, before: Bunch) -> Bool {
+  before.confirmed.size + before.fewest_extra <= after.confirmed.size + after.fewest_extra
+    and after.confirmed.size + after.most_extra <= before.confirmed.size + before.most_extra
+    and every boat: Boat {
+      if after.holds(boat) {
+        before.holds(boat) and is_within(place_in_bunch(after, boat), place_in_bunch(before, boat))
+      } else {
+        not (before.holds(boat) and place_in_bunch(before, boat).surely_finished)
+      }
+    }
+}
+
+proof fn same_boats_are_no_wider(after: Bunch, before: Bunch) {
+  require after.confirmed == before.confirmed, after.doubtful == before.doubtful
+  require after.fewest_extra == before.fewest_extra, after.most_extra == before.most_extra
+  claim is_narrower_bunch(after, before)
+}
+
+proof fn order_narrows(after: Bunch, before: Bunch, order: [Boat], boat_count: Size) {
+  require is_sound(before, boat_count), is_allowed(before, order), after.has_just(order)
+  claim is_narrower_bunch(after, before)
+
+  part = order.map(boat => Int(boat))
+  allowed_order_is_outcome(before, order, boat_count)
+  prove every boat: Boat { after.holds(boat) == order.has(boat) }
+  prove every at, boat in order {
+    is_within(place_in_bunch(after, boat), place_in_bunch(before, boat))
+  } by {
+    ruled_place_is_exact(after, order, at)
+    finisher_is_in_range(before, part, at, boat_count, boat)
+    prove finishers(part[..at], boat_count) == at
+  }
+
+  prove every boat: Boat {
+    if before.holds(boat) and not order.has(boat) {
+      not place_in_bunch(before, boat).surely_finished
+    }
+  } by {
+    if before.holds(boat) and not order.has(boat) {
+      absentee_is_unsure(before, part, boat_count, boat)
+    }
+  }
+}
+
+proof fn allowed_order_is_outcome(bunch: Bunch, order: [Boat], boat_count: Size) {
+  require is_sound(bunch, boat_count), is_allowed(bunch, order)
+  claim is_outcome(bunch, order.map(boat => Int(boat)), boat_count)
+
+  part = order.map(boat => Int(boat))
+  finishers_split(bunch, part, boat_count)
+  prove finishers(part, boat_count) == order.size
+}
+
+proof fn placing_narrows(after: Race, before: Race, boat_count: Size, boat: Boat) {
+  require is_placed(after, boat_count), is_placed(before, boat_count), boat < boat_count
+  require are_separate(after.bunches),
+    are_separate(before.bunches),
+    after.bunches.size == before.bunches.size
+  require every at, bunch in after.bunches { is_narrower_bunch(bunch, before.bunches[at]) }
+  claim is_within(after.placings[boat], before.placings[boat])
+
+  at = before.bunches.find_where(bunch => bunch.holds(boat)) else return
+  prove every other, bunch in before.bunches { other == at or not bunch.holds(boat) }
+  prove every other, bunch in after.bunches { other == at or not bunch.holds(boat) }
+  prove (before.bunches.find_where(bunch => bunch.confirms(boat))
+      else before.bunches.find_where(bunch => bunch.doubtful.has(boat)))
+    == at
+  if after.bunches[at].holds(boat) {
+    prove (after.bunches.find_where(bunch => bunch.confirms(boat))
+        else after.bunches.find_where(bunch => bunch.doubtful.has(boat)))
+      == at
+    finishers_ahead_narrow(after.bunches, before.bunches, at)
+  }
+}
+
+proof fn finishers_ahead_narrow(after: [Bunch], before: [Bunch], at: Int) {
+  require 0 <= at <= after.size, after.size == before.size
+  require every each, bunch in after { is_narrower_bunch(bunch, before[each]) }
+  claim before[..at].sum(bunch => bunch.fewest_finishers())
+    <= after[..at].sum(bunch => bunch.fewest_finishers())
+  claim after[..at].sum(bunch => bunch.most_finishers())
+    <= before[..at].sum(bunch => bunch.most_finishers())
+
+  if at > 0 { finishers_ahead_narrow(after, before, at - 1) }
+}

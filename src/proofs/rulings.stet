@@ -90,3 +90,99 @@ pub proof fn true_rulings_are_borne_out(
     }
   }
 }
+
+pub proof fn struck_out_by_rulings(after: Race, before: Race, rulings: Rulings, race_number: Int) {
+  require is_ruled_by(after, before, rulings, race_number)
+  claim after.is_struck_out() == strikes_out(rulings, race_number, before)
+
+  prove every at, bunch in before.bunches {
+    (after.bunches[at].ruled_order is some(order) and order.size == 0)
+      == empties(rulings, race_number, bunch)
+  }
+}
+
+proof fn settles_again(more: Rulings, fewer: Rulings, race_number: Int, bunch: Bunch) {
+  require settles_more(more, fewer)
+  claim every each in fewer.settlements {
+    if each.race == race_number and settles(each, bunch) {
+      any other in more.settlements {
+        other.race == race_number and settles(other, bunch) and other.finished == each.finished
+      }
+    }
+  }
+}
+
+pub proof fn more_rulings_narrow(
+  after: Race,
+  before: Race,
+  unruled: Race,
+  more: Rulings,
+  fewer: Rulings,
+  race_number: Int,
+) {
+  require is_unruled(unruled, unruled.placings.size),
+    settles_more(more, fewer),
+    unruled.placings.size <= 1 << 48
+  require is_ruled_by(after, unruled, more, race_number),
+    is_ruled_by(before, unruled, fewer, race_number)
+  claim is_narrower(after, before)
+
+  prove after.disqualified == before.disqualified
+  prove every at, bunch in before.bunches {
+    bunch.ruled_order is none or bunch.ruled_order == after.bunches[at].ruled_order
+  } by {
+    settles_again(more, fewer, race_number, unruled.bunches[at])
+    if bunch.ruled_order is some(order) and not unruled.bunches[at].is_disputed() {
+      prove unruled.bunches[at].holds(order[0]) and after.disqualified.has(order[0])
+      prove after.bunches[at].ruled_order is some(other)
+        and other.size == 1
+        and unruled.bunches[at].holds(other[0])
+    }
+  }
+
+  places.more_orders_narrow(after, before, unruled, unruled.placings.size)
+}
+
+// Only a race that may not have been sailed is struck out.
+pub proof fn struck_race_was_unsure(
+  before: Race,
+  unruled: Race,
+  more: Rulings,
+  fewer: Rulings,
+  race_number: Int,
+) {
+  require is_ruled_by(before, unruled, fewer, race_number),
+    settles_more(more, fewer),
+    strikes_out(more, race_number, unruled)
+  claim not before.is_surely_sailed()
+
+  prove every at, bunch in before.bunches {
+    bunch.confirmed.size + bunch.fewest_extra == 0
+      and if bunch.ruled_order is some(order) { order.size == 0 }
+  } by {
+    settles_again(more, fewer, race_number, unruled.bunches[at])
+  }
+
+  if before.disqualified.first() is some(boat) {
+    prove every bunch in before.bunches { not crosses_in(bunch, boat) }
+  }
+}
+
+pub proof fn struck_race_stays_out(
+  after: Race,
+  unruled: Race,
+  more: Rulings,
+  fewer: Rulings,
+  race_number: Int,
+) {
+  require is_ruled_by(after, unruled, more, race_number),
+    settles_more(more, fewer),
+    strikes_out(fewer, race_number, unruled)
+  claim after.is_struck_out()
+
+  prove every at, bunch in after.bunches {
+    bunch.ruled_order is some(order) and order.size == 0
+  } by {
+    settles_again(more, fewer, race_number, unruled.bunches[at])
+  }
+}

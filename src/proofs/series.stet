@@ -103,3 +103,27 @@ pub proof fn holders_are_level(totals: [Int], one: Int, other: Int, place: Int) 
   require takes_place(totals, one, place), takes_place(totals, other, place)
   claim totals[one] == totals[other]
 }
+
+proof fn scores_can_total(points: [Points], scores: [Int]) {
+  require are_scores(scores, points), scores.size <= 1 << 48
+  claim can_total(points, net_total(scores))
+}
+
+// With no more than one other race sailed, a boat's best race is all that counts.
+proof fn best_race_can_be_total(points: [Points], best: Int) {
+  require are_possible(points),
+    points.count(each => each.surely_sailed) < 2,
+    0 <= best < points.size,
+    points.size <= 1 << 48
+  require every each in points { points[best].best <= each.best }
+  claim can_total(points, points[best].best)
+
+  sure = points.find_where(each => each.surely_sailed) else best
+  prove every at, each in points { at == sure or not each.surely_sailed }
+  zeros = points.map(_ => 0)
+  prove zeros.sum() == 0 and zeros.count(score => score > 0) == 0
+  scores = zeros.with_item_at(sure, points[sure].best).with_item_at(best, points[best].best)
+  prove worst_of(scores) == points[sure].best
+  prove net_total(scores) == points[best].best
+  scores_can_total(points, scores)
+}
