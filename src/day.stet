@@ -7,13 +7,15 @@ import ./disputes { Dispute, agree_on, have_same_winners, is_scored, is_settleme
 import ./input { Entrant, Rulings, Sheet, Written }
 import ./numbers { could_have_seen, could_mean, is_right, surely_writes }
 import ./places {
-  Race, TrueFinish, finishers, goes_by_bunches, is_before, is_possible, is_true_of_race, is_unruled,
-  is_well_formed, keeps_ahead, puts_ahead,
+  Race, TrueFinish, finishers, goes_by_bunches, is_before, is_narrower, is_possible,
+  is_true_of_race, is_unruled, is_well_formed, keeps_ahead, puts_ahead,
 }
-import ./rulings { are_accepted, are_as_typed, are_true, disqualified_in, is_ruled_by }
+import ./rulings {
+  are_accepted, are_as_typed, are_true, disqualified_in, is_ruled_by, settles_more,
+}
 import ./series {
-  Series, are_possible, are_scores, are_within, holds_rank, is_true_of, is_true_series, net_total,
-  true_scores, true_totals,
+  Series, are_possible, are_scores, are_within, holds_rank, is_rising, is_true_of, is_true_series,
+  net_total, true_scores, true_totals,
 }
 
 pub data Volunteer { name: Text, sheet: Sheet }
@@ -53,17 +55,19 @@ pub spec fn writes_ahead(line: [Written], entrants: [Entrant], leader: Int, foll
     }
 }
 
-// What's true of a race that was worked out from these two lines, as they were written, and then
+// What's true of a race that was worked out from the two sheets, as they were written, and then
 // ruled on.
 pub spec fn is_fair(
   race: Race,
-  a: [Written],
-  b: [Written],
+  sheet_a: Sheet,
+  sheet_b: Sheet,
   entrants: [Entrant],
   ruled: Rulings,
   number: Int,
 ) -> Bool {
   opaque
+  a = line_on(sheet_a, number)
+  b = line_on(sheet_b, number)
   boat_count = entrants.size
   is_well_formed(race, boat_count)
     and (every placing in race.placings { is_possible(placing, boat_count) })
@@ -85,7 +89,7 @@ pub spec fn is_fair(
     // If either volunteer got the race right and the rulings are true, every boat's true place is
     // in its range.
     and every finish: TrueFinish {
-      if could_be_true(finish, a, b, entrants, ruled, number) {
+      if could_be_true(finish, sheet_a, sheet_b, entrants, ruled, number) {
         is_true_of_race(race, finish, boat_count)
       }
     }
@@ -94,20 +98,21 @@ pub spec fn is_fair(
 // One volunteer or the other got the race right, and its rulings are true.
 pub spec fn could_be_true(
   finish: TrueFinish,
-  a: [Written],
-  b: [Written],
+  a: Sheet,
+  b: Sheet,
   entrants: [Entrant],
   ruled: Rulings,
   number: Int,
 ) -> Bool {
-  (could_have_seen(a, entrants, finish.seen) or could_have_seen(b, entrants, finish.seen))
+  (could_have_seen(line_on(a, number), entrants, finish.seen)
+      or could_have_seen(line_on(b, number), entrants, finish.seen))
     and are_true(ruled, number, finish)
 }
 
 // There's a ruling on the race, and if its rulings are true then no entrant finished.
 pub spec fn is_ruled_out(
-  a: [Written],
-  b: [Written],
+  a: Sheet,
+  b: Sheet,
   entrants: [Entrant],
   ruled: Rulings,
   number: Int,
@@ -126,14 +131,7 @@ pub spec fn could_have_happened(day: Day, truth: [TrueFinish]) -> Bool {
   (any finish in truth { finishers(finish.seen, day.entrants.size) > 0 })
     and truth.size == day.race_numbers.size
     and every at, number in day.race_numbers {
-      could_be_true(
-        truth[at],
-        line_on(day.a.sheet, number),
-        line_on(day.b.sheet, number),
-        day.entrants,
-        day.rulings,
-        number,
-      )
+      could_be_true(truth[at], day.a.sheet, day.b.sheet, day.entrants, day.rulings, number)
     }
 }
 
@@ -163,15 +161,21 @@ pub fn Day.new(
 
   claim if succeeds {
     result.races.size == result.race_numbers.size and every at, number in result.race_numbers {
-      is_fair(
-        result.races[at],
-        line_on(a.sheet, number),
-        line_on(b.sheet, number),
-        entrants,
-        result.rulings,
-        number,
-      ) and not result.races[at].is_struck_out()
+      is_fair(result.races[at], a.sheet, b.sheet, entrants, result.rulings, number)
     }
+  }
+
+  // A race that's on a sheet is left out just if its rulings leave it no finishers.
+  claim if succeeds {
+    written = sailed_races(a, b)
+    are_kept(
+      result.race_numbers,
+      result.races,
+      written,
+      reconcile_races(written, a, b, entrants),
+      result.rulings,
+      written.size,
+    )
   }
 
   // Whatever the sheets say, the claims of read_line, merge, apply and score are about this day.
@@ -214,63 +218,14 @@ pub fn Day.new(
   }
 
   on_sheets = sailed_races(a, b)
-  reconciled = on_sheets.map(number => reconcile(a.line(number), b.line(number), entrants))
-  prove every at, number in on_sheets {
-    is_reconciled(reconciled[at], line_on(a.sheet, number), line_on(b.sheet, number), entrants)
-  }
-
+  reconciled = reconcile_races(on_sheets, a, b, entrants)
   accepted = rulings.accept(typed, on_sheets, reconciled)
-  spec before = reconciled
-  var race_numbers = List<Int>(), races = List<Race>()
-  for done, unruled in take reconciled {
-    invariant races.size == race_numbers.size and every at, number in race_numbers {
-      is_fair(
-        races[at],
-        line_on(a.sheet, number),
-        line_on(b.sheet, number),
-        entrants,
-        accepted,
-        number,
-      ) and not races[at].is_struck_out()
-    }
+  spec unruled = reconciled
+  (race_numbers, races) = apply_rulings(on_sheets, reconciled, accepted)
+  proof kept_races_are_fair(
+    race_numbers, races, on_sheets, unruled, a.sheet, b.sheet, entrants, accepted,
+  )
 
-    invariant every at, number in race_numbers {
-      any from in 0..done {
-        on_sheets[from] == number
-          and is_ruled_by(races[at], before[from], accepted, number)
-          and if accepted.is_empty() { races[at] == before[from] }
-      }
-    }
-
-    invariant every at in 1..race_numbers.size { race_numbers[at - 1] < race_numbers[at] }
-    invariant every number in on_sheets[..done] {
-      race_numbers.has(number)
-        or is_ruled_out(
-          line_on(a.sheet, number),
-          line_on(b.sheet, number),
-          entrants,
-          accepted,
-          number,
-        )
-    }
-
-    number = on_sheets[done]
-    race = rulings.apply(unruled, number, accepted)
-    proof ruled_race_is_fair(
-      race,
-      before[done],
-      line_on(a.sheet, number),
-      line_on(b.sheet, number),
-      entrants,
-      accepted,
-      number,
-    )
-    if race.is_struck_out() { continue }
-    race_numbers.push(number)
-    races.push(race)
-  }
-
-  prove are_scored(race_numbers, a.sheet, b.sheet, entrants, accepted)
   scored = series.score(races, entrants.size, prize_count)
   found = disputes.find(races, scored)
   day = Day {
@@ -295,6 +250,53 @@ pub fn Day.new(
   day
 }
 
+// No race comes back, no place or total leaves its range, and a settled prize stays with its boat.
+pub spec fn has_less_doubt(after: Day, before: Day) -> Bool {
+  after.races.size == after.race_numbers.size
+    and before.races.size == before.race_numbers.size
+    and after.series.totals.size == before.series.totals.size
+    and after.series.prizes.size == before.series.prizes.size
+    and (every at, number in after.race_numbers {
+      before.race_numbers.find(number) is some(was)
+        and is_narrower(after.races[at], before.races[was])
+    })
+    and (every boat, total in after.series.totals {
+      before.series.totals[boat].best <= total.best
+        and total.worst <= before.series.totals[boat].worst
+    })
+    and every at, prize in before.series.prizes {
+      if prize is :settled(_) { after.series.prizes[at] == prize }
+    }
+}
+
+// This holds whether or not the rulings are true. A day that's left with no races has no report.
+pub proof fn settling_only_removes_doubt(
+  entrants: [Entrant],
+  a: Volunteer,
+  b: Volunteer,
+  prize_count: Size,
+  more: Rulings,
+  fewer: Rulings,
+) {
+  claim if Day(entrants, a, b, prize_count, more) returns after
+      and Day(entrants, a, b, prize_count, fewer) returns before
+      and settles_more(after.rulings, before.rulings)
+      and after.races.size > 0 {
+    has_less_doubt(after, before)
+  }
+
+  if Day(entrants, a, b, prize_count, more) returns after
+      and Day(entrants, a, b, prize_count, fewer) returns before
+      and settles_more(after.rulings, before.rulings)
+      and after.races.size > 0 {
+    on_sheets = sailed_races(a, b)
+    unruled = reconcile_races(on_sheets, a, b, entrants)
+    prove are_reconciled(unruled, on_sheets, a.sheet, b.sheet, entrants)
+    kept_races_narrow(after, before, on_sheets, unruled, a.sheet, b.sheet, entrants)
+    narrower_races_have_less_doubt(after, before, entrants.size, prize_count)
+  }
+}
+
 // Each race that has a boat on either sheet is there once, in the order of their numbers.
 pub spec fn are_sailed(race_numbers: [Int], a: Sheet, b: Sheet) -> Bool {
   (every at in 1..race_numbers.size { race_numbers[at - 1] < race_numbers[at] })
@@ -314,10 +316,37 @@ pub spec fn are_scored(
   (every at in 1..race_numbers.size { race_numbers[at - 1] < race_numbers[at] })
     and every number: Int {
       if line_on(a, number).size > 0 or line_on(b, number).size > 0 {
-        race_numbers.has(number)
-          or is_ruled_out(line_on(a, number), line_on(b, number), entrants, ruled, number)
+        race_numbers.has(number) or is_ruled_out(a, b, entrants, ruled, number)
       } else {
         not race_numbers.has(number)
+      }
+    }
+}
+
+// Of the first `done` races on the sheets, each is kept as it's ruled, unless that strikes it out.
+pub spec fn are_kept(
+  race_numbers: [Int],
+  races: [Race],
+  on_sheets: [Int],
+  unruled: [Race],
+  ruled: Rulings,
+  done: Int,
+) -> Bool {
+  opaque
+  races.size == race_numbers.size
+    and 0 <= done <= on_sheets.size
+    and unruled.size == on_sheets.size
+    and is_rising(race_numbers)
+    and (every at, number in race_numbers {
+      not races[at].is_struck_out() and any from in 0..done {
+        on_sheets[from] == number
+          and is_ruled_by(races[at], unruled[from], ruled, number)
+          and if ruled.is_empty() { races[at] == unruled[from] }
+      }
+    })
+    and every at in 0..done {
+      race_numbers.has(on_sheets[at]) or any race: Race {
+        is_ruled_by(race, unruled[at], ruled, on_sheets[at]) and race.is_struck_out()
       }
     }
 }
@@ -330,6 +359,17 @@ fn sailed_races(a: Volunteer, b: Volunteer) -> List<Int> {
     .keys()
     .filter(number => not (a.line(number).is_empty() and b.line(number).is_empty()))
     .sorted()
+}
+
+fn reconcile_races(
+  race_numbers: [Int],
+  a: Volunteer,
+  b: Volunteer,
+  entrants: [Entrant],
+) -> List<Race> {
+  claim are_reconciled(result, race_numbers, a.sheet, b.sheet, entrants)
+
+  race_numbers.map(number => reconcile(a.line(number), b.line(number), entrants))
 }
 
 fn reconcile(a: [Written], b: [Written], entrants: [Entrant]) -> Race {
@@ -346,4 +386,30 @@ fn reconcile(a: [Written], b: [Written], entrants: [Entrant]) -> Race {
   }
 
   places.merge(lines, entrants.size)
+}
+
+// Gives the races that still stand after the rulings, with their numbers.
+fn apply_rulings(
+  on_sheets: [Int],
+  take reconciled: List<Race>,
+  accepted: Rulings,
+) -> (List<Int>, List<Race>) {
+  proved require reconciled.size == on_sheets.size, is_rising(on_sheets)
+  proved require every at, race in reconciled {
+    is_unruled(race, race.placings.size) and are_accepted(accepted, on_sheets[at], race)
+  }
+
+  claim are_kept(result.0, result.1, on_sheets, old reconciled, accepted, on_sheets.size)
+
+  var race_numbers = List<Int>(), races = List<Race>()
+  for done, unruled in take reconciled {
+    invariant are_kept(race_numbers, races, on_sheets, old reconciled, accepted, done)
+
+    race = rulings.apply(unruled, on_sheets[done], accepted)
+    if race.is_struck_out() { continue }
+    race_numbers.push(on_sheets[done])
+    races.push(race)
+  }
+
+  (race_numbers, races)
 }

@@ -152,18 +152,6 @@ pub spec fn is_settled_by(
     }
 }
 
-// The bunch is settled, and with no finishers.
-pub spec fn empties(rulings: Rulings, race_number: Int, bunch: Bunch) -> Bool {
-  (any each in rulings.settlements { each.race == race_number and settles(each, bunch) })
-    and every each in rulings.settlements {
-      if each.race == race_number and settles(each, bunch) { each.finished.size == 0 }
-    }
-}
-
-pub spec fn strikes_out(rulings: Rulings, race_number: Int, race: Race) -> Bool {
-  every bunch in race.bunches { empties(rulings, race_number, bunch) }
-}
-
 // `more` has the same disqualifications as `fewer`, and all of its settlements.
 pub spec fn settles_more(more: Rulings, fewer: Rulings) -> Bool {
   (every number: Int {
@@ -179,6 +167,7 @@ pub spec fn settles_more(more: Rulings, fewer: Rulings) -> Bool {
 }
 
 pub spec fn is_ruled_by(after: Race, before: Race, rulings: Rulings, race_number: Int) -> Bool {
+  opaque
   follows_from(after, before, before.placings.size)
     and after.lines == before.lines
     and after.disqualified == disqualified_in(rulings, race_number)

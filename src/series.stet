@@ -238,6 +238,12 @@ fn award(place: Int, totals: [Range], ranks: [Range]) -> Prize {
   if rivals.all(boat => totals[boat].is_exact()) { :tied(rivals) } else { :open(rivals) }
 }
 
+pub spec fn is_rising(numbers: [Int]) -> Bool {
+  every late in 0..numbers.size {
+    every early in 0..late { numbers[early] < numbers[late] }
+  }
+}
+
 pub spec fn are_within(values: [Int], ranges: [Range]) -> Bool {
   values.size == ranges.size
     and every at in 0..values.size { ranges[at].best <= values[at] <= ranges[at].worst }

@@ -25,22 +25,70 @@ spec fn is_reconciled(race: Race, a: [Written], b: [Written], entrants: [Entrant
     }
 }
 
+spec fn are_reconciled(
+  races: [Race],
+  race_numbers: [Int],
+  a: Sheet,
+  b: Sheet,
+  entrants: [Entrant],
+) -> Bool {
+  races.size == race_numbers.size and every at, number in race_numbers {
+    is_reconciled(races[at], line_on(a, number), line_on(b, number), entrants)
+  }
+}
+
+proof fn kept_races_are_fair(
+  race_numbers: [Int],
+  races: [Race],
+  on_sheets: [Int],
+  unruled: [Race],
+  a: Sheet,
+  b: Sheet,
+  entrants: [Entrant],
+  ruled: Rulings,
+) {
+  require entrants.size <= 1 << 48,
+    are_sailed(on_sheets, a, b),
+    are_reconciled(unruled, on_sheets, a, b, entrants)
+  require are_kept(race_numbers, races, on_sheets, unruled, ruled, on_sheets.size)
+  claim every at, number in race_numbers { is_fair(races[at], a, b, entrants, ruled, number) }
+  claim are_scored(race_numbers, a, b, entrants, ruled)
+
+  prove every at, number in on_sheets {
+    every race: Race {
+      if is_ruled_by(race, unruled[at], ruled, number) {
+        is_fair(race, a, b, entrants, ruled, number)
+          and if race.is_struck_out() { is_ruled_out(a, b, entrants, ruled, number) }
+      }
+    }
+  } by {
+    if is_ruled_by(race, unruled[at], ruled, number) {
+      prove on_sheets.has(number)
+      prove line_on(a, number).size > 0 or line_on(b, number).size > 0
+      prove is_reconciled(unruled[at], line_on(a, number), line_on(b, number), entrants)
+      ruled_race_is_fair(race, unruled[at], a, b, entrants, ruled, number)
+    }
+  }
+}
+
 proof fn ruled_race_is_fair(
   after: Race,
   before: Race,
-  a: [Written],
-  b: [Written],
+  a: Sheet,
+  b: Sheet,
   entrants: [Entrant],
   ruled: Rulings,
   number: Int,
 ) {
-  require entrants.size <= 1 << 48, a.size > 0 or b.size > 0
-  require is_reconciled(before, a, b, entrants), is_ruled_by(after, before, ruled, number)
+  require entrants.size <= 1 << 48, line_on(a, number).size > 0 or line_on(b, number).size > 0
+  require is_reconciled(before, line_on(a, number), line_on(b, number), entrants),
+    is_ruled_by(after, before, ruled, number)
   claim is_fair(after, a, b, entrants, ruled, number)
   claim if after.is_struck_out() { is_ruled_out(a, b, entrants, ruled, number) }
 
   boat_count = entrants.size
-  rulings.struck_out_by_rulings(after, before, ruled, number)
+  places.struck_race_is_unsure(after, before, boat_count)
+  if after.is_struck_out() { prove after.bunches[0].ruled_order is not none }
   places.ruled_race_is_well_formed(after, before, boat_count)
   prove every leader in 0..boat_count {
     every follower in 0..boat_count {
@@ -120,5 +168,147 @@ proof fn series_is_true(races: [Race], scored: Series, truth: [TrueFinish], boat
     scored.totals[boat].best
       <= net_total(true_scores(truth, boat, boat_count))
       <= scored.totals[boat].worst
+  }
+}
+
+spec fn has_possible_races(day: Day, boat_count: Size) -> Bool {
+  day.races.size == day.race_numbers.size
+    and is_rising(day.race_numbers)
+    and every race in day.races {
+      race.placings.size == boat_count
+        and every placing in race.placings { is_possible(placing, boat_count) }
+    }
+}
+
+proof fn narrower_races_have_less_doubt(
+  after: Day,
+  before: Day,
+  boat_count: Size,
+  prize_count: Size,
+) {
+  require has_possible_races(after, boat_count),
+    has_possible_races(before, boat_count),
+    after.races.size > 0
+  require after.series == series.score(after.races, boat_count, prize_count)
+  require before.series == series.score(before.races, boat_count, prize_count)
+  require every at, number in after.race_numbers {
+    before.race_numbers.find(number) is some(was)
+      and is_narrower(after.races[at], before.races[was])
+  }
+
+  require every at, number in before.race_numbers {
+    after.race_numbers.has(number) or not before.races[at].is_surely_sailed()
+  }
+
+  claim has_less_doubt(after, before)
+
+  prove every boat, total in after.series.totals {
+    before.series.totals[boat].best <= total.best <= total.worst <= before.series.totals[boat].worst
+  } by {
+    now = after.series.points[boat]
+    was = before.series.points[boat]
+    prove are_possible(now) and are_possible(was)
+    prove series.is_thinned(now, after.race_numbers, was, before.race_numbers)
+    series.total_was_possible(now, after.race_numbers, was, before.race_numbers, total.best)
+    series.total_was_possible(now, after.race_numbers, was, before.race_numbers, total.worst)
+  }
+
+  prove series.are_awarded(after.series) and series.are_awarded(before.series)
+  prove every at, prize in before.series.prizes {
+    if prize is :settled(_) { after.series.prizes[at] == prize }
+  } by {
+    series.settled_prize_stays(after.series, before.series, at)
+  }
+}
+
+proof fn kept_races_narrow(
+  after: Day,
+  before: Day,
+  on_sheets: [Int],
+  unruled: [Race],
+  a: Sheet,
+  b: Sheet,
+  entrants: [Entrant],
+) {
+  require is_rising(on_sheets),
+    settles_more(after.rulings, before.rulings),
+    entrants.size <= 1 << 48
+  require are_reconciled(unruled, on_sheets, a, b, entrants)
+  require are_kept(
+    after.race_numbers, after.races, on_sheets, unruled, after.rulings, on_sheets.size,
+  )
+  require are_kept(
+    before.race_numbers, before.races, on_sheets, unruled, before.rulings, on_sheets.size,
+  )
+  claim every at, number in after.race_numbers {
+    before.race_numbers.find(number) is some(was)
+      and is_narrower(after.races[at], before.races[was])
+  }
+
+  claim every at, number in before.race_numbers {
+    after.race_numbers.has(number) or not before.races[at].is_surely_sailed()
+  }
+
+  prove every at, number in on_sheets {
+    match (after.race_numbers.find(number), before.race_numbers.find(number)) {
+      (some(now), some(was)) => is_narrower(after.races[now], before.races[was])
+      (some(_), none) => false
+      (none, some(was)) => not before.races[was].is_surely_sailed()
+      (none, none) => true
+    }
+  } by {
+    prove is_reconciled(unruled[at], line_on(a, number), line_on(b, number), entrants)
+    prove every other in 0..on_sheets.size { other == at or on_sheets[other] != number }
+    if after.race_numbers.find(number) is some(now) {
+      prove is_ruled_by(after.races[now], unruled[at], after.rulings, number)
+      if before.race_numbers.find(number) is some(was) {
+        prove is_ruled_by(before.races[was], unruled[at], before.rulings, number)
+        rulings.more_rulings_narrow(
+          after.races[now],
+          before.races[was],
+          unruled[at],
+          after.rulings,
+          before.rulings,
+          number,
+        )
+      } else {
+        prove every struck: Race {
+          if is_ruled_by(struck, unruled[at], before.rulings, number) { not struck.is_struck_out() }
+        } by {
+          rulings.more_rulings_narrow(
+            after.races[now],
+            struck,
+            unruled[at],
+            after.rulings,
+            before.rulings,
+            number,
+          )
+        }
+      }
+    } else if before.race_numbers.find(number) is some(was) {
+      prove is_ruled_by(before.races[was], unruled[at], before.rulings, number)
+      prove every struck: Race {
+        if is_ruled_by(struck, unruled[at], after.rulings, number) and struck.is_struck_out() {
+          not before.races[was].is_surely_sailed()
+        }
+      } by {
+        rulings.more_rulings_narrow(
+          struck,
+          before.races[was],
+          unruled[at],
+          after.rulings,
+          before.rulings,
+          number,
+        )
+      }
+    }
+  }
+
+  prove every at, number in after.race_numbers {
+    on_sheets.has(number) and after.race_numbers.find(number) == at
+  }
+
+  prove every at, number in before.race_numbers {
+    on_sheets.has(number) and before.race_numbers.find(number) == at
   }
 }

@@ -427,3 +427,14 @@ proof fn finishers_ahead_narrow(after: [Bunch], before: [Bunch], at: Int) {
 
   if at > 0 { finishers_ahead_narrow(after, before, at - 1) }
 }
+
+pub proof fn struck_race_is_unsure(after: Race, before: Race, boat_count: Size) {
+  require follows_from(after, before, boat_count)
+  claim if after.is_struck_out() {
+    after.disqualified.size == 0 and not after.is_surely_sailed()
+  }
+
+  if after.is_struck_out() and after.disqualified.first() is some(boat) {
+    prove every bunch in after.bunches { not crosses_in(bunch, boat) }
+  }
+}

@@ -91,16 +91,6 @@ pub proof fn true_rulings_are_borne_out(
   }
 }
 
-pub proof fn struck_out_by_rulings(after: Race, before: Race, rulings: Rulings, race_number: Int) {
-  require is_ruled_by(after, before, rulings, race_number)
-  claim after.is_struck_out() == strikes_out(rulings, race_number, before)
-
-  prove every at, bunch in before.bunches {
-    (after.bunches[at].ruled_order is some(order) and order.size == 0)
-      == empties(rulings, race_number, bunch)
-  }
-}
-
 proof fn settles_again(more: Rulings, fewer: Rulings, race_number: Int, bunch: Bunch) {
   require settles_more(more, fewer)
   claim every each in fewer.settlements {
@@ -126,6 +116,8 @@ pub proof fn more_rulings_narrow(
   require is_ruled_by(after, unruled, more, race_number),
     is_ruled_by(before, unruled, fewer, race_number)
   claim is_narrower(after, before)
+  claim if before.is_struck_out() { after.is_struck_out() }
+  claim if after.is_struck_out() { not before.is_surely_sailed() }
 
   prove after.disqualified == before.disqualified
   prove every at, bunch in before.bunches {
@@ -140,49 +132,6 @@ pub proof fn more_rulings_narrow(
     }
   }
 
+  places.struck_race_is_unsure(after, unruled, unruled.placings.size)
   places.more_orders_narrow(after, before, unruled, unruled.placings.size)
-}
-
-// Only a race that may not have been sailed is struck out.
-pub proof fn struck_race_was_unsure(
-  before: Race,
-  unruled: Race,
-  more: Rulings,
-  fewer: Rulings,
-  race_number: Int,
-) {
-  require is_ruled_by(before, unruled, fewer, race_number),
-    settles_more(more, fewer),
-    strikes_out(more, race_number, unruled)
-  claim not before.is_surely_sailed()
-
-  prove every at, bunch in before.bunches {
-    bunch.confirmed.size + bunch.fewest_extra == 0
-      and if bunch.ruled_order is some(order) { order.size == 0 }
-  } by {
-    settles_again(more, fewer, race_number, unruled.bunches[at])
-  }
-
-  if before.disqualified.first() is some(boat) {
-    prove every bunch in before.bunches { not crosses_in(bunch, boat) }
-  }
-}
-
-pub proof fn struck_race_stays_out(
-  after: Race,
-  unruled: Race,
-  more: Rulings,
-  fewer: Rulings,
-  race_number: Int,
-) {
-  require is_ruled_by(after, unruled, more, race_number),
-    settles_more(more, fewer),
-    strikes_out(fewer, race_number, unruled)
-  claim after.is_struck_out()
-
-  prove every at, bunch in after.bunches {
-    bunch.ruled_order is some(order) and order.size == 0
-  } by {
-    settles_again(more, fewer, race_number, unruled.bunches[at])
-  }
 }

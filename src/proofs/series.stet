@@ -127,3 +127,131 @@ proof fn best_race_can_be_total(points: [Points], best: Int) {
   prove net_total(scores) == points[best].best
   scores_can_total(points, scores)
 }
+
+// Each race that's kept has less doubt or the same, and each that isn't may not have been sailed.
+pub spec fn is_thinned(after: [Points], kept: [Int], before: [Points], numbers: [Int]) -> Bool {
+  after.size == kept.size and before.size == numbers.size and every at, was in before {
+    if kept.find(numbers[at]) is some(now) {
+      was.best <= after[now].best
+        and after[now].worst <= was.worst
+        and (after[now].surely_sailed or not was.surely_sailed)
+    } else {
+      not was.surely_sailed
+    }
+  }
+}
+
+// The same scores, with 0 for each race that isn't kept.
+spec fn spread(scores: [Int], kept: [Int], numbers: [Int]) -> [Int] {
+  numbers.map(number => if kept.find(number) is some(at) { scores.get(at) else 0 } else { 0 })
+}
+
+pub proof fn total_was_possible(
+  after: [Points],
+  kept: [Int],
+  before: [Points],
+  numbers: [Int],
+  total: Int,
+) {
+  require is_rising(kept), is_rising(numbers), every number in kept { numbers.has(number) }
+  require is_thinned(after, kept, before, numbers),
+    are_possible(after),
+    can_total(after, total),
+    numbers.size <= 1 << 48
+  claim can_total(before, total)
+
+  prove every scores: [Int] {
+    if are_scores(scores, after) { can_total(before, net_total(scores)) }
+  } by {
+    if are_scores(scores, after) {
+      wider = spread(scores, kept, numbers)
+      spread_adds_up(scores, kept, numbers)
+      prove every at, score in scores { wider.has(score) } by {
+        if numbers.find(kept[at]) is some(from) { prove wider[from] == score }
+      }
+
+      prove are_scores(wider, before)
+      prove worst_of(wider) == worst_of(scores)
+      scores_can_total(before, wider)
+    }
+  }
+}
+
+proof fn spread_adds_up(scores: [Int], kept: [Int], numbers: [Int]) {
+  require is_rising(kept), is_rising(numbers), every number in kept { numbers.has(number) }
+  require scores.size == kept.size
+  claim spread(scores, kept, numbers).sum() == scores.sum()
+  claim spread(scores, kept, numbers).count(score => score > 0) == scores.count(score => score > 0)
+  decreases numbers.size
+
+  last = numbers.last() else {
+    prove kept.size == 0 by {
+      if kept.size > 0 { prove numbers.has(kept[0]) }
+    }
+
+    return
+  }
+
+  earlier = numbers[..numbers.size - 1]
+  if kept.find(last) is some(at) {
+    prove at == kept.size - 1 by { prove numbers.has(kept[kept.size - 1]) }
+    prove every number in kept[..at] { earlier.has(number) }
+    spread_adds_up(scores[..at], kept[..at], earlier)
+    prove spread(scores, kept, numbers) == spread(scores[..at], kept[..at], earlier) + [scores[at]]
+  } else {
+    spread_adds_up(scores, kept, earlier)
+    prove spread(scores, kept, numbers) == spread(scores, kept, earlier) + [0]
+  }
+}
+
+// What `score` claims of the prizes.
+pub spec fn are_awarded(scored: Series) -> Bool {
+  are_ranks(scored.ranks, scored.totals) and every at, prize in scored.prizes {
+    (prize is :settled(_)) == (any rank in scored.ranks { rank.best == at + 1 == rank.worst })
+      and every totals: [Int] {
+        if are_within(totals, scored.totals) { is_true_of(prize, at + 1, totals) }
+      }
+  }
+}
+
+pub proof fn settled_prize_stays(after: Series, before: Series, at: Int) {
+  require are_awarded(after),
+    are_awarded(before),
+    0 <= at < before.prizes.size,
+    after.prizes.size == before.prizes.size
+  require after.totals.size == before.totals.size,
+    after.totals.size <= 1 << 48,
+    every boat, total in after.totals {
+      before.totals[boat].best <= total.best <= total.worst <= before.totals[boat].worst
+    }
+
+  claim if before.prizes[at] is :settled(_) { after.prizes[at] == before.prizes[at] }
+
+  :settled(winner) = before.prizes[at] else return
+  boat = before.ranks.find_where(rank => rank.best == at + 1 == rank.worst) else return
+  totals = after.totals.map(total => total.best)
+  prove are_within(totals, after.totals) and are_within(totals, before.totals)
+  ranks_narrow(after.totals, before.totals, after.totals[boat], before.totals[boat])
+  rank_is_in_range(after.totals, totals, after.totals[boat], totals[boat])
+  prove totals.count(total => total == totals[boat]) > 0
+  prove after.ranks[boat].best == at + 1 == after.ranks[boat].worst
+  :settled(other) = after.prizes[at] else return
+  prove wins_outright(totals, winner, at + 1) and is_true_of(after.prizes[at], at + 1, totals)
+  prove takes_place(totals, winner, at + 1)
+}
+
+proof fn ranks_narrow(after: [Range], before: [Range], now: Range, was: Range) {
+  require was.best <= now.best, now.worst <= was.worst, after.size == before.size
+  require every at, range in after {
+    before[at].best <= range.best and range.worst <= before[at].worst
+  }
+
+  claim before.count(other => other.worst < was.best)
+    <= after.count(other => other.worst < now.best)
+  claim after.count(other => other.best <= now.worst)
+    <= before.count(other => other.best <= was.worst)
+
+  if after.size > 0 {
+    ranks_narrow(after[..after.size - 1], before[..after.size - 1], now, was)
+  }
+}
