@@ -19,7 +19,7 @@ The report begins like this. It goes on to the other disputes, the series table 
        The order of 357 and 142 isn't agreed.
        At stake: up to 1 point for 142.
 
-To settle a dispute, correct the sheets so that they agree, and run it again. There are three prizes unless you pass `--prizes N`. It exits with 0 after a report, 1 for a mistake in a file, 2 for a wrong command line or a file that can't be read, and 3 if the report couldn't be written. A pipe that closes early, as with `| head`, ends it quietly with 141.
+To settle a dispute, add a [ruling](#rulings) or correct the sheets so that they agree, and run it again. There are three prizes unless you pass `--prizes N`. It exits with 0 after a report, 1 for a mistake in a file or a ruling that's refused, 2 for a wrong command line or a file that can't be read, and 3 if the report couldn't be written. A pipe that closes early, as with `| head`, ends it quietly with 141.
 
 ## The files
 The entry list has a line for each boat, such as `142 Kestrel`. A sail number is digits and perhaps letters, and the name is optional. Each sheet has a line for each race, such as `1: 142 57 8`, with spaces or commas between the boats. `#` starts a comment.
@@ -30,36 +30,51 @@ The entry list has a line for each boat, such as `142 Kestrel`. A sail number is
 | `=7` | Boat 7, where a plain `7` could also be the end of 17. |
 | `?` | A number that couldn't be read. |
 
+## Rulings
+`--rulings FILE` gives the race officer's own decisions, and leaves the sheets as the volunteers wrote them. The file is typed like a sheet, but a race may have several lines, in any order, and its numbers are whole: 7 is never 17. The report ends with each ruling in words.
+
+| A line | Means |
+|-|-|
+| `3: 357 142` | Of the boats in their dispute in race 3, just these finished, in this order. |
+| `5: 242, 142 DNF` | 242 finished and 142 didn't. Nor did any other boat in their dispute. |
+| `2: 142 DSQ` | 142 is disqualified from race 2. If it's in a dispute, another line has to settle that. |
+
+A line settles one dispute, and has to mention each boat that a sheet names in it. It's refused if it reverses two boats whose order both sheets agree on, has no place for a boat that both surely have, or has more or fewer finishers than the dispute allows. To overrule both volunteers, correct the sheets. Only a boat that finished can be disqualified, and only once in a race.
+
 ## Scoring
-A boat scores its place, or one more than the number of entrants if it didn't finish (DNF). Its worst race is dropped once there are two, and the lowest total wins. A boat that's on only one sheet either finished about where it's written or didn't finish, which the table shows as `3/DNF`. A race that's on only one sheet may not have been sailed, so the totals allow for leaving it out. Equal totals are shown as a tie.
+A boat scores its place, or one more than the number of entrants if it didn't finish (DNF). Its worst race is dropped once there are two, and the lowest total wins. A boat that's on only one sheet either finished about where it's written or didn't finish, which the table shows as `3/DNF`. A race that's on only one sheet may not have been sailed, so the totals allow for leaving it out. A race that's ruled to have had no finishers is left out. A disqualified boat (DSQ) scores as a DNF does, the boats behind it move up, and its race counts even if no other boat finished. Equal totals are shown as a tie.
 
 ## What's proved, and what's tested
-The proofs run from the entry list and the sheets, once they've been parsed, to the places, totals, prizes and disputes that the report is written from. `Day.new` in src/day.stet has the claims about a whole day, and the lemmas are in src/proofs/.
+The proofs run from the entry list, the sheets and the rulings, once they've been parsed, to the places, totals, prizes and disputes that the report is written from. `Day.new` and `settling_only_removes_doubt` in src/day.stet have the claims about a whole day, and the lemmas are in src/proofs/.
 
-These are proved whatever the sheets say:
+These are proved whatever the sheets and the rulings say:
 - A number fits a sail just when the sail ends with it, allowing for zeros in front. `=7` fits only 7.
 - A number is read as a boat only if it fits that boat, and every other boat that it fits is elsewhere on the line. A number that fits just one entrant is always read. A number that's written twice on a line is read the same way both times.
-- If both sheets have one boat ahead of another, both finish, and the first has the better place both at best and at worst. A line has a boat if a number is read as it, or if a number that fits it is written once for each entrant that it fits, as with two 42s for 142 and 242. It's ahead if every number that could be it is before every one that could be the other.
-- Each race that has a boat on either sheet is scored once, and no other is.
+- If both sheets have one boat ahead of another, both finish, and no ruling puts them in the other order. Unless one is disqualified, the first has the better place both at best and at worst. A line has a boat if a number is read as it, or if a number that fits it is written once for each entrant that it fits, as with two 42s for 142 and 242. It's ahead if every number that could be it is before every one that could be the other.
+- Each race that has a boat on either sheet is scored once, unless it's ruled to have had no finishers, and no other is.
 - Every range of places is between 1 and the number of entrants. No range of places, points or totals has its best worse than its worst.
 - However a boat's races turn out within their ranges, and whichever doubtful races were sailed, its total with the worst race dropped is between its best and worst totals. The race that's picked for the ( ) is one that it drops, and one is picked whenever one of several races that were surely sailed is sure to be its worst.
 - However the totals turn out within their ranges, each boat's rank is in its range, and a prize names every boat that wins it or ties for it. A settled prize goes to that boat with no tie, and the boats of a tied prize do tie for it.
 - A prize is settled just when the totals leave some boat no other rank. It's open only while the total of a boat that it names is in doubt.
+- A settlement is accepted only if it's the only one for its dispute, has just that dispute's boats, and gives an outcome that the sheets allow. The dispute then has that order, and the others stay open. A boat is disqualified only if it finished, in no dispute or a settled one.
+- Settling disputes only removes doubt. If one run has all of another's settlements and the same disqualifications, no place or total leaves the range that it had, and a settled prize stays with its boat.
 
-A volunteer *got a race right* if their line has each boat that crossed once, in order, by a number that fits it or that fits nobody, such as `?`. A boat that isn't racing may be there too, if its number fits nobody. A race that no entrant finished isn't scored. These are proved if one volunteer or the other got each race right, and some race was sailed:
+A volunteer *got a race right* if their line has each boat that crossed once, in order, by a number that fits it or that fits nobody, such as `?`. A boat that isn't racing may be there too, if its number fits nobody. A race that no entrant finished isn't scored. These are proved if one volunteer or the other got each race right, the rulings are true and have every disqualification, and some race was sailed:
 - On the line that's right, a number that's read is the boat that was seen, and an open number has that boat among its choices.
-- Every boat's true place is in its range, and no boat is said to have surely finished if it didn't.
+- Every boat's true place is in its range, and no boat is said to have surely finished if it didn't. A disqualified boat takes no place, and a race that's left out had no finishers.
 - So the true totals and ranks are in range, and what's said of each prize is true.
 - The disputes that "could change" a prize decide it: any two such days that agree on those disputes give it to the same boats. So a dispute that can wait changes no prize.
 
 These are only tested:
 - Reading the files, passing them to `Day.new`, and printing the report. That includes the order of the boats inside [ ], and the order in which disputes are listed.
+- That a true ruling is accepted, and the words of a refusal. Also the refusals for a boat that's left unmentioned or disqualified twice, and for a race that's on neither sheet.
+- That a disqualification leaves the finishing orders as they were, apart from its mark.
 - That a boat stays ahead when it takes different open numbers to show that a line has it, as with `42 2 2` for 142, 242 and 52.
 - Races that neither volunteer got right, as when each missed a different boat, each is right about a different dispute, or a boat is written twice. Nothing is promised about a mistake that both made.
 - That the ranges are no wider than they need be when the sheets name the same boats, in any order. With open numbers, or boats that are on only one sheet, they may be wider.
 - The places and the points at stake that are given for a dispute.
 - That the program ends, and doesn't panic. The proofs are about runs that finish, and indexes and sums are checked at run time.
 
-The main test of these types up drawn days of six boats, runs the command and reads its report back. It checks that against every way that the day could have gone, by a model that shares no code with the program (src/model.tests). Then it settles the disputes and runs the command again, to see that the first report's totals and prizes are kept. Its sheets have numbers that fit two entrants, swaps, omissions, strays, boats that are written twice and races that a volunteer gave up on.
+The main test of these types up drawn days of six boats, runs the command and reads its report back. It checks that against every way that the day could have gone, by a model that shares no code with the program (src/model.tests). Then it settles the disputes and runs the command again, to see that the first report's totals and prizes are kept. Its sheets have numbers that fit two entrants, swaps, omissions, strays, boats that are written twice and races that a volunteer gave up on. A second test adds true rulings to such days one at a time, checks what each changes, and checks the last report against the model in the same way.
 
 "Could change" errs on the safe side. It goes by each boat's own best and worst totals, so it may list a dispute that turns out not to matter, and an open prize may name a boat that can't win it.
