@@ -291,7 +291,6 @@ pub proof fn settling_only_removes_doubt(
       and after.races.size > 0 {
     on_sheets = sailed_races(a, b)
     unruled = reconcile_races(on_sheets, a, b, entrants)
-    prove are_reconciled(unruled, on_sheets, a.sheet, b.sheet, entrants)
     kept_races_narrow(after, before, on_sheets, unruled, a.sheet, b.sheet, entrants)
     narrower_races_have_less_doubt(after, before, entrants.size, prize_count)
   }

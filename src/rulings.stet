@@ -189,8 +189,7 @@ pub fn accept(typed: Rulings, race_numbers: [Int], races: [Race]) -> Rulings {
   }
 
   var settlements = List<Settlement>()
-  for done, ruling in typed.settlements {
-    invariant are_as_typed(settlements, typed.settlements[..done])
+  for ruling in typed.settlements {
     invariant every at, race in races { are_settlements(settlements, race_numbers[at], race) }
 
     settlements.push(
@@ -202,12 +201,6 @@ pub fn accept(typed: Rulings, race_numbers: [Int], races: [Race]) -> Rulings {
 
   // These come second, since the line that settles a boat's dispute may be further down.
   for done, ruling in typed.disqualifications {
-    invariant every each in typed.disqualifications[..done] {
-      every at, race in races {
-        each.race != race_numbers[at] or has_finished(each.boat, settlements, each.race, race)
-      }
-    }
-
     earlier = typed.disqualifications[..done]
     check_disqualification(
       ruling,
@@ -370,11 +363,6 @@ pub fn apply(take race: Race, race_number: Int, rulings: Rulings) -> Race {
 
   prove every boat in disqualified {
     any bunch in ruled { crosses_in(bunch, boat) }
-  } by {
-    prove any bunch in race.bunches { bunch.holds(boat) }
-    if race.bunches.find_where(bunch => bunch.holds(boat)) is some(at) {
-      prove crosses_in(ruled[at], boat)
-    }
   }
 
   Race(race.lines, ruled, disqualified, race.placings.size)

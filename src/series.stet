@@ -123,10 +123,6 @@ fn total_range(points: [Points]) -> Range {
   claim if are_possible(points) { result.best <= result.worst }
   claim if points.size > 0 and are_possible(points) {
     can_total(points, result.best) and can_total(points, result.worst)
-  } by {
-    if points.size > 0 and are_possible(points) {
-      scores_can_total(points, points.map(each => each.worst))
-    }
   }
 
   claim every scores: [Int] {
@@ -147,12 +143,10 @@ fn total_range(points: [Points]) -> Range {
 fn best_total(points: [Points]) -> Int {
   claim points.size > 0 or result == 0
   claim if points.size > 0 and are_possible(points) { can_total(points, result) } by {
-    if points.size > 0 and are_possible(points) {
-      if points.count(each => each.surely_sailed) >= 2 {
-        scores_can_total(points, points.map(each => if each.surely_sailed { each.best } else { 0 }))
-      } else if points.find_where(each => each.best == result) is some(at) {
-        best_race_can_be_total(points, at)
-      }
+    if are_possible(points)
+        and points.count(each => each.surely_sailed) < 2
+        and points.find_where(each => each.best == result) is some(at) {
+      best_race_can_be_total(points, at)
     }
   }
 

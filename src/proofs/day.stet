@@ -63,9 +63,6 @@ proof fn kept_races_are_fair(
     }
   } by {
     if is_ruled_by(race, unruled[at], ruled, number) {
-      prove on_sheets.has(number)
-      prove line_on(a, number).size > 0 or line_on(b, number).size > 0
-      prove is_reconciled(unruled[at], line_on(a, number), line_on(b, number), entrants)
       ruled_race_is_fair(race, unruled[at], a, b, entrants, ruled, number)
     }
   }
@@ -87,7 +84,6 @@ proof fn ruled_race_is_fair(
   claim if after.is_struck_out() { is_ruled_out(a, b, entrants, ruled, number) }
 
   boat_count = entrants.size
-  places.struck_race_is_unsure(after, before, boat_count)
   if after.is_struck_out() { prove after.bunches[0].ruled_order is not none }
   places.ruled_race_is_well_formed(after, before, boat_count)
   prove every leader in 0..boat_count {
@@ -107,9 +103,6 @@ proof fn ruled_race_is_fair(
     }
   } by {
     if could_be_true(finish, a, b, entrants, ruled, number) {
-      prove goes_by_bunches(before, finish.seen, boat_count)
-      prove finish.disqualified == after.disqualified
-      prove places.follows_from(after, before, boat_count)
       rulings.true_rulings_are_borne_out(after, before, ruled, number, finish)
       places.ruled_race_is_true(after, before, finish, boat_count)
     }
@@ -208,12 +201,10 @@ proof fn narrower_races_have_less_doubt(
     now = after.series.points[boat]
     was = before.series.points[boat]
     prove are_possible(now) and are_possible(was)
-    prove series.is_thinned(now, after.race_numbers, was, before.race_numbers)
     series.total_was_possible(now, after.race_numbers, was, before.race_numbers, total.best)
     series.total_was_possible(now, after.race_numbers, was, before.race_numbers, total.worst)
   }
 
-  prove series.are_awarded(after.series) and series.are_awarded(before.series)
   prove every at, prize in before.series.prizes {
     if prize is :settled(_) { after.series.prizes[at] == prize }
   } by {
@@ -221,6 +212,8 @@ proof fn narrower_races_have_less_doubt(
   }
 }
 
+// A race that's in both days is narrower in `after`. One that `after` lacks was in doubt, and one
+// that `before` lacks doesn't come back.
 proof fn kept_races_narrow(
   after: Day,
   before: Day,
@@ -258,11 +251,8 @@ proof fn kept_races_narrow(
     }
   } by {
     prove is_reconciled(unruled[at], line_on(a, number), line_on(b, number), entrants)
-    prove every other in 0..on_sheets.size { other == at or on_sheets[other] != number }
     if after.race_numbers.find(number) is some(now) {
-      prove is_ruled_by(after.races[now], unruled[at], after.rulings, number)
       if before.race_numbers.find(number) is some(was) {
-        prove is_ruled_by(before.races[was], unruled[at], before.rulings, number)
         rulings.more_rulings_narrow(
           after.races[now],
           before.races[was],
@@ -286,7 +276,6 @@ proof fn kept_races_narrow(
         }
       }
     } else if before.race_numbers.find(number) is some(was) {
-      prove is_ruled_by(before.races[was], unruled[at], before.rulings, number)
       prove every struck: Race {
         if is_ruled_by(struck, unruled[at], after.rulings, number) and struck.is_struck_out() {
           not before.races[was].is_surely_sailed()
@@ -302,13 +291,5 @@ proof fn kept_races_narrow(
         )
       }
     }
-  }
-
-  prove every at, number in after.race_numbers {
-    on_sheets.has(number) and after.race_numbers.find(number) == at
-  }
-
-  prove every at, number in before.race_numbers {
-    on_sheets.has(number) and before.race_numbers.find(number) == at
   }
 }

@@ -45,8 +45,9 @@ proof fn ruled_bunch_is_sound(after: Bunch, before: Bunch, disqualified: [Boat],
 
   order = after.ruled_order else return
   placed = order.filter(boat => not disqualified.has(boat))
-  prove placed.all_distinct(boat => boat)
   prove every boat: Boat { after.holds(boat) == placed.has(boat) }
+
+  // Each boat's place is its position in the order.
   prove every at, boat in placed {
     placing = place_in_bunch(after, boat)
     placing.surely_finished and placing.best == at + 1 and placing.worst == at + 1
@@ -62,11 +63,8 @@ proof fn ruled_place_is_exact(bunch: Bunch, placed: [Boat], at: Int) {
   claim place_in_bunch(bunch, placed[at]).worst == at + 1
 
   this = bunch.confirmed[at]
-  prove bunch.confirmed.find_where(each => each.boat == placed[at]) == at
   prove bunch.confirmed[..at].count(other => is_ahead(other, this)) == at
   prove bunch.confirmed[at..].count(other => is_ahead(other, this)) == 0
-  prove bunch.confirmed[..at + 1].count(other => is_ahead(this, other)) == 0
-  prove bunch.confirmed[at + 1..].count(other => is_ahead(this, other)) == placed.size - at - 1
 }
 
 pub proof fn ruled_race_keeps_order(
@@ -92,13 +90,11 @@ pub proof fn ruled_race_keeps_order(
 
   if not after.disqualified.has(leader) and not after.disqualified.has(follower) {
     prove after.bunches[early].confirms(leader) and after.bunches[late].confirms(follower)
-    prove after.bunches.find_where(bunch => bunch.confirms(leader)) == early
     prove after.bunches.find_where(bunch => bunch.confirms(follower)) == late
     if early == late and after.bunches[early].ruled_order is some(order) {
       filter_keeps_order(order, boat => not after.disqualified.has(boat), leader, follower)
     }
 
-    prove is_before(after.bunches, leader, follower)
     order_is_scored(after.bunches, leader, follower)
   }
 }
@@ -134,7 +130,6 @@ pub proof fn ruled_race_is_true(after: Race, before: Race, finish: TrueFinish, b
     if after.bunches.find_where(bunch => crosses_in(bunch, boat)) is some(at)
         and after.bunches[at].ruled_order is some(order) {
       prove order.map(each => Int(each)).has(boat)
-      prove seen[start_of(ends, at)..ends[at]].has(boat)
     }
   }
 
@@ -149,11 +144,9 @@ pub proof fn ruled_race_is_true(after: Race, before: Race, finish: TrueFinish, b
   }
 
   if after.disqualified.first() is some(boat) {
-    prove finishers(seen, boat_count) > 0
     prove not after.is_struck_out()
   } else {
     filter_all(seen, boat => not is_among(finish.disqualified, boat))
-    ruled_race_is_well_formed(after, before, boat_count)
     finishers_are_in_bunches(after, seen, boat_count)
   }
 }
@@ -180,15 +173,11 @@ proof fn part_is_as_ruled(
   part = seen[start..ends[at]]
   part_has_its_boats(race, ends, seen, boat_count, at)
   if bunch.is_disputed() {
-    prove seen == seen[..start] + part + seen[ends[at]..]
     filter_none(seen[..start], boat => bunch.holds(boat))
     filter_none(seen[ends[at]..], boat => bunch.holds(boat))
     filter_same(part, boat => bunch.holds(boat), boat => 0 <= boat < boat_count)
   } else {
     finishers_inside(bunch, part, boat_count)
-    entrants = part.filter(boat => 0 <= boat < boat_count)
-    prove entrants.size == order.size and order.size <= 1
-    if order.size == 1 { prove bunch.holds(entrants[0]) and bunch.holds(order[0]) }
   }
 }
 
@@ -253,9 +242,6 @@ proof fn slice_is_filtered(xs: [Int], f: fn(Int) -> Bool, from: Int, to: Int) {
   require 0 <= from <= to <= xs.size
   claim xs[..from].count(f) <= xs[..to].count(f) <= xs.filter(f).size
   claim xs.filter(f)[xs[..from].count(f)..xs[..to].count(f)] == xs[from..to].filter(f)
-
-  prove xs == xs[..from] + xs[from..to] + xs[to..]
-  prove xs.filter(f) == xs[..from].filter(f) + xs[from..to].filter(f) + xs[to..].filter(f)
 }
 
 proof fn ruled_part_is_outcome(
@@ -279,8 +265,6 @@ proof fn ruled_part_is_outcome(
     filters_commute(part, boat => 0 <= boat < boat_count, boat => not is_among(disqualified, boat))
     placed_as_ints(order, disqualified)
     order_is_outcome(after, placed, kept, boat_count)
-  } else {
-    filter_all(part, boat => not is_among(disqualified, boat))
   }
 }
 
@@ -300,12 +284,8 @@ proof fn order_is_outcome(bunch: Bunch, placed: [Boat], part: [Int], boat_count:
 
   entrants = part.filter(boat => 0 <= boat < boat_count)
   prove every at, each in bunch.confirmed { entrants[at] == each.boat and part.has(each.boat) }
-  prove every boat in part {
-    if 0 <= boat < boat_count { bunch.holds(boat) }
-  } by {
-    if entrants.find(boat) is some(at) { prove bunch.confirmed[at].boat == boat }
-  }
 
+  // The strays among them don't change the entrants' order.
   prove every late in 0..entrants.size {
     every early in 0..late { precedes_in(part, entrants[early], entrants[late]) }
   } by {
@@ -323,17 +303,11 @@ pub proof fn more_orders_narrow(after: Race, before: Race, unruled: Race, boat_c
 
   claim is_narrower(after, before)
 
-  ruled_bunches_are_sound(after, unruled, boat_count)
   ruled_bunches_are_sound(before, unruled, boat_count)
   prove every at, bunch in after.bunches { is_narrower_bunch(bunch, before.bunches[at]) } by {
-    if before.bunches[at].ruled_order is not none {
-      prove bunch.confirmed == before.bunches[at].confirmed
-      same_boats_are_no_wider(bunch, before.bunches[at])
-    } else if bunch.ruled_order is some(order) {
+    if before.bunches[at].ruled_order is none and bunch.ruled_order is some(order) {
       filter_all(order, boat => not after.disqualified.has(boat))
       order_narrows(bunch, before.bunches[at], order, boat_count)
-    } else {
-      same_boats_are_no_wider(bunch, before.bunches[at])
     }
   }
 
@@ -354,19 +328,12 @@ spec fn is_narrower_bunch(after: Bunch, before: Bunch) -> Bool {
     }
 }
 
-proof fn same_boats_are_no_wider(after: Bunch, before: Bunch) {
-  require after.confirmed == before.confirmed, after.doubtful == before.doubtful
-  require after.fewest_extra == before.fewest_extra, after.most_extra == before.most_extra
-  claim is_narrower_bunch(after, before)
-}
-
 proof fn order_narrows(after: Bunch, before: Bunch, order: [Boat], boat_count: Size) {
   require is_sound(before, boat_count), is_allowed(before, order), after.has_just(order)
   claim is_narrower_bunch(after, before)
 
   part = order.map(boat => Int(boat))
   allowed_order_is_outcome(before, order, boat_count)
-  prove every boat: Boat { after.holds(boat) == order.has(boat) }
   prove every at, boat in order {
     is_within(place_in_bunch(after, boat), place_in_bunch(before, boat))
   } by {
@@ -392,7 +359,6 @@ proof fn allowed_order_is_outcome(bunch: Bunch, order: [Boat], boat_count: Size)
 
   part = order.map(boat => Int(boat))
   finishers_split(bunch, part, boat_count)
-  prove finishers(part, boat_count) == order.size
 }
 
 proof fn placing_narrows(after: Race, before: Race, boat_count: Size, boat: Boat) {
@@ -432,9 +398,5 @@ pub proof fn struck_race_is_unsure(after: Race, before: Race, boat_count: Size) 
   require follows_from(after, before, boat_count)
   claim if after.is_struck_out() {
     after.disqualified.size == 0 and not after.is_surely_sailed()
-  }
-
-  if after.is_struck_out() and after.disqualified.first() is some(boat) {
-    prove every bunch in after.bunches { not crosses_in(bunch, boat) }
   }
 }

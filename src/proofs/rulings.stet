@@ -47,25 +47,6 @@ proof fn accepted_rulings_are_for(
   require are_accepted(rulings, race_number, race)
   require own == rulings.settlements.filter(each => each.race == race_number)
   claim are_for(own, bunch, race_number, disqualified_in(rulings, race_number))
-
-  prove every each in own { rulings.settlements.has(each) and each.race == race_number }
-  prove every each in own { begins_in(each, bunch) == settles(each, bunch) } by {
-    if rulings.settlements.find(each) is some(at) {
-      prove any other in race.bunches { settles(rulings.settlements[at], other) }
-    }
-
-    first_boat_tells(each, race, bunch)
-  }
-
-  prove every late, each in rulings.settlements {
-    every early in 0..late {
-      other = rulings.settlements[early]
-      not (each.race == race_number
-        and other.race == race_number
-        and settles(each, bunch)
-        and settles(other, bunch))
-    }
-  }
 }
 
 pub proof fn true_rulings_are_borne_out(
@@ -83,10 +64,6 @@ pub proof fn true_rulings_are_borne_out(
       if settlement.race == race_number and settles(settlement, bunch) {
         crossed_as(bunch, settlement.finished, finish.seen)
       }
-    }
-  } by {
-    if settlement.race == race_number and settles(settlement, bunch) {
-      filter_same(finish.seen, boat => bunch.holds(boat), boat => mentions(settlement, boat))
     }
   }
 }

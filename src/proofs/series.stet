@@ -104,11 +104,6 @@ pub proof fn holders_are_level(totals: [Int], one: Int, other: Int, place: Int) 
   claim totals[one] == totals[other]
 }
 
-proof fn scores_can_total(points: [Points], scores: [Int]) {
-  require are_scores(scores, points), scores.size <= 1 << 48
-  claim can_total(points, net_total(scores))
-}
-
 // With no more than one other race sailed, a boat's best race is all that counts.
 proof fn best_race_can_be_total(points: [Points], best: Int) {
   require are_possible(points),
@@ -124,8 +119,6 @@ proof fn best_race_can_be_total(points: [Points], best: Int) {
   prove zeros.sum() == 0 and zeros.count(score => score > 0) == 0
   scores = zeros.with_item_at(sure, points[sure].best).with_item_at(best, points[best].best)
   prove worst_of(scores) == points[sure].best
-  prove net_total(scores) == points[best].best
-  scores_can_total(points, scores)
 }
 
 // Each race that's kept has less doubt or the same, and each that isn't may not have been sailed.
@@ -172,7 +165,6 @@ pub proof fn total_was_possible(
 
       prove are_scores(wider, before)
       prove worst_of(wider) == worst_of(scores)
-      scores_can_total(before, wider)
     }
   }
 }
@@ -195,12 +187,10 @@ proof fn spread_adds_up(scores: [Int], kept: [Int], numbers: [Int]) {
   earlier = numbers[..numbers.size - 1]
   if kept.find(last) is some(at) {
     prove at == kept.size - 1 by { prove numbers.has(kept[kept.size - 1]) }
-    prove every number in kept[..at] { earlier.has(number) }
     spread_adds_up(scores[..at], kept[..at], earlier)
     prove spread(scores, kept, numbers) == spread(scores[..at], kept[..at], earlier) + [scores[at]]
   } else {
     spread_adds_up(scores, kept, earlier)
-    prove spread(scores, kept, numbers) == spread(scores, kept, earlier) + [0]
   }
 }
 
