@@ -63,6 +63,11 @@ proof fn kept_races_are_fair(
     }
   } by {
     if is_ruled_by(race, unruled[at], ruled, number) {
+      // The race has a boat on a sheet, so it takes a ruling to strike it out.
+      prove line_on(a, number).size > 0 or line_on(b, number).size > 0 by {
+        prove on_sheets.has(number)
+      }
+
       ruled_race_is_fair(race, unruled[at], a, b, entrants, ruled, number)
     }
   }
