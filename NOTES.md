@@ -1,17 +1,19 @@
 # Notes
 
 ## Open questions about the spec
-- **Must a ruling mention the boats behind two 42s?** With 142 and 242 entered, `42 42` on just one sheet has both boats but names neither. So a ruling needn't mention them, and RULINGS then says that they didn't finish. The alternative is to refuse the ruling until it mentions both.
+None.
 
 ## Rules that must always hold
 1. A boat placed ahead of another on both sheets always stays ahead. No ruling changes the order in which they crossed, and a disqualification changes only the scoring.
 2. A shortened number that fits two entrants is never assigned by guessing.
-3. A prize is called settled only when the boats' best and worst possible totals leave no doubt.
+3. A prize is called settled only when the boats' best and worst possible totals leave no doubt, or when those totals are the same single number and the tie-break leaves none.
 4. Each boat's worst race is dropped, and its total is between the best and the worst that are shown.
 5. If either volunteer got a race right, every boat's true place is in the range that it's given.
-6. A dispute that I'm told can wait can't change who gets a prize, or who ties for it.
+6. A dispute that I'm told can wait can't change who gets a prize, or who ties for it, even through the tie-break.
 7. Settling a dispute only removes doubt. No place or total leaves the range that it had without that ruling, and a settled prize stays with its boat.
 8. If my rulings are true, rules 3 to 6 hold for the report with them, disqualifications included.
+9. A boat with fewer points never ranks behind a boat with more.
+10. The tie-break changes no place, total, dropped race or finishing order.
 
 ## Other rules
 - A line of a file may end with LF, CR LF or CR.
@@ -26,11 +28,14 @@
 - Where both sheets name extra entrants in the same bunch, at least as many finished as are on the sheet with fewer.
 - A boat that's written twice on a line could be at either place, so it doesn't show where a doubtful boat between the two crossed.
 - Disputes are listed by the highest prize that they could change, then by the points at stake, and then in the order of the day.
-- The club's tie-break is left to the officer, so a dispute that could only matter to it can wait.
+- The tie-break separates two boats only if it goes the same way however the disputes are settled. Otherwise their ranks overlap and their prize is open, even if their totals are known.
+- Two boats can't share a place, and one that both sheets have ahead is ahead. So their ranges of places may overlap in the race that breaks their tie.
+- A dispute that could decide a tie-break for a prize can't wait, even in a dropped race or while the totals are still ranges. If no points are at stake in it, it says "At stake: the tie-break for 11 and 22."
 - A boat that finished no race wins a prize if fewer boats finished than there are prizes.
 - The same file can't be both sheets. An empty entry list, a sail number that's entered twice, a race that's on a sheet twice and a day with no races are refused.
 - A ruling may write boat 7 as `=7`, but not as `07`. `DNF` applies to just the boat before it, anywhere on the line.
 - Disputes are found and explained from the sheets alone. Rulings change only their places, their urgency and whether they're listed.
 - A sheet names a boat if one of its numbers is read as that boat. Both sheets agree on two boats' order only if each surely has both.
+- `42 42` on just one sheet names neither 142 nor 242, so a ruling needn't mention them. RULINGS then says that they didn't finish.
 - Rulings that leave no race with a finisher are refused, like a day with no races.
 - Of several mistakes in the rulings, one is reported: the first that's mistyped, or else the first wrong settlement, or else the first wrong disqualification.
