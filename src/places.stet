@@ -404,6 +404,28 @@ pub fn is_ahead(leader: Confirmed, follower: Confirmed) -> Bool {
   leader.a.last < follower.a.first and leader.b.last < follower.b.first
 }
 
+// Where a boat crossed among a race's bunches, if it finished. This can put two boats in order even
+// if their ranges of places overlap.
+pub data Arrival { bunch: Size, confirmed: Confirmed?, surely_finished: Bool }
+
+// It's none for a boat that surely has no place.
+pub fn Race.arrival(self, boat: Boat) -> Arrival? {
+  at = try @bunches.find_where(bunch => bunch.has(boat))
+  Arrival {
+    bunch: at,
+    confirmed: @bunches[at].confirmed.first_where(each => each.boat == boat),
+    surely_finished: place_in_bunch(@bunches[at], boat).surely_finished,
+  }
+}
+
+// The leader scores better than the follower, however the race's disputes are settled.
+pub fn surely_beats(leader: Arrival?, follower: Arrival?) -> Bool {
+  front = leader else return false
+  back = follower else return front.surely_finished
+  if front.bunch != back.bunch { return front.surely_finished and front.bunch < back.bunch }
+  front.confirmed is some(one) and back.confirmed is some(other) and is_ahead(one, other)
+}
+
 // The confirmed boats that are neither surely ahead of nor surely behind some other.
 pub fn unordered_boats(bunch: Bunch) -> List<Boat> {
   unordered = bunch.confirmed.filter(this => bunch.confirmed.any(other => {
