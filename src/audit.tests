@@ -10,13 +10,14 @@ pub fn check_report(text: Str, heats: [Heat], prize_count: Int) {
   expect report.rows.map(row => row.sail).sorted() == sails.sorted()
   expect report.orders.map(order => order.race) == heats.map(heat => heat.number)
 
-  expect report.rows.map(row => (row.total.low, row.total.high)).is_sorted()
+  expect report.rows.map(row => (row.total.low, row.total.high, row.rank.low)).is_sorted()
 
   unsure = heats.filter(heat => heat.outcomes().any(order => order.is_empty()))
   expect report.unsure_races == unsure.map(heat => heat.number)
 
   for row in report.rows { check_totals(row, heats, report.unsure_races) }
   for at, heat in heats { check_race(report, at, heat) }
+  check_ranks(report, heats)
   for at in 0..prize_count { check_status(report, at + 1) }
   for world in worlds { check_world(report, world) }
   check_disputes(report, worlds)
@@ -160,26 +161,54 @@ fn check_order(groups: [Group], order: Order) {
   }
 }
 
-// A prize is settled if, and only if, the totals in the table leave no doubt.
+// Only boats whose totals are the same single number can be parted by the tie-break.
+fn is_level(one: Row, other: Row) -> Bool {
+  one.sail != other.sail and one.total == other.total and one.total.low == one.total.high
+}
+
+// The table, or both sheets, show that the leader wins a tie-break.
+fn plainly_wins_tie(leader: Row, follower: Row, heats: [Heat]) -> Bool {
+  for at, heat in reverse heats {
+    front = points_in(leader.cells[at])
+    back = points_in(follower.cells[at])
+    is_agreed = [heat.ann, heat.bob].all(line => model.has_ahead(line, leader.sail, follower.sail))
+    if front.high < no_finish and (front.high <= back.low or is_agreed) { return true }
+    if back.low < no_finish { return false }
+  }
+
+  false
+}
+
+// The tie-break narrows a rank only among level boats, and does wherever it's plain who wins it.
+fn check_ranks(report: Printed, heats: [Heat]) {
+  for row in report.rows {
+    best = 1 + report.rows.count(other => other.total.high < row.total.low)
+    worst = report.rows.count(other => other.total.low <= row.total.high)
+    level = report.rows.filter(other => is_level(row, other))
+    expect row.rank.low >= best + level.count(other => plainly_wins_tie(other, row, heats))
+    expect row.rank.high <= worst - level.count(other => plainly_wins_tie(row, other, heats))
+    expect (row.rank.low - best) + (worst - row.rank.high) <= level.size
+  }
+}
+
+// A prize is settled if, and only if, the ranks in the table leave no doubt.
 fn check_status(report: Printed, place: Int) {
   prize = report.prizes[place - 1]
-  is_beyond_doubt = report.rows.any(row => {
-    report.rows.count(other => other.total.high < row.total.low) == place - 1
-      and report.rows.count(other => other.total.low > row.total.high) == sails.size - place
-  })
+  is_beyond_doubt = report.rows.any(row => row.rank == Bounds { low: place, high: place })
+  rivals = report.rows.filter(row => row.rank.has(place))
+  is_tied = rivals.all(row => is_level(row, rivals[0]) or row == rivals[0])
+    and rivals.all(row => row.cells.all(cell => cell.places is none))
 
   expect (prize.status == "settled") == is_beyond_doubt
-  expect (prize.status == "open")
-    == (not is_beyond_doubt and prize.boats.any(((_, total)) => total.low < total.high))
-  expect prize.boats
-    == report.rows.filter(row => row.rank.has(place)).map(row => (row.sail, row.total))
+  expect (prize.status == "open") == not (is_beyond_doubt or is_tied)
+  expect prize.boats == rivals.map(row => (row.sail, row.total))
 }
 
 fn check_world(report: Printed, world: World) {
   for row in report.rows {
     total = world.total(row.sail)
     expect row.total.has(total)
-    expect row.rank.has(1 + sails.count(other => world.total(other) < total))
+    expect row.rank.has(world.rank(row.sail))
     if row.cells.find_where(cell => cell.is_dropped) is some(dropped) {
       expect total
         == model.scores(world.orders, row.sail).sum()

@@ -5,8 +5,8 @@ part proofs/disputes
 import ./bunches { Bunch, is_sound }
 import ./numbers { Boat, every_boat }
 import ./places {
-  TrueFinish, Race, crossed, finishers, is_true_of_race, is_well_formed, keeps_to, place_in_bunch,
-  place_inside, true_score,
+  Arrival, TrueFinish, Race, crossed, finishers, is_true_of_race, is_well_formed, keeps_to,
+  place_in_bunch, place_inside, surely_beats, true_score,
 }
 import ./series {
   Points, Range, Series, are_possible, are_ranks, are_scores, are_within, true_points, net_total,
@@ -20,11 +20,15 @@ pub data Dispute {
   race: Size,  // A position in the list of races.
   bunch: Bunch,
   places: Range,
-  stakes: List<Stake>,  // Only for boats whose prize is in doubt.
-  prizes: List<Int>,    // The prizes that those boats could win, highest first.
+  stakes: List<Stake>,     // Only for boats whose prize is in doubt.
+  tie_breaks: List<Boat>,  // Such boats whose tie-break with another it could decide.
+  prizes: List<Int>,       // The prizes that it could change, highest first.
 }
 
-pub fn Dispute.can_wait(self) -> Bool { @stakes.is_empty() }
+pub fn Dispute.can_wait(self) -> Bool { @stakes.is_empty() and @tie_breaks.is_empty() }
+
+// A boat whose prize is in doubt, in a race that its tie-break could go back to.
+data Rival { boat: Boat, arrival: Arrival? }
 
 // The same boats of the bunch finished, in the same order.
 pub spec fn went_alike(bunch: Bunch, one: [Int], other: [Int]) -> Bool {
@@ -139,6 +143,7 @@ fn find_in_race(race: Race, at: Size, contenders: [Boat], scored: Series) -> Lis
   var behind = contenders
     .filter(boat => race.placings[boat] is not none)
     .map(boat => Stake { boat, points: swing(scored.points[boat], at) })
+  rivals = rivals_in(race, at, contenders, scored)
   var found = List<Dispute>(), fewest_ahead = 0, most_ahead = 0
   for passed, bunch in race.bunches {
     invariant if are_contenders(contenders, scored) {
@@ -162,12 +167,14 @@ fn find_in_race(race: Race, at: Size, contenders: [Boat], scored: Series) -> Lis
         prove inside.has(stake) or behind.has(stake)
       }
 
+      tie_breaks = tie_breaks_in(bunch, rivals, scored)
       found.push(Dispute {
         race: at,
         bunch,
         places: Range { best: fewest_ahead + 1, worst: most_ahead + bunch.most_finishers() },
         stakes,
-        prizes: prizes_in_reach(stakes, scored),
+        tie_breaks,
+        prizes: prizes_in_reach(stakes, tie_breaks, scored),
       })
     }
 
@@ -187,13 +194,17 @@ fn find_in_unsure_race(race: Race, at: Size, contenders: [Boat], scored: Series)
     Stake { boat, points: min(total.worst - total.best, most_counted(scored.points[boat], at)) }
   })
 
-  prizes = prizes_in_reach(stakes, scored)
-  race.bunches.filter(bunch => bunch.is_disputed()).map(bunch => Dispute {
-    race: at,
-    bunch,
-    places: Range { best: 1, worst: bunch.most_finishers() },
-    stakes,
-    prizes,
+  rivals = rivals_in(race, at, contenders, scored)
+  race.bunches.filter(bunch => bunch.is_disputed()).map(bunch => {
+    tie_breaks = tie_breaks_in(bunch, rivals, scored)
+    Dispute {
+      race: at,
+      bunch,
+      places: Range { best: 1, worst: bunch.most_finishers() },
+      stakes,
+      tie_breaks,
+      prizes: prizes_in_reach(stakes, tie_breaks, scored),
+    }
   })
 }
 
@@ -240,7 +251,49 @@ fn at_most(stake: Stake, points: Int) -> Stake {
   Stake { ..stake, points: min(stake.points, points) }
 }
 
-fn prizes_in_reach(stakes: [Stake], scored: Series) -> List<Int> {
+fn rivals_in(race: Race, at: Size, contenders: [Boat], scored: Series) -> List<Rival> {
+  contenders
+    .filter(boat => scored.standings[boat].last.could_go_back_to(at))
+    .map(boat => Rival { boat, arrival: race.arrival(boat) })
+}
+
+// A tie-break counts even a dropped race, and may be needed once other disputes are settled.
+fn tie_breaks_in(bunch: Bunch, rivals: [Rival], scored: Series) -> List<Boat> {
+  inside = rivals.filter(rival => bunch.has(rival.boat))
+  decided = rivals.filter(own => {
+    others = if bunch.has(own.boat) { rivals } else { inside[..] }
+    others.any(other => has_open_tie_break(own, other, scored) and could_reorder(bunch, own, other))
+  })
+
+  decided.map(rival => rival.boat)
+}
+
+// The two could end up level on points, and neither is sure to win the tie-break then.
+fn has_open_tie_break(one: Rival, other: Rival, scored: Series) -> Bool {
+  first = scored.standings[one.boat]
+  second = scored.standings[other.boat]
+  one.boat != other.boat
+    and first.total.best <= second.total.worst
+    and second.total.best <= first.total.worst
+    and not (first.last.beats(second.last) or second.last.beats(first.last))
+}
+
+// The bunch has a say in which of the two scores better if it has both, or has one that may not
+// have finished.
+fn could_reorder(bunch: Bunch, one: Rival, other: Rival) -> Bool {
+  if surely_beats(one.arrival, other.arrival) or surely_beats(other.arrival, one.arrival) {
+    return false
+  }
+
+  (bunch.has(one.boat) and bunch.has(other.boat)) or may_miss(bunch, one) or may_miss(bunch, other)
+}
+
+fn may_miss(bunch: Bunch, rival: Rival) -> Bool {
+  rival.arrival is some(found) and not found.surely_finished and bunch.has(rival.boat)
+}
+
+// It takes two boats that could each win a prize for a tie-break to change it.
+fn prizes_in_reach(stakes: [Stake], tie_breaks: [Boat], scored: Series) -> List<Int> {
   claim every stake in stakes {
     every place in 1..=scored.prizes.size {
       if contends_for(scored, stake.boat, place) { result.has(place) }
@@ -248,6 +301,7 @@ fn prizes_in_reach(stakes: [Stake], scored: Series) -> List<Int> {
   }
 
   List.filled_by(scored.prizes.size, at => at + 1).filter(place => {
-    stakes.any(stake => scored.ranks[stake.boat].best <= place <= scored.ranks[stake.boat].worst)
+    stakes.any(stake => scored.ranks[stake.boat].has(place))
+      or tie_breaks.count(boat => scored.ranks[boat].has(place)) >= 2
   })
 }

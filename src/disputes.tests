@@ -3,12 +3,14 @@ import ./helpers { fleet, races_of }
 // These boats' sail numbers are their positions in the entry list.
 const sails = "0 1 2 3"
 
-// Shows each dispute as its race, its first place, its prizes and each boat's points at stake.
+// Shows each dispute as its race, its first place, its prizes and each boat's points at stake, and
+// then the boats whose tie-break it could decide.
 fn ranked(lines: [Str], prize_count: Size) -> List<Text> {
   races = races_of(fleet(sails), lines)
   find(races, series.score(races, 4, prize_count)).map(dispute => {
     stakes = dispute.stakes.map(stake => " {stake.boat}:{stake.points}").join("")
-    "R{dispute.race + 1}@{dispute.places.best} {dispute.prizes}{stakes}"
+    tie_breaks = if dispute.tie_breaks.is_empty() { "" } else { " tie {dispute.tie_breaks}" }
+    "R{dispute.race + 1}@{dispute.places.best} {dispute.prizes}{stakes}{tie_breaks}"
   })
 }
 
@@ -24,11 +26,26 @@ test "the dispute over the highest prize comes first, and those that can wait co
 
 test "for the same prize, more points at stake come first" {
   expect ranked(["0 1 2 3 | 1 0 2 3", "0 1 2 3 | 2 1 0 3", "3"], 1)
-    == ["R2@1 [1] 0:2 1:2 2:2", "R1@1 [1] 0:1 1:1"]
+    == ["R2@1 [1] 0:2 1:2 2:2 tie [0, 1, 2]", "R1@1 [1] 0:1 1:1"]
 }
 
-test "a dispute in a race that its boats drop can wait" {
-  expect ranked(["0 1 2 3", "1 0 2 3", "2 3 0 1 | 2 3 1 0"], 1) == ["R3@3 []"]
+test "a dispute in a race that its boats drop can wait, unless it could break their tie" {
+  expect ranked(["0 1 2 3", "2 3 0 1 | 2 3 1 0", "1 0 2 3"], 1) == ["R2@3 []"]
+  expect ranked(["0 1 2 3", "1 0 2 3", "2 3 0 1 | 2 3 1 0"], 1) == ["R3@3 [1] tie [0, 1]"]
+}
+
+test "a tie-break that another dispute could bring about can't wait either" {
+  expect ranked(["0 1 2 3", "0 1 2 3 | 1 0 2 3", "2 3 0 1 | 2 3 1 0"], 1)
+    == ["R2@1 [1] 0:1 1:1", "R3@3 [1] tie [0, 1]"]
+}
+
+test "a dispute that only moves both of the level boats can wait" {
+  expect ranked(["0 1 2 3", "1 0 2 3", "2 3 0 1 | 2 0 1"], 1) == ["R3@2 []"]
+  expect ranked(["0 1 2 3", "1 0 2 3", "2 3 0 1 | 2 1 0"], 1) == ["R3@2 [1] tie [0, 1]", "R3@2 []"]
+}
+
+test "a tie-break below the prizes can wait" {
+  expect ranked(["0 1 2 3", "0 2 1 3", "0 3 1 2 | 0 3 2 1"], 1) == ["R3@3 []"]
 }
 
 test "an omitted boat that can't win a prize still matters to the boats behind it" {
@@ -64,12 +81,13 @@ fn prizes_for(choices: [Choice], picks: [Size], race_count: Size, prize_count: S
   var orders = List.filled(race_count, List<Boat>())
   for at, choice in choices { orders[choice.race].extend(choice.outcomes[picks[at]]) }
 
-  totals = List.filled_by(4, boat => {
-    scores = orders.map(order => (order.find(boat) else 4) + 1).sorted()
-    scores.first_items(max(race_count - 1, 1)).sum()
+  // Each boat's total, and then its scores from the last race back.
+  keys = List.filled_by(4, boat => {
+    scores = orders.map(order => (order.find(boat) else 4) + 1)
+    [scores.sorted().first_items(max(race_count - 1, 1)).sum()] + scores.reversed()
   })
 
-  ranks = totals.map(total => 1 + totals.count(other => other < total))
+  ranks = keys.map(key => 1 + keys.count(other => other < key))
   ranks.map(rank => if rank <= prize_count { rank } else { 0 })
 }
 

@@ -91,11 +91,31 @@ test "sheets with the same name are told apart by their folders" with scenarios 
   })
 }
 
-test "a tie is left to the officer" with scenarios {
+test "a tie is broken on the last race" with scenarios {
   with_day("1: 42 57 8\n2: 57 42 8", "1: 42 57 8\n2: 57 42 8", () => {
     report = run_command("entries ann bob").stdout
-    expect report.contains("1st  tied     142 Kestrel (1 point) and 357 Tern (1 point)\n")
-    expect report.contains("use the club's tie-break")
+    expect report.contains("1st  settled  357 Tern (1 point")
+    expect report.contains("2nd  settled  142 Kestrel (1 point")
+  })
+}
+
+test "a dispute that could decide a tie-break is to be settled first" with scenarios {
+  with_day("1: 42 57 8\n2: 57 42 8\n3: 8 42 57", "1: 42 57 8\n2: 57 42 8\n3: 8 57 42", () => {
+    expect run_command("entries ann bob --prizes 1").stdout.starts_with("""
+      PRIZES
+      1st  open  142 Kestrel (3 points) or 357 Tern (3 points)
+
+      SETTLE THESE FIRST
+      1. Race 3, places 2-3: could change 1st prize
+         ann:  42 57
+         bob:  57 42
+         The order of 142 and 357 isn't agreed.
+         At stake: the tie-break for 142 and 357.
+      """)
+
+    write_file("rulings", "3: 357 142")
+    expect run_command("entries ann bob --prizes 1 --rulings rulings").stdout
+      .starts_with("PRIZES\n1st  settled  357 Tern (3 points")
   })
 }
 

@@ -132,7 +132,7 @@ pub fn scores(orders: [Order], sail: Text) -> List<Int> {
 pub fn total_of(scores: [Int]) -> Int { scores.sorted().first_items(max(scores.size - 1, 1)).sum() }
 
 // One way that the whole day could have gone.
-pub data World { orders: List<Order>, totals: Map<Text, Int> }
+pub data World { orders: List<Order>, totals: Map<Text, Int>, ranks: Map<Text, Int> }
 
 pub fn every_world(heats: [Heat]) -> List<World> {
   var days: List<List<Order>> = [[]]
@@ -145,15 +145,29 @@ pub fn every_world(heats: [Heat]) -> List<World> {
   days.filter(orders => orders.any(order => not order.is_empty())).map(orders => World {
     orders,
     totals: Map.of(sails, sail => (sail, total_of(scores(orders, sail)))),
+    ranks: ranks_in(orders),
   })
 }
+
+// Boats are compared by their totals, then by the last race, then the one before, and so on.
+fn ranks_in(orders: [Order]) -> Map<Text, Int> {
+  keys = Map.of(sails, sail => {
+    own = scores(orders, sail)
+    (sail, [total_of(own)] + own.reversed())
+  })
+
+  Map.of_pairs(keys.map((sail, key) => (sail, 1 + keys.count((_, other) => other < key))))
+}
+
+// Boats that tie share the higher rank.
+pub fn World.rank(self, sail: Text) -> Int { @ranks.get(sail) else panic("it's an entrant") }
 
 pub fn World.total(self, sail: Text) -> Int { @totals.get(sail) else panic("it's an entrant") }
 
 // The boat that wins a place, or those that tie for it.
 pub fn World.holders(self, place: Int) -> List<Text> {
-  total = @totals.values().sorted()[place - 1]
-  sails.filter(sail => @total(sail) == total).sorted()
+  rank = @ranks.values().sorted()[place - 1]
+  sails.filter(sail => @rank(sail) == rank).sorted()
 }
 
 // What follows draws a day, and types it up.

@@ -102,7 +102,7 @@ fn read_disputes(report: Str) -> List<Listed> {
 
     // As in "At stake: up to 1 point for 142 and 2 points for 5."
     for at, word in words {
-      if word == "for" and line.contains("At stake:") {
+      if word == "for" and line.contains("At stake: up to") {
         disputes[disputes.size - 1].stakes.push((words[at + 1], number(words[at - 2])))
       }
     }

@@ -59,7 +59,11 @@ fn with_total(day: Day, boat: Boat) -> Text {
 }
 
 fn by_standing(day: Day, boats: [Boat]) -> List<Boat> {
-  boats.sorted_by(boat => (day.series.totals[boat].best, day.series.totals[boat].worst))
+  boats.sorted_by(boat => {
+    total = day.series.totals[boat]
+    rank = day.series.ranks[boat]
+    (total.best, total.worst, rank.best, rank.worst)
+  })
 }
 
 fn urgent_section(day: Day, urgent: [Dispute], has_rulings_file: Bool) -> Text {
@@ -94,12 +98,14 @@ fn dispute_details(day: Day, dispute: Dispute) -> List<Text> {
   var lines: List<Text> = unicode.format_table(rows, []).lines().map(line => "{line}")
   lines.append(reasons.for_dispute(day, dispute.race, dispute.bunch))
 
-  if not dispute.can_wait() {
+  if not dispute.stakes.is_empty() {
     stakes = dispute.stakes.map(stake => {
       "{stake.points.with_noun("point")} for {day.entrants[stake.boat].sail}"
     })
 
     lines.push("At stake: up to {listed(stakes, "and")}.")
+  } else if not dispute.tie_breaks.is_empty() {
+    lines.push("At stake: the tie-break for {reasons.sails(day, dispute.tie_breaks, "and")}.")
   }
 
   lines

@@ -4,18 +4,37 @@ part proofs/series
 
 import ./numbers { Boat, every_boat }
 import ./places { TrueFinish, Placing, Race, finishers, is_possible, true_score }
+import ./ties { LastFinish }
 
 // Of points or of ranks. Lower is better.
 pub data Range { best: Int, worst: Int }
 
 pub fn Range.is_exact(self) -> Bool { @best == @worst }
 
+pub fn Range.has(self, value: Int) -> Bool { @best <= value <= @worst }
+
 // If the race was sailed, the boat scored from best to worst. If it wasn't, it scored 0.
 pub data Points { best: Int, worst: Int, surely_sailed: Bool }
 
+// All that a boat's rank depends on.
+pub data Standing { total: Range, last: LastFinish }
+
+// While either total is still a range, the tie-break doesn't apply.
+pub fn Standing.wins_tie_with(self, rival: Standing) -> Bool {
+  @total.is_exact() and @total == rival.total and @last.beats(rival.last)
+}
+
+// The boat ranks higher than its rival, however the disputes are settled.
+pub fn Standing.is_above(self, rival: Standing) -> Bool {
+  @total.worst < rival.total.best or @wins_tie_with(rival)
+}
+
+// Only boats that took no place all day can have the same score in every race.
+fn Standing.is_unplaced(self) -> Bool { @total.is_exact() and @last.possible is none }
+
 pub type Prize =
   | settled(Boat)
-  | tied(List<Boat>)  // Their totals are known and equal.
+  | tied(List<Boat>)  // They have the same score in every race.
   | open(List<Boat>)
 
 pub spec fn Prize.names(self, boat: Int) -> Bool {
@@ -28,6 +47,7 @@ pub spec fn Prize.names(self, boat: Int) -> Bool {
 pub data Series {
   points: List<List<Points>>,  // For each boat, in each race.
   totals: List<Range>,
+  standings: List<Standing>,
   ranks: List<Range>,
   prizes: List<Prize>,  // First prize comes first.
 }
@@ -104,9 +124,13 @@ pub fn score(races: [Race], boat_count: Size, prize_count: Size) -> Series {
     List.filled_by(boat_count, boat => { races.map(race => points_for(race, boat, boat_count)) })
 
   totals = points.map(each => total_range(each))
-  ranks = totals.map(total => rank_range(totals, total))
-  prizes = List.filled_by(min(prize_count, boat_count), at => award(at + 1, totals, ranks))
-  Series { points, totals, ranks, prizes }
+  standings = List.filled_by(boat_count, boat => {
+    Standing { total: totals[boat], last: ties.last_finish(races, boat) }
+  })
+
+  ranks = standings.map(standing => rank_range(standings, standing))
+  prizes = List.filled_by(min(prize_count, boat_count), at => award(at + 1, standings, ranks))
+  Series { points, totals, standings, ranks, prizes }
 }
 
 // A boat scores its place, or one more than the number of entrants if it didn't finish.
@@ -216,20 +240,20 @@ fn total_after_drop(scores: [Int]) -> Int {
 }
 
 // A boat that could tie with another could have either of their ranks.
-fn rank_range(totals: [Range], own: Range) -> Range {
+fn rank_range(standings: [Standing], own: Standing) -> Range {
   Range {
-    best: 1 + totals.count(other => other.worst < own.best),
-    worst: totals.count(other => other.best <= own.worst),
+    best: 1 + standings.count(other => other.is_above(own)),
+    worst: standings.count(other => not own.is_above(other)),
   }
 }
 
-fn award(place: Int, totals: [Range], ranks: [Range]) -> Prize {
-  claim is_award(result, place, totals, ranks)
+fn award(place: Int, standings: [Standing], ranks: [Range]) -> Prize {
+  claim is_award(result, place, standings.map(each => each.total), ranks)
 
   if ranks.find(Range { best: place, worst: place }) is some(boat) { return :settled(boat) }
 
   rivals = every_boat(ranks.size).filter(boat => ranks[boat].best <= place <= ranks[boat].worst)
-  if rivals.all(boat => totals[boat].is_exact()) { :tied(rivals) } else { :open(rivals) }
+  if rivals.all(boat => standings[boat].is_unplaced()) { :tied(rivals) } else { :open(rivals) }
 }
 
 pub spec fn is_rising(numbers: [Int]) -> Bool {

@@ -36,9 +36,23 @@ test "a prize is open if the totals could even tie" {
     == [:open([0, 1]), :open([0, 1]), :settled(2)]
 }
 
-test "equal totals are a tie, and not a settled prize" {
-  expect scored(["0 1 2 3", "1 0 2 3"]).prizes == [:tied([0, 1]), :tied([0, 1]), :settled(2)]
-  expect scored(["0 1 2 3", "0 1 3 2"]).prizes == [:settled(0), :settled(1), :tied([2, 3])]
+test "equal totals go to the tie-break, and stay tied only if every score is the same" {
+  expect scored(["0 1 2 3", "1 0 2 3"]).prizes == [:settled(1), :settled(0), :settled(2)]
+  expect scored(["0 1 2 3", "0 1 3 2"]).prizes == [:settled(0), :settled(1), :settled(3)]
+  expect scored(["0 1", "0 1"]).prizes == [:settled(0), :settled(1), :tied([2, 3])]
+}
+
+test "a prize is open if the totals are known but the tie-break isn't" {
+  races: [Str] = ["0 1 2 3", "1 0 2 3", "2 3 0 1 | 2 3 1 0"]
+  expect totals_of(races) == "3 3 4 6"
+  expect scored(races).prizes == [:open([0, 1]), :open([0, 1]), :settled(2)]
+}
+
+test "the tie-break parts two known totals, though a range overlaps them both" {
+  races: [Str] = ["0 1 2 3", "1 2 3 0 | 1 3 2 0", "2 0 1 3"]
+  expect totals_of(races) == "3 3 3-4 6-7"
+  expect scored(races).ranks.map(rank => wording.range(rank.best, rank.worst)).join(" ")
+    == "1-2 2-3 1-3 4"
 }
 
 test "there are no more prizes than boats" { expect scored(["0 1 2 3"], 9).prizes.size == 4 }

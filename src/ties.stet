@@ -27,3 +27,8 @@ pub fn LastFinish.beats(self, rival: LastFinish) -> Bool {
   other = rival.possible else return true
   own.race > other.race or (own.race == other.race and surely_beats(own.arrival, other.arrival))
 }
+
+// A tie-break can't go back past a race in which either boat took a place.
+pub fn LastFinish.could_go_back_to(self, race: Size) -> Bool {
+  if @sure is some(finish) { finish.race <= race } else { true }
+}
