@@ -181,6 +181,7 @@ fn plainly_wins_tie(leader: Row, follower: Row, heats: [Heat]) -> Bool {
 
 // The tie-break narrows a rank only among level boats, and does wherever it's plain who wins it.
 fn check_ranks(report: Printed, heats: [Heat]) {
+  var has_parted_boats = false
   for row in report.rows {
     best = 1 + report.rows.count(other => other.total.high < row.total.low)
     worst = report.rows.count(other => other.total.low <= row.total.high)
@@ -188,7 +189,10 @@ fn check_ranks(report: Printed, heats: [Heat]) {
     expect row.rank.low >= best + level.count(other => plainly_wins_tie(other, row, heats))
     expect row.rank.high <= worst - level.count(other => plainly_wins_tie(row, other, heats))
     expect (row.rank.low - best) + (worst - row.rank.high) <= level.size
+    if row.rank != Bounds { low: best, high: worst } { has_parted_boats = true }
   }
+
+  expect report.has_tie_break == has_parted_boats
 }
 
 // A prize is settled if, and only if, the ranks in the table leave no doubt.
@@ -201,6 +205,8 @@ fn check_status(report: Printed, place: Int) {
 
   expect (prize.status == "settled") == is_beyond_doubt
   expect (prize.status == "open") == not (is_beyond_doubt or is_tied)
+  expect prize.is_on_tie_break
+    == (is_beyond_doubt and report.rows.any(row => is_level(row, rivals[0])))
   expect prize.boats == rivals.map(row => (row.sail, row.total))
 }
 

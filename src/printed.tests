@@ -5,6 +5,7 @@ pub data Printed {
   disputes: List<Listed>,
   rows: List<Row>,
   unsure_races: List<Int>,  // Those that may not have been sailed.
+  has_tie_break: Bool,
   orders: List<OrderLine>,
 }
 
@@ -12,7 +13,11 @@ pub data Bounds { low: Int, high: Int }
 
 pub fn Bounds.has(self, n: Int) -> Bool { @low <= n <= @high }
 
-pub data PrizeLine { status: Text, boats: List<(Text, Bounds)> }  // Each sail, with its total.
+pub data PrizeLine {
+  status: Text,
+  boats: List<(Text, Bounds)>,  // Each sail, with its total.
+  is_on_tie_break: Bool,
+}
 
 pub data Listed {
   race: Int,
@@ -41,15 +46,18 @@ pub fn read_report(report: Str) -> Printed {
   series = section(report, "SERIES")
   races = series[0].words().list()[4..].map(heading => number(heading.trim_prefix("R")))
   footer = series.find_where(line => line.starts_with("DNF")) else panic("the table has a footer")
+  has_tie_break =
+    series[series.size - 1] == "Ties are broken on the last race, then the one before, and so on."
   Printed {
     prizes: section(report, "PRIZES")
-      .filter(line => not line.starts_with("No dispute"))
+      .filter(line => line != "The tie-break can't separate these boats.")
       .map(line => read_prize(line)),
     disputes: read_disputes(report),
     rows: series[1..footer].map(line => read_row(line, races)),
-    unsure_races: series[footer + 1..]
+    unsure_races: series[footer + 1..series.size - Int(has_tie_break)]
       .filter(line => not line.starts_with("DSQ"))
       .map(line => number(line.words().list()[1])),
+    has_tie_break,
     orders: section(report, "FINISHING ORDERS")
       .filter(line => line.starts_with("Race"))
       .map(line => read_order(line)),
@@ -81,7 +89,7 @@ fn read_prize(line: Str) -> PrizeLine {
     }
   }
 
-  PrizeLine { status: words[1], boats }
+  PrizeLine { status: words[1], boats, is_on_tie_break: line.ends_with(", on the tie-break)") }
 }
 
 // Each begins as in "1. Race 3, places 2-3: could change 1st or 2nd prize".

@@ -30,7 +30,7 @@ fn prizes_section(day: Day) -> Text {
   var rows = List<List<Text>>()
   for at, prize in day.series.prizes {
     (status, boats) = match prize {
-      :settled(boat) => ("settled", with_total(day, boat))
+      :settled(boat) => ("settled", winner(day, boat))
       :tied(boats) => ("tied", rivals(day, boats, "and"))
       :open(boats) => ("open", rivals(day, boats, "or"))
     }
@@ -40,10 +40,15 @@ fn prizes_section(day: Day) -> Text {
 
   var text = "PRIZES\n" + unicode.format_table(rows, [])
   if day.series.prizes.any(prize => prize is :tied(_)) {
-    text.add("No dispute can separate tied boats, so use the club's tie-break.\n")
+    text.add("The tie-break can't separate these boats.\n")
   }
 
   text
+}
+
+fn winner(day: Day, boat: Boat) -> Text {
+  is_level = day.series.totals.count(total => total == day.series.totals[boat]) > 1
+  with_total(day, boat, if is_level { ", on the tie-break" } else { "" })
 }
 
 fn rivals(day: Day, boats: [Boat], conjunction: Str) -> Text {
@@ -51,11 +56,11 @@ fn rivals(day: Day, boats: [Boat], conjunction: Str) -> Text {
 }
 
 // As in "142 Kestrel (4-6 points)".
-fn with_total(day: Day, boat: Boat) -> Text {
+fn with_total(day: Day, boat: Boat, remark: Str = "") -> Text {
   entrant = day.entrants[boat]
   total = day.series.totals[boat]
   label = if entrant.name.is_empty() { entrant.sail } else { "{entrant.sail} {entrant.name}" }
-  "{label} ({wording.range_of(total.best, total.worst, "point")})"
+  "{label} ({wording.range_of(total.best, total.worst, "point")}{remark})"
 }
 
 fn by_standing(day: Day, boats: [Boat]) -> List<Boat> {
@@ -134,6 +139,11 @@ fn series_section(day: Day) -> Text {
         "Race {day.race_numbers[at]} may not have been sailed, and the totals allow for that.\n"
       )
     }
+  }
+
+  standings = day.series.standings
+  if standings.any(own => standings.any(rival => own.wins_tie_with(rival))) {
+    text.add("Ties are broken on the last race, then the one before, and so on.\n")
   }
 
   text
