@@ -1,6 +1,6 @@
 // Merges the two lines of a race into a range of places for each boat.
 
-part proofs/places, proofs/ruled, proofs/true_place
+part proofs/arrivals, proofs/places, proofs/ruled, proofs/true_place
 
 import ./bunches {
   Bunch, Confirmed, Lines, are_consistent, are_in_order, are_separate, is_sound, is_stretch,
@@ -113,10 +113,25 @@ pub spec fn keeps_to(race: [Bunch], seen: [Int], boat_count: Size) -> Bool {
   }
 }
 
+// In each bunch, a boat that both lines have ahead of another did score better.
+pub spec fn keeps_order(race: [Bunch], seen: [Int], boat_count: Int) -> Bool {
+  opaque
+  every bunch in race {
+    every front in bunch.confirmed {
+      every back in bunch.confirmed {
+        if is_ahead(front, back) {
+          true_score(seen, front.boat, boat_count) < true_score(seen, back.boat, boat_count)
+        }
+      }
+    }
+  }
+}
+
 // Each boat's true place is in its range, and each bunch crossed in a way that it allows for.
 pub spec fn allows(race: Race, seen: [Int], boat_count: Int) -> Bool {
   (every boat, placing in race.placings { holds_true_place(placing, boat, seen, boat_count) })
     and keeps_to(race.bunches, seen, race.placings.size)
+    and keeps_order(race.bunches, seen, boat_count)
 }
 
 // The race allows for the boats that took a place, and a disqualified boat is enough for it to
@@ -421,8 +436,9 @@ pub fn Race.arrival(self, boat: Boat) -> Arrival? {
 // The leader scores better than the follower, however the race's disputes are settled.
 pub fn surely_beats(leader: Arrival?, follower: Arrival?) -> Bool {
   front = leader else return false
-  back = follower else return front.surely_finished
-  if front.bunch != back.bunch { return front.surely_finished and front.bunch < back.bunch }
+  if not front.surely_finished { return false }
+  back = follower else return true
+  if front.bunch != back.bunch { return front.bunch < back.bunch }
   front.confirmed is some(one) and back.confirmed is some(other) and is_ahead(one, other)
 }
 

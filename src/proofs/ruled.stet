@@ -137,6 +137,7 @@ pub proof fn ruled_race_is_true(after: Race, before: Race, finish: TrueFinish, b
   ruled_outcomes(after.bunches, before.bunches, ends, finish, boat_count)
   prove are_distinct(finish.placed())
   outcomes_are_kept(after.bunches, placed_ends, finish.placed(), boat_count)
+  outcomes_keep_order(after.bunches, placed_ends, finish.placed(), boat_count)
   prove every boat, placing in after.placings {
     holds_true_place(placing, boat, finish.placed(), boat_count)
   } by {

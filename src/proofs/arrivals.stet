@@ -1,0 +1,128 @@
+// Why two boats' arrivals tell which of them scored better in a race.
+
+part of places
+
+// The race is sound, and allows for these boats having taken a place, in this order.
+pub spec fn could_go_as(race: Race, seen: [Int], boat_count: Int) -> Bool {
+  is_well_formed(race, boat_count)
+    and (every placing in race.placings { is_possible(placing, boat_count) })
+    and allows(race, seen, boat_count)
+}
+
+proof fn outcomes_keep_order(race: [Bunch], ends: [Size], seen: [Int], boat_count: Size) {
+  require are_sound(race, boat_count),
+    are_outcomes(race, ends, seen, boat_count),
+    are_distinct(seen)
+  claim keeps_order(race, seen, boat_count)
+
+  prove every at, bunch in race {
+    every front in bunch.confirmed {
+      every back in bunch.confirmed {
+        if is_ahead(front, back) {
+          true_score(seen, front.boat, boat_count) < true_score(seen, back.boat, boat_count)
+        }
+      }
+    }
+  } by {
+    start = start_of(ends, at)
+    part = seen[start..ends[at]]
+    prove is_outcome(bunch, part, boat_count)
+    prove part.has(front.boat) and part.has(back.boat)
+    if part.find(front.boat) is some(early) and part.find(back.boat) is some(late) {
+      prove early < late
+      prove seen[start + early] == front.boat and seen[start + late] == back.boat
+      prove seen.find(front.boat) == start + early and seen.find(back.boat) == start + late
+      prove front.boat < boat_count
+      later_is_worse(seen, start + early, start + late, boat_count)
+    }
+  }
+}
+
+proof fn later_is_worse(seen: [Int], early: Int, late: Int, boat_count: Int) {
+  require 0 <= early < late <= seen.size, 0 <= seen[early] < boat_count
+  claim finishers(seen[..early], boat_count) < finishers(seen[..late], boat_count)
+}
+
+// A boat that takes a place scores better than one that doesn't, and no other scores the same.
+pub proof fn places_differ(race: Race, seen: [Int], boat_count: Size, boat: Boat, rival: Boat) {
+  require could_go_as(race, seen, boat_count), boat < boat_count, rival < boat_count
+  claim (true_score(seen, boat, boat_count) <= boat_count) == seen.has(boat)
+  claim if seen.has(boat) and boat != rival {
+    true_score(seen, boat, boat_count) != true_score(seen, rival, boat_count)
+  }
+
+  prove holds_true_place(race.placings[boat], boat, seen, boat_count)
+  prove is_possible(race.placings[boat], boat_count)
+
+  if seen.find(boat) is some(own) and seen.find(rival) is some(other) {
+    if own < other { later_is_worse(seen, own, other, boat_count) }
+    if other < own { later_is_worse(seen, other, own, boat_count) }
+  }
+}
+
+// What an arrival says of its boat is true.
+pub proof fn arrival_is_true(race: Race, seen: [Int], boat_count: Size, boat: Boat) {
+  require could_go_as(race, seen, boat_count), boat < boat_count
+  claim match race.arrival(boat) {
+    some(found) => found.bunch < race.bunches.size
+      and (every at, bunch in race.bunches { bunch.holds(boat) == (at == found.bunch) })
+      and if found.surely_finished { seen.has(boat) }
+    none => not seen.has(boat) and every bunch in race.bunches { not bunch.holds(boat) }
+  }
+
+  prove holds_true_place(race.placings[boat], boat, seen, boat_count)
+}
+
+// A finisher beats each boat of a later bunch.
+pub proof fn earlier_bunch_wins(
+  race: Race,
+  seen: [Int],
+  boat_count: Size,
+  leader: Boat,
+  follower: Boat,
+) {
+  require could_go_as(race, seen, boat_count), leader < boat_count, follower < boat_count
+  claim if race.arrival(leader) is some(front)
+      and race.arrival(follower) is some(back)
+      and front.bunch < back.bunch
+      and seen.has(leader) {
+    true_score(seen, leader, boat_count) < true_score(seen, follower, boat_count)
+  }
+
+  places_differ(race, seen, boat_count, leader, follower)
+  front = race.arrival(leader) else return
+  back = race.arrival(follower) else return
+  if front.bunch < back.bunch and seen.find(leader) is some(own) and seen.has(follower) {
+    bunch = race.bunches[front.bunch]
+    prove bunch.holds(leader) and race.bunches[back.bunch].holds(follower)
+    prove 1 + crossed(bunch, seen[..own]) <= crossed(bunch, seen) by {
+      prove seen == seen[..own] + [seen[own]] + seen[own + 1..]
+    }
+
+    more_cross_ahead(race.bunches, seen, front.bunch, back.bunch)
+  }
+}
+
+proof fn more_cross_ahead(race: [Bunch], seen: [Int], early: Int, late: Int) {
+  require 0 <= early < late <= race.size
+  claim race[..early].sum(each => crossed(each, seen)) + crossed(race[early], seen)
+    <= race[..late].sum(each => crossed(each, seen))
+}
+
+pub proof fn sure_win_is_true(
+  race: Race,
+  seen: [Int],
+  boat_count: Size,
+  leader: Boat,
+  follower: Boat,
+) {
+  require could_go_as(race, seen, boat_count), leader < boat_count, follower < boat_count
+  claim if surely_beats(race.arrival(leader), race.arrival(follower)) {
+    true_score(seen, leader, boat_count) < true_score(seen, follower, boat_count)
+  }
+
+  arrival_is_true(race, seen, boat_count, leader)
+  arrival_is_true(race, seen, boat_count, follower)
+  places_differ(race, seen, boat_count, leader, follower)
+  earlier_bunch_wins(race, seen, boat_count, leader, follower)
+}
