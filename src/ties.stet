@@ -1,8 +1,14 @@
 // Breaks a tie on the last race, then the one before, and so on. Two boats score the same in a race
 // only if neither takes a place, so it comes down to the last race in which either does.
 
+part proofs/ties
+
 import ./numbers { Boat }
-import ./places { Arrival, Race, surely_beats }
+import ./places {
+  Arrival, Placing, Race, TrueFinish, could_go_as, finishers, is_true_of_race, surely_beats,
+  true_score,
+}
+import ./series { true_points, true_scores }
 
 pub data Finish {
   race: Size,  // A position in the list of races.
@@ -13,6 +19,9 @@ pub data Finish {
 pub data LastFinish { sure: Finish?, possible: Finish? }
 
 pub fn last_finish(races: [Race], boat: Boat) -> LastFinish {
+  require every race in races { boat < race.placings.size }
+  claim is_last_finish(result, races, boat)
+
   sure = races.find_last_where(race => race.placings[boat] is some(found) and found.surely_finished)
   possible = races.find_last_where(race => race.placings[boat] is not none)
   LastFinish {
@@ -31,4 +40,33 @@ pub fn LastFinish.beats(self, rival: LastFinish) -> Bool {
 // A tie-break can't go back past a race in which either boat took a place.
 pub fn LastFinish.could_go_back_to(self, race: Size) -> Bool {
   if @sure is some(finish) { finish.race <= race } else { true }
+}
+
+// The club's tie-break, on two boats' scores in each race.
+pub spec fn wins_tie_break(own: [Int], rival: [Int]) -> Bool {
+  last = own.last() else return false
+  other = rival.last() else return false
+  if last != other { return last < other }
+  wins_tie_break(own[..own.size - 1], rival[..rival.size - 1])
+}
+
+pub spec fn is_sure(placing: Placing?) -> Bool { placing is some(found) and found.surely_finished }
+
+pub spec fn is_last_finish(last: LastFinish, races: [Race], boat: Boat) -> Bool {
+  opaque
+  (every at, race in races {
+    boat < race.placings.size
+      and (if is_sure(race.placings[boat]) { last.sure is some(found) and at <= found.race })
+      and if race.placings[boat] is not none { last.possible is some(found) and at <= found.race }
+  })
+    and (if last.sure is some(found) {
+      is_finish(found, races, boat) and is_sure(races[found.race].placings[boat])
+    })
+    and if last.possible is some(found) {
+      is_finish(found, races, boat) and races[found.race].placings[boat] is not none
+    }
+}
+
+pub spec fn is_finish(finish: Finish, races: [Race], boat: Boat) -> Bool {
+  finish.race < races.size and finish.arrival == races[finish.race].arrival(boat)
 }
