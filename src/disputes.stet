@@ -77,7 +77,7 @@ pub spec fn is_settlement(truth: [TrueFinish], races: [Race], scored: Series) ->
 }
 
 pub spec fn is_scored(races: [Race], scored: Series) -> Bool {
-  are_ranks(scored.ranks, scored.totals)
+  are_ranks(scored.ranks, scored.standings)
     and every race in races { is_well_formed(race, scored.ranks.size) }
     and every boat, points in scored.points {
       are_possible(points)

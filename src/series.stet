@@ -4,7 +4,7 @@ part proofs/series
 
 import ./numbers { Boat, every_boat }
 import ./places { TrueFinish, Placing, Race, finishers, is_possible, true_score }
-import ./ties { LastFinish }
+import ./ties { LastFinish, is_in_order, is_last_finish, wins_tie_break }
 
 // Of points or of ranks. Lower is better.
 pub data Range { best: Int, worst: Int }
@@ -26,6 +26,8 @@ pub fn Standing.wins_tie_with(self, rival: Standing) -> Bool {
 
 // The boat ranks higher than its rival, however the disputes are settled.
 pub fn Standing.is_above(self, rival: Standing) -> Bool {
+  claim result == is_surely_above(self, rival)
+
   @total.worst < rival.total.best or @wins_tie_with(rival)
 }
 
@@ -87,37 +89,50 @@ pub fn score(races: [Race], boat_count: Size, prize_count: Size) -> Series {
     }
   }
 
-  // However the totals turn out, each place that a boat wins or ties for is among its ranks.
-  claim every boat in 0..boat_count {
-    every totals: [Int] {
-      if are_within(totals, result.totals) { holds_rank(result.ranks[boat], boat, totals) }
-    }
-  }
+  claim has_standings(result, races)
 
-  // However the totals turn out, what's said of each prize is true.
-  claim every at, prize in result.prizes {
-    every totals: [Int] {
-      if are_within(totals, result.totals) { is_true_of(prize, at + 1, totals) }
+  // However the boats end up ranked, each place that a boat wins or ties for is among its ranks.
+  claim every boat in 0..boat_count {
+    every ranking: [Int] {
+      if could_rank(ranking, result.standings) { holds_rank(result.ranks[boat], boat, ranking) }
     }
   } by {
-    if are_within(totals, result.totals) {
-      award_is_true(result.totals, result.ranks, totals, prize, at + 1)
+    if could_rank(ranking, result.standings) { rank_is_in_range(result.standings, ranking, boat) }
+  }
+
+  // However the boats end up ranked, what's said of each prize is true.
+  claim every at, prize in result.prizes {
+    every ranking: [Int] {
+      if could_rank(ranking, result.standings) { is_true_of(prize, at + 1, ranking) }
+    }
+  } by {
+    if could_rank(ranking, result.standings) {
+      award_is_true(result.standings, result.ranks, ranking, prize, at + 1)
     }
   }
 
-  // A prize is open only while the total of a boat that it names is in doubt.
-  claim every prize in result.prizes {
+  // A boat with fewer points never ranks behind a boat with more.
+  claim follow_totals(result.ranks, result.totals) by { ranks_follow_totals(result, races) }
+
+  // A prize is open only while the total of a boat that it names is in doubt, or its tie-break is.
+  claim every at, prize in result.prizes {
     if prize is :open(boats) {
-      any boat in boats {
-        boat < boat_count and result.totals[boat].best != result.totals[boat].worst
-      }
+      any boat in boats { is_in_doubt(result.standings, boat) }
     }
+  } by {
+    open_prize_is_in_doubt(result.standings, result.ranks, prize, at + 1)
   }
 
   // A prize is settled exactly when some boat can have no other rank.
-  claim are_ranks(result.ranks, result.totals)
+  claim are_ranks(result.ranks, result.standings)
   claim every at, prize in result.prizes {
     (prize is :settled(_)) == any rank in result.ranks { rank.best == at + 1 == rank.worst }
+  }
+
+  claim every at, prize in result.prizes {
+    if prize is :settled(boat) {
+      boat < boat_count and result.ranks[boat].best == at + 1 == result.ranks[boat].worst
+    }
   }
 
   points =
@@ -248,7 +263,7 @@ fn rank_range(standings: [Standing], own: Standing) -> Range {
 }
 
 fn award(place: Int, standings: [Standing], ranks: [Range]) -> Prize {
-  claim is_award(result, place, standings.map(each => each.total), ranks)
+  claim is_award(result, place, standings, ranks)
 
   if ranks.find(Range { best: place, worst: place }) is some(boat) { return :settled(boat) }
 
@@ -298,11 +313,71 @@ pub spec fn covers(points: Points, race: Race, boat: Int, boat_count: Int) -> Bo
     }
 }
 
+pub spec fn has_standings(scored: Series, races: [Race]) -> Bool {
+  scored.standings.size == scored.totals.size and every boat, standing in scored.standings {
+    standing.total == scored.totals[boat] and is_last_finish(standing.last, races, boat)
+  }
+}
+
+// The boat has fewer points, or has the same single total and is sure to win the tie-break.
+pub spec fn is_surely_above(own: Standing, rival: Standing) -> Bool {
+  own.total.worst < rival.total.best
+    or (own.total.best == own.total.worst == rival.total.best == rival.total.worst
+      and own.last.beats(rival.last))
+}
+
 // A boat is behind those that surely beat it, and may be behind any that could match it.
-pub spec fn are_ranks(ranks: [Range], ranges: [Range]) -> Bool {
-  ranks.size == ranges.size and every boat in 0..ranges.size {
-    ranks[boat].best == 1 + ranges.count(other => other.worst < ranges[boat].best)
-      and ranks[boat].worst == ranges.count(other => other.best <= ranges[boat].worst)
+pub spec fn are_ranks(ranks: [Range], standings: [Standing]) -> Bool {
+  ranks.size == standings.size and every boat, own in standings {
+    ranks[boat].best == 1 + standings.count(other => is_surely_above(other, own))
+      and ranks[boat].worst == standings.count(other => not is_surely_above(own, other))
+  }
+}
+
+pub spec fn follow_totals(ranks: [Range], totals: [Range]) -> Bool {
+  opaque
+  ranks.size == totals.size
+    and (every boat, total in totals { narrows_rank(ranks[boat], total, totals) })
+    and every leader, fewer in totals {
+      every follower, more in totals {
+        if fewer.best <= fewer.worst < more.best <= more.worst {
+          ranks[leader].best < ranks[follower].best and ranks[leader].worst < ranks[follower].worst
+        }
+      }
+    }
+}
+
+// The tie-break only narrows the rank that the totals give, and only if the boat's total is known.
+pub spec fn narrows_rank(rank: Range, total: Range, totals: [Range]) -> Bool {
+  best = 1 + totals.count(other => other.worst < total.best)
+  worst = totals.count(other => other.best <= total.worst)
+  if total.best == total.worst {
+    best <= rank.best and rank.worst <= worst
+  } else {
+    best == rank.best and rank.worst == worst
+  }
+}
+
+// Its total is a range, or it may have taken a place and isn't parted from a boat on that total.
+pub spec fn is_in_doubt(standings: [Standing], boat: Int) -> Bool {
+  own = standings.get(boat) else return false
+  own.total.best != own.total.worst
+    or (own.last.possible is not none and any rival, other in standings {
+      rival != boat
+        and other.total == own.total
+        and not (own.last.beats(other.last) or other.last.beats(own.last))
+    })
+}
+
+// A ranking has a number for each boat. Lower is better, and boats with the same number are tied.
+pub spec fn could_rank(ranking: [Int], standings: [Standing]) -> Bool {
+  ranking.size == standings.size and every boat, own in standings {
+    every rival, other in standings {
+      (if is_surely_above(own, other) { ranking[boat] < ranking[rival] })
+        and if own.last.possible is none and other.last.possible is none {
+          ranking[boat] == ranking[rival]
+        }
+    }
   }
 }
 
@@ -318,40 +393,40 @@ pub spec fn worst_of(scores: [Int]) -> Int {
   if scores.size == 1 { last } else { max(worst_of(scores[..scores.size - 1]), last) }
 }
 
-pub spec fn holds_rank(rank: Range, boat: Int, totals: [Int]) -> Bool {
-  0 <= boat < totals.size
-    and rank.best <= 1 + totals.count(total => total < totals[boat])
-    and totals.count(total => total <= totals[boat]) <= rank.worst
+pub spec fn holds_rank(rank: Range, boat: Int, ranking: [Int]) -> Bool {
+  0 <= boat < ranking.size
+    and rank.best <= 1 + ranking.count(other => other < ranking[boat])
+    and ranking.count(other => other <= ranking[boat]) <= rank.worst
 }
 
 // A prize names every boat that wins it or ties for it. If it's settled, that boat wins with no
-// tie. If it's tied, the boats that it names are level on points, and do tie for it.
-pub spec fn is_true_of(prize: Prize, place: Int, totals: [Int]) -> Bool {
-  (every boat in 0..totals.size {
-    if takes_place(totals, boat, place) { prize.names(boat) }
+// tie. If it's tied, the boats that it names do tie for it.
+pub spec fn is_true_of(prize: Prize, place: Int, ranking: [Int]) -> Bool {
+  (every boat in 0..ranking.size {
+    if takes_place(ranking, boat, place) { prize.names(boat) }
   })
     and match prize {
-      :settled(boat) => wins_outright(totals, boat, place)
-      :tied(boats) => every boat in boats { ties_for(totals, boat, place) }
+      :settled(boat) => wins_outright(ranking, boat, place)
+      :tied(boats) => every boat in boats { ties_for(ranking, boat, place) }
       :open(_) => true
     }
 }
 
-// The boat has this place, alone or with others on the same total.
-pub spec fn takes_place(totals: [Int], boat: Int, place: Int) -> Bool {
-  0 <= boat < totals.size
-    and totals.count(total => total < totals[boat]) < place
-    and place <= totals.count(total => total <= totals[boat])
+// The boat has this place, alone or with others that it ties with.
+pub spec fn takes_place(ranking: [Int], boat: Int, place: Int) -> Bool {
+  0 <= boat < ranking.size
+    and ranking.count(other => other < ranking[boat]) < place
+    and place <= ranking.count(other => other <= ranking[boat])
 }
 
-pub spec fn ties_for(totals: [Int], boat: Int, place: Int) -> Bool {
-  takes_place(totals, boat, place) and totals.count(total => total == totals[boat]) > 1
+pub spec fn ties_for(ranking: [Int], boat: Int, place: Int) -> Bool {
+  takes_place(ranking, boat, place) and ranking.count(other => other == ranking[boat]) > 1
 }
 
-pub spec fn wins_outright(totals: [Int], boat: Int, place: Int) -> Bool {
-  0 <= boat < totals.size
-    and totals.count(total => total < totals[boat]) == place - 1
-    and totals.count(total => total == totals[boat]) == 1
+pub spec fn wins_outright(ranking: [Int], boat: Int, place: Int) -> Bool {
+  0 <= boat < ranking.size
+    and ranking.count(other => other < ranking[boat]) == place - 1
+    and ranking.count(other => other == ranking[boat]) == 1
 }
 
 // A race that no entrant finished wasn't sailed, and scores 0. A disqualified boat did finish, but
@@ -369,15 +444,31 @@ pub spec fn true_totals(truth: [TrueFinish], boat_count: Int) -> [Int] {
   range_list(0, boat_count).map(boat => net_total(true_scores(truth, boat, boat_count)))
 }
 
+// Of two boats with these scores, the first has fewer points, or as many and wins the tie-break.
+pub spec fn ranks_higher(own: [Int], rival: [Int]) -> Bool {
+  net_total(own) < net_total(rival)
+    or (net_total(own) == net_total(rival) and wins_tie_break(own, rival))
+}
+
+pub spec fn true_ranking(truth: [TrueFinish], boat_count: Int) -> [Int] {
+  range_list(0, boat_count).map(boat => boats_above(truth, boat, boat_count))
+}
+
+pub spec fn boats_above(truth: [TrueFinish], boat: Int, boat_count: Int) -> Int {
+  range_list(0, boat_count).count(rival => {
+    ranks_higher(true_scores(truth, rival, boat_count), true_scores(truth, boat, boat_count))
+  })
+}
+
 // Each boat's true scores, total and rank are in their ranges, and each prize is as it's said to
 // be.
 pub spec fn is_true_series(scored: Series, truth: [TrueFinish], boat_count: Int) -> Bool {
-  totals = true_totals(truth, boat_count)
+  ranking = true_ranking(truth, boat_count)
   scored.points.size == boat_count == scored.ranks.size
     and (every boat, points in scored.points {
       are_scores(true_scores(truth, boat, boat_count), points)
     })
-    and are_within(totals, scored.totals)
-    and (every boat, rank in scored.ranks { holds_rank(rank, boat, totals) })
-    and every at, prize in scored.prizes { is_true_of(prize, at + 1, totals) }
+    and are_within(true_totals(truth, boat_count), scored.totals)
+    and (every boat, rank in scored.ranks { holds_rank(rank, boat, ranking) })
+    and every at, prize in scored.prizes { is_true_of(prize, at + 1, ranking) }
 }

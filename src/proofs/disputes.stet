@@ -239,7 +239,7 @@ proof fn total_is_decided(points: [Points], one: [Int], other: [Int]) {
 
 // Any boat whose total could be on either side of the winner's is a contender too.
 proof fn contenders_decide(scored: Series, place: Int, winner: Int, one: [Int], other: [Int]) {
-  require are_ranks(scored.ranks, scored.totals),
+  require are_ranks(scored.ranks, scored.standings),
     are_within(one, scored.totals),
     are_within(other, scored.totals)
   require every boat, rank in scored.ranks {

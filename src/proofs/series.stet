@@ -28,27 +28,133 @@ proof fn total_is_at_most_worst(points: [Points], scores: [Int]) {
   }
 }
 
-proof fn rank_is_in_range(ranges: [Range], totals: [Int], own: Range, total: Int) {
-  require are_within(totals, ranges), own.best <= total <= own.worst
-  claim ranges.count(other => other.worst < own.best) <= totals.count(other => other < total)
-  claim totals.count(other => other < total) + totals.count(other => other == total)
-    <= ranges.count(other => other.best <= own.worst)
+// Wherever `f` holds in the first list, `g` holds in the second.
+pub proof fn counts_no_more<A: Exact, B: Exact>(
+  xs: [A],
+  f: fn(A) -> Bool,
+  ys: [B],
+  g: fn(B) -> Bool,
+) {
+  require xs.size == ys.size, every at in 0..xs.size { not f(xs[at]) or g(ys[at]) }
+  claim xs.count(f) <= ys.count(g)
+  claim every at in 0..xs.size {
+    if g(ys[at]) and not f(xs[at]) { xs.count(f) < ys.count(g) }
+  }
 
-  if totals.size > 0 {
-    rank_is_in_range(ranges[..totals.size - 1], totals[..totals.size - 1], own, total)
+  if xs.size > 0 { counts_no_more(xs[..xs.size - 1], f, ys[..ys.size - 1], g) }
+}
+
+proof fn rank_is_in_range(standings: [Standing], ranking: [Int], boat: Int) {
+  require could_rank(ranking, standings), 0 <= boat < standings.size
+  claim standings.count(other => is_surely_above(other, standings[boat]))
+    <= ranking.count(other => other < ranking[boat])
+  claim ranking.count(other => other <= ranking[boat])
+    <= standings.count(other => not is_surely_above(standings[boat], other))
+
+  own = standings[boat]
+  rank = ranking[boat]
+  counts_no_more(standings, other => is_surely_above(other, own), ranking, other => other < rank)
+  counts_no_more(
+    ranking,
+    other => other <= rank,
+    standings,
+    other => not is_surely_above(own, other),
+  )
+}
+
+// Its total is a range that isn't empty, and its last finishes are in order.
+pub spec fn is_sound(standing: Standing) -> Bool {
+  standing.total.best <= standing.total.worst and is_in_order(standing.last)
+}
+
+// Whoever is above the leader is above the follower too, and so is the leader itself.
+proof fn above_ranks_higher(standings: [Standing], leader: Int, follower: Int) {
+  require 0 <= leader < standings.size, 0 <= follower < standings.size
+  require is_sound(standings[leader]), is_sound(standings[follower])
+  require is_surely_above(standings[leader], standings[follower])
+  claim standings.count(other => is_surely_above(other, standings[leader]))
+    < standings.count(other => is_surely_above(other, standings[follower]))
+  claim standings.count(other => not is_surely_above(standings[leader], other))
+    < standings.count(other => not is_surely_above(standings[follower], other))
+
+  front = standings[leader]
+  back = standings[follower]
+  prove every other in standings {
+    (if is_surely_above(other, front) { is_surely_above(other, back) })
+      and (if is_surely_above(back, other) { is_surely_above(front, other) })
+      and not is_surely_above(front, front)
+      and not is_surely_above(back, back)
+  } by {
+    ties.beating_is_an_order(other.last, front.last, back.last)
+    ties.beating_is_an_order(front.last, back.last, other.last)
+  }
+
+  counts_no_more(
+    standings,
+    other => is_surely_above(other, front),
+    standings,
+    other => is_surely_above(other, back),
+  )
+  counts_no_more(
+    standings,
+    other => not is_surely_above(front, other),
+    standings,
+    other => not is_surely_above(back, other),
+  )
+}
+
+proof fn ranks_follow_totals(scored: Series, races: [Race]) {
+  require has_standings(scored, races), are_ranks(scored.ranks, scored.standings)
+  claim follow_totals(scored.ranks, scored.totals)
+
+  prove every leader, fewer in scored.totals {
+    every follower, more in scored.totals {
+      if fewer.best <= fewer.worst < more.best <= more.worst {
+        scored.ranks[leader].best < scored.ranks[follower].best
+          and scored.ranks[leader].worst < scored.ranks[follower].worst
+      }
+    }
+  } by {
+    ties.last_finish_is_in_order(scored.standings[leader].last, races, leader)
+    ties.last_finish_is_in_order(scored.standings[follower].last, races, follower)
+    above_ranks_higher(scored.standings, leader, follower)
+  }
+
+  prove every boat, total in scored.totals {
+    narrows_rank(scored.ranks[boat], total, scored.totals)
+  } by {
+    tie_break_narrows(scored.standings, scored.totals, scored.standings[boat])
   }
 }
 
-spec fn is_award(prize: Prize, place: Int, totals: [Range], ranks: [Range]) -> Bool {
+proof fn tie_break_narrows(standings: [Standing], totals: [Range], own: Standing) {
+  require standings.size == totals.size, every at, each in standings { each.total == totals[at] }
+  claim totals.count(other => other.worst < own.total.best)
+    <= standings.count(other => is_surely_above(other, own))
+  claim standings.count(other => not is_surely_above(own, other))
+    <= totals.count(other => other.best <= own.total.worst)
+  claim if own.total.best != own.total.worst {
+    totals.count(other => other.worst < own.total.best)
+        == standings.count(other => is_surely_above(other, own))
+      and standings.count(other => not is_surely_above(own, other))
+        == totals.count(other => other.best <= own.total.worst)
+  }
+
+  if totals.size > 0 {
+    tie_break_narrows(standings[..totals.size - 1], totals[..totals.size - 1], own)
+  }
+}
+
+spec fn is_award(prize: Prize, place: Int, standings: [Standing], ranks: [Range]) -> Bool {
   is_unsettled = every rank in ranks { rank.best != place or rank.worst != place }
   match prize {
     :settled(boat) => boat < ranks.size and ranks[boat].best == place == ranks[boat].worst
-    :tied(boats) => is_unsettled and are_rivals(boats, place, ranks) and every boat in boats {
-      boat < totals.size and totals[boat].best == totals[boat].worst
-    }
-    :open(boats) => is_unsettled and are_rivals(boats, place, ranks) and any boat in boats {
-      boat < totals.size and totals[boat].best != totals[boat].worst
-    }
+    :tied(boats) => is_unsettled
+      and are_rivals(boats, place, ranks)
+      and every boat in boats { boat < standings.size and standings[boat].is_unplaced() }
+    :open(boats) => is_unsettled
+      and are_rivals(boats, place, ranks)
+      and any boat in boats { boat < standings.size and not standings[boat].is_unplaced() }
   }
 }
 
@@ -61,47 +167,208 @@ spec fn are_rivals(boats: [Boat], place: Int, ranks: [Range]) -> Bool {
     }
 }
 
-proof fn award_is_true(ranges: [Range], ranks: [Range], totals: [Int], prize: Prize, place: Int) {
-  require are_within(totals, ranges),
-    are_ranks(ranks, ranges),
-    is_award(prize, place, ranges, ranks)
-  claim is_true_of(prize, place, totals)
+proof fn award_is_true(
+  standings: [Standing],
+  ranks: [Range],
+  ranking: [Int],
+  prize: Prize,
+  place: Int,
+) {
+  require could_rank(ranking, standings),
+    are_ranks(ranks, standings),
+    is_award(prize, place, standings, ranks)
+  claim is_true_of(prize, place, ranking)
+
+  prove every boat, rank in ranks { holds_rank(rank, boat, ranking) } by {
+    rank_is_in_range(standings, ranking, boat)
+  }
 
   match prize {
     :settled(winner) => {
-      rank_is_in_range(ranges, totals, ranges[winner], totals[winner])
+      prove wins_outright(ranking, winner, place)
+      prove every boat in 0..ranking.size {
+        if takes_place(ranking, boat, place) { boat == winner }
+      } by {
+        holders_are_level(ranking, boat, winner, place)
+      }
     }
-    :tied(boats) => prove every boat in boats { ties_for(totals, boat, place) } by {
-      exact_rivals_tie(ranges, ranks, totals, boat, place)
+    :tied(boats) => prove every boat in boats { ties_for(ranking, boat, place) } by {
+      unplaced_rivals_tie(standings, ranks, ranking, boat, place)
     }
     :open(_) => {}
   }
 }
 
-// Any boat that could be level with a rival is a rival too, so its total is known to be the same.
-proof fn exact_rivals_tie(ranges: [Range], ranks: [Range], totals: [Int], boat: Int, place: Int) {
-  require are_within(totals, ranges), are_ranks(ranks, ranges), 0 <= boat < totals.size
+// A boat that isn't parted from this one could have any of its ranks, if the boat's total is a
+// range or this one took no place.
+proof fn ranks_are_wider(standings: [Standing], own: Standing, rival: Standing) {
+  require own.total.best == own.total.worst
+  require not is_surely_above(own, rival), not is_surely_above(rival, own)
+  require rival.total.best != rival.total.worst or own.last.possible is none
+  claim standings.count(other => is_surely_above(other, rival))
+    <= standings.count(other => is_surely_above(other, own))
+  claim standings.count(other => not is_surely_above(own, other))
+    <= standings.count(other => not is_surely_above(rival, other))
+}
+
+// Any boat that could be level with a rival is a rival too, so it took no place either.
+proof fn unplaced_rivals_tie(
+  standings: [Standing],
+  ranks: [Range],
+  ranking: [Int],
+  boat: Int,
+  place: Int,
+) {
+  require could_rank(ranking, standings), are_ranks(ranks, standings), 0 <= boat < ranking.size
   require ranks[boat].best <= place <= ranks[boat].worst, ranks[boat].best < ranks[boat].worst
   require every other in 0..ranks.size {
-    if ranks[other].best <= place <= ranks[other].worst {
-      ranges[other].best == ranges[other].worst
+    if ranks[other].best <= place <= ranks[other].worst { standings[other].is_unplaced() }
+  }
+
+  claim ties_for(ranking, boat, place)
+
+  own = standings[boat]
+  prove every rival, other in standings {
+    is_surely_above(own, other) or is_surely_above(other, own) or ranking[rival] == ranking[boat]
+  } by {
+    if not is_surely_above(own, other) and not is_surely_above(other, own) {
+      ranks_are_wider(standings, own, other)
     }
   }
 
-  claim ties_for(totals, boat, place)
+  rank = ranking[boat]
+  counts_no_more(ranking, other => other < rank, standings, other => is_surely_above(other, own))
+  counts_no_more(
+    standings,
+    other => not is_surely_above(own, other),
+    ranking,
+    other => other <= rank,
+  )
+}
 
-  total = totals[boat]
-  prove every other in 0..ranges.size {
-    if ranges[other].best <= total <= ranges[other].worst {
-      ranges[other].best == ranges[other].worst
-    }
+// A boat has one rank only if each other boat is above it or below it, and has it then.
+proof fn unparted_boats_count(standings: [Standing], boat: Int) {
+  require 0 <= boat < standings.size
+  claim if every rival, other in standings {
+    rival == boat
+      or is_surely_above(standings[boat], other)
+      or is_surely_above(other, standings[boat])
+  } {
+    standings.count(other => not is_surely_above(standings[boat], other))
+      <= 1 + standings.count(other => is_surely_above(other, standings[boat]))
   }
 }
 
-// Boats that share a place are on the same total.
-pub proof fn holders_are_level(totals: [Int], one: Int, other: Int, place: Int) {
-  require takes_place(totals, one, place), takes_place(totals, other, place)
-  claim totals[one] == totals[other]
+proof fn open_prize_is_in_doubt(standings: [Standing], ranks: [Range], prize: Prize, place: Int) {
+  require are_ranks(ranks, standings), is_award(prize, place, standings, ranks)
+  claim if prize is :open(boats) {
+    any boat in boats { is_in_doubt(standings, boat) }
+  }
+
+  :open(boats) = prize else return
+  boat = boats.first_where(each => each < standings.size and not standings[each].is_unplaced())
+    else return
+  own = standings[boat]
+  if is_in_doubt(standings, boat) { return }
+
+  // So the boat that it isn't parted from has a range of totals, and is named too.
+  unparted_boats_count(standings, boat)
+  prove every rival, other in standings {
+    if rival != boat and not is_surely_above(own, other) and not is_surely_above(other, own) {
+      boats.has(rival) and is_in_doubt(standings, rival)
+    }
+  } by {
+    ranks_are_wider(standings, own, other)
+  }
+}
+
+// Boats that share a place are tied.
+pub proof fn holders_are_level(ranking: [Int], one: Int, other: Int, place: Int) {
+  require takes_place(ranking, one, place), takes_place(ranking, other, place)
+  claim ranking[one] == ranking[other]
+}
+
+// The true ranking puts two boats in order just as their totals and the tie-break do.
+pub proof fn true_ranking_is_in_order(
+  truth: [TrueFinish],
+  boat_count: Size,
+  boat: Boat,
+  rival: Boat,
+) {
+  require boat < boat_count, rival < boat_count
+  claim (true_ranking(truth, boat_count)[boat] < true_ranking(truth, boat_count)[rival])
+    == ranks_higher(true_scores(truth, boat, boat_count), true_scores(truth, rival, boat_count))
+
+  own = true_scores(truth, boat, boat_count)
+  other = true_scores(truth, rival, boat_count)
+  ties.tie_break_is_total(own, other)
+  if ranks_higher(own, other) {
+    higher_has_fewer_above(truth, boat_count, boat, rival)
+  } else if ranks_higher(other, own) {
+    higher_has_fewer_above(truth, boat_count, rival, boat)
+  } else {
+    prove own == other
+  }
+}
+
+proof fn higher_has_fewer_above(
+  truth: [TrueFinish],
+  boat_count: Size,
+  leader: Boat,
+  follower: Boat,
+) {
+  require leader < boat_count, follower < boat_count
+  require ranks_higher(
+    true_scores(truth, leader, boat_count),
+    true_scores(truth, follower, boat_count),
+  )
+  claim boats_above(truth, leader, boat_count) < boats_above(truth, follower, boat_count)
+
+  front = true_scores(truth, leader, boat_count)
+  back = true_scores(truth, follower, boat_count)
+  ties.tie_break_is_total(front, front)
+  prove every boat in 0..boat_count {
+    if ranks_higher(true_scores(truth, boat, boat_count), front) {
+      ranks_higher(true_scores(truth, boat, boat_count), back)
+    }
+  } by {
+    ties.tie_break_is_transitive(true_scores(truth, boat, boat_count), front, back)
+  }
+
+  boats = range_list(0, boat_count)
+  counts_no_more(
+    boats,
+    boat => ranks_higher(true_scores(truth, boat, boat_count), front),
+    boats,
+    boat => ranks_higher(true_scores(truth, boat, boat_count), back),
+  )
+  prove boats[leader] == leader
+}
+
+pub proof fn true_ranking_is_possible(
+  races: [Race],
+  scored: Series,
+  truth: [TrueFinish],
+  boat_count: Size,
+) {
+  require has_standings(scored, races), ties.went_as(races, truth, boat_count)
+  require are_within(true_totals(truth, boat_count), scored.totals)
+  claim could_rank(true_ranking(truth, boat_count), scored.standings)
+
+  ranking = true_ranking(truth, boat_count)
+  prove every boat, own in scored.standings {
+    every rival, other in scored.standings {
+      (if is_surely_above(own, other) { ranking[boat] < ranking[rival] })
+        and if own.last.possible is none and other.last.possible is none {
+          ranking[boat] == ranking[rival]
+        }
+    }
+  } by {
+    prove true_totals(truth, boat_count)[boat] == net_total(true_scores(truth, boat, boat_count))
+    prove true_totals(truth, boat_count)[rival] == net_total(true_scores(truth, rival, boat_count))
+    ties.sure_tie_break_is_true(races, truth, boat_count, boat, own.last, rival, other.last)
+    true_ranking_is_in_order(truth, boat_count, boat, rival)
+  }
 }
 
 // With no more than one other race sailed, a boat's best race is all that counts.
@@ -196,10 +463,10 @@ proof fn spread_adds_up(scores: [Int], kept: [Int], numbers: [Int]) {
 
 // What `score` claims of the prizes.
 pub spec fn are_awarded(scored: Series) -> Bool {
-  are_ranks(scored.ranks, scored.totals) and every at, prize in scored.prizes {
+  are_ranks(scored.ranks, scored.standings) and every at, prize in scored.prizes {
     (prize is :settled(_)) == (any rank in scored.ranks { rank.best == at + 1 == rank.worst })
-      and every totals: [Int] {
-        if are_within(totals, scored.totals) { is_true_of(prize, at + 1, totals) }
+      and if prize is :settled(boat) {
+        boat < scored.ranks.size and scored.ranks[boat].best == at + 1 == scored.ranks[boat].worst
       }
   }
 }
@@ -209,39 +476,71 @@ pub proof fn settled_prize_stays(after: Series, before: Series, at: Int) {
     are_awarded(before),
     0 <= at < before.prizes.size,
     after.prizes.size == before.prizes.size
-  require after.totals.size == before.totals.size,
-    after.totals.size <= 1 << 48,
-    every boat, total in after.totals {
-      before.totals[boat].best <= total.best <= total.worst <= before.totals[boat].worst
+  require after.standings.size == before.standings.size,
+    every own in after.standings { is_sound(own) }
+  require every boat, own in before.standings {
+    every rival, other in before.standings {
+      if is_surely_above(own, other) {
+        is_surely_above(after.standings[boat], after.standings[rival])
+      }
     }
+  }
 
   claim if before.prizes[at] is :settled(_) { after.prizes[at] == before.prizes[at] }
 
   :settled(winner) = before.prizes[at] else return
-  boat = before.ranks.find_where(rank => rank.best == at + 1 == rank.worst) else return
-  totals = after.totals.map(total => total.best)
-  prove are_within(totals, after.totals) and are_within(totals, before.totals)
-  ranks_narrow(after.totals, before.totals, after.totals[boat], before.totals[boat])
-  rank_is_in_range(after.totals, totals, after.totals[boat], totals[boat])
-  prove totals.count(total => total == totals[boat]) > 0
-  prove after.ranks[boat].best == at + 1 == after.ranks[boat].worst
-  :settled(other) = after.prizes[at] else return
-  prove wins_outright(totals, winner, at + 1) and is_true_of(after.prizes[at], at + 1, totals)
-  prove takes_place(totals, winner, at + 1)
+  was = before.standings[winner]
+  now = after.standings[winner]
+  counts_no_more(
+    before.standings,
+    other => is_surely_above(other, was),
+    after.standings,
+    other => is_surely_above(other, now),
+  )
+  counts_no_more(
+    after.standings,
+    other => not is_surely_above(now, other),
+    before.standings,
+    other => not is_surely_above(was, other),
+  )
+  rank_has_room(after.standings, winner, winner)
+  prove after.ranks[winner].best == at + 1 == after.ranks[winner].worst
+
+  // Any other boat is above the winner or below it, so it has another rank.
+  :settled(boat) = after.prizes[at] else return
+  rank_has_room(after.standings, winner, boat)
+  if is_surely_above(now, after.standings[boat]) {
+    above_ranks_higher(after.standings, winner, boat)
+  }
+
+  if is_surely_above(after.standings[boat], now) {
+    above_ranks_higher(after.standings, boat, winner)
+  }
 }
 
-proof fn ranks_narrow(after: [Range], before: [Range], now: Range, was: Range) {
-  require was.best <= now.best, now.worst <= was.worst, after.size == before.size
-  require every at, range in after {
-    before[at].best <= range.best and range.worst <= before[at].worst
+// A boat's ranks have room for itself, and for a rival that it isn't parted from.
+proof fn rank_has_room(standings: [Standing], boat: Int, rival: Int) {
+  require 0 <= boat < standings.size, 0 <= rival < standings.size
+  require every own in standings { is_sound(own) }
+  claim standings.count(other => is_surely_above(other, standings[boat]))
+      + 1
+      + Int(
+        rival != boat
+          and not is_surely_above(standings[boat], standings[rival])
+          and not is_surely_above(standings[rival], standings[boat])
+      )
+    <= standings.count(other => not is_surely_above(standings[boat], other))
+
+  own = standings[boat]
+  prove every other in standings {
+    not (is_surely_above(own, other) and is_surely_above(other, own))
+  } by {
+    ties.beating_is_an_order(own.last, other.last, own.last)
+    ties.beating_is_an_order(own.last, own.last, own.last)
   }
 
-  claim before.count(other => other.worst < was.best)
-    <= after.count(other => other.worst < now.best)
-  claim after.count(other => other.best <= now.worst)
-    <= before.count(other => other.best <= was.worst)
-
-  if after.size > 0 {
-    ranks_narrow(after[..after.size - 1], before[..after.size - 1], now, was)
-  }
+  unparted =
+    standings.count(other => not is_surely_above(own, other) and not is_surely_above(other, own))
+  prove standings.count(other => not is_surely_above(own, other))
+    == standings.count(other => is_surely_above(other, own)) + unparted
 }
