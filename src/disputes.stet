@@ -1,6 +1,6 @@
 // Finds the bunches that are in doubt, and puts them in the order in which to settle them.
 
-part proofs/disputes
+part proofs/disputes, proofs/tie_breaks
 
 import ./bunches { Bunch, is_sound }
 import ./numbers { Boat, every_boat }
@@ -10,8 +10,9 @@ import ./places {
 }
 import ./series {
   Points, Range, Series, are_possible, are_ranks, are_scores, are_within, true_points, net_total,
-  takes_place, true_scores, true_totals,
+  takes_place, true_ranking, true_scores, true_totals,
 }
+import ./ties { LastFinish, wins_tie_break }
 
 // A dispute can move this boat's total by up to this many points.
 pub data Stake { boat: Boat, points: Int }
@@ -63,8 +64,8 @@ pub spec fn have_same_winners(
   boat_count: Int,
 ) -> Bool {
   every boat in 0..boat_count {
-    takes_place(true_totals(one, boat_count), boat, place)
-      == takes_place(true_totals(other, boat_count), boat, place)
+    takes_place(true_ranking(one, boat_count), boat, place)
+      == takes_place(true_ranking(other, boat_count), boat, place)
   }
 }
 
@@ -78,7 +79,11 @@ pub spec fn is_settlement(truth: [TrueFinish], races: [Race], scored: Series) ->
 
 pub spec fn is_scored(races: [Race], scored: Series) -> Bool {
   are_ranks(scored.ranks, scored.standings)
-    and every race in races { is_well_formed(race, scored.ranks.size) }
+    and series.has_standings(scored, races)
+    and (every race in races {
+      is_well_formed(race, scored.ranks.size)
+        and every placing in race.placings { places.is_possible(placing, scored.ranks.size) }
+    })
     and every boat, points in scored.points {
       are_possible(points)
         and points.size == races.size
@@ -113,6 +118,7 @@ pub fn find(races: [Race], scored: Series) -> List<Dispute> {
   var found = List<Dispute>()
   for at, race in races {
     invariant every earlier in 0..at { lists_race(found, races[earlier], earlier, scored) }
+    invariant every earlier in 0..at { lists_tie_breaks(found, races[earlier], earlier, scored) }
 
     found.append(
       if race.is_surely_sailed() {
@@ -138,6 +144,7 @@ fn is_contender(scored: Series, boat: Boat) -> Bool {
 
 fn find_in_race(race: Race, at: Size, contenders: [Boat], scored: Series) -> List<Dispute> {
   claim if are_contenders(contenders, scored) { lists_bunches(result, race, at, scored) }
+  claim if are_contenders(contenders, scored) { lists_tie_breaks(result, race, at, scored) }
 
   // The contenders that this race can move, and that aren't in a bunch that has been passed.
   var behind = contenders
@@ -149,6 +156,12 @@ fn find_in_race(race: Race, at: Size, contenders: [Boat], scored: Series) -> Lis
     invariant if are_contenders(contenders, scored) {
       are_staked(behind, race, at, passed, scored)
         and every earlier in 0..passed { lists_bunch(found, race, at, earlier, scored) }
+    }
+
+    invariant if are_contenders(contenders, scored) {
+      every earlier in 0..passed {
+        lists_tie_break(found, race, at, race.bunches[earlier], scored)
+      }
     }
 
     boats = Set.of(bunch.boats())
@@ -167,15 +180,8 @@ fn find_in_race(race: Race, at: Size, contenders: [Boat], scored: Series) -> Lis
         prove inside.has(stake) or behind.has(stake)
       }
 
-      tie_breaks = tie_breaks_in(bunch, rivals, scored)
-      found.push(Dispute {
-        race: at,
-        bunch,
-        places: Range { best: fewest_ahead + 1, worst: most_ahead + bunch.most_finishers() },
-        stakes,
-        tie_breaks,
-        prizes: prizes_in_reach(stakes, tie_breaks, scored),
-      })
+      span = Range { best: fewest_ahead + 1, worst: most_ahead + bunch.most_finishers() }
+      found.push(dispute_over(at, bunch, span, stakes, rivals, scored))
     }
 
     fewest_ahead += bunch.fewest_finishers()
@@ -188,6 +194,7 @@ fn find_in_race(race: Race, at: Size, contenders: [Boat], scored: Series) -> Lis
 // Without this race, each boat would drop another. So it moves even the boats that weren't in it.
 fn find_in_unsure_race(race: Race, at: Size, contenders: [Boat], scored: Series) -> List<Dispute> {
   claim if are_contenders(contenders, scored) { lists_whole_race(result, race, at, scored) }
+  claim if are_contenders(contenders, scored) { lists_tie_breaks(result, race, at, scored) }
 
   stakes = contenders.filter(boat => not scored.totals[boat].is_exact()).map(boat => {
     total = scored.totals[boat]
@@ -196,16 +203,31 @@ fn find_in_unsure_race(race: Race, at: Size, contenders: [Boat], scored: Series)
 
   rivals = rivals_in(race, at, contenders, scored)
   race.bunches.filter(bunch => bunch.is_disputed()).map(bunch => {
-    tie_breaks = tie_breaks_in(bunch, rivals, scored)
-    Dispute {
-      race: at,
-      bunch,
-      places: Range { best: 1, worst: bunch.most_finishers() },
-      stakes,
-      tie_breaks,
-      prizes: prizes_in_reach(stakes, tie_breaks, scored),
-    }
+    span = Range { best: 1, worst: bunch.most_finishers() }
+    dispute_over(at, bunch, span, stakes, rivals, scored)
   })
+}
+
+fn dispute_over(
+  at: Size,
+  bunch: Bunch,
+  span: Range,
+  stakes: [Stake],
+  rivals: [Rival],
+  scored: Series,
+) -> Dispute {
+  claim result.race == at and result.bunch == bunch and result.stakes == stakes
+  claim every stake in stakes {
+    every place in 1..=scored.prizes.size {
+      if contends_for(scored, stake.boat, place) { result.prizes.has(place) }
+    }
+  }
+
+  claim covers_tie_breaks(result, rivals, scored)
+
+  tie_breaks = tie_breaks_in(bunch, rivals, scored)
+  prizes = prizes_in_reach(stakes, tie_breaks, scored)
+  Dispute { race: at, bunch, places: span, stakes, tie_breaks, prizes }
 }
 
 // The most that one race can move a boat's total.
@@ -252,6 +274,8 @@ fn at_most(stake: Stake, points: Int) -> Stake {
 }
 
 fn rivals_in(race: Race, at: Size, contenders: [Boat], scored: Series) -> List<Rival> {
+  claim if are_contenders(contenders, scored) { are_rivals(result, race, at, scored) }
+
   contenders
     .filter(boat => scored.standings[boat].last.could_go_back_to(at))
     .map(boat => Rival { boat, arrival: race.arrival(boat) })
@@ -259,6 +283,12 @@ fn rivals_in(race: Race, at: Size, contenders: [Boat], scored: Series) -> List<R
 
 // A tie-break counts even a dropped race, and may be needed once other disputes are settled.
 fn tie_breaks_in(bunch: Bunch, rivals: [Rival], scored: Series) -> List<Boat> {
+  claim every one in rivals {
+    every other in rivals {
+      if is_at_stake(bunch, one, other, scored) { result.has(one.boat) and result.has(other.boat) }
+    }
+  }
+
   inside = rivals.filter(rival => bunch.has(rival.boat))
   decided = rivals.filter(own => {
     others = if bunch.has(own.boat) { rivals } else { inside[..] }
@@ -297,6 +327,18 @@ fn prizes_in_reach(stakes: [Stake], tie_breaks: [Boat], scored: Series) -> List<
   claim every stake in stakes {
     every place in 1..=scored.prizes.size {
       if contends_for(scored, stake.boat, place) { result.has(place) }
+    }
+  }
+
+  claim every one in tie_breaks {
+    every other in tie_breaks {
+      every place in 1..=scored.prizes.size {
+        if one != other
+            and contends_for(scored, one, place)
+            and contends_for(scored, other, place) {
+          result.has(place)
+        }
+      }
     }
   }
 

@@ -1,5 +1,5 @@
-// Why the listed disputes decide a prize. Only its contenders' totals matter, only some races can
-// move those, and each bunch that can shift a contender in such a race is listed.
+// Why the listed disputes decide a prize. Only the order of its contenders matters, only some races
+// can move their totals, and each bunch that can shift a contender in such a race is listed.
 
 part of disputes
 
@@ -105,7 +105,7 @@ spec fn is_listed(disputes: [Dispute], at: Int, bunch: Bunch, place: Int) -> Boo
   any dispute in disputes {
     dispute.race == at
       and dispute.bunch == bunch
-      and dispute.stakes.size > 0
+      and not dispute.can_wait()
       and dispute.prizes.has(place)
   }
 }
@@ -122,8 +122,50 @@ proof fn listed_disputes_decide(
     is_settlement(one, races, scored),
     is_settlement(other, races, scored)
   require every at, race in races { lists_race(disputes, race, at, scored) }
+  require every at, race in races { lists_tie_breaks(disputes, race, at, scored) }
   require 1 <= place <= scored.prizes.size, agree_on(disputes, place, one, other)
   claim have_same_winners(place, one, other, scored.ranks.size)
+
+  boat_count = scored.ranks.size
+  first = true_ranking(one, boat_count)
+  second = true_ranking(other, boat_count)
+  totals_are_decided(races, scored, disputes, place, one, other)
+  prove every boat in 0..boat_count {
+    every rival in 0..boat_count {
+      if contends_for(scored, boat, place) and contends_for(scored, rival, place) {
+        (first[boat] < first[rival]) == (second[boat] < second[rival])
+      }
+    }
+  } by {
+    order_is_decided(races, scored, disputes, place, one, other, boat, rival)
+  }
+
+  prove every boat in 0..boat_count {
+    takes_place(first, boat, place) == takes_place(second, boat, place)
+  } by {
+    if takes_place(first, boat, place) { contenders_decide(scored, place, boat, first, second) }
+    if takes_place(second, boat, place) { contenders_decide(scored, place, boat, second, first) }
+  }
+}
+
+proof fn totals_are_decided(
+  races: [Race],
+  scored: Series,
+  disputes: [Dispute],
+  place: Int,
+  one: [TrueFinish],
+  other: [TrueFinish],
+) {
+  require is_scored(races, scored),
+    is_settlement(one, races, scored),
+    is_settlement(other, races, scored)
+  require every at, race in races { lists_race(disputes, race, at, scored) }
+  require 1 <= place <= scored.prizes.size, agree_on(disputes, place, one, other)
+  claim every boat in 0..scored.ranks.size {
+    if contends_for(scored, boat, place) {
+      true_totals(one, scored.ranks.size)[boat] == true_totals(other, scored.ranks.size)[boat]
+    }
+  }
 
   boat_count = scored.ranks.size
   first = true_totals(one, boat_count)
@@ -152,12 +194,6 @@ proof fn listed_disputes_decide(
         true_scores(other, boat, boat_count),
       )
     }
-  }
-
-  prove every boat in 0..boat_count {
-    takes_place(first, boat, place) == takes_place(second, boat, place)
-  } by {
-    if takes_place(first, boat, place) { contenders_decide(scored, place, boat, first, second) }
   }
 }
 
@@ -237,44 +273,87 @@ proof fn total_is_decided(points: [Points], one: [Int], other: [Int]) {
   }
 }
 
-// Any boat whose total could be on either side of the winner's is a contender too.
+// Any other boat is above whoever takes the place on both days, or below on both.
 proof fn contenders_decide(scored: Series, place: Int, winner: Int, one: [Int], other: [Int]) {
-  require are_ranks(scored.ranks, scored.standings),
-    are_within(one, scored.totals),
-    are_within(other, scored.totals)
+  require one.size == scored.ranks.size, other.size == scored.ranks.size
   require every boat, rank in scored.ranks {
     series.holds_rank(rank, boat, one) and series.holds_rank(rank, boat, other)
   }
 
   require every boat in 0..one.size {
-    if contends_for(scored, boat, place) { one[boat] == other[boat] }
+    every rival in 0..one.size {
+      if contends_for(scored, boat, place) and contends_for(scored, rival, place) {
+        (one[boat] < one[rival]) == (other[boat] < other[rival])
+      }
+    }
   }
 
   require takes_place(one, winner, place)
   claim takes_place(other, winner, place)
 
-  if contends_for(scored, winner, place) {
-    total = one[winner]
+  if not contends_for(scored, winner, place) { return }
+  prove every boat, rank in scored.ranks { rank.best != place or rank.worst != place } by {
+    side_of_holder(one, rank, boat, winner, place)
+  }
 
-    // So each boat is on the same side of the winner on both days.
-    prove every boat, range in scored.totals {
-      if range.best <= total <= range.worst { one[boat] == other[boat] }
+  place_is_taken(other, place)
+  prove every holder in 0..other.size {
+    if takes_place(other, holder, place) { other[holder] == other[winner] }
+  } by {
+    prove contends_for(scored, holder, place)
+    won = one[winner]
+    held = other[holder]
+    prove every boat, rank in scored.ranks {
+      (if rank.worst < place { one[boat] < won and other[boat] < held })
+        and if rank.best > place { one[boat] > won and other[boat] > held }
+    } by {
+      side_of_holder(one, rank, boat, winner, place)
+      side_of_holder(other, rank, boat, holder, place)
     }
 
-    counts_agree(one, other, total)
+    if held < other[winner] {
+      series.counts_no_more(other, each => each <= held, one, each => each < won)
+    } else if held > other[winner] {
+      series.counts_no_more(one, each => each <= won, other, each => each < held)
+    }
   }
 }
 
-proof fn counts_agree(one: [Int], other: [Int], total: Int) {
-  require one.size == other.size
-  require every at in 0..one.size {
-    (one[at] < total) == (other[at] < total) and (one[at] <= total) == (other[at] <= total)
+// A boat's ranks tell which side it's on of the boat that takes a place.
+proof fn side_of_holder(ranking: [Int], rank: Range, boat: Int, holder: Int, place: Int) {
+  require series.holds_rank(rank, boat, ranking), takes_place(ranking, holder, place)
+  claim if rank.worst < place { ranking[boat] < ranking[holder] }
+  claim if rank.best > place { ranking[boat] > ranking[holder] }
+  claim if rank.best == place == rank.worst { boat == holder }
+
+  if rank.best == place == rank.worst {
+    prove series.wins_outright(ranking, boat, place)
+    series.holders_are_level(ranking, boat, holder, place)
   }
+}
 
-  claim one.count(each => each < total) == other.count(each => each < total)
-  claim one.count(each => each <= total) == other.count(each => each <= total)
+// If the worst boats don't take the place, it's taken among the rest.
+proof fn place_is_taken(ranking: [Int], place: Int) {
+  require 1 <= place <= ranking.size
+  claim any boat in 0..ranking.size { takes_place(ranking, boat, place) }
+  decreases ranking.size
 
-  if one.size > 0 {
-    counts_agree(one[..one.size - 1], other[..other.size - 1], total)
+  worst = series.worst_of(ranking)
+  last = ranking.find(worst) else return
+  if takes_place(ranking, last, place) { return }
+  prove ranking.count(each => each <= worst) == ranking.size
+  rest = ranking.filter(each => each < worst)
+  prove place <= rest.size < ranking.size
+  place_is_taken(rest, place)
+  prove every at in 0..rest.size {
+    if takes_place(rest, at, place) {
+      any boat in 0..ranking.size { takes_place(ranking, boat, place) }
+    }
+  } by {
+    held = rest[at]
+    prove held < worst and ranking.has(held)
+    prove rest.count(each => each < held) == ranking.count(each => each < held)
+    prove rest.count(each => each <= held) == ranking.count(each => each <= held)
+    if ranking.find(held) is some(boat) { prove takes_place(ranking, boat, place) }
   }
 }

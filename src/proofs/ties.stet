@@ -55,7 +55,7 @@ pub proof fn points_follow_scores(finish: TrueFinish, boat_count: Size, boat: Bo
 }
 
 // A boat that has no placing took no place, and one that surely finished did.
-proof fn placing_is_true(race: Race, seen: [Int], boat_count: Size, boat: Boat) {
+pub proof fn placing_is_true(race: Race, seen: [Int], boat_count: Size, boat: Boat) {
   require could_go_as(race, seen, boat_count), boat < boat_count
   claim true_score(seen, boat, boat_count) <= boat_count + 1
   claim if race.placings[boat] is none { true_score(seen, boat, boat_count) == boat_count + 1 }
