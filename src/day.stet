@@ -5,7 +5,7 @@ part proofs/day
 import ./bunches { Lines }
 import ./disputes { Dispute, agree_on, have_same_winners, is_scored, is_settlement }
 import ./input { Entrant, Rulings, Sheet, Written }
-import ./numbers { could_have_seen, could_mean, is_right, surely_writes }
+import ./numbers { Boat, could_have_seen, could_mean, is_right, surely_writes }
 import ./places {
   Race, TrueFinish, finishers, goes_by_bunches, is_before, is_narrower, is_possible,
   is_true_of_race, is_unruled, is_well_formed, keeps_ahead, puts_ahead,
@@ -17,6 +17,7 @@ import ./series {
   Series, are_possible, are_scores, are_within, holds_rank, is_rising, is_true_of, is_true_series,
   net_total, true_scores, true_totals,
 }
+import ./ties
 
 pub data Volunteer { name: Text, sheet: Sheet }
 
@@ -70,6 +71,7 @@ pub spec fn is_fair(
   b = line_on(sheet_b, number)
   boat_count = entrants.size
   is_well_formed(race, boat_count)
+    and places.is_placed(race, boat_count)
     and (every placing in race.placings { is_possible(placing, boat_count) })
     and race.disqualified == disqualified_in(ruled, number)
     // A boat placed ahead of another on both sheets always stays ahead.

@@ -296,7 +296,19 @@ pub spec fn is_narrower(after: Race, before: Race) -> Bool {
   after.placings.size == before.placings.size
     and after.disqualified == before.disqualified
     and (after.is_surely_sailed() or not before.is_surely_sailed())
+    and keeps_sure_wins(after, before)
     and every boat, placing in after.placings { is_within(placing, before.placings[boat]) }
+}
+
+pub spec fn keeps_sure_wins(after: Race, before: Race) -> Bool {
+  opaque
+  every leader: Boat {
+    every follower: Boat {
+      if surely_beats(before.arrival(leader), before.arrival(follower)) {
+        surely_beats(after.arrival(leader), after.arrival(follower))
+      }
+    }
+  }
 }
 
 // Both boats are confirmed, and the leader is in an earlier bunch, or is ahead in the same one.

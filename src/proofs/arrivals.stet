@@ -126,3 +126,93 @@ pub proof fn sure_win_is_true(
   places_differ(race, seen, boat_count, leader, follower)
   earlier_bunch_wins(race, seen, boat_count, leader, follower)
 }
+
+// Two boats that were in order in a bunch still are.
+spec fn keeps_pairs(after: Bunch, before: Bunch) -> Bool {
+  opaque
+  every front in before.confirmed {
+    every back in before.confirmed {
+      if is_ahead(front, back) {
+        any one in after.confirmed {
+          any other in after.confirmed {
+            one.boat == front.boat and other.boat == back.boat and is_ahead(one, other)
+          }
+        }
+      }
+    }
+  }
+}
+
+proof fn ruled_pairs_are_kept(after: Bunch, before: Bunch, unruled: Bunch, disqualified: [Boat]) {
+  require is_ruled_from(after, unruled, disqualified), is_ruled_from(before, unruled, disqualified)
+  require before.ruled_order is none or before.ruled_order == after.ruled_order
+  claim keeps_pairs(after, before)
+
+  order = after.ruled_order else return
+  if before.ruled_order is none {
+    filter_all(order, boat => not disqualified.has(boat))
+    prove after.has_just(order)
+    prove every late in 0..order.size {
+      every early in 0..late { is_ahead(after.confirmed[early], after.confirmed[late]) }
+    }
+  } else {
+    prove every at, each in before.confirmed { each == after.confirmed[at] }
+  }
+}
+
+// A boat is in at most one bunch, and is confirmed in it at most once.
+proof fn arrival_is_found(race: Race, boat_count: Size, at: Int, boat: Boat) {
+  require are_sound(race.bunches, boat_count), 0 <= at < race.bunches.size
+  claim race.bunches[at].holds(boat) == (race.arrival(boat) is some(found) and found.bunch == at)
+  claim every each in race.bunches[at].confirmed {
+    if each.boat == boat {
+      race.arrival(boat) is some(found) and found.confirmed == each
+    }
+  }
+}
+
+proof fn sure_wins_are_kept(after: Race, before: Race, boat_count: Size) {
+  require are_sound(after.bunches, boat_count), are_sound(before.bunches, boat_count)
+  require after.bunches.size == before.bunches.size
+  require every at, bunch in after.bunches {
+    is_narrower_bunch(bunch, before.bunches[at]) and keeps_pairs(bunch, before.bunches[at])
+  }
+
+  claim keeps_sure_wins(after, before)
+
+  prove every leader: Boat {
+    every follower: Boat {
+      if surely_beats(before.arrival(leader), before.arrival(follower)) {
+        surely_beats(after.arrival(leader), after.arrival(follower))
+      }
+    }
+  } by {
+    if before.arrival(leader) is some(front) {
+      arrival_is_found(after, boat_count, front.bunch, leader)
+      prove after.arrival(leader) is some(now) and now.bunch == front.bunch and now.surely_finished
+      if after.arrival(follower) is some(back) {
+        arrival_is_found(before, boat_count, back.bunch, follower)
+        arrival_is_found(after, boat_count, back.bunch, follower)
+        prove before.arrival(follower) is some(was) and was.bunch == back.bunch
+        prove keeps_pairs(after.bunches[front.bunch], before.bunches[front.bunch])
+      }
+    }
+  }
+}
+
+// A boat's arrival agrees with its range of places.
+pub proof fn arrival_is_placed(race: Race, boat_count: Size, boat: Boat) {
+  require is_well_formed(race, boat_count), is_placed(race, boat_count), boat < boat_count
+  claim match race.placings[boat] {
+    some(found) => race.arrival(boat) is some(arrival)
+      and arrival.surely_finished == found.surely_finished
+      and (race.is_surely_sailed() or not found.surely_finished)
+    none => race.arrival(boat) is none
+  }
+
+  at = race.bunches.find_where(bunch => bunch.has(boat)) else return
+  prove every other, bunch in race.bunches { other == at or not bunch.holds(boat) }
+  prove (race.bunches.find_where(bunch => bunch.confirms(boat))
+      else race.bunches.find_where(bunch => bunch.doubtful.has(boat)))
+    == at
+}

@@ -143,10 +143,11 @@ proof fn series_is_true(races: [Race], scored: Series, truth: [TrueFinish], boat
     }
   }
 
-  require every totals: [Int] {
-    if are_within(totals, scored.totals) {
-      (every boat, rank in scored.ranks { holds_rank(rank, boat, totals) })
-        and every at, prize in scored.prizes { is_true_of(prize, at + 1, totals) }
+  require series.has_standings(scored, races)
+  require every ranking: [Int] {
+    if series.could_rank(ranking, scored.standings) {
+      (every boat, rank in scored.ranks { holds_rank(rank, boat, ranking) })
+        and every at, prize in scored.prizes { is_true_of(prize, at + 1, ranking) }
     }
   }
 
@@ -167,11 +168,14 @@ proof fn series_is_true(races: [Race], scored: Series, truth: [TrueFinish], boat
       <= net_total(true_scores(truth, boat, boat_count))
       <= scored.totals[boat].worst
   }
+
+  series.true_ranking_is_possible(races, scored, truth, boat_count)
 }
 
 spec fn has_possible_races(day: Day, boat_count: Size) -> Bool {
   day.races.size == day.race_numbers.size
     and is_rising(day.race_numbers)
+    and ties.are_placed(day.races, boat_count)
     and every race in day.races {
       race.placings.size == boat_count
         and every placing in race.placings { is_possible(placing, boat_count) }
@@ -210,11 +214,72 @@ proof fn narrower_races_have_less_doubt(
     series.total_was_possible(now, after.race_numbers, was, before.race_numbers, total.worst)
   }
 
+  prove every boat, own in after.series.standings { series.is_sound(own) } by {
+    ties.last_finish_is_in_order(own.last, after.races, boat)
+  }
+
+  prove every boat, own in before.series.standings {
+    every rival, other in before.series.standings {
+      if series.is_surely_above(own, other) {
+        series.is_surely_above(after.series.standings[boat], after.series.standings[rival])
+      }
+    }
+  } by {
+    tie_break_stays_won(after, before, boat_count, boat, rival)
+  }
+
   prove every at, prize in before.series.prizes {
     if prize is :settled(_) { after.series.prizes[at] == prize }
   } by {
     series.settled_prize_stays(after.series, before.series, at)
   }
+}
+
+// The race that decided it was surely sailed, so it's kept, and the rival gains no later place.
+proof fn tie_break_stays_won(after: Day, before: Day, boat_count: Size, boat: Boat, rival: Boat) {
+  require has_possible_races(after, boat_count), has_possible_races(before, boat_count)
+  require series.has_standings(after.series, after.races),
+    series.has_standings(before.series, before.races)
+  require after.series.totals.size == boat_count, before.series.totals.size == boat_count
+  require boat < boat_count, rival < boat_count
+  require every at, number in after.race_numbers {
+    before.race_numbers.find(number) is some(was)
+      and is_narrower(after.races[at], before.races[was])
+  }
+
+  require every at, number in before.race_numbers {
+    after.race_numbers.has(number) or not before.races[at].is_surely_sailed()
+  }
+
+  claim if before.series.standings[boat].last.beats(before.series.standings[rival].last) {
+    after.series.standings[boat].last.beats(after.series.standings[rival].last)
+  }
+
+  own = before.series.standings[boat].last
+  other = before.series.standings[rival].last
+  finish = own.sure else return
+  if not own.beats(other) { return }
+  ties.beats_just_if_wins(before.races, boat_count, boat, own, rival, other, finish.race)
+  prove after.race_numbers.has(before.race_numbers[finish.race])
+  now = after.race_numbers.find(before.race_numbers[finish.race]) else return
+  prove before.race_numbers.find(after.race_numbers[now]) == finish.race
+  prove places.keeps_sure_wins(after.races[now], before.races[finish.race])
+  prove every later, race in after.races { later <= now or race.placings[rival] is none } by {
+    if later > now and before.race_numbers.find(after.race_numbers[later]) is some(was) {
+      prove was > finish.race and before.races[was].placings[rival] is none
+    }
+  }
+
+  prove ties.wins_at(after.races, now, boat, rival)
+  ties.beats_just_if_wins(
+    after.races,
+    boat_count,
+    boat,
+    after.series.standings[boat].last,
+    rival,
+    after.series.standings[rival].last,
+    now,
+  )
 }
 
 // A race that's in both days is narrower in `after`. One that `after` lacks was in doubt, and one

@@ -315,6 +315,13 @@ pub proof fn more_orders_narrow(after: Race, before: Race, unruled: Race, boat_c
   prove every boat, placing in after.placings { is_within(placing, before.placings[boat]) } by {
     placing_narrows(after, before, boat_count, boat)
   }
+
+  prove every at, bunch in after.bunches { keeps_pairs(bunch, before.bunches[at]) } by {
+    ruled_pairs_are_kept(bunch, before.bunches[at], unruled.bunches[at], after.disqualified)
+  }
+
+  ruled_bunches_are_sound(after, unruled, boat_count)
+  sure_wins_are_kept(after, before, boat_count)
 }
 
 spec fn is_narrower_bunch(after: Bunch, before: Bunch) -> Bool {

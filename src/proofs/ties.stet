@@ -127,3 +127,41 @@ pub proof fn beating_is_an_order(first: LastFinish, second: LastFinish, third: L
   claim not second.beats(second)
   claim if first.beats(second) and second.beats(third) { first.beats(third) }
 }
+
+pub spec fn are_placed(races: [Race], boat_count: Int) -> Bool {
+  every race in races {
+    places.is_well_formed(race, boat_count) and places.is_placed(race, boat_count)
+  }
+}
+
+// The boat surely beats its rival in this race, and the rival took no place in a later one.
+pub spec fn wins_at(races: [Race], at: Int, boat: Boat, rival: Boat) -> Bool {
+  0 <= at < races.size
+    and surely_beats(races[at].arrival(boat), races[at].arrival(rival))
+    and every later, race in races {
+      later <= at or (rival < race.placings.size and race.placings[rival] is none)
+    }
+}
+
+// One boat's last finish beats another's just if there's such a race.
+pub proof fn beats_just_if_wins(
+  races: [Race],
+  boat_count: Size,
+  boat: Boat,
+  own: LastFinish,
+  rival: Boat,
+  other: LastFinish,
+  at: Int,
+) {
+  require are_placed(races, boat_count), boat < boat_count, rival < boat_count
+  require is_last_finish(own, races, boat), is_last_finish(other, races, rival)
+  claim if wins_at(races, at, boat, rival) { own.beats(other) }
+  claim if own.beats(other) and own.sure is some(finish) and finish.race == at {
+    wins_at(races, at, boat, rival) and races[at].is_surely_sailed()
+  }
+
+  if 0 <= at < races.size {
+    places.arrival_is_placed(races[at], boat_count, boat)
+    places.arrival_is_placed(races[at], boat_count, rival)
+  }
+}
