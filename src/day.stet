@@ -294,7 +294,53 @@ pub proof fn settling_only_removes_doubt(
     on_sheets = sailed_races(a, b)
     unruled = reconcile_races(on_sheets, a, b, entrants)
     kept_races_narrow(after, before, on_sheets, unruled, a.sheet, b.sheet, entrants)
+    fair_races_are_possible(after, entrants.size)
+    fair_races_are_possible(before, entrants.size)
     narrower_races_have_less_doubt(after, before, entrants.size, prize_count)
+  }
+}
+
+// In the race at this position, the leader surely took a place, and the follower took none or is
+// behind it on both sheets. The follower took no place in any later race.
+pub spec fn plainly_did_better(day: Day, at: Int, leader: Boat, follower: Boat) -> Bool {
+  number = day.race_numbers.get(at) else return false
+  race = day.races.get(at) else return false
+  (every each in day.races {
+    leader < each.placings.size and follower < each.placings.size
+  })
+    and ties.is_sure(race.placings[leader])
+    and (race.placings[follower] is none
+      or (writes_ahead(line_on(day.a.sheet, number), day.entrants, leader, follower)
+        and writes_ahead(line_on(day.b.sheet, number), day.entrants, leader, follower)
+        and not race.disqualified.has(leader)
+        and not race.disqualified.has(follower)))
+    and every later, each in day.races { later <= at or each.placings[follower] is none }
+}
+
+// Of two boats on the same single total, the one that plainly did better last ranks higher.
+pub proof fn last_race_breaks_tie(
+  entrants: [Entrant],
+  a: Volunteer,
+  b: Volunteer,
+  prize_count: Size,
+  typed: Rulings,
+  at: Int,
+  leader: Boat,
+  follower: Boat,
+) {
+  require leader < entrants.size, follower < entrants.size
+  claim if Day(entrants, a, b, prize_count, typed) returns day
+      and plainly_did_better(day, at, leader, follower)
+      and day.series.totals[leader].is_exact()
+      and day.series.totals[leader] == day.series.totals[follower] {
+    day.series.ranks[leader].best < day.series.ranks[follower].best
+      and day.series.ranks[leader].worst < day.series.ranks[follower].worst
+  }
+
+  if Day(entrants, a, b, prize_count, typed) returns day
+      and plainly_did_better(day, at, leader, follower) {
+    fair_races_are_possible(day, entrants.size)
+    better_race_ranks_higher(day, at, leader, follower)
   }
 }
 

@@ -278,7 +278,8 @@ pub spec fn keeps_ahead(race: Race, leader: Boat, follower: Boat) -> Bool {
     })
     and (race.disqualified.has(leader)
       or race.disqualified.has(follower)
-      or stays_ahead(race.placings[leader], race.placings[follower]))
+      or (stays_ahead(race.placings[leader], race.placings[follower])
+        and surely_beats(race.arrival(leader), race.arrival(follower))))
 }
 
 // `after` allows for no place, and no failure to finish, that `before` didn't.

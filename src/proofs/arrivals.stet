@@ -171,6 +171,16 @@ proof fn arrival_is_found(race: Race, boat_count: Size, at: Int, boat: Boat) {
   }
 }
 
+proof fn order_is_sure(race: Race, boat_count: Size, leader: Boat, follower: Boat) {
+  require are_sound(race.bunches, boat_count), is_before(race.bunches, leader, follower)
+  claim surely_beats(race.arrival(leader), race.arrival(follower))
+
+  early = race.bunches.find_where(bunch => bunch.confirms(leader)) else return
+  late = race.bunches.find_where(bunch => bunch.confirms(follower)) else return
+  arrival_is_found(race, boat_count, early, leader)
+  arrival_is_found(race, boat_count, late, follower)
+}
+
 proof fn sure_wins_are_kept(after: Race, before: Race, boat_count: Size) {
   require are_sound(after.bunches, boat_count), are_sound(before.bunches, boat_count)
   require after.bunches.size == before.bunches.size

@@ -182,6 +182,48 @@ spec fn has_possible_races(day: Day, boat_count: Size) -> Bool {
     }
 }
 
+spec fn has_fair_races(day: Day) -> Bool {
+  day.races.size == day.race_numbers.size and every at, number in day.race_numbers {
+    is_fair(day.races[at], day.a.sheet, day.b.sheet, day.entrants, day.rulings, number)
+  }
+}
+
+proof fn fair_races_are_possible(day: Day, boat_count: Size) {
+  require has_fair_races(day), day.entrants.size == boat_count
+  require every at in 1..day.race_numbers.size { day.race_numbers[at - 1] < day.race_numbers[at] }
+  claim has_possible_races(day, boat_count)
+}
+
+proof fn better_race_ranks_higher(day: Day, at: Int, leader: Boat, follower: Boat) {
+  require has_fair_races(day), has_possible_races(day, day.entrants.size)
+  require series.has_standings(day.series, day.races),
+    series.are_ranks(day.series.ranks, day.series.standings)
+  require day.series.totals.size == day.entrants.size,
+    leader < day.entrants.size,
+    follower < day.entrants.size
+  require plainly_did_better(day, at, leader, follower)
+  claim if day.series.totals[leader].is_exact()
+      and day.series.totals[leader] == day.series.totals[follower] {
+    day.series.ranks[leader].best < day.series.ranks[follower].best
+      and day.series.ranks[leader].worst < day.series.ranks[follower].worst
+  }
+
+  race = day.races[at]
+  own = day.series.standings[leader]
+  other = day.series.standings[follower]
+  places.arrival_is_placed(race, day.entrants.size, leader)
+  places.arrival_is_placed(race, day.entrants.size, follower)
+  prove is_fair(race, day.a.sheet, day.b.sheet, day.entrants, day.rulings, day.race_numbers[at])
+  prove race.placings[follower] is none or keeps_ahead(race, leader, follower)
+  prove ties.wins_at(day.races, at, leader, follower)
+  ties.beats_just_if_wins(day.races, day.entrants.size, leader, own.last, follower, other.last, at)
+  ties.last_finish_is_in_order(own.last, day.races, leader)
+  ties.last_finish_is_in_order(other.last, day.races, follower)
+  if own.total.is_exact() and own.total == other.total {
+    series.above_ranks_higher(day.series.standings, leader, follower)
+  }
+}
+
 proof fn narrower_races_have_less_doubt(
   after: Day,
   before: Day,

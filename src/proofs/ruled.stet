@@ -96,6 +96,7 @@ pub proof fn ruled_race_keeps_order(
     }
 
     order_is_scored(after.bunches, leader, follower)
+    order_is_sure(after, boat_count, leader, follower)
   }
 }
 

@@ -68,7 +68,7 @@ pub spec fn is_sound(standing: Standing) -> Bool {
 }
 
 // Whoever is above the leader is above the follower too, and so is the leader itself.
-proof fn above_ranks_higher(standings: [Standing], leader: Int, follower: Int) {
+pub proof fn above_ranks_higher(standings: [Standing], leader: Int, follower: Int) {
   require 0 <= leader < standings.size, 0 <= follower < standings.size
   require is_sound(standings[leader]), is_sound(standings[follower])
   require is_surely_above(standings[leader], standings[follower])
