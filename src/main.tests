@@ -809,6 +809,27 @@ test "the report is true of days with numbers that look alike or are repeated" w
   })
 }
 
+// 142 and 5 each win a race, and are level on points if they drop the rest.
+test "the report is true of days whose tie-break goes back through disputed races" with scenarios {
+  set_time_limit(120s)
+  last: [Text] = [
+    "6 17 142 5 | 6 17 5 142",
+    "6 17 142 5 | 6 17 5",
+    "6 17 142 | 6 17",
+    "6 17 242 =7 142 5 | 6 17 142 5",
+    "6 17 142 5 242 =7 | 6 17 242 =7 142 5",
+    "6 17 42 5 | 6 17 5 42",
+    "6 17 ? | 6 17",
+    "142 5 | ",
+    "6 17",
+  ]
+  heats = model.heats_of(["142 5 242", each("5 142 242", "5 142 | 142 5"), each(last), each(last)])
+  with_day("", "", () => {
+    check_day(heats[..3], 2)
+    check_rulings(heats, 1, 1, [:settle(1), :settle(0)])
+  })
+}
+
 // The officer settles one of the disputes that are left, or disqualifies a boat that's in none.
 type Call = settle(u8) | disqualify(u8)
 type Calls = List<Call> where it.size <= 8

@@ -57,3 +57,19 @@ start=$(date +%s)
 [ "$(grep -c 'is disqualified' out)" = "$(( boats / 2 * races ))" ]
 grep -qx 'No dispute can change the prizes.' out
 echo "$(wc -l < rulings) rulings: $(( $(date +%s) - start )) s"
+
+# The fleet sails once in order and once in reverse, so each boat is level with one other.
+awk -v boats="$boats" 'BEGIN {
+  printf "1:"
+  for (n = 0; n < boats; n++) printf " %d", 1000 + n
+  printf "\n2:"
+  for (n = boats - 1; n >= 0; n--) printf " %d", 1000 + n
+  print ""
+}' > ann
+cp ann bob
+
+start=$(date +%s)
+"$PROGRAM" entries ann bob --prizes "$boats" > out
+[ "$(grep -c 'settled .*, on the tie-break)$' out)" = "$(( boats / 2 * 2 ))" ]
+grep -q "^1st  *settled  $(( 999 + boats )) " out
+echo "$boats boats in ties: $(( $(date +%s) - start )) s"
