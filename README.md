@@ -42,10 +42,12 @@ The entry list has a line for each boat, such as `142 Kestrel`. A sail number is
 A line settles one dispute, and has to mention each boat that a sheet names in it. It's refused if it reverses two boats whose order both sheets agree on, has no place for a boat that both surely have, or has more or fewer finishers than the dispute allows. To overrule both volunteers, correct the sheets. Only a boat that finished can be disqualified, and only once in a race.
 
 ## Scoring
-A boat scores its place, or one more than the number of entrants if it didn't finish (DNF). Its worst race is dropped once there are two, and the lowest total wins. A boat that's on only one sheet either finished about where it's written or didn't finish, which the table shows as `3/DNF`. A race that's on only one sheet may not have been sailed, so the totals allow for leaving it out. A race that's ruled to have had no finishers is left out. A disqualified boat (DSQ) scores as a DNF does, the boats behind it move up, and its race counts even if no other boat finished. Equal totals are shown as a tie.
+A boat scores its place, or one more than the number of entrants if it didn't finish (DNF). Its worst race is dropped once there are two, and the lowest total wins. A boat that's on only one sheet either finished about where it's written or didn't finish, which the table shows as `3/DNF`. A race that's on only one sheet may not have been sailed, so the totals allow for leaving it out. A race that's ruled to have had no finishers is left out. A disqualified boat (DSQ) scores as a DNF does, the boats behind it move up, and its race counts even if no other boat finished.
+
+Of boats whose totals are the same single number, the one with the better score in the last race ranks higher, even if that score is dropped. If they scored the same, the race before decides, and so on back. Boats with the same score in every race stay tied. A prize that's won this way says so, as in `357 Tern (4 points, on the tie-break)`. While either total is a range, or a dispute could change the tie-break, the two ranks overlap. A dispute that could decide a tie-break for a prize is one to settle first.
 
 ## What's proved, and what's tested
-The proofs run from the entry list, the sheets and the rulings, once they've been parsed, to the places, totals, prizes and disputes that the report is written from. `Day.new` and `settling_only_removes_doubt` in src/day.stet have the claims about a whole day, and the lemmas are in src/proofs/.
+The proofs run from the entry list, the sheets and the rulings, once they've been parsed, to the places, totals, prizes and disputes that the report is written from. `Day.new`, `settling_only_removes_doubt` and `last_race_breaks_tie` in src/day.stet have the claims about a whole day, and the lemmas are in src/proofs/.
 
 These are proved whatever the sheets and the rulings say:
 - A number fits a sail just when the sail ends with it, allowing for zeros in front. `=7` fits only 7.
@@ -54,27 +56,30 @@ These are proved whatever the sheets and the rulings say:
 - Each race that has a boat on either sheet is scored once, unless it's ruled to have had no finishers, and no other is.
 - Every range of places is between 1 and the number of entrants. No range of places, points or totals has its best worse than its worst.
 - However a boat's races turn out within their ranges, and whichever doubtful races were sailed, its total with the worst race dropped is between its best and worst totals. The race that's picked for the ( ) is one that it drops, and one is picked whenever one of several races that were surely sailed is sure to be its worst.
-- However the totals turn out within their ranges, each boat's rank is in its range, and a prize names every boat that wins it or ties for it. A settled prize goes to that boat with no tie, and the boats of a tied prize do tie for it.
-- A prize is settled just when the totals leave some boat no other rank. It's open only while the total of a boat that it names is in doubt.
+- A boat whose worst total is below another's best has the better rank, both at best and at worst. The tie-break only narrows the rank that the totals give, and never that of a boat whose total is a range.
+- Of two boats on the same single total, take the last race in which either may have taken a place. If one surely did, and the other surely didn't or is behind it on both sheets with neither disqualified, the first has the better rank both at best and at worst.
+- In any ranking that keeps to the totals and to the tie-breaks that are sure, and leaves boats that took no place all day tied, each boat's rank is in its range, and a prize names every boat that wins it or ties for it. A settled prize goes to that boat with no tie, and the boats of a tied prize do tie for it.
+- A prize is settled just when some boat is left no other rank. It's open only while a boat that it names has a range of totals, or may have taken a place and has a tie-break that isn't sure.
 - A settlement is accepted only if it's the only one for its dispute, has just that dispute's boats, and gives an outcome that the sheets allow. The dispute then has that order, and the others stay open. A boat is disqualified only if it finished, in no dispute or a settled one.
-- Settling disputes only removes doubt. If one run has all of another's settlements and the same disqualifications, no place or total leaves the range that it had, and a settled prize stays with its boat.
+- Settling disputes only removes doubt. If one run has all of another's settlements and the same disqualifications, no place or total leaves the range that it had, and a settled prize stays with its boat, even one that's won on the tie-break.
 
 A volunteer *got a race right* if their line has each boat that crossed once, in order, by a number that fits it or that fits nobody, such as `?`. A boat that isn't racing may be there too, if its number fits nobody. A race that no entrant finished isn't scored. These are proved if one volunteer or the other got each race right, the rulings are true and have every disqualification, and some race was sailed:
 - On the line that's right, a number that's read is the boat that was seen, and an open number has that boat among its choices.
 - Every boat's true place is in its range, and no boat is said to have surely finished if it didn't. A disqualified boat takes no place, and a race that's left out had no finishers.
-- So the true totals and ranks are in range, and what's said of each prize is true.
-- The disputes that "could change" a prize decide it: any two such days that agree on those disputes give it to the same boats. So a dispute that can wait changes no prize.
+- So the true totals are in range. So are the true ranks, with ties broken on the last race and so on back, and what's said of each prize is true.
+- The disputes that "could change" a prize decide it: any two such days that agree on those disputes give it to the same boats. So a dispute that can wait changes no prize, even through the tie-break.
 
 These are only tested:
-- Reading the files, passing them to `Day.new`, and printing the report. That includes the order of the boats inside [ ], and the order in which disputes are listed.
+- Reading the files, passing them to `Day.new`, and printing the report. That includes the order of the boats inside [ ], the order of the table's rows and of the disputes, and where the report mentions the tie-break.
 - That a true ruling is accepted, and the words of a refusal. Also the refusals for a boat that's left unmentioned or disqualified twice, and for a race that's on neither sheet.
 - That a disqualification leaves the finishing orders as they were, apart from its mark.
 - That a boat stays ahead when it takes different open numbers to show that a line has it, as with `42 2 2` for 142, 242 and 52.
 - Races that neither volunteer got right, as when each missed a different boat, each is right about a different dispute, or a boat is written twice. Nothing is promised about a mistake that both made.
 - That the ranges are no wider than they need be when the sheets name the same boats, in any order. With open numbers, or boats that are on only one sheet, they may be wider.
-- The places and the points at stake that are given for a dispute.
+- That a tie-break follows the order that a ruling gives two boats. Also that a dispute can wait if it only moves both of two level boats, or is in a race that their tie-break can't go back to.
+- The places and what's at stake that are given for a dispute.
 - That the program ends, and doesn't panic. The proofs are about runs that finish, and indexes and sums are checked at run time.
 
 The main test of these types up drawn days of six boats, runs the command and reads its report back. It checks that against every way that the day could have gone, by a model that shares no code with the program (src/model.tests). Then it settles the disputes and runs the command again, to see that the first report's totals and prizes are kept. Its sheets have numbers that fit two entrants, swaps, omissions, strays, boats that are written twice and races that a volunteer gave up on. A second test adds true rulings to such days one at a time, checks what each changes, and checks the last report against the model in the same way.
 
-"Could change" errs on the safe side. It goes by each boat's own best and worst totals, so it may list a dispute that turns out not to matter, and an open prize may name a boat that can't win it.
+"Could change" errs on the safe side. It goes by each boat's own best and worst totals, and allows for a tie-break wherever two of those ranges meet. So it may list a dispute that turns out not to matter, and an open prize may name a boat that can't win it.
