@@ -96,8 +96,6 @@ pub fn score(races: [Race], boat_count: Size, prize_count: Size) -> Series {
     every ranking: [Int] {
       if could_rank(ranking, result.standings) { holds_rank(result.ranks[boat], boat, ranking) }
     }
-  } by {
-    if could_rank(ranking, result.standings) { rank_is_in_range(result.standings, ranking, boat) }
   }
 
   // However the boats end up ranked, what's said of each prize is true.

@@ -27,20 +27,7 @@ proof fn outcomes_keep_order(race: [Bunch], ends: [Size], seen: [Int], boat_coun
     start = start_of(ends, at)
     part = seen[start..ends[at]]
     prove is_outcome(bunch, part, boat_count)
-    prove part.has(front.boat) and part.has(back.boat)
-    if part.find(front.boat) is some(early) and part.find(back.boat) is some(late) {
-      prove early < late
-      prove seen[start + early] == front.boat and seen[start + late] == back.boat
-      prove seen.find(front.boat) == start + early and seen.find(back.boat) == start + late
-      prove front.boat < boat_count
-      later_is_worse(seen, start + early, start + late, boat_count)
-    }
   }
-}
-
-proof fn later_is_worse(seen: [Int], early: Int, late: Int, boat_count: Int) {
-  require 0 <= early < late <= seen.size, 0 <= seen[early] < boat_count
-  claim finishers(seen[..early], boat_count) < finishers(seen[..late], boat_count)
 }
 
 // A boat that takes a place scores better than one that doesn't, and no other scores the same.
@@ -49,14 +36,6 @@ pub proof fn places_differ(race: Race, seen: [Int], boat_count: Size, boat: Boat
   claim (true_score(seen, boat, boat_count) <= boat_count) == seen.has(boat)
   claim if seen.has(boat) and boat != rival {
     true_score(seen, boat, boat_count) != true_score(seen, rival, boat_count)
-  }
-
-  prove holds_true_place(race.placings[boat], boat, seen, boat_count)
-  prove is_possible(race.placings[boat], boat_count)
-
-  if seen.find(boat) is some(own) and seen.find(rival) is some(other) {
-    if own < other { later_is_worse(seen, own, other, boat_count) }
-    if other < own { later_is_worse(seen, other, own, boat_count) }
   }
 }
 
@@ -122,8 +101,6 @@ pub proof fn sure_win_is_true(
   }
 
   arrival_is_true(race, seen, boat_count, leader)
-  arrival_is_true(race, seen, boat_count, follower)
-  places_differ(race, seen, boat_count, leader, follower)
   earlier_bunch_wins(race, seen, boat_count, leader, follower)
 }
 
@@ -147,17 +124,6 @@ proof fn ruled_pairs_are_kept(after: Bunch, before: Bunch, unruled: Bunch, disqu
   require is_ruled_from(after, unruled, disqualified), is_ruled_from(before, unruled, disqualified)
   require before.ruled_order is none or before.ruled_order == after.ruled_order
   claim keeps_pairs(after, before)
-
-  order = after.ruled_order else return
-  if before.ruled_order is none {
-    filter_all(order, boat => not disqualified.has(boat))
-    prove after.has_just(order)
-    prove every late in 0..order.size {
-      every early in 0..late { is_ahead(after.confirmed[early], after.confirmed[late]) }
-    }
-  } else {
-    prove every at, each in before.confirmed { each == after.confirmed[at] }
-  }
 }
 
 // A boat is in at most one bunch, and is confirmed in it at most once.

@@ -211,14 +211,8 @@ proof fn better_race_ranks_higher(day: Day, at: Int, leader: Boat, follower: Boa
   race = day.races[at]
   own = day.series.standings[leader]
   other = day.series.standings[follower]
-  places.arrival_is_placed(race, day.entrants.size, leader)
-  places.arrival_is_placed(race, day.entrants.size, follower)
-  prove is_fair(race, day.a.sheet, day.b.sheet, day.entrants, day.rulings, day.race_numbers[at])
   prove race.placings[follower] is none or keeps_ahead(race, leader, follower)
-  prove ties.wins_at(day.races, at, leader, follower)
   ties.beats_just_if_wins(day.races, day.entrants.size, leader, own.last, follower, other.last, at)
-  ties.last_finish_is_in_order(own.last, day.races, leader)
-  ties.last_finish_is_in_order(other.last, day.races, follower)
   if own.total.is_exact() and own.total == other.total {
     series.above_ranks_higher(day.series.standings, leader, follower)
   }
@@ -302,26 +296,11 @@ proof fn tie_break_stays_won(after: Day, before: Day, boat_count: Size, boat: Bo
   finish = own.sure else return
   if not own.beats(other) { return }
   ties.beats_just_if_wins(before.races, boat_count, boat, own, rival, other, finish.race)
-  prove after.race_numbers.has(before.race_numbers[finish.race])
   now = after.race_numbers.find(before.race_numbers[finish.race]) else return
-  prove before.race_numbers.find(after.race_numbers[now]) == finish.race
-  prove places.keeps_sure_wins(after.races[now], before.races[finish.race])
-  prove every later, race in after.races { later <= now or race.placings[rival] is none } by {
-    if later > now and before.race_numbers.find(after.race_numbers[later]) is some(was) {
-      prove was > finish.race and before.races[was].placings[rival] is none
-    }
-  }
+  prove every later, race in after.races { later <= now or race.placings[rival] is none }
 
+  // So the same race still decides it.
   prove ties.wins_at(after.races, now, boat, rival)
-  ties.beats_just_if_wins(
-    after.races,
-    boat_count,
-    boat,
-    after.series.standings[boat].last,
-    rival,
-    after.series.standings[rival].last,
-    now,
-  )
 }
 
 // A race that's in both days is narrower in `after`. One that `after` lacks was in doubt, and one

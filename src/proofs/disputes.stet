@@ -326,10 +326,7 @@ proof fn side_of_holder(ranking: [Int], rank: Range, boat: Int, holder: Int, pla
   claim if rank.best > place { ranking[boat] > ranking[holder] }
   claim if rank.best == place == rank.worst { boat == holder }
 
-  if rank.best == place == rank.worst {
-    prove series.wins_outright(ranking, boat, place)
-    series.holders_are_level(ranking, boat, holder, place)
-  }
+  if rank.best == place == rank.worst { series.holders_are_level(ranking, boat, holder, place) }
 }
 
 // If the worst boats don't take the place, it's taken among the rest.

@@ -50,16 +50,6 @@ proof fn rank_is_in_range(standings: [Standing], ranking: [Int], boat: Int) {
     <= ranking.count(other => other < ranking[boat])
   claim ranking.count(other => other <= ranking[boat])
     <= standings.count(other => not is_surely_above(standings[boat], other))
-
-  own = standings[boat]
-  rank = ranking[boat]
-  counts_no_more(standings, other => is_surely_above(other, own), ranking, other => other < rank)
-  counts_no_more(
-    ranking,
-    other => other <= rank,
-    standings,
-    other => not is_surely_above(own, other),
-  )
 }
 
 // Its total is a range that isn't empty, and its last finishes are in order.
@@ -84,23 +74,7 @@ pub proof fn above_ranks_higher(standings: [Standing], leader: Int, follower: In
       and (if is_surely_above(back, other) { is_surely_above(front, other) })
       and not is_surely_above(front, front)
       and not is_surely_above(back, back)
-  } by {
-    ties.beating_is_an_order(other.last, front.last, back.last)
-    ties.beating_is_an_order(front.last, back.last, other.last)
   }
-
-  counts_no_more(
-    standings,
-    other => is_surely_above(other, front),
-    standings,
-    other => is_surely_above(other, back),
-  )
-  counts_no_more(
-    standings,
-    other => not is_surely_above(front, other),
-    standings,
-    other => not is_surely_above(back, other),
-  )
 }
 
 proof fn ranks_follow_totals(scored: Series, races: [Race]) {
@@ -114,34 +88,6 @@ proof fn ranks_follow_totals(scored: Series, races: [Race]) {
           and scored.ranks[leader].worst < scored.ranks[follower].worst
       }
     }
-  } by {
-    ties.last_finish_is_in_order(scored.standings[leader].last, races, leader)
-    ties.last_finish_is_in_order(scored.standings[follower].last, races, follower)
-    above_ranks_higher(scored.standings, leader, follower)
-  }
-
-  prove every boat, total in scored.totals {
-    narrows_rank(scored.ranks[boat], total, scored.totals)
-  } by {
-    tie_break_narrows(scored.standings, scored.totals, scored.standings[boat])
-  }
-}
-
-proof fn tie_break_narrows(standings: [Standing], totals: [Range], own: Standing) {
-  require standings.size == totals.size, every at, each in standings { each.total == totals[at] }
-  claim totals.count(other => other.worst < own.total.best)
-    <= standings.count(other => is_surely_above(other, own))
-  claim standings.count(other => not is_surely_above(own, other))
-    <= totals.count(other => other.best <= own.total.worst)
-  claim if own.total.best != own.total.worst {
-    totals.count(other => other.worst < own.total.best)
-        == standings.count(other => is_surely_above(other, own))
-      and standings.count(other => not is_surely_above(own, other))
-        == totals.count(other => other.best <= own.total.worst)
-  }
-
-  if totals.size > 0 {
-    tie_break_narrows(standings[..totals.size - 1], totals[..totals.size - 1], own)
   }
 }
 
@@ -231,6 +177,7 @@ proof fn unplaced_rivals_tie(
   prove every rival, other in standings {
     is_surely_above(own, other) or is_surely_above(other, own) or ranking[rival] == ranking[boat]
   } by {
+    // A boat that isn't parted from this one could have this place too.
     if not is_surely_above(own, other) and not is_surely_above(other, own) {
       ranks_are_wider(standings, own, other)
     }
@@ -238,12 +185,6 @@ proof fn unplaced_rivals_tie(
 
   rank = ranking[boat]
   counts_no_more(ranking, other => other < rank, standings, other => is_surely_above(other, own))
-  counts_no_more(
-    standings,
-    other => not is_surely_above(own, other),
-    ranking,
-    other => other <= rank,
-  )
 }
 
 // A boat has one rank only if each other boat is above it or below it, and has it then.
@@ -306,8 +247,6 @@ pub proof fn true_ranking_is_in_order(
     higher_has_fewer_above(truth, boat_count, boat, rival)
   } else if ranks_higher(other, own) {
     higher_has_fewer_above(truth, boat_count, rival, boat)
-  } else {
-    prove own == other
   }
 }
 
@@ -336,12 +275,6 @@ proof fn higher_has_fewer_above(
   }
 
   boats = range_list(0, boat_count)
-  counts_no_more(
-    boats,
-    boat => ranks_higher(true_scores(truth, boat, boat_count), front),
-    boats,
-    boat => ranks_higher(true_scores(truth, boat, boat_count), back),
-  )
   prove boats[leader] == leader
 }
 
@@ -364,7 +297,6 @@ pub proof fn true_ranking_is_possible(
         }
     }
   } by {
-    prove true_totals(truth, boat_count)[boat] == net_total(true_scores(truth, boat, boat_count))
     prove true_totals(truth, boat_count)[rival] == net_total(true_scores(truth, rival, boat_count))
     ties.sure_tie_break_is_true(races, truth, boat_count, boat, own.last, rival, other.last)
     true_ranking_is_in_order(truth, boat_count, boat, rival)
@@ -504,11 +436,12 @@ pub proof fn settled_prize_stays(after: Series, before: Series, at: Int) {
     other => not is_surely_above(was, other),
   )
   rank_has_room(after.standings, winner, winner)
+
+  // The winner's ranks can only have narrowed, and still have room for it.
   prove after.ranks[winner].best == at + 1 == after.ranks[winner].worst
 
   // Any other boat is above the winner or below it, so it has another rank.
   :settled(boat) = after.prizes[at] else return
-  rank_has_room(after.standings, winner, boat)
   if is_surely_above(now, after.standings[boat]) {
     above_ranks_higher(after.standings, winner, boat)
   }
@@ -534,13 +467,5 @@ proof fn rank_has_room(standings: [Standing], boat: Int, rival: Int) {
   own = standings[boat]
   prove every other in standings {
     not (is_surely_above(own, other) and is_surely_above(other, own))
-  } by {
-    ties.beating_is_an_order(own.last, other.last, own.last)
-    ties.beating_is_an_order(own.last, own.last, own.last)
   }
-
-  unparted =
-    standings.count(other => not is_surely_above(own, other) and not is_surely_above(other, own))
-  prove standings.count(other => not is_surely_above(own, other))
-    == standings.count(other => is_surely_above(other, own)) + unparted
 }

@@ -95,7 +95,6 @@ proof fn order_is_decided(
   boat_count = scored.ranks.size
   series.true_ranking_is_in_order(one, boat_count, boat, rival)
   series.true_ranking_is_in_order(other, boat_count, boat, rival)
-  prove ties.went_as(races, one, boat_count) and ties.went_as(races, other, boat_count)
   if true_totals(one, boat_count)[boat] != true_totals(one, boat_count)[rival] { return }
 
   own = scored.standings[boat].last
@@ -112,8 +111,6 @@ proof fn order_is_decided(
       }
     }
   } by {
-    prove is_rival(scored, boat, place, at) and is_rival(scored, rival, place, at)
-    prove is_at_stake(bunch, rival_in(race, boat), rival_in(race, rival), scored)
     prove could_break_tie(race, at, bunch, scored, place)
     prove is_listed(disputes, at, bunch, place)
   }
@@ -180,13 +177,11 @@ proof fn tie_break_is_decided(
   }
 
   if from > 0 {
-    prove from < races.size
-      and (ties.is_sure(races[from].placings[boat]) or ties.is_sure(races[from].placings[rival]))
     ties.points_follow_scores(one[from], boat_count, boat, rival)
     ties.placing_is_true(races[from], one[from].placed(), boat_count, boat)
-    ties.placing_is_true(races[from], one[from].placed(), boat_count, rival)
     places.places_differ(races[from], one[from].placed(), boat_count, boat, rival)
-    places.places_differ(races[from], one[from].placed(), boat_count, rival, boat)
+
+    // One of the two took a place there, which the other can't share.
     prove own_first[from] != rival_first[from]
   }
 
@@ -258,7 +253,6 @@ proof fn race_order_is_decided(
   places.arrival_is_true(race, one, boat_count, boat)
   places.arrival_is_true(race, one, boat_count, rival)
   places.arrival_is_true(race, other, boat_count, boat)
-  places.arrival_is_true(race, other, boat_count, rival)
   places.places_differ(race, one, boat_count, boat, rival)
   places.places_differ(race, one, boat_count, rival, boat)
   places.places_differ(race, other, boat_count, boat, rival)
@@ -273,19 +267,9 @@ proof fn race_order_is_decided(
     return
   }
 
-  prove one.has(boat) == other.has(boat) by {
-    if race.arrival(boat) is some(own) and not own.surely_finished {
-      prove could_reorder(race.bunches[own.bunch], rival_in(race, boat), rival_in(race, rival))
-      place_is_decided(race, one, other, boat_count, own.bunch, boat)
-    }
-  }
+  prove one.has(boat) == other.has(boat)
 
-  prove one.has(rival) == other.has(rival) by {
-    if race.arrival(rival) is some(theirs) and not theirs.surely_finished {
-      prove could_reorder(race.bunches[theirs.bunch], rival_in(race, boat), rival_in(race, rival))
-      place_is_decided(race, one, other, boat_count, theirs.bunch, rival)
-    }
-  }
+  prove one.has(rival) == other.has(rival)
 
   places.earlier_bunch_wins(race, one, boat_count, boat, rival)
   places.earlier_bunch_wins(race, one, boat_count, rival, boat)

@@ -48,10 +48,6 @@ pub proof fn points_follow_scores(finish: TrueFinish, boat_count: Size, boat: Bo
   claim true_points(finish, boat, boat_count) - true_points(finish, rival, boat_count)
     == true_score(finish.placed(), boat, boat_count)
       - true_score(finish.placed(), rival, boat_count)
-
-  prove if finish.placed().has(boat) or finish.placed().has(rival) {
-    finishers(finish.seen, boat_count) > 0
-  }
 }
 
 // A boat that has no placing took no place, and one that surely finished did.
@@ -60,9 +56,6 @@ pub proof fn placing_is_true(race: Race, seen: [Int], boat_count: Size, boat: Bo
   claim true_score(seen, boat, boat_count) <= boat_count + 1
   claim if race.placings[boat] is none { true_score(seen, boat, boat_count) == boat_count + 1 }
   claim if is_sure(race.placings[boat]) { true_score(seen, boat, boat_count) <= boat_count }
-
-  places.places_differ(race, seen, boat_count, boat, boat)
-  prove places.holds_true_place(race.placings[boat], boat, seen, boat_count)
 }
 
 pub proof fn sure_tie_break_is_true(
@@ -94,16 +87,10 @@ pub proof fn sure_tie_break_is_true(
     }
   } by {
     points_follow_scores(truth[at], boat_count, boat, rival)
-    placing_is_true(race, truth[at].placed(), boat_count, boat)
-    placing_is_true(race, truth[at].placed(), boat_count, rival)
   }
 
   if own.beats(other) and own.sure is some(finish) {
     at = finish.race
-    prove at < races.size and is_sure(races[at].placings[boat])
-    prove races[at].placings[rival] is none
-      or surely_beats(races[at].arrival(boat), races[at].arrival(rival))
-    prove every later in at + 1..races.size { races[later].placings[rival] is none }
     points_follow_scores(truth[at], boat_count, boat, rival)
     places.sure_win_is_true(races[at], truth[at].placed(), boat_count, boat, rival)
     better_race_wins(ours, theirs, at)
@@ -160,8 +147,5 @@ pub proof fn beats_just_if_wins(
     wins_at(races, at, boat, rival) and races[at].is_surely_sailed()
   }
 
-  if 0 <= at < races.size {
-    places.arrival_is_placed(races[at], boat_count, boat)
-    places.arrival_is_placed(races[at], boat_count, rival)
-  }
+  if 0 <= at < races.size { places.arrival_is_placed(races[at], boat_count, boat) }
 }
