@@ -49,32 +49,50 @@ Of boats whose totals are the same single number, the one with the better score 
 ## What's proved, and what's tested
 The proofs run from the entry list, the sheets and the rulings, once they've been parsed, to the places, totals, prizes and disputes that the report is written from. `Day.new`, `settling_only_removes_doubt` and `last_race_breaks_tie` in src/day.stet have the claims about a whole day, and the lemmas are in src/proofs/.
 
-These are proved whatever the sheets and the rulings say:
+### Proved whatever the sheets and the rulings say
+Numbers:
 - A number fits a sail just when the sail ends with it, allowing for zeros in front. `=7` fits only 7.
-- A number is read as a boat only if it fits that boat, and every other boat that it fits is elsewhere on the line. A number that fits just one entrant is always read. A number that's written twice on a line is read the same way both times.
-- If both sheets have one boat ahead of another, both finish, and no ruling puts them in the other order. Unless one is disqualified, the first has the better place both at best and at worst. A line has a boat if a number is read as it, or if a number that fits it is written once for each entrant that it fits, as with two 42s for 142 and 242. It's ahead if every number that could be it is before every one that could be the other.
-- Each race that has a boat on either sheet is scored once, unless it's ruled to have had no finishers, and no other is.
-- Every range of places is between 1 and the number of entrants. No range of places, points or totals has its best worse than its worst.
-- However a boat's races turn out within their ranges, and whichever doubtful races were sailed, its total with the worst race dropped is between its best and worst totals. The race that's picked for the ( ) is one that it drops, and one is picked whenever one of several races that were surely sailed is sure to be its worst.
-- A boat whose worst total is below another's best has the better rank, both at best and at worst. The tie-break only narrows the rank that the totals give, and never that of a boat whose total is a range.
-- Of two boats on the same single total, take the last race in which either may have taken a place. If one surely did, and the other surely didn't or is behind it on both sheets with neither disqualified, the first has the better rank both at best and at worst.
-- In any ranking that keeps to the totals and to the tie-breaks that are sure, and leaves boats that took no place all day tied, each boat's rank is in its range, and a prize names every boat that wins it or ties for it. A settled prize goes to that boat with no tie, and the boats of a tied prize do tie for it.
-- A prize is settled just when some boat is left no other rank. It's open only while a boat that it names has a range of totals, or may have taken a place and has a tie-break that isn't sure.
-- A settlement is accepted only if it's the only one for its dispute, has just that dispute's boats, and gives an outcome that the sheets allow. The dispute then has that order, and the others stay open. A boat is disqualified only if it finished, in no dispute or a settled one.
-- Settling disputes only removes doubt. If one run has all of another's settlements and the same disqualifications, no place or total leaves the range that it had, and a settled prize stays with its boat, even one that's won on the tie-break.
+- A number that fits just one entrant is always read as that boat. One that fits several is read as one of them only if all the others are elsewhere on the line.
+- A number that's written twice on a line is read the same way both times.
 
-A volunteer *got a race right* if their line has each boat that crossed once, in order, by a number that fits it or that fits nobody, such as `?`. A boat that isn't racing may be there too, if its number fits nobody. A race that no entrant finished isn't scored. These are proved if one volunteer or the other got each race right, the rulings are true and have every disqualification, and some race was sailed:
+Places and totals:
+- If both sheets surely have two boats, and in the same order, both finish and no ruling reverses them. Unless one is disqualified, the first has the better place both at best and at worst.
+  - A sheet *surely has* a boat if a number is read as it, or if a number that fits it is written once for each entrant that it fits, as with two 42s for 142 and 242.
+  - It has one boat ahead of another if every number that could be the first is before every number that could be the second.
+- Each race that has a boat on either sheet is scored once, unless it's ruled to have had no finishers. No other race is scored.
+- Every range of places is between 1 and the number of entrants. No range of places, points or totals runs backwards.
+- A boat's total, with its worst race dropped, is in the range that's shown. That holds for any places in its ranges, and whichever doubtful races were sailed.
+- The race in ( ) is one that the boat drops. Once two races were surely sailed, a race is marked whenever one of those is sure to be the boat's worst.
+
+Ranks and prizes:
+- A boat whose worst total is below another's best has the better rank, both at best and at worst.
+- The tie-break only narrows the rank that the totals give, and never that of a boat whose total is a range.
+- Of two boats on the same single total, take the last race in which either may have taken a place. One ranks higher if it surely took a place there and the other surely didn't, or if it's ahead on both sheets and neither is disqualified.
+- A prize is settled just when some boat is left no other rank. It's open only while a boat that it names has a range of totals, or is level with another and the tie-break hasn't separated them.
+- A prize names every boat that could win it or tie for it, going by the totals and the tie-breaks that the report has decided. A settled prize has one winner, and the boats of a tied prize do tie for it.
+
+Rulings:
+- A settlement is accepted only if it's the only one for its dispute and has just that dispute's boats. Each boat that both sheets surely have must finish, in any order that they agree on, and the number of finishers must be in the dispute's range. The dispute then has that order, and the others stay open.
+- A boat is disqualified only if it finished, and its dispute, if it's in one, is settled.
+- Settling more disputes, with the same disqualifications, only removes doubt. No place or total leaves the range that it had, and a settled prize stays with its boat, even one that's won on the tie-break.
+
+A settlement isn't checked against where an open number, or a boat that's on only one sheet, is written inside its dispute. With `42 5 6 42` on both sheets, the ruling `5 6 142 242` is accepted.
+
+### Proved if one volunteer got each race right
+A volunteer *got a race right* if their line has each boat that crossed once, in order, by a number that fits it or that fits nobody, such as `?`. A boat that isn't racing may be there too, if its number fits nobody. It may be a different volunteer in each race. The rulings must also be true and have every disqualification, and some race must have been sailed. Then:
 - On the line that's right, a number that's read is the boat that was seen, and an open number has that boat among its choices.
 - Every boat's true place is in its range, and no boat is said to have surely finished if it didn't. A disqualified boat takes no place, and a race that's left out had no finishers.
-- So the true totals are in range. So are the true ranks, with ties broken on the last race and so on back, and what's said of each prize is true.
-- The disputes that "could change" a prize decide it: any two such days that agree on those disputes give it to the same boats. So a dispute that can wait changes no prize, even through the tie-break.
+- The true totals are in range. So are the true ranks, with ties broken on the last race and so on back, and what's said of each prize is true.
+- Who gets a prize depends only on the disputes that "could change" it. So a dispute that can wait changes no prize, even through the tie-break.
 
-These are only tested:
+If both volunteers slipped in the same race, even a settled prize can be wrong. Say that one misses the winner, and the other writes it second. The runner-up is then given first place, with no dispute over it.
+
+### Only tested
 - Reading the files, passing them to `Day.new`, and printing the report. That includes the order of the boats inside [ ], the order of the table's rows and of the disputes, and where the report mentions the tie-break.
 - That a true ruling is accepted, and the words of a refusal. Also the refusals for a boat that's left unmentioned or disqualified twice, and for a race that's on neither sheet.
 - That a disqualification leaves the finishing orders as they were, apart from its mark.
-- That a boat stays ahead when it takes different open numbers to show that a line has it, as with `42 2 2` for 142, 242 and 52.
-- Races that neither volunteer got right, as when each missed a different boat, each is right about a different dispute, or a boat is written twice. Nothing is promised about a mistake that both made.
+- That a boat stays ahead when it takes several different numbers to show that a line has it, as with `42 2 2` for 142, 242 and 52.
+- Some races that neither volunteer got right, as when each missed a different boat, each is right about a different dispute, or a boat is written twice.
 - That the ranges are no wider than they need be when the sheets name the same boats, in any order. With open numbers, or boats that are on only one sheet, they may be wider.
 - That a tie-break follows the order that a ruling gives two boats. Also that a dispute can wait if it only moves both of two level boats, or is in a race that their tie-break can't go back to.
 - The places and what's at stake that are given for a dispute.
