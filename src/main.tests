@@ -744,6 +744,78 @@ test "a race that's ruled out doesn't break a tie" with scenarios {
   })
 }
 
+test "a number that's on both sheets but isn't entered is shown by the prizes" with scenarios {
+  with_day("", "", () => {
+    write_day("11\n22\n33\n", "1: 44 11 22 33\n", "1: 44 11 22 33\n")
+    expect run_command("entries.txt ann.txt bob.txt") == CommandResult {
+      stdout: """
+        PRIZES
+        1st  settled  11 (1 point)
+        2nd  settled  22 (2 points)
+        3rd  settled  33 (3 points)
+        44 is on both sheets in race 1, but isn't on the entry list.
+
+        No dispute can change the prizes.
+
+        SERIES
+        Rank  Sail  Boat  Total  R1
+        1     11          1      1
+        2     22          2      2
+        3     33          3      3
+        DNF (did not finish) scores 4. With only one race, nothing is dropped.
+
+        FINISHING ORDERS
+        Race 1: 11 22 33
+           44 on ann.txt is left out, as the line has every entrant without it.
+           44 on bob.txt is left out, as the line has every entrant without it.
+
+        """,
+    }
+  })
+}
+
+test "each such number has one line, with all its races" with scenarios {
+  with_day("", "", () => {
+    write_day(
+      "11\n22\n33\n",
+      "1: 44 11 22 33\n2: 11 22 33 99\n3: 11 k7 22 33 144\n",
+      "1: 144 11 22 33\n2: 11 22 33\n3: 11 K7 22 33 44\n",
+    )
+    expect run_command("entries.txt ann.txt bob.txt") == CommandResult {
+      stdout: """
+        PRIZES
+        1st  settled  11 (2 points)
+        2nd  settled  22 (4 points)
+        3rd  settled  33 (6 points)
+        144 is on both sheets in races 1 and 3, but isn't on the entry list.
+        K7 is on both sheets in race 3, but isn't on the entry list.
+
+        No dispute can change the prizes.
+
+        SERIES
+        Rank  Sail  Boat  Total  R1   R2  R3
+        1     11          2      (1)  1   1
+        2     22          4      (2)  2   2
+        3     33          6      (3)  3   3
+        DNF (did not finish) scores 4. Each boat's worst race is dropped, and is in ( ) if it's known.
+
+        FINISHING ORDERS
+        Race 1: 11 22 33
+           44 on ann.txt is left out, as the line has every entrant without it.
+           144 on bob.txt is left out, as the line has every entrant without it.
+        Race 2: 11 22 33
+           99 on ann.txt is left out, as the line has every entrant without it.
+        Race 3: 11 22 33
+           K7 on ann.txt is left out, as the line has every entrant without it.
+           K7 on bob.txt is left out, as the line has every entrant without it.
+           144 on ann.txt is left out, as the line has every entrant without it.
+           44 on bob.txt is left out, as the line has every entrant without it.
+
+        """,
+    }
+  })
+}
+
 // Types up the sheets, runs the command, and checks what it prints against the model.
 fn check_day(heats: [Heat], prize_count: Int) {
   write_file("entries", model.entry_list())
