@@ -14,6 +14,7 @@ None.
 8. If my rulings are true, rules 3 to 6 hold for the report with them, disqualifications included.
 9. A boat with fewer points never ranks behind a boat with more.
 10. The tie-break changes no place, total, dropped race or finishing order.
+11. A number that fits no entrant, and that both sheets have in the same race, is always shown by the prizes.
 
 ## Other rules
 - A line of a file may end with LF, CR LF or CR.
@@ -24,6 +25,7 @@ None.
 - A number is read as one boat if the others that it fits are elsewhere on its line, and the report points that out. The other sheet is never used to pick between two boats.
 - A number that fits nobody, or several boats that are all elsewhere on its line, is like `?`. It could be a boat that isn't racing or any entrant that the line lacks, and it's never assigned. So in `42 5 142 242` the 42 is a stray, and not a repeat.
 - Open numbers that use up their choices, as two 42s do with 142 and 242 entered, put those boats on the line without saying which is which. Each is ahead of what follows all of those numbers.
+- An unknown number that's shown by the prizes is named without its `=`. `=44` isn't a shortening of 144, 07 counts as a longer form of 7, and a 44 against `144 244` shows both. Alphabetical order puts 144 before 44.
 - Open numbers that look alike on the two sheets may be different boats.
 - Where both sheets name extra entrants in the same bunch, at least as many finished as are on the sheet with fewer.
 - A boat that's written twice on a line could be at either place, so it doesn't show where a doubtful boat between the two crossed.

@@ -30,6 +30,8 @@ The entry list has a line for each boat, such as `142 Kestrel`. A sail number is
 | `=7` | Boat 7, where a plain `7` could also be the end of 17. |
 | `?` | A number that couldn't be read. |
 
+A boat that isn't on the entry list isn't scored. But if both sheets have its number in the same race, even if one shortens it, PRIZES ends with a line such as "44 is on both sheets in race 1, but isn't on the entry list." No ruling removes that line.
+
 ## Rulings
 `--rulings FILE` gives the race officer's own decisions, and leaves the sheets as the volunteers wrote them. The file is typed like a sheet, but a race may have several lines, in any order, and its numbers are whole: 7 is never 17. The report ends with each ruling in words.
 
@@ -47,13 +49,14 @@ A boat scores its place, or one more than the number of entrants if it didn't fi
 Of boats whose totals are the same single number, the one with the better score in the last race ranks higher, even if that score is dropped. If they scored the same, the race before decides, and so on back. Boats with the same score in every race stay tied. A prize that's won this way says so, as in `357 Tern (4 points, on the tie-break)`. While either total is a range, or a dispute could change the tie-break, the two ranks overlap. A dispute that could decide a tie-break for a prize is one to settle first.
 
 ## What's proved, and what's tested
-The proofs run from the entry list, the sheets and the rulings, once they've been parsed, to the places, totals, prizes and disputes that the report is written from. `Day.new`, `settling_only_removes_doubt` and `last_race_breaks_tie` in src/day.stet have the claims about a whole day, and the lemmas are in src/proofs/.
+The proofs run from the entry list, the sheets and the rulings, once they've been parsed, to the places, totals, prizes and disputes that the report is written from. `Day.new`, `settling_only_removes_doubt` and `last_race_breaks_tie` in src/day.stet have the claims about a whole day, src/unlisted.stet has the one on numbers that aren't entered, and the lemmas are in src/proofs/.
 
 ### Proved whatever the sheets and the rulings say
 Numbers:
 - A number fits a sail just when the sail ends with it, allowing for zeros in front. `=7` fits only 7.
 - A number that fits just one entrant is always read as that boat. One that fits several is read as one of them only if all the others are elsewhere on the line.
 - A number that's written twice on a line is read the same way both times.
+- A number is found to be missing from the entry list, in a race, just when one sheet has it there, the other has it too or a shortening of it, and neither fits an entrant. The rulings play no part.
 
 Places and totals:
 - If both sheets surely have two boats, and in the same order, both finish and no ruling reverses them. Unless one is disqualified, the first has the better place both at best and at worst.
@@ -88,7 +91,7 @@ A volunteer *got a race right* if their line has each boat that crossed once, in
 If both volunteers slipped in the same race, even a settled prize can be wrong. Say that one misses the winner, and the other writes it second. The runner-up is then given first place, with no dispute over it.
 
 ### Only tested
-- Reading the files, passing them to `Day.new`, and printing the report. That includes the order of the boats inside [ ], the order of the table's rows and of the disputes, and where the report mentions the tie-break.
+- Reading the files, passing them to `Day.new`, and printing the report. That includes the order of the boats inside [ ], the order of the table's rows and of the disputes, the lines on numbers that aren't entered and their order, and where the report mentions the tie-break.
 - That a true ruling is accepted, and the words of a refusal. Also the refusals for a boat that's left unmentioned or disqualified twice, and for a race that's on neither sheet.
 - That a disqualification leaves the finishing orders as they were, apart from its mark.
 - That a boat stays ahead when it takes several different numbers to show that a line has it, as with `42 2 2` for 142, 242 and 52.

@@ -18,6 +18,13 @@ pub fn Written.as_typed(self) -> Text {
   }
 }
 
+pub fn Written.as_number(self) -> Str? {
+  match self {
+    :number(number) | :whole(number) => number
+    :unreadable => none
+  }
+}
+
 // Each race's finishing order, by the race's number.
 pub data Sheet { races: Map<Int, List<Written>> }
 

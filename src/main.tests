@@ -816,6 +816,21 @@ test "each such number has one line, with all its races" with scenarios {
   })
 }
 
+test "a ruling that strikes out a race doesn't hide its unlisted number" with scenarios {
+  with_day("", "", () => {
+    write_day("11\n22\n33\n", "1: 11\n2: 44\n", "1: 11\n2: 44\n")
+    expect run_with_rulings("2: 11 DNF\n", 2).stdout.starts_with("""
+      PRIZES
+      1st  settled  11 (1 point)
+      2nd  tied     22 (4 points) and 33 (4 points)
+      The tie-break can't separate these boats.
+      44 is on both sheets in race 2, but isn't on the entry list.
+
+      No dispute can change the prizes.
+      """)
+  })
+}
+
 // Types up the sheets, runs the command, and checks what it prints against the model.
 fn check_day(heats: [Heat], prize_count: Int) {
   write_file("entries", model.entry_list())

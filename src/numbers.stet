@@ -59,7 +59,7 @@ pub spec fn surely_writes(line: [Written], entrants: [Entrant], boat: Int) -> Bo
 }
 
 // A number fits a sail that ends with it. "07" fits 7 as well as 107.
-fn fits(written: Written, sail: Str) -> Bool {
+pub fn fits(written: Written, sail: Str) -> Bool {
   claim result == could_mean(written, sail)
 
   match written {

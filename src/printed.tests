@@ -51,6 +51,7 @@ pub fn read_report(report: Str) -> Printed {
   Printed {
     prizes: section(report, "PRIZES")
       .filter(line => line != "The tie-break can't separate these boats.")
+      .filter(line => not line.ends_with("but isn't on the entry list."))
       .map(line => read_prize(line)),
     disputes: read_disputes(report),
     rows: series[1..footer].map(line => read_row(line, races)),

@@ -9,6 +9,7 @@ import ./numbers { Boat, every_boat }
 import ./places { Race }
 import ./reasons
 import ./series { Prize, Range }
+import ./unlisted
 import ./wording { listed, ordinal }
 
 pub fn write(day: Day, has_rulings_file: Bool = false) -> Text {
@@ -41,6 +42,12 @@ fn prizes_section(day: Day) -> Text {
   var text = "PRIZES\n" + unicode.format_table(rows, [])
   if day.series.prizes.any(prize => prize is :tied(_)) {
     text.add("The tie-break can't separate these boats.\n")
+  }
+
+  for number, races in unlisted.find(day.a, day.b, day.entrants) {
+    noun = if races.size == 1 { "race" } else { "races" }
+    which = listed(races.map(race => "{race}"), "and")
+    text.add("{number} is on both sheets in {noun} {which}, but isn't on the entry list.\n")
   }
 
   text
