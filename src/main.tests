@@ -831,6 +831,23 @@ test "a ruling that strikes out a race doesn't hide its unlisted number" with sc
   })
 }
 
+test "a sail number that's typed with a # is refused in every file" with scenarios {
+  advice = "a # straight before a digit would hide the rest of the line. Remove the #, or put a "
+    + "space after it for a comment."
+  with_day("", "", () => {
+    sheet = "1: 11 22 33\n2: #22 #11 #33\n"
+    write_day("11\n22\n33\n", sheet, sheet)
+    expect run_command("entries.txt ann.txt bob.txt") == refusal(1, "ann.txt: line 2: {advice}")
+
+    write_day("11\n22\n#33 Tern\n", "1: 11 22 33\n", "1: 11 22 33\n")
+    expect run_command("entries.txt ann.txt bob.txt") == refusal(1, "entries.txt: line 3: {advice}")
+
+    write_file("entries.txt", "11\n22\n33\n")
+    expect run_with_rulings("#1: 11 DSQ\n") == refusal(1, "rulings.txt: line 1: {advice}")
+    expect run_with_rulings("# race #2 was restarted\n").exit_code == 0
+  })
+}
+
 // Types up the sheets, runs the command, and checks what it prints against the model.
 fn check_day(heats: [Heat], prize_count: Int) {
   write_file("entries", model.entry_list())
