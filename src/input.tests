@@ -90,6 +90,46 @@ test "each line is read and counted, however it ends" (lines: List<TypedLine>) {
   expect parse_sheet("{sheet}oops") fails Mistake { line: lines.size + 1, problem: :no_race_number }
 }
 
+// How many boats are read from a file, or the line at which it's refused.
+type Outcome = boats(Int) | refused(Int)
+
+table File   | first_line: Str | second_line: Str {
+  entry_list | "17"            | "7 Tern"
+  sheet      | "1: 17"         | "2: 7 142"
+  rulings    | "1: 17"         | "2: 7 142"
+}
+
+fn File.read(self, line: Str) -> Outcome {
+  text = "{@first_line}\n{line}\n"
+  count = match self {
+    :entry_list => parse_entrants(text).size
+    :sheet => parse_sheet(text).races.values().sum(order => order.size)
+    :rulings => rulings_in(text).settlements.sum(settlement => settlement.finished.size)
+  } catch Mistake(mistake) {
+    return :refused(mistake.line)
+  }
+
+  :boats(count)
+}
+
+type Digit = Int where 0 <= it <= 9
+
+test "a # anywhere on a line is refused before a digit, and is otherwise a comment" (
+  file: File,
+  position: u8,
+  digit: Digit,
+  rest: Text,
+) {
+  before = file.second_line[..Int(position) % (file.second_line.size + 1)]
+  after = "{digit}{rest.replace("\n", "").replace("\r", "")}"
+  expect file.read("{before}#{after}") == :refused(2)
+  for start in [" ", "\t", "#", "K", " race #"] {
+    expect file.read("{before}#{start}{after}") == file.read(before)
+  }
+
+  expect file.read("{before}#") == file.read(before)
+}
+
 test "any text is read or refused, without a panic" (text: Text) {
   _ = parse_entrants(text) catch Mistake(_) {}
   _ = parse_sheet(text) catch Mistake(_) {}
