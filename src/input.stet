@@ -45,6 +45,7 @@ pub data Mistake { line: Int, problem: Problem }
 pub type Problem =
   | not_a_sail_number(Text)
   | entered_twice(Text)
+  | hash_before_digit
   | no_race_number
   | race_twice(Int)
   | not_entered(Text)
@@ -56,6 +57,9 @@ pub fn Problem.message(self) -> Text {
     :not_a_sail_number(word) =>
       "\"{word}\" isn't a sail number, which is digits and perhaps letters, as in 142 or K42"
     :entered_twice(sail) => "{sail} is already on the entry list"
+    :hash_before_digit =>
+      "a # straight before a digit would hide the rest of the line. Remove the #, or put a space "
+        + "after it for a comment."
     :no_race_number => "expected a race's number and a colon, as in \"1: 142 57 8\""
     :race_twice(race) => "race {race} is already on this sheet"
     :not_entered(sail) => "{sail} isn't on the entry list, and a ruling needs whole sail numbers"
@@ -71,7 +75,7 @@ pub fn parse_entrants(text: Str) -> List<Entrant> {
   var entrants = List<Entrant>(), sails = Set<Text>()
   for index, typed in lines_of(text) {
     line = index + 1
-    content = without_comment(typed)
+    content = without_comment(typed, line)
     if content.is_empty() { continue }
 
     sail_end = content.find_in(separators) else content.size
@@ -88,7 +92,7 @@ pub fn parse_sheet(text: Str) -> Sheet {
   var races = Map<Int, List<Written>>()
   for index, typed in lines_of(text) {
     line = index + 1
-    content = without_comment(typed)
+    content = without_comment(typed, line)
     if content.is_empty() { continue }
 
     (race, words) = parse_race_line(content, line)
@@ -105,7 +109,7 @@ pub fn parse_rulings(text: Str, entrants: [Entrant]) -> Rulings {
   var rulings = Rulings {}
   for index, typed in lines_of(text) {
     line = index + 1
-    content = without_comment(typed)
+    content = without_comment(typed, line)
     if content.is_empty() { continue }
 
     (race, words) = parse_race_line(content, line)
@@ -169,7 +173,15 @@ fn lines_of(text: Str) -> List<Text> {
   text.replace("\r\n", "\n").replace("\r", "\n").lines().map(line => "{line}")
 }
 
-fn without_comment(line: Str) -> Str { line.cut('#').0.trim() }
+// "#22" is more likely a sail number than a comment.
+fn without_comment(typed: Str, line: Int) -> Str {
+  (content, comment) = typed.cut('#')
+  if comment?.get(0) is some(first) and first.is_digit() {
+    fail Mistake { line, problem: :hash_before_digit }
+  }
+
+  content.trim()
+}
 
 fn parse_race_number(label: Str) -> Int? {
   lower = label.lower_ascii()
