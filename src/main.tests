@@ -848,6 +848,19 @@ test "a sail number that's typed with a # is refused in every file" with scenari
   })
 }
 
+test "a second --rulings is refused" with scenarios {
+  with_day("1: 11 22 33\n2: 11 22 33\n", "1: 11 22 33\n2: 11 22 33\n", () => {
+    write_file("entries", "11\n22\n33\n")
+    write_file("morning.txt", "1: 11 DSQ\n")
+    write_file("afternoon.txt", "2: 11 DSQ\n")
+    run = run_command("entries ann bob --rulings morning.txt --rulings afternoon.txt")
+    expect run.exit_code == 2 and run.stdout == ""
+    expect run.stderr.contains(
+      "--rulings can be given only once, so put all the rulings in one file"
+    )
+  })
+}
+
 // Types up the sheets, runs the command, and checks what it prints against the model.
 fn check_day(heats: [Heat], prize_count: Int) {
   write_file("entries", model.entry_list())
