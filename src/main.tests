@@ -861,6 +861,31 @@ test "a second --rulings is refused" with scenarios {
   })
 }
 
+// One use of --rulings, for a file that disqualifies the winner of one race.
+type RulingsOption { is_for_race_1: Bool, is_joined: Bool, comes_first: Bool }
+type RulingsOptions = List<RulingsOption> where it.size <= 3
+
+test "no file of rulings is passed over, however it's named" (given: RulingsOptions)
+    with scenarios {
+  with_day("1: 142 8\n2: 142 8\n", "1: 142 8\n2: 142 8\n", () => {
+    var command = "entries ann --prizes 2 bob", applied = ""
+    for each in given {
+      race = if each.is_for_race_1 { 1 } else { 2 }
+      write_file("race{race}", "{race}: 142 DSQ\n")
+      option = "--rulings{if each.is_joined { "=" } else { " " }}race{race}"
+      command = if each.comes_first { "{option} {command}" } else { "{command} {option}" }
+      applied.add("Race {race}: 142 is disqualified.\n")
+    }
+
+    run = run_command(command)
+    if given.size > 1 {
+      expect run.exit_code == 2 and run.stdout == ""
+    } else {
+      expect run.exit_code == 0 and (run.stdout.cut_text("RULINGS\n").1 else "") == applied
+    }
+  })
+}
+
 // Types up the sheets, runs the command, and checks what it prints against the model.
 fn check_day(heats: [Heat], prize_count: Int) {
   write_file("entries", model.entry_list())
