@@ -35,6 +35,7 @@ None.
 - A dispute that could decide a tie-break for a prize can't wait, even in a dropped race or while the totals are still ranges. If no points are at stake in it, it says "At stake: the tie-break for 11 and 22."
 - A boat that finished no race wins a prize if fewer boats finished than there are prizes.
 - The same file can't be both sheets. An empty entry list, a sail number that's entered twice, a race that's on a sheet twice and a day with no races are refused.
+- `--rulings` is refused a second time even for the same file. Of two `--prizes`, the last counts.
 - A ruling may write boat 7 as `=7`, but not as `07`. `DNF` applies to just the boat before it, anywhere on the line.
 - Disputes are found and explained from the sheets alone. Rulings change only their places, their urgency and whether they're listed.
 - A sheet names a boat if one of its numbers is read as that boat. Both sheets agree on two boats' order only if each surely has both.

@@ -33,7 +33,7 @@ The entry list has a line for each boat, such as `142 Kestrel`. A sail number is
 A boat that isn't on the entry list isn't scored. But if both sheets have its number in the same race, even if one shortens it, PRIZES ends with a line such as "44 is on both sheets in race 1, but isn't on the entry list." No ruling removes that line.
 
 ## Rulings
-`--rulings FILE` gives the race officer's own decisions, and leaves the sheets as the volunteers wrote them. The file is typed like a sheet, but a race may have several lines, in any order, and its numbers are whole: 7 is never 17. The report ends with each ruling in words.
+`--rulings FILE` gives the race officer's own decisions, and leaves the sheets as the volunteers wrote them. They all go in one file, and a second `--rulings` is a wrong command line. The file is typed like a sheet, but a race may have several lines, in any order, and its numbers are whole: 7 is never 17. The report ends with each ruling in words.
 
 | A line | Means |
 |-|-|

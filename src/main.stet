@@ -28,12 +28,25 @@ data Failure { exit_code: u8, message: Text }
 
 fn main() -> u8 {
   options = cli.read<Options>("finish-sheets") catch e { return cli.report(e) }
+  if is_rulings_repeated() {
+    message: LogLine = "--rulings can be given only once, so put all the rulings in one file"
+    return cli.report(cli.invalid("finish-sheets", message))
+  }
+
   run(options) catch failure {
     io.print_error("finish-sheets: {printf.replace_control_chars(failure.message)}")
     return failure.exit_code
   }
 
   0
+}
+
+// std/cli keeps just the last of a repeated option. Its `reject_repeats` would refuse a second
+// --prizes too, and with a List the help would say that --rulings can be repeated.
+fn is_rulings_repeated() -> Bool {
+  args = Env.args()
+  operands_start = args.find_where(arg => arg == "--") else args.size
+  args[..operands_start].count(arg => arg == "--rulings" or arg.starts_with("--rulings=")) > 1
 }
 
 fn run(options: Options) {

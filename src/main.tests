@@ -861,6 +861,15 @@ test "a second --rulings is refused" with scenarios {
   })
 }
 
+test "a second --prizes counts, and a file may be called --rulings" with scenarios {
+  with_day("1: 142 8\n", "1: 142 8\n", () => {
+    write_file("--rulings", "1: 142 8\n")
+    write_file("none", "")
+    expect run_command("--prizes 1 --prizes 2 --rulings none -- entries ann --rulings")
+      == CommandResult { stdout: run_command("entries ann bob --prizes 2").stdout }
+  })
+}
+
 // One use of --rulings, for a file that disqualifies the winner of one race.
 type RulingsOption { is_for_race_1: Bool, is_joined: Bool, comes_first: Bool }
 type RulingsOptions = List<RulingsOption> where it.size <= 3
