@@ -895,6 +895,50 @@ test "no file of rulings is passed over, however it's named" (given: RulingsOpti
   })
 }
 
+test "a time on a sheet is refused" with scenarios {
+  with_day("", "", () => {
+    write_day("11\n22\n130\n", "1: 11 22 130\n13:30\n", "1: 11 22 130\n13:30\n")
+    expect run_command("entries.txt ann.txt bob.txt") == refusal(
+      1,
+      "ann.txt: line 2: 13:30 looks like a time. Remove it, or if it's a race with one finisher, "
+        + "type it with a space, as in \"13: 30\".",
+    )
+  })
+}
+
+test "a race with one finisher is typed with a space, and a time may be a comment" with scenarios {
+  with_day("", "", () => {
+    write_day(
+      "11\n22\n130\n",
+      "# race #2 was restarted\n1:11 22 130 # 13:30\n13: 30\n",
+      "# race #2 was restarted\n1:11 22 130 # 13:30\n13: 30\n",
+    )
+    expect run_command("entries.txt ann.txt bob.txt") == CommandResult {
+      stdout: """
+        PRIZES
+        1st  settled  130 (1 point, on the tie-break)
+        2nd  settled  11 (1 point, on the tie-break)
+        3rd  settled  22 (2 points)
+
+        No dispute can change the prizes.
+
+        SERIES
+        Rank  Sail  Boat  Total  R1   R13
+        1     130         1      (3)  1
+        2     11          1      1    (DNF)
+        3     22          2      2    (DNF)
+        DNF (did not finish) scores 4. Each boat's worst race is dropped, and is in ( ) if it's known.
+        Ties are broken on the last race, then the one before, and so on.
+
+        FINISHING ORDERS
+        Race 1: 11 22 130
+        Race 13: 130
+
+        """,
+    }
+  })
+}
+
 // Types up the sheets, runs the command, and checks what it prints against the model.
 fn check_day(heats: [Heat], prize_count: Int) {
   write_file("entries", model.entry_list())
