@@ -130,6 +130,28 @@ test "a # anywhere on a line is refused before a digit, and is otherwise a comme
   expect file.read("{before}#") == file.read(before)
 }
 
+test "no time of day is read as a race, and each can be typed as one" {
+  for hour in 0..=24 {
+    for minute in 0..60 {
+      minutes = minute.zero_pad(2)
+      for time in ["{hour}:{minutes}", "{hour.zero_pad(2)}:{minutes}"] {
+        for line in [time, " \t{time} ", "{time}# start", "{time} # lunch"] {
+          expect File.sheet.read(line) == :refused(2)
+        }
+      }
+
+      expect parse_sheet("{hour}: {minutes}").races.get(hour) == [:number(minutes)]
+    }
+  }
+}
+
+test "a line that's only close to a time is still a race, and so is any ruling" {
+  line = each("2:7", "2:142", "123:42", "2 :42", "2:\t42", "2:K6", "2:=7", "2:42,", "Race 2:42")
+  expect File.sheet.read(line) == :boats(2)
+  expect File.sheet.read("2:42 7") == :boats(3)
+  expect File.rulings.read("2:17") == :boats(2)
+}
+
 test "any text is read or refused, without a panic" (text: Text) {
   _ = parse_entrants(text) catch Mistake(_) {}
   _ = parse_sheet(text) catch Mistake(_) {}
