@@ -22,7 +22,7 @@ The report begins like this. It goes on to the other disputes, the series table 
 To settle a dispute, add a [ruling](#rulings) or correct the sheets so that they agree, and run it again. There are three prizes unless you pass `--prizes N`. It exits with 0 after a report, 1 for a mistake in a file or a ruling that's refused, 2 for a wrong command line or a file that can't be read, and 3 if the report couldn't be written. A pipe that closes early, as with `| head`, ends it quietly with 141.
 
 ## The files
-The entry list has a line for each boat, such as `142 Kestrel`. A sail number is digits and perhaps letters, and the name is optional. Each sheet has a line for each race, such as `1: 142 57 8`, with spaces or commas between the boats. In every file, `#` starts a comment, but a line whose first `#` is straight before a digit, as in `#22`, is refused.
+The entry list has a line for each boat, such as `142 Kestrel`. A sail number is digits and perhaps letters, and the name is optional. Each sheet has a line for each race, such as `1: 142 57 8`, with spaces or commas between the boats. A sheet's line that's just a time, such as `13:30`, is refused, so type a race with one finisher as `13: 30`. In every file, `#` starts a comment, but a line whose first `#` is straight before a digit, as in `#22`, is refused.
 
 | On a sheet | Means |
 |-|-|

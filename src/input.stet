@@ -47,6 +47,7 @@ pub type Problem =
   | entered_twice(Text)
   | hash_before_digit
   | no_race_number
+  | looks_like_time(Text)
   | race_twice(Int)
   | not_entered(Text)
   | stray_dnf
@@ -61,6 +62,9 @@ pub fn Problem.message(self) -> Text {
       "a # straight before a digit would hide the rest of the line. Remove the #, or put a space "
         + "after it for a comment."
     :no_race_number => "expected a race's number and a colon, as in \"1: 142 57 8\""
+    :looks_like_time(time) =>
+      "{time} looks like a time. Remove it, or if it's a race with one finisher, type it with a "
+        + "space, as in \"13: 30\"."
     :race_twice(race) => "race {race} is already on this sheet"
     :not_entered(sail) => "{sail} isn't on the entry list, and a ruling needs whole sail numbers"
     :stray_dnf => "DNF goes after a boat's number, as in \"4: 93 DNF\""
@@ -94,6 +98,7 @@ pub fn parse_sheet(text: Str) -> Sheet {
     line = index + 1
     content = without_comment(typed, line)
     if content.is_empty() { continue }
+    if looks_like_time(content) { fail Mistake { line, problem: :looks_like_time(content) } }
 
     (race, words) = parse_race_line(content, line)
     if races.has(race) { fail Mistake { line, problem: :race_twice(race) } }
@@ -181,6 +186,12 @@ fn without_comment(typed: Str, line: Int) -> Str {
   }
 
   content.trim()
+}
+
+// As in "9:05" or "13:30".
+fn looks_like_time(content: Str) -> Bool {
+  (hours, some(minutes)) = content.cut(':') else return false
+  1 <= hours.size <= 2 and minutes.size == 2 and (hours + minutes).bytes.all(b => b.is_digit())
 }
 
 fn parse_race_number(label: Str) -> Int? {
