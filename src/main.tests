@@ -939,6 +939,105 @@ test "a race with one finisher is typed with a space, and a time may be a commen
   })
 }
 
+test "two 42s rule out 142 and 242 for another number on their line" with scenarios {
+  with_day("", "", () => {
+    write_day("142\n242\n52\n5\n6\n", "1: 42 42 5 6 2\n", "1: 142 242 5 6\n")
+    expect run_command("entries.txt ann.txt bob.txt") == CommandResult {
+      stdout: """
+        PRIZES
+        1st  open     142 (1-2 points) or 242 (1-2 points)
+        2nd  open     142 (1-2 points) or 242 (1-2 points)
+        3rd  settled  5 (3 points)
+
+        SETTLE THESE FIRST
+        1. Race 1, places 1-2: could change 1st or 2nd prize
+           ann.txt:  42 42
+           bob.txt:  142 242
+           The order of 142 and 242 isn't agreed.
+           42 on ann.txt could be 142 or 242.
+           At stake: up to 1 point for 142 and 1 point for 242.
+
+        Correct the sheets as you settle each one, and run this again.
+
+        THESE CAN'T CHANGE THE PRIZES
+        2. Race 1, place 5
+           ann.txt:  2
+           bob.txt:  (nothing)
+           Only ann.txt names 52.
+           0-1 boats finished here.
+
+        SERIES
+        Rank  Sail  Boat  Total  R1
+        1-2   142         1-2    1-2
+        1-2   242         1-2    1-2
+        3     5           3      3
+        4     6           4      4
+        5     52          5-6    5/DNF
+        DNF (did not finish) scores 6. With only one race, nothing is dropped.
+
+        FINISHING ORDERS
+        Race 1: [142 242] 5 6 [52?]
+           2 on ann.txt is 52, as the line also has 142 and 242.
+        Boats in [ ] are disputed, and one with a ? may not have finished.
+
+        """,
+    }
+
+    expect run_with_rulings("1: 142 242\n").stdout.starts_with("""
+      PRIZES
+      1st  settled  142 (1 point)
+      2nd  settled  242 (2 points)
+      3rd  settled  5 (3 points)
+      """)
+    expect run_with_rulings("1: 52 142 242 5 6\n").exit_code == 1
+  })
+}
+
+test "two 42s rule out 142 and 242 for a number that couldn't be read" with scenarios {
+  with_day("", "", () => {
+    write_day("142\n242\n52\n5\n6\n", "1: 42 42 5 6 ?\n", "1: 142 242 5 6\n")
+    expect run_command("entries.txt ann.txt bob.txt") == CommandResult {
+      stdout: """
+        PRIZES
+        1st  open     142 (1-2 points) or 242 (1-2 points)
+        2nd  open     142 (1-2 points) or 242 (1-2 points)
+        3rd  settled  5 (3 points)
+
+        SETTLE THESE FIRST
+        1. Race 1, places 1-2: could change 1st or 2nd prize
+           ann.txt:  42 42
+           bob.txt:  142 242
+           The order of 142 and 242 isn't agreed.
+           42 on ann.txt could be 142 or 242.
+           At stake: up to 1 point for 142 and 1 point for 242.
+
+        Correct the sheets as you settle each one, and run this again.
+
+        THESE CAN'T CHANGE THE PRIZES
+        2. Race 1, place 5
+           ann.txt:  ?
+           bob.txt:  (nothing)
+           ? on ann.txt could be 52, or a boat that isn't racing.
+           0-1 boats finished here.
+
+        SERIES
+        Rank  Sail  Boat  Total  R1
+        1-2   142         1-2    1-2
+        1-2   242         1-2    1-2
+        3     5           3      3
+        4     6           4      4
+        5     52          5-6    5/DNF
+        DNF (did not finish) scores 6. With only one race, nothing is dropped.
+
+        FINISHING ORDERS
+        Race 1: [142 242] 5 6 [52?]
+        Boats in [ ] are disputed, and one with a ? may not have finished.
+
+        """,
+    }
+  })
+}
+
 // Types up the sheets, runs the command, and checks what it prints against the model.
 fn check_day(heats: [Heat], prize_count: Int) {
   write_file("entries", model.entry_list())
