@@ -79,3 +79,38 @@ test "the boat that a volunteer saw is always among the choices" (
     expect reading.boats().has(seen[at])
   }
 }
+
+// Shortened, these fall into groups that are three deep, and some that lie side by side.
+const nested = ["1142", "2142", "242", "152", "252", "62", "7", "17"]
+type NestedIndex = Int where 0 <= it < 8
+type KeptDigits = Int where 0 <= it <= 4
+
+// Each number can be given a different one of the sails.
+fn can_share_out(line: [Str], sails: [Str]) -> Bool {
+  first = line.first() else return true
+  sails.any(sail => {
+    sail.ends_with(first) and can_share_out(line[1..], sails.filter(other => other != sail))
+  })
+}
+
+// With no digits kept, the volunteer writes "?".
+test "a number is offered as just the boats that the rest of its line can do without" (
+  sightings: List<(NestedIndex, KeptDigits)>,
+) {
+  var seen = Set<Int>(), line = List<Str>()
+  for (boat, digits) in sightings {
+    if seen.add(boat) {
+      line.push(if digits == 0 { "?" } else { nested[boat].last_bytes(digits) })
+    }
+  }
+
+  for at, reading in readings_of(fleet(nested.join(" ")), line.join(" ")) {
+    rest = (line[..at] + line[at + 1..]).filter(word => word != "?").sorted_by(word => -word.size)
+    possible = nested.filter(sail => {
+      (line[at] == "?" or sail.ends_with(line[at]))
+        and can_share_out(rest, nested.filter(other => other != sail))
+    })
+
+    expect reading.boats().map(boat => nested[boat]) == possible
+  }
+}
