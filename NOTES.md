@@ -1,7 +1,7 @@
 # Notes
 
 ## Open questions about the spec
-None.
+- With 142, 242 and 52 entered, is the 2 in `42 42 52 2` a stray, or a third number for two boats? It's taken as a third, like three 42s, which keeps the doubt. In `42 42 2 2` the 42s do use up their boats, so 52 is written twice.
 
 ## Rules that must always hold
 1. A boat placed ahead of another on both sheets always stays ahead. No ruling changes the order in which they crossed, and a disqualification changes only the scoring.
@@ -15,6 +15,7 @@ None.
 9. A boat with fewer points never ranks behind a boat with more.
 10. The tie-break changes no place, total, dropped race or finishing order.
 11. A number that fits no entrant, and that both sheets have in the same race, is always shown by the prizes.
+12. A number is never offered as a boat that the rest of its line has used up. Open numbers use up nothing if there are more of them than boats for them.
 
 ## Other rules
 - A line of a file may end with LF, CR LF or CR.
@@ -25,6 +26,7 @@ None.
 - A number is read as one boat if the others that it fits are elsewhere on its line, and the report points that out. The other sheet is never used to pick between two boats.
 - A number that fits nobody, or several boats that are all elsewhere on its line, is like `?`. It could be a boat that isn't racing or any entrant that the line lacks, and it's never assigned. So in `42 5 142 242` the 42 is a stray, and not a repeat.
 - Open numbers that use up their choices, as two 42s do with 142 and 242 entered, put those boats on the line without saying which is which. Each is ahead of what follows all of those numbers.
+- Boats that are used up count as elsewhere on the line for its other numbers, and for a `?` or a stray. Different numbers can use them up together, as `42 2 2` does with 142, 242 and 52. Three 42s don't stop two 7s from using up 7 and 17.
 - An unknown number that's shown by the prizes is named without its `=`. `=44` isn't a shortening of 144, 07 counts as a longer form of 7, and a 44 against `144 244` shows both. Alphabetical order puts 144 before 44.
 - Open numbers that look alike on the two sheets may be different boats.
 - Where both sheets name extra entrants in the same bunch, at least as many finished as are on the sheet with fewer.

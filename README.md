@@ -26,7 +26,7 @@ The entry list has a line for each boat, such as `142 Kestrel`. A sail number is
 
 | On a sheet | Means |
 |-|-|
-| `57` | A boat whose number ends with 57. If that fits two entrants and neither is elsewhere on the line, it stays open. |
+| `57` | A boat whose number ends with 57. If that fits two entrants and neither is elsewhere on the line, it stays open. Two 42s put both 142 and 242 on the line, so no other number there can be either. Three 42s rule out nothing. |
 | `=7` | Boat 7, where a plain `7` could also be the end of 17. |
 | `?` | A number that couldn't be read. |
 
@@ -54,7 +54,7 @@ The proofs run from the entry list, the sheets and the rulings, once they've bee
 ### Proved whatever the sheets and the rulings say
 Numbers:
 - A number fits a sail just when the sail ends with it, allowing for zeros in front. `=7` fits only 7.
-- A number that fits just one entrant is always read as that boat. One that fits several is read as one of them only if all the others are elsewhere on the line.
+- A number that fits just one entrant is always read as that boat. One that fits several is read as one of them only if all the others are elsewhere on the line: each is named there, or is among boats for which the line has at least as many open numbers.
 - A number that's written twice on a line is read the same way both times.
 - A number is found to be missing from the entry list, in a race, just when one sheet has it there, the other has it too or a shortening of it, and neither fits an entrant. The rulings play no part.
 
@@ -92,6 +92,7 @@ If both volunteers slipped in the same race, even a settled prize can be wrong. 
 
 ### Only tested
 - Reading the files, passing them to `Day.new`, and printing the report. That includes the order of the boats inside [ ], the order of the table's rows and of the disputes, the lines on numbers that aren't entered and their order, and where the report mentions the tie-break.
+- That a number isn't offered as a boat that open numbers have used up. On drawn lines, each number is offered as just the boats that the rest of its line can do without.
 - That a true ruling is accepted, and the words of a refusal. Also the refusals for a boat that's left unmentioned or disqualified twice, and for a race that's on neither sheet.
 - That a disqualification leaves the finishing orders as they were, apart from its mark.
 - That a boat stays ahead when it takes several different numbers to show that a line has it, as with `42 2 2` for 142, 242 and 52.

@@ -1088,6 +1088,8 @@ const messy_races: List<Text> = [
   "42 7 5 | 142 17 5",
   "? 42 5 | 242 7 5",
   "42 42 42 5 | 5 142 242",
+  "42 42 5 6 ? | 142 242 5 6",
+  "14 5 7 7 | 5 17 =7 142",
   "142 242 ? 5 | 142 14 5",
   "5 6 142 | ",
   "? | 14",

@@ -1,7 +1,9 @@
 // Works out which boats the numbers on one line of a sheet stand for.
 
+part proofs/numbers
+
 import ./input { Entrant, Written }
-import ./spans { may_be_at, surely_has }
+import ./spans { among_count, may_be_at, surely_has }
 
 // A position in the entry list.
 pub type Boat = Size
@@ -151,9 +153,7 @@ pub fn read_line(line: [Written], entrants: [Entrant]) -> List<Reading> {
       boat < entrants.size
         and could_mean(line[at], entrants[boat].sail)
         and every other in 0..entrants.size {
-          if could_mean(line[at], entrants[other].sail) {
-            any reading in result { reading is :boat(found) and found == other }
-          }
+          if could_mean(line[at], entrants[other].sail) { surely_has(result, other) }
         }
     }
   }
@@ -163,20 +163,17 @@ pub fn read_line(line: [Written], entrants: [Entrant]) -> List<Reading> {
 
   fitting = line.map(written => fitting_boats(written, entrants))
   prove every at in 0..line.size { are_fitting(fitting[at], line[at], entrants) }
-  choices = eliminate(fitting)
+  (choices, used_up) = eliminate(fitting)
   prove are_alike(fitting, choices)
-  readings = to_readings(choices, entrants.size)
+  readings = to_readings(choices, used_up, entrants.size)
   prove every seen: [Int] {
     if could_have_seen(line, entrants, seen) { is_right(readings, seen, entrants.size) }
   } by {
     prove allows(fitting, fitting, seen)
+    groups_are_seen(choices, used_up, seen)
   }
 
-  prove every boat: Boat {
-    if is_placed(choices, boat) {
-      any reading in readings { reading is :boat(found) and found == boat }
-    }
-  }
+  proof taken_boats_are_on_line(readings, choices, used_up, entrants.size)
 
   prove are_read_alike(line, readings)
   prove keeps_choices(line, entrants, readings)
@@ -202,22 +199,27 @@ pub fn fitting_boats(written: Written, entrants: [Entrant]) -> List<Boat> {
   every_boat(entrants.size).filter(boat => fits(written, entrants[boat].sail))
 }
 
-fn to_readings(choices: [List<Boat>], boat_count: Size) -> List<Reading> {
-  claim are_readings(result, choices, boat_count)
+fn to_readings(choices: [List<Boat>], used_up: [List<Boat>], boat_count: Size) -> List<Reading> {
+  claim are_readings(result, choices, used_up, boat_count)
 
-  placed = placed_boats(choices)
-  lacking = every_boat(boat_count).filter(boat => not placed.has(boat))
+  taken = taken_boats(choices, used_up)
+  lacking = every_boat(boat_count).filter(boat => not taken.has(boat))
 
   choices.map(boats => to_reading(boats, lacking))
 }
 
-spec fn are_readings(readings: [Reading], choices: [List<Boat>], boat_count: Int) -> Bool {
+spec fn are_readings(
+  readings: [Reading],
+  choices: [List<Boat>],
+  used_up: [List<Boat>],
+  boat_count: Int,
+) -> Bool {
   readings.size == choices.size and every at, reading in readings {
     match reading {
       :boat(boat) => choices[at].size == 1 and choices[at][0] == boat
       :one_of(boats) => choices[at].size > 1 and boats == choices[at]
       :unmatched(boats) => choices[at].size == 0 and every boat: Boat {
-        boats.has(boat) == (boat < boat_count and not is_placed(choices, boat))
+        boats.has(boat) == (boat < boat_count and not is_taken(choices, used_up, boat))
       }
     }
   }
@@ -232,35 +234,58 @@ fn to_reading(choices: [Boat], lacking: [Boat]) -> Reading {
 }
 
 // A boat finishes once, so one that some number has to be is no choice for the numbers that have
-// others. Each round treats all the numbers alike, so that none wins a boat by being written first.
-fn eliminate(fitting: [List<Boat>]) -> List<List<Boat>> {
-  claim is_narrowed(fitting, result) and are_alike(fitting, result)
-  claim every boats in result {
-    boats.size == 1 or every boat in boats { not is_placed(result, boat) }
+// others. Nor is a group of boats that open numbers use up. Each round treats all the numbers
+// alike, so that none wins a boat by being written first. Gives the choices that are left, and the
+// groups.
+fn eliminate(fitting: [List<Boat>]) -> (List<List<Boat>>, List<List<Boat>>) {
+  claim is_narrowed(fitting, result.0, result.1) and are_alike(fitting, result.0)
+  claim are_used_up(result.1, result.0)
+  claim every boats in result.0 {
+    boats.size == 1 or every boat in boats { not is_placed(result.0, boat) }
   }
 
   claim every at, boats in fitting {
-    if boats.size == 1 { result[at] == boats }
+    if boats.size == 1 { result.0[at] == boats }
   }
 
   claim every seen: [Int] {
-    if are_distinct(seen) and allows(fitting, fitting, seen) { allows(fitting, result, seen) }
+    if are_distinct(seen) and allows(fitting, fitting, seen) { allows(fitting, result.0, seen) }
   }
 
-  var choices = copy fitting
+  var choices = copy fitting, used_up = List<List<Boat>>()
   loop {
-    fewer = without_placed(choices)
-    if fewer == choices { return choices }
-    choices = fewer
+    invariant is_narrowed(fitting, choices, used_up) and are_alike(fitting, choices)
+    invariant are_used_up(used_up, choices)
+    invariant every seen: [Int] {
+      if are_distinct(seen) and allows(fitting, fitting, seen) { allows(fitting, choices, seen) }
+    }
+
+    fewer = without_taken(choices, used_up)
+    if fewer != choices {
+      proof groups_stay_used_up(choices, fewer, used_up)
+      prove every seen: [Int] {
+        if are_distinct(seen) and allows(fitting, choices, seen) { allows(fitting, fewer, seen) }
+      } by {
+        groups_are_seen(choices, used_up, seen)
+      }
+
+      choices = fewer
+      continue
+    }
+
+    // Groups come second, as the named boats decide how many are left for the open numbers.
+    more = used_up_groups(choices).filter(group => not used_up.has(group))
+    if more.is_empty() { return (choices, used_up) }
+    used_up.append(more)
   }
 }
 
-// No choice was added, and each that was ruled out is placed by some number.
-spec fn is_narrowed(fitting: [List<Boat>], choices: [List<Boat>]) -> Bool {
+// No choice was added, and each that was ruled out is taken by some other numbers.
+spec fn is_narrowed(fitting: [List<Boat>], choices: [List<Boat>], used_up: [List<Boat>]) -> Bool {
   choices.size == fitting.size and every at in 0..fitting.size {
     choices[at].size <= fitting[at].size
       and (every boat in choices[at] { fitting[at].has(boat) })
-      and (every boat in fitting[at] { choices[at].has(boat) or is_placed(choices, boat) })
+      and (every boat in fitting[at] { choices[at].has(boat) or is_taken(choices, used_up, boat) })
   }
 }
 
@@ -280,7 +305,7 @@ spec fn are_read_alike(line: [Written], readings: [Reading]) -> Bool {
   }
 }
 
-// No number has more choices than entrants that it fits, and none loses a boat that isn't named.
+// No number has more choices than entrants that it fits, and none loses a boat that the line lacks.
 spec fn keeps_choices(line: [Written], entrants: [Entrant], readings: [Reading]) -> Bool {
   line.size == readings.size and every at, reading in readings {
     (if reading is :one_of(boats) {
@@ -288,7 +313,7 @@ spec fn keeps_choices(line: [Written], entrants: [Entrant], readings: [Reading])
     })
       and every boat in 0..entrants.size {
         if could_mean(line[at], entrants[boat].sail) {
-          may_be_at(readings, at, boat) or spans.is_on(readings, boat)
+          may_be_at(readings, at, boat) or surely_has(readings, boat)
         }
       }
   }
@@ -312,6 +337,9 @@ proof fn written_boat_is_kept(
   }) else return
 
   prove line.count(other => other == line[at]) <= readings.count(other => other == readings[at])
+  if readings[at] is :one_of(boats) {
+    prove readings.count(other => other == readings[at]) <= among_count(readings, boats)
+  }
 }
 
 // Each number that fits anybody still has the boat that was seen among its choices.
@@ -325,29 +353,52 @@ spec fn is_placed(choices: [List<Boat>], boat: Int) -> Bool {
   any boats in choices { boats.size == 1 and boats[0] == boat }
 }
 
-fn without_placed(choices: [List<Boat>]) -> List<List<Boat>> {
-  claim result.size == choices.size and are_alike(choices, result)
-  claim every at, boats in choices { result[at].size <= boats.size }
-  claim every at, boats in choices {
-    if boats.size == 1 {
-      result[at] == boats
-    } else {
-      (every boat in result[at] { boats.has(boat) and not is_placed(choices, boat) })
-        and (every boat in boats { result[at].has(boat) or is_placed(choices, boat) })
-    }
-  }
-
-  placed = placed_boats(choices)
-  choices.map(boats => if boats.size == 1 { boats } else { boats.filter(b => not placed.has(b)) })
+spec fn is_taken(choices: [List<Boat>], used_up: [List<Boat>], boat: Boat) -> Bool {
+  is_placed(choices, boat) or any group in used_up { group.has(boat) }
 }
 
-fn placed_boats(choices: [List<Boat>]) -> Set<Boat> {
-  claim every boat: Boat { result.has(boat) == is_placed(choices, boat) }
+// The numbers that took the boats keep their choices, and the others lose those boats.
+fn without_taken(choices: [List<Boat>], used_up: [List<Boat>]) -> List<List<Boat>> {
+  claim is_round(choices, result, used_up) and are_alike(choices, result)
 
-  var placed = Set<Boat>()
+  taken = taken_boats(choices, used_up)
+  choices.map(boats => {
+    is_taker = boats.size == 1 or used_up.any(group => is_open_within(boats, group))
+    if is_taker { boats } else { boats.filter(boat => not taken.has(boat)) }
+  })
+}
+
+fn taken_boats(choices: [List<Boat>], used_up: [List<Boat>]) -> Set<Boat> {
+  claim every boat: Boat { result.has(boat) == is_taken(choices, used_up, boat) }
+
+  var taken = Set.of(used_up.flat_map(group => group))
   for boats in choices {
-    if boats.size == 1 { _ = placed.add(boats[0]) }
+    if boats.size == 1 { _ = taken.add(boats[0]) }
   }
 
-  placed
+  taken
+}
+
+// Two 42s use up 142 and 242. Three use up nothing, since one of them is a slip. A group that holds
+// a smaller full one waits for a later round, when that one's boats are gone from it.
+fn used_up_groups(choices: [List<Boat>]) -> List<List<Boat>> {
+  claim every group in result {
+    group.size > 1 and choices.has(group) and open_count(choices, group) == group.size
+  }
+
+  groups = Set.of(choices.filter(boats => boats.size > 1)).keys()
+  full = groups.filter(group => open_count(choices, group) >= group.size)
+  full.filter(group => {
+    open_count(choices, group) == group.size
+      and not full.any(inner => inner != group and is_open_within(inner, group))
+  })
+}
+
+// How many of the open numbers can only be boats of the group.
+fn open_count(choices: [List<Boat>], group: [Boat]) -> Size {
+  choices.count(boats => is_open_within(boats, group))
+}
+
+fn is_open_within(boats: [Boat], group: [Boat]) -> Bool {
+  boats.size > 1 and boats.all(boat => group.has(boat))
 }

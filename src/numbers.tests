@@ -59,6 +59,25 @@ test "a number that fits nobody is never assigned, even with one boat left" {
   expect read("17", "=7") == "?17"
 }
 
+test "boats that open numbers use up are ruled out for the others" {
+  expect read("142 242 52", "2 42 42") == "52 142/242 142/242"
+  expect read("142 242 52 62", "42 42 2") == "142/242 142/242 52/62"
+  expect read("142 242 342 52", "42 42 342 2") == "142/242 142/242 342 52"
+  expect read("142 242 52 5", "42 2 2 99") == "142/242 142/242/52 142/242/52 ?5"
+}
+
+test "they count as named boats do, even if that leaves a repeat or a stray" {
+  expect read("142 242 52", "42 42 2 2") == "142/242 142/242 52 52"
+  expect read("142 242 152 252 5", "42 42 52 52 2") == "142/242 142/242 152/252 152/252 ?5"
+}
+
+test "more open numbers than there are boats for them use up nothing" {
+  expect read("142 242 52", "42 42 42 2") == "142/242 142/242 142/242 142/242/52"
+  expect read("142 242 52", "42 42 52 2") == "142/242 142/242 52 142/242"
+  expect read("142 242 52 62", "42 42 42 2 ?").ends_with(" 142/242/52/62 ?142/242/52/62")
+  expect read("142 242 7 17", "42 42 42 7 7 ?").ends_with(" ?142/242")
+}
+
 const alike = ["7", "17", "117", "27", "142", "242", "5"]
 type Index = Int where 0 <= it < 7
 type Digits = Int where 1 <= it <= 3

@@ -21,12 +21,10 @@ pub spec fn may_be_at(line: [Reading], at: Int, boat: Int) -> Bool {
   0 <= at < line.size and line[at] is not :unmatched(_) and line[at].could_be(boat)
 }
 
-// A number is read as the boat, or an open one comes up once for each of its choices.
+// A number is read as the boat, or there are enough numbers to use up an open one's choices.
 pub spec fn surely_has(line: [Reading], boat: Int) -> Bool {
   is_on(line, boat) or any reading in line {
-    reading is :one_of(boats)
-      and reading.could_be(boat)
-      and line.count(other => other == reading) >= boats.size
+    reading is :one_of(boats) and reading.could_be(boat) and among_count(line, boats) >= boats.size
   }
 }
 

@@ -10,7 +10,7 @@ spec fn must_be_in(reading: Reading, group: [Boat]) -> Bool {
   }
 }
 
-spec fn among_count(line: [Reading], group: [Boat]) -> Int {
+pub spec fn among_count(line: [Reading], group: [Boat]) -> Int {
   line.count(reading => must_be_in(reading, group))
 }
 
