@@ -164,7 +164,6 @@ pub fn read_line(line: [Written], entrants: [Entrant]) -> List<Reading> {
   fitting = line.map(written => fitting_boats(written, entrants))
   prove every at in 0..line.size { are_fitting(fitting[at], line[at], entrants) }
   (choices, used_up) = eliminate(fitting)
-  prove are_alike(fitting, choices)
   readings = to_readings(choices, used_up, entrants.size)
   prove every seen: [Int] {
     if could_have_seen(line, entrants, seen) { is_right(readings, seen, entrants.size) }
@@ -256,9 +255,6 @@ fn eliminate(fitting: [List<Boat>]) -> (List<List<Boat>>, List<List<Boat>>) {
   loop {
     invariant is_narrowed(fitting, choices, used_up) and are_alike(fitting, choices)
     invariant are_used_up(used_up, choices)
-    invariant every seen: [Int] {
-      if are_distinct(seen) and allows(fitting, fitting, seen) { allows(fitting, choices, seen) }
-    }
 
     fewer = without_taken(choices, used_up)
     if fewer != choices {

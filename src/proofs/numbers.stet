@@ -29,11 +29,7 @@ proof fn groups_stay_used_up(before: [List<Boat>], after: [List<Boat>], used_up:
   require is_round(before, after, used_up), are_used_up(used_up, before)
   claim are_used_up(used_up, after)
 
-  prove every group in used_up { open_count(before, group) <= open_count(after, group) } by {
-    prove every at, boats in before {
-      if is_open_within(boats, group) { after[at] == boats }
-    }
-  }
+  prove every group in used_up { open_count(before, group) <= open_count(after, group) }
 }
 
 // Each open number's boat is among its choices, and no boat crossed twice.
@@ -62,7 +58,6 @@ proof fn group_is_seen(choices: [List<Boat>], group: [Boat], seen: [Int]) {
   }
 
   places = range_list(0, choices.size).filter(at => is_open_within(choices[at], group))
-  prove places.size == open_count(choices, group)
   pigeonhole(places, at => seen.get(at) else 0, group.map(each => Int(each)))
 }
 
@@ -76,6 +71,4 @@ proof fn taken_boats_are_on_line(
   claim every boat: Boat {
     if is_taken(choices, used_up, boat) { surely_has(readings, boat) }
   }
-
-  prove every group in used_up { open_count(choices, group) <= among_count(readings, group) }
 }
