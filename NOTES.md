@@ -35,7 +35,6 @@
 - The tie-break separates two boats only if it goes the same way however the disputes are settled. Otherwise their ranks overlap and their prize is open, even if their totals are known.
 - Two boats can't share a place, and one that both sheets have ahead is ahead. So their ranges of places may overlap in the race that breaks their tie.
 - A dispute that could decide a tie-break for a prize can't wait, even in a dropped race or while the totals are still ranges. If no points are at stake in it, it says "At stake: the tie-break for 11 and 22."
-- A boat that finished no race wins a prize if fewer boats finished than there are prizes.
 - The same file can't be both sheets. An empty entry list, a sail number that's entered twice, a race that's on a sheet twice and a day with no races are refused.
 - `--rulings` is refused a second time even for the same file. Of two `--prizes`, the last counts.
 - A ruling may write boat 7 as `=7`, but not as `07`. `DNF` applies to just the boat before it, anywhere on the line.

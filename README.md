@@ -48,6 +48,19 @@ A boat scores its place, or one more than the number of entrants if it didn't fi
 
 Of boats whose totals are the same single number, the one with the better score in the last race ranks higher, even if that score is dropped. If they scored the same, the race before decides, and so on back. Boats with the same score in every race stay tied. A prize that's won this way says so, as in `357 Tern (4 points, on the tie-break)`. While either total is a range, or a dispute could change the tie-break, the two ranks overlap. A dispute that could decide a tie-break for a prize is one to settle first.
 
+## Limits
+Each of these can give a prize to the wrong boat, so look out for them.
+- **A boat that finished no race can win a prize,** if fewer boats finished than there are prizes. So can one that's disqualified from every race.
+- **Slips on both sheets in one race can hide a dispute.** Say that one volunteer misses the winner, and the other writes it second. The runner-up is then given first place, with no dispute over it. Correct the sheets, as a ruling is refused.
+- **A ruling can move an open number within its dispute.** With 142 and 242 entered and `42 5 6 42` on both sheets, the ruling `5 6 142 242` is accepted.
+- **A boat that's written again in short can become another boat.** With 142 and 242 entered, the 42 in `142 5 42` is read as 242. The only sign is a note under FINISHING ORDERS.
+- **A visitor whose number fits an entrant scores for that entrant.** If 357 stays ashore and a visitor, 57, races, 357 gets its places with no warning. Typed as `=57` on both sheets, it's shown by the prizes.
+
+The checks on what's typed have limits too.
+- **A boat that isn't entered** is shown by the prizes only if both sheets have its number in the same race. It isn't if one volunteer missed it, wrote `?` or misread it, or if what either wrote fits an entrant. When it's shown, the prizes are still worked out without it, so add it to the entry list if it was racing.
+- **A `#`** is refused only if it's the first on its line and straight before a digit. `# 22`, `#K7` and `##22` are comments, and hide the rest of their line.
+- **A time** is refused only on a sheet, alone on its line and typed as `9:05` or `13:30`. `13: 30`, `13:30 11 22` and `1:30pm` are read as races, and `1330` among a race's boats as a sail number. In the rulings, `13:30` is a ruling on race 13.
+
 ## What's proved, and what's tested
 The proofs run from the entry list, the sheets and the rulings, once they've been parsed, to the places, totals, prizes and disputes that the report is written from. `Day.new`, `settling_only_removes_doubt` and `last_race_breaks_tie` in src/day.stet have the claims about a whole day, src/unlisted.stet has the one on numbers that aren't entered, and the lemmas are in src/proofs/.
 
@@ -79,7 +92,7 @@ Rulings:
 - A boat is disqualified only if it finished, and its dispute, if it's in one, is settled.
 - Settling more disputes, with the same disqualifications, only removes doubt. No place or total leaves the range that it had, and a settled prize stays with its boat, even one that's won on the tie-break.
 
-A settlement isn't checked against where an open number, or a boat that's on only one sheet, is written inside its dispute. With `42 5 6 42` on both sheets, the ruling `5 6 142 242` is accepted.
+A settlement isn't checked against where an open number, or a boat that's on only one sheet, is written inside its dispute. See [Limits](#limits).
 
 ### Proved if one volunteer got each race right
 A volunteer *got a race right* if their line has each boat that crossed once, in order, by a number that fits it or that fits nobody, such as `?`. A boat that isn't racing may be there too, if its number fits nobody. It may be a different volunteer in each race. The rulings must also be true and have every disqualification, and some race must have been sailed. Then:
@@ -88,10 +101,10 @@ A volunteer *got a race right* if their line has each boat that crossed once, in
 - The true totals are in range. So are the true ranks, with ties broken on the last race and so on back, and what's said of each prize is true.
 - Who gets a prize depends only on the disputes that "could change" it. So a dispute that can wait changes no prize, even through the tie-break.
 
-If both volunteers slipped in the same race, even a settled prize can be wrong. Say that one misses the winner, and the other writes it second. The runner-up is then given first place, with no dispute over it.
+If both volunteers slipped in the same race, even a settled prize can be wrong. See [Limits](#limits).
 
 ### Only tested
-- Reading the files, passing them to `Day.new`, and printing the report. That includes the order of the boats inside [ ], the order of the table's rows and of the disputes, the lines on numbers that aren't entered and their order, and where the report mentions the tie-break.
+- Reading the command line and the files, with the refusals of `#22`, a time and a second `--rulings`. Also passing the files to `Day.new`, and printing the report. That includes the order of the boats inside [ ], the order of the table's rows and of the disputes, the lines on numbers that aren't entered and their order, and where the report mentions the tie-break.
 - That a number isn't offered as a boat that open numbers have used up. On drawn lines, each number is offered as just the boats that the rest of its line can do without.
 - That a true ruling is accepted, and the words of a refusal. Also the refusals for a boat that's left unmentioned or disqualified twice, and for a race that's on neither sheet.
 - That a disqualification leaves the finishing orders as they were, apart from its mark.
