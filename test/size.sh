@@ -73,3 +73,29 @@ start=$(date +%s)
 [ "$(grep -c 'settled .*, on the tie-break)$' out)" = "$(( boats / 2 * 2 ))" ]
 grep -q "^1st  *settled  $(( 999 + boats )) " out
 echo "$boats boats in ties: $(( $(date +%s) - start )) s"
+
+# Ann shortens each number so that it fits two boats, and both sheets end with as many unknown ones.
+awk -v boats="$boats" -v races="$races" 'BEGIN {
+  pairs = int(boats / 2)
+  for (n = 0; n < pairs; n++) printf "1%04d\n2%04d\n", n, n > "entries"
+  for (race = 1; race <= races; race++) {
+    printf "%d:", race > "ann"
+    printf "%d:", race > "bob"
+    for (n = 0; n < pairs; n++) {
+      printf " %04d %04d", n, n > "ann"
+      printf " 1%04d 2%04d", n, n > "bob"
+    }
+    for (n = 0; n < pairs; n++) {
+      printf " %04dK", n > "ann"
+      printf " 9%04dK", n > "bob"
+    }
+    print "" > "ann"
+    print "" > "bob"
+  }
+}'
+
+start=$(date +%s)
+"$PROGRAM" entries ann bob > out
+[ "$(grep -c '^9[0-9]*K is on both sheets in race' out)" = "$(( boats / 2 ))" ]
+[ "$(grep -c 'K on ann is left out' out)" = "$(( boats / 2 * races ))" ]
+echo "$(( boats / 2 )) pairs used up, and as many unknown numbers: $(( $(date +%s) - start )) s"
