@@ -1,21 +1,18 @@
 // These tests run the real main on a simulated machine.
 import server/scenarios { CommandResult, run_command, write_file }
 import ./audit
+import ./end_to_end/command {
+  example_ann, example_bob, example_entries, refusal, run_day, run_with_rulings, three_boats,
+  with_day,
+}
 import ./model { Answer, DrawnDay, Heat }
 import ./printed
 
-fn with_day(a: Str, b: Str, scene: fn()) {
-  files: [(Str, [u8])] = [("entries", "142 Kestrel\n357 Tern\n8\n"), ("ann", a), ("bob", b)]
-  scenarios.run(main, autostart: false, files: files, scene)
-}
-
-fn refusal(exit_code: u8, message: Str) -> CommandResult {
-  CommandResult { exit_code, stderr: "finish-sheets: {message}\n" }
-}
-
 test "a day without disputes" with scenarios {
-  with_day("1: 42 57 8\n2: 42 8\n3:\n10: 57 42 8", "10: 357 142 8\n2: 142 8\n1: 142 357 8", () => {
-    expect run_command("entries ann bob --prizes 2") == CommandResult {
+  ann = "1: 42 57 8\n2: 42 8\n3:\n10: 57 42 8"
+  bob = "10: 357 142 8\n2: 142 8\n1: 142 357 8"
+  with_day(three_boats, ann, bob, () => {
+    expect run_day("--prizes 2") == CommandResult {
       stdout: """
         PRIZES
         1st  settled  142 Kestrel (2 points)
@@ -41,8 +38,8 @@ test "a day without disputes" with scenarios {
 }
 
 test "open and tied prizes name the boats" with scenarios {
-  with_day("1: 42 57 8", "1: 57 42 8", () => {
-    report = run_command("entries ann bob").stdout
+  with_day(three_boats, "1: 42 57 8", "1: 57 42 8", () => {
+    report = run_day().stdout
     expect report.contains("1st  open     142 Kestrel (1-2 points) or 357 Tern (1-2 points)\n")
     expect report.contains("3rd  settled  8 (3 points)\n")
     expect report.contains("With only one race, nothing is dropped.")
@@ -50,12 +47,12 @@ test "open and tied prizes name the boats" with scenarios {
 }
 
 test "disputes are numbered in the order in which to settle them" with scenarios {
-  with_day("1: 42 57 8\n2: 42 57 8\n3: 8", "1: 42 57\n2: 57 42 8\n3: 8", () => {
-    expect run_command("entries ann bob --prizes 1").stdout.contains("""
+  with_day(three_boats, "1: 42 57 8\n2: 42 57 8\n3: 8", "1: 42 57\n2: 57 42 8\n3: 8", () => {
+    expect run_day("--prizes 1").stdout.contains("""
       SETTLE THESE FIRST
       1. Race 2, places 1-2: could change 1st prize
-         ann:  42 57
-         bob:  57 42
+         ann.txt:  42 57
+         bob.txt:  57 42
          The order of 142 and 357 isn't agreed.
          At stake: up to 1 point for 142 and 1 point for 357.
 
@@ -63,21 +60,23 @@ test "disputes are numbered in the order in which to settle them" with scenarios
 
       THESE CAN'T CHANGE THE PRIZES
       2. Race 1, place 3
-         ann:  8
-         bob:  (nothing)
-         Only ann names 8.
+         ann.txt:  8
+         bob.txt:  (nothing)
+         Only ann.txt names 8.
       """)
   })
 }
 
 test "the merged orders mark what's disputed" with scenarios {
-  with_day("1: 8 57 42\n2: 42 57 8\n3: 8 99 42 57", "1: 57 42 8\n2: 42 8\n3: 8 42 57", () => {
-    expect run_command("entries ann bob").stdout.ends_with("""
+  ann = "1: 8 57 42\n2: 42 57 8\n3: 8 99 42 57"
+  bob = "1: 57 42 8\n2: 42 8\n3: 8 42 57"
+  with_day(three_boats, ann, bob, () => {
+    expect run_day().stdout.ends_with("""
       FINISHING ORDERS
       Race 1: [357 8 142]
       Race 2: 142 [357?] 8
       Race 3: 8 142 357
-         99 on ann is left out, as the line has every entrant without it.
+         99 on ann.txt is left out, as the line has every entrant without it.
       Boats in [ ] are disputed, and one with a ? may not have finished.
 
       """)
@@ -85,36 +84,38 @@ test "the merged orders mark what's disputed" with scenarios {
 }
 
 test "sheets with the same name are told apart by their folders" with scenarios {
-  with_day("1: 42 57", "", () => {
-    write_file("later/ann", "1: 57 42")
-    expect run_command("entries ann later/ann").stdout.contains("   later/ann:  57 42\n")
+  with_day(three_boats, "1: 42 57", "", () => {
+    write_file("later/ann.txt", "1: 57 42")
+    expect run_command("entries.txt ann.txt later/ann.txt").stdout
+      .contains("   later/ann.txt:  57 42\n")
   })
 }
 
 test "a prize that's won on the tie-break says so" with scenarios {
-  with_day("1: 42 57 8\n2: 57 42 8", "1: 42 57 8\n2: 57 42 8", () => {
-    report = run_command("entries ann bob").stdout
+  with_day(three_boats, "1: 42 57 8\n2: 57 42 8", "1: 42 57 8\n2: 57 42 8", () => {
+    report = run_day().stdout
     expect report.contains("1st  settled  357 Tern (1 point, on the tie-break)\n")
     expect report.contains("2nd  settled  142 Kestrel (1 point, on the tie-break)\n")
   })
 }
 
 test "a dispute that could decide a tie-break is to be settled first" with scenarios {
-  with_day("1: 42 57 8\n2: 57 42 8\n3: 8 42 57", "1: 42 57 8\n2: 57 42 8\n3: 8 57 42", () => {
-    expect run_command("entries ann bob --prizes 1").stdout.starts_with("""
+  ann = "1: 42 57 8\n2: 57 42 8\n3: 8 42 57"
+  bob = "1: 42 57 8\n2: 57 42 8\n3: 8 57 42"
+  with_day(three_boats, ann, bob, () => {
+    expect run_day("--prizes 1").stdout.starts_with("""
       PRIZES
       1st  open  142 Kestrel (3 points) or 357 Tern (3 points)
 
       SETTLE THESE FIRST
       1. Race 3, places 2-3: could change 1st prize
-         ann:  42 57
-         bob:  57 42
+         ann.txt:  42 57
+         bob.txt:  57 42
          The order of 142 and 357 isn't agreed.
          At stake: the tie-break for 142 and 357.
       """)
 
-    write_file("rulings", "3: 357 142")
-    expect run_command("entries ann bob --prizes 1 --rulings rulings").stdout
+    expect run_with_rulings("3: 357 142", "--prizes 1").stdout
       .starts_with("PRIZES\n1st  settled  357 Tern (3 points, on the tie-break)\n")
   })
 }
@@ -122,73 +123,63 @@ test "a dispute that could decide a tie-break is to be settled first" with scena
 // With race 4, Kestrel has to count its DNF and Tern wins. Without it, Kestrel wins.
 test "a prize isn't settled if striking out a race on one sheet would change it" with scenarios {
   agreed = "1: 142 357 61\n2: 61 357\n3: 142 357 61\n"
-  with_day("{agreed}4: 8", agreed, () => {
-    write_file("entries", "142 Kestrel\n357 Tern\n8\n61\n")
-    report = run_command("entries ann bob --prizes 1").stdout
+  with_day("142 Kestrel\n357 Tern\n8\n61\n", "{agreed}4: 8", agreed, () => {
+    report = run_day("--prizes 1").stdout
     expect report.contains("1st  open  142 Kestrel (2-7 points), 357 Tern (4-6 points) or 61 (4-7")
     expect report.contains("SETTLE THESE FIRST\n1. Race 4, place 1: could change 1st prize\n")
 
-    write_file("ann", agreed)
-    expect run_command("entries ann bob --prizes 1").stdout
-      .contains("1st  settled  142 Kestrel (2 points)")
+    write_file("ann.txt", agreed)
+    expect run_day("--prizes 1").stdout.contains("1st  settled  142 Kestrel (2 points)")
   })
 }
 
 // Whichever 42 is 142, it's ahead of 5 on both sheets.
 test "a boat stays ahead when it has to be one of two numbers that look alike" with scenarios {
-  with_day("1: 42 42 5 6", "1: 142 5 242 6", () => {
-    write_file("entries", "142\n242\n5\n6\n")
-    report = run_command("entries ann bob").stdout
+  with_day("142\n242\n5\n6\n", "1: 42 42 5 6", "1: 142 5 242 6", () => {
+    report = run_day().stdout
     expect report.contains("Race 1: [142 242 5] 6\n")
     expect report.contains("142 (1-2 points)") and report.contains(" 5 (2-3 points)")
 
-    write_file("bob", "1: 142 5 6")
-    expect run_command("entries ann bob").stdout.contains("Race 1: [142 242?] 5 6\n")
+    write_file("bob.txt", "1: 142 5 6")
+    expect run_day().stdout.contains("Race 1: [142 242?] 5 6\n")
 
-    write_file("entries", "142\n242\n52\n5\n6\n")
-    write_file("ann", "1: 42 2 2 5 6")
-    write_file("bob", "1: 6 52 242 142 5")
-    expect run_command("entries ann bob --prizes 5").stdout.contains(" 5 (4-5 points)")
+    write_file("entries.txt", "142\n242\n52\n5\n6\n")
+    write_file("ann.txt", "1: 42 2 2 5 6")
+    write_file("bob.txt", "1: 6 52 242 142 5")
+    expect run_day("--prizes 5").stdout.contains(" 5 (4-5 points)")
   })
 }
 
 test "a mistake in a file exits with 1, and says where it is" with scenarios {
-  with_day("1: 42", "1: 42\n1: 8", () => {
-    expect run_command("entries ann bob")
-      == refusal(1, "bob: line 2: race 1 is already on this sheet")
+  with_day(three_boats, "1: 42", "1: 42\n1: 8", () => {
+    expect run_day() == refusal(1, "bob.txt: line 2: race 1 is already on this sheet")
 
     write_file("twice", "8\n8")
-    expect run_command("twice ann bob")
+    expect run_command("twice ann.txt bob.txt")
       == refusal(1, "twice: line 2: 8 is already on the entry list")
 
     write_file("empty", "")
     write_file("blank", "1:\n2:")
-    expect run_command("empty ann bob") == refusal(1, "empty: no boats are entered")
-    expect run_command("entries empty blank")
+    expect run_command("empty ann.txt bob.txt") == refusal(1, "empty: no boats are entered")
+    expect run_command("entries.txt empty blank")
       == refusal(1, "neither sheet has a race with a boat in it")
   })
 }
 
 test "a wrong command line or an unreadable file exits with 2" with scenarios {
-  with_day("1: 42", "1: 42", () => {
-    expect run_command("entries ann cat") == refusal(2, "cat: no such file or folder")
-    expect run_command("entries ann ./ann") == refusal(2, "the two sheets are the same file")
-    expect run_command("entries ann").exit_code == 2
-    expect run_command("entries ann bob --prizes 0").exit_code == 2
-    expect run_command("entries ann bob --prizes 9223372036854775807").exit_code == 0
+  with_day(three_boats, "1: 42", "1: 42", () => {
+    expect run_command("entries.txt ann.txt cat") == refusal(2, "cat: no such file or folder")
+    expect run_command("entries.txt ann.txt ./ann.txt")
+      == refusal(2, "the two sheets are the same file")
+    expect run_command("entries.txt ann.txt").exit_code == 2
+    expect run_day("--prizes 0").exit_code == 2
+    expect run_day("--prizes 9223372036854775807").exit_code == 0
   })
 }
 
-const example_entries: [u8] = embed "../example/entries.txt"
-const example_ann: [u8] = embed "../example/ann.txt"
-const example_bob: [u8] = embed "../example/bob.txt"
-
 test "the example in README.md" with scenarios {
-  with_day("", "", () => {
-    write_file("entries.txt", example_entries)
-    write_file("ann.txt", example_ann)
-    write_file("bob.txt", example_bob)
-    expect run_command("entries.txt ann.txt bob.txt").stdout.starts_with("""
+  with_day(example_entries, example_ann, example_bob, () => {
+    expect run_day().stdout.starts_with("""
       PRIZES
       1st  open     357 Tern (6 points) or 142 Kestrel (6-7 points)
       2nd  open     357 Tern (6 points) or 142 Kestrel (6-7 points)
@@ -204,20 +195,8 @@ test "the example in README.md" with scenarios {
   })
 }
 
-fn write_day(entries: [u8], ann: [u8], bob: [u8]) {
-  write_file("entries.txt", entries)
-  write_file("ann.txt", ann)
-  write_file("bob.txt", bob)
-}
-
-fn run_with_rulings(typed: Str, prize_count: Int = 3) -> CommandResult {
-  write_file("rulings.txt", typed)
-  run_command("entries.txt ann.txt bob.txt --prizes {prize_count} --rulings rulings.txt")
-}
-
 test "a ruled dispute leaves the lists, and the rest of the report follows" with scenarios {
-  with_day("", "", () => {
-    write_day(example_entries, example_ann, example_bob)
+  with_day(example_entries, example_ann, example_bob, () => {
     expect run_with_rulings("# Both skippers agree.\nRace 3: 357 142\n") == CommandResult {
       stdout: """
         PRIZES
@@ -276,8 +255,7 @@ test "a ruled dispute leaves the lists, and the rest of the report follows" with
 }
 
 test "rulings settle the prizes, and are listed in the file's order" with scenarios {
-  with_day("", "", () => {
-    write_day(example_entries, example_ann, example_bob)
+  with_day(example_entries, example_ann, example_bob, () => {
     expect run_with_rulings("5: 242, 142 DNF\n3: 357 142\n4: 93 dnf\n") == CommandResult {
       stdout: """
         PRIZES
@@ -323,9 +301,8 @@ test "rulings settle the prizes, and are listed in the file's order" with scenar
 }
 
 test "a race that's ruled to have no finishers is left out" with scenarios {
-  with_day("", "", () => {
-    write_day("7\n17\n5\n9\n", "1: 7 5\n2: 5 17\n", "1: 7 5\n")
-    expect run_with_rulings("1: 7\n2: 5 DNF, 17 DNF\n", 2) == CommandResult {
+  with_day("7\n17\n5\n9\n", "1: 7 5\n2: 5 17\n", "1: 7 5\n", () => {
+    expect run_with_rulings("1: 7\n2: 5 DNF, 17 DNF\n", "--prizes 2") == CommandResult {
       stdout: """
         PRIZES
         1st  settled  7 (1 point)
@@ -350,8 +327,9 @@ test "a race that's ruled to have no finishers is left out" with scenarios {
 
         """,
     }
+  })
 
-    write_day("7\n17\n5\n9\n", "2: 5 17\n", "")
+  with_day("7\n17\n5\n9\n", "2: 5 17\n", "", () => {
     expect run_with_rulings("\n2: 5 DNF, 17 DNF\n") == refusal(
       1,
       "rulings.txt: line 2: this leaves no race with a finisher, so there's nothing to score",
@@ -360,13 +338,10 @@ test "a race that's ruled to have no finishers is left out" with scenarios {
 }
 
 test "a disqualified boat scores as a DNF, and those behind it move up" with scenarios {
-  with_day("", "", () => {
-    write_day(
-      "11\n22\n33\n44\n",
-      "1: 11 22 33 44\n2: 11 22 33 44\n3: 22 33 44\n",
-      "1: 11 22 44 33\n2: 22 11 33 44\n3: 22 33 44\n",
-    )
-    expect run_with_rulings("1: 11 DSQ\n2: 22 DSQ\n2: 22 11\n", 2) == CommandResult {
+  ann = "1: 11 22 33 44\n2: 11 22 33 44\n3: 22 33 44\n"
+  bob = "1: 11 22 44 33\n2: 22 11 33 44\n3: 22 33 44\n"
+  with_day("11\n22\n33\n44\n", ann, bob, () => {
+    expect run_with_rulings("1: 11 DSQ\n2: 22 DSQ\n2: 22 11\n", "--prizes 2") == CommandResult {
       stdout: """
         PRIZES
         1st  settled  22 (2 points)
@@ -411,8 +386,7 @@ test "a disqualified boat scores as a DNF, and those behind it move up" with sce
 }
 
 test "a race counts even if its only finisher is disqualified" with scenarios {
-  with_day("", "", () => {
-    write_day("11\n22\n", "1: 11 22\n2: 22\n3: 11\n4: 22", "1: 11 22\n2: 22\n")
+  with_day("11\n22\n", "1: 11 22\n2: 22\n3: 11\n4: 22", "1: 11 22\n2: 22\n", () => {
     expect run_with_rulings("2: 22 DSQ\n3: 11\n3: 11 DSQ\n").stdout.contains("""
       Rank  Sail  Boat  Total  R1  R2     R3   R4
       1-2   11          4-7    1   (DNF)  DSQ  DNF
@@ -430,9 +404,8 @@ test "a race counts even if its only finisher is disqualified" with scenarios {
 }
 
 test "a file with no rulings changes only the advice" with scenarios {
-  with_day("", "", () => {
-    write_day(example_entries, example_ann, example_bob)
-    plain = run_command("entries.txt ann.txt bob.txt").stdout
+  with_day(example_entries, example_ann, example_bob, () => {
+    plain = run_day().stdout
     expect run_with_rulings("# None yet.\n").stdout
       == plain.replace("Correct the sheets as", "Add a ruling as")
   })
@@ -440,36 +413,46 @@ test "a file with no rulings changes only the advice" with scenarios {
 
 test "a refused ruling exits with 1, and a file that can't be read with 2" with scenarios {
   overrule = "To overrule both volunteers, correct the sheets."
-  with_day("", "", () => {
-    write_day("11\n22\n33\n44\n", "1: 33 11 22 44\n", "1: 11 22 33 44\n")
+  with_day("11\n22\n33\n44\n", "1: 33 11 22 44\n", "1: 11 22 33 44\n", () => {
     expect run_with_rulings("# Race 1\n1: 22 11 33\n")
       == refusal(1, "rulings.txt: line 2: both sheets have 11 ahead of 22. {overrule}")
+  })
 
-    write_day("11\n22\n33\n44\n", "1: 11 ? 33\n", "1: 11 33\n")
+  with_day("11\n22\n33\n44\n", "1: 11 ? 33\n", "1: 11 33\n", () => {
     expect run_with_rulings("1: 22 44\n") == refusal(
       1,
       "rulings.txt: line 1: the sheets have 0-1 boats finishing in this dispute. {overrule}",
     )
+  })
 
-    write_day(example_entries, example_ann, example_bob)
+  with_day(example_entries, example_ann, example_bob, () => {
     expect run_with_rulings("3: 357 142\n5: 42\n") == refusal(
       1,
       "rulings.txt: line 2: 42 isn't on the entry list, and a ruling needs whole sail numbers",
     )
 
-    expect run_command("entries.txt ann.txt bob.txt --rulings lost")
-      == refusal(2, "lost: no such file or folder")
+    expect run_day("--rulings lost") == refusal(2, "lost: no such file or folder")
   })
 }
 
 test "a tie is broken on the last race" with scenarios {
-  with_day("", "", () => {
-    write_day(
-      "142 Kestrel\n242 Marigold\n357 Tern\n8 Puffin\n61 Dabchick\n93 Halcyon\n",
-      "1: 142 57 8 242 61 93\n2: 57 142 8 242 61 93\n3: 142 57 8 242 61 93\n4: 57 142 8 242 61 93\n",
-      "1: 142 357 8 242 93 61\n2: 357 142 8 242 61 93\n3: 142 357 8 242 61 93\n4: 357 142 8 242 61 93\n",
-    )
-    expect run_command("entries.txt ann.txt bob.txt") == CommandResult {
+  entries = "142 Kestrel\n242 Marigold\n357 Tern\n8 Puffin\n61 Dabchick\n93 Halcyon\n"
+  ann = """
+    1: 142 57 8 242 61 93
+    2: 57 142 8 242 61 93
+    3: 142 57 8 242 61 93
+    4: 57 142 8 242 61 93
+
+    """
+  bob = """
+    1: 142 357 8 242 93 61
+    2: 357 142 8 242 61 93
+    3: 142 357 8 242 61 93
+    4: 357 142 8 242 61 93
+
+    """
+  with_day(entries, ann, bob, () => {
+    expect run_day() == CommandResult {
       stdout: """
         PRIZES
         1st  settled  357 Tern (4 points, on the tie-break)
@@ -508,13 +491,9 @@ test "a tie is broken on the last race" with scenarios {
 }
 
 test "the last race breaks a tie even if it's dropped" with scenarios {
-  with_day("", "", () => {
-    write_day(
-      "11\n22\n33\n44\n55\n",
-      "1: 11 33 22 44 55\n2: 11 22 33 44 55\n3: 11 44 55 33 22\n",
-      "1: 11 33 22 44 55\n2: 11 22 33 44 55\n3: 11 44 55 33 22\n",
-    )
-    expect run_command("entries.txt ann.txt bob.txt --prizes 2") == CommandResult {
+  sheet = "1: 11 33 22 44 55\n2: 11 22 33 44 55\n3: 11 44 55 33 22\n"
+  with_day("11\n22\n33\n44\n55\n", sheet, sheet, () => {
+    expect run_day("--prizes 2") == CommandResult {
       stdout: """
         PRIZES
         1st  settled  11 (2 points)
@@ -543,12 +522,8 @@ test "the last race breaks a tie even if it's dropped" with scenarios {
 }
 
 test "a DNF and a DSQ are level, so the race before breaks the tie" with scenarios {
-  with_day("", "", () => {
-    write_day(
-      "11\n22\n33\n44\n",
-      "1: 11 22 33 44\n2: 22 11 33 44\n3: 11 33 44\n",
-      "1: 11 22 33 44\n2: 22 11 33 44\n3: 11 33 44\n",
-    )
+  sheet = "1: 11 22 33 44\n2: 22 11 33 44\n3: 11 33 44\n"
+  with_day("11\n22\n33\n44\n", sheet, sheet, () => {
     expect run_with_rulings("3: 11 DSQ\n") == CommandResult {
       stdout: """
         PRIZES
@@ -582,13 +557,9 @@ test "a DNF and a DSQ are level, so the race before breaks the tie" with scenari
 }
 
 test "the last race is the highest-numbered one that's scored" with scenarios {
-  with_day("", "", () => {
-    write_day(
-      "11\n22\n33\n44\n",
-      "10: 33 11 22 44\n2: 11 22 33 44\n9: 22 33 11 44\n11:\n",
-      "10: 33 11 22 44\n2: 11 22 33 44\n9: 22 33 11 44\n11:\n",
-    )
-    expect run_command("entries.txt ann.txt bob.txt") == CommandResult {
+  sheet = "10: 33 11 22 44\n2: 11 22 33 44\n9: 22 33 11 44\n11:\n"
+  with_day("11\n22\n33\n44\n", sheet, sheet, () => {
+    expect run_day() == CommandResult {
       stdout: """
         PRIZES
         1st  settled  33 (3 points, on the tie-break)
@@ -617,9 +588,8 @@ test "the last race is the highest-numbered one that's scored" with scenarios {
 }
 
 test "boats with the same score in every race stay tied" with scenarios {
-  with_day("", "", () => {
-    write_day("11\n22\n33\n44\n", "1: 11 22\n2: 22 11\n", "1: 11 22\n2: 22 11\n")
-    expect run_command("entries.txt ann.txt bob.txt") == CommandResult {
+  with_day("11\n22\n33\n44\n", "1: 11 22\n2: 22 11\n", "1: 11 22\n2: 22 11\n", () => {
+    expect run_day() == CommandResult {
       stdout: """
         PRIZES
         1st  settled  22 (1 point, on the tie-break)
@@ -648,13 +618,10 @@ test "boats with the same score in every race stay tied" with scenarios {
 }
 
 test "the tie-break waits until the totals are single numbers" with scenarios {
-  with_day("", "", () => {
-    write_day(
-      "11\n22\n33\n44\n",
-      "1: 11 22 33 44\n2: 33 44 11 22\n3: 22 11 44 33\n",
-      "1: 11 33 22 44\n2: 33 44 11 22\n3: 22 11 44 33\n",
-    )
-    expect run_command("entries.txt ann.txt bob.txt --prizes 1") == CommandResult {
+  ann = "1: 11 22 33 44\n2: 33 44 11 22\n3: 22 11 44 33\n"
+  bob = "1: 11 33 22 44\n2: 33 44 11 22\n3: 22 11 44 33\n"
+  with_day("11\n22\n33\n44\n", ann, bob, () => {
+    expect run_day("--prizes 1") == CommandResult {
       stdout: """
         PRIZES
         1st  open  11 (3 points), 22 (3-4 points) or 33 (3-4 points)
@@ -685,7 +652,7 @@ test "the tie-break waits until the totals are single numbers" with scenarios {
         """,
     }
 
-    expect run_with_rulings("1: 22 33\n", 1) == CommandResult {
+    expect run_with_rulings("1: 22 33\n", "--prizes 1") == CommandResult {
       stdout: """
         PRIZES
         1st  settled  22 (3 points, on the tie-break)
@@ -715,9 +682,10 @@ test "the tie-break waits until the totals are single numbers" with scenarios {
 }
 
 test "a race that's ruled out doesn't break a tie" with scenarios {
-  with_day("", "", () => {
-    write_day("11\n22\n33\n", "1: 11 22 33\n2: 11 33 22\n3: 22 33\n", "1: 11 22 33\n2: 11 33 22\n")
-    expect run_with_rulings("3: 22 DNF, 33 DNF\n", 1) == CommandResult {
+  ann = "1: 11 22 33\n2: 11 33 22\n3: 22 33\n"
+  bob = "1: 11 22 33\n2: 11 33 22\n"
+  with_day("11\n22\n33\n", ann, bob, () => {
+    expect run_with_rulings("3: 22 DNF, 33 DNF\n", "--prizes 1") == CommandResult {
       stdout: """
         PRIZES
         1st  settled  11 (1 point)
@@ -745,9 +713,8 @@ test "a race that's ruled out doesn't break a tie" with scenarios {
 }
 
 test "a number that's on both sheets but isn't entered is shown by the prizes" with scenarios {
-  with_day("", "", () => {
-    write_day("11\n22\n33\n", "1: 44 11 22 33\n", "1: 44 11 22 33\n")
-    expect run_command("entries.txt ann.txt bob.txt") == CommandResult {
+  with_day("11\n22\n33\n", "1: 44 11 22 33\n", "1: 44 11 22 33\n", () => {
+    expect run_day() == CommandResult {
       stdout: """
         PRIZES
         1st  settled  11 (1 point)
@@ -775,13 +742,10 @@ test "a number that's on both sheets but isn't entered is shown by the prizes" w
 }
 
 test "each such number has one line, with all its races" with scenarios {
-  with_day("", "", () => {
-    write_day(
-      "11\n22\n33\n",
-      "1: 44 11 22 33\n2: 11 22 33 99\n3: 11 k7 22 33 144\n",
-      "1: 144 11 22 33\n2: 11 22 33\n3: 11 K7 22 33 44\n",
-    )
-    expect run_command("entries.txt ann.txt bob.txt") == CommandResult {
+  ann = "1: 44 11 22 33\n2: 11 22 33 99\n3: 11 k7 22 33 144\n"
+  bob = "1: 144 11 22 33\n2: 11 22 33\n3: 11 K7 22 33 44\n"
+  with_day("11\n22\n33\n", ann, bob, () => {
+    expect run_day() == CommandResult {
       stdout: """
         PRIZES
         1st  settled  11 (2 points)
@@ -817,9 +781,8 @@ test "each such number has one line, with all its races" with scenarios {
 }
 
 test "a ruling that strikes out a race doesn't hide its unlisted number" with scenarios {
-  with_day("", "", () => {
-    write_day("11\n22\n33\n", "1: 11\n2: 44\n", "1: 11\n2: 44\n")
-    expect run_with_rulings("2: 11 DNF\n", 2).stdout.starts_with("""
+  with_day("11\n22\n33\n", "1: 11\n2: 44\n", "1: 11\n2: 44\n", () => {
+    expect run_with_rulings("2: 11 DNF\n", "--prizes 2").stdout.starts_with("""
       PRIZES
       1st  settled  11 (1 point)
       2nd  tied     22 (4 points) and 33 (4 points)
@@ -834,13 +797,13 @@ test "a ruling that strikes out a race doesn't hide its unlisted number" with sc
 test "a sail number that's typed with a # is refused in every file" with scenarios {
   advice = "a # straight before a digit would hide the rest of the line. Remove the #, or put a "
     + "space after it for a comment."
-  with_day("", "", () => {
-    sheet = "1: 11 22 33\n2: #22 #11 #33\n"
-    write_day("11\n22\n33\n", sheet, sheet)
-    expect run_command("entries.txt ann.txt bob.txt") == refusal(1, "ann.txt: line 2: {advice}")
+  sheet = "1: 11 22 33\n2: #22 #11 #33\n"
+  with_day("11\n22\n33\n", sheet, sheet, () => {
+    expect run_day() == refusal(1, "ann.txt: line 2: {advice}")
+  })
 
-    write_day("11\n22\n#33 Tern\n", "1: 11 22 33\n", "1: 11 22 33\n")
-    expect run_command("entries.txt ann.txt bob.txt") == refusal(1, "entries.txt: line 3: {advice}")
+  with_day("11\n22\n#33 Tern\n", "1: 11 22 33\n", "1: 11 22 33\n", () => {
+    expect run_day() == refusal(1, "entries.txt: line 3: {advice}")
 
     write_file("entries.txt", "11\n22\n33\n")
     expect run_with_rulings("#1: 11 DSQ\n") == refusal(1, "rulings.txt: line 1: {advice}")
@@ -849,11 +812,10 @@ test "a sail number that's typed with a # is refused in every file" with scenari
 }
 
 test "a second --rulings is refused" with scenarios {
-  with_day("1: 11 22 33\n2: 11 22 33\n", "1: 11 22 33\n2: 11 22 33\n", () => {
-    write_file("entries", "11\n22\n33\n")
+  with_day("11\n22\n33\n", "1: 11 22 33\n2: 11 22 33\n", "1: 11 22 33\n2: 11 22 33\n", () => {
     write_file("morning.txt", "1: 11 DSQ\n")
     write_file("afternoon.txt", "2: 11 DSQ\n")
-    run = run_command("entries ann bob --rulings morning.txt --rulings afternoon.txt")
+    run = run_day("--rulings morning.txt --rulings afternoon.txt")
     expect run.exit_code == 2 and run.stdout == ""
     expect run.stderr.contains(
       "--rulings can be given only once, so put all the rulings in one file"
@@ -862,11 +824,11 @@ test "a second --rulings is refused" with scenarios {
 }
 
 test "a second --prizes counts, and a file may be called --rulings" with scenarios {
-  with_day("1: 142 8\n", "1: 142 8\n", () => {
+  with_day(three_boats, "1: 142 8\n", "1: 142 8\n", () => {
     write_file("--rulings", "1: 142 8\n")
     write_file("none", "")
-    expect run_command("--prizes 1 --prizes 2 --rulings none -- entries ann --rulings")
-      == CommandResult { stdout: run_command("entries ann bob --prizes 2").stdout }
+    expect run_command("--prizes 1 --prizes 2 --rulings none -- entries.txt ann.txt --rulings")
+      == CommandResult { stdout: run_day("--prizes 2").stdout }
   })
 }
 
@@ -876,17 +838,17 @@ type RulingsOptions = List<RulingsOption> where it.size <= 3
 
 test "no file of rulings is passed over, however it's named" (given: RulingsOptions)
     with scenarios {
-  with_day("1: 142 8\n2: 142 8\n", "1: 142 8\n2: 142 8\n", () => {
-    var command = "entries ann --prizes 2 bob", applied = ""
+  with_day(three_boats, "1: 142 8\n2: 142 8\n", "1: 142 8\n2: 142 8\n", () => {
+    var arguments = "entries.txt ann.txt --prizes 2 bob.txt", applied = ""
     for each in given {
       race = if each.is_for_race_1 { 1 } else { 2 }
       write_file("race{race}", "{race}: 142 DSQ\n")
       option = "--rulings{if each.is_joined { "=" } else { " " }}race{race}"
-      command = if each.comes_first { "{option} {command}" } else { "{command} {option}" }
+      arguments = if each.comes_first { "{option} {arguments}" } else { "{arguments} {option}" }
       applied.add("Race {race}: 142 is disqualified.\n")
     }
 
-    run = run_command(command)
+    run = run_command(arguments)
     if given.size > 1 {
       expect run.exit_code == 2 and run.stdout == ""
     } else {
@@ -896,9 +858,8 @@ test "no file of rulings is passed over, however it's named" (given: RulingsOpti
 }
 
 test "a time on a sheet is refused" with scenarios {
-  with_day("", "", () => {
-    write_day("11\n22\n130\n", "1: 11 22 130\n13:30\n", "1: 11 22 130\n13:30\n")
-    expect run_command("entries.txt ann.txt bob.txt") == refusal(
+  with_day("11\n22\n130\n", "1: 11 22 130\n13:30\n", "1: 11 22 130\n13:30\n", () => {
+    expect run_day() == refusal(
       1,
       "ann.txt: line 2: 13:30 looks like a time. Remove it, or if it's a race with one finisher, "
         + "type it with a space, as in \"13: 30\".",
@@ -907,13 +868,9 @@ test "a time on a sheet is refused" with scenarios {
 }
 
 test "a race with one finisher is typed with a space, and a time may be a comment" with scenarios {
-  with_day("", "", () => {
-    write_day(
-      "11\n22\n130\n",
-      "# race #2 was restarted\n1:11 22 130 # 13:30\n13: 30\n",
-      "# race #2 was restarted\n1:11 22 130 # 13:30\n13: 30\n",
-    )
-    expect run_command("entries.txt ann.txt bob.txt") == CommandResult {
+  sheet = "# race #2 was restarted\n1:11 22 130 # 13:30\n13: 30\n"
+  with_day("11\n22\n130\n", sheet, sheet, () => {
+    expect run_day() == CommandResult {
       stdout: """
         PRIZES
         1st  settled  130 (1 point, on the tie-break)
@@ -940,9 +897,8 @@ test "a race with one finisher is typed with a space, and a time may be a commen
 }
 
 test "two 42s rule out 142 and 242 for another number on their line" with scenarios {
-  with_day("", "", () => {
-    write_day("142\n242\n52\n5\n6\n", "1: 42 42 5 6 2\n", "1: 142 242 5 6\n")
-    expect run_command("entries.txt ann.txt bob.txt") == CommandResult {
+  with_day("142\n242\n52\n5\n6\n", "1: 42 42 5 6 2\n", "1: 142 242 5 6\n", () => {
+    expect run_day() == CommandResult {
       stdout: """
         PRIZES
         1st  open     142 (1-2 points) or 242 (1-2 points)
@@ -994,9 +950,8 @@ test "two 42s rule out 142 and 242 for another number on their line" with scenar
 }
 
 test "two 42s rule out 142 and 242 for a number that couldn't be read" with scenarios {
-  with_day("", "", () => {
-    write_day("142\n242\n52\n5\n6\n", "1: 42 42 5 6 ?\n", "1: 142 242 5 6\n")
-    expect run_command("entries.txt ann.txt bob.txt") == CommandResult {
+  with_day("142\n242\n52\n5\n6\n", "1: 42 42 5 6 ?\n", "1: 142 242 5 6\n", () => {
+    expect run_day() == CommandResult {
       stdout: """
         PRIZES
         1st  open     142 (1-2 points) or 242 (1-2 points)
@@ -1038,37 +993,38 @@ test "two 42s rule out 142 and 242 for a number that couldn't be read" with scen
   })
 }
 
+fn with_heats(heats: [Heat], scene: fn()) {
+  with_day(model.entry_list(), model.anns_sheet(heats), model.bobs_sheet(heats), scene)
+}
+
 // Types up the sheets, runs the command, and checks what it prints against the model.
 fn check_day(heats: [Heat], prize_count: Int) {
-  write_file("entries", model.entry_list())
-  write_file("ann", model.anns_sheet(heats))
-  write_file("bob", model.bobs_sheet(heats))
-  run = run_command("entries ann bob --prizes {prize_count}")
-  if heats.is_empty() {
-    expect run == refusal(1, "neither sheet has a race with a boat in it")
-    return
-  }
+  with_heats(heats, () => {
+    run = run_day("--prizes {prize_count}")
+    if heats.is_empty() {
+      expect run == refusal(1, "neither sheet has a race with a boat in it")
+      return
+    }
 
-  expect run.exit_code == 0 and run.stderr == ""
-  audit.check_report(run.stdout, heats, prize_count)
+    expect run.exit_code == 0 and run.stderr == ""
+    audit.check_report(run.stdout, heats, prize_count)
 
-  // The officer settles it with as few finishers as there could be, or as many, and runs it again.
-  worlds = model.every_world(heats).sorted_by(world => world.orders.sum(order => order.size))
-  for world in worlds.first_items(1) + worlds.last_items(1) {
-    write_file("ann", world.sheet())
-    write_file("bob", world.sheet())
-    audit.check_promises(run.stdout, run_command("entries ann bob --prizes {prize_count}").stdout)
-  }
+    // The officer settles it with the fewest finishers, or with the most, and runs it again.
+    worlds = model.every_world(heats).sorted_by(world => world.orders.sum(order => order.size))
+    for world in worlds.first_items(1) + worlds.last_items(1) {
+      write_file("ann.txt", world.sheet())
+      write_file("bob.txt", world.sheet())
+      audit.check_promises(run.stdout, run_day("--prizes {prize_count}").stdout)
+    }
+  })
 }
 
 test "the report is true however a drawn day really went" (drawn: DrawnDay) with scenarios {
   set_time_limit(120s)
-  with_day("", "", () => check_day(drawn.heats(), drawn.prize_count))
+  check_day(drawn.heats(), drawn.prize_count)
 }
 
-test "a day that both volunteers gave up on is refused" with scenarios {
-  with_day("", "", () => check_day([], 1))
-}
+test "a day that both volunteers gave up on is refused" with scenarios { check_day([], 1) }
 
 const messy_races: List<Text> = [
   "42 5 6 | 142 5 6",
@@ -1100,9 +1056,7 @@ test "the report is true of days with numbers that look alike or are repeated" w
   messy = each(messy_races)
   second = each("142 5 6 17", "5 142 17 6 | 5 17 142 6", "6 5 7 | 6 5 17 242", " | 17")
   heats = model.heats_of([messy, second, "142 6 5 242 =7 17"])
-  with_day("", "", () => {
-    for races in 1..=3 { check_day(heats[..races], races + 1) }
-  })
+  for races in 1..=3 { check_day(heats[..races], races + 1) }
 }
 
 // 142 and 5 each win a race, and are level on points if they drop the rest.
@@ -1120,10 +1074,8 @@ test "the report is true of days whose tie-break goes back through disputed race
     "6 17",
   ]
   heats = model.heats_of(["142 5 242", each("5 142 242", "5 142 | 142 5"), each(last), each(last)])
-  with_day("", "", () => {
-    check_day(heats[..3], 2)
-    check_rulings(heats, 1, 1, [:settle(1), :settle(0)])
-  })
+  check_day(heats[..3], 2)
+  check_rulings(heats, 1, 1, [:settle(1), :settle(0)])
 }
 
 // The officer settles one of the disputes that are left, or disqualifies a boat that's in none.
@@ -1137,32 +1089,34 @@ fn check_rulings(take heats: List<Heat>, prize_count: Int, pick: Int, calls: [Ca
   if worlds.is_empty() { return }  // With no races, there's nothing to rule on.
 
   truth = worlds[pick % worlds.size]
-  write_day(model.entry_list(), model.anns_sheet(heats), model.bobs_sheet(heats))
-  var typed = "", text = run_with_rulings("", prize_count).stdout
-  for call in calls {
-    before = printed.read_report(text)
-    (race, boats) = subject_of(call, before) else continue
-    at = heats.find_where(heat => heat.number == race) else panic("it's one of the day's races")
-    answer = Answer { boats, finished: truth.orders[at].filter(sail => boats.has(sail)) }
-    typed = match call {
-      :settle(_) => "{race}: {heats[at].ruling_for(answer)}\n{typed}"
-      :disqualify(_) => "{race}: {boats[0]} DSQ\n{typed}"
+  options = "--prizes {prize_count}"
+  with_heats(copy heats, () => {
+    var typed = "", text = run_with_rulings("", options).stdout
+    for call in calls {
+      before = printed.read_report(text)
+      (race, boats) = subject_of(call, before) else continue
+      at = heats.find_where(heat => heat.number == race) else panic("it's one of the day's races")
+      answer = Answer { boats, finished: truth.orders[at].filter(sail => boats.has(sail)) }
+      typed = match call {
+        :settle(_) => "{race}: {heats[at].ruling_for(answer)}\n{typed}"
+        :disqualify(_) => "{race}: {boats[0]} DSQ\n{typed}"
+      }
+
+      run = run_with_rulings(typed, options)
+      expect run.exit_code == 0 and run.stderr == ""
+      text = run.stdout
+      if call is :settle(_) {
+        heats[at].answers.push(answer)
+        audit.check_settled(before, printed.read_report(text), race, answer)
+      } else {
+        heats[at].disqualified.push(boats[0])
+        audit.check_disqualified(before, printed.read_report(text), heats[at])
+      }
     }
 
-    run = run_with_rulings(typed, prize_count)
-    expect run.exit_code == 0 and run.stderr == ""
-    text = run.stdout
-    if call is :settle(_) {
-      heats[at].answers.push(answer)
-      audit.check_settled(before, printed.read_report(text), race, answer)
-    } else {
-      heats[at].disqualified.push(boats[0])
-      audit.check_disqualified(before, printed.read_report(text), heats[at])
-    }
-  }
-
-  heats.retain(heat => heat.answers.is_empty() or heat.outcomes() != [[]])
-  audit.check_report(text, heats, prize_count)
+    heats.retain(heat => heat.answers.is_empty() or heat.outcomes() != [[]])
+    audit.check_report(text, heats, prize_count)
+  })
 }
 
 // The race and the boats that the call is about, if the report has any that it could be.
@@ -1188,20 +1142,18 @@ test "true rulings are accepted, only remove doubt, and leave the report true" (
   calls: Calls,
 ) with scenarios {
   set_time_limit(120s)
-  with_day("", "", () => check_rulings(drawn.heats(), drawn.prize_count, pick, calls))
+  check_rulings(drawn.heats(), drawn.prize_count, pick, calls)
 }
 
 test "the same holds with numbers that look alike or are repeated" with scenarios {
   set_time_limit(120s)
   heats = model.heats_of([each(messy_races), each("5 142 17 6 | 5 17 142 6", " | 17")])
   calls: [Call] = [:disqualify(0), :settle(0), :disqualify(1), :settle(0)]
-  with_day("", "", () => {
-    for pick in [0, 1, 2, 7, 100] { check_rulings(heats, 2, pick, calls[..2 + pick % 3]) }
-  })
+  for pick in [0, 1, 2, 7, 100] { check_rulings(heats, 2, pick, calls[..2 + pick % 3]) }
 }
 
 // The model can't read three 42s, so by it nobody finished. But only a ruling strikes a race out.
 test "a race stays in doubt until it's ruled on" with scenarios {
   heats = model.heats_of(["42 7 42 42 7 6 05 | ", "142 5"])
-  with_day("", "", () => check_rulings(heats, 1, 0, [Call.settle(0)][..each(0, 1)]))
+  check_rulings(heats, 1, 0, [Call.settle(0)][..each(0, 1)])
 }
