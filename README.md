@@ -115,6 +115,6 @@ If both volunteers slipped in the same race, even a settled prize can be wrong. 
 - The places and what's at stake that are given for a dispute.
 - That the program ends, and doesn't panic. The proofs are about runs that finish, and indexes and sums are checked at run time.
 
-The main test of these types up drawn days of six boats, runs the command and reads its report back. It checks that against every way that the day could have gone, by a model that shares no code with the program (src/model.tests). Then it settles the disputes and runs the command again, to see that the first report's totals and prizes are kept. Its sheets have numbers that fit two entrants, swaps, omissions, strays, boats that are written twice and races that a volunteer gave up on. A second test adds true rulings to such days one at a time, checks what each changes, and checks the last report against the model in the same way.
+The main test of these types up drawn days of six boats, runs the command and reads its report back. It checks that against every way that the day could have gone, by a model that shares no code with the program (src/end_to_end/model.tests). Then it settles the disputes and runs the command again, to see that the first report's totals and prizes are kept. Its sheets have numbers that fit two entrants, swaps, omissions, strays, boats that are written twice and races that a volunteer gave up on. A second test adds true rulings to such days one at a time, checks what each changes, and checks the last report against the model in the same way.
 
 "Could change" errs on the safe side. It goes by each boat's own best and worst totals, and allows for a tie-break wherever two of those ranges meet. So it may list a dispute that turns out not to matter, and an open prize may name a boat that can't win it.
