@@ -34,7 +34,7 @@ test "a dispute in a race that its boats drop can wait, unless it could break th
   expect ranked(["0 1 2 3", "1 0 2 3", "2 3 0 1 | 2 3 1 0"], 1) == ["R3@3 [1] tie [0, 1]"]
 }
 
-test "a tie-break that another dispute could bring about can't wait either" {
+test "a tie-break that another dispute could bring about can't wait" {
   expect ranked(["0 1 2 3", "0 1 2 3 | 1 0 2 3", "2 3 0 1 | 2 3 1 0"], 1)
     == ["R2@1 [1] 0:1 1:1", "R3@3 [1] tie [0, 1]"]
 }
@@ -170,7 +170,7 @@ test "no way of settling the disputes changes a settled prize, or one that's sai
   check_against_model(lines.map(line => line[..]), prize_count)
 }
 
-test "the same holds with several disputes in one race" {
+test "a settled or safe prize stays so with several disputes in one race" {
   messy = each("0 1 2 3 | 1 0 3 2", "0 1 2 3 | 1 3 2", "0 2 3 | 1 2", "? 1 0 | 1 ? 0", "3 1 | ")
   check_against_model(
     [messy, each("0 1 2 3", "1 0 3 2 | 0 3 2"), each("2 1 0", "0 3 1 2")],

@@ -1,4 +1,5 @@
 import ./bunches { Lines }
+import ./day { Day, Volunteer }
 import ./input { Entrant }
 import ./numbers { Reading }
 import ./places { Race }
@@ -22,6 +23,15 @@ pub fn races_of(entrants: [Entrant], races: [Str]) -> List<Race> {
     places.merge(lines_of(entrants, a, b else a), entrants.size)
   })
 }
+
+// A day with three prizes and no rulings, from the sheets of two volunteers called ann and bob.
+pub fn day_of(sails: Str, anns_sheet: Str, bobs_sheet: Str) -> Day {
+  ann = Volunteer { name: "ann", sheet: input.parse_sheet(anns_sheet) }
+  bob = Volunteer { name: "bob", sheet: input.parse_sheet(bobs_sheet) }
+  Day(fleet(sails), ann, bob, 3)
+}
+
+pub fn one_race(sails: Str, a: Str, b: Str) -> Day { day_of(sails, "1: {a}", "1: {b}") }
 
 // A small fleet in which many shortened numbers fit several boats.
 pub const alike = "7 17 142 242 5 6"

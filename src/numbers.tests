@@ -66,7 +66,7 @@ test "boats that open numbers use up are ruled out for the others" {
   expect read("142 242 52 5", "42 2 2 99") == "142/242 142/242/52 142/242/52 ?5"
 }
 
-test "they count as named boats do, even if that leaves a repeat or a stray" {
+test "used-up boats count as named boats do, even if that leaves a repeat or a stray" {
   expect read("142 242 52", "42 42 2 2") == "142/242 142/242 52 52"
   expect read("142 242 152 252 5", "42 42 52 52 2") == "142/242 142/242 152/252 152/252 ?5"
 }

@@ -1,12 +1,4 @@
-import ./day { Volunteer }
-import ./helpers { fleet }
-import ./input
-
-fn one_race(sails: Str, a: Str, b: Str) -> Day {
-  ann = Volunteer { name: "ann", sheet: input.parse_sheet("1: {a}") }
-  bob = Volunteer { name: "bob", sheet: input.parse_sheet("1: {b}") }
-  Day(fleet(sails), ann, bob, 3)
-}
+import ./helpers { one_race }
 
 // Explains the first bunch.
 fn why(sails: Str, a: Str, b: Str) -> List<Text> {

@@ -1,6 +1,4 @@
-import ./day { Volunteer }
-import ./helpers { Words, alike, fleet, line_of }
-import ./input
+import ./helpers { Words, alike, day_of, line_of }
 
 type Heats = List<(Words, Words)> where 1 <= it.size <= 4
 
@@ -11,9 +9,7 @@ test "any two sheets give a report, in which each dispute has a reason" (heats: 
     b.add("{at + 1}: {line_of(heat.1)}\n")
   }
 
-  ann = Volunteer { name: "ann", sheet: input.parse_sheet(a) }
-  bob = Volunteer { name: "bob", sheet: input.parse_sheet(b) }
-  day = Day(fleet(alike), ann, bob, 3)
+  day = day_of(alike, a, b)
   has_open_prize = day.series.prizes.any(prize => prize is :open(_))
   expect write(day).contains("SETTLE THESE FIRST") == has_open_prize
 
@@ -70,9 +66,7 @@ test "the prizes end with just the unknown numbers that both sheets have" (races
     "{number} is on both sheets in {when}, but isn't on the entry list.\n"
   })
 
-  ann = Volunteer { name: "ann", sheet: input.parse_sheet("1: 11\n{a}") }
-  bob = Volunteer { name: "bob", sheet: input.parse_sheet("1: 11\n{b}") }
-  report = write(Day(fleet("11 22 357"), ann, bob, 3))
+  report = write(day_of("11 22 357", "1: 11\n{a}", "1: 11\n{b}"))
   expect "{report.cut_text("\n\n").0}\n".ends_with(expected.join(""))
   expect report.count("is on both sheets") == expected.size
 }

@@ -1,10 +1,8 @@
-import ./helpers { fleet }
-import ./input
+import ./helpers { one_race }
 
 fn unlisted_in(sails: Str, a: Str, b: Str) -> List<Text> {
-  ann = Volunteer { name: "ann", sheet: input.parse_sheet("1: {a}") }
-  bob = Volunteer { name: "bob", sheet: input.parse_sheet("1: {b}") }
-  find(ann, bob, fleet(sails)).keys()
+  day = one_race(sails, a, b)
+  find(day.a, day.b, day.entrants).keys()
 }
 
 test "a number that fits an entrant isn't unlisted, even if it's read as a stray" {
