@@ -22,6 +22,44 @@ test "sheets with the same name are told apart by their folders" with scenarios 
   })
 }
 
+test "sheets that are named alike keep their folders all through the report" with scenarios {
+  with_day("7 Wren\r17 Gull\rk5 Tern\r", "", "", () => {
+    write_file("north/sheet.txt", "Race 1: K5, 7\r\n")
+    write_file("south/sheet.txt", "1: 5 17\n")
+    run = run_command("entries.txt north/sheet.txt south/sheet.txt --prizes 1 --prizes 2")
+    expect run == CommandResult {
+      stdout: """
+        PRIZES
+        1st  settled  K5 Tern (1 point)
+        2nd  open     7 Wren (2-4 points) or 17 Gull (2-4 points)
+
+        SETTLE THESE FIRST
+        1. Race 1, places 2-3: could change 2nd prize
+           north/sheet.txt:  7
+           south/sheet.txt:  17
+           7 on north/sheet.txt could be 7 or 17 (write =7 for boat 7).
+           Only south/sheet.txt names 17.
+           1-2 boats finished here.
+           At stake: up to 2 points for 7 and 2 points for 17.
+
+        Correct the sheets as you settle each one, and run this again.
+
+        SERIES
+        Rank  Sail  Boat  Total  R1
+        1     K5    Tern  1      1
+        2-3   7     Wren  2-4    2-3/DNF
+        2-3   17    Gull  2-4    2-3/DNF
+        DNF (did not finish) scores 4. With only one race, nothing is dropped.
+
+        FINISHING ORDERS
+        Race 1: K5 [7? 17?]
+        Boats in [ ] are disputed, and one with a ? may not have finished.
+
+        """,
+    }
+  })
+}
+
 test "a second --prizes counts, and a file may be called --rulings" with scenarios {
   with_day(three_boats, "1: 142 8\n", "1: 142 8\n", () => {
     write_file("--rulings", "1: 142 8\n")

@@ -72,3 +72,26 @@ test "a refused ruling exits with 1, and a file that can't be read with 2" with 
     expect run_day("--rulings lost") == refusal(2, "lost: no such file or folder")
   })
 }
+
+test "rulings that leave no race are refused at the last of them" with scenarios {
+  with_day("11\n22\n", "1: 11\n2: 22\n", "", () => {
+    expect run_with_rulings("2: 22 DNF\n\n1: 11 DNF\n") == refusal(
+      1,
+      "rulings.txt: line 3: this leaves no race with a finisher, so there's nothing to score",
+    )
+  })
+}
+
+test "sheets with no races are refused, and an empty file of rulings isn't blamed" with scenarios {
+  with_day("11\n22\n", "1:\n", "# Nothing yet.\n", () => {
+    expect run_with_rulings("# None yet.\n")
+      == refusal(1, "neither sheet has a race with a boat in it")
+  })
+}
+
+test "a mistyped ruling is reported ahead of an earlier one that's wrong" with scenarios {
+  with_day("11\n22\n33\n", "1: 11 22 33\n", "1: 22 11 33\n", () => {
+    expect run_with_rulings("1: 11 DSQ\r\n1: 33 11\r\n# Lunch\r\n1: DNF 22\r\n")
+      == refusal(1, "rulings.txt: line 4: DNF goes after a boat's number, as in \"4: 93 DNF\"")
+  })
+}

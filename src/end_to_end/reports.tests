@@ -97,6 +97,42 @@ test "the merged orders mark what's disputed" with scenarios {
 }
 
 // With race 4, Kestrel has to count its DNF and Tern wins. Without it, Kestrel wins.
+test "a race that's on only one sheet may not have been sailed" with scenarios {
+  with_day("11\n22\n33\n", "1: 11 22 33\n2: 22 33 11\n", "1: 11 22 33\n", () => {
+    expect run_day("--prizes 1") == CommandResult {
+      stdout: """
+        PRIZES
+        1st  open  11 (1 point), 22 (1-2 points) or 33 (1-3 points)
+
+        SETTLE THESE FIRST
+        1. Race 2, places 1-3: could change 1st prize
+           ann.txt:  22 33 11
+           bob.txt:  (nothing)
+           Only ann.txt names 22, 33 and 11.
+           0-3 boats finished here.
+           If none did, the race wasn't sailed, and the series is scored without it.
+           At stake: up to 1 point for 22 and 2 points for 33.
+
+        Correct the sheets as you settle each one, and run this again.
+
+        SERIES
+        Rank  Sail  Boat  Total  R1  R2
+        1-3   11          1      1   1-3/DNF
+        1-3   22          1-2    2   1-3/DNF
+        1-3   33          1-3    3   1-3/DNF
+        DNF (did not finish) scores 4. Each boat's worst race is dropped, and is in ( ) if it's known.
+        Race 2 may not have been sailed, and the totals allow for that.
+
+        FINISHING ORDERS
+        Race 1: 11 22 33
+        Race 2: [22? 33? 11?]
+        Boats in [ ] are disputed, and one with a ? may not have finished.
+
+        """,
+    }
+  })
+}
+
 test "a prize isn't settled if striking out a race on one sheet would change it" with scenarios {
   agreed = "1: 142 357 61\n2: 61 357\n3: 142 357 61\n"
   with_day("142 Kestrel\n357 Tern\n8\n61\n", "{agreed}4: 8", agreed, () => {

@@ -117,6 +117,77 @@ test "two 42s rule out 142 and 242 for a number that couldn't be read" with scen
   })
 }
 
+test "a named boat can leave three numbers for two boats, which use up nothing" with scenarios {
+  with_day("142\n242\n52\n5\n", "1: 5 42 42 52 2\n", "1: 5 142 242 52\n", () => {
+    expect run_day("--prizes 1") == CommandResult {
+      stdout: """
+        PRIZES
+        1st  settled  5 (1 point)
+
+        No dispute can change the prizes.
+
+        THESE CAN'T CHANGE THE PRIZES
+        1. Race 1, places 2-4
+           ann.txt:  42 42 52 2
+           bob.txt:  142 242 52
+           The order of 142, 242 and 52 isn't agreed.
+           42 on ann.txt could be 142 or 242.
+           2 on ann.txt could be 142 or 242.
+
+        SERIES
+        Rank  Sail  Boat  Total  R1
+        1     5           1      1
+        2-4   142         2-4    2-4
+        2-4   242         2-4    2-4
+        2-4   52          2-4    2-4
+        DNF (did not finish) scores 5. With only one race, nothing is dropped.
+
+        FINISHING ORDERS
+        Race 1: 5 [142 242 52]
+        Boats in [ ] are disputed, and one with a ? may not have finished.
+
+        """,
+    }
+  })
+}
+
+test "two 42s use up their boats even if that leaves 52 written twice" with scenarios {
+  with_day("142\n242\n52\n7\n17\n", "1: =7 17 42 42 2 2\n", "1: 07 17 142 242 52\n", () => {
+    expect run_day("--prizes 2") == CommandResult {
+      stdout: """
+        PRIZES
+        1st  settled  7 (1 point)
+        2nd  settled  17 (2 points)
+
+        No dispute can change the prizes.
+
+        THESE CAN'T CHANGE THE PRIZES
+        1. Race 1, places 3-4
+           ann.txt:  42 42
+           bob.txt:  142 242
+           The order of 142 and 242 isn't agreed.
+           42 on ann.txt could be 142 or 242.
+
+        SERIES
+        Rank  Sail  Boat  Total  R1
+        1     7           1      1
+        2     17          2      2
+        3-4   142         3-4    3-4
+        3-4   242         3-4    3-4
+        5     52          5      5
+        DNF (did not finish) scores 6. With only one race, nothing is dropped.
+
+        FINISHING ORDERS
+        Race 1: 7 17 [142 242] 52
+           2 on ann.txt is 52, as the line also has 142 and 242.
+           52 is on ann.txt more than once.
+        Boats in [ ] are disputed, and one with a ? may not have finished.
+
+        """,
+    }
+  })
+}
+
 test "a number that's on both sheets but isn't entered is shown by the prizes" with scenarios {
   with_day("11\n22\n33\n", "1: 44 11 22 33\n", "1: 44 11 22 33\n", () => {
     expect run_day() == CommandResult {
@@ -196,5 +267,48 @@ test "a ruling that strikes out a race doesn't hide its unlisted number" with sc
 
       No dispute can change the prizes.
       """)
+  })
+}
+
+test "an unknown 9 and 09 are named as 09, even in a race that's ruled out" with scenarios {
+  with_day("11\n22\n", "1: 11 22\n2: 9\n3: 11 22\n", "1: 22 11\n2: 09\n3: 22 11\n", () => {
+    expect run_with_rulings("2: 11 DNF\n", "--prizes 9") == CommandResult {
+      stdout: """
+        PRIZES
+        1st  open  11 (1-2 points) or 22 (1-2 points)
+        2nd  open  11 (1-2 points) or 22 (1-2 points)
+        09 is on both sheets in race 2, but isn't on the entry list.
+
+        SETTLE THESE FIRST
+        1. Race 1, places 1-2: could change 1st or 2nd prize
+           ann.txt:  11 22
+           bob.txt:  22 11
+           The order of 11 and 22 isn't agreed.
+           At stake: up to 1 point for 11 and 1 point for 22.
+
+        2. Race 3, places 1-2: could change 1st or 2nd prize
+           ann.txt:  11 22
+           bob.txt:  22 11
+           The order of 11 and 22 isn't agreed.
+           At stake: up to 1 point for 11 and 1 point for 22.
+
+        Add a ruling as you settle each one, and run this again.
+
+        SERIES
+        Rank  Sail  Boat  Total  R1   R3
+        1-2   11          1-2    1-2  1-2
+        1-2   22          1-2    1-2  1-2
+        DNF (did not finish) scores 3. Each boat's worst race is dropped, and is in ( ) if it's known.
+
+        FINISHING ORDERS
+        Race 1: [11 22]
+        Race 3: [11 22]
+        Boats in [ ] are disputed, and one with a ? may not have finished.
+
+        RULINGS
+        Race 2: 11 and 22 didn't finish.
+
+        """,
+    }
   })
 }
