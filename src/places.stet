@@ -8,7 +8,6 @@ import ./bunches {
 }
 import ./numbers { Boat, Reading, are_distinct, is_right }
 import ./spans { Span, is_choice, is_span, may_be_at, surely_has }
-import ./wording
 
 // If the boat finished, it was in a place from best to worst.
 pub data Placing { best: Int, worst: Int, surely_finished: Bool }
@@ -471,11 +470,4 @@ pub fn in_order(bunch: Bunch) -> List<Boat> {
     placing = place_in_bunch(bunch, boat)
     (placing.best, placing.worst)
   })
-}
-
-// As in "3", "2-4" or "3/DNF".
-pub fn describe(placing: Placing?) -> Text {
-  found = placing else return "DNF"
-  places = wording.range(found.best, found.worst)
-  if found.surely_finished { places } else { "{places}/DNF" }
 }

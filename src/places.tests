@@ -1,10 +1,11 @@
 import ./helpers { Words, alike, fleet, line_of, lines_of }
+import ./report
 
 // Shows the places in the order of the entry list.
 fn placed(sails: Str, a: Str, b: Str) -> Text {
   entrants = fleet(sails)
   merge(lines_of(entrants, a, b), entrants.size).placings
-    .map(placing => describe(placing))
+    .map(placing => report.placing_text(placing))
     .join(" ")
 }
 

@@ -6,7 +6,7 @@ import ./day { Day }
 import ./disputes { Dispute }
 import ./input { Settlement }
 import ./numbers { Boat, every_boat }
-import ./places { Race }
+import ./places { Placing, Race }
 import ./reasons
 import ./series { Prize, Range }
 import ./unlisted
@@ -162,11 +162,18 @@ fn series_row(day: Day, boat: Boat) -> List<Text> {
   var row: List<Text> = [rank, entrant.sail, entrant.name, range_text(day.series.totals[boat])]
   dropped = series.surely_dropped(day.series.points[boat])
   for at, race in day.races {
-    cell = if race.disqualified.has(boat) { "DSQ" } else { places.describe(race.placings[boat]) }
+    cell = if race.disqualified.has(boat) { "DSQ" } else { placing_text(race.placings[boat]) }
     row.push(if dropped == at { "({cell})" } else { cell })
   }
 
   row
+}
+
+// As in "3", "2-4" or "3/DNF".
+pub fn placing_text(placing: Placing?) -> Text {
+  found = placing else return "DNF"
+  range = wording.range(found.best, found.worst)
+  if found.surely_finished { range } else { "{range}/DNF" }
 }
 
 fn orders_section(day: Day) -> Text {
