@@ -7,9 +7,10 @@ import ./disputes { Dispute, agree_on, have_same_winners, is_scored, is_settleme
 import ./input { Entrant, Rulings, Sheet, Written }
 import ./numbers { Boat, could_have_seen, could_mean, is_right, surely_writes }
 import ./places {
-  Race, TrueFinish, finishers, goes_by_bunches, is_before, is_narrower, is_possible,
-  is_true_of_race, is_unruled, is_well_formed, keeps_ahead, puts_ahead,
+  Race, TrueFinish, finishers, goes_by_bunches, is_before, is_possible, is_true_of_race, is_unruled,
+  is_well_formed, puts_ahead,
 }
+import ./ruled_races { is_narrower, keeps_ahead }
 import ./rulings {
   are_accepted, are_as_typed, are_true, disqualified_in, is_ruled_by, settles_more,
 }

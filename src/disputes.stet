@@ -5,8 +5,8 @@ part proofs/disputes, proofs/tie_breaks
 import ./bunches { Bunch, is_sound }
 import ./numbers { Boat, every_boat }
 import ./places {
-  Arrival, TrueFinish, Race, crossed, finishers, is_true_of_race, is_well_formed, keeps_to,
-  place_in_bunch, place_inside, surely_beats, true_score,
+  Arrival, Race, TrueFinish, crossed, is_true_of_race, is_well_formed, keeps_to, place_in_bunch,
+  place_inside, surely_beats, true_score,
 }
 import ./series {
   Points, Range, Series, are_possible, are_ranks, are_scores, are_within, true_points, net_total,

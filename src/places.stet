@@ -1,13 +1,13 @@
 // Merges the two lines of a race into a range of places for each boat.
 
-part proofs/arrivals, proofs/places, proofs/ruled, proofs/true_place
+part proofs/arrivals, proofs/places, proofs/true_place
 
 import ./bunches {
-  Bunch, Confirmed, Lines, are_consistent, are_in_order, are_separate, is_sound, is_stretch,
-  is_well_counted, has_room_for, has_repeat, matched_count, lead_up_to,
+  Bunch, Confirmed, Lines, are_consistent, are_in_order, are_separate, has_room_for, is_sound,
+  is_stretch, is_well_counted, lead_up_to,
 }
 import ./numbers { Boat, Reading, are_distinct, is_right }
-import ./spans { Span, is_choice, is_span, may_be_at, surely_has }
+import ./spans { Span, is_span, may_be_at, surely_has }
 
 // If the boat finished, it was in a place from best to worst.
 pub data Placing { best: Int, worst: Int, surely_finished: Bool }
@@ -181,49 +181,6 @@ pub spec fn is_unruled(race: Race, boat_count: Int) -> Bool {
     and every bunch in race.bunches { bunch.ruled_order is none }
 }
 
-pub spec fn precedes_in<T: Exact>(order: [T], leader: T, follower: T) -> Bool {
-  any late in 0..order.size {
-    any early in 0..late {
-      identical(order[early], leader) and identical(order[late], follower)
-    }
-  }
-}
-
-// The sheets don't rule out that just these of the bunch's boats finished, in this order.
-pub spec fn is_allowed(bunch: Bunch, order: [Boat]) -> Bool {
-  order.all_distinct(boat => boat)
-    and (every boat in order { bunch.holds(boat) })
-    and fits_sheets(bunch, order)
-}
-
-pub spec fn fits_sheets(bunch: Bunch, order: [Boat]) -> Bool {
-  bunch.confirmed.size + bunch.fewest_extra <= order.size <= bunch.confirmed.size + bunch.most_extra
-    and (every each in bunch.confirmed { order.has(each.boat) })
-    and every front in bunch.confirmed {
-      every back in bunch.confirmed {
-        if is_ahead(front, back) { precedes_in(order, front.boat, back.boat) }
-      }
-    }
-}
-
-// The bunch is as it was, or has an order that it allowed. No disqualified boat takes a place.
-pub spec fn is_ruled_from(after: Bunch, before: Bunch, disqualified: [Boat]) -> Bool {
-  match after.ruled_order {
-    some(order) =>
-      is_allowed(before, order) and after.has_just(order.filter(boat => not disqualified.has(boat)))
-    none => after == before and every boat in disqualified { not before.holds(boat) }
-  }
-}
-
-pub spec fn follows_from(after: Race, before: Race, boat_count: Int) -> Bool {
-  is_placed(after, boat_count)
-    and shows_disqualified(after)
-    and after.bunches.size == before.bunches.size
-    and every at, bunch in after.bunches {
-      is_ruled_from(bunch, before.bunches[at], after.disqualified)
-    }
-}
-
 // `seen` can be cut into one outcome for each bunch.
 pub spec fn goes_by_bunches(race: Race, seen: [Int], boat_count: Int) -> Bool {
   opaque
@@ -234,81 +191,6 @@ pub spec fn goes_by_bunches(race: Race, seen: [Int], boat_count: Int) -> Bool {
       seen,
       boat_count,
     )
-}
-
-// Of the bunch's boats, just these were seen to cross, in this order.
-pub spec fn crossed_as(bunch: Bunch, order: [Boat], seen: [Int]) -> Bool {
-  seen.filter(boat => bunch.holds(boat)) == order.map(boat => Int(boat))
-}
-
-// Each bunch that's ruled on crossed in the order that it's given.
-pub spec fn bears_out(seen: [Int], after: Race, before: Race) -> Bool {
-  after.bunches.size == before.bunches.size and every at, bunch in after.bunches {
-    if bunch.ruled_order is some(order) and before.bunches[at].is_disputed() {
-      crossed_as(before.bunches[at], order, seen)
-    }
-  }
-}
-
-// Each disqualified boat is in the finishing order.
-pub spec fn shows_disqualified(race: Race) -> Bool {
-  every boat in race.disqualified {
-    any bunch in race.bunches { crosses_in(bunch, boat) }
-  }
-}
-
-// The finishing order shows the boat in this bunch.
-pub spec fn crosses_in(bunch: Bunch, boat: Boat) -> Bool {
-  if bunch.ruled_order is some(order) { order.has(boat) } else { bunch.holds(boat) }
-}
-
-// The leader crosses first, and has the better place unless one of the two is disqualified.
-pub spec fn keeps_ahead(race: Race, leader: Boat, follower: Boat) -> Bool {
-  leader < race.placings.size
-    and follower < race.placings.size
-    and (any late, bunch in race.bunches {
-      any early in 0..=late {
-        crosses_in(race.bunches[early], leader)
-          and crosses_in(bunch, follower)
-          and if early == late and bunch.ruled_order is some(order) {
-            precedes_in(order, leader, follower)
-          }
-      }
-    })
-    and (race.disqualified.has(leader)
-      or race.disqualified.has(follower)
-      or (stays_ahead(race.placings[leader], race.placings[follower])
-        and surely_beats(race.arrival(leader), race.arrival(follower))))
-}
-
-// `after` allows for no place, and no failure to finish, that `before` didn't.
-pub spec fn is_within(after: Placing?, before: Placing?) -> Bool {
-  match after {
-    some(now) => before is some(was)
-      and was.best <= now.best
-      and now.worst <= was.worst
-      and (now.surely_finished or not was.surely_finished)
-    none => not (before is some(was) and was.surely_finished)
-  }
-}
-
-pub spec fn is_narrower(after: Race, before: Race) -> Bool {
-  after.placings.size == before.placings.size
-    and after.disqualified == before.disqualified
-    and (after.is_surely_sailed() or not before.is_surely_sailed())
-    and keeps_sure_wins(after, before)
-    and every boat, placing in after.placings { is_within(placing, before.placings[boat]) }
-}
-
-pub spec fn keeps_sure_wins(after: Race, before: Race) -> Bool {
-  opaque
-  every leader: Boat {
-    every follower: Boat {
-      if surely_beats(before.arrival(leader), before.arrival(follower)) {
-        surely_beats(after.arrival(leader), after.arrival(follower))
-      }
-    }
-  }
 }
 
 // Both boats are confirmed, and the leader is in an earlier bunch, or is ahead in the same one.

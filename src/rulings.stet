@@ -5,9 +5,10 @@ part proofs/rulings
 import ./bunches { Bunch, are_separate, is_sound }
 import ./input { Disqualification, Entrant, Rulings, Settlement }
 import ./numbers { Boat }
-import ./places {
-  Race, TrueFinish, bears_out, crossed_as, crosses_in, fits_sheets, follows_from, is_ahead,
-  is_allowed, is_among, is_narrower, is_ruled_from, is_unruled,
+import ./places { Race, TrueFinish, is_ahead, is_among, is_unruled }
+import ./ruled_races {
+  bears_out, crossed_as, crosses_in, fits_sheets, follows_from, is_allowed, is_narrower,
+  is_ruled_from,
 }
 import ./wording { listed }
 

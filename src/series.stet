@@ -3,7 +3,7 @@
 part proofs/series
 
 import ./numbers { Boat, every_boat }
-import ./places { TrueFinish, Placing, Race, finishers, is_possible, true_score }
+import ./places { Race, TrueFinish, finishers, is_possible, true_score }
 import ./ties { LastFinish, is_in_order, is_last_finish, wins_tie_break }
 
 // Of points or of ranks. Lower is better.

@@ -4,10 +4,7 @@
 part proofs/ties
 
 import ./numbers { Boat }
-import ./places {
-  Arrival, Placing, Race, TrueFinish, could_go_as, finishers, is_true_of_race, surely_beats,
-  true_score,
-}
+import ./places { Arrival, Placing, Race, TrueFinish, could_go_as, surely_beats, true_score }
 import ./series { true_points, true_scores }
 
 pub data Finish {

@@ -9,7 +9,7 @@ pub spec fn could_go_as(race: Race, seen: [Int], boat_count: Int) -> Bool {
     and allows(race, seen, boat_count)
 }
 
-proof fn outcomes_keep_order(race: [Bunch], ends: [Size], seen: [Int], boat_count: Size) {
+pub proof fn outcomes_keep_order(race: [Bunch], ends: [Size], seen: [Int], boat_count: Size) {
   require are_sound(race, boat_count),
     are_outcomes(race, ends, seen, boat_count),
     are_distinct(seen)
@@ -104,30 +104,8 @@ pub proof fn sure_win_is_true(
   earlier_bunch_wins(race, seen, boat_count, leader, follower)
 }
 
-// Two boats that were in order in a bunch still are.
-spec fn keeps_pairs(after: Bunch, before: Bunch) -> Bool {
-  opaque
-  every front in before.confirmed {
-    every back in before.confirmed {
-      if is_ahead(front, back) {
-        any one in after.confirmed {
-          any other in after.confirmed {
-            one.boat == front.boat and other.boat == back.boat and is_ahead(one, other)
-          }
-        }
-      }
-    }
-  }
-}
-
-proof fn ruled_pairs_are_kept(after: Bunch, before: Bunch, unruled: Bunch, disqualified: [Boat]) {
-  require is_ruled_from(after, unruled, disqualified), is_ruled_from(before, unruled, disqualified)
-  require before.ruled_order is none or before.ruled_order == after.ruled_order
-  claim keeps_pairs(after, before)
-}
-
 // A boat is in at most one bunch, and is confirmed in it at most once.
-proof fn arrival_is_found(race: Race, boat_count: Size, at: Int, boat: Boat) {
+pub proof fn arrival_is_found(race: Race, boat_count: Size, at: Int, boat: Boat) {
   require are_sound(race.bunches, boat_count), 0 <= at < race.bunches.size
   claim race.bunches[at].holds(boat) == (race.arrival(boat) is some(found) and found.bunch == at)
   claim every each in race.bunches[at].confirmed {
@@ -137,7 +115,7 @@ proof fn arrival_is_found(race: Race, boat_count: Size, at: Int, boat: Boat) {
   }
 }
 
-proof fn order_is_sure(race: Race, boat_count: Size, leader: Boat, follower: Boat) {
+pub proof fn order_is_sure(race: Race, boat_count: Size, leader: Boat, follower: Boat) {
   require are_sound(race.bunches, boat_count), is_before(race.bunches, leader, follower)
   claim surely_beats(race.arrival(leader), race.arrival(follower))
 
@@ -145,35 +123,6 @@ proof fn order_is_sure(race: Race, boat_count: Size, leader: Boat, follower: Boa
   late = race.bunches.find_where(bunch => bunch.confirms(follower)) else return
   arrival_is_found(race, boat_count, early, leader)
   arrival_is_found(race, boat_count, late, follower)
-}
-
-proof fn sure_wins_are_kept(after: Race, before: Race, boat_count: Size) {
-  require are_sound(after.bunches, boat_count), are_sound(before.bunches, boat_count)
-  require after.bunches.size == before.bunches.size
-  require every at, bunch in after.bunches {
-    is_narrower_bunch(bunch, before.bunches[at]) and keeps_pairs(bunch, before.bunches[at])
-  }
-
-  claim keeps_sure_wins(after, before)
-
-  prove every leader: Boat {
-    every follower: Boat {
-      if surely_beats(before.arrival(leader), before.arrival(follower)) {
-        surely_beats(after.arrival(leader), after.arrival(follower))
-      }
-    }
-  } by {
-    if before.arrival(leader) is some(front) {
-      arrival_is_found(after, boat_count, front.bunch, leader)
-      prove after.arrival(leader) is some(now) and now.bunch == front.bunch and now.surely_finished
-      if after.arrival(follower) is some(back) {
-        arrival_is_found(before, boat_count, back.bunch, follower)
-        arrival_is_found(after, boat_count, back.bunch, follower)
-        prove before.arrival(follower) is some(was) and was.bunch == back.bunch
-        prove keeps_pairs(after.bunches[front.bunch], before.bunches[front.bunch])
-      }
-    }
-  }
 }
 
 // A boat's arrival agrees with its range of places.

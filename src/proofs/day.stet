@@ -90,14 +90,14 @@ proof fn ruled_race_is_fair(
 
   boat_count = entrants.size
   if after.is_struck_out() { prove after.bunches[0].ruled_order is not none }
-  places.ruled_race_is_well_formed(after, before, boat_count)
+  ruled_races.ruled_race_is_well_formed(after, before, boat_count)
   prove every leader in 0..boat_count {
     every follower in 0..boat_count {
       if is_before(before.bunches, leader, follower) { keeps_ahead(after, leader, follower) }
     }
   } by {
     if is_before(before.bunches, leader, follower) {
-      places.ruled_race_keeps_order(after, before, boat_count, leader, follower)
+      ruled_races.ruled_race_keeps_order(after, before, boat_count, leader, follower)
     }
   }
 
@@ -109,7 +109,7 @@ proof fn ruled_race_is_fair(
   } by {
     if could_be_true(finish, a, b, entrants, ruled, number) {
       rulings.true_rulings_are_borne_out(after, before, ruled, number, finish)
-      places.ruled_race_is_true(after, before, finish, boat_count)
+      ruled_races.ruled_race_is_true(after, before, finish, boat_count)
     }
   }
 }

@@ -19,7 +19,7 @@ proof fn agreed_order_is_kept(lines: Lines, race: [Bunch], leader: Boat, followe
   order_is_scored(race, leader, follower)
 }
 
-proof fn order_is_scored(race: [Bunch], leader: Boat, follower: Boat) {
+pub proof fn order_is_scored(race: [Bunch], leader: Boat, follower: Boat) {
   require is_before(race, leader, follower)
   claim stays_ahead(place_in_race(race, leader), place_in_race(race, follower))
 
@@ -57,11 +57,11 @@ proof fn later_bunch_is_behind(race: [Bunch], early: Int, late: Int) {
     <= race[..late].sum(bunch => bunch.most_finishers())
 }
 
-spec fn are_sound(race: [Bunch], boat_count: Int) -> Bool {
+pub spec fn are_sound(race: [Bunch], boat_count: Int) -> Bool {
   are_separate(race) and every bunch in race { is_sound(bunch, boat_count) }
 }
 
-proof fn places_are_possible(race: [Bunch], boat_count: Size, boat: Boat) {
+pub proof fn places_are_possible(race: [Bunch], boat_count: Size, boat: Boat) {
   require are_sound(race, boat_count)
   claim is_possible(place_in_race(race, boat), boat_count)
 

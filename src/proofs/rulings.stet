@@ -109,6 +109,6 @@ pub proof fn more_rulings_narrow(
     }
   }
 
-  places.struck_race_is_unsure(after, unruled, unruled.placings.size)
-  places.more_orders_narrow(after, before, unruled, unruled.placings.size)
+  ruled_races.struck_race_is_unsure(after, unruled, unruled.placings.size)
+  ruled_races.more_orders_narrow(after, before, unruled, unruled.placings.size)
 }

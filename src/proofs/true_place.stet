@@ -4,7 +4,7 @@
 part of places
 
 // These boats, in this order, are one way that the bunch could have crossed.
-spec fn is_outcome(bunch: Bunch, part: [Int], boat_count: Int) -> Bool {
+pub spec fn is_outcome(bunch: Bunch, part: [Int], boat_count: Int) -> Bool {
   opaque
   part.all_distinct(boat => boat)
     and (every boat in part {
@@ -30,19 +30,19 @@ spec fn is_doubtful(bunch: Bunch, boat: Int) -> Bool {
 }
 
 // Cutting `seen` at these ends gives an outcome for each bunch.
-spec fn are_outcomes(race: [Bunch], ends: [Size], seen: [Int], boat_count: Int) -> Bool {
+pub spec fn are_outcomes(race: [Bunch], ends: [Size], seen: [Int], boat_count: Int) -> Bool {
   ends.size == race.size and start_of(ends, race.size) == seen.size and every at, bunch in race {
     start_of(ends, at) <= ends[at] <= seen.size
       and is_outcome(bunch, seen[start_of(ends, at)..ends[at]], boat_count)
   }
 }
 
-spec fn start_of(ends: [Size], at: Int) -> Int {
+pub spec fn start_of(ends: [Size], at: Int) -> Int {
   if 0 < at <= ends.size { ends[at - 1] } else { 0 }
 }
 
 // Where each bunch ends on the line that's right.
-spec fn ends_on(lines: Lines, race: [Bunch], seen: [Int], boat_count: Int) -> [Size] {
+pub spec fn ends_on(lines: Lines, race: [Bunch], seen: [Int], boat_count: Int) -> [Size] {
   if is_right(lines.a, seen, boat_count) {
     race.map(bunch => bunch.end.a)
   } else {
@@ -141,7 +141,13 @@ proof fn extras_have_room(bunch: Bunch, readings: [Reading], part: [Int], boat_c
   )
 }
 
-proof fn outcomes_add_up(race: [Bunch], ends: [Size], seen: [Int], boat_count: Size, boat: Boat) {
+pub proof fn outcomes_add_up(
+  race: [Bunch],
+  ends: [Size],
+  seen: [Int],
+  boat_count: Size,
+  boat: Boat,
+) {
   require are_sound(race, boat_count), are_outcomes(race, ends, seen, boat_count)
   require are_distinct(seen), boat < boat_count
   claim holds_true_place(place_in_race(race, boat), boat, seen, boat_count)
@@ -164,7 +170,7 @@ proof fn outcomes_add_up(race: [Bunch], ends: [Size], seen: [Int], boat_count: S
   }
 }
 
-proof fn outcomes_are_kept(race: [Bunch], ends: [Size], seen: [Int], boat_count: Size) {
+pub proof fn outcomes_are_kept(race: [Bunch], ends: [Size], seen: [Int], boat_count: Size) {
   require are_sound(race, boat_count),
     are_outcomes(race, ends, seen, boat_count),
     are_distinct(seen)
@@ -213,7 +219,13 @@ proof fn outcomes_are_kept(race: [Bunch], ends: [Size], seen: [Int], boat_count:
 }
 
 // A bunch's boats are just the entrants in its own part.
-proof fn part_has_its_boats(race: [Bunch], ends: [Size], seen: [Int], boat_count: Size, at: Int) {
+pub proof fn part_has_its_boats(
+  race: [Bunch],
+  ends: [Size],
+  seen: [Int],
+  boat_count: Size,
+  at: Int,
+) {
   require are_sound(race, boat_count),
     are_outcomes(race, ends, seen, boat_count),
     0 <= at < race.size
@@ -266,7 +278,7 @@ proof fn finishers_ahead(race: [Bunch], ends: [Size], seen: [Int], boat_count: S
   }
 }
 
-proof fn finishers_inside(bunch: Bunch, part: [Int], boat_count: Size) {
+pub proof fn finishers_inside(bunch: Bunch, part: [Int], boat_count: Size) {
   require is_sound(bunch, boat_count), is_outcome(bunch, part, boat_count)
   claim bunch.confirmed.size + bunch.fewest_extra
     <= finishers(part, boat_count)
@@ -276,7 +288,7 @@ proof fn finishers_inside(bunch: Bunch, part: [Int], boat_count: Size) {
 }
 
 // A bunch's finishers are all of its confirmed boats, and some of its doubtful ones.
-proof fn finishers_split(bunch: Bunch, part: [Int], boat_count: Size) {
+pub proof fn finishers_split(bunch: Bunch, part: [Int], boat_count: Size) {
   require is_sound(bunch, boat_count), part.all_distinct(boat => boat)
   require every boat in part {
     if 0 <= boat < boat_count { bunch.holds(boat) }
@@ -297,7 +309,13 @@ proof fn finishers_split(bunch: Bunch, part: [Int], boat_count: Size) {
     == part.count(boat => confirmed.has(boat)) + part.count(boat => is_doubtful(bunch, boat))
 }
 
-proof fn finisher_is_in_range(bunch: Bunch, part: [Int], at: Int, boat_count: Size, boat: Boat) {
+pub proof fn finisher_is_in_range(
+  bunch: Bunch,
+  part: [Int],
+  at: Int,
+  boat_count: Size,
+  boat: Boat,
+) {
   require is_sound(bunch, boat_count), is_outcome(bunch, part, boat_count)
   require 0 <= at < part.size, part[at] == boat, boat < boat_count
   claim bunch.holds(boat)
@@ -323,7 +341,7 @@ proof fn finisher_is_in_range(bunch: Bunch, part: [Int], at: Int, boat_count: Si
   )
 }
 
-proof fn absentee_is_unsure(bunch: Bunch, part: [Int], boat_count: Size, boat: Boat) {
+pub proof fn absentee_is_unsure(bunch: Bunch, part: [Int], boat_count: Size, boat: Boat) {
   require is_sound(bunch, boat_count), is_outcome(bunch, part, boat_count)
   require bunch.holds(boat), not part.has(boat)
   claim not place_in_bunch(bunch, boat).surely_finished

@@ -1,7 +1,7 @@
 // Why a race keeps its promises once it's ruled on. Each ruled bunch takes one of the outcomes that
 // it allowed for, so the lemmas about outcomes apply to it again.
 
-part of places
+part of ruled_races
 
 pub proof fn ruled_race_is_well_formed(after: Race, before: Race, boat_count: Size) {
   require is_unruled(before, boat_count), follows_from(after, before, boat_count)
@@ -10,7 +10,7 @@ pub proof fn ruled_race_is_well_formed(after: Race, before: Race, boat_count: Si
 
   ruled_bunches_are_sound(after, before, boat_count)
   prove every boat in 0..boat_count { is_possible(after.placings[boat], boat_count) } by {
-    places_are_possible(after.bunches, boat_count, boat)
+    places.places_are_possible(after.bunches, boat_count, boat)
   }
 }
 
@@ -95,8 +95,8 @@ pub proof fn ruled_race_keeps_order(
       filter_keeps_order(order, boat => not after.disqualified.has(boat), leader, follower)
     }
 
-    order_is_scored(after.bunches, leader, follower)
-    order_is_sure(after, boat_count, leader, follower)
+    places.order_is_scored(after.bunches, leader, follower)
+    places.order_is_sure(after, boat_count, leader, follower)
   }
 }
 
@@ -137,19 +137,19 @@ pub proof fn ruled_race_is_true(after: Race, before: Race, finish: TrueFinish, b
   placed_ends = ends_without(seen, ends, after.disqualified)
   ruled_outcomes(after.bunches, before.bunches, ends, finish, boat_count)
   prove are_distinct(finish.placed())
-  outcomes_are_kept(after.bunches, placed_ends, finish.placed(), boat_count)
-  outcomes_keep_order(after.bunches, placed_ends, finish.placed(), boat_count)
+  places.outcomes_are_kept(after.bunches, placed_ends, finish.placed(), boat_count)
+  places.outcomes_keep_order(after.bunches, placed_ends, finish.placed(), boat_count)
   prove every boat, placing in after.placings {
     holds_true_place(placing, boat, finish.placed(), boat_count)
   } by {
-    outcomes_add_up(after.bunches, placed_ends, finish.placed(), boat_count, boat)
+    places.outcomes_add_up(after.bunches, placed_ends, finish.placed(), boat_count, boat)
   }
 
   if after.disqualified.first() is some(boat) {
     prove not after.is_struck_out()
   } else {
     filter_all(seen, boat => not is_among(finish.disqualified, boat))
-    finishers_are_in_bunches(after, seen, boat_count)
+    places.finishers_are_in_bunches(after, seen, boat_count)
   }
 }
 
@@ -173,13 +173,13 @@ proof fn part_is_as_ruled(
   bunch = race[at]
   start = start_of(ends, at)
   part = seen[start..ends[at]]
-  part_has_its_boats(race, ends, seen, boat_count, at)
+  places.part_has_its_boats(race, ends, seen, boat_count, at)
   if bunch.is_disputed() {
     filter_none(seen[..start], boat => bunch.holds(boat))
     filter_none(seen[ends[at]..], boat => bunch.holds(boat))
     filter_same(part, boat => bunch.holds(boat), boat => 0 <= boat < boat_count)
   } else {
-    finishers_inside(bunch, part, boat_count)
+    places.finishers_inside(bunch, part, boat_count)
   }
 }
 
@@ -347,7 +347,7 @@ proof fn order_narrows(after: Bunch, before: Bunch, order: [Boat], boat_count: S
     is_within(place_in_bunch(after, boat), place_in_bunch(before, boat))
   } by {
     ruled_place_is_exact(after, order, at)
-    finisher_is_in_range(before, part, at, boat_count, boat)
+    places.finisher_is_in_range(before, part, at, boat_count, boat)
     prove finishers(part[..at], boat_count) == at
   }
 
@@ -357,7 +357,7 @@ proof fn order_narrows(after: Bunch, before: Bunch, order: [Boat], boat_count: S
     }
   } by {
     if before.holds(boat) and not order.has(boat) {
-      absentee_is_unsure(before, part, boat_count, boat)
+      places.absentee_is_unsure(before, part, boat_count, boat)
     }
   }
 }
@@ -367,7 +367,7 @@ proof fn allowed_order_is_outcome(bunch: Bunch, order: [Boat], boat_count: Size)
   claim is_outcome(bunch, order.map(boat => Int(boat)), boat_count)
 
   part = order.map(boat => Int(boat))
-  finishers_split(bunch, part, boat_count)
+  places.finishers_split(bunch, part, boat_count)
 }
 
 proof fn placing_narrows(after: Race, before: Race, boat_count: Size, boat: Boat) {
@@ -407,5 +407,56 @@ pub proof fn struck_race_is_unsure(after: Race, before: Race, boat_count: Size) 
   require follows_from(after, before, boat_count)
   claim if after.is_struck_out() {
     after.disqualified.size == 0 and not after.is_surely_sailed()
+  }
+}
+
+// Two boats that were in order in a bunch still are.
+spec fn keeps_pairs(after: Bunch, before: Bunch) -> Bool {
+  opaque
+  every front in before.confirmed {
+    every back in before.confirmed {
+      if is_ahead(front, back) {
+        any one in after.confirmed {
+          any other in after.confirmed {
+            one.boat == front.boat and other.boat == back.boat and is_ahead(one, other)
+          }
+        }
+      }
+    }
+  }
+}
+
+proof fn ruled_pairs_are_kept(after: Bunch, before: Bunch, unruled: Bunch, disqualified: [Boat]) {
+  require is_ruled_from(after, unruled, disqualified), is_ruled_from(before, unruled, disqualified)
+  require before.ruled_order is none or before.ruled_order == after.ruled_order
+  claim keeps_pairs(after, before)
+}
+
+proof fn sure_wins_are_kept(after: Race, before: Race, boat_count: Size) {
+  require are_sound(after.bunches, boat_count), are_sound(before.bunches, boat_count)
+  require after.bunches.size == before.bunches.size
+  require every at, bunch in after.bunches {
+    is_narrower_bunch(bunch, before.bunches[at]) and keeps_pairs(bunch, before.bunches[at])
+  }
+
+  claim keeps_sure_wins(after, before)
+
+  prove every leader: Boat {
+    every follower: Boat {
+      if surely_beats(before.arrival(leader), before.arrival(follower)) {
+        surely_beats(after.arrival(leader), after.arrival(follower))
+      }
+    }
+  } by {
+    if before.arrival(leader) is some(front) {
+      places.arrival_is_found(after, boat_count, front.bunch, leader)
+      prove after.arrival(leader) is some(now) and now.bunch == front.bunch and now.surely_finished
+      if after.arrival(follower) is some(back) {
+        places.arrival_is_found(before, boat_count, back.bunch, follower)
+        places.arrival_is_found(after, boat_count, back.bunch, follower)
+        prove before.arrival(follower) is some(was) and was.bunch == back.bunch
+        prove keeps_pairs(after.bunches[front.bunch], before.bunches[front.bunch])
+      }
+    }
   }
 }
