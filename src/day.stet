@@ -6,10 +6,8 @@ import ./bunches { Lines }
 import ./disputes { Dispute, agree_on, have_same_winners, is_scored, is_settlement }
 import ./input { Entrant, Rulings, Sheet, Written }
 import ./numbers { Boat, could_have_seen, could_mean, is_right, surely_writes }
-import ./places {
-  Race, TrueFinish, finishers, goes_by_bunches, is_before, is_possible, is_true_of_race, is_unruled,
-  is_well_formed, puts_ahead,
-}
+import ./outcomes { TrueFinish, finishers, goes_by_bunches, is_true_of_race }
+import ./places { Race, is_before, is_possible, is_unruled, is_well_formed, puts_ahead }
 import ./ruled_races { is_narrower, keeps_ahead }
 import ./rulings {
   are_accepted, are_as_typed, are_true, disqualified_in, is_ruled_by, settles_more,

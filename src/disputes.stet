@@ -4,10 +4,8 @@ part proofs/disputes, proofs/tie_breaks
 
 import ./bunches { Bunch, is_sound }
 import ./numbers { Boat, every_boat }
-import ./places {
-  Arrival, Race, TrueFinish, crossed, is_true_of_race, is_well_formed, keeps_to, place_in_bunch,
-  place_inside, surely_beats, true_score,
-}
+import ./outcomes { TrueFinish, crossed, is_true_of_race, keeps_to, place_inside, true_score }
+import ./places { Arrival, Race, is_well_formed, place_in_bunch, surely_beats }
 import ./series {
   Points, Range, Series, are_possible, are_ranks, are_scores, are_within, true_points, net_total,
   takes_place, true_ranking, true_scores, true_totals,

@@ -1,13 +1,14 @@
 // Merges the two lines of a race into a range of places for each boat.
 
-part proofs/arrivals, proofs/places, proofs/true_place
+part proofs/arrivals, proofs/places
 
-import ./bunches {
-  Bunch, Confirmed, Lines, are_consistent, are_in_order, are_separate, has_room_for, is_sound,
-  is_stretch, is_well_counted, lead_up_to,
+import ./bunches { Bunch, Confirmed, Lines, are_consistent, are_in_order, are_separate, is_sound }
+import ./numbers { Boat, Reading }
+import ./outcomes {
+  could_go_as, crossed, either_is_right, ends_on, goes_by_bunches, holds_true_place, keeps_to,
+  true_score,
 }
-import ./numbers { Boat, Reading, are_distinct, is_right }
-import ./spans { Span, is_span, may_be_at, surely_has }
+import ./spans { may_be_at, surely_has }
 
 // If the boat finished, it was in a place from best to worst.
 pub data Placing { best: Int, worst: Int, surely_finished: Bool }
@@ -53,105 +54,12 @@ pub spec fn is_possible(placing: Placing?, boat_count: Int) -> Bool {
   if placing is some(found) { 1 <= found.best <= found.worst <= boat_count } else { true }
 }
 
-// Of the boats that were seen to cross, those that aren't racing take no place.
-pub spec fn finishers(seen: [Int], boat_count: Int) -> Int {
-  seen.count(boat => 0 <= boat < boat_count)
-}
-
-// How a race really went: the boats that crossed, in order, and those that were then disqualified.
-pub data TrueFinish { seen: List<Int>, disqualified: List<Boat> }
-
-pub spec fn TrueFinish.placed(self) -> [Int] {
-  @seen.filter(boat => not is_among(@disqualified, boat))
-}
-
-pub spec fn is_among(boats: [Boat], boat: Int) -> Bool {
-  any each in boats { each == boat }
-}
-
-// A boat scores its place, or one more than the number of entrants if it didn't finish.
-pub spec fn true_score(seen: [Int], boat: Int, boat_count: Int) -> Int {
-  if seen.find(boat) is some(at) { 1 + finishers(seen[..at], boat_count) } else { boat_count + 1 }
-}
-
-// If the boat was seen, its place is in the range. If it wasn't, it isn't said to have finished.
-pub spec fn holds_true_place(placing: Placing?, boat: Int, seen: [Int], boat_count: Int) -> Bool {
-  if seen.find(boat) is some(at) {
-    placing is some(found) and found.best <= 1 + finishers(seen[..at], boat_count) <= found.worst
-  } else {
-    not (placing is some(found) and found.surely_finished)
-  }
-}
-
-pub spec fn crossed(bunch: Bunch, seen: [Int]) -> Int { seen.count(boat => bunch.holds(boat)) }
-
-// The boat's place among the boats of its bunch, or none if it didn't finish.
-pub spec fn place_inside(bunch: Bunch, seen: [Int], boat: Int) -> Int? {
-  1 + crossed(bunch, seen[..try seen.find(boat)])
-}
-
-// The bunches crossed one after another, each in a way that it allows for.
-pub spec fn keeps_to(race: [Bunch], seen: [Int], boat_count: Size) -> Bool {
-  opaque
-  every at, bunch in race {
-    bunch.confirmed.size + bunch.fewest_extra
-        <= crossed(bunch, seen)
-        <= bunch.confirmed.size + bunch.most_extra
-      and every boat in 0..boat_count {
-        if bunch.holds(boat) {
-          placing = place_in_bunch(bunch, boat)
-          if place_inside(bunch, seen, boat) is some(place) {
-            placing.best <= place <= placing.worst
-              and true_score(seen, boat, boat_count)
-                == race[..at].sum(each => crossed(each, seen)) + place
-          } else {
-            not placing.surely_finished
-          }
-        }
-      }
-  }
-}
-
-// In each bunch, a boat that both lines have ahead of another did score better.
-pub spec fn keeps_order(race: [Bunch], seen: [Int], boat_count: Int) -> Bool {
-  opaque
-  every bunch in race {
-    every front in bunch.confirmed {
-      every back in bunch.confirmed {
-        if is_ahead(front, back) {
-          true_score(seen, front.boat, boat_count) < true_score(seen, back.boat, boat_count)
-        }
-      }
-    }
-  }
-}
-
-// Each boat's true place is in its range, and each bunch crossed in a way that it allows for.
-pub spec fn allows(race: Race, seen: [Int], boat_count: Int) -> Bool {
-  (every boat, placing in race.placings { holds_true_place(placing, boat, seen, boat_count) })
-    and keeps_to(race.bunches, seen, race.placings.size)
-    and keeps_order(race.bunches, seen, boat_count)
-}
-
-// The race allows for the boats that took a place, and a disqualified boat is enough for it to
-// count.
-pub spec fn is_true_of_race(race: Race, finish: TrueFinish, boat_count: Int) -> Bool {
-  allows(race, finish.placed(), boat_count)
-    and (finishers(finish.seen, boat_count) > 0)
-      == (race.disqualified.size > 0 or finishers(finish.placed(), boat_count) > 0)
-}
-
 // Each of the bunch's boats finished, and has just one place in it.
 pub spec fn is_decided(bunch: Bunch) -> Bool {
   bunch.fewest_extra == bunch.most_extra and every boat: Boat {
     placing = place_in_bunch(bunch, boat)
     if bunch.holds(boat) { placing.surely_finished and placing.best == placing.worst }
   }
-}
-
-pub spec fn either_is_right(lines: Lines, seen: [Int], boat_count: Int) -> Bool {
-  are_consistent(lines, boat_count)
-    and (is_right(lines.a, seen, boat_count) or is_right(lines.b, seen, boat_count))
 }
 
 // No boat is in two bunches, and only a boat that's in one has a range of places.
@@ -179,18 +87,6 @@ pub spec fn is_unruled(race: Race, boat_count: Int) -> Bool {
     and is_placed(race, boat_count)
     and race.disqualified.size == 0
     and every bunch in race.bunches { bunch.ruled_order is none }
-}
-
-// `seen` can be cut into one outcome for each bunch.
-pub spec fn goes_by_bunches(race: Race, seen: [Int], boat_count: Int) -> Bool {
-  opaque
-  are_distinct(seen)
-    and are_outcomes(
-      race.bunches,
-      ends_on(race.lines, race.bunches, seen, boat_count),
-      seen,
-      boat_count,
-    )
 }
 
 // Both boats are confirmed, and the leader is in an earlier bunch, or is ahead in the same one.
@@ -221,8 +117,8 @@ pub fn merge(lines: Lines, boat_count: Size) -> Race {
     }
   } by {
     if either_is_right(lines, seen, boat_count) {
-      right_line_has_outcomes(lines, result.bunches, seen, boat_count)
-      outcomes_add_up(
+      outcomes.right_line_has_outcomes(lines, result.bunches, seen, boat_count)
+      outcomes.outcomes_add_up(
         result.bunches,
         ends_on(lines, result.bunches, seen, boat_count),
         seen,
@@ -237,7 +133,7 @@ pub fn merge(lines: Lines, boat_count: Size) -> Race {
     if either_is_right(lines, seen, boat_count) { goes_by_bunches(result, seen, boat_count) }
   } by {
     if either_is_right(lines, seen, boat_count) {
-      right_line_has_outcomes(lines, result.bunches, seen, boat_count)
+      outcomes.right_line_has_outcomes(lines, result.bunches, seen, boat_count)
     }
   }
 
@@ -246,8 +142,8 @@ pub fn merge(lines: Lines, boat_count: Size) -> Race {
     if either_is_right(lines, seen, boat_count) { keeps_to(result.bunches, seen, boat_count) }
   } by {
     if either_is_right(lines, seen, boat_count) {
-      right_line_has_outcomes(lines, result.bunches, seen, boat_count)
-      outcomes_are_kept(
+      outcomes.right_line_has_outcomes(lines, result.bunches, seen, boat_count)
+      outcomes.outcomes_are_kept(
         result.bunches,
         ends_on(lines, result.bunches, seen, boat_count),
         seen,
@@ -284,7 +180,7 @@ pub fn Race.new(
   Race { lines, bunches: race, placings, disqualified }
 }
 
-fn place_in_race(race: [Bunch], boat: Boat) -> Placing? {
+pub fn place_in_race(race: [Bunch], boat: Boat) -> Placing? {
   at = try (race.find_where(bunch => bunch.confirms(boat))
     else race.find_where(bunch => bunch.doubtful.has(boat)))
   inside = place_in_bunch(race[at], boat)

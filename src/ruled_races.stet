@@ -5,10 +5,13 @@ part proofs/ruled_races
 
 import ./bunches { Bunch, are_separate, is_sound }
 import ./numbers { Boat, are_distinct }
+import ./outcomes {
+  TrueFinish, are_outcomes, ends_on, finishers, goes_by_bunches, holds_true_place, is_among,
+  is_outcome, is_true_of_race, start_of,
+}
 import ./places {
-  Placing, Race, TrueFinish, are_outcomes, are_sound, ends_on, finishers, goes_by_bunches,
-  holds_true_place, is_ahead, is_among, is_before, is_decided, is_outcome, is_placed, is_possible,
-  is_true_of_race, is_unruled, is_well_formed, place_in_bunch, start_of, stays_ahead, surely_beats,
+  Placing, Race, are_sound, is_ahead, is_before, is_decided, is_placed, is_possible, is_unruled,
+  is_well_formed, place_in_bunch, stays_ahead, surely_beats,
 }
 
 pub spec fn precedes_in<T: Exact>(order: [T], leader: T, follower: T) -> Bool {

@@ -5,7 +5,8 @@ part proofs/rulings
 import ./bunches { Bunch, are_separate, is_sound }
 import ./input { Disqualification, Entrant, Rulings, Settlement }
 import ./numbers { Boat }
-import ./places { Race, TrueFinish, is_ahead, is_among, is_unruled }
+import ./outcomes { TrueFinish, is_among }
+import ./places { Race, is_ahead, is_unruled }
 import ./ruled_races {
   bears_out, crossed_as, crosses_in, fits_sheets, follows_from, is_allowed, is_narrower,
   is_ruled_from,

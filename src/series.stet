@@ -3,7 +3,8 @@
 part proofs/series
 
 import ./numbers { Boat, every_boat }
-import ./places { Race, TrueFinish, finishers, is_possible, true_score }
+import ./outcomes { TrueFinish, finishers, true_score }
+import ./places { Race, is_possible }
 import ./ties { LastFinish, is_in_order, is_last_finish, wins_tie_break }
 
 // Of points or of ranks. Lower is better.

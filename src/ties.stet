@@ -4,7 +4,8 @@
 part proofs/ties
 
 import ./numbers { Boat }
-import ./places { Arrival, Placing, Race, TrueFinish, could_go_as, surely_beats, true_score }
+import ./outcomes { TrueFinish, could_go_as, true_score }
+import ./places { Arrival, Placing, Race, surely_beats }
 import ./series { true_points, true_scores }
 
 pub data Finish {

@@ -2,34 +2,6 @@
 
 part of places
 
-// The race is sound, and allows for these boats having taken a place, in this order.
-pub spec fn could_go_as(race: Race, seen: [Int], boat_count: Int) -> Bool {
-  is_well_formed(race, boat_count)
-    and (every placing in race.placings { is_possible(placing, boat_count) })
-    and allows(race, seen, boat_count)
-}
-
-pub proof fn outcomes_keep_order(race: [Bunch], ends: [Size], seen: [Int], boat_count: Size) {
-  require are_sound(race, boat_count),
-    are_outcomes(race, ends, seen, boat_count),
-    are_distinct(seen)
-  claim keeps_order(race, seen, boat_count)
-
-  prove every at, bunch in race {
-    every front in bunch.confirmed {
-      every back in bunch.confirmed {
-        if is_ahead(front, back) {
-          true_score(seen, front.boat, boat_count) < true_score(seen, back.boat, boat_count)
-        }
-      }
-    }
-  } by {
-    start = start_of(ends, at)
-    part = seen[start..ends[at]]
-    prove is_outcome(bunch, part, boat_count)
-  }
-}
-
 // A boat that takes a place scores better than one that doesn't, and no other scores the same.
 pub proof fn places_differ(race: Race, seen: [Int], boat_count: Size, boat: Boat, rival: Boat) {
   require could_go_as(race, seen, boat_count), boat < boat_count, rival < boat_count

@@ -156,7 +156,7 @@ proof fn series_is_true(races: [Race], scored: Series, truth: [TrueFinish], boat
   prove every at, race in races {
     if race.is_surely_sailed() { finishers(truth[at].seen, boat_count) > 0 }
   } by {
-    places.sure_race_has_finishers(race, truth[at], boat_count)
+    outcomes.sure_race_has_finishers(race, truth[at], boat_count)
   }
 
   prove every boat in 0..boat_count {

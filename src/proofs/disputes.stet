@@ -180,8 +180,8 @@ proof fn totals_are_decided(
         }
       } by {
         if race.is_surely_sailed() {
-          places.sure_race_has_finishers(race, one[at], boat_count)
-          places.sure_race_has_finishers(race, other[at], boat_count)
+          outcomes.sure_race_has_finishers(race, one[at], boat_count)
+          outcomes.sure_race_has_finishers(race, other[at], boat_count)
           score_is_decided(race, at, scored, boat, one[at].placed(), other[at].placed())
         } else {
           whole_race_is_decided(race, boat, one[at], other[at], boat_count)
@@ -245,8 +245,8 @@ proof fn whole_race_is_decided(
   prove every bunch in race.bunches { crossed(bunch, one) == crossed(bunch, other) }
 
   // On each day, the race was sailed just if some bunch had a finisher.
-  places.finishers_are_in_bunches(race, one, boat_count)
-  places.finishers_are_in_bunches(race, other, boat_count)
+  outcomes.finishers_are_in_bunches(race, one, boat_count)
+  outcomes.finishers_are_in_bunches(race, other, boat_count)
   if race.bunches.find_where(bunch => bunch.holds(boat)) is some(own) {
     prove race.bunches[..own].sum(bunch => crossed(bunch, one))
       == race.bunches[..own].sum(bunch => crossed(bunch, other))

@@ -137,19 +137,19 @@ pub proof fn ruled_race_is_true(after: Race, before: Race, finish: TrueFinish, b
   placed_ends = ends_without(seen, ends, after.disqualified)
   ruled_outcomes(after.bunches, before.bunches, ends, finish, boat_count)
   prove are_distinct(finish.placed())
-  places.outcomes_are_kept(after.bunches, placed_ends, finish.placed(), boat_count)
-  places.outcomes_keep_order(after.bunches, placed_ends, finish.placed(), boat_count)
+  outcomes.outcomes_are_kept(after.bunches, placed_ends, finish.placed(), boat_count)
+  outcomes.outcomes_keep_order(after.bunches, placed_ends, finish.placed(), boat_count)
   prove every boat, placing in after.placings {
     holds_true_place(placing, boat, finish.placed(), boat_count)
   } by {
-    places.outcomes_add_up(after.bunches, placed_ends, finish.placed(), boat_count, boat)
+    outcomes.outcomes_add_up(after.bunches, placed_ends, finish.placed(), boat_count, boat)
   }
 
   if after.disqualified.first() is some(boat) {
     prove not after.is_struck_out()
   } else {
     filter_all(seen, boat => not is_among(finish.disqualified, boat))
-    places.finishers_are_in_bunches(after, seen, boat_count)
+    outcomes.finishers_are_in_bunches(after, seen, boat_count)
   }
 }
 
@@ -173,13 +173,13 @@ proof fn part_is_as_ruled(
   bunch = race[at]
   start = start_of(ends, at)
   part = seen[start..ends[at]]
-  places.part_has_its_boats(race, ends, seen, boat_count, at)
+  outcomes.part_has_its_boats(race, ends, seen, boat_count, at)
   if bunch.is_disputed() {
     filter_none(seen[..start], boat => bunch.holds(boat))
     filter_none(seen[ends[at]..], boat => bunch.holds(boat))
     filter_same(part, boat => bunch.holds(boat), boat => 0 <= boat < boat_count)
   } else {
-    places.finishers_inside(bunch, part, boat_count)
+    outcomes.finishers_inside(bunch, part, boat_count)
   }
 }
 
@@ -347,7 +347,7 @@ proof fn order_narrows(after: Bunch, before: Bunch, order: [Boat], boat_count: S
     is_within(place_in_bunch(after, boat), place_in_bunch(before, boat))
   } by {
     ruled_place_is_exact(after, order, at)
-    places.finisher_is_in_range(before, part, at, boat_count, boat)
+    outcomes.finisher_is_in_range(before, part, at, boat_count, boat)
     prove finishers(part[..at], boat_count) == at
   }
 
@@ -357,7 +357,7 @@ proof fn order_narrows(after: Bunch, before: Bunch, order: [Boat], boat_count: S
     }
   } by {
     if before.holds(boat) and not order.has(boat) {
-      places.absentee_is_unsure(before, part, boat_count, boat)
+      outcomes.absentee_is_unsure(before, part, boat_count, boat)
     }
   }
 }
@@ -367,7 +367,7 @@ proof fn allowed_order_is_outcome(bunch: Bunch, order: [Boat], boat_count: Size)
   claim is_outcome(bunch, order.map(boat => Int(boat)), boat_count)
 
   part = order.map(boat => Int(boat))
-  places.finishers_split(bunch, part, boat_count)
+  outcomes.finishers_split(bunch, part, boat_count)
 }
 
 proof fn placing_narrows(after: Race, before: Race, boat_count: Size, boat: Boat) {

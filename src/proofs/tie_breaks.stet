@@ -223,7 +223,7 @@ proof fn race_order_is_decided(
   boat: Boat,
   rival: Boat,
 ) {
-  require places.could_go_as(race, one, boat_count), places.could_go_as(race, other, boat_count)
+  require outcomes.could_go_as(race, one, boat_count), outcomes.could_go_as(race, other, boat_count)
   require boat < boat_count, rival < boat_count, boat != rival
   require every bunch in race.bunches {
     if bunch.is_disputed() and could_reorder(bunch, rival_in(race, boat), rival_in(race, rival)) {
@@ -286,7 +286,7 @@ proof fn place_is_decided(
   at: Int,
   boat: Boat,
 ) {
-  require places.could_go_as(race, one, boat_count), places.could_go_as(race, other, boat_count)
+  require outcomes.could_go_as(race, one, boat_count), outcomes.could_go_as(race, other, boat_count)
   require 0 <= at < race.bunches.size, race.bunches[at].holds(boat), boat < boat_count
   require not race.bunches[at].is_disputed() or went_alike(race.bunches[at], one, other)
   claim one.has(boat) == other.has(boat)

@@ -1,7 +1,7 @@
 // Why a boat's true place is in its range, if either line is right. The bunches cut that line into
 // parts, each part is an outcome that its bunch allows for, and the places follow by adding up.
 
-part of places
+part of outcomes
 
 // These boats, in this order, are one way that the bunch could have crossed.
 pub spec fn is_outcome(bunch: Bunch, part: [Int], boat_count: Int) -> Bool {
@@ -50,7 +50,7 @@ pub spec fn ends_on(lines: Lines, race: [Bunch], seen: [Int], boat_count: Int) -
   }
 }
 
-proof fn right_line_has_outcomes(lines: Lines, race: [Bunch], seen: [Int], boat_count: Size) {
+pub proof fn right_line_has_outcomes(lines: Lines, race: [Bunch], seen: [Int], boat_count: Size) {
   require either_is_right(lines, seen, boat_count)
   require are_in_order(lines, race), are_separate(race)
   require lead_up_to(race, bunches.Cut { a: lines.a.size, b: lines.b.size })
@@ -385,5 +385,26 @@ pub proof fn finishers_are_in_bunches(race: Race, seen: [Int], boat_count: Size)
     prove race.placings[boat] is not none
     bunch = race.bunches.first_where(each => each.holds(boat)) else return
     prove crossed(bunch, seen) > 0
+  }
+}
+
+pub proof fn outcomes_keep_order(race: [Bunch], ends: [Size], seen: [Int], boat_count: Size) {
+  require are_sound(race, boat_count),
+    are_outcomes(race, ends, seen, boat_count),
+    are_distinct(seen)
+  claim keeps_order(race, seen, boat_count)
+
+  prove every at, bunch in race {
+    every front in bunch.confirmed {
+      every back in bunch.confirmed {
+        if is_ahead(front, back) {
+          true_score(seen, front.boat, boat_count) < true_score(seen, back.boat, boat_count)
+        }
+      }
+    }
+  } by {
+    start = start_of(ends, at)
+    part = seen[start..ends[at]]
+    prove is_outcome(bunch, part, boat_count)
   }
 }
