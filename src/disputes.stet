@@ -2,10 +2,11 @@
 
 part proofs/disputes, proofs/tie_breaks
 
+import ./arrivals { Arrival, arrival_in, surely_beats }
 import ./bunches { Bunch, is_sound }
 import ./numbers { Boat, every_boat }
 import ./outcomes { TrueFinish, crossed, is_true_of_race, keeps_to, place_inside, true_score }
-import ./places { Arrival, Race, is_well_formed, place_in_bunch, surely_beats }
+import ./places { Race, is_well_formed, place_in_bunch }
 import ./series {
   Points, Range, Series, are_possible, are_ranks, are_scores, are_within, true_points, net_total,
   takes_place, true_ranking, true_scores, true_totals,
@@ -276,7 +277,7 @@ fn rivals_in(race: Race, at: Size, contenders: [Boat], scored: Series) -> List<R
 
   contenders
     .filter(boat => scored.standings[boat].last.could_go_back_to(at))
-    .map(boat => Rival { boat, arrival: race.arrival(boat) })
+    .map(boat => Rival { boat, arrival: arrival_in(race, boat) })
 }
 
 // A tie-break counts even a dropped race, and may be needed once other disputes are settled.

@@ -1,13 +1,10 @@
 // Merges the two lines of a race into a range of places for each boat.
 
-part proofs/arrivals, proofs/places
+part proofs/places
 
 import ./bunches { Bunch, Confirmed, Lines, are_consistent, are_in_order, are_separate, is_sound }
 import ./numbers { Boat, Reading }
-import ./outcomes {
-  could_go_as, crossed, either_is_right, ends_on, goes_by_bunches, holds_true_place, keeps_to,
-  true_score,
-}
+import ./outcomes { either_is_right, ends_on, goes_by_bunches, holds_true_place, keeps_to }
 import ./spans { may_be_at, surely_has }
 
 // If the boat finished, it was in a place from best to worst.
@@ -207,29 +204,6 @@ pub fn place_in_bunch(bunch: Bunch, boat: Boat) -> Placing {
 
 pub fn is_ahead(leader: Confirmed, follower: Confirmed) -> Bool {
   leader.a.last < follower.a.first and leader.b.last < follower.b.first
-}
-
-// Where a boat crossed among a race's bunches, if it finished. This can put two boats in order even
-// if their ranges of places overlap.
-pub data Arrival { bunch: Size, confirmed: Confirmed?, surely_finished: Bool }
-
-// It's none for a boat that surely has no place.
-pub fn Race.arrival(self, boat: Boat) -> Arrival? {
-  at = try @bunches.find_where(bunch => bunch.has(boat))
-  Arrival {
-    bunch: at,
-    confirmed: @bunches[at].confirmed.first_where(each => each.boat == boat),
-    surely_finished: place_in_bunch(@bunches[at], boat).surely_finished,
-  }
-}
-
-// The leader scores better than the follower, however the race's disputes are settled.
-pub fn surely_beats(leader: Arrival?, follower: Arrival?) -> Bool {
-  front = leader else return false
-  if not front.surely_finished { return false }
-  back = follower else return true
-  if front.bunch != back.bunch { return front.bunch < back.bunch }
-  front.confirmed is some(one) and back.confirmed is some(other) and is_ahead(one, other)
 }
 
 // The confirmed boats that are neither surely ahead of nor surely behind some other.

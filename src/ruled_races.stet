@@ -3,6 +3,7 @@
 
 part proofs/ruled_races
 
+import ./arrivals { arrival_in, surely_beats }
 import ./bunches { Bunch, are_separate, is_sound }
 import ./numbers { Boat, are_distinct }
 import ./outcomes {
@@ -11,7 +12,7 @@ import ./outcomes {
 }
 import ./places {
   Placing, Race, are_sound, is_ahead, is_before, is_decided, is_placed, is_possible, is_unruled,
-  is_well_formed, place_in_bunch, stays_ahead, surely_beats,
+  is_well_formed, place_in_bunch, stays_ahead,
 }
 
 pub spec fn precedes_in<T: Exact>(order: [T], leader: T, follower: T) -> Bool {
@@ -99,7 +100,7 @@ pub spec fn keeps_ahead(race: Race, leader: Boat, follower: Boat) -> Bool {
     and (race.disqualified.has(leader)
       or race.disqualified.has(follower)
       or (stays_ahead(race.placings[leader], race.placings[follower])
-        and surely_beats(race.arrival(leader), race.arrival(follower))))
+        and surely_beats(arrival_in(race, leader), arrival_in(race, follower))))
 }
 
 // `after` allows for no place, and no failure to finish, that `before` didn't.
@@ -125,8 +126,8 @@ pub spec fn keeps_sure_wins(after: Race, before: Race) -> Bool {
   opaque
   every leader: Boat {
     every follower: Boat {
-      if surely_beats(before.arrival(leader), before.arrival(follower)) {
-        surely_beats(after.arrival(leader), after.arrival(follower))
+      if surely_beats(arrival_in(before, leader), arrival_in(before, follower)) {
+        surely_beats(arrival_in(after, leader), arrival_in(after, follower))
       }
     }
   }

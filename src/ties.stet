@@ -3,9 +3,10 @@
 
 part proofs/ties
 
+import ./arrivals { Arrival, arrival_in, surely_beats }
 import ./numbers { Boat }
 import ./outcomes { TrueFinish, could_go_as, true_score }
-import ./places { Arrival, Placing, Race, surely_beats }
+import ./places { Placing, Race }
 import ./series { true_points, true_scores }
 
 pub data Finish {
@@ -23,8 +24,8 @@ pub fn last_finish(races: [Race], boat: Boat) -> LastFinish {
   sure = races.find_last_where(race => race.placings[boat] is some(found) and found.surely_finished)
   possible = races.find_last_where(race => race.placings[boat] is not none)
   LastFinish {
-    sure: sure.map(at => Finish { race: at, arrival: races[at].arrival(boat) }),
-    possible: possible.map(at => Finish { race: at, arrival: races[at].arrival(boat) }),
+    sure: sure.map(at => Finish { race: at, arrival: arrival_in(races[at], boat) }),
+    possible: possible.map(at => Finish { race: at, arrival: arrival_in(races[at], boat) }),
   }
 }
 
@@ -66,5 +67,5 @@ pub spec fn is_last_finish(last: LastFinish, races: [Race], boat: Boat) -> Bool 
 }
 
 pub spec fn is_finish(finish: Finish, races: [Race], boat: Boat) -> Bool {
-  finish.race < races.size and finish.arrival == races[finish.race].arrival(boat)
+  finish.race < races.size and finish.arrival == arrival_in(races[finish.race], boat)
 }

@@ -1,6 +1,6 @@
 // Why two boats' arrivals tell which of them scored better in a race.
 
-part of places
+part of arrivals
 
 // A boat that takes a place scores better than one that doesn't, and no other scores the same.
 pub proof fn places_differ(race: Race, seen: [Int], boat_count: Size, boat: Boat, rival: Boat) {
@@ -14,7 +14,7 @@ pub proof fn places_differ(race: Race, seen: [Int], boat_count: Size, boat: Boat
 // What an arrival says of its boat is true.
 pub proof fn arrival_is_true(race: Race, seen: [Int], boat_count: Size, boat: Boat) {
   require could_go_as(race, seen, boat_count), boat < boat_count
-  claim match race.arrival(boat) {
+  claim match arrival_in(race, boat) {
     some(found) => found.bunch < race.bunches.size
       and (every at, bunch in race.bunches { bunch.holds(boat) == (at == found.bunch) })
       and if found.surely_finished { seen.has(boat) }
@@ -33,16 +33,16 @@ pub proof fn earlier_bunch_wins(
   follower: Boat,
 ) {
   require could_go_as(race, seen, boat_count), leader < boat_count, follower < boat_count
-  claim if race.arrival(leader) is some(front)
-      and race.arrival(follower) is some(back)
+  claim if arrival_in(race, leader) is some(front)
+      and arrival_in(race, follower) is some(back)
       and front.bunch < back.bunch
       and seen.has(leader) {
     true_score(seen, leader, boat_count) < true_score(seen, follower, boat_count)
   }
 
   places_differ(race, seen, boat_count, leader, follower)
-  front = race.arrival(leader) else return
-  back = race.arrival(follower) else return
+  front = arrival_in(race, leader) else return
+  back = arrival_in(race, follower) else return
   if front.bunch < back.bunch and seen.find(leader) is some(own) and seen.has(follower) {
     bunch = race.bunches[front.bunch]
     prove bunch.holds(leader) and race.bunches[back.bunch].holds(follower)
@@ -68,7 +68,7 @@ pub proof fn sure_win_is_true(
   follower: Boat,
 ) {
   require could_go_as(race, seen, boat_count), leader < boat_count, follower < boat_count
-  claim if surely_beats(race.arrival(leader), race.arrival(follower)) {
+  claim if surely_beats(arrival_in(race, leader), arrival_in(race, follower)) {
     true_score(seen, leader, boat_count) < true_score(seen, follower, boat_count)
   }
 
@@ -79,17 +79,18 @@ pub proof fn sure_win_is_true(
 // A boat is in at most one bunch, and is confirmed in it at most once.
 pub proof fn arrival_is_found(race: Race, boat_count: Size, at: Int, boat: Boat) {
   require are_sound(race.bunches, boat_count), 0 <= at < race.bunches.size
-  claim race.bunches[at].holds(boat) == (race.arrival(boat) is some(found) and found.bunch == at)
+  claim race.bunches[at].holds(boat)
+    == (arrival_in(race, boat) is some(found) and found.bunch == at)
   claim every each in race.bunches[at].confirmed {
     if each.boat == boat {
-      race.arrival(boat) is some(found) and found.confirmed == each
+      arrival_in(race, boat) is some(found) and found.confirmed == each
     }
   }
 }
 
 pub proof fn order_is_sure(race: Race, boat_count: Size, leader: Boat, follower: Boat) {
   require are_sound(race.bunches, boat_count), is_before(race.bunches, leader, follower)
-  claim surely_beats(race.arrival(leader), race.arrival(follower))
+  claim surely_beats(arrival_in(race, leader), arrival_in(race, follower))
 
   early = race.bunches.find_where(bunch => bunch.confirms(leader)) else return
   late = race.bunches.find_where(bunch => bunch.confirms(follower)) else return
@@ -101,10 +102,10 @@ pub proof fn order_is_sure(race: Race, boat_count: Size, leader: Boat, follower:
 pub proof fn arrival_is_placed(race: Race, boat_count: Size, boat: Boat) {
   require is_well_formed(race, boat_count), is_placed(race, boat_count), boat < boat_count
   claim match race.placings[boat] {
-    some(found) => race.arrival(boat) is some(arrival)
+    some(found) => arrival_in(race, boat) is some(arrival)
       and arrival.surely_finished == found.surely_finished
       and (race.is_surely_sailed() or not found.surely_finished)
-    none => race.arrival(boat) is none
+    none => arrival_in(race, boat) is none
   }
 
   at = race.bunches.find_where(bunch => bunch.has(boat)) else return

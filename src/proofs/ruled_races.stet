@@ -96,7 +96,7 @@ pub proof fn ruled_race_keeps_order(
     }
 
     places.order_is_scored(after.bunches, leader, follower)
-    places.order_is_sure(after, boat_count, leader, follower)
+    arrivals.order_is_sure(after, boat_count, leader, follower)
   }
 }
 
@@ -443,18 +443,20 @@ proof fn sure_wins_are_kept(after: Race, before: Race, boat_count: Size) {
 
   prove every leader: Boat {
     every follower: Boat {
-      if surely_beats(before.arrival(leader), before.arrival(follower)) {
-        surely_beats(after.arrival(leader), after.arrival(follower))
+      if surely_beats(arrival_in(before, leader), arrival_in(before, follower)) {
+        surely_beats(arrival_in(after, leader), arrival_in(after, follower))
       }
     }
   } by {
-    if before.arrival(leader) is some(front) {
-      places.arrival_is_found(after, boat_count, front.bunch, leader)
-      prove after.arrival(leader) is some(now) and now.bunch == front.bunch and now.surely_finished
-      if after.arrival(follower) is some(back) {
-        places.arrival_is_found(before, boat_count, back.bunch, follower)
-        places.arrival_is_found(after, boat_count, back.bunch, follower)
-        prove before.arrival(follower) is some(was) and was.bunch == back.bunch
+    if arrival_in(before, leader) is some(front) {
+      arrivals.arrival_is_found(after, boat_count, front.bunch, leader)
+      prove arrival_in(after, leader) is some(now)
+        and now.bunch == front.bunch
+        and now.surely_finished
+      if arrival_in(after, follower) is some(back) {
+        arrivals.arrival_is_found(before, boat_count, back.bunch, follower)
+        arrivals.arrival_is_found(after, boat_count, back.bunch, follower)
+        prove arrival_in(before, follower) is some(was) and was.bunch == back.bunch
         prove keeps_pairs(after.bunches[front.bunch], before.bunches[front.bunch])
       }
     }

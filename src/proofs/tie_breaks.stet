@@ -3,7 +3,9 @@
 
 part of disputes
 
-spec fn rival_in(race: Race, boat: Boat) -> Rival { Rival { boat, arrival: race.arrival(boat) } }
+spec fn rival_in(race: Race, boat: Boat) -> Rival {
+  Rival { boat, arrival: arrival_in(race, boat) }
+}
 
 // The boat contends for the place, and its tie-break could go back to this race.
 spec fn is_rival(scored: Series, boat: Boat, place: Int, at: Size) -> Bool {
@@ -179,7 +181,7 @@ proof fn tie_break_is_decided(
   if from > 0 {
     ties.points_follow_scores(one[from], boat_count, boat, rival)
     ties.placing_is_true(races[from], one[from].placed(), boat_count, boat)
-    places.places_differ(races[from], one[from].placed(), boat_count, boat, rival)
+    arrivals.places_differ(races[from], one[from].placed(), boat_count, boat, rival)
 
     // One of the two took a place there, which the other can't share.
     prove own_first[from] != rival_first[from]
@@ -238,27 +240,27 @@ proof fn race_order_is_decided(
     true_score(other, rival, boat_count),
   )
 
-  if surely_beats(race.arrival(boat), race.arrival(rival)) {
-    places.sure_win_is_true(race, one, boat_count, boat, rival)
-    places.sure_win_is_true(race, other, boat_count, boat, rival)
+  if surely_beats(arrival_in(race, boat), arrival_in(race, rival)) {
+    arrivals.sure_win_is_true(race, one, boat_count, boat, rival)
+    arrivals.sure_win_is_true(race, other, boat_count, boat, rival)
     return
   }
 
-  if surely_beats(race.arrival(rival), race.arrival(boat)) {
-    places.sure_win_is_true(race, one, boat_count, rival, boat)
-    places.sure_win_is_true(race, other, boat_count, rival, boat)
+  if surely_beats(arrival_in(race, rival), arrival_in(race, boat)) {
+    arrivals.sure_win_is_true(race, one, boat_count, rival, boat)
+    arrivals.sure_win_is_true(race, other, boat_count, rival, boat)
     return
   }
 
-  places.arrival_is_true(race, one, boat_count, boat)
-  places.arrival_is_true(race, one, boat_count, rival)
-  places.arrival_is_true(race, other, boat_count, boat)
-  places.places_differ(race, one, boat_count, boat, rival)
-  places.places_differ(race, one, boat_count, rival, boat)
-  places.places_differ(race, other, boat_count, boat, rival)
-  places.places_differ(race, other, boat_count, rival, boat)
-  if race.arrival(boat) is some(own)
-      and race.arrival(rival) is some(theirs)
+  arrivals.arrival_is_true(race, one, boat_count, boat)
+  arrivals.arrival_is_true(race, one, boat_count, rival)
+  arrivals.arrival_is_true(race, other, boat_count, boat)
+  arrivals.places_differ(race, one, boat_count, boat, rival)
+  arrivals.places_differ(race, one, boat_count, rival, boat)
+  arrivals.places_differ(race, other, boat_count, boat, rival)
+  arrivals.places_differ(race, other, boat_count, rival, boat)
+  if arrival_in(race, boat) is some(own)
+      and arrival_in(race, rival) is some(theirs)
       and own.bunch == theirs.bunch {
     bunch = race.bunches[own.bunch]
     prove could_reorder(bunch, rival_in(race, boat), rival_in(race, rival))
@@ -271,10 +273,10 @@ proof fn race_order_is_decided(
 
   prove one.has(rival) == other.has(rival)
 
-  places.earlier_bunch_wins(race, one, boat_count, boat, rival)
-  places.earlier_bunch_wins(race, one, boat_count, rival, boat)
-  places.earlier_bunch_wins(race, other, boat_count, boat, rival)
-  places.earlier_bunch_wins(race, other, boat_count, rival, boat)
+  arrivals.earlier_bunch_wins(race, one, boat_count, boat, rival)
+  arrivals.earlier_bunch_wins(race, one, boat_count, rival, boat)
+  arrivals.earlier_bunch_wins(race, other, boat_count, boat, rival)
+  arrivals.earlier_bunch_wins(race, other, boat_count, rival, boat)
 }
 
 // If a boat's bunch went alike, only the finishers of the bunches ahead can move it.

@@ -92,7 +92,7 @@ pub proof fn sure_tie_break_is_true(
   if own.beats(other) and own.sure is some(finish) {
     at = finish.race
     points_follow_scores(truth[at], boat_count, boat, rival)
-    places.sure_win_is_true(races[at], truth[at].placed(), boat_count, boat, rival)
+    arrivals.sure_win_is_true(races[at], truth[at].placed(), boat_count, boat, rival)
     better_race_wins(ours, theirs, at)
   }
 }
@@ -124,7 +124,7 @@ pub spec fn are_placed(races: [Race], boat_count: Int) -> Bool {
 // The boat surely beats its rival in this race, and the rival took no place in a later one.
 pub spec fn wins_at(races: [Race], at: Int, boat: Boat, rival: Boat) -> Bool {
   0 <= at < races.size
-    and surely_beats(races[at].arrival(boat), races[at].arrival(rival))
+    and surely_beats(arrival_in(races[at], boat), arrival_in(races[at], rival))
     and every later, race in races {
       later <= at or (rival < race.placings.size and race.placings[rival] is none)
     }
@@ -147,5 +147,5 @@ pub proof fn beats_just_if_wins(
     wins_at(races, at, boat, rival) and races[at].is_surely_sailed()
   }
 
-  if 0 <= at < races.size { places.arrival_is_placed(races[at], boat_count, boat) }
+  if 0 <= at < races.size { arrivals.arrival_is_placed(races[at], boat_count, boat) }
 }
