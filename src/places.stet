@@ -4,7 +4,7 @@ part proofs/places
 
 import ./bunches { Bunch, Confirmed, Lines, are_consistent, are_in_order, are_separate, is_sound }
 import ./numbers { Boat, Reading }
-import ./outcomes { either_is_right, ends_on, goes_by_bunches, holds_true_place, keeps_to }
+import ./outcomes { either_is_right, goes_by_bunches }
 import ./spans { may_be_at, surely_has }
 
 // If the boat finished, it was in a place from best to worst.
@@ -27,74 +27,7 @@ pub fn Race.is_struck_out(self) -> Bool {
   @bunches.all(bunch => bunch.ruled_order is some(order) and order.is_empty())
 }
 
-// Both boats are surely on the line, and nothing that could be the follower is before the leader.
-pub spec fn puts_ahead(line: [Reading], leader: Int, follower: Int) -> Bool {
-  surely_has(line, leader) and surely_has(line, follower) and every early in 0..line.size {
-    every late in 0..line.size {
-      if may_be_at(line, early, leader) and may_be_at(line, late, follower) { early < late }
-    }
-  }
-}
-
-// Both boats finished, and the leader has the better place both at best and at worst.
-pub spec fn stays_ahead(leader: Placing?, follower: Placing?) -> Bool {
-  leader is some(front)
-    and follower is some(back)
-    and front.surely_finished
-    and back.surely_finished
-    and front.best < back.best
-    and front.worst < back.worst
-}
-
-// The range isn't empty, and has only places that a fleet of this size has.
-pub spec fn is_possible(placing: Placing?, boat_count: Int) -> Bool {
-  if placing is some(found) { 1 <= found.best <= found.worst <= boat_count } else { true }
-}
-
-// Each of the bunch's boats finished, and has just one place in it.
-pub spec fn is_decided(bunch: Bunch) -> Bool {
-  bunch.fewest_extra == bunch.most_extra and every boat: Boat {
-    placing = place_in_bunch(bunch, boat)
-    if bunch.holds(boat) { placing.surely_finished and placing.best == placing.worst }
-  }
-}
-
-// No boat is in two bunches, and only a boat that's in one has a range of places.
-pub spec fn is_well_formed(race: Race, boat_count: Int) -> Bool {
-  race.placings.size == boat_count
-    and are_separate(race.bunches)
-    and (every bunch in race.bunches { is_sound(bunch, boat_count) })
-    and (every bunch in race.bunches { bunch.ruled_order is none or is_decided(bunch) })
-    and every boat, placing in race.placings {
-      placing is none or any bunch in race.bunches { bunch.holds(boat) }
-    }
-}
-
-// The ranges of places are those that the bunches give.
-pub spec fn is_placed(race: Race, boat_count: Int) -> Bool {
-  race.placings.size == boat_count and every boat, placing in race.placings {
-    placing == place_in_race(race.bunches, boat)
-      and (placing is not none) == any bunch in race.bunches { bunch.holds(boat) }
-  }
-}
-
-// The race is as the sheets alone have it.
-pub spec fn is_unruled(race: Race, boat_count: Int) -> Bool {
-  is_well_formed(race, boat_count)
-    and is_placed(race, boat_count)
-    and race.disqualified.size == 0
-    and every bunch in race.bunches { bunch.ruled_order is none }
-}
-
-// Both boats are confirmed, and the leader is in an earlier bunch, or is ahead in the same one.
-pub spec fn is_before(race: [Bunch], leader: Boat, follower: Boat) -> Bool {
-  early = race.find_where(bunch => bunch.confirms(leader)) else return false
-  late = race.find_where(bunch => bunch.confirms(follower)) else return false
-  front = race[early].confirmed.first_where(each => each.boat == leader) else return false
-  back = race[late].confirmed.first_where(each => each.boat == follower) else return false
-  early < late or (early == late and is_ahead(front, back))
-}
-
+// Gives the race as the two sheets alone have it.
 pub fn merge(lines: Lines, boat_count: Size) -> Race {
   claim result.lines == lines and result.placings.size == boat_count
   claim (result.bunches.size == 0) == (lines.a.size == 0 and lines.b.size == 0)
@@ -105,47 +38,14 @@ pub fn merge(lines: Lines, boat_count: Size) -> Race {
     if are_consistent(lines, boat_count) { places_are_possible(result.bunches, boat_count, boat) }
   }
 
-  // If either volunteer got the race right, every boat's true place is in its range.
-  claim every seen: [Int] {
-    every boat in 0..boat_count {
-      if either_is_right(lines, seen, boat_count) {
-        holds_true_place(result.placings[boat], boat, seen, boat_count)
-      }
-    }
-  } by {
-    if either_is_right(lines, seen, boat_count) {
-      outcomes.right_line_has_outcomes(lines, result.bunches, seen, boat_count)
-      outcomes.outcomes_add_up(
-        result.bunches,
-        ends_on(lines, result.bunches, seen, boat_count),
-        seen,
-        boat_count,
-        boat,
-      )
-    }
-  }
-
-  // Then that line also falls into an outcome for each bunch, which is what a ruling picks.
+  // If either volunteer got the race right, their line falls into an outcome for each bunch. From
+  // this, `ruled_race_is_true` proves that every boat's true place is in its range, whether or not
+  // the race has rulings.
   claim every seen: [Int] {
     if either_is_right(lines, seen, boat_count) { goes_by_bunches(result, seen, boat_count) }
   } by {
     if either_is_right(lines, seen, boat_count) {
       outcomes.right_line_has_outcomes(lines, result.bunches, seen, boat_count)
-    }
-  }
-
-  // Then the race also went as its bunches allow, so that each can be settled by itself.
-  claim every seen: [Int] {
-    if either_is_right(lines, seen, boat_count) { keeps_to(result.bunches, seen, boat_count) }
-  } by {
-    if either_is_right(lines, seen, boat_count) {
-      outcomes.right_line_has_outcomes(lines, result.bunches, seen, boat_count)
-      outcomes.outcomes_are_kept(
-        result.bunches,
-        ends_on(lines, result.bunches, seen, boat_count),
-        seen,
-        boat_count,
-      )
     }
   }
 
@@ -222,4 +122,74 @@ pub fn in_order(bunch: Bunch) -> List<Boat> {
     placing = place_in_bunch(bunch, boat)
     (placing.best, placing.worst)
   })
+}
+
+// What follows are the terms that the claims use.
+
+// Both boats are surely on the line, and nothing that could be the follower is before the leader.
+pub spec fn puts_ahead(line: [Reading], leader: Int, follower: Int) -> Bool {
+  surely_has(line, leader) and surely_has(line, follower) and every early in 0..line.size {
+    every late in 0..line.size {
+      if may_be_at(line, early, leader) and may_be_at(line, late, follower) { early < late }
+    }
+  }
+}
+
+// Both boats finished, and the leader has the better place both at best and at worst.
+pub spec fn stays_ahead(leader: Placing?, follower: Placing?) -> Bool {
+  leader is some(front)
+    and follower is some(back)
+    and front.surely_finished
+    and back.surely_finished
+    and front.best < back.best
+    and front.worst < back.worst
+}
+
+// Both boats are confirmed, and the leader is in an earlier bunch, or is ahead in the same one.
+pub spec fn is_before(race: [Bunch], leader: Boat, follower: Boat) -> Bool {
+  early = race.find_where(bunch => bunch.confirms(leader)) else return false
+  late = race.find_where(bunch => bunch.confirms(follower)) else return false
+  front = race[early].confirmed.first_where(each => each.boat == leader) else return false
+  back = race[late].confirmed.first_where(each => each.boat == follower) else return false
+  early < late or (early == late and is_ahead(front, back))
+}
+
+// The range isn't empty, and has only places that a fleet of this size has.
+pub spec fn is_possible(placing: Placing?, boat_count: Int) -> Bool {
+  if placing is some(found) { 1 <= found.best <= found.worst <= boat_count } else { true }
+}
+
+// Each of the bunch's boats finished, and has just one place in it.
+pub spec fn is_decided(bunch: Bunch) -> Bool {
+  bunch.fewest_extra == bunch.most_extra and every boat: Boat {
+    placing = place_in_bunch(bunch, boat)
+    if bunch.holds(boat) { placing.surely_finished and placing.best == placing.worst }
+  }
+}
+
+// No boat is in two bunches, and only a boat that's in one has a range of places.
+pub spec fn is_well_formed(race: Race, boat_count: Int) -> Bool {
+  race.placings.size == boat_count
+    and are_separate(race.bunches)
+    and (every bunch in race.bunches { is_sound(bunch, boat_count) })
+    and (every bunch in race.bunches { bunch.ruled_order is none or is_decided(bunch) })
+    and every boat, placing in race.placings {
+      placing is none or any bunch in race.bunches { bunch.holds(boat) }
+    }
+}
+
+// The ranges of places are those that the bunches give.
+pub spec fn is_placed(race: Race, boat_count: Int) -> Bool {
+  race.placings.size == boat_count and every boat, placing in race.placings {
+    placing == place_in_race(race.bunches, boat)
+      and (placing is not none) == any bunch in race.bunches { bunch.holds(boat) }
+  }
+}
+
+// The race is as the sheets alone have it.
+pub spec fn is_unruled(race: Race, boat_count: Int) -> Bool {
+  is_well_formed(race, boat_count)
+    and is_placed(race, boat_count)
+    and race.disqualified.size == 0
+    and every bunch in race.bunches { bunch.ruled_order is none }
 }

@@ -105,6 +105,8 @@ proof fn filter_keeps_order<T: Exact>(xs: [T], f: fn(T) -> Bool, one: T, other: 
   claim precedes_in(xs.filter(f), one, other) == precedes_in(xs, one, other)
 }
 
+// Every boat's true place is in its range. Each race of a day goes through this, even with no
+// rulings, when `after` is `before`.
 pub proof fn ruled_race_is_true(after: Race, before: Race, finish: TrueFinish, boat_count: Size) {
   require is_unruled(before, boat_count), follows_from(after, before, boat_count)
   require goes_by_bunches(before, finish.seen, boat_count), bears_out(finish.seen, after, before)

@@ -74,6 +74,10 @@ pub proof fn above_ranks_higher(standings: [Standing], leader: Int, follower: In
       and (if is_surely_above(back, other) { is_surely_above(front, other) })
       and not is_surely_above(front, front)
       and not is_surely_above(back, back)
+  } by {
+    // Between boats on the same total, that's because the tie-break is an order.
+    ties.beating_is_an_order(other.last, front.last, back.last)
+    ties.beating_is_an_order(front.last, back.last, other.last)
   }
 }
 
