@@ -37,7 +37,7 @@ test "an open number is in one bunch with each boat that it could be" {
   expect bunched("1 2 3 4", "1 ? 2", "1 ? 2") == "1 | (3 4)0-2 | 2"
 }
 
-test "open numbers that use up their choices confirm those boats" {
+test "open numbers that fill a group confirm its boats" {
   expect bunched("142 242 5", "42 42 5", "142 242 5") == "142 242 | 5"
   expect bunched("142 242 5", "42 42 42 5", "42 42 42 5") == "142 242 | 5"
   expect bunched("142 242 5", "42 42 5", "142 5") == "142 (242)0-1 | 5"

@@ -2,6 +2,7 @@
 
 part proofs/numbers
 
+import ./groups { are_chosen, count_inside, is_full, is_inside }
 import ./input { Entrant, Written }
 import ./spans { among_count, may_be_at, surely_has }
 
@@ -10,9 +11,11 @@ pub type Boat = Size
 
 pub type Reading =
   | boat(Boat)
-  | one_of(List<Boat>)  // The number fits each of these.
+  | one_of(SeveralBoats)  // The number fits each of these.
   // It fits nobody, so it's a stray or one of these boats that the line lacks.
   | unmatched(List<Boat>)
+
+pub type SeveralBoats = List<Boat> where it.size > 1
 
 // The boats that it could be.
 pub fn Reading.boats(self) -> List<Boat> {
@@ -20,14 +23,16 @@ pub fn Reading.boats(self) -> List<Boat> {
 
   match self {
     :boat(boat) => [boat]
-    :one_of(boats) | :unmatched(boats) => boats
+    :one_of(boats) => boats
+    :unmatched(boats) => boats
   }
 }
 
 pub spec fn Reading.could_be(self, boat: Int) -> Bool {
   match self {
     :boat(found) => found == boat
-    :one_of(boats) | :unmatched(boats) => any each in boats { each == boat }
+    :one_of(boats) => any each in boats { each == boat }
+    :unmatched(boats) => any each in boats { each == boat }
   }
 }
 
@@ -270,7 +275,7 @@ fn eliminate(fitting: [List<Boat>]) -> (List<List<Boat>>, List<List<Boat>>) {
     }
 
     // Groups come second, as the named boats decide how many are left for the open numbers.
-    more = used_up_groups(choices).filter(group => not used_up.has(group))
+    more = groups.used_up(choices).filter(group => not used_up.has(group))
     if more.is_empty() { return (choices, used_up) }
     used_up.append(more)
   }
@@ -359,7 +364,7 @@ fn without_taken(choices: [List<Boat>], used_up: [List<Boat>]) -> List<List<Boat
 
   taken = taken_boats(choices, used_up)
   choices.map(boats => {
-    is_taker = boats.size == 1 or used_up.any(group => is_open_within(boats, group))
+    is_taker = boats.size == 1 or used_up.any(group => is_inside(boats, group))
     if is_taker { boats } else { boats.filter(boat => not taken.has(boat)) }
   })
 }
@@ -373,28 +378,4 @@ fn taken_boats(choices: [List<Boat>], used_up: [List<Boat>]) -> Set<Boat> {
   }
 
   taken
-}
-
-// Two 42s use up 142 and 242. Three use up nothing, since one of them is a slip. A group that holds
-// a smaller full one waits for a later round, when that one's boats are gone from it.
-fn used_up_groups(choices: [List<Boat>]) -> List<List<Boat>> {
-  claim every group in result {
-    group.size > 1 and choices.has(group) and open_count(choices, group) == group.size
-  }
-
-  groups = Set.of(choices.filter(boats => boats.size > 1)).keys()
-  full = groups.filter(group => open_count(choices, group) >= group.size)
-  full.filter(group => {
-    open_count(choices, group) == group.size
-      and not full.any(inner => inner != group and is_open_within(inner, group))
-  })
-}
-
-// How many of the open numbers can only be boats of the group.
-fn open_count(choices: [List<Boat>], group: [Boat]) -> Size {
-  choices.count(boats => is_open_within(boats, group))
-}
-
-fn is_open_within(boats: [Boat], group: [Boat]) -> Bool {
-  boats.size > 1 and boats.all(boat => group.has(boat))
 }

@@ -2,6 +2,7 @@
 
 part proofs/spans
 
+import ./groups { is_inside }
 import ./numbers { Boat, Reading, are_distinct }
 
 // The first and last places on a line where a boat could be. The two differ if it was written down
@@ -21,7 +22,7 @@ pub spec fn may_be_at(line: [Reading], at: Int, boat: Int) -> Bool {
   0 <= at < line.size and line[at] is not :unmatched(_) and line[at].could_be(boat)
 }
 
-// A number is read as the boat, or there are enough numbers to use up an open one's choices.
+// A number is read as the boat, or the boat is in a full group.
 pub spec fn surely_has(line: [Reading], boat: Int) -> Bool {
   is_on(line, boat) or any reading in line {
     reading is :one_of(boats) and reading.could_be(boat) and among_count(line, boats) >= boats.size
@@ -58,55 +59,28 @@ pub fn find(line: [Reading], boat_count: Size) -> List<Span?> {
     if found is some(span) { is_span(line, boat, span) } else { not surely_has(line, boat) }
   }
 
-  groups = full_groups(line)
-  List.filled_by(boat_count, boat => find_boat(line, groups, boat))
+  choices = line.map(reading => if reading is :unmatched(_) { [] } else { reading.boats() })
+  prove are_choices(choices, line)
+
+  // The smallest groups come first, since they say the most about where their boats are.
+  full = groups.full(choices).sorted_by(group => group.size)
+  prove are_full_groups(full, line) by { counts_agree(line, choices) }
+  List.filled_by(boat_count, boat => find_boat(line, choices, full, boat))
 }
 
-fn find_boat(line: [Reading], groups: [List<Boat>], boat: Boat) -> Span? {
-  proved require are_full_groups(groups, line)
+fn find_boat(line: [Reading], choices: [List<Boat>], full: [List<Boat>], boat: Boat) -> Span? {
+  proved require are_choices(choices, line), are_full_groups(full, line)
   claim if result is some(span) { is_span(line, boat, span) } else { not surely_has(line, boat) }
 
-  span_in(line, groups.first_where(group => group.has(boat)) else [boat], boat)
-}
-
-// Two 42s must be 142 and 242 if no other boat ends that way, though neither says which it is. The
-// smallest such groups come first, since they say the most about where their boats are.
-fn full_groups(line: [Reading]) -> List<List<Boat>> {
-  claim are_full_groups(result, line)
-
-  choices = line.filter(reading => reading is :one_of(_)).map(reading => reading.boats())
-  Set.of(choices).keys().filter(group => is_full(line, group)).sorted_by(group => group.size)
-}
-
-// There are enough numbers that must be in the group to use up all of its boats.
-fn is_full(line: [Reading], group: [Boat]) -> Bool {
-  claim result == (among_count(line, group) >= group.size)
-
-  line.count(reading => is_among(reading, group)) >= group.size
-}
-
-fn is_among(reading: Reading, group: [Boat]) -> Bool {
-  claim result == must_be_in(reading, group)
-
-  match reading {
-    :boat(boat) => group.has(boat)
-    :one_of(boats) => boats.all(boat => group.has(boat))
-    :unmatched(_) => false
-  }
+  group = full.first_where(each => each.has(boat)) else [boat]
+  span = span_in(choices, group, boat) else return none
+  proof full_group_pins(line, choices, group, boat, span)
+  span
 }
 
 // The first and last of the group's numbers that could be the boat.
-fn span_in(line: [Reading], group: [Boat], boat: Boat) -> Span? {
-  proved require group.has(boat), group.size == 1 or among_count(line, group) >= group.size
-  claim if result is some(span) {
-    is_span(line, boat, span)
-  } else {
-    every reading in line { not (must_be_in(reading, group) and reading.could_be(boat)) }
-  } by {
-    if result is some(span) { full_group_pins(line, group, boat, span) }
-  }
-
-  first = try line.find_where(reading => is_among(reading, group) and reading.boats().has(boat))
-  last = try line.find_last_where(reading => is_among(reading, group) and reading.boats().has(boat))
+fn span_in(choices: [List<Boat>], group: [Boat], boat: Boat) -> Span? {
+  first = try choices.find_where(boats => boats.has(boat) and is_inside(boats, group))
+  last = try choices.find_last_where(boats => boats.has(boat) and is_inside(boats, group))
   Span { first, last }
 }

@@ -3,11 +3,11 @@
 part of numbers
 
 // Each group is an open number's choices, and has a number for each of its boats.
-spec fn are_used_up(groups: [List<Boat>], choices: [List<Boat>]) -> Bool {
-  every group in groups {
+spec fn are_used_up(used_up: [List<Boat>], choices: [List<Boat>]) -> Bool {
+  every group in used_up {
     group.size > 1
       and choices.has(group)
-      and open_count(choices, group) >= group.size
+      and is_full(choices, group)
       and every boat in group { not is_placed(choices, boat) }
   }
 }
@@ -15,7 +15,7 @@ spec fn are_used_up(groups: [List<Boat>], choices: [List<Boat>]) -> Bool {
 spec fn is_round(before: [List<Boat>], after: [List<Boat>], used_up: [List<Boat>]) -> Bool {
   after.size == before.size and every at, boats in before {
     after[at].size <= boats.size
-      and if boats.size == 1 or any group in used_up { is_open_within(boats, group) } {
+      and if boats.size == 1 or any group in used_up { is_inside(boats, group) } {
         after[at] == boats
       } else {
         (every boat in after[at] { boats.has(boat) and not is_taken(before, used_up, boat) })
@@ -29,36 +29,19 @@ proof fn groups_stay_used_up(before: [List<Boat>], after: [List<Boat>], used_up:
   require is_round(before, after, used_up), are_used_up(used_up, before)
   claim are_used_up(used_up, after)
 
-  prove every group in used_up { open_count(before, group) <= open_count(after, group) }
-}
-
-// Each open number's boat is among its choices, and no boat crossed twice.
-spec fn fits_open(choices: [List<Boat>], seen: [Int]) -> Bool {
-  seen.size == choices.size and are_distinct(seen) and every at, boats in choices {
-    boats.size <= 1 or any boat in boats { boat == seen[at] }
-  }
+  prove every group in used_up { count_inside(before, group) <= count_inside(after, group) }
 }
 
 // A group's numbers are different boats of the group, so they leave none for any other number.
 proof fn groups_are_seen(choices: [List<Boat>], used_up: [List<Boat>], seen: [Int]) {
-  require are_used_up(used_up, choices), fits_open(choices, seen)
+  require are_used_up(used_up, choices), are_chosen(seen, choices)
   claim every group in used_up {
     every at in 0..seen.size {
-      if any boat in group { boat == seen[at] } { is_open_within(choices[at], group) }
+      if any boat in group { boat == seen[at] } { is_inside(choices[at], group) }
     }
   } by {
-    group_is_seen(choices, group, seen)
+    groups.full_group_is_seen(choices, group, seen)
   }
-}
-
-proof fn group_is_seen(choices: [List<Boat>], group: [Boat], seen: [Int]) {
-  require open_count(choices, group) >= group.size, fits_open(choices, seen)
-  claim every boat in group {
-    any at in 0..seen.size { is_open_within(choices[at], group) and seen[at] == boat }
-  }
-
-  places = range_list(0, choices.size).filter(at => is_open_within(choices[at], group))
-  pigeonhole(places, at => seen.get(at) else 0, group.map(each => Int(each)))
 }
 
 proof fn taken_boats_are_on_line(

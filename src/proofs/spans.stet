@@ -2,6 +2,7 @@
 
 part of spans
 
+// The claims count on readings, apart from `groups.is_inside` and the rest of the code they check.
 spec fn must_be_in(reading: Reading, group: [Boat]) -> Bool {
   match reading {
     :boat(boat) => group.has(boat)
@@ -14,17 +15,42 @@ pub spec fn among_count(line: [Reading], group: [Boat]) -> Int {
   line.count(reading => must_be_in(reading, group))
 }
 
-spec fn are_full_groups(groups: [List<Boat>], line: [Reading]) -> Bool {
-  (every group in groups {
+spec fn are_full_groups(full: [List<Boat>], line: [Reading]) -> Bool {
+  (every group in full {
     among_count(line, group) >= group.size
       and any reading in line { reading is :one_of(boats) and boats == group }
   })
     and every reading in line {
-      if reading is :one_of(boats) and among_count(line, boats) >= boats.size { groups.has(boats) }
+      if reading is :one_of(boats) and among_count(line, boats) >= boats.size { full.has(boats) }
     }
 }
 
-proof fn full_group_pins(line: [Reading], group: [Boat], boat: Boat, span: Span) {
+// `choices` is the same line, in the form that the module `groups` takes.
+spec fn are_choices(choices: [List<Boat>], line: [Reading]) -> Bool {
+  choices.size == line.size and every at, reading in line {
+    match reading {
+      :boat(boat) => choices[at].size == 1 and choices[at][0] == boat
+      :one_of(boats) => choices[at] == boats
+      :unmatched(_) => choices[at].size == 0
+    }
+  }
+}
+
+proof fn counts_agree(line: [Reading], choices: [List<Boat>]) {
+  require are_choices(choices, line)
+  claim every group: [Boat] {
+    groups.count_inside(choices, group) == among_count(line, group)
+  }
+}
+
+proof fn full_group_pins(
+  line: [Reading],
+  choices: [List<Boat>],
+  group: [Boat],
+  boat: Boat,
+  span: Span,
+) {
+  require are_choices(choices, line)
   require group.has(boat), group.size == 1 or among_count(line, group) >= group.size
   require span.first < line.size, must_be_in(line[span.first], group)
   require every at, reading in line {
@@ -38,16 +64,7 @@ proof fn full_group_pins(line: [Reading], group: [Boat], boat: Boat, span: Span)
       any at in 0..seen.size { must_be_in(line[at], group) and seen[at] == boat }
     }
   } by {
-    if is_choice(line, seen) { every_boat_is_taken(line, group, boat, seen) }
+    counts_agree(line, choices)
+    if is_choice(line, seen) { groups.full_group_is_seen(choices, group, seen) }
   }
-}
-
-// The group's numbers are different boats of the group, and there are too many to leave one out.
-proof fn every_boat_is_taken(line: [Reading], group: [Boat], boat: Boat, seen: [Int]) {
-  require group.has(boat), among_count(line, group) >= group.size, is_choice(line, seen)
-  claim any at in 0..seen.size { must_be_in(line[at], group) and seen[at] == boat }
-
-  places = range_list(0, line.size).filter(at => must_be_in(line[at], group))
-  prove places.size == among_count(line, group)
-  pigeonhole(places, at => seen.get(at) else 0, group.map(each => Int(each)))
 }
