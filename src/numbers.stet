@@ -168,7 +168,7 @@ pub fn read_line(line: [Written], entrants: [Entrant]) -> List<Reading> {
 
   fitting = line.map(written => fitting_boats(written, entrants))
   prove every at in 0..line.size { are_fitting(fitting[at], line[at], entrants) }
-  (choices, used_up) = eliminate(fitting)
+  Narrowed { choices, used_up } = eliminate(fitting)
   readings = to_readings(choices, used_up, entrants.size)
   prove every seen: [Int] {
     if could_have_seen(line, entrants, seen) { is_right(readings, seen, entrants.size) }
@@ -237,23 +237,29 @@ fn to_reading(choices: [Boat], lacking: [Boat]) -> Reading {
   }
 }
 
+data Narrowed {
+  choices: List<List<Boat>>,  // For each number, the boats that it could still be.
+  used_up: List<List<Boat>>,  // The groups of boats that open numbers have used up.
+}
+
 // A boat finishes once, so one that some number has to be is no choice for the numbers that have
 // others. Nor is a group of boats that open numbers use up. Each round treats all the numbers
-// alike, so that none wins a boat by being written first. Gives the choices that are left, and the
-// groups.
-fn eliminate(fitting: [List<Boat>]) -> (List<List<Boat>>, List<List<Boat>>) {
-  claim is_narrowed(fitting, result.0, result.1) and are_alike(fitting, result.0)
-  claim are_used_up(result.1, result.0)
-  claim every boats in result.0 {
-    boats.size == 1 or every boat in boats { not is_placed(result.0, boat) }
+// alike, so that none wins a boat by being written first.
+fn eliminate(fitting: [List<Boat>]) -> Narrowed {
+  claim is_narrowed(fitting, result.choices, result.used_up) and are_alike(fitting, result.choices)
+  claim are_used_up(result.used_up, result.choices)
+  claim every boats in result.choices {
+    boats.size == 1 or every boat in boats { not is_placed(result.choices, boat) }
   }
 
   claim every at, boats in fitting {
-    if boats.size == 1 { result.0[at] == boats }
+    if boats.size == 1 { result.choices[at] == boats }
   }
 
   claim every seen: [Int] {
-    if are_distinct(seen) and allows(fitting, fitting, seen) { allows(fitting, result.0, seen) }
+    if are_distinct(seen) and allows(fitting, fitting, seen) {
+      allows(fitting, result.choices, seen)
+    }
   }
 
   var choices = copy fitting, used_up = List<List<Boat>>()
@@ -276,7 +282,7 @@ fn eliminate(fitting: [List<Boat>]) -> (List<List<Boat>>, List<List<Boat>>) {
 
     // Groups come second, as the named boats decide how many are left for the open numbers.
     more = groups.used_up(choices).filter(group => not used_up.has(group))
-    if more.is_empty() { return (choices, used_up) }
+    if more.is_empty() { return Narrowed { choices, used_up } }
     used_up.append(more)
   }
 }
