@@ -51,9 +51,9 @@ pub spec fn place_inside(bunch: Bunch, seen: [Int], boat: Int) -> Int? {
 }
 
 // The bunches crossed one after another, each in a way that it allows for.
-pub spec fn keeps_to(race: [Bunch], seen: [Int], boat_count: Size) -> Bool {
+pub spec fn keeps_to(bunches: [Bunch], seen: [Int], boat_count: Size) -> Bool {
   opaque
-  every at, bunch in race {
+  every at, bunch in bunches {
     bunch.confirmed.size + bunch.fewest_extra
         <= crossed(bunch, seen)
         <= bunch.confirmed.size + bunch.most_extra
@@ -63,7 +63,7 @@ pub spec fn keeps_to(race: [Bunch], seen: [Int], boat_count: Size) -> Bool {
           if place_inside(bunch, seen, boat) is some(place) {
             placing.best <= place <= placing.worst
               and true_score(seen, boat, boat_count)
-                == race[..at].sum(each => crossed(each, seen)) + place
+                == bunches[..at].sum(each => crossed(each, seen)) + place
           } else {
             not placing.surely_finished
           }
@@ -73,9 +73,9 @@ pub spec fn keeps_to(race: [Bunch], seen: [Int], boat_count: Size) -> Bool {
 }
 
 // In each bunch, a boat that both lines have ahead of another did score better.
-pub spec fn keeps_order(race: [Bunch], seen: [Int], boat_count: Int) -> Bool {
+pub spec fn keeps_order(bunches: [Bunch], seen: [Int], boat_count: Int) -> Bool {
   opaque
-  every bunch in race {
+  every bunch in bunches {
     every front in bunch.confirmed {
       every back in bunch.confirmed {
         if is_ahead(front, back) {

@@ -66,25 +66,27 @@ pub fn merge(lines: Lines, boat_count: Size) -> Race {
 
 pub fn Race.new(
   lines: Lines,
-  take race: List<Bunch>,
+  take bunches: List<Bunch>,
   disqualified: [Boat],
   boat_count: Size,
 ) -> Race {
-  claim result.lines == lines and result.bunches == old race and result.disqualified == disqualified
+  claim result.lines == lines
+    and result.bunches == old bunches
+    and result.disqualified == disqualified
   claim is_placed(result, boat_count)
 
-  placings = List.filled_by(boat_count, boat => place_in_race(race, boat))
-  Race { lines, bunches: race, placings, disqualified }
+  placings = List.filled_by(boat_count, boat => place_in_race(bunches, boat))
+  Race { lines, bunches, placings, disqualified }
 }
 
-pub fn place_in_race(race: [Bunch], boat: Boat) -> Placing? {
-  at = try (race.find_where(bunch => bunch.confirms(boat))
-    else race.find_where(bunch => bunch.doubtful.has(boat)))
-  inside = place_in_bunch(race[at], boat)
+pub fn place_in_race(bunches: [Bunch], boat: Boat) -> Placing? {
+  at = try (bunches.find_where(bunch => bunch.confirms(boat))
+    else bunches.find_where(bunch => bunch.doubtful.has(boat)))
+  inside = place_in_bunch(bunches[at], boat)
   Placing {
     ..inside,
-    best: race[..at].sum(bunch => bunch.fewest_finishers()) + inside.best,
-    worst: race[..at].sum(bunch => bunch.most_finishers()) + inside.worst,
+    best: bunches[..at].sum(bunch => bunch.fewest_finishers()) + inside.best,
+    worst: bunches[..at].sum(bunch => bunch.most_finishers()) + inside.worst,
   }
 }
 
@@ -146,11 +148,11 @@ pub spec fn stays_ahead(leader: Placing?, follower: Placing?) -> Bool {
 }
 
 // Both boats are confirmed, and the leader is in an earlier bunch, or is ahead in the same one.
-pub spec fn is_before(race: [Bunch], leader: Boat, follower: Boat) -> Bool {
-  early = race.find_where(bunch => bunch.confirms(leader)) else return false
-  late = race.find_where(bunch => bunch.confirms(follower)) else return false
-  front = race[early].confirmed.first_where(each => each.boat == leader) else return false
-  back = race[late].confirmed.first_where(each => each.boat == follower) else return false
+pub spec fn is_before(bunches: [Bunch], leader: Boat, follower: Boat) -> Bool {
+  early = bunches.find_where(bunch => bunch.confirms(leader)) else return false
+  late = bunches.find_where(bunch => bunch.confirms(follower)) else return false
+  front = bunches[early].confirmed.first_where(each => each.boat == leader) else return false
+  back = bunches[late].confirmed.first_where(each => each.boat == follower) else return false
   early < late or (early == late and is_ahead(front, back))
 }
 

@@ -54,10 +54,10 @@ pub proof fn earlier_bunch_wins(
   }
 }
 
-proof fn more_cross_ahead(race: [Bunch], seen: [Int], early: Int, late: Int) {
-  require 0 <= early < late <= race.size
-  claim race[..early].sum(each => crossed(each, seen)) + crossed(race[early], seen)
-    <= race[..late].sum(each => crossed(each, seen))
+proof fn more_cross_ahead(bunches: [Bunch], seen: [Int], early: Int, late: Int) {
+  require 0 <= early < late <= bunches.size
+  claim bunches[..early].sum(each => crossed(each, seen)) + crossed(bunches[early], seen)
+    <= bunches[..late].sum(each => crossed(each, seen))
 }
 
 pub proof fn sure_win_is_true(

@@ -30,11 +30,13 @@ spec fn is_doubtful(bunch: Bunch, boat: Int) -> Bool {
 }
 
 // Cutting `seen` at these ends gives an outcome for each bunch.
-pub spec fn are_outcomes(race: [Bunch], ends: [Size], seen: [Int], boat_count: Int) -> Bool {
-  ends.size == race.size and start_of(ends, race.size) == seen.size and every at, bunch in race {
-    start_of(ends, at) <= ends[at] <= seen.size
-      and is_outcome(bunch, seen[start_of(ends, at)..ends[at]], boat_count)
-  }
+pub spec fn are_outcomes(bunches: [Bunch], ends: [Size], seen: [Int], boat_count: Int) -> Bool {
+  ends.size == bunches.size
+    and start_of(ends, bunches.size) == seen.size
+    and every at, bunch in bunches {
+      start_of(ends, at) <= ends[at] <= seen.size
+        and is_outcome(bunch, seen[start_of(ends, at)..ends[at]], boat_count)
+    }
 }
 
 pub spec fn start_of(ends: [Size], at: Int) -> Int {
@@ -42,32 +44,37 @@ pub spec fn start_of(ends: [Size], at: Int) -> Int {
 }
 
 // Where each bunch ends on the line that's right.
-pub spec fn ends_on(lines: Lines, race: [Bunch], seen: [Int], boat_count: Int) -> [Size] {
+pub spec fn ends_on(lines: Lines, bunches: [Bunch], seen: [Int], boat_count: Int) -> [Size] {
   if is_right(lines.a, seen, boat_count) {
-    race.map(bunch => bunch.end.a)
+    bunches.map(bunch => bunch.end.a)
   } else {
-    race.map(bunch => bunch.end.b)
+    bunches.map(bunch => bunch.end.b)
   }
 }
 
-pub proof fn right_line_has_outcomes(lines: Lines, race: [Bunch], seen: [Int], boat_count: Size) {
+pub proof fn right_line_has_outcomes(
+  lines: Lines,
+  bunches: [Bunch],
+  seen: [Int],
+  boat_count: Size,
+) {
   require either_is_right(lines, seen, boat_count)
-  require are_in_order(lines, race), are_separate(race)
-  require lead_up_to(race, bunches.Cut { a: lines.a.size, b: lines.b.size })
-  require every bunch in race {
+  require are_in_order(lines, bunches), are_separate(bunches)
+  require lead_up_to(bunches, bunches.Cut { a: lines.a.size, b: lines.b.size })
+  require every bunch in bunches {
     is_stretch(lines, bunch) and is_well_counted(lines, bunch, boat_count)
   }
 
-  claim are_outcomes(race, ends_on(lines, race, seen, boat_count), seen, boat_count)
+  claim are_outcomes(bunches, ends_on(lines, bunches, seen, boat_count), seen, boat_count)
 
   if is_right(lines.a, seen, boat_count) {
-    prove every bunch in race {
+    prove every bunch in bunches {
       is_outcome(bunch, seen[bunch.start.a..bunch.end.a], boat_count)
     } by {
       part_is_outcome(bunch, lines.a, bunch.start.a, bunch.end.a, each => each.a, seen, boat_count)
     }
   } else {
-    prove every bunch in race {
+    prove every bunch in bunches {
       is_outcome(bunch, seen[bunch.start.b..bunch.end.b], boat_count)
     } by {
       part_is_outcome(bunch, lines.b, bunch.start.b, bunch.end.b, each => each.b, seen, boat_count)
@@ -142,64 +149,64 @@ proof fn extras_have_room(bunch: Bunch, readings: [Reading], part: [Int], boat_c
 }
 
 pub proof fn outcomes_add_up(
-  race: [Bunch],
+  bunches: [Bunch],
   ends: [Size],
   seen: [Int],
   boat_count: Size,
   boat: Boat,
 ) {
-  require are_sound(race, boat_count), are_outcomes(race, ends, seen, boat_count)
+  require are_sound(bunches, boat_count), are_outcomes(bunches, ends, seen, boat_count)
   require are_distinct(seen), boat < boat_count
-  claim holds_true_place(place_in_race(race, boat), boat, seen, boat_count)
+  claim holds_true_place(place_in_race(bunches, boat), boat, seen, boat_count)
 
   if seen.find(boat) is some(position) {
     at = ends.find_where(end => end > position) else return
     part = seen[start_of(ends, at)..ends[at]]
-    finisher_is_in_range(race[at], part, position - start_of(ends, at), boat_count, boat)
-    prove every other, bunch in race { other == at or not bunch.holds(boat) }
-    prove (race.find_where(bunch => bunch.confirms(boat))
-        else race.find_where(bunch => bunch.doubtful.has(boat)))
+    finisher_is_in_range(bunches[at], part, position - start_of(ends, at), boat_count, boat)
+    prove every other, bunch in bunches { other == at or not bunch.holds(boat) }
+    prove (bunches.find_where(bunch => bunch.confirms(boat))
+        else bunches.find_where(bunch => bunch.doubtful.has(boat)))
       == at
-    finishers_ahead(race, ends, seen, boat_count, at)
+    finishers_ahead(bunches, ends, seen, boat_count, at)
     prove seen[..position] == seen[..start_of(ends, at)] + part[..position - start_of(ends, at)]
   } else {
-    at = (race.find_where(bunch => bunch.confirms(boat))
-        else race.find_where(bunch => bunch.doubtful.has(boat)))
+    at = (bunches.find_where(bunch => bunch.confirms(boat))
+        else bunches.find_where(bunch => bunch.doubtful.has(boat)))
       else return
-    absentee_is_unsure(race[at], seen[start_of(ends, at)..ends[at]], boat_count, boat)
+    absentee_is_unsure(bunches[at], seen[start_of(ends, at)..ends[at]], boat_count, boat)
   }
 }
 
-pub proof fn outcomes_are_kept(race: [Bunch], ends: [Size], seen: [Int], boat_count: Size) {
-  require are_sound(race, boat_count),
-    are_outcomes(race, ends, seen, boat_count),
+pub proof fn outcomes_are_kept(bunches: [Bunch], ends: [Size], seen: [Int], boat_count: Size) {
+  require are_sound(bunches, boat_count),
+    are_outcomes(bunches, ends, seen, boat_count),
     are_distinct(seen)
-  claim keeps_to(race, seen, boat_count)
+  claim keeps_to(bunches, seen, boat_count)
 
-  prove every at, bunch in race {
+  prove every at, bunch in bunches {
     bunch.confirmed.size + bunch.fewest_extra
       <= crossed(bunch, seen)
       <= bunch.confirmed.size + bunch.most_extra
   } by {
-    part_has_its_boats(race, ends, seen, boat_count, at)
+    part_has_its_boats(bunches, ends, seen, boat_count, at)
     finishers_inside(bunch, seen[start_of(ends, at)..ends[at]], boat_count)
   }
 
-  prove every at, bunch in race {
+  prove every at, bunch in bunches {
     every boat in 0..boat_count {
       if bunch.holds(boat) {
         placing = place_in_bunch(bunch, boat)
         if place_inside(bunch, seen, boat) is some(place) {
           placing.best <= place <= placing.worst
             and true_score(seen, boat, boat_count)
-              == race[..at].sum(each => crossed(each, seen)) + place
+              == bunches[..at].sum(each => crossed(each, seen)) + place
         } else {
           not placing.surely_finished
         }
       }
     }
   } by {
-    part_has_its_boats(race, ends, seen, boat_count, at)
+    part_has_its_boats(bunches, ends, seen, boat_count, at)
     start = start_of(ends, at)
     part = seen[start..ends[at]]
     if seen.find(boat) is some(position) {
@@ -211,7 +218,7 @@ pub proof fn outcomes_are_kept(race: [Bunch], ends: [Size], seen: [Int], boat_co
       )
       prove crossed(bunch, seen[..start]) == 0
       finisher_is_in_range(bunch, part, position - start, boat_count, boat)
-      crossed_ahead(race, ends, seen, boat_count, at)
+      crossed_ahead(bunches, ends, seen, boat_count, at)
     } else {
       absentee_is_unsure(bunch, part, boat_count, boat)
     }
@@ -220,61 +227,62 @@ pub proof fn outcomes_are_kept(race: [Bunch], ends: [Size], seen: [Int], boat_co
 
 // A bunch's boats are just the entrants in its own part.
 pub proof fn part_has_its_boats(
-  race: [Bunch],
+  bunches: [Bunch],
   ends: [Size],
   seen: [Int],
   boat_count: Size,
   at: Int,
 ) {
-  require are_sound(race, boat_count),
-    are_outcomes(race, ends, seen, boat_count),
-    0 <= at < race.size
+  require are_sound(bunches, boat_count),
+    are_outcomes(bunches, ends, seen, boat_count),
+    0 <= at < bunches.size
   claim every position, boat in seen {
-    race[at].holds(boat) == (0 <= boat < boat_count and start_of(ends, at) <= position < ends[at])
+    bunches[at].holds(boat)
+      == (0 <= boat < boat_count and start_of(ends, at) <= position < ends[at])
   }
 
-  claim crossed(race[at], seen) == finishers(seen[start_of(ends, at)..ends[at]], boat_count)
+  claim crossed(bunches[at], seen) == finishers(seen[start_of(ends, at)..ends[at]], boat_count)
 
   start = start_of(ends, at)
   prove every position, boat in seen {
-    race[at].holds(boat) == (0 <= boat < boat_count and start <= position < ends[at])
+    bunches[at].holds(boat) == (0 <= boat < boat_count and start <= position < ends[at])
   } by {
     if start <= position < ends[at] {
       prove seen[start..ends[at]][position - start] == boat
     } else if ends.find_where(end => end > position) is some(other) {
       prove seen[start_of(ends, other)..ends[other]][position - start_of(ends, other)] == boat
-      prove if 0 <= boat < boat_count { race[other].holds(boat) }
+      prove if 0 <= boat < boat_count { bunches[other].holds(boat) }
     }
   }
 
   prove seen == seen[..start] + seen[start..ends[at]] + seen[ends[at]..]
-  prove crossed(race[at], seen[..start]) == 0 and crossed(race[at], seen[ends[at]..]) == 0
+  prove crossed(bunches[at], seen[..start]) == 0 and crossed(bunches[at], seen[ends[at]..]) == 0
 }
 
-proof fn crossed_ahead(race: [Bunch], ends: [Size], seen: [Int], boat_count: Size, at: Int) {
-  require are_sound(race, boat_count),
-    are_outcomes(race, ends, seen, boat_count),
-    0 <= at <= race.size
-  claim race[..at].sum(bunch => crossed(bunch, seen))
+proof fn crossed_ahead(bunches: [Bunch], ends: [Size], seen: [Int], boat_count: Size, at: Int) {
+  require are_sound(bunches, boat_count),
+    are_outcomes(bunches, ends, seen, boat_count),
+    0 <= at <= bunches.size
+  claim bunches[..at].sum(bunch => crossed(bunch, seen))
     == finishers(seen[..start_of(ends, at)], boat_count)
 
   if at > 0 {
-    crossed_ahead(race, ends, seen, boat_count, at - 1)
-    part_has_its_boats(race, ends, seen, boat_count, at - 1)
+    crossed_ahead(bunches, ends, seen, boat_count, at - 1)
+    part_has_its_boats(bunches, ends, seen, boat_count, at - 1)
   }
 }
 
-proof fn finishers_ahead(race: [Bunch], ends: [Size], seen: [Int], boat_count: Size, at: Int) {
-  require are_outcomes(race, ends, seen, boat_count), 0 <= at <= race.size
-  require every bunch in race { is_sound(bunch, boat_count) }
-  claim race[..at].sum(bunch => bunch.fewest_finishers())
+proof fn finishers_ahead(bunches: [Bunch], ends: [Size], seen: [Int], boat_count: Size, at: Int) {
+  require are_outcomes(bunches, ends, seen, boat_count), 0 <= at <= bunches.size
+  require every bunch in bunches { is_sound(bunch, boat_count) }
+  claim bunches[..at].sum(bunch => bunch.fewest_finishers())
     <= finishers(seen[..start_of(ends, at)], boat_count)
   claim finishers(seen[..start_of(ends, at)], boat_count)
-    <= race[..at].sum(bunch => bunch.most_finishers())
+    <= bunches[..at].sum(bunch => bunch.most_finishers())
 
   if at > 0 {
-    finishers_ahead(race, ends, seen, boat_count, at - 1)
-    finishers_inside(race[at - 1], seen[start_of(ends, at - 1)..start_of(ends, at)], boat_count)
+    finishers_ahead(bunches, ends, seen, boat_count, at - 1)
+    finishers_inside(bunches[at - 1], seen[start_of(ends, at - 1)..start_of(ends, at)], boat_count)
   }
 }
 
@@ -388,13 +396,13 @@ pub proof fn finishers_are_in_bunches(race: Race, seen: [Int], boat_count: Size)
   }
 }
 
-pub proof fn outcomes_keep_order(race: [Bunch], ends: [Size], seen: [Int], boat_count: Size) {
-  require are_sound(race, boat_count),
-    are_outcomes(race, ends, seen, boat_count),
+pub proof fn outcomes_keep_order(bunches: [Bunch], ends: [Size], seen: [Int], boat_count: Size) {
+  require are_sound(bunches, boat_count),
+    are_outcomes(bunches, ends, seen, boat_count),
     are_distinct(seen)
-  claim keeps_order(race, seen, boat_count)
+  claim keeps_order(bunches, seen, boat_count)
 
-  prove every at, bunch in race {
+  prove every at, bunch in bunches {
     every front in bunch.confirmed {
       every back in bunch.confirmed {
         if is_ahead(front, back) {

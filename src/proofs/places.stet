@@ -2,37 +2,37 @@
 
 part of places
 
-proof fn agreed_order_is_kept(lines: Lines, race: [Bunch], leader: Boat, follower: Boat) {
-  require are_in_order(lines, race)
+proof fn agreed_order_is_kept(lines: Lines, bunches: [Bunch], leader: Boat, follower: Boat) {
+  require are_in_order(lines, bunches)
   require puts_ahead(lines.a, leader, follower), puts_ahead(lines.b, leader, follower)
-  require any bunch in race { bunch.confirms(leader) }
-  require any bunch in race { bunch.confirms(follower) }
-  claim is_before(race, leader, follower)
-  claim stays_ahead(place_in_race(race, leader), place_in_race(race, follower))
+  require any bunch in bunches { bunch.confirms(leader) }
+  require any bunch in bunches { bunch.confirms(follower) }
+  claim is_before(bunches, leader, follower)
+  claim stays_ahead(place_in_race(bunches, leader), place_in_race(bunches, follower))
 
-  early = race.find_where(bunch => bunch.confirms(leader)) else return
-  late = race.find_where(bunch => bunch.confirms(follower)) else return
-  front = race[early].confirmed.first_where(each => each.boat == leader) else return
-  back = race[late].confirmed.first_where(each => each.boat == follower) else return
+  early = bunches.find_where(bunch => bunch.confirms(leader)) else return
+  late = bunches.find_where(bunch => bunch.confirms(follower)) else return
+  front = bunches[early].confirmed.first_where(each => each.boat == leader) else return
+  back = bunches[late].confirmed.first_where(each => each.boat == follower) else return
   prove is_ahead(front, back)
   prove early <= late
-  order_is_scored(race, leader, follower)
+  order_is_scored(bunches, leader, follower)
 }
 
-pub proof fn order_is_scored(race: [Bunch], leader: Boat, follower: Boat) {
-  require is_before(race, leader, follower)
-  claim stays_ahead(place_in_race(race, leader), place_in_race(race, follower))
+pub proof fn order_is_scored(bunches: [Bunch], leader: Boat, follower: Boat) {
+  require is_before(bunches, leader, follower)
+  claim stays_ahead(place_in_race(bunches, leader), place_in_race(bunches, follower))
 
-  early = race.find_where(bunch => bunch.confirms(leader)) else return
-  late = race.find_where(bunch => bunch.confirms(follower)) else return
-  front = race[early].confirmed.first_where(each => each.boat == leader) else return
-  back = race[late].confirmed.first_where(each => each.boat == follower) else return
+  early = bunches.find_where(bunch => bunch.confirms(leader)) else return
+  late = bunches.find_where(bunch => bunch.confirms(follower)) else return
+  front = bunches[early].confirmed.first_where(each => each.boat == leader) else return
+  back = bunches[late].confirmed.first_where(each => each.boat == follower) else return
   if early == late {
-    order_inside(race[early].confirmed, front, back)
+    order_inside(bunches[early].confirmed, front, back)
   } else {
-    stays_inside(race[early].confirmed, front)
-    stays_inside(race[late].confirmed, back)
-    later_bunch_is_behind(race, early, late)
+    stays_inside(bunches[early].confirmed, front)
+    stays_inside(bunches[late].confirmed, back)
+    later_bunch_is_behind(bunches, early, late)
   }
 }
 
@@ -49,32 +49,32 @@ proof fn stays_inside(boats: [Confirmed], this: Confirmed) {
   claim boats.count(other => is_ahead(this, other)) < boats.size
 }
 
-proof fn later_bunch_is_behind(race: [Bunch], early: Int, late: Int) {
-  require 0 <= early < late < race.size
-  claim race[..early].sum(bunch => bunch.fewest_finishers()) + race[early].fewest_finishers()
-    <= race[..late].sum(bunch => bunch.fewest_finishers())
-  claim race[..early].sum(bunch => bunch.most_finishers()) + race[early].most_finishers()
-    <= race[..late].sum(bunch => bunch.most_finishers())
+proof fn later_bunch_is_behind(bunches: [Bunch], early: Int, late: Int) {
+  require 0 <= early < late < bunches.size
+  claim bunches[..early].sum(bunch => bunch.fewest_finishers()) + bunches[early].fewest_finishers()
+    <= bunches[..late].sum(bunch => bunch.fewest_finishers())
+  claim bunches[..early].sum(bunch => bunch.most_finishers()) + bunches[early].most_finishers()
+    <= bunches[..late].sum(bunch => bunch.most_finishers())
 }
 
-pub spec fn are_sound(race: [Bunch], boat_count: Int) -> Bool {
-  are_separate(race) and every bunch in race { is_sound(bunch, boat_count) }
+pub spec fn are_sound(bunches: [Bunch], boat_count: Int) -> Bool {
+  are_separate(bunches) and every bunch in bunches { is_sound(bunch, boat_count) }
 }
 
-pub proof fn places_are_possible(race: [Bunch], boat_count: Size, boat: Boat) {
-  require are_sound(race, boat_count)
-  claim is_possible(place_in_race(race, boat), boat_count)
+pub proof fn places_are_possible(bunches: [Bunch], boat_count: Size, boat: Boat) {
+  require are_sound(bunches, boat_count)
+  claim is_possible(place_in_race(bunches, boat), boat_count)
 
-  at = (race.find_where(bunch => bunch.confirms(boat))
-      else race.find_where(bunch => bunch.doubtful.has(boat)))
+  at = (bunches.find_where(bunch => bunch.confirms(boat))
+      else bunches.find_where(bunch => bunch.doubtful.has(boat)))
     else return
-  bunch = race[at]
+  bunch = bunches[at]
   if bunch.confirmed.first_where(each => each.boat == boat) is some(this) {
     ahead_or_behind(bunch.confirmed, this)
   }
 
-  sum_le(race[..at], each => each.fewest_finishers(), each => each.most_finishers())
-  finishers_are_entrants(race, boat_count)
+  sum_le(bunches[..at], each => each.fewest_finishers(), each => each.most_finishers())
+  finishers_are_entrants(bunches, boat_count)
 }
 
 // No boat is both ahead of this one and behind it, and it's neither of those itself.
@@ -86,30 +86,30 @@ proof fn ahead_or_behind(boats: [Confirmed], this: Confirmed) {
 }
 
 // The bunches can't have more finishers than there are boats, since no boat is in two.
-proof fn finishers_are_entrants(race: [Bunch], boat_count: Size) {
-  require are_sound(race, boat_count)
-  claim race.sum(each => each.most_finishers()) <= boat_count
+proof fn finishers_are_entrants(bunches: [Bunch], boat_count: Size) {
+  require are_sound(bunches, boat_count)
+  claim bunches.sum(each => each.most_finishers()) <= boat_count
 
-  held_boats_differ(race, boat_count)
-  pigeonhole_in_range(held_boats(race), boat => boat, 0, boat_count)
+  held_boats_differ(bunches, boat_count)
+  pigeonhole_in_range(held_boats(bunches), boat => boat, 0, boat_count)
 }
 
-spec fn held_boats(race: [Bunch]) -> [Boat] {
-  last = race.last() else return []
-  held_boats(race[..race.size - 1]) + last.confirmed.map(each => each.boat) + last.doubtful
+spec fn held_boats(bunches: [Bunch]) -> [Boat] {
+  last = bunches.last() else return []
+  held_boats(bunches[..bunches.size - 1]) + last.confirmed.map(each => each.boat) + last.doubtful
 }
 
-proof fn held_boats_differ(race: [Bunch], boat_count: Size) {
-  require are_sound(race, boat_count)
-  claim held_boats(race).all_distinct(boat => boat)
-  claim every boat in held_boats(race) {
-    boat < boat_count and any bunch in race { bunch.holds(boat) }
+proof fn held_boats_differ(bunches: [Bunch], boat_count: Size) {
+  require are_sound(bunches, boat_count)
+  claim held_boats(bunches).all_distinct(boat => boat)
+  claim every boat in held_boats(bunches) {
+    boat < boat_count and any bunch in bunches { bunch.holds(boat) }
   }
 
-  claim race.sum(each => each.most_finishers()) <= held_boats(race).size
+  claim bunches.sum(each => each.most_finishers()) <= held_boats(bunches).size
 
-  last = race.last() else return
-  earlier = race[..race.size - 1]
+  last = bunches.last() else return
+  earlier = bunches[..bunches.size - 1]
   held_boats_differ(earlier, boat_count)
   prove every boat in held_boats(earlier) { not last.holds(boat) }
 }

@@ -157,25 +157,25 @@ pub proof fn ruled_race_is_true(after: Race, before: Race, finish: TrueFinish, b
 
 // The entrants in a ruled bunch's part of the line are just its order.
 proof fn part_is_as_ruled(
-  race: [Bunch],
+  bunches: [Bunch],
   ends: [Size],
   seen: [Int],
   boat_count: Size,
   at: Int,
   order: [Boat],
 ) {
-  require are_sound(race, boat_count),
-    are_outcomes(race, ends, seen, boat_count),
-    0 <= at < race.size
-  require race[at].ruled_order is none, is_allowed(race[at], order)
-  require not race[at].is_disputed() or crossed_as(race[at], order, seen)
+  require are_sound(bunches, boat_count),
+    are_outcomes(bunches, ends, seen, boat_count),
+    0 <= at < bunches.size
+  require bunches[at].ruled_order is none, is_allowed(bunches[at], order)
+  require not bunches[at].is_disputed() or crossed_as(bunches[at], order, seen)
   claim seen[start_of(ends, at)..ends[at]].filter(boat => 0 <= boat < boat_count)
     == order.map(boat => Int(boat))
 
-  bunch = race[at]
+  bunch = bunches[at]
   start = start_of(ends, at)
   part = seen[start..ends[at]]
-  outcomes.part_has_its_boats(race, ends, seen, boat_count, at)
+  outcomes.part_has_its_boats(bunches, ends, seen, boat_count, at)
   if bunch.is_disputed() {
     filter_none(seen[..start], boat => bunch.holds(boat))
     filter_none(seen[ends[at]..], boat => bunch.holds(boat))
