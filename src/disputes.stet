@@ -17,7 +17,7 @@ import ./ties { LastFinish, wins_tie_break }
 pub data Stake { boat: Boat, points: Int }
 
 pub data Dispute {
-  race: Size,  // A position in the list of races.
+  race_index: Size,  // A position in the list of races.
   bunch: Bunch,
   places: Range,
   stakes: List<Stake>,     // Only for boats whose prize is in doubt.
@@ -48,9 +48,13 @@ pub spec fn agree_on(
 ) -> Bool {
   every dispute in disputes {
     if not dispute.can_wait() and dispute.prizes.has(place) {
-      dispute.race < one.size
-        and dispute.race < other.size
-        and went_alike(dispute.bunch, one[dispute.race].placed(), other[dispute.race].placed())
+      dispute.race_index < one.size
+        and dispute.race_index < other.size
+        and went_alike(
+          dispute.bunch,
+          one[dispute.race_index].placed(),
+          other[dispute.race_index].placed(),
+        )
     }
   }
 }
@@ -215,7 +219,7 @@ fn dispute_over(
   rivals: [Rival],
   scored: Series,
 ) -> Dispute {
-  claim result.race == at and result.bunch == bunch and result.stakes == stakes
+  claim result.race_index == at and result.bunch == bunch and result.stakes == stakes
   claim every stake in stakes {
     every place in 1..=scored.prizes.size {
       if contends_for(scored, stake.boat, place) { result.prizes.has(place) }
@@ -226,23 +230,23 @@ fn dispute_over(
 
   tie_breaks = tie_breaks_in(bunch, rivals, scored)
   prizes = prizes_in_reach(stakes, tie_breaks, scored)
-  Dispute { race: at, bunch, places: span, stakes, tie_breaks, prizes }
+  Dispute { race_index: at, bunch, places: span, stakes, tie_breaks, prizes }
 }
 
 // The most that one race can move a boat's total.
-fn swing(points: [Points], race: Size) -> Int {
-  claim if can_move_total(points, race) { result > 0 }
+fn swing(points: [Points], race_index: Size) -> Int {
+  claim if can_move_total(points, race_index) { result > 0 }
 
-  own = points[race]
-  ceiling = most_counted(points, race)
+  own = points[race_index]
+  ceiling = most_counted(points, race_index)
   min(own.worst, ceiling) - min(own.best, ceiling)
 }
 
 // Points above the worst that a boat could have in another race don't count, since this race would
 // then be dropped.
-fn most_counted(points: [Points], race: Size) -> Int {
-  others = points[..race] + points[race + 1..]
-  others.map(each => each.worst).max() else points[race].worst
+fn most_counted(points: [Points], race_index: Size) -> Int {
+  others = points[..race_index] + points[race_index + 1..]
+  others.map(each => each.worst).max() else points[race_index].worst
 }
 
 // A bunch moves its own boats, and also those behind it if its number of finishers is in doubt.

@@ -10,7 +10,7 @@ fn ranked(lines: [Str], prize_count: Size) -> List<Text> {
   find(races, series.score(races, 4, prize_count)).map(dispute => {
     stakes = dispute.stakes.map(stake => " {stake.boat}:{stake.points}").join("")
     tie_breaks = if dispute.tie_breaks.is_empty() { "" } else { " tie {dispute.tie_breaks}" }
-    "R{dispute.race + 1}@{dispute.places.best} {dispute.prizes}{stakes}{tie_breaks}"
+    "R{dispute.race_index + 1}@{dispute.places.best} {dispute.prizes}{stakes}{tie_breaks}"
   })
 }
 
@@ -74,12 +74,12 @@ fn outcomes_of(bunch: Bunch) -> List<List<Boat>> {
   })
 }
 
-data Choice { race: Size, bunch: Bunch, outcomes: List<List<Boat>> }
+data Choice { race_index: Size, bunch: Bunch, outcomes: List<List<Boat>> }
 
 // Each boat's prize, or 0. Boats that tie share the higher one.
 fn prizes_for(choices: [Choice], picks: [Size], race_count: Size, prize_count: Size) -> List<Int> {
   var orders = List.filled(race_count, List<Boat>())
-  for at, choice in choices { orders[choice.race].extend(choice.outcomes[picks[at]]) }
+  for at, choice in choices { orders[choice.race_index].extend(choice.outcomes[picks[at]]) }
 
   // Each boat's total, and then its scores from the last race back.
   keys = List.filled_by(4, boat => {
@@ -107,7 +107,7 @@ fn check_against_model(lines: [Str], prize_count: Size) {
   var choices = List<Choice>()
   for at, race in races {
     for bunch in race.bunches {
-      choices.push(Choice { race: at, bunch, outcomes: outcomes_of(bunch) })
+      choices.push(Choice { race_index: at, bunch, outcomes: outcomes_of(bunch) })
     }
   }
 
@@ -127,7 +127,7 @@ fn check_against_model(lines: [Str], prize_count: Size) {
     for at, choice in choices {
       if picks[at] == 0 { continue }
       dispute = disputes.first_where(
-        each => each.race == choice.race and each.bunch == choice.bunch
+        each => each.race_index == choice.race_index and each.bunch == choice.bunch
       ) else panic("a bunch with several outcomes is a dispute")
       other = prizes_for(choices, picks[..at] + [0] + picks[at + 1..], races.size, prize_count)
       for boat in 0..4 {

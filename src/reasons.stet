@@ -15,9 +15,9 @@ pub fn Excerpt.as_typed(self) -> Text {
 }
 
 // What each of the two sheets has for a bunch.
-pub fn excerpts(day: Day, race: Size, bunch: Bunch) -> List<Excerpt> {
-  number = day.race_numbers[race]
-  lines = day.races[race].lines
+pub fn excerpts(day: Day, race_index: Size, bunch: Bunch) -> List<Excerpt> {
+  number = day.race_numbers[race_index]
+  lines = day.races[race_index].lines
   [
     Excerpt {
       sheet: day.a.name,
@@ -32,14 +32,14 @@ pub fn excerpts(day: Day, race: Size, bunch: Bunch) -> List<Excerpt> {
   ]
 }
 
-pub fn for_dispute(day: Day, race: Size, bunch: Bunch) -> List<Text> {
+pub fn for_dispute(day: Day, race_index: Size, bunch: Bunch) -> List<Text> {
   var reasons = List<Text>()
   unordered = places.unordered_boats(bunch)
   if not unordered.is_empty() {
     reasons.push("The order of {sails(day, unordered, "and")} isn't agreed.")
   }
 
-  for excerpt in excerpts(day, race, bunch) {
+  for excerpt in excerpts(day, race_index, bunch) {
     lone = bunch.doubtful.filter(boat => excerpt.readings.has(:boat(boat)))
     if not lone.is_empty() {
       reasons.push("Only {excerpt.sheet} names {sails(day, lone, "and")}.")
@@ -54,12 +54,12 @@ pub fn for_dispute(day: Day, race: Size, bunch: Bunch) -> List<Text> {
 
   if bunch.fewest_extra < bunch.most_extra {
     counts = wording.range(bunch.fewest_finishers(), bunch.most_finishers())
-    is_last = day.races[race].bunches.last()?.end == bunch.end
+    is_last = day.races[race_index].bunches.last()?.end == bunch.end
     effect = if is_last { "" } else { ", so the places behind are in doubt too" }
     reasons.push("{counts} boats finished here{effect}.")
   }
 
-  if not day.races[race].is_surely_sailed() {
+  if not day.races[race_index].is_surely_sailed() {
     reasons.push("If none did, the race wasn't sailed, and the series is scored without it.")
   }
 

@@ -99,16 +99,16 @@ fn numbered(day: Day, found: [Dispute], first_number: Int) -> Text {
 
 fn dispute_heading(day: Day, dispute: Dispute) -> Text {
   noun = if dispute.places.is_exact() { "place" } else { "places" }
-  heading = "Race {day.race_numbers[dispute.race]}, {noun} {range_text(dispute.places)}"
+  heading = "Race {day.race_numbers[dispute.race_index]}, {noun} {range_text(dispute.places)}"
   if dispute.can_wait() { return heading }
   "{heading}: could change {listed(dispute.prizes.map(place => ordinal(place)), "or")} prize"
 }
 
 fn dispute_details(day: Day, dispute: Dispute) -> List<Text> {
-  rows: List<List<Text>> = reasons.excerpts(day, dispute.race, dispute.bunch)
+  rows: List<List<Text>> = reasons.excerpts(day, dispute.race_index, dispute.bunch)
     .map(excerpt => ["{excerpt.sheet}:", excerpt.as_typed()])
   var lines: List<Text> = unicode.format_table(rows, []).lines().map(line => "{line}")
-  lines.append(reasons.for_dispute(day, dispute.race, dispute.bunch))
+  lines.append(reasons.for_dispute(day, dispute.race_index, dispute.bunch))
 
   if not dispute.stakes.is_empty() {
     stakes = dispute.stakes.map(stake => {

@@ -14,7 +14,7 @@ test "any two sheets give a report, in which each dispute has a reason" (heats: 
   expect write(day).contains("SETTLE THESE FIRST") == has_open_prize
 
   for dispute in day.disputes {
-    expect not reasons.for_dispute(day, dispute.race, dispute.bunch).is_empty()
+    expect not reasons.for_dispute(day, dispute.race_index, dispute.bunch).is_empty()
   }
 }
 

@@ -10,7 +10,7 @@ import ./places { Placing, Race }
 import ./series { true_points, true_scores }
 
 pub data Finish {
-  race: Size,  // A position in the list of races.
+  race_index: Size,  // A position in the list of races.
   arrival: Arrival?,
 }
 
@@ -24,8 +24,8 @@ pub fn last_finish(races: [Race], boat: Boat) -> LastFinish {
   sure = races.find_last_where(race => race.placings[boat] is some(found) and found.surely_finished)
   possible = races.find_last_where(race => race.placings[boat] is not none)
   LastFinish {
-    sure: sure.map(at => Finish { race: at, arrival: arrival_in(races[at], boat) }),
-    possible: possible.map(at => Finish { race: at, arrival: arrival_in(races[at], boat) }),
+    sure: sure.map(at => Finish { race_index: at, arrival: arrival_in(races[at], boat) }),
+    possible: possible.map(at => Finish { race_index: at, arrival: arrival_in(races[at], boat) }),
   }
 }
 
@@ -33,12 +33,13 @@ pub fn last_finish(races: [Race], boat: Boat) -> LastFinish {
 pub fn LastFinish.beats(self, rival: LastFinish) -> Bool {
   own = @sure else return false
   other = rival.possible else return true
-  own.race > other.race or (own.race == other.race and surely_beats(own.arrival, other.arrival))
+  own.race_index > other.race_index
+    or (own.race_index == other.race_index and surely_beats(own.arrival, other.arrival))
 }
 
 // A tie-break can't go back past a race in which either boat took a place.
-pub fn LastFinish.could_go_back_to(self, race: Size) -> Bool {
-  if @sure is some(finish) { finish.race <= race } else { true }
+pub fn LastFinish.could_go_back_to(self, race_index: Size) -> Bool {
+  if @sure is some(finish) { finish.race_index <= race_index } else { true }
 }
 
 // The club's tie-break, on two boats' scores in each race.
@@ -55,17 +56,19 @@ pub spec fn is_last_finish(last: LastFinish, races: [Race], boat: Boat) -> Bool 
   opaque
   (every at, race in races {
     boat < race.placings.size
-      and (if is_sure(race.placings[boat]) { last.sure is some(found) and at <= found.race })
-      and if race.placings[boat] is not none { last.possible is some(found) and at <= found.race }
+      and (if is_sure(race.placings[boat]) { last.sure is some(found) and at <= found.race_index })
+      and if race.placings[boat] is not none {
+        last.possible is some(found) and at <= found.race_index
+      }
   })
     and (if last.sure is some(found) {
-      is_finish(found, races, boat) and is_sure(races[found.race].placings[boat])
+      is_finish(found, races, boat) and is_sure(races[found.race_index].placings[boat])
     })
     and if last.possible is some(found) {
-      is_finish(found, races, boat) and races[found.race].placings[boat] is not none
+      is_finish(found, races, boat) and races[found.race_index].placings[boat] is not none
     }
 }
 
 pub spec fn is_finish(finish: Finish, races: [Race], boat: Boat) -> Bool {
-  finish.race < races.size and finish.arrival == arrival_in(races[finish.race], boat)
+  finish.race_index < races.size and finish.arrival == arrival_in(races[finish.race_index], boat)
 }

@@ -234,16 +234,16 @@ fn check_world(report: Printed, world: World) {
 }
 
 // A listed dispute, with the boats that are in its brackets in the finishing order.
-data Question { listed: Listed, race: Size, sails: List<Text> }
+data Question { listed: Listed, race_index: Size, sails: List<Text> }
 
 fn questions_in(report: Printed) -> List<Question> {
   var questions = List<Question>()
-  for race, order in report.orders {
+  for race_index, order in report.orders {
     groups = order.groups.filter(group => group.is_disputed)
     disputes = report.disputes.filter(listed => listed.race == order.race)
     expect disputes.size == groups.size
     for at, listed in disputes.sorted_by(listed => listed.places.high) {
-      questions.push(Question { listed, race, sails: groups[at].sails })
+      questions.push(Question { listed, race_index, sails: groups[at].sails })
     }
   }
 
@@ -252,7 +252,7 @@ fn questions_in(report: Printed) -> List<Question> {
 
 // What the officer would learn by settling it: which of its boats finished, and in what order.
 fn Question.answer(self, world: World) -> Order {
-  world.orders[@race].filter(sail => @sails.has(sail))
+  world.orders[@race_index].filter(sail => @sails.has(sail))
 }
 
 // Sorts the worlds into sets that these questions can't tell apart.
@@ -277,7 +277,7 @@ fn check_disputes(report: Printed, worlds: [World]) {
 
   for at, question in questions {
     for world in worlds {
-      order = world.orders[question.race]
+      order = world.orders[question.race_index]
       expect question.answer(world)
         .all(sail => question.listed.places.has(model.points(order, sail)))
     }

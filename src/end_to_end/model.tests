@@ -175,7 +175,7 @@ pub fn World.holders(self, place: Int) -> List<Text> {
 type Position = Int where 0 <= it <= 4
 type Slip = swap | reverse_front | omit | shorten | shorten_all | unread | stray | repeat | give_up
 type Culprit = ann | bob | both
-type Error { race: Position, culprit: Culprit, slip: Slip, at: Position }
+type Error { race_index: Position, culprit: Culprit, slip: Slip, at: Position }
 
 // A race is the usual order with some neighbors swapped, so that the totals are close.
 type Sailed { upsets: List<Position>, has_retirement: Bool }
@@ -197,7 +197,7 @@ pub fn DrawnDay.heats(self) -> List<Heat> {
   }
 
   for error in @errors {
-    edit heat = heats[error.race % heats.size]
+    edit heat = heats[error.race_index % heats.size]
     if error.culprit != :bob { make_slip(edit heat.ann, error) }
     if error.culprit != :ann { make_slip(edit heat.bob, error) }
   }

@@ -295,8 +295,8 @@ proof fn tie_break_stays_won(after: Day, before: Day, boat_count: Size, boat: Bo
   other = before.series.standings[rival].last
   finish = own.sure else return
   if not own.beats(other) { return }
-  ties.beats_just_if_wins(before.races, boat_count, boat, own, rival, other, finish.race)
-  now = after.race_numbers.find(before.race_numbers[finish.race]) else return
+  ties.beats_just_if_wins(before.races, boat_count, boat, own, rival, other, finish.race_index)
+  now = after.race_numbers.find(before.race_numbers[finish.race_index]) else return
   prove every later, race in after.races { later <= now or race.placings[rival] is none }
 
   // So the same race still decides it.

@@ -19,11 +19,12 @@ spec fn are_contenders(boats: [Boat], scored: Series) -> Bool {
 }
 
 // The score is in doubt, and the race isn't sure to be dropped.
-spec fn can_move_total(points: [Points], race: Int) -> Bool {
-  0 <= race < points.size
-    and points[race].best < points[race].worst
-    and (points.size == 1
-      or any other in 0..points.size { other != race and points[other].worst > points[race].best })
+spec fn can_move_total(points: [Points], race_index: Int) -> Bool {
+  0 <= race_index < points.size
+    and points[race_index].best < points[race_index].worst
+    and (points.size == 1 or any other in 0..points.size {
+      other != race_index and points[other].worst > points[race_index].best
+    })
 }
 
 spec fn is_unsure(bunch: Bunch, boat: Boat) -> Bool {
@@ -103,7 +104,7 @@ spec fn lists_race(disputes: [Dispute], race: Race, at: Int, scored: Series) -> 
 
 spec fn is_listed(disputes: [Dispute], at: Int, bunch: Bunch, place: Int) -> Bool {
   any dispute in disputes {
-    dispute.race == at
+    dispute.race_index == at
       and dispute.bunch == bunch
       and not dispute.can_wait()
       and dispute.prizes.has(place)

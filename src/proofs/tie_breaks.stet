@@ -169,7 +169,7 @@ proof fn tie_break_is_decided(
   }
 
   // The tie-break stops at the last race that either boat surely finished.
-  from = max(own.sure?.race else 0, theirs.sure?.race else 0)
+  from = max(own.sure?.race_index else 0, theirs.sure?.race_index else 0)
   prove every at in from..races.size {
     are_alike(own_first[at], rival_first[at], own_second[at], rival_second[at])
   } by {

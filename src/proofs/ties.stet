@@ -32,13 +32,13 @@ pub proof fn tie_break_is_transitive(first: [Int], second: [Int], third: [Int]) 
   }
 }
 
-proof fn better_race_wins(own: [Int], rival: [Int], race: Int) {
-  require own.size == rival.size, 0 <= race < own.size, own[race] < rival[race]
-  require every later in race..own.size { own[later] <= rival[later] }
+proof fn better_race_wins(own: [Int], rival: [Int], race_index: Int) {
+  require own.size == rival.size, 0 <= race_index < own.size, own[race_index] < rival[race_index]
+  require every later in race_index..own.size { own[later] <= rival[later] }
   claim wins_tie_break(own, rival)
 
-  if race < own.size - 1 {
-    better_race_wins(own[..own.size - 1], rival[..rival.size - 1], race)
+  if race_index < own.size - 1 {
+    better_race_wins(own[..own.size - 1], rival[..rival.size - 1], race_index)
   }
 }
 
@@ -90,7 +90,7 @@ pub proof fn sure_tie_break_is_true(
   }
 
   if own.beats(other) and own.sure is some(finish) {
-    at = finish.race
+    at = finish.race_index
     points_follow_scores(truth[at], boat_count, boat, rival)
     arrivals.sure_win_is_true(races[at], truth[at].placed(), boat_count, boat, rival)
     better_race_wins(ours, theirs, at)
@@ -100,7 +100,7 @@ pub proof fn sure_tie_break_is_true(
 // A race that a boat surely finished is one that it may have.
 pub spec fn is_in_order(last: LastFinish) -> Bool {
   if last.sure is some(sure) {
-    last.possible is some(possible) and (sure.race < possible.race or sure == possible)
+    last.possible is some(possible) and (sure.race_index < possible.race_index or sure == possible)
   }
 }
 
@@ -143,7 +143,7 @@ pub proof fn beats_just_if_wins(
   require are_placed(races, boat_count), boat < boat_count, rival < boat_count
   require is_last_finish(own, races, boat), is_last_finish(other, races, rival)
   claim if wins_at(races, at, boat, rival) { own.beats(other) }
-  claim if own.beats(other) and own.sure is some(finish) and finish.race == at {
+  claim if own.beats(other) and own.sure is some(finish) and finish.race_index == at {
     wins_at(races, at, boat, rival) and races[at].is_surely_sailed()
   }
 
