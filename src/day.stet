@@ -119,7 +119,7 @@ pub spec fn is_ruled_out(
   number: Int,
 ) -> Bool {
   opaque
-  (any each in ruled.settlements { each.race == number }) and every finish: TrueFinish {
+  (any each in ruled.settlements { each.race_number == number }) and every finish: TrueFinish {
     if could_be_true(finish, a, b, entrants, ruled, number) {
       finishers(finish.seen, entrants.size) == 0
     }

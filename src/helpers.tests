@@ -18,8 +18,8 @@ pub fn lines_of(entrants: [Entrant], a: Str, b: Str) -> Lines {
 
 // Each race is its line on both sheets, or "line on a | line on b".
 pub fn races_of(entrants: [Entrant], races: [Str]) -> List<Race> {
-  races.map(race => {
-    (a, b) = race.cut('|')
+  races.map(lines => {
+    (a, b) = lines.cut('|')
     places.merge(lines_of(entrants, a, b else a), entrants.size)
   })
 }

@@ -29,9 +29,9 @@ pub fn Written.as_number(self) -> Str? {
 pub data Sheet { races: Map<Int, List<Written>> }
 
 // Of one dispute's boats, just these finished, in this order.
-pub data Settlement { line: Int, race: Int, finished: List<Boat>, unfinished: List<Boat> }
+pub data Settlement { line: Int, race_number: Int, finished: List<Boat>, unfinished: List<Boat> }
 
-pub data Disqualification { line: Int, race: Int, boat: Boat }
+pub data Disqualification { line: Int, race_number: Int, boat: Boat }
 
 pub data Rulings {
   settlements: List<Settlement> = [],
@@ -65,7 +65,7 @@ pub fn Problem.message(self) -> Text {
     :looks_like_time(time) =>
       "{time} looks like a time. Remove it, or if it's a race with one finisher, type it with a "
         + "space, as in \"13: 30\"."
-    :race_twice(race) => "race {race} is already on this sheet"
+    :race_twice(race_number) => "race {race_number} is already on this sheet"
     :not_entered(sail) => "{sail} isn't on the entry list, and a ruling needs whole sail numbers"
     :stray_dnf => "DNF goes after a boat's number, as in \"4: 93 DNF\""
     :stray_dsq => "a disqualification is one boat on a line of its own, as in \"2: 142 DSQ\""
@@ -100,9 +100,9 @@ pub fn parse_sheet(text: Str) -> Sheet {
     if content.is_empty() { continue }
     if looks_like_time(content) { fail Mistake { line, problem: :looks_like_time(content) } }
 
-    (race, words) = parse_race_line(content, line)
-    if races.has(race) { fail Mistake { line, problem: :race_twice(race) } }
-    races[race] = words.map(word => parse_written(word, line))
+    (race_number, words) = parse_race_line(content, line)
+    if races.has(race_number) { fail Mistake { line, problem: :race_twice(race_number) } }
+    races[race_number] = words.map(word => parse_written(word, line))
   }
 
   Sheet { races }
@@ -117,19 +117,20 @@ pub fn parse_rulings(text: Str, entrants: [Entrant]) -> Rulings {
     content = without_comment(typed, line)
     if content.is_empty() { continue }
 
-    (race, words) = parse_race_line(content, line)
+    (race_number, words) = parse_race_line(content, line)
     if words.any(is_dsq) {
-      rulings.disqualifications.push(parse_disqualification(words, race, line, entrants))
+      rulings.disqualifications.push(parse_disqualification(words, race_number, line, entrants))
     } else {
-      rulings.settlements.push(parse_settlement(words, race, line, entrants))
+      rulings.settlements.push(parse_settlement(words, race_number, line, entrants))
     }
   }
 
   rulings
 }
 
-fn parse_settlement(words: [Str], race: Int, line: Int, entrants: [Entrant]) -> Settlement {
-  var settlement = Settlement { line, race, finished: [], unfinished: [] }, rest = words
+fn parse_settlement(words: [Str], race_number: Int, line: Int, entrants: [Entrant]) -> Settlement {
+  var settlement = Settlement { line, race_number, finished: [], unfinished: [] }
+  var rest = words
   while rest.first() is some(word) {
     if is_dnf(word) { fail Mistake { line, problem: :stray_dnf } }
     boat = parse_boat(word, line, entrants)
@@ -147,12 +148,12 @@ fn parse_settlement(words: [Str], race: Int, line: Int, entrants: [Entrant]) -> 
 
 fn parse_disqualification(
   words: [Str],
-  race: Int,
+  race_number: Int,
   line: Int,
   entrants: [Entrant],
 ) -> Disqualification {
   if words.size != 2 or is_dsq(words[0]) { fail Mistake { line, problem: :stray_dsq } }
-  Disqualification { line, race, boat: parse_boat(words[0], line, entrants) }
+  Disqualification { line, race_number, boat: parse_boat(words[0], line, entrants) }
 }
 
 fn is_dnf(word: Str) -> Bool { word.equals_no_case_ascii("DNF") }
@@ -169,8 +170,8 @@ fn parse_boat(word: Str, line: Int, entrants: [Entrant]) -> Boat {
 // Gives the race's number, and the words after its colon.
 fn parse_race_line(content: Str, line: Int) -> (Int, List<Str>) {
   (label, some(order)) = content.cut(':') else fail Mistake { line, problem: :no_race_number }
-  race = parse_race_number(label) else fail Mistake { line, problem: :no_race_number }
-  (race, order.split_in(separators).filter(word => not word.is_empty()))
+  race_number = parse_race_number(label) else fail Mistake { line, problem: :no_race_number }
+  (race_number, order.split_in(separators).filter(word => not word.is_empty()))
 }
 
 // Some spreadsheets end each line with a carriage return alone.

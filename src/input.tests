@@ -42,9 +42,9 @@ fn rulings_in(text: Str) -> Rulings { parse_rulings(text, parse_entrants("17\n7\
 test "a ruling has whole numbers, and a race may have several" {
   expect rulings_in("\u{feff}3: 7 =17 # agreed\r\rRace 1: 142 dnf, k6, 7 DNF\n3: 142").settlements
     == [
-      Settlement { line: 1, race: 3, finished: [1, 0], unfinished: [] },
-      Settlement { line: 3, race: 1, finished: [2], unfinished: [3, 1] },
-      Settlement { line: 4, race: 3, finished: [3], unfinished: [] },
+      Settlement { line: 1, race_number: 3, finished: [1, 0], unfinished: [] },
+      Settlement { line: 3, race_number: 1, finished: [2], unfinished: [3, 1] },
+      Settlement { line: 4, race_number: 3, finished: [3], unfinished: [] },
     ]
 }
 
@@ -60,8 +60,8 @@ test "a mistyped ruling gives its line" {
 
 test "a disqualification is one boat on a line of its own" {
   expect rulings_in("2: 7 DSQ\n2: 17 7\nRace 1: k6, dsq").disqualifications == [
-    Disqualification { line: 1, race: 2, boat: 1 },
-    Disqualification { line: 3, race: 1, boat: 2 },
+    Disqualification { line: 1, race_number: 2, boat: 1 },
+    Disqualification { line: 3, race_number: 1, boat: 2 },
   ]
 
   line = each("1: DSQ", "1: DSQ 7", "1: 17 7 DSQ", "1: 7 DSQ, 17 DSQ", "1: 7 DNF DSQ")

@@ -90,11 +90,11 @@ test "no file of rulings is passed over, however it's named" (given: RulingsOpti
   with_day(three_boats, "1: 142 8\n2: 142 8\n", "1: 142 8\n2: 142 8\n", () => {
     var arguments = "entries.txt ann.txt --prizes 2 bob.txt", applied = ""
     for each in given {
-      race = if each.is_for_race_1 { 1 } else { 2 }
-      write_file("race{race}", "{race}: 142 DSQ\n")
-      option = "--rulings{if each.is_joined { "=" } else { " " }}race{race}"
+      race_number = if each.is_for_race_1 { 1 } else { 2 }
+      write_file("race{race_number}", "{race_number}: 142 DSQ\n")
+      option = "--rulings{if each.is_joined { "=" } else { " " }}race{race_number}"
       arguments = if each.comes_first { "{option} {arguments}" } else { "{arguments} {option}" }
-      applied.add("Race {race}: 142 is disqualified.\n")
+      applied.add("Race {race_number}: 142 is disqualified.\n")
     }
 
     run = run_command(arguments)

@@ -44,9 +44,9 @@ fn prizes_section(day: Day) -> Text {
     text.add("The tie-break can't separate these boats.\n")
   }
 
-  for number, races in unlisted.find(day.a, day.b, day.entrants) {
-    noun = if races.size == 1 { "race" } else { "races" }
-    which = listed(races.map(race => "{race}"), "and")
+  for number, race_numbers in unlisted.find(day.a, day.b, day.entrants) {
+    noun = if race_numbers.size == 1 { "race" } else { "races" }
+    which = listed(race_numbers.map(each => "{each}"), "and")
     text.add("{number} is on both sheets in {noun} {which}, but isn't on the entry list.\n")
   }
 
@@ -205,13 +205,17 @@ fn bunch_text(day: Day, race: Race, bunch: Bunch) -> Text? {
 }
 
 fn rulings_section(day: Day) -> Text {
-  settled = day.rulings.settlements.map(each => (each.line, each.race, settlement_text(day, each)))
+  settled =
+    day.rulings.settlements.map(each => (each.line, each.race_number, settlement_text(day, each)))
   disqualified = day.rulings.disqualifications.map(each => {
-    (each.line, each.race, "{day.entrants[each.boat].sail} is disqualified.")
+    (each.line, each.race_number, "{day.entrants[each.boat].sail} is disqualified.")
   })
 
   var text = "RULINGS\n"
-  for (_, race, words) in (settled + disqualified).sorted() { text.add("Race {race}: {words}\n") }
+  for (_, race_number, words) in (settled + disqualified).sorted() {
+    text.add("Race {race_number}: {words}\n")
+  }
+
   text
 }
 

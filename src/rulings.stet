@@ -13,7 +13,7 @@ import ./ruled_races {
 }
 import ./wording { listed }
 
-pub data Refusal { line: Int, race: Int, objection: Objection }
+pub data Refusal { line: Int, race_number: Int, objection: Objection }
 
 pub type Objection =
   | no_boats
@@ -34,9 +34,10 @@ pub fn Refusal.message(self, entrants: [Entrant]) -> Text {
   overrule = "To overrule both volunteers, correct the sheets."
   match @objection {
     :no_boats => "this ruling has no boats, so add them, as in \"3: 357 142\", or remove it"
-    :no_such_race => "neither sheet has a boat in race {@race}"
+    :no_such_race => "neither sheet has a boat in race {@race_number}"
     :repeated(boat) => "{entrants[boat].sail} is on this line twice"
-    :undisputed(boat) => "{entrants[boat].sail} isn't in a dispute in race {@race}. {overrule}"
+    :undisputed(boat) =>
+      "{entrants[boat].sail} isn't in a dispute in race {@race_number}. {overrule}"
     :different_disputes(one, other) =>
       "{entrants[one].sail} and {entrants[other].sail} are in different disputes, so give each "
         + "dispute a line of its own"
@@ -50,11 +51,12 @@ pub fn Refusal.message(self, entrants: [Entrant]) -> Text {
       "both sheets have {entrants[leader].sail} ahead of {entrants[follower].sail}. {overrule}"
     :wrong_count(fewest, most) => "the sheets have {wording.range_of(fewest, most, "boat")} finishing in this dispute. {overrule}"
     :already_disqualified(boat, line) =>
-      "line {line} already disqualifies {entrants[boat].sail} in race {@race}"
+      "line {line} already disqualifies {entrants[boat].sail} in race {@race_number}"
     :did_not_finish(boat) =>
-      "{entrants[boat].sail} didn't finish race {@race}, so it can't be disqualified"
+      "{entrants[boat].sail} didn't finish race {@race_number}, so it can't be disqualified"
     :unsettled(boat) =>
-      "{entrants[boat].sail} is in a dispute in race {@race}, so add a line that settles it too"
+      "{entrants[boat].sail} is in a dispute in race {@race_number}, so add a line that settles "
+        + "it too"
   }
 }
 
@@ -73,10 +75,10 @@ pub spec fn settles(settlement: Settlement, bunch: Bunch) -> Bool {
 // Each of the race's settlements is for one of its disputes, and no two are for the same.
 pub spec fn are_settlements(settlements: [Settlement], race_number: Int, race: Race) -> Bool {
   every late, settlement in settlements {
-    if settlement.race == race_number {
+    if settlement.race_number == race_number {
       any bunch in race.bunches {
         settles(settlement, bunch) and every other in settlements[..late] {
-          other.race != race_number or not settles(other, bunch)
+          other.race_number != race_number or not settles(other, bunch)
         }
       }
     }
@@ -93,7 +95,7 @@ pub spec fn has_finished(
   any bunch in race.bunches {
     bunch.holds(boat)
       and (not bunch.is_disputed() or any settlement in settlements {
-        settlement.race == race_number
+        settlement.race_number == race_number
           and settles(settlement, bunch)
           and settlement.finished.has(boat)
       })
@@ -103,7 +105,8 @@ pub spec fn has_finished(
 pub spec fn are_accepted(rulings: Rulings, race_number: Int, race: Race) -> Bool {
   are_settlements(rulings.settlements, race_number, race)
     and every each in rulings.disqualifications {
-      each.race != race_number or has_finished(each.boat, rulings.settlements, race_number, race)
+      each.race_number != race_number
+        or has_finished(each.boat, rulings.settlements, race_number, race)
     }
 }
 
@@ -111,21 +114,21 @@ pub spec fn are_accepted(rulings: Rulings, race_number: Int, race: Race) -> Bool
 pub spec fn are_as_typed(accepted: [Settlement], typed: [Settlement]) -> Bool {
   accepted.size == typed.size and every at, each in accepted {
     each.line == typed[at].line
-      and each.race == typed[at].race
+      and each.race_number == typed[at].race_number
       and each.finished == typed[at].finished
       and every boat in typed[at].unfinished { each.unfinished.has(boat) }
   }
 }
 
 pub spec fn disqualified_in(rulings: Rulings, race_number: Int) -> [Boat] {
-  rulings.disqualifications.filter(each => each.race == race_number).map(each => each.boat)
+  rulings.disqualifications.filter(each => each.race_number == race_number).map(each => each.boat)
 }
 
 // The race went as its rulings say, and no other boat was disqualified.
 pub spec fn are_true(rulings: Rulings, race_number: Int, finish: TrueFinish) -> Bool {
   finish.disqualified == disqualified_in(rulings, race_number)
     and every each in rulings.settlements {
-      if each.race == race_number {
+      if each.race_number == race_number {
         finish.seen.filter(boat => mentions(each, boat)) == each.finished.map(boat => Int(boat))
       }
     }
@@ -141,13 +144,13 @@ pub spec fn is_settled_by(
   disqualified: [Boat],
 ) -> Bool {
   (every each in settlements {
-    if each.race == race_number and settles(each, before) {
+    if each.race_number == race_number and settles(each, before) {
       after.ruled_order is some(order) and order == each.finished
     }
   })
     and if after.ruled_order is some(order) {
       if before.is_disputed() {
-        any each in settlements { each.race == race_number and settles(each, before) }
+        any each in settlements { each.race_number == race_number and settles(each, before) }
       } else {
         order.size == 1 and disqualified.has(order[0])
       }
@@ -161,7 +164,7 @@ pub spec fn settles_more(more: Rulings, fewer: Rulings) -> Bool {
   })
     and every each in fewer.settlements {
       any other in more.settlements {
-        other.race == each.race
+        other.race_number == each.race_number
           and other.finished == each.finished
           and other.unfinished == each.unfinished
       }
@@ -195,8 +198,12 @@ pub fn accept(typed: Rulings, race_numbers: [Int], races: [Race]) -> Rulings {
     invariant every at, race in races { are_settlements(settlements, race_numbers[at], race) }
 
     settlements.push(
-      accept_settlement(ruling, find_race(ruling.race, race_numbers, races), settlements) catch e {
-        fail Refusal { line: ruling.line, race: ruling.race, objection: e }
+      accept_settlement(
+        ruling,
+        find_race(ruling.race_number, race_numbers, races),
+        settlements,
+      ) catch e {
+        fail Refusal { line: ruling.line, race_number: ruling.race_number, objection: e }
       }
     )
   }
@@ -206,11 +213,11 @@ pub fn accept(typed: Rulings, race_numbers: [Int], races: [Race]) -> Rulings {
     earlier = typed.disqualifications[..done]
     check_disqualification(
       ruling,
-      find_race(ruling.race, race_numbers, races),
+      find_race(ruling.race_number, race_numbers, races),
       settlements,
       earlier,
     ) catch e {
-      fail Refusal { line: ruling.line, race: ruling.race, objection: e }
+      fail Refusal { line: ruling.line, race_number: ruling.race_number, objection: e }
     }
   }
 
@@ -222,11 +229,13 @@ fn find_race(number: Int, race_numbers: [Int], races: [Race]) -> read Race {
 }
 
 fn accept_settlement(typed: Settlement, race: Race, earlier: [Settlement]) -> Settlement {
-  proved require is_unruled(race, race.placings.size), are_settlements(earlier, typed.race, race)
+  proved require is_unruled(race, race.placings.size),
+    are_settlements(earlier, typed.race_number, race)
   claim if succeeds {
     are_as_typed([result], [typed]) and any bunch in race.bunches {
-      settles(result, bunch)
-        and every other in earlier { other.race != typed.race or not settles(other, bunch) }
+      settles(result, bunch) and every other in earlier {
+        other.race_number != typed.race_number or not settles(other, bunch)
+      }
     }
   }
 
@@ -238,7 +247,7 @@ fn accept_settlement(typed: Settlement, race: Race, earlier: [Settlement]) -> Se
   }
 
   bunch = race.bunches[find_dispute(race, mentioned)]
-  if settlement_of(bunch, typed.race, earlier) is some(other) {
+  if settlement_of(bunch, typed.race_number, earlier) is some(other) {
     fail Objection.already_settled(other.line)
   }
 
@@ -317,17 +326,21 @@ fn check_disqualification(
   earlier: [Disqualification],
 ) {
   proved require is_unruled(race, race.placings.size),
-    are_settlements(settlements, ruling.race, race)
-  claim if succeeds { has_finished(ruling.boat, settlements, ruling.race, race) }
+    are_settlements(settlements, ruling.race_number, race)
+  claim if succeeds {
+    has_finished(ruling.boat, settlements, ruling.race_number, race)
+  }
 
   boat = ruling.boat
-  if earlier.first_where(each => each.race == ruling.race and each.boat == boat) is some(other) {
+  if earlier.first_where(each => each.race_number == ruling.race_number and each.boat == boat)
+      is some(other) {
     fail Objection.already_disqualified(boat, other.line)
   }
 
   bunch = race.bunches.first_where(each => each.has(boat)) else fail Objection.did_not_finish(boat)
   if bunch.is_disputed() {
-    settlement = settlement_of(bunch, ruling.race, settlements) else fail Objection.unsettled(boat)
+    settlement =
+      settlement_of(bunch, ruling.race_number, settlements) else fail Objection.unsettled(boat)
     proof first_boat_tells(settlement, race, bunch)
     if not settlement.finished.has(boat) { fail Objection.did_not_finish(boat) }
   }
@@ -335,7 +348,7 @@ fn check_disqualification(
 
 fn settlement_of(bunch: Bunch, race_number: Int, settlements: [Settlement]) -> read Settlement? {
   settlements.first_where(each => {
-    each.race == race_number
+    each.race_number == race_number
       and (each.finished.first() else each.unfinished.first()) is some(boat)
       and bunch.has(boat)
   })
@@ -347,9 +360,9 @@ pub fn apply(take race: Race, race_number: Int, rulings: Rulings) -> Race {
   claim is_ruled_by(result, old race, rulings, race_number)
   claim if rulings.is_empty() { result == old race }
 
-  settlements = rulings.settlements.filter(each => each.race == race_number)
+  settlements = rulings.settlements.filter(each => each.race_number == race_number)
   disqualified =
-    rulings.disqualifications.filter(each => each.race == race_number).map(each => each.boat)
+    rulings.disqualifications.filter(each => each.race_number == race_number).map(each => each.boat)
   if settlements.is_empty() and disqualified.is_empty() { return race }
 
   ruled = race.bunches.map(bunch => rule_on(bunch, race_number, settlements, disqualified))

@@ -2,13 +2,13 @@ import ./helpers { fleet, races_of }
 
 const sails = "142 242 5 6 8"
 
-// The race is race 1, written as for races_of.
-fn accepted(race: Str, typed: Str) -> Rulings {
-  accept(input.parse_rulings(typed, fleet(sails)), [1], races_of(fleet(sails), [race]))
+// The lines are those of race 1, written as for races_of.
+fn accepted(lines: Str, typed: Str) -> Rulings {
+  accept(input.parse_rulings(typed, fleet(sails)), [1], races_of(fleet(sails), [lines]))
 }
 
-fn refusal(race: Str, typed: Str) -> Text {
-  _ = accepted(race, typed) catch Refusal(found) {
+fn refusal(lines: Str, typed: Str) -> Text {
+  _ = accepted(lines, typed) catch Refusal(found) {
     return "{found.line}: {found.message(fleet(sails))}"
   }
 
@@ -19,7 +19,7 @@ const overrule = "To overrule both volunteers, correct the sheets."
 
 test "a dispute's other boats didn't finish, and are in the entry list's order" {
   expect accepted("8 ? 5 | 5", "1: 6, 8 DNF").settlements
-    == [Settlement { line: 1, race: 1, finished: [3], unfinished: [0, 1, 4] }]
+    == [Settlement { line: 1, race_number: 1, finished: [3], unfinished: [0, 1, 4] }]
 }
 
 test "a ruling needs a race and some boats, each once" {

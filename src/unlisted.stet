@@ -37,51 +37,61 @@ spec fn is_longer_form(long: Written, short: Written, number: Text) -> Bool {
 // sheets alone, so that a ruling that strikes out a race can't hide a boat.
 pub fn find(a: Volunteer, b: Volunteer, entrants: [Entrant]) -> Map<Text, List<Int>> {
   claim every number: Text {
-    every race: Int {
-      has_race(result, number, race)
-        == is_on_both(line_on(a.sheet, race), line_on(b.sheet, race), entrants, number)
+    every race_number: Int {
+      has_race(result, number, race_number) == is_on_both(
+        line_on(a.sheet, race_number),
+        line_on(b.sheet, race_number),
+        entrants,
+        number,
+      )
     }
   }
 
   race_numbers = a.sheet.races.keys().sorted()
   var found = Map<Text, List<Int>>()
-  for done, race_number in race_numbers {
+  for done, current in race_numbers {
     invariant every number: Text {
-      every race: Int {
-        has_race(found, number, race)
-          == (race_numbers[..done].has(race)
-            and is_on_both(line_on(a.sheet, race), line_on(b.sheet, race), entrants, number))
+      every race_number: Int {
+        has_race(found, number, race_number)
+          == (race_numbers[..done].has(race_number)
+            and is_on_both(
+              line_on(a.sheet, race_number),
+              line_on(b.sheet, race_number),
+              entrants,
+              number,
+            ))
       }
     }
 
-    add_race(edit found, race_number, on_both(a.line(race_number), b.line(race_number), entrants))
+    add_race(edit found, current, on_both(a.line(current), b.line(current), entrants))
   }
 
   found
 }
 
-pub spec fn has_race(found: Map<Text, List<Int>>, number: Text, race: Int) -> Bool {
-  found.get(number) is some(races) and races.has(race)
+pub spec fn has_race(found: Map<Text, List<Int>>, number: Text, race_number: Int) -> Bool {
+  found.get(number) is some(race_numbers) and race_numbers.has(race_number)
 }
 
-fn add_race(edit found: Map<Text, List<Int>>, race_number: Int, shared: [Text]) {
+fn add_race(edit found: Map<Text, List<Int>>, added: Int, shared: [Text]) {
   claim every number: Text {
-    every race: Int {
-      has_race(found, number, race)
-        == (has_race(old found, number, race) or (race == race_number and shared.has(number)))
+    every race_number: Int {
+      has_race(found, number, race_number)
+        == (has_race(old found, number, race_number)
+          or (race_number == added and shared.has(number)))
     }
   }
 
   for done, each in shared {
     invariant every number: Text {
-      every race: Int {
-        has_race(found, number, race)
-          == (has_race(old found, number, race)
-            or (race == race_number and shared[..done].has(number)))
+      every race_number: Int {
+        has_race(found, number, race_number)
+          == (has_race(old found, number, race_number)
+            or (race_number == added and shared[..done].has(number)))
       }
     }
 
-    found.get_or_insert(each, []).push_unique(race_number)
+    found.get_or_insert(each, []).push_unique(added)
   }
 }
 

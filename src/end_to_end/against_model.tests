@@ -107,12 +107,13 @@ fn check_rulings(take heats: List<Heat>, prize_count: Int, pick: Int, calls: [Ca
     var typed = "", text = run_with_rulings("", options).stdout
     for call in calls {
       before = printed.read_report(text)
-      (race, boats) = subject_of(call, before) else continue
-      at = heats.find_where(heat => heat.number == race) else panic("it's one of the day's races")
+      (race_number, boats) = subject_of(call, before) else continue
+      at = heats.find_where(heat => heat.number == race_number)
+        else panic("it's one of the day's races")
       answer = Answer { boats, finished: truth.orders[at].filter(sail => boats.has(sail)) }
       typed = match call {
-        :settle(_) => "{race}: {heats[at].ruling_for(answer)}\n{typed}"
-        :disqualify(_) => "{race}: {boats[0]} DSQ\n{typed}"
+        :settle(_) => "{race_number}: {heats[at].ruling_for(answer)}\n{typed}"
+        :disqualify(_) => "{race_number}: {boats[0]} DSQ\n{typed}"
       }
 
       run = run_with_rulings(typed, options)
@@ -120,7 +121,7 @@ fn check_rulings(take heats: List<Heat>, prize_count: Int, pick: Int, calls: [Ca
       text = run.stdout
       if call is :settle(_) {
         heats[at].answers.push(answer)
-        audit.check_settled(before, printed.read_report(text), race, answer)
+        audit.check_settled(before, printed.read_report(text), race_number, answer)
       } else {
         heats[at].disqualified.push(boats[0])
         audit.check_disqualified(before, printed.read_report(text), heats[at])
@@ -141,7 +142,7 @@ fn subject_of(call: Call, report: printed.Printed) -> (Int, List<Text>)? {
       report.orders.flat_map(order => {
         order.groups
           .filter(group => not group.is_disputed and model.sails.has(group.sails[0]))
-          .map(group => (order.race, group.sails))
+          .map(group => (order.race_number, group.sails))
       }),
     )
   }

@@ -8,7 +8,7 @@ pub fn check_report(text: Str, heats: [Heat], prize_count: Int) {
   worlds = model.every_world(heats)
   expect report.prizes.size == prize_count
   expect report.rows.map(row => row.sail).sorted() == sails.sorted()
-  expect report.orders.map(order => order.race) == heats.map(heat => heat.number)
+  expect report.orders.map(order => order.race_number) == heats.map(heat => heat.number)
 
   expect report.rows.map(row => (row.total.low, row.total.high, row.rank.low)).is_sorted()
 
@@ -39,14 +39,16 @@ pub fn check_promises(before: Str, after: Str) {
 }
 
 // Settling a dispute takes away its brackets and no others, and only removes doubt.
-pub fn check_settled(before: Printed, after: Printed, race: Int, answer: model.Answer) {
-  expect brackets(after) == brackets(before).filter(each => each != (race, answer.boats.sorted()))
+pub fn check_settled(before: Printed, after: Printed, race_number: Int, answer: model.Answer) {
+  expect brackets(after)
+    == brackets(before).filter(each => each != (race_number, answer.boats.sorted()))
 
   for row in after.rows {
     was = before.rows.first_where(each => each.sail == row.sail) else panic("it's an entrant")
     expect was.total.has(row.total.low) and was.total.has(row.total.high)
     for cell in row.cells {
-      allowed = was.cells.first_where(each => each.race == cell.race) else panic("no race is added")
+      allowed = was.cells.first_where(each => each.race_number == cell.race_number)
+        else panic("no race is added")
       expect allowed.may_not_finish or not cell.may_not_finish
       if cell.places is some(places) {
         expect allowed.places is some(range) and range.has(places.low) and range.has(places.high)
@@ -65,7 +67,9 @@ pub fn check_settled(before: Printed, after: Printed, race: Int, answer: model.A
 // Each dispute's race and boats.
 pub fn brackets(report: Printed) -> List<(Int, List<Text>)> {
   report.orders.flat_map(order => {
-    order.groups.filter(group => group.is_disputed).map(group => (order.race, group.sails.sorted()))
+    order.groups
+      .filter(group => group.is_disputed)
+      .map(group => (order.race_number, group.sails.sorted()))
   })
 }
 
@@ -73,7 +77,7 @@ pub fn brackets(report: Printed) -> List<(Int, List<Text>)> {
 pub fn check_disqualified(before: Printed, after: Printed, heat: Heat) {
   var expected = copy before.orders
   for edit order in expected {
-    if order.race != heat.number { continue }
+    if order.race_number != heat.number { continue }
     for edit group in order.groups { group.sails = group.sails.map(sail => heat.marked(sail)) }
   }
 
@@ -88,13 +92,13 @@ fn points_in(cell: Cell) -> Bounds {
 
 // The total and the ( ) follow from the row's places, so they can't be vaguer than those are.
 fn check_totals(row: Row, heats: [Heat], unsure_races: [Int]) {
-  expect row.cells.map(cell => cell.race) == heats.map(heat => heat.number)
+  expect row.cells.map(cell => cell.race_number) == heats.map(heat => heat.number)
 
   // Each set of races that could be the ones that were sailed.
   var days: List<List<Cell>> = [[]]
   for cell in row.cells {
     with_race = days.map(day => day + [cell])
-    days = if unsure_races.has(cell.race) { days + with_race } else { with_race }
+    days = if unsure_races.has(cell.race_number) { days + with_race } else { with_race }
   }
 
   days.retain(day => not day.is_empty())
@@ -240,7 +244,7 @@ fn questions_in(report: Printed) -> List<Question> {
   var questions = List<Question>()
   for race_index, order in report.orders {
     groups = order.groups.filter(group => group.is_disputed)
-    disputes = report.disputes.filter(listed => listed.race == order.race)
+    disputes = report.disputes.filter(listed => listed.race_number == order.race_number)
     expect disputes.size == groups.size
     for at, listed in disputes.sorted_by(listed => listed.places.high) {
       questions.push(Question { listed, race_index, sails: groups[at].sails })

@@ -269,8 +269,8 @@ pub fn heats_of(races: [Str]) -> List<Heat> {
 
 pub fn words_of(line: Str) -> List<Text> { line.words().map(word => "{word}") }
 
-fn outcomes_of(race: Str) -> List<Text> {
-  heats_of([race])[0].outcomes().map(order => order.join(" ")).sorted()
+fn outcomes_of(lines: Str) -> List<Text> {
+  heats_of([lines])[0].outcomes().map(order => order.join(" ")).sorted()
 }
 
 test "the model's outcomes for a race" {

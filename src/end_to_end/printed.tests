@@ -20,7 +20,7 @@ pub data PrizeLine {
 }
 
 pub data Listed {
-  race: Int,
+  race_number: Int,
   places: Bounds,
   can_wait: Bool,
   prizes: List<Int>,          // Those that it could change.
@@ -30,14 +30,14 @@ pub data Listed {
 pub data Row { rank: Bounds, sail: Text, total: Bounds, cells: List<Cell> }
 
 pub data Cell {
-  race: Int,
+  race_number: Int,
   places: Bounds?,
   may_not_finish: Bool,
   is_disqualified: Bool,
   is_dropped: Bool,
 }
 
-pub data OrderLine { race: Int, groups: List<Group> }
+pub data OrderLine { race_number: Int, groups: List<Group> }
 
 // One boat, or those in a pair of brackets. The unsure ones have a "?".
 pub data Group { sails: List<Text>, unsure: List<Text>, is_disputed: Bool }
@@ -101,7 +101,7 @@ fn read_disputes(report: Str) -> List<Listed> {
     words = line.words().map(word => word.trim_suffix(",").trim_suffix(":").trim_suffix("."))
     if line.starts_with("{disputes.size + 1}. Race ") {
       disputes.push(Listed {
-        race: number(words[2]),
+        race_number: number(words[2]),
         places: read_bounds(words[4]),
         can_wait,
         prizes: words[5..].filter_map(word => word.first_bytes(word.size - 2).to_int()),
@@ -132,10 +132,10 @@ fn read_row(line: Str, races: [Int]) -> Row {
 }
 
 // As in "3", "(2-4)", "3/DNF", "DNF" or "DSQ".
-fn read_cell(word: Str, race: Int) -> Cell {
+fn read_cell(word: Str, race_number: Int) -> Cell {
   inside = word.trim_prefix("(").trim_suffix(")")
   Cell {
-    race,
+    race_number,
     places: if inside is "DNF" | "DSQ" { none } else { read_bounds(inside.trim_suffix("/DNF")) },
     may_not_finish: inside.ends_with("DNF"),
     is_disqualified: inside == "DSQ",
@@ -160,5 +160,5 @@ fn read_order(line: Str) -> OrderLine {
     if word.ends_with("]") { is_in_brackets = false }
   }
 
-  OrderLine { race: number(words[1].trim_suffix(":")), groups }
+  OrderLine { race_number: number(words[1].trim_suffix(":")), groups }
 }

@@ -23,7 +23,7 @@ spec fn are_for(
 ) -> Bool {
   bunch.ruled_order is none
     and (every each in settlements {
-      each.race == race_number
+      each.race_number == race_number
         and begins_in(each, bunch) == settles(each, bunch)
         and every other in settlements {
           if settles(each, bunch) and settles(other, bunch) { each.finished == other.finished }
@@ -45,7 +45,7 @@ proof fn accepted_rulings_are_for(
 ) {
   require are_separate(race.bunches), race.bunches.has(bunch), bunch.ruled_order is none
   require are_accepted(rulings, race_number, race)
-  require own == rulings.settlements.filter(each => each.race == race_number)
+  require own == rulings.settlements.filter(each => each.race_number == race_number)
   claim are_for(own, bunch, race_number, disqualified_in(rulings, race_number))
 }
 
@@ -61,7 +61,7 @@ pub proof fn true_rulings_are_borne_out(
 
   prove every settlement in rulings.settlements {
     every bunch in before.bunches {
-      if settlement.race == race_number and settles(settlement, bunch) {
+      if settlement.race_number == race_number and settles(settlement, bunch) {
         crossed_as(bunch, settlement.finished, finish.seen)
       }
     }
@@ -71,9 +71,11 @@ pub proof fn true_rulings_are_borne_out(
 proof fn settles_again(more: Rulings, fewer: Rulings, race_number: Int, bunch: Bunch) {
   require settles_more(more, fewer)
   claim every each in fewer.settlements {
-    if each.race == race_number and settles(each, bunch) {
+    if each.race_number == race_number and settles(each, bunch) {
       any other in more.settlements {
-        other.race == race_number and settles(other, bunch) and other.finished == each.finished
+        other.race_number == race_number
+          and settles(other, bunch)
+          and other.finished == each.finished
       }
     }
   }
