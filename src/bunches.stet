@@ -84,12 +84,12 @@ pub spec fn Bunch.holds(self, boat: Int) -> Bool {
 }
 
 // Some number on the line could be the boat, at a position in from..to.
-pub spec fn mentions(line: [Reading], from: Int, to: Int, boat: Int) -> Bool {
+pub spec fn could_be_in(line: [Reading], from: Int, to: Int, boat: Int) -> Bool {
   any at in 0..line.size { from <= at < to and line[at].could_be(boat) }
 }
 
 pub spec fn is_between(lines: Lines, start: Cut, end: Cut, boat: Int) -> Bool {
-  mentions(lines.a, start.a, end.a, boat) or mentions(lines.b, start.b, end.b, boat)
+  could_be_in(lines.a, start.a, end.a, boat) or could_be_in(lines.b, start.b, end.b, boat)
 }
 
 // No boat could be on both sides of the cut.
@@ -98,9 +98,9 @@ pub spec fn is_clean(lines: Lines, cut: Cut) -> Bool { stays_before(lines, cut, 
 // No boat that could be before the first cut could be after the second.
 pub spec fn stays_before(lines: Lines, early: Cut, late: Cut) -> Bool {
   every boat: Boat {
-    if mentions(lines.a, 0, early.a, boat) or mentions(lines.b, 0, early.b, boat) {
-      not mentions(lines.a, late.a, lines.a.size, boat)
-        and not mentions(lines.b, late.b, lines.b.size, boat)
+    if could_be_in(lines.a, 0, early.a, boat) or could_be_in(lines.b, 0, early.b, boat) {
+      not could_be_in(lines.a, late.a, lines.a.size, boat)
+        and not could_be_in(lines.b, late.b, lines.b.size, boat)
     }
   }
 }
@@ -297,11 +297,12 @@ fn count_extras(part: [Reading], confirmed_count: Size) -> Extras {
 
   Extras {
     fewest: max(seen.size - confirmed_count, 0),
-    most: max(named.size + open_count(part) - confirmed_count, 0),
+    most: max(named.size + unnamed_count(part) - confirmed_count, 0),
   }
 }
 
-fn open_count(readings: [Reading]) -> Size { readings.count(reading => reading is not :boat(_)) }
+// The numbers that are open, or that fit nobody.
+fn unnamed_count(readings: [Reading]) -> Size { readings.count(reading => reading is not :boat(_)) }
 
 fn named_boats(readings: [Reading]) -> List<Boat> {
   claim every boat: Boat { result.has(boat) == is_on(readings, boat) }
@@ -320,7 +321,7 @@ fn entrants_seen(readings: [Reading]) -> List<Boat> {
   var seen = Set<Boat>()
   for at, reading in in_turn {
     invariant seen.size <= at
-    invariant every boat in seen.keys() { mentions(readings, 0, readings.size, boat) }
+    invariant every boat in seen.keys() { could_be_in(readings, 0, readings.size, boat) }
     invariant seen.keys().count(boat => not is_on(readings, boat))
       <= in_turn[..at].count(each => each is not :boat(_))
 
@@ -417,7 +418,7 @@ fn Survey.end_of_bunch(self, start: Cut) -> Cut {
 
 fn boats_in(readings: [Reading]) -> List<Boat> {
   claim every boat: Boat {
-    result.has(boat) == mentions(readings, 0, readings.size, boat)
+    result.has(boat) == could_be_in(readings, 0, readings.size, boat)
   }
 
   readings.flat_map(reading => reading.boats())

@@ -3,7 +3,7 @@
 part proofs/day
 
 import ./bunches { Lines }
-import ./disputes { Dispute, agree_on, have_same_winners, is_scored, is_settlement }
+import ./disputes { Dispute, agree_on, have_same_winners, is_scored, is_possible_day }
 import ./input { Entrant, Rulings, Sheet, Written }
 import ./numbers { Boat, could_have_seen, could_mean, is_right, surely_writes }
 import ./outcomes { TrueFinish, finishers, goes_by_bunches, is_true_of_race }
@@ -242,7 +242,7 @@ pub fn Day.new(
 
   prove is_scored(day.races, day.series)
   prove every truth: [TrueFinish] {
-    if could_have_happened(day, truth) { is_settlement(truth, day.races, day.series) }
+    if could_have_happened(day, truth) { is_possible_day(truth, day.races, day.series) }
   } by {
     prove every at, race in day.races { is_true_of_race(race, truth[at], entrants.size) }
     series_is_true(day.races, day.series, truth, entrants.size)

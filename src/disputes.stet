@@ -72,8 +72,8 @@ pub spec fn have_same_winners(
   }
 }
 
-// `truth` settles each bunch in some way that it allows for, and so has scores that are in range.
-pub spec fn is_settlement(truth: [TrueFinish], races: [Race], scored: Series) -> Bool {
+// In `truth`, each bunch crossed in some way that it allows for, so the scores are in range.
+pub spec fn is_possible_day(truth: [TrueFinish], races: [Race], scored: Series) -> Bool {
   boat_count = scored.ranks.size
   truth.size == races.size
     and series.is_true_series(scored, truth, boat_count)
@@ -101,8 +101,8 @@ pub fn find(races: [Race], scored: Series) -> List<Dispute> {
     every one: [TrueFinish] {
       every other: [TrueFinish] {
         if is_scored(races, scored)
-            and is_settlement(one, races, scored)
-            and is_settlement(other, races, scored)
+            and is_possible_day(one, races, scored)
+            and is_possible_day(other, races, scored)
             and agree_on(result, place, one, other) {
           have_same_winners(place, one, other, scored.ranks.size)
         }
@@ -110,8 +110,8 @@ pub fn find(races: [Race], scored: Series) -> List<Dispute> {
     }
   } by {
     if is_scored(races, scored)
-        and is_settlement(one, races, scored)
-        and is_settlement(other, races, scored)
+        and is_possible_day(one, races, scored)
+        and is_possible_day(other, races, scored)
         and agree_on(result, place, one, other) {
       listed_disputes_decide(races, scored, result, place, one, other)
     }

@@ -173,7 +173,7 @@ pub fn read_line(line: [Written], entrants: [Entrant]) -> List<Reading> {
   prove every seen: [Int] {
     if could_have_seen(line, entrants, seen) { is_right(readings, seen, entrants.size) }
   } by {
-    prove allows(fitting, fitting, seen)
+    prove keeps_seen(fitting, fitting, seen)
     groups_are_seen(choices, used_up, seen)
   }
 
@@ -249,7 +249,7 @@ fn eliminate(fitting: [List<Boat>]) -> Narrowed {
   claim is_narrowed(fitting, result.choices, result.used_up) and are_alike(fitting, result.choices)
   claim are_used_up(result.used_up, result.choices)
   claim every boats in result.choices {
-    boats.size == 1 or every boat in boats { not is_placed(result.choices, boat) }
+    boats.size == 1 or every boat in boats { not is_only_choice(result.choices, boat) }
   }
 
   claim every at, boats in fitting {
@@ -257,8 +257,8 @@ fn eliminate(fitting: [List<Boat>]) -> Narrowed {
   }
 
   claim every seen: [Int] {
-    if are_distinct(seen) and allows(fitting, fitting, seen) {
-      allows(fitting, result.choices, seen)
+    if are_distinct(seen) and keeps_seen(fitting, fitting, seen) {
+      keeps_seen(fitting, result.choices, seen)
     }
   }
 
@@ -271,7 +271,9 @@ fn eliminate(fitting: [List<Boat>]) -> Narrowed {
     if fewer != choices {
       proof groups_stay_used_up(choices, fewer, used_up)
       prove every seen: [Int] {
-        if are_distinct(seen) and allows(fitting, choices, seen) { allows(fitting, fewer, seen) }
+        if are_distinct(seen) and keeps_seen(fitting, choices, seen) {
+          keeps_seen(fitting, fewer, seen)
+        }
       } by {
         groups_are_seen(choices, used_up, seen)
       }
@@ -350,18 +352,19 @@ proof fn written_boat_is_kept(
 }
 
 // Each number that fits anybody still has the boat that was seen among its choices.
-spec fn allows(fitting: [List<Boat>], choices: [List<Boat>], seen: [Int]) -> Bool {
+spec fn keeps_seen(fitting: [List<Boat>], choices: [List<Boat>], seen: [Int]) -> Bool {
   seen.size == fitting.size == choices.size and every at in 0..seen.size {
     fitting[at].size == 0 or any boat in choices[at] { boat == seen[at] }
   }
 }
 
-spec fn is_placed(choices: [List<Boat>], boat: Int) -> Bool {
+// Some number has to be this boat.
+spec fn is_only_choice(choices: [List<Boat>], boat: Int) -> Bool {
   any boats in choices { boats.size == 1 and boats[0] == boat }
 }
 
 spec fn is_taken(choices: [List<Boat>], used_up: [List<Boat>], boat: Boat) -> Bool {
-  is_placed(choices, boat) or any group in used_up { group.has(boat) }
+  is_only_choice(choices, boat) or any group in used_up { group.has(boat) }
 }
 
 // The numbers that took the boats keep their choices, and the others lose those boats.

@@ -42,7 +42,7 @@ proof fn stretches_are_separate(lines: Lines, bunches: [Bunch]) {
 // Each boat was picked for a different number that could be it.
 spec fn are_picked(boats: [Boat], readings: [Reading]) -> Bool {
   boats.all_distinct(boat => boat)
-    and (every boat in boats { mentions(readings, 0, readings.size, boat) })
+    and (every boat in boats { could_be_in(readings, 0, readings.size, boat) })
     and boats.size <= readings.count(reading => reading is not :unmatched(_))
     and boats.count(boat => not is_on(readings, boat))
       <= readings.count(reading => reading is not :boat(_))
@@ -67,7 +67,7 @@ proof fn named_are_counted(part: [Reading], named: [Boat]) {
 
 spec fn are_all_in(part: [Reading], boats: [Boat]) -> Bool {
   every boat: Boat {
-    if mentions(part, 0, part.size, boat) { boats.has(boat) }
+    if could_be_in(part, 0, part.size, boat) { boats.has(boat) }
   }
 }
 

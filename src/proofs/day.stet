@@ -250,7 +250,7 @@ proof fn narrower_races_have_less_doubt(
     series.total_was_possible(now, after.race_numbers, was, before.race_numbers, total.worst)
   }
 
-  prove every boat, own in after.series.standings { series.is_sound(own) } by {
+  prove every boat, own in after.series.standings { series.is_possible_standing(own) } by {
     ties.last_finish_is_in_order(own.last, after.races, boat)
   }
 

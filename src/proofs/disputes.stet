@@ -120,8 +120,8 @@ proof fn listed_disputes_decide(
   other: [TrueFinish],
 ) {
   require is_scored(races, scored),
-    is_settlement(one, races, scored),
-    is_settlement(other, races, scored)
+    is_possible_day(one, races, scored),
+    is_possible_day(other, races, scored)
   require every at, race in races { lists_race(disputes, race, at, scored) }
   require every at, race in races { lists_tie_breaks(disputes, race, at, scored) }
   require 1 <= place <= scored.prizes.size, agree_on(disputes, place, one, other)
@@ -158,8 +158,8 @@ proof fn totals_are_decided(
   other: [TrueFinish],
 ) {
   require is_scored(races, scored),
-    is_settlement(one, races, scored),
-    is_settlement(other, races, scored)
+    is_possible_day(one, races, scored),
+    is_possible_day(other, races, scored)
   require every at, race in races { lists_race(disputes, race, at, scored) }
   require 1 <= place <= scored.prizes.size, agree_on(disputes, place, one, other)
   claim every boat in 0..scored.ranks.size {

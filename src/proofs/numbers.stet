@@ -8,7 +8,7 @@ spec fn are_used_up(used_up: [List<Boat>], choices: [List<Boat>]) -> Bool {
     group.size > 1
       and choices.has(group)
       and is_full(choices, group)
-      and every boat in group { not is_placed(choices, boat) }
+      and every boat in group { not is_only_choice(choices, boat) }
   }
 }
 

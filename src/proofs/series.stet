@@ -53,14 +53,14 @@ proof fn rank_is_in_range(standings: [Standing], ranking: [Int], boat: Int) {
 }
 
 // Its total is a range that isn't empty, and its last finishes are in order.
-pub spec fn is_sound(standing: Standing) -> Bool {
+pub spec fn is_possible_standing(standing: Standing) -> Bool {
   standing.total.best <= standing.total.worst and is_in_order(standing.last)
 }
 
 // Whoever is above the leader is above the follower too, and so is the leader itself.
 pub proof fn above_ranks_higher(standings: [Standing], leader: Int, follower: Int) {
   require 0 <= leader < standings.size, 0 <= follower < standings.size
-  require is_sound(standings[leader]), is_sound(standings[follower])
+  require is_possible_standing(standings[leader]), is_possible_standing(standings[follower])
   require is_surely_above(standings[leader], standings[follower])
   claim standings.count(other => is_surely_above(other, standings[leader]))
     < standings.count(other => is_surely_above(other, standings[follower]))
@@ -100,15 +100,15 @@ spec fn is_award(prize: Prize, place: Int, standings: [Standing], ranks: [Range]
   match prize {
     :settled(boat) => boat < ranks.size and ranks[boat].best == place == ranks[boat].worst
     :tied(boats) => is_unsettled
-      and are_rivals(boats, place, ranks)
+      and are_in_reach_of(boats, place, ranks)
       and every boat in boats { boat < standings.size and standings[boat].is_unplaced() }
     :open(boats) => is_unsettled
-      and are_rivals(boats, place, ranks)
+      and are_in_reach_of(boats, place, ranks)
       and any boat in boats { boat < standings.size and not standings[boat].is_unplaced() }
   }
 }
 
-spec fn are_rivals(boats: [Boat], place: Int, ranks: [Range]) -> Bool {
+spec fn are_in_reach_of(boats: [Boat], place: Int, ranks: [Range]) -> Bool {
   (every boat in boats {
     boat < ranks.size and ranks[boat].best <= place <= ranks[boat].worst
   })
@@ -413,7 +413,7 @@ pub proof fn settled_prize_stays(after: Series, before: Series, at: Int) {
     0 <= at < before.prizes.size,
     after.prizes.size == before.prizes.size
   require after.standings.size == before.standings.size,
-    every own in after.standings { is_sound(own) }
+    every own in after.standings { is_possible_standing(own) }
   require every boat, own in before.standings {
     every rival, other in before.standings {
       if is_surely_above(own, other) {
@@ -458,7 +458,7 @@ pub proof fn settled_prize_stays(after: Series, before: Series, at: Int) {
 // A boat's ranks have room for itself, and for a rival that it isn't parted from.
 proof fn rank_has_room(standings: [Standing], boat: Int, rival: Int) {
   require 0 <= boat < standings.size, 0 <= rival < standings.size
-  require every own in standings { is_sound(own) }
+  require every own in standings { is_possible_standing(own) }
   claim standings.count(other => is_surely_above(other, standings[boat]))
       + 1
       + Int(

@@ -83,8 +83,8 @@ proof fn order_is_decided(
   rival: Boat,
 ) {
   require is_scored(races, scored),
-    is_settlement(one, races, scored),
-    is_settlement(other, races, scored)
+    is_possible_day(one, races, scored),
+    is_possible_day(other, races, scored)
   require every at, race in races { lists_tie_breaks(disputes, race, at, scored) }
   require 1 <= place <= scored.prizes.size, agree_on(disputes, place, one, other)
   require contends_for(scored, boat, place), contends_for(scored, rival, place)
@@ -171,7 +171,7 @@ proof fn tie_break_is_decided(
   // The tie-break stops at the last race that either boat surely finished.
   from = max(own.sure?.race_index else 0, theirs.sure?.race_index else 0)
   prove every at in from..races.size {
-    are_alike(own_first[at], rival_first[at], own_second[at], rival_second[at])
+    compare_alike(own_first[at], rival_first[at], own_second[at], rival_second[at])
   } by {
     ties.points_follow_scores(one[at], boat_count, boat, rival)
     ties.points_follow_scores(other[at], boat_count, boat, rival)
@@ -191,7 +191,7 @@ proof fn tie_break_is_decided(
 }
 
 // The first two scores are in the same order as the second two.
-spec fn are_alike(own: Int, rival: Int, own_again: Int, rival_again: Int) -> Bool {
+spec fn compare_alike(own: Int, rival: Int, own_again: Int, rival_again: Int) -> Bool {
   (own < rival) == (own_again < rival_again) and (own > rival) == (own_again > rival_again)
 }
 
@@ -205,7 +205,7 @@ proof fn later_races_decide(
   require own.size == rival.size, own_again.size == own.size, rival_again.size == own.size
   require from == 0 or (0 < from < own.size and own[from] != rival[from])
   require every at in from..own.size {
-    are_alike(own[at], rival[at], own_again[at], rival_again[at])
+    compare_alike(own[at], rival[at], own_again[at], rival_again[at])
   }
 
   claim wins_tie_break(own, rival) == wins_tie_break(own_again, rival_again)
@@ -233,7 +233,7 @@ proof fn race_order_is_decided(
     }
   }
 
-  claim are_alike(
+  claim compare_alike(
     true_score(one, boat, boat_count),
     true_score(one, rival, boat_count),
     true_score(other, boat, boat_count),
