@@ -77,16 +77,12 @@ const separators = ascii_set(" \t,")
 // Reads lines such as "142 Kestrel". The name is optional.
 pub fn parse_entrants(text: Str) -> List<Entrant> {
   var entrants = List<Entrant>(), sails = Set<Text>()
-  for index, typed in lines_of(text) {
-    line = index + 1
-    content = without_comment(typed, line)
-    if content.is_empty() { continue }
-
+  for_each_line(text, (content, line) => {
     sail_end = content.find_in(separators) else content.size
     sail = parse_sail(content[..sail_end], line)
     if not sails.add(sail) { fail Mistake { line, problem: :entered_twice(sail) } }
     entrants.push(Entrant { sail, name: content[sail_end..].trim_chars(separators) })
-  }
+  })
 
   entrants
 }
@@ -94,16 +90,13 @@ pub fn parse_entrants(text: Str) -> List<Entrant> {
 // Reads lines such as "1: 142 57 8" or "Race 1: 142, 57, 8".
 pub fn parse_sheet(text: Str) -> Sheet {
   var races = Map<Int, List<Written>>()
-  for index, typed in lines_of(text) {
-    line = index + 1
-    content = without_comment(typed, line)
-    if content.is_empty() { continue }
+  for_each_line(text, (content, line) => {
     if looks_like_time(content) { fail Mistake { line, problem: :looks_like_time(content) } }
 
     (race_number, words) = parse_race_line(content, line)
     if races.has(race_number) { fail Mistake { line, problem: :race_twice(race_number) } }
     races[race_number] = words.map(word => parse_written(word, line))
-  }
+  })
 
   Sheet { races }
 }
@@ -112,18 +105,14 @@ pub fn parse_sheet(text: Str) -> Sheet {
 // them is left to the module `rulings`.
 pub fn parse_rulings(text: Str, entrants: [Entrant]) -> Rulings {
   var rulings = Rulings {}
-  for index, typed in lines_of(text) {
-    line = index + 1
-    content = without_comment(typed, line)
-    if content.is_empty() { continue }
-
+  for_each_line(text, (content, line) => {
     (race_number, words) = parse_race_line(content, line)
     if words.any(is_dsq) {
       rulings.disqualifications.push(parse_disqualification(words, race_number, line, entrants))
     } else {
       rulings.settlements.push(parse_settlement(words, race_number, line, entrants))
     }
-  }
+  })
 
   rulings
 }
@@ -174,9 +163,16 @@ fn parse_race_line(content: Str, line: Int) -> (Int, List<Str>) {
   (race_number, order.split_in(separators).filter(word => not word.is_empty()))
 }
 
-// Some spreadsheets end each line with a carriage return alone.
-fn lines_of(text: Str) -> List<Text> {
-  text.replace("\r\n", "\n").replace("\r", "\n").lines().map(line => "{line}")
+// Passes on each line that has more than a comment, with its number. It takes them one at a time,
+// so that the mistake that's reported is the first in the file.
+fn for_each_line(text: Str, parse: fn(Str, Int) fails Mistake) {
+  // Some spreadsheets end each line with a carriage return alone.
+  with_line_feeds = text.replace("\r\n", "\n").replace("\r", "\n")
+  for index, typed in with_line_feeds.lines() {
+    line = index + 1
+    content = without_comment(typed, line)
+    if not content.is_empty() { parse(content, line) }
+  }
 }
 
 // "#22" is more likely a sail number than a comment.

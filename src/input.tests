@@ -130,6 +130,12 @@ test "a # anywhere on a line is refused before a digit, and is otherwise a comme
   expect file.read("{before}#") == file.read(before)
 }
 
+test "of two mistakes in a file, the first is reported" {
+  file = each(File.all)
+  expect file.read("oops\n#7") == :refused(2)
+  expect file.read("#7\noops") == :refused(2)
+}
+
 test "no time of day is read as a race, and each can be typed as one" {
   for hour in 0..=24 {
     for minute in 0..60 {
