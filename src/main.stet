@@ -4,7 +4,7 @@ import cli
 import io
 import printf
 import ./day { Day, Volunteer }
-import ./input { Entrant, Mistake, Rulings }
+import ./input { Mistake, Rulings }
 import ./report
 import ./rulings { Refusal }
 
@@ -62,52 +62,25 @@ fn load(options: Options) -> Day {
     fail Failure { exit_code: 2, message: "the two sheets are the same file" }
   }
 
-  entrants = input.parse_entrants(io.read_text(options.entries.path())) catch Mistake(mistake) {
-    fail mistake_in(options.entries, mistake)
-  }
-
-  if entrants.is_empty() {
-    fail Failure { exit_code: 1, message: "{options.entries.text()}: no boats are entered" }
-  }
+  entrants = parse_file(options.entries, input.parse_entrants)
+  if entrants.is_empty() { fail mistake("no boats are entered", options.entries) }
 
   a = load_sheet(options.sheet_a, options.sheet_b)
   b = load_sheet(options.sheet_b, options.sheet_a)
+  typed = match options.rulings {
+    some(file) => parse_file(file, text => input.parse_rulings(text, entrants))
+    none => Rulings {}
+  }
+
   prize_count = min(options.prizes, entrants.size)
-  loaded = match options.rulings {
-    some(file) => load_ruled_day(file, entrants, a, b, prize_count)
-    none => Day(entrants, a, b, prize_count) catch Refusal(_) {
-      panic("there's no ruling to refuse")
-    }
+  loaded = Day(entrants, a, b, prize_count, typed) catch Refusal(refusal) {
+    fail mistake(refusal.message(entrants), options.rulings, refusal.line)
   }
 
   if loaded.races.is_empty() {
-    fail Failure { exit_code: 1, message: "neither sheet has a race with a boat in it" }
-  }
-
-  loaded
-}
-
-fn load_ruled_day(
-  file: cli.File,
-  entrants: [Entrant],
-  a: Volunteer,
-  b: Volunteer,
-  prize_count: Size,
-) -> Day {
-  typed = input.parse_rulings(io.read_text(file.path()), entrants) catch Mistake(mistake) {
-    fail mistake_in(file, mistake)
-  }
-
-  loaded = Day(entrants, a, b, prize_count, typed) catch Refusal(refusal) {
-    fail failure_at(file, refusal.line, refusal.message(entrants))
-  }
-
-  if loaded.races.is_empty() and typed.settlements.last() is some(last) {
-    fail failure_at(
-      file,
-      last.line,
-      "this leaves no race with a finisher, so there's nothing to score",
-    )
+    last = typed.settlements.last() else fail mistake("neither sheet has a race with a boat in it")
+    problem = "this leaves no race with a finisher, so there's nothing to score"
+    fail mistake(problem, options.rulings, last.line)
   }
 
   loaded
@@ -116,10 +89,7 @@ fn load_ruled_day(
 // The report calls a sheet by its file's name, with the folder only if that's needed to tell the
 // two apart.
 fn load_sheet(file: cli.File, other: cli.File) -> Volunteer {
-  sheet = input.parse_sheet(io.read_text(file.path())) catch Mistake(mistake) {
-    fail mistake_in(file, mistake)
-  }
-
+  sheet = parse_file(file, input.parse_sheet)
   short = file_name(file.text())
   name = if short == file_name(other.text()) { file.text() } else { short }
   Volunteer { name: printf.replace_control_chars(name), sheet }
@@ -127,10 +97,16 @@ fn load_sheet(file: cli.File, other: cli.File) -> Volunteer {
 
 fn file_name(path: Str) -> Str { path.cut_last('/').1 else path }
 
-fn mistake_in(file: cli.File, mistake: Mistake) -> Failure {
-  failure_at(file, mistake.line, mistake.problem.message())
+fn parse_file<T: Owned>(file: cli.File, parse: fn(Str) -> T fails Mistake) -> T {
+  parse(io.read_text(file.path())) catch Mistake(found) {
+    fail mistake(found.problem.message(), file, found.line)
+  }
 }
 
-fn failure_at(file: cli.File, line: Int, problem: Str) -> Failure {
-  Failure { exit_code: 1, message: "{file.text()}: line {line}: {problem}" }
+// A mistake in what was typed. The message begins with as much as is known of where it is.
+fn mistake(problem: Str, file: cli.File? = none, line: Int? = none) -> Failure {
+  var message = ""
+  if file is some(known) { message.add("{known.text()}: ") }
+  if line is some(known) { message.add("line {known}: ") }
+  Failure { exit_code: 1, message: message + problem }
 }
