@@ -4,7 +4,7 @@ part proofs/day
 
 import ./bunches { Lines }
 import ./disputes { Dispute, agree_on, have_same_winners, is_scored, is_possible_day }
-import ./input { Entrant, Rulings, Sheet, Written }
+import ./input { Entrant, Rulings, Sheet, Written, line_on }
 import ./numbers { Boat, could_have_seen, could_mean, is_right, surely_writes }
 import ./outcomes { TrueFinish, finishers, goes_by_bunches, is_true_of_race }
 import ./places { Race, is_before, is_possible, is_unruled, is_well_formed, puts_ahead }
@@ -13,17 +13,13 @@ import ./rulings {
   are_accepted, are_as_typed, are_true, disqualified_in, is_ruled_by, settles_more,
 }
 import ./series {
-  Series, are_possible, are_scores, are_within, holds_rank, is_rising, is_true_of, is_true_series,
-  net_total, true_scores, true_totals,
+  Series, are_possible, are_scores, holds_rank, is_rising, is_true_of, is_true_series, net_total,
+  true_scores,
 }
 import ./ties
+import ./unlisted { has_race, is_on_both }
 
 pub data Volunteer { name: Text, sheet: Sheet }
-
-// A race that's missing from a sheet is one in which the volunteer noted no boats.
-pub fn Volunteer.line(self, race_number: Int) -> List<Written> {
-  @sheet.races.get(race_number) else []
-}
 
 pub data Day {
   entrants: List<Entrant>,
@@ -34,10 +30,9 @@ pub data Day {
   races: List<Race>,
   series: Series,
   disputes: List<Dispute>,  // In the order in which to settle them.
-}
 
-pub spec fn line_on(sheet: Sheet, race_number: Int) -> [Written] {
-  sheet.races.get(race_number) else []
+  // Each number that both sheets have, but that fits no entrant, with its races' numbers.
+  unlisted: Map<Text, List<Int>>,
 }
 
 // The line has both boats, and all the numbers that fit the leader come before all that fit the
@@ -218,6 +213,20 @@ pub fn Day.new(
     }
   }
 
+  // Just the unknown numbers that both sheets have are found, whatever the rulings say.
+  claim if succeeds {
+    every number: Text {
+      every race_number: Int {
+        has_race(result.unlisted, number, race_number) == is_on_both(
+          line_on(a.sheet, race_number),
+          line_on(b.sheet, race_number),
+          entrants,
+          number,
+        )
+      }
+    }
+  }
+
   on_sheets = sailed_races(a, b)
   reconciled = reconcile_races(on_sheets, a, b, entrants)
   accepted = rulings.accept(typed, on_sheets, reconciled)
@@ -238,6 +247,7 @@ pub fn Day.new(
     races,
     series: scored,
     disputes: found,
+    unlisted: unlisted.find(a.sheet, b.sheet, entrants),
   }
 
   prove is_scored(day.races, day.series)
@@ -403,7 +413,7 @@ fn sailed_races(a: Volunteer, b: Volunteer) -> List<Int> {
 
   Set.of(a.sheet.races.keys() + b.sheet.races.keys())
     .keys()
-    .filter(number => not (a.line(number).is_empty() and b.line(number).is_empty()))
+    .filter(number => not (a.sheet.line(number).is_empty() and b.sheet.line(number).is_empty()))
     .sorted()
 }
 
@@ -415,7 +425,7 @@ fn reconcile_races(
 ) -> List<Race> {
   claim are_reconciled(result, race_numbers, a.sheet, b.sheet, entrants)
 
-  race_numbers.map(number => reconcile(a.line(number), b.line(number), entrants))
+  race_numbers.map(number => reconcile(a.sheet.line(number), b.sheet.line(number), entrants))
 }
 
 fn reconcile(a: [Written], b: [Written], entrants: [Entrant]) -> Race {

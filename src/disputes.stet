@@ -3,13 +3,13 @@
 part proofs/disputes, proofs/tie_breaks
 
 import ./arrivals { Arrival, arrival_in, surely_beats }
-import ./bunches { Bunch, is_sound }
+import ./bunches { Bunch }
 import ./numbers { Boat, every_boat }
 import ./outcomes { TrueFinish, crossed, is_true_of_race, keeps_to, place_inside, true_score }
 import ./places { Race, is_well_formed, place_in_bunch }
 import ./series {
-  Points, Range, Series, are_possible, are_ranks, are_scores, are_within, true_points, net_total,
-  takes_place, true_ranking, true_scores, true_totals,
+  Points, Range, Series, are_possible, are_ranks, are_scores, true_points, net_total, takes_place,
+  true_ranking, true_scores, true_totals,
 }
 import ./ties { LastFinish, wins_tie_break }
 

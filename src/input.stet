@@ -28,6 +28,13 @@ pub fn Written.as_number(self) -> Str? {
 // Each race's finishing order, by the race's number.
 pub data Sheet { races: Map<Int, List<Written>> }
 
+// A race that's missing from a sheet is one in which the volunteer noted no boats.
+pub fn Sheet.line(self, race_number: Int) -> List<Written> { @races.get(race_number) else [] }
+
+pub spec fn line_on(sheet: Sheet, race_number: Int) -> [Written] {
+  sheet.races.get(race_number) else []
+}
+
 // Of one dispute's boats, just these finished, in this order.
 pub data Settlement { line: Int, race_number: Int, finished: List<Boat>, unfinished: List<Boat> }
 

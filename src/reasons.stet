@@ -21,12 +21,12 @@ pub fn excerpts(day: Day, race_index: Size, bunch: Bunch) -> List<Excerpt> {
   [
     Excerpt {
       sheet: day.a.name,
-      written: day.a.line(number)[bunch.start.a..bunch.end.a],
+      written: day.a.sheet.line(number)[bunch.start.a..bunch.end.a],
       readings: lines.a[bunch.start.a..bunch.end.a],
     },
     Excerpt {
       sheet: day.b.name,
-      written: day.b.line(number)[bunch.start.b..bunch.end.b],
+      written: day.b.sheet.line(number)[bunch.start.b..bunch.end.b],
       readings: lines.b[bunch.start.b..bunch.end.b],
     },
   ]

@@ -9,7 +9,6 @@ import ./numbers { Boat, every_boat }
 import ./places { Placing, Race }
 import ./reasons
 import ./series { Prize, Range }
-import ./unlisted
 import ./wording { listed, ordinal }
 
 pub fn write(day: Day, has_rulings_file: Bool = false) -> Text {
@@ -44,7 +43,7 @@ fn prizes_section(day: Day) -> Text {
     text.add("The tie-break can't separate these boats.\n")
   }
 
-  for number, race_numbers in unlisted.find(day.a, day.b, day.entrants) {
+  for number, race_numbers in day.unlisted {
     noun = if race_numbers.size == 1 { "race" } else { "races" }
     which = listed(race_numbers.map(each => "{each}"), "and")
     text.add("{number} is on both sheets in {noun} {which}, but isn't on the entry list.\n")

@@ -1,7 +1,6 @@
 // Finds the boats that both volunteers saw, but that aren't on the entry list.
 
-import ./day { Volunteer, line_on }
-import ./input { Entrant, Written }
+import ./input { Entrant, Sheet, Written, line_on }
 import ./numbers { could_mean, fits }
 
 // One line has the number, the other has it too or a shortening of it, and neither fits an entrant.
@@ -35,31 +34,22 @@ spec fn is_longer_form(long: Written, short: Written, number: Text) -> Bool {
 
 // Gives each number's races, in the order of its first race and then alphabetically. It goes by the
 // sheets alone, so that a ruling that strikes out a race can't hide a boat.
-pub fn find(a: Volunteer, b: Volunteer, entrants: [Entrant]) -> Map<Text, List<Int>> {
+pub fn find(a: Sheet, b: Sheet, entrants: [Entrant]) -> Map<Text, List<Int>> {
   claim every number: Text {
     every race_number: Int {
-      has_race(result, number, race_number) == is_on_both(
-        line_on(a.sheet, race_number),
-        line_on(b.sheet, race_number),
-        entrants,
-        number,
-      )
+      has_race(result, number, race_number)
+        == is_on_both(line_on(a, race_number), line_on(b, race_number), entrants, number)
     }
   }
 
-  race_numbers = a.sheet.races.keys().sorted()
+  race_numbers = a.races.keys().sorted()
   var found = Map<Text, List<Int>>()
   for done, current in race_numbers {
     invariant every number: Text {
       every race_number: Int {
         has_race(found, number, race_number)
           == (race_numbers[..done].has(race_number)
-            and is_on_both(
-              line_on(a.sheet, race_number),
-              line_on(b.sheet, race_number),
-              entrants,
-              number,
-            ))
+            and is_on_both(line_on(a, race_number), line_on(b, race_number), entrants, number))
       }
     }
 

@@ -1,9 +1,6 @@
 import ./helpers { one_race }
 
-fn unlisted_in(sails: Str, a: Str, b: Str) -> List<Text> {
-  day = one_race(sails, a, b)
-  find(day.a, day.b, day.entrants).keys()
-}
+fn unlisted_in(sails: Str, a: Str, b: Str) -> List<Text> { one_race(sails, a, b).unlisted.keys() }
 
 test "a number that fits an entrant isn't unlisted, even if it's read as a stray" {
   expect unlisted_in("142 242", "142 242 42", "142 242 42").is_empty()
