@@ -8,7 +8,7 @@ import ./input { Settlement }
 import ./numbers { Boat, every_boat }
 import ./places { Placing, Race }
 import ./reasons
-import ./series { Prize, Range }
+import ./series { Range }
 import ./wording { listed, ordinal }
 
 pub fn write(day: Day, has_rulings_file: Bool = false) -> Text {
@@ -53,8 +53,7 @@ fn prizes_section(day: Day) -> Text {
 }
 
 fn winner(day: Day, boat: Boat) -> Text {
-  is_level = day.series.totals.count(total => total == day.series.totals[boat]) > 1
-  with_total(day, boat, if is_level { ", on the tie-break" } else { "" })
+  with_total(day, boat, if day.series.breaks_tie_for(boat) { ", on the tie-break" } else { "" })
 }
 
 fn rivals(day: Day, boats: [Boat], conjunction: Str) -> Text {
@@ -147,8 +146,7 @@ fn series_section(day: Day) -> Text {
     }
   }
 
-  standings = day.series.standings
-  if standings.any(own => standings.any(rival => own.wins_tie_with(rival))) {
+  if day.series.breaks_a_tie() {
     text.add("Ties are broken on the last race, then the one before, and so on.\n")
   }
 

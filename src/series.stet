@@ -55,6 +55,16 @@ pub data Series {
   prizes: List<Prize>,  // First prize comes first.
 }
 
+// The tie-break has put the boat ahead of another on the same total, or behind it.
+pub fn Series.breaks_tie_for(self, boat: Boat) -> Bool {
+  own = @standings[boat]
+  @standings.any(rival => own.wins_tie_with(rival) or rival.wins_tie_with(own))
+}
+
+pub fn Series.breaks_a_tie(self) -> Bool {
+  every_boat(@standings.size).any(boat => @breaks_tie_for(boat))
+}
+
 pub fn score(races: [Race], boat_count: Size, prize_count: Size) -> Series {
   require every race in races { race.placings.size == boat_count }
   claim result.points.size == boat_count and result.totals.size == boat_count

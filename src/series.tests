@@ -55,6 +55,13 @@ test "the tie-break parts two known totals, though a range overlaps them both" {
     == "1-2 2-3 1-3 4"
 }
 
+test "the tie-break is used for both of the boats that it parts, and for no other" {
+  parted = scored(["0 1", "1 0"])
+  expect every_boat(4).filter(boat => parted.breaks_tie_for(boat)) == [0, 1]
+  expect parted.breaks_a_tie()
+  expect not scored(["0 1", "0 1"]).breaks_a_tie()
+}
+
 test "there are no more prizes than boats" { expect scored(["0 1 2 3"], 9).prizes.size == 4 }
 
 test "a race that may have had no finishers may not count" {
