@@ -122,35 +122,15 @@ fn dispute_details(day: Day, dispute: Dispute) -> List<Text> {
 }
 
 fn series_section(day: Day) -> Text {
+  footnotes = series_footnotes(day).map(note => "{note}\n").join("")
+  "SERIES\n{series_table(day)}{footnotes}"
+}
+
+fn series_table(day: Day) -> Text {
   heading: List<Text> = ["Rank", "Sail", "Boat", "Total"]
   var rows: List<List<Text>> = [heading + day.race_numbers.map(number => "R{number}")]
   for boat in by_standing(day, every_boat(day.entrants.size)) { rows.push(series_row(day, boat)) }
-
-  drop = if series.has_drop(day.races.size) {
-    "Each boat's worst race is dropped, and is in ( ) if it's known."
-  } else {
-    "With only one race, nothing is dropped."
-  }
-
-  no_finish = "DNF (did not finish) scores {day.entrants.size + 1}."
-  var text = "SERIES\n{unicode.format_table(rows, [])}{no_finish} {drop}\n"
-  if not day.rulings.disqualifications.is_empty() {
-    text.add("DSQ (disqualified) scores {day.entrants.size + 1}.\n")
-  }
-
-  for at, race in day.races {
-    if not race.is_surely_sailed() {
-      text.add(
-        "Race {day.race_numbers[at]} may not have been sailed, and the totals allow for that.\n"
-      )
-    }
-  }
-
-  if day.series.breaks_a_tie() {
-    text.add("Ties are broken on the last race, then the one before, and so on.\n")
-  }
-
-  text
+  unicode.format_table(rows, [])
 }
 
 fn series_row(day: Day, boat: Boat) -> List<Text> {
@@ -171,6 +151,34 @@ pub fn placing_text(placing: Placing?) -> Text {
   found = placing else return "DNF"
   range = wording.range(found.best, found.worst)
   if found.surely_finished { range } else { "{range}/DNF" }
+}
+
+fn series_footnotes(day: Day) -> List<Text> {
+  drop = if series.has_drop(day.races.size) {
+    "Each boat's worst race is dropped, and is in ( ) if it's known."
+  } else {
+    "With only one race, nothing is dropped."
+  }
+
+  no_finish = day.entrants.size + 1
+  var notes: List<Text> = ["DNF (did not finish) scores {no_finish}. {drop}"]
+  if not day.rulings.disqualifications.is_empty() {
+    notes.push("DSQ (disqualified) scores {no_finish}.")
+  }
+
+  for at, race in day.races {
+    if not race.is_surely_sailed() {
+      notes.push(
+        "Race {day.race_numbers[at]} may not have been sailed, and the totals allow for that."
+      )
+    }
+  }
+
+  if day.series.breaks_a_tie() {
+    notes.push("Ties are broken on the last race, then the one before, and so on.")
+  }
+
+  notes
 }
 
 fn orders_section(day: Day) -> Text {
