@@ -18,20 +18,24 @@ pub fn full(choices: [List<Boat>]) -> List<List<Boat>> {
     result.has(group) == (group.size > 1 and choices.has(group) and is_full(choices, group))
   }
 
-  open = Set.of(choices.filter(boats => boats.size > 1)).keys()
-  open.filter(group => count_inside(choices, group) >= group.size)
+  groups = Set.of(choices.filter(boats => boats.size > 1)).keys()
+  groups.filter(group => count_inside(choices, group) >= group.size)
 }
 
-// A group that holds a smaller full one is left out. It may be used up once that one's boats are
-// gone from it.
+// Only open numbers use up a group. One that holds a smaller full group is left out, and may be
+// used up once that group's boats are gone from it.
 pub fn used_up(choices: [List<Boat>]) -> List<List<Boat>> {
   claim every group in result {
-    group.size > 1 and choices.has(group) and count_inside(choices, group) == group.size
+    group.size > 1
+      and choices.has(group)
+      and is_full(choices, group)
+      and count_inside(choices.filter(boats => boats.size > 1), group) == group.size
   }
 
-  groups = full(choices)
+  open = choices.filter(boats => boats.size > 1)
+  groups = full(open)
   groups.filter(group => {
-    count_inside(choices, group) == group.size
+    count_inside(open, group) == group.size
       and not groups.any(inner => inner != group and is_inside(inner, group))
   })
 }

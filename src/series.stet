@@ -58,7 +58,9 @@ pub data Series {
 // The tie-break has put the boat ahead of another on the same total, or behind it.
 pub fn Series.breaks_tie_for(self, boat: Boat) -> Bool {
   own = @standings[boat]
-  @standings.any(rival => own.wins_tie_with(rival) or rival.wins_tie_with(own))
+  @standings.any(rival => {
+    rival.total == own.total and (own.wins_tie_with(rival) or rival.wins_tie_with(own))
+  })
 }
 
 pub fn Series.breaks_a_tie(self) -> Bool {

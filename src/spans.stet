@@ -59,28 +59,45 @@ pub fn find(line: [Reading], boat_count: Size) -> List<Span?> {
     if found is some(span) { is_span(line, boat, span) } else { not surely_has(line, boat) }
   }
 
-  choices = line.map(reading => if reading is :unmatched(_) { [] } else { reading.boats() })
-  prove are_choices(choices, line)
-
   // The smallest groups come first, since they say the most about where their boats are.
-  full = groups.full(choices).sorted_by(group => group.size)
-  prove are_full_groups(full, line) by { counts_agree(line, choices) }
-  List.filled_by(boat_count, boat => find_boat(line, choices, full, boat))
+  full = groups.full(choices_on(line)).sorted_by(group => group.size)
+  prove are_full_groups(full, line) by { counts_agree(line) }
+  List.filled_by(boat_count, boat => find_boat(line, full, boat))
 }
 
-fn find_boat(line: [Reading], choices: [List<Boat>], full: [List<Boat>], boat: Boat) -> Span? {
-  proved require are_choices(choices, line), are_full_groups(full, line)
+// The line in the form that the module `groups` takes.
+fn choices_on(line: [Reading]) -> List<List<Boat>> {
+  line.map(reading => if reading is :unmatched(_) { [] } else { reading.boats() })
+}
+
+fn find_boat(line: [Reading], full: [List<Boat>], boat: Boat) -> Span? {
+  proved require are_full_groups(full, line)
   claim if result is some(span) { is_span(line, boat, span) } else { not surely_has(line, boat) }
 
-  group = full.first_where(each => each.has(boat)) else [boat]
-  span = span_in(choices, group, boat) else return none
-  proof full_group_pins(line, choices, group, boat, span)
-  span
+  span_in(line, full.first_where(group => group.has(boat)) else [boat], boat)
 }
 
 // The first and last of the group's numbers that could be the boat.
-fn span_in(choices: [List<Boat>], group: [Boat], boat: Boat) -> Span? {
-  first = try choices.find_where(boats => boats.has(boat) and is_inside(boats, group))
-  last = try choices.find_last_where(boats => boats.has(boat) and is_inside(boats, group))
+fn span_in(line: [Reading], group: [Boat], boat: Boat) -> Span? {
+  proved require group.has(boat), group.size == 1 or among_count(line, group) >= group.size
+  claim if result is some(span) {
+    is_span(line, boat, span)
+  } else {
+    every reading in line { not (must_be_in(reading, group) and reading.could_be(boat)) }
+  } by {
+    if result is some(span) { full_group_pins(line, group, boat, span) }
+  }
+
+  first = try line.find_where(reading => could_be_member(reading, group, boat))
+  last = try line.find_last_where(reading => could_be_member(reading, group, boat))
   Span { first, last }
+}
+
+// The number is one of the group's, and could be this boat of it.
+fn could_be_member(reading: Reading, group: [Boat], boat: Boat) -> Bool {
+  match reading {
+    :boat(found) => found == boat
+    :one_of(boats) => is_inside(boats, group) and boats.has(boat)
+    :unmatched(_) => false
+  }
 }

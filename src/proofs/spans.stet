@@ -25,32 +25,13 @@ spec fn are_full_groups(full: [List<Boat>], line: [Reading]) -> Bool {
     }
 }
 
-// `choices` is the same line, in the form that the module `groups` takes.
-spec fn are_choices(choices: [List<Boat>], line: [Reading]) -> Bool {
-  choices.size == line.size and every at, reading in line {
-    match reading {
-      :boat(boat) => choices[at].size == 1 and choices[at][0] == boat
-      :one_of(boats) => choices[at] == boats
-      :unmatched(_) => choices[at].size == 0
-    }
-  }
-}
-
-proof fn counts_agree(line: [Reading], choices: [List<Boat>]) {
-  require are_choices(choices, line)
+proof fn counts_agree(line: [Reading]) {
   claim every group: [Boat] {
-    groups.count_inside(choices, group) == among_count(line, group)
+    groups.count_inside(choices_on(line), group) == among_count(line, group)
   }
 }
 
-proof fn full_group_pins(
-  line: [Reading],
-  choices: [List<Boat>],
-  group: [Boat],
-  boat: Boat,
-  span: Span,
-) {
-  require are_choices(choices, line)
+proof fn full_group_pins(line: [Reading], group: [Boat], boat: Boat, span: Span) {
   require group.has(boat), group.size == 1 or among_count(line, group) >= group.size
   require span.first < line.size, must_be_in(line[span.first], group)
   require every at, reading in line {
@@ -64,7 +45,7 @@ proof fn full_group_pins(
       any at in 0..seen.size { must_be_in(line[at], group) and seen[at] == boat }
     }
   } by {
-    counts_agree(line, choices)
-    if is_choice(line, seen) { groups.full_group_is_seen(choices, group, seen) }
+    counts_agree(line)
+    if is_choice(line, seen) { groups.full_group_is_seen(choices_on(line), group, seen) }
   }
 }
