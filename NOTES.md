@@ -14,13 +14,13 @@
 ## Other rules
 
 ### The command line and the files
-- Of two `--prizes`, the last counts. A second `--rulings` is refused even if it names the same file.
+- Of two `--prizes`, the last counts. A second `--rulings` is a wrong command line, even if it names the same file.
 - A line of a file may end with LF, CR LF or CR, and a race's line may begin with "Race".
 - The same file can't be both sheets. An empty entry list, a sail number that's entered twice and a race that's on a sheet twice are refused. So is a day with no races, even if it's the rulings that leave it none.
 
 ### Numbers
 - Numbers are shortened from the front only, so 14 doesn't fit 142. Letters match in either case, and 07 fits 7 as well as 107.
-- A number that fits several entrants is read as one of them if the others are elsewhere on its line, and the report points that out. Otherwise it's open. The other sheet is never used to pick a boat, so open numbers that look alike on the two sheets may be different boats.
+- A number that fits several entrants is read as one of them if the others are elsewhere on its line, and the report points that out. Otherwise it's open. It's read the same way each time that it's on the line. The other sheet is never used to pick a boat, so open numbers that look alike on the two sheets may be different boats.
 - With at least one open number for each boat of a group, those boats are all on the line, and each is ahead of what follows all of those numbers. With exactly one for each, the group is also used up, so no other number, `?` or stray can be one of its boats. Named boats are taken out first, and each group is counted by itself. With 142, 242 and 52 entered:
   - `42 42` uses up 142 and 242, and `42 2 2` uses up all three. In `42 42 2 2`, 52 is written twice.
   - `42 42 42` uses up nothing. Nor does `42 42 52 2`, whose 2 is a third number for two boats.

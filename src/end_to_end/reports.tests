@@ -1,7 +1,10 @@
-// The parts of the report, on days without rulings.
+// The parts of the report.
 
 import server/scenarios { CommandResult, write_file }
-import ./command { example_ann, example_bob, example_entries, run_day, three_boats, with_day }
+import ./command {
+  example_ann, example_bob, example_entries, example_rulings, run_day, run_with_rulings,
+  three_boats, with_day,
+}
 
 test "the example in README.md" with scenarios {
   with_day(example_entries, example_ann, example_bob, () => {
@@ -17,6 +20,15 @@ test "the example in README.md" with scenarios {
          bob.txt:  142 357
          The order of 357 and 142 isn't agreed.
          At stake: up to 1 point for 142.
+      """)
+
+    expect run_with_rulings(example_rulings).stdout.starts_with("""
+      PRIZES
+      1st  settled  357 Tern (6 points, on the tie-break)
+      2nd  settled  142 Kestrel (6 points, on the tie-break)
+      3rd  settled  8 Puffin (10 points)
+
+      No dispute can change the prizes.
       """)
   })
 }

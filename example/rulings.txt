@@ -1,0 +1,2 @@
+# Both skippers agree that Kestrel was ahead.
+3: 142 357
