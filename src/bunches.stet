@@ -197,7 +197,6 @@ pub fn split(lines: Lines, boat_count: Size) -> List<Bunch> {
   survey = Survey.new(lines, confirmed, boat_count)
   var bunches = List<Bunch>(), start = Cut { a: 0, b: 0 }
   while start.a < lines.a.size or start.b < lines.b.size {
-    invariant every bunch in bunches { bunch.end.a <= start.a and bunch.end.b <= start.b }
     invariant lead_up_to(bunches, start)
 
     invariant every each in confirmed {

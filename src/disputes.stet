@@ -179,8 +179,6 @@ fn find_in_race(race: Race, at: Size, contenders: [Boat], scored: Series) -> Lis
         if stake.points > 0 and can_shift(bunch, stake.boat) {
           any each in stakes { each.boat == stake.boat }
         }
-      } by {
-        prove inside.has(stake) or behind.has(stake)
       }
 
       span = Range { best: fewest_ahead + 1, worst: most_ahead + bunch.most_finishers() }

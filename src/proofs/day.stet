@@ -64,9 +64,7 @@ proof fn kept_races_are_fair(
   } by {
     if is_ruled_by(race, unruled[at], ruled, number) {
       // The race has a boat on a sheet, so it takes a ruling to strike it out.
-      prove line_on(a, number).size > 0 or line_on(b, number).size > 0 by {
-        prove on_sheets.has(number)
-      }
+      prove line_on(a, number).size > 0 or line_on(b, number).size > 0
 
       ruled_race_is_fair(race, unruled[at], a, b, entrants, ruled, number)
     }
@@ -212,6 +210,8 @@ proof fn better_race_ranks_higher(day: Day, at: Int, leader: Boat, follower: Boa
   own = day.series.standings[leader]
   other = day.series.standings[follower]
   prove race.placings[follower] is none or keeps_ahead(race, leader, follower)
+
+  // So this race decides their tie-break.
   ties.beats_just_if_wins(day.races, day.entrants.size, leader, own.last, follower, other.last, at)
   if own.total.is_exact() and own.total == other.total {
     series.above_ranks_higher(day.series.standings, leader, follower)

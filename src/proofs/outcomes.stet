@@ -117,11 +117,10 @@ proof fn part_is_outcome(
     }
   }
 
-  // So the part has all of the bunch's confirmed boats, and no entrant from another bunch.
-  prove every each in bunch.confirmed { part.has(each.boat) } by {
-    if seen.find(each.boat) is some(at) { prove part[at - from] == each.boat }
-  }
+  // So the part has all of the bunch's confirmed boats.
+  prove every each in bunch.confirmed { part.has(each.boat) }
 
+  // It has no entrant from another bunch.
   prove every boat in part {
     if 0 <= boat < boat_count { bunch.holds(boat) }
   }
@@ -164,9 +163,6 @@ pub proof fn outcomes_add_up(
     part = seen[start_of(ends, at)..ends[at]]
     finisher_is_in_range(bunches[at], part, position - start_of(ends, at), boat_count, boat)
     prove every other, bunch in bunches { other == at or not bunch.holds(boat) }
-    prove (bunches.find_where(bunch => bunch.confirms(boat))
-        else bunches.find_where(bunch => bunch.doubtful.has(boat)))
-      == at
     finishers_ahead(bunches, ends, seen, boat_count, at)
     prove seen[..position] == seen[..start_of(ends, at)] + part[..position - start_of(ends, at)]
   } else {
@@ -210,7 +206,6 @@ pub proof fn outcomes_are_kept(bunches: [Bunch], ends: [Size], seen: [Int], boat
     start = start_of(ends, at)
     part = seen[start..ends[at]]
     if seen.find(boat) is some(position) {
-      prove start <= position < ends[at]
       count_same(
         part[..position - start],
         other => bunch.holds(other),
@@ -248,10 +243,10 @@ pub proof fn part_has_its_boats(
     bunches[at].holds(boat) == (0 <= boat < boat_count and start <= position < ends[at])
   } by {
     if start <= position < ends[at] {
+      // The boat is in this bunch's part, or else in another's.
       prove seen[start..ends[at]][position - start] == boat
     } else if ends.find_where(end => end > position) is some(other) {
       prove seen[start_of(ends, other)..ends[other]][position - start_of(ends, other)] == boat
-      prove if 0 <= boat < boat_count { bunches[other].holds(boat) }
     }
   }
 
@@ -309,9 +304,6 @@ pub proof fn finishers_split(bunch: Bunch, part: [Int], boat_count: Size) {
   confirmed = bunch.confirmed.map(each => Int(each.boat))
   count_into(part, boat => confirmed.has(boat), boat => boat, confirmed, _ => true)
   count_into(confirmed, _ => true, boat => boat, part, boat => confirmed.has(boat))
-  prove every boat in part {
-    Int(0 <= boat < boat_count) == Int(confirmed.has(boat)) + Int(is_doubtful(bunch, boat))
-  }
 
   prove finishers(part, boat_count)
     == part.count(boat => confirmed.has(boat)) + part.count(boat => is_doubtful(bunch, boat))

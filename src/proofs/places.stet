@@ -15,7 +15,6 @@ proof fn agreed_order_is_kept(lines: Lines, bunches: [Bunch], leader: Boat, foll
   front = bunches[early].confirmed.first_where(each => each.boat == leader) else return
   back = bunches[late].confirmed.first_where(each => each.boat == follower) else return
   prove is_ahead(front, back)
-  prove early <= late
   order_is_scored(bunches, leader, follower)
 }
 

@@ -45,7 +45,6 @@ proof fn ruled_bunch_is_sound(after: Bunch, before: Bunch, disqualified: [Boat],
 
   order = after.ruled_order else return
   placed = order.filter(boat => not disqualified.has(boat))
-  prove every boat: Boat { after.holds(boat) == placed.has(boat) }
 
   // Each boat's place is its position in the order.
   prove every at, boat in placed {
@@ -63,7 +62,6 @@ proof fn ruled_place_is_exact(bunch: Bunch, placed: [Boat], at: Int) {
   claim place_in_bunch(bunch, placed[at]).worst == at + 1
 
   this = bunch.confirmed[at]
-  prove bunch.confirmed[..at].count(other => is_ahead(other, this)) == at
   prove bunch.confirmed[at..].count(other => is_ahead(other, this)) == 0
 }
 
@@ -179,7 +177,6 @@ proof fn part_is_as_ruled(
   if bunch.is_disputed() {
     filter_none(seen[..start], boat => bunch.holds(boat))
     filter_none(seen[ends[at]..], boat => bunch.holds(boat))
-    filter_same(part, boat => bunch.holds(boat), boat => 0 <= boat < boat_count)
   } else {
     outcomes.finishers_inside(bunch, part, boat_count)
   }
@@ -292,8 +289,6 @@ proof fn order_is_outcome(bunch: Bunch, placed: [Boat], part: [Int], boat_count:
   // The strays among them don't change the entrants' order.
   prove every late in 0..entrants.size {
     every early in 0..late { precedes_in(part, entrants[early], entrants[late]) }
-  } by {
-    filter_keeps_order(part, boat => 0 <= boat < boat_count, entrants[early], entrants[late])
   }
 }
 
@@ -350,7 +345,6 @@ proof fn order_narrows(after: Bunch, before: Bunch, order: [Boat], boat_count: S
   } by {
     ruled_place_is_exact(after, order, at)
     outcomes.finisher_is_in_range(before, part, at, boat_count, boat)
-    prove finishers(part[..at], boat_count) == at
   }
 
   prove every boat: Boat {

@@ -77,6 +77,8 @@ pub proof fn above_ranks_higher(standings: [Standing], leader: Int, follower: In
   } by {
     // Between boats on the same total, that's because the tie-break is an order.
     ties.beating_is_an_order(other.last, front.last, back.last)
+
+    // The same goes for whoever is below the follower.
     ties.beating_is_an_order(front.last, back.last, other.last)
   }
 }
@@ -301,7 +303,6 @@ pub proof fn true_ranking_is_possible(
         }
     }
   } by {
-    prove true_totals(truth, boat_count)[rival] == net_total(true_scores(truth, rival, boat_count))
     ties.sure_tie_break_is_true(races, truth, boat_count, boat, own.last, rival, other.last)
     true_ranking_is_in_order(truth, boat_count, boat, rival)
   }
@@ -467,9 +468,4 @@ proof fn rank_has_room(standings: [Standing], boat: Int, rival: Int) {
           and not is_surely_above(standings[rival], standings[boat])
       )
     <= standings.count(other => not is_surely_above(standings[boat], other))
-
-  own = standings[boat]
-  prove every other in standings {
-    not (is_surely_above(own, other) and is_surely_above(other, own))
-  }
 }

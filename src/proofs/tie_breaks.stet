@@ -180,10 +180,12 @@ proof fn tie_break_is_decided(
 
   if from > 0 {
     ties.points_follow_scores(one[from], boat_count, boat, rival)
+
+    // One of the two took a place there, which the other can't share.
     ties.placing_is_true(races[from], one[from].placed(), boat_count, boat)
     arrivals.places_differ(races[from], one[from].placed(), boat_count, boat, rival)
 
-    // One of the two took a place there, which the other can't share.
+    // So the tie-break goes no further back.
     prove own_first[from] != rival_first[from]
   }
 
@@ -252,7 +254,6 @@ proof fn race_order_is_decided(
     return
   }
 
-  arrivals.arrival_is_true(race, one, boat_count, boat)
   arrivals.arrival_is_true(race, one, boat_count, rival)
   arrivals.arrival_is_true(race, other, boat_count, boat)
   arrivals.places_differ(race, one, boat_count, boat, rival)
